@@ -1,0 +1,27 @@
+# Notes
+
+## Open questions
+- **Does a deal ever end?** The brief gives deals no term, so none expires by itself. A director can
+  revert one, with a reason, if it was signed in error or the licence has ended. Only then can its
+  rights be sold again.
+- **Which languages are for sale?** There's a fixed list of sixteen, and the brief's three formats.
+  Korean isn't in it, since this is taken to be the book of foreign rights. There are no territories.
+- **May agents see each other's prices?** It's assumed that they may not, as their buyers bid against
+  each other. Money is in US dollars.
+
+## Rules that must always hold
+A *right* is one language in one format of one novel, which is one cell of its grid.
+
+1. No right is sold twice, even when two signings arrive together.
+2. A narrowed proposal has exactly the rights that the buyer asked for and that are still unsold.
+3. Only its own agent can edit a negotiation. A director can sign it, send it back, hand it to
+   someone else and add notes, but can't change what the buyer asked for or offered.
+4. Only a director signs, and only what the agent has marked as ready and the buyer has been told of.
+5. A signed deal never changes, except that a director can revert it.
+6. Only its agent and the directors see a negotiation's money, contact, follow-up date and history.
+7. Every change to a negotiation is in its history, which nobody can rewrite. No negotiation is deleted.
+8. Only a director changes the catalog, and decides who has an account.
+9. Someone who isn't signed in sees nothing of the book.
+
+Everyone who is signed in sees every novel's grid, and each negotiation's buyer, agent, stage and
+rights. A director can also do all that an agent can, for buyers of their own.
