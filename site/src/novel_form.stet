@@ -1,0 +1,34 @@
+// The dialogs in which a director adds a novel and edits one.
+import editing { Draft }
+import widgets/dialog
+import ../../src/novels { Novel }
+import ./layout { Field, FormButtons }
+
+pub view NewNovelDialog(on.close) {
+  var draft = Draft<Novel>.blank()
+
+  <dialog.Dialog aria-label="Add a novel" on.close={on.close()}>
+    <form
+      edits={edit @draft}
+      key={1}
+      on.submit={
+        _ = await Server.novels.add(form)
+        on.close()
+      }
+    >
+      <h2>"Add a novel"</h2>
+      <NovelFields novel={edit @draft}/>
+      <FormButtons accept="Add to catalog" on.cancel={on.close()}/>
+    </form>
+  </dialog.Dialog>
+}
+
+view NovelFields(edit novel: Draft<Novel>) {
+  <Field label="Title" value={edit @novel.title} required autofocus/>
+  <Field label="Korean title" lang="ko" value={edit @novel.korean_title}/>
+  <div class="pair">
+    <Field label="Author" value={edit @novel.author} required/>
+    <Field label="Genre" value={edit @novel.genre}/>
+  </div>
+  <div><label>"Pitch" <textarea rows="3" value={edit @novel.pitch}></textarea></label></div>
+}

@@ -1,0 +1,39 @@
+// The catalog of novels whose rights are for sale.
+import calls { Edit }
+import unicode
+import server/backend { Staff, Tx, User }
+import ./access
+import ./state { State }
+
+pub type Novel = state.Novel
+
+pub data ListedNovel { key id: Text, novel: Novel }
+
+export query list(_: User, db: State) -> List<ListedNovel> {
+  db.novels.all()
+    .map(row => ListedNovel { id: row.key(), novel: row.value() })
+    .sorted_by(listed => unicode.lower(listed.novel.title))
+}
+
+// allow(mass-assignment): A director may set every field of a novel.
+export mutation add(_: Staff, edit db: State, edit tx: Tx, novel: Novel) -> Text {
+  id = tx.new_id()
+  save(edit db, id, novel)
+  id
+}
+
+// allow(mass-assignment): A director may set every field of a novel.
+export mutation update(_: Staff, edit db: State, id: Text, change: Edit<Novel>) -> Novel {
+  novel = change.over(access.novel(db, id))
+  save(edit db, id, novel)
+  novel
+}
+
+// A novel that was listed twice would have two grids, and each of its rights could be sold on both.
+fn save(edit db: State, id: Str, novel: Novel) {
+  if db.novels.find(it => it.identity, novel.identity()) is some((other_id, _)) and other_id != id {
+    fail calls.invalid("That author's novel is already in the catalog.", field: "title")
+  }
+
+  db.novels.put(id, novel)
+}

@@ -1,0 +1,44 @@
+import test_tabs { css }
+import server/scenarios { TestClient }
+import ./account { joined, signed_in }
+import ./main { play }
+
+with scenarios
+
+pub fn add_novel(director: TestClient, title: Str, author: Str = "Han Seo-yun") -> Text {
+  director.send(Server.novels.add(Novel { title, author }))
+}
+
+test "a director adds a novel, and everyone can find it by either title" with test_tabs {
+  play(() => {
+    director = signed_in("admin")
+    tab = director.open_tab("/")
+    expect tab.has_text(css(".empty"), "The catalog is empty.")
+    tab.click("Add a novel")
+    tab.type("Title", "The Ninth Tower")
+    tab.type("Korean title", "아홉 번째 탑")
+    tab.type("Author", "Baek Do-ha")
+    tab.click("Add to catalog")
+    _ = add_novel(director, "moonlit Ledger")
+
+    catalog = joined("mina").open_tab("/")
+    expect catalog.texts(css(".shelf h2")) == ["moonlit Ledger", "The Ninth Tower"]
+    expect not catalog.is_visible("Add a novel")
+    catalog.type("Search novels", each("ninth", "아홉", "baek"))
+    expect catalog.texts(css(".shelf hgroup")) == ["The Ninth Tower 아홉 번째 탑 · Baek Do-ha"]
+  })
+}
+
+test "a novel can't be listed twice, however its name is typed" {
+  play(() => {
+    director = signed_in("admin")
+    _ = add_novel(director, "The Ninth Tower")
+    expect add_novel(director, " the ninth  TOWER") fails e and e.field == "title"
+
+    other = add_novel(director, "The Ninth Tower", author: "Someone Else")
+    was = Novel { title: "The Ninth Tower", author: "Someone Else" }
+    renaming = Server.novels.update(other, Edit.of(was, Novel { ..was, author: "Han Seo-yun" }))
+    expect director.send(renaming) fails e and e.field == "title"
+    _ = director.send(Server.novels.update(other, Edit.of(was, Novel { ..was, genre: "Fantasy" })))
+  })
+}
