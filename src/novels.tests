@@ -1,6 +1,6 @@
 import test_tabs { css }
 import server/scenarios { TestClient }
-import ./account { joined, signed_in }
+import ./account { agent, first_director }
 import ./main { play }
 
 with scenarios
@@ -11,7 +11,7 @@ pub fn add_novel(director: TestClient, title: Str, author: Str = "Han Seo-yun") 
 
 test "a director adds a novel, and everyone can find it by either title" with test_tabs {
   play(() => {
-    director = signed_in("admin")
+    director = first_director()
     tab = director.open_tab("/")
     expect tab.has_text(css(".empty"), "The catalog is empty.")
     tab.click("Add a novel")
@@ -21,7 +21,7 @@ test "a director adds a novel, and everyone can find it by either title" with te
     tab.click("Add to catalog")
     _ = add_novel(director, "moonlit Ledger")
 
-    catalog = joined("mina").open_tab("/")
+    catalog = agent("mina").open_tab("/")
     expect catalog.texts(css(".shelf h2")) == ["moonlit Ledger", "The Ninth Tower"]
     expect not catalog.is_visible("Add a novel")
     catalog.type("Search novels", each("ninth", "아홉", "baek"))
@@ -31,7 +31,7 @@ test "a director adds a novel, and everyone can find it by either title" with te
 
 test "a novel can't be listed twice, however its name is typed" {
   play(() => {
-    director = signed_in("admin")
+    director = first_director()
     _ = add_novel(director, "The Ninth Tower")
     expect add_novel(director, " the ninth  TOWER") fails e and e.field == "title"
 

@@ -10,14 +10,14 @@ fn is_allowed(user_id: Str, role: Int = 0, make_edit: fn(edit State)) -> Bool {
   tx.broken_rule is none  // It's an Error, whose text() is the rule's message, or else its name.
 }
 
-test "only staff can set someone else's name" {
+test "only a director can set someone else's name" {
   expect is_allowed("ann", current => current.names.put("ann", "Ann"))
   expect not is_allowed("bo", current => current.names.put("ann", "Ann"))
-  expect is_allowed("bo", Role.staff.rank(), current => current.names.put("ann", "Ann"))
+  expect is_allowed("bo", Role.director.rank(), current => current.names.put("ann", "Ann"))
 }
 
 test "only a director changes the catalog" {
   novel = Novel { title: "The Ninth Tower", author: "Baek Do-ha" }
-  expect is_allowed("dana", Role.staff.rank(), current => current.novels.put("tower", novel))
+  expect is_allowed("dana", Role.director.rank(), current => current.novels.put("tower", novel))
   expect not is_allowed("mina", current => current.novels.put("tower", novel))
 }

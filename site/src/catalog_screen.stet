@@ -8,7 +8,7 @@ import ./novel_form { NewNovelDialog }
 
 view CatalogScreen(edit search: Text = "") at "/" in Shell {
   live catalog = await Server.novels.list()
-  live is_director = await Server.account.is_staff()
+  live is_director = await Server.account.is_director()
   live found = @catalog.filter(listed => is_match(listed.novel, @search))
   var is_adding = false
 

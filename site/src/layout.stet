@@ -28,7 +28,7 @@ pub view Porch(children: view()) in Layout { <main class="flow narrow">children(
 // Goes around the screens of the book, and keeps them up with other people's changes.
 pub view Shell(children: view()) in Layout {
   live name = await Server.account.my_name()
-  live is_director = await Server.account.is_staff()
+  live is_director = await Server.account.is_director()
 
   task live { await Server.follow_changes() }
 
