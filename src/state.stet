@@ -1,22 +1,21 @@
-// What the server saves, and the rules that it follows. Rows are held in memory, and each change is
-// synced to a log on disk before the reply is sent.
+// What the server saves. Rows are held in memory, and each change is synced to a log on disk before
+// the reply is sent. rules.stet has what every change must keep to.
+part rules
+
 import json { Json }
 import sha256
 import unicode
 import server/members
+import server/private_rows { Private }
 import server/saved_state
 import server/store
+import ../share/inputs { Line, Name, Note }
+import ../share/rights { Right }
+import ./negotiation { Entry, Negotiation, Signature, Terms }
 import ./roles { Role }
 
-// A form shows the message that follows each `where`.
 pub type UserName = Text
   where not it.is_blank() and it.char_count() <= 100, "Enter a name of up to 100 characters."
-
-pub type Name = Text
-  where not it.is_blank() and it.char_count() <= 120, "Enter a name of up to 120 characters."
-
-pub type Line = Text where it.char_count() <= 200, "Keep this to 200 characters."
-pub type Note = Text where it.char_count() <= 2_000, "Keep this to 2,000 characters."
 
 pub data Novel {
   title: Name,
@@ -41,13 +40,49 @@ pub NovelIndexes is store.Indexes<Text, Novel> {
   fn add_keys(edit self, _id: Text, novel: Novel) { @identity.add_unique(novel.identity()) }
 }
 
+pub data NegotiationIndexes { novel: store.Index<Text> }
+
+pub NegotiationIndexes is store.Indexes<Text, Negotiation> {
+  fn add_keys(edit self, _id: Text, negotiation: Negotiation) { @novel.add(negotiation.novel_id) }
+}
+
 pub type State {
   // By user id. Show these to others, and not email addresses.
   pub names: store.Table<Text, UserName> = store.Table(),
   pub novels: store.Table<Text, Novel, store.InMemory, NovelIndexes> = store.Table(),
+  pub negotiations: store.Table<Text, Negotiation, store.InMemory, NegotiationIndexes> =
+    store.Table(),
+
+  // These are under their negotiation's id. It's their owner too, so they follow a handover.
+  pub terms: store.Table<Text, Private<Terms>> = store.Table(),
+  pub history: store.Table<(Text, Text), Private<Entry>> = store.Table(),
 }
 
 pub State is store.Tables
+
+// The rights to a novel that signed deals hold. The deals are the only record of that.
+pub fn State.sold(self, novel_id: Str) -> List<Right> {
+  claim every right: Right {
+    result.has(right) == any id: Text { @has_bought(id, novel_id, right) }
+  }
+
+  ids = @negotiations.all_with_key(it => it.novel, novel_id).keys()
+  var sold = List<Right>()
+  for done, id in ids {
+    invariant every right: Right {
+      sold.has(right) == any i in 0..done { @has_bought(ids[i], novel_id, right) }
+    }
+
+    deal = @negotiations.get(id) else panic("it's in the index")
+    sold.append(deal.bought())
+  }
+
+  sold
+}
+
+spec fn State.has_bought(self, id: Str, novel_id: Str, right: Right) -> Bool {
+  @negotiations.row(id) is some(deal) and deal.novel_id == novel_id and deal.bought().has(right)
+}
 
 pub const database = saved_state.Database<State>.new()
 
@@ -59,29 +94,4 @@ pub const store_options: saved_state.Options = saved_state.Options {
     // So that a director who leaves can be removed by another.
     top_role: Role.director.rank(),
   },
-}
-
-pub State is saved_state.Stored {
-  keeps_members = true
-  keeps_jobs = true
-  staff_role = Role.director.rank()  // The lowest rank for an export that takes `Staff`.
-
-  // This runs after every change, whichever mutation, job or sign-up made it. If a rule is broken,
-  // nothing is saved. To add a rule, copy one of these, and test it in state.tests.
-  fn rules(before: State, after: State, edit tx: saved_state.Tx) {
-    // A new table won't compile until it's listed here. Give it a rule, or write `name: _`.
-    State { names, novels } = after
-
-    only_own_name = names.all_changes(before.names, (member_id, _, _) => member_id == tx.user_id)
-    tx.guard_rule(
-      "only a director can set someone else's name",
-      only_own_name or roles.is_director(tx.role),
-    )
-
-    is_catalog_unchanged = novels.all_changes(before.novels, (_, _, _) => false)
-    tx.guard_rule(
-      "only a director changes the catalog",
-      is_catalog_unchanged or roles.is_director(tx.role),
-    )
-  }
 }

@@ -1,0 +1,73 @@
+// One buyer's interest in one novel, as it's saved. A deal is a negotiation that has been signed.
+import time
+import ../share/inputs { Dollars, Line, Name, Note, Percent }
+import ../share/rights { Right }
+import ../share/stages { Stage }
+
+pub data Signature { director_id: Text, at: Moment }
+
+// `requested` is all that the buyer asked for, and a sale never changes it. `ruled_out` is what
+// they were told, at their last call-back, had gone to others.
+pub data Negotiation {
+  novel_id: Text,
+  agent_id: Text,
+  buyer: Name,
+  requested: List<Right>,
+  ruled_out: List<Right> = [],
+  stage: Stage = :inquiry,
+  signature: Signature? = none,
+}
+
+// The part of a negotiation that only its agent and the directors may see.
+pub data Terms {
+  contact: Line = "",
+  advance: Dollars? = none,
+  royalty: Percent? = none,
+  follow_up: time.Date? = none,
+}
+
+// A line of a negotiation's history. `event` follows its author's name, as in "signed the deal".
+pub data Entry { at: Moment, author_id: Text, event: Text, note: Note }
+
+// What the buyer believes is on the table. Once it's signed, it's what they've bought.
+pub fn Negotiation.proposal(self) -> List<Right> { rights.without(@requested, @ruled_out) }
+
+// The rights that this takes off the market.
+pub fn Negotiation.bought(self) -> List<Right> {
+  claim every right: Right {
+    result.has(right) == (@stage is :signed and @requested.has(right) and not @ruled_out.has(right))
+  }
+
+  if @stage is :signed { @proposal() } else { [] }
+}
+
+// The proposal that can still be made, given the novel's sold rights.
+pub fn Negotiation.narrowed(self, sold: [Right]) -> List<Right> {
+  claim every right: Right {
+    result.has(right) == (@requested.has(right) and not sold.has(right))
+  }
+
+  rights.without(@requested, sold)
+}
+
+// Whether the buyer's proposal has just the requested rights that are unsold.
+pub fn Negotiation.is_up_to_date(self, sold: [Right]) -> Bool {
+  claim result == every right: Right { @proposal().has(right) == @narrowed(sold).has(right) }
+
+  @requested.all(right => @ruled_out.has(right) == sold.has(right))
+}
+
+// Whether the agent owes the buyer a call. That's worked out and never saved, so it can't be
+// missed.
+pub fn Negotiation.needs_call_back(self, sold: [Right]) -> Bool {
+  // Nobody is left bargaining for a right that's gone, and nobody whose request is whole is
+  // bothered.
+  claim if @stage.is_open and rights.overlap(@proposal(), sold) { result }
+  claim if @ruled_out.is_empty()
+      and not @requested.is_empty()
+      and not rights.overlap(@requested, sold) {
+    not result
+  }
+
+  @stage.is_open and (not @is_up_to_date(sold) or @narrowed(sold).is_empty())
+}

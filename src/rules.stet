@@ -1,0 +1,161 @@
+// What every change has to keep to, whichever mutation makes it. Each rule is proved of all of
+// them, and is also tested before a change is saved. state.tests breaks each one on purpose.
+part of state
+
+pub State is saved_state.Stored {
+  keeps_members = true
+  keeps_jobs = true
+  staff_role = Role.director.rank()  // The lowest rank for an export that takes `Staff`.
+
+  fn rules(before: State, after: State, edit tx: saved_state.Tx) {
+    State { names, novels, negotiations, terms, history } = after
+    actor = Actor { id: tx.user_id, is_director: roles.is_director(tx.role) }
+
+    only_own_name = names.all_changes(before.names, (member_id, _, _) => member_id == tx.user_id)
+    tx.guard_rule("only a director can set someone else's name", only_own_name or actor.is_director)
+
+    by_director =
+      novels.all_changes(before.novels, (_, _, novel) => actor.is_director and novel is not none)
+    kept_catalog =
+      tx.keeps_rule("only a director changes the catalog, and no novel leaves it", by_director)
+    proved require kept_catalog
+
+    by_own_agent = negotiations.all_changes(
+      before.negotiations,
+      (_, was, now) => actor.may_edit(was, now),
+    ) and terms.all_changes(before.terms, (id, _, _) => after.is_agent_of(actor, id))
+    kept_agents = tx.keeps_rule("only its agent edits a negotiation", by_own_agent)
+    proved require kept_agents
+
+    is_exact = negotiations.all_changes(
+      before.negotiations,
+      (_, was, now) => before.is_narrowed_exactly(was, now),
+    )
+    kept_narrowing =
+      tx.keeps_rule("a narrowed proposal is just what's requested and unsold", is_exact)
+    proved require kept_narrowing
+
+    is_in_order = negotiations.all_changes(
+      before.negotiations,
+      (_, was, now) => before.is_signed_properly(actor, was, now),
+    )
+    kept_signing =
+      tx.keeps_rule("a director signs, and only what's ready and up to date", is_in_order)
+    proved require kept_signing
+
+    is_final = negotiations.all_changes(
+      before.negotiations,
+      (_, was, now) => actor.leaves_deal_alone(was, now),
+    ) and terms.all_changes(before.terms, (id, _, _) => not before.was_signed(id))
+    kept_deals = tx.keeps_rule("a deal never changes, unless a director reverts it", is_final)
+    proved require kept_deals
+
+    is_recorded = history.all_old_rows(before.history, _ => false)
+      and negotiations.all_changes(
+        before.negotiations,
+        (id, _, _) => after.has_new_history(before, id),
+      )
+      and terms.all_changes(before.terms, (id, _, _) => after.has_new_history(before, id))
+    kept_history = tx.keeps_rule("every change is added to the history", is_recorded)
+    proved require kept_history
+
+    // The invariant below looks at the deals that change. This says it of the whole book.
+    if not tx.skips_proof {
+      proved require if before.sells_nothing_twice() { after.sells_nothing_twice() }
+    }
+  }
+
+  // A release also tests this on the rows that it starts with.
+  fn invariants(before: State, after: State, edit checks: saved_state.Checks) {
+    is_exclusive =
+      after.negotiations.all_changes(before.negotiations, (id, _, _) => after.is_exclusive(id))
+    kept_exclusive = checks.keeps_rule("no right is sold twice", is_exclusive)
+    proved require kept_exclusive
+  }
+}
+
+// ## No right is sold twice
+
+spec fn State.sells_nothing_twice(self) -> Bool {
+  every id: Text, other_id: Text { not @is_clash(id, other_id) }
+}
+
+// Whether these are two deals that have both bought some right to the same novel.
+spec fn State.is_clash(self, id: Str, other_id: Str) -> Bool {
+  id != other_id
+    and @negotiations.row(id) is some(deal)
+    and @negotiations.row(other_id) is some(other)
+    and deal.novel_id == other.novel_id
+    and any right: Right { deal.bought().has(right) and other.bought().has(right) }
+}
+
+pub proof fn a_new_book_sells_nothing_twice() { claim State {}.sells_nothing_twice() }
+
+// Whether no other deal has any right that this one has bought.
+fn State.is_exclusive(self, id: Str) -> Bool {
+  claim result == every other_id: Text { not @is_clash(id, other_id) }
+
+  deal = @negotiations.get(id) else return true
+  if deal.stage is not :signed { return true }
+  ids = @negotiations.all_with_key(it => it.novel, deal.novel_id).keys()
+  ids.all(other_id => other_id == id or not @has_any_of(other_id, deal))
+}
+
+fn State.has_any_of(self, id: Str, deal: Negotiation) -> Bool {
+  @negotiations.get(id) is some(other) and rights.overlap(deal.bought(), other.bought())
+}
+
+// ## The other rules
+// `was` is none for a negotiation that's new, and `now` for one that has been removed.
+
+data Actor { id: Text, is_director: Bool }
+
+fn Actor.may_edit(self, was: Negotiation?, now: Negotiation?) -> Bool {
+  edited = now else return false
+  saved = was else return edited.agent_id == @id
+  if edited.novel_id != saved.novel_id { return false }
+  if saved.agent_id == @id and edited.agent_id == @id { return true }
+
+  // A director may hand it over, or decide on what's ready or signed, but leaves the request alone.
+  @is_director
+    and (edited.buyer, edited.requested, edited.ruled_out)
+      == (saved.buyer, saved.requested, saved.ruled_out)
+    and (edited.stage == saved.stage or saved.stage is :ready | :signed)
+}
+
+fn State.is_agent_of(self, actor: Actor, id: Str) -> Bool {
+  @negotiations.get(id) is some(negotiation) and negotiation.agent_id == actor.id
+}
+
+fn State.is_narrowed_exactly(self, was: Negotiation?, now: Negotiation?) -> Bool {
+  edited = now else return true
+  saved = was else return edited.ruled_out.is_empty()
+  edited.ruled_out == saved.ruled_out or edited.is_up_to_date(@sold(edited.novel_id))
+}
+
+fn State.is_signed_properly(self, actor: Actor, was: Negotiation?, now: Negotiation?) -> Bool {
+  deal = now else return true
+  if not deal.stage.was_signed() { return true }
+  saved = was else return false
+  if saved.stage.was_signed() { return true }
+
+  actor.is_director
+    and saved.stage is :ready
+    and not saved.needs_call_back(@sold(saved.novel_id))
+    and deal == Negotiation { ..saved, stage: :signed, signature: deal.signature }
+    and deal.signature?.director_id == actor.id
+}
+
+fn Actor.leaves_deal_alone(self, was: Negotiation?, now: Negotiation?) -> Bool {
+  deal = was else return true
+  if not deal.stage.was_signed() or now == deal { return true }
+  @is_director and now == Negotiation { ..deal, stage: :reverted }
+}
+
+fn State.was_signed(self, id: Str) -> Bool {
+  @negotiations.get(id) is some(negotiation) and negotiation.stage.was_signed()
+}
+
+fn State.has_new_history(self, before: State, id: Str) -> Bool {
+  @history.count_under(id) > before.history.count_under(id)
+}
