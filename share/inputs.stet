@@ -5,6 +5,24 @@ pub type Name = Text
 
 pub type Line = Text where it.char_count() <= 200, "Keep this to 200 characters."
 pub type Note = Text where it.char_count() <= 2_000, "Keep this to 2,000 characters."
+pub type Remark = Note where not it.is_blank(), "Write a few words."
 
 pub type Dollars = Int where 0 <= it <= 1_000_000_000, "Enter whole dollars, up to a billion."
 pub type Percent = Decimal(2) where 0 <= it <= 100, "Enter a percentage from 0 to 100."
+
+// Says an offer in words, as in "$12,000 advance, 7.5% royalty".
+pub fn describe_money(advance: Dollars?, royalty: Percent?) -> Text {
+  fee = if advance is some(amount) { "{dollars(amount)} advance" } else { "no advance yet" }
+  if royalty is some(rate) { "{fee}, {percent(rate)} royalty" } else { fee }
+}
+
+pub fn dollars(amount: Int) -> Text { "${amount.with_commas()}" }
+
+pub fn percent(rate: Percent) -> Text {
+  written = "{rate}"
+  "{written.strip_suffix(".00") else written.strip_suffix("0") else written}%"
+}
+
+expect describe_money(12_000, 7.5) == "$12,000 advance, 7.5% royalty"
+expect describe_money(none, none) == "no advance yet"
+expect percent(10) == "10%" and percent(0.25) == "0.25%"

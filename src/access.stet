@@ -1,9 +1,78 @@
 // Who may do what. Queries and mutations get their rows from these functions, and don't test the
-// user themselves.
+// user themselves. Those that are only for directors take `Staff`.
 import calls
+import server/backend { User }
+import server/private_rows { Private }
+import ./negotiation { Entry, Negotiation, Terms }
+import ./roles
 import ./state { Novel, State }
 
-// Everyone who is signed in may see every novel.
+// ## What everyone who is signed in may see
+
 pub fn novel(db: State, id: Str) -> Novel {
   db.novels.get(id) else fail calls.not_found("That novel isn't in the catalog.")
+}
+
+pub fn negotiation(db: State, id: Str) -> Negotiation {
+  db.negotiations.get(id) else fail calls.not_found("There's no such negotiation.")
+}
+
+// ## What's only for a negotiation's agent and the directors
+
+pub fn is_insider(db: State, user: User, id: Str) -> Bool {
+  roles.is_director(user.role) or db.negotiations.get(id)?.agent_id == user.id
+}
+
+// This is the only way to look inside a private row, as main.stet claims.
+pub fn unseal<T>(db: State, user: User, stored: Private<T>) -> read T? {
+  from stored
+
+  claim (result is not none)
+    == (user.role >= roles.Role.director.rank()
+      or db.negotiations.row(stored.owner)?.agent_id == user.id)
+
+  if not is_insider(db, user, stored.owner) { return none }
+  stored.read(private_rows.read_as(stored.owner))
+}
+
+pub fn terms(db: State, user: User, id: Str) -> Terms? {
+  stored = try db.terms.get(id)
+  copy try unseal(db, user, stored)
+}
+
+// Gives the newest first, with their ids.
+pub fn history(db: State, user: User, id: Str) -> List<(Text, Entry)> {
+  var entries = List<(Text, Entry)>()
+  for row in db.history.all().under(id).reversed() {
+    stored = row.value()
+    if unseal(db, user, stored) is some(entry) { entries.push((row.key().1, entry)) }
+  }
+
+  entries
+}
+
+pub fn check_may_add_note(db: State, user: User, id: Str) {
+  _ = negotiation(db, id)
+  if not is_insider(db, user, id) { fail not_yours() }
+}
+
+// ## What's only for its agent
+
+// Returns the negotiation if the caller may edit it.
+pub fn editable_negotiation(db: State, user_id: Str, id: Str) -> Negotiation {
+  saved = negotiation(db, id)
+  if saved.agent_id != user_id { fail not_yours() }
+  if saved.stage.was_signed() {
+    fail calls.forbidden("This has been signed, so it can't be changed.")
+  }
+
+  saved
+}
+
+pub fn own_terms(db: State, user: User, id: Str) -> Terms {
+  terms(db, user, id) else panic("a negotiation is saved with terms, and its agent may read them")
+}
+
+fn not_yours() -> calls.CallError {
+  calls.forbidden("This is another agent's negotiation, so you can't change it.")
 }

@@ -3,7 +3,11 @@ import server/scenarios { anonymous }
 import server/two_worlds
 import ./account { agent, first_director }
 import ./main { play }
+import ./novels { add_novel }
+import ./office { asking }
 import ./people { invited }
+import ./negotiations
+import ./history
 
 // This fails if a user can see or change what's another's, or use what's only for staff. It finds
 // each export by itself, so keep it when you replace the example. If the app is meant to share
@@ -13,6 +17,8 @@ test "each route keeps users apart" with scenarios {
   access_test.run(play, set_up_users, [
     :shared("/_calls/reset/*"),
     :shared("/_calls/novels/list"),
+    :shared("/_calls/negotiations/one"),
+    :shared_input("/_calls/negotiations/record", "novel_id"),
   ])
 }
 
@@ -38,6 +44,10 @@ fn set_up_users(name: Str) -> Customer {
   (user, signed_out, director) = (agent(name), agent("old-{name}"), first_director())
   expect signed_out.post("/_calls/sign_out", "").status() == 204
   (leaver, leaver_id) = invited("left-{name}", :director)
+  novel_id =
+    add_novel(director, "A novel", author: if name == access_test.names[0] { "A" } else { "B" })
+  id = user.send(Server.negotiations.record(novel_id, asking("Buyer of {name}", [:thai], [:audio])))
+  user.send(Server.history.add_note(id, "A note by {name}"))
   Customer {
     people: [user],
     staff: [copy director],  // They may see every user's data.

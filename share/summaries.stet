@@ -1,0 +1,47 @@
+// A negotiation as the page is shown it.
+import time
+import ./inputs { Dollars, Percent }
+import ./rights { Right }
+import ./stages { Stage }
+
+// `on_table` is what a deal bought, or else the requested rights that are unsold. `proposal` is
+// what the buyer last heard. `terms` is none for someone who may not see them.
+pub data Summary {
+  key id: Text,
+  novel_id: Text,
+  novel_title: Text,
+  buyer: Text,
+  agent: Text,
+  is_mine: Bool,
+  stage: Stage,
+  requested: List<Right>,
+  proposal: List<Right>,
+  on_table: List<Right>,
+  needs_call_back: Bool,
+  signed_at: Moment?,
+  terms: ShownTerms?,
+}
+
+pub data ShownTerms { contact: Text, advance: Dollars?, royalty: Percent?, follow_up: time.Date? }
+
+// All that a decision about a negotiation depends on. The page sends back the one that it showed,
+// and the decision is refused if any of it has changed.
+pub data Standing {
+  id: Text,
+  buyer: Text,
+  stage: Stage,
+  on_table: List<Right>,
+  advance: Dollars?,
+  royalty: Percent?,
+}
+
+pub fn Summary.standing(self) -> Standing {
+  Standing {
+    id: @id,
+    buyer: @buyer,
+    stage: @stage,
+    on_table: @on_table,
+    advance: @terms?.advance,
+    royalty: @terms?.royalty,
+  }
+}

@@ -1,0 +1,31 @@
+// What has happened to each negotiation, and people's notes on it.
+import server/backend { Tx, User }
+import server/private_rows { Private }
+import ../share/inputs { Note, Remark }
+import ./access
+import ./account
+import ./negotiation { Entry }
+import ./state { State }
+
+pub data ShownEntry { key id: Text, at: Moment, author: Text, event: Text, note: Text }
+
+// This is empty for someone who may not see it.
+export query of(user: User, db: State, id: Text) -> List<ShownEntry> {
+  access.history(db, user, id).map(((entry_id, entry)) => ShownEntry {
+    id: entry_id,
+    at: entry.at,
+    author: account.name_of(db, entry.author_id),
+    event: entry.event,
+    note: entry.note,
+  })
+}
+
+export mutation add_note(user: User, edit db: State, edit tx: Tx, id: Text, note: Remark) {
+  access.check_may_add_note(db, user, id)
+  record(edit db, edit tx, id, "added a note", note: note)
+}
+
+pub fn record(edit db: State, edit tx: Tx, id: Str, event: Str, note: Note = "") {
+  entry = Entry { at: tx.now, author_id: tx.user_id, event, note }
+  db.history.insert((id, tx.new_id()), Private(id, entry))
+}

@@ -1,0 +1,130 @@
+// An agent records a buyer's interest, and keeps it up to date.
+import calls { Edit }
+import server/backend { Tx, User }
+import server/private_rows { Private }
+import ../share/inputs { Dollars, Line, Name, Percent }
+import ../share/rights { Right }
+import ../share/summaries { Summary }
+import ./access
+import ./account
+import ./history
+import ./negotiation { Negotiation, Terms }
+import ./state { State }
+import ./summarize
+
+// What an agent fills in.
+pub data Interest {
+  buyer: Name,
+  contact: Line = "",
+  requested: List<Right>,
+  advance: Dollars? = none,
+  royalty: Percent? = none,
+}
+
+export query one(user: User, db: State, id: Text) -> Summary { summarize.one(db, user, id) }
+
+export query interest(user: User, db: State, id: Text) -> Interest {
+  saved = access.editable_negotiation(db, user.id, id)
+  as_interest(saved, access.own_terms(db, user, id))
+}
+
+// If some of the rights are sold, the buyer is due a call-back straight away.
+export mutation record(
+  _: User,
+  edit db: State,
+  edit tx: Tx,
+  novel_id: Text,
+  interest: Interest,
+) -> Text {
+  _ = access.novel(db, novel_id)
+  Interest { buyer, contact, advance, royalty, .. } = interest
+  requested = rights.in_order(interest.requested)
+  (id, added) = (tx.new_id(), Negotiation { novel_id, agent_id: tx.user_id, buyer, requested })
+  check_is_worth_opening(db, id, added)
+  db.negotiations.insert(id, added)
+  db.terms.insert(id, Private(id, Terms { contact, advance, royalty }))
+  history.record(edit db, edit tx, id, "recorded interest in {rights.describe(requested)}")
+  id
+}
+
+export mutation update(
+  user: User,
+  edit db: State,
+  edit tx: Tx,
+  id: Text,
+  change: Edit<Interest>,
+) -> Interest {
+  saved = access.editable_negotiation(db, tx.user_id, id)
+  terms = access.own_terms(db, user, id)
+  was = as_interest(saved, terms)
+  typed = change.over(was)
+  now = Interest { ..typed, requested: rights.in_order(typed.requested) }
+  if now == was { return now }
+
+  var edited = Negotiation { ..saved, buyer: now.buyer, requested: now.requested }
+  if edited != saved { check_is_worth_opening(db, id, edited) }
+
+  // Being ready means that the buyer has agreed to these very terms.
+  var changes = describe_changes(was, now)
+  if saved.stage is :ready and Interest { ..now, contact: was.contact } != was {
+    edited.stage = :negotiating
+    changes.push("took it off the signing desk")
+  }
+
+  db.negotiations.put(id, edited)
+  db.terms.put(id, Private(id, Terms {
+    ..terms,
+    contact: now.contact,
+    advance: now.advance,
+    royalty: now.royalty,
+  }))
+
+  history.record(edit db, edit tx, id, rights.spoken_list(changes))
+  now
+}
+
+// Refuses a request that has nothing for sale in it, or that would have a buyer bid against itself.
+pub fn check_is_worth_opening(db: State, id: Str, wanted: Negotiation) {
+  if wanted.requested.is_empty() {
+    fail calls.invalid("Choose at least one language and format.")
+  }
+
+  if wanted.narrowed(db.sold(wanted.novel_id)).is_empty() {
+    fail calls.invalid("All of those rights have been sold.")
+  }
+
+  for row in db.negotiations.all_with_key(it => it.novel, wanted.novel_id) {
+    other = row.value()
+    if row.key() == id or not other.stage.is_open { continue }
+    common = rights.shared(other.requested, wanted.requested)
+    if state.name_key(other.buyer) == state.name_key(wanted.buyer) and not common.is_empty() {
+      agent = account.name_of(db, other.agent_id)
+      fail calls.invalid(
+        "{agent} is already talking to {other.buyer} about {rights.describe(common)}."
+      )
+    }
+  }
+}
+
+fn as_interest(saved: Negotiation, terms: Terms) -> Interest {
+  Terms { contact, advance, royalty, .. } = terms
+  Interest { buyer: saved.buyer, contact, requested: saved.requested, advance, royalty }
+}
+
+fn describe_changes(was: Interest, now: Interest) -> List<Text> {
+  var changes = List<Text>()
+  if now.buyer != was.buyer {
+    changes.push("changed the buyer from {was.buyer} to {now.buyer}")
+  }
+
+  if now.contact != was.contact { changes.push("changed the contact") }
+  if now.requested != was.requested {
+    changes.push("changed the request to {rights.describe(now.requested)}")
+  }
+
+  if (now.advance, now.royalty) != (was.advance, was.royalty) {
+    changes.push("changed the offer to {inputs.describe_money(now.advance, now.royalty)}")
+  }
+
+  changes
+}

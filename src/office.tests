@@ -1,0 +1,42 @@
+// The people and the novel that the scenes start with, and shorthand for what they do.
+import server/scenarios { TestClient }
+import ../share/rights { Format, Language }
+import ../share/summaries { Summary }
+import ./account { agent, first_director }
+import ./negotiations { Interest }
+import ./novels { add_novel }
+import ./history
+
+// Mina and Joon are agents.
+pub type Office {
+  pub director: TestClient,
+  pub mina: TestClient,
+  pub joon: TestClient,
+  pub novel_id: Text,
+}
+
+pub fn open_office() -> Office {
+  director = first_director()
+  novel_id = add_novel(director, "The Ninth Tower")
+  Office { director, mina: agent("Mina"), joon: agent("Joon"), novel_id }
+}
+
+pub fn asking(
+  buyer: Str,
+  languages: [Language],
+  formats: [Format],
+  advance: Int = 10_000,
+) -> Interest {
+  Interest { buyer, requested: rights.block(languages, formats), advance }
+}
+
+pub fn Office.record(self, client: TestClient, interest: Interest) -> Text {
+  client.send(Server.negotiations.record(@novel_id, interest))
+}
+
+pub fn look_up(client: TestClient, id: Str) -> Summary { client.send(Server.negotiations.one(id)) }
+
+// Gives the newest first.
+pub fn events(client: TestClient, id: Str) -> List<Text> {
+  client.send(Server.history.of(id)).map(entry => "{entry.author} {entry.event}")
+}
