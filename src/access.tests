@@ -4,7 +4,7 @@ import server/two_worlds
 import ./account { agent, first_director }
 import ./main { play }
 import ./novels { add_novel }
-import ./office { asking }
+import ./office { asking, move_to }
 import ./people { invited }
 import ./negotiations
 import ./history
@@ -48,6 +48,7 @@ fn set_up_users(name: Str) -> Customer {
     add_novel(director, "A novel", author: if name == access_test.names[0] { "A" } else { "B" })
   id = user.send(Server.negotiations.record(novel_id, asking("Buyer of {name}", [:thai], [:audio])))
   user.send(Server.history.add_note(id, "A note by {name}"))
+  move_to(user, id, :negotiating)
   Customer {
     people: [user],
     staff: [copy director],  // They may see every user's data.

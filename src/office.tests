@@ -1,11 +1,14 @@
 // The people and the novel that the scenes start with, and shorthand for what they do.
+import calls { Seen }
 import server/scenarios { TestClient }
 import ../share/rights { Format, Language }
-import ../share/summaries { Summary }
+import ../share/stages { Stage }
+import ../share/summaries { Standing, Summary }
 import ./account { agent, first_director }
 import ./negotiations { Interest }
 import ./novels { add_novel }
 import ./history
+import ./progress
 
 // Mina and Joon are agents.
 pub type Office {
@@ -35,6 +38,14 @@ pub fn Office.record(self, client: TestClient, interest: Interest) -> Text {
 }
 
 pub fn look_up(client: TestClient, id: Str) -> Summary { client.send(Server.negotiations.one(id)) }
+
+pub fn standing(client: TestClient, id: Str) -> Seen<Standing> {
+  Seen.of(look_up(client, id).standing())
+}
+
+pub fn move_to(client: TestClient, id: Str, stage: Stage) {
+  client.send(Server.progress.move(standing(client, id), stage))
+}
 
 // Gives the newest first.
 pub fn events(client: TestClient, id: Str) -> List<Text> {

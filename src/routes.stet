@@ -7,6 +7,7 @@ import ./history
 import ./negotiations
 import ./novels
 import ./people
+import ./progress
 import ./reset
 import ./state { database }
 
@@ -24,6 +25,7 @@ pub fn add(edit router: backend.Router) {
   negotiations.add_routes(edit router)
   novels.add_routes(edit router)
   people.add_routes(edit router)
+  progress.add_routes(edit router)
   reset.add_routes(edit router)
   backend.add_sign_out(edit router, database)
   router.background(() => account_mail.send_links(database))
