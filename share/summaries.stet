@@ -45,3 +45,17 @@ pub fn Summary.standing(self) -> Standing {
     royalty: @terms?.royalty,
   }
 }
+
+// The open negotiations that lose something if this one is signed. `others` are the same novel's.
+pub fn Summary.rivals(self, others: [Summary]) -> List<Summary> {
+  others.filter(
+    other => other.id != @id and other.stage.is_open and rights.overlap(other.on_table, @on_table)
+  )
+}
+
+// What a director weighs before signing. A rival that appears or raises its bid stops the pen.
+pub data Signing { deal: Standing, rivals: List<Standing> }
+
+pub fn Summary.signing(self, others: [Summary]) -> Signing {
+  Signing { deal: @standing(), rivals: @rivals(others).map(rival => rival.standing()) }
+}

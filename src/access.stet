@@ -1,7 +1,7 @@
 // Who may do what. Queries and mutations get their rows from these functions, and don't test the
-// user themselves. Those that are only for directors take `Staff`.
+// user themselves. Those for the catalog and for accounts take `Staff`, which is a director.
 import calls
-import server/backend { User }
+import server/backend { Tx, User }
 import server/private_rows { Private }
 import ./negotiation { Entry, Negotiation, Terms }
 import ./roles
@@ -75,4 +75,11 @@ pub fn own_terms(db: State, user: User, id: Str) -> Terms {
 
 fn not_yours() -> calls.CallError {
   calls.forbidden("This is another agent's negotiation, so you can't change it.")
+}
+
+// ## What's only for directors
+
+pub fn negotiation_to_decide(db: State, tx: Tx, id: Str) -> Negotiation {
+  if not roles.is_director(tx.role) { fail calls.forbidden("Only a rights director can do that.") }
+  negotiation(db, id)
 }

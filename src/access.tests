@@ -1,30 +1,54 @@
+import calls { Edit }
+import time
 import server/access_test { Customer }
-import server/scenarios { anonymous }
+import server/scenarios { TestClient, anonymous }
 import server/two_worlds
+import ../share/rights { Language }
+import ../share/stages { Stage }
 import ./account { agent, first_director }
 import ./main { play }
 import ./novels { add_novel }
-import ./office { asking, move_to }
+import ./office { asking, move_to, open_office, sign, standing }
 import ./people { invited }
-import ./negotiations
+import ./negotiations { Interest }
 import ./history
+import ./progress
+import ./deals
 
-// This fails if a user can see or change what's another's, or use what's only for staff. It finds
-// each export by itself, so keep it when you replace the example. If the app is meant to share
-// something, list that here.
+// This fails if an agent can see or change what's another's, or use what's only for directors. It
+// finds each export by itself. The list has what everyone is meant to share.
 test "each route keeps users apart" with scenarios {
   set_time_limit(5m)
   access_test.run(play, set_up_users, [
     :shared("/_calls/reset/*"),
     :shared("/_calls/novels/list"),
     :shared("/_calls/negotiations/one"),
+    :shared("/_calls/negotiations/beside"),
     :shared_input("/_calls/negotiations/record", "novel_id"),
   ])
 }
 
-// The test above lets a `:shared` route send anything. This one plays a scene twice, changing only
-// a secret, and fails if any route then sends an outsider something different. Copy it for each
-// thing that your app hides, such as a private title or a bid.
+// The test above lets a `:shared` route send anything. Those below play a scene twice, changing
+// only a secret, and fail if any route then sends an outsider something different.
+test "an agent can't tell what a colleague's buyer has offered, or what's been noted"
+    with scenarios {
+  set_time_limit(5m)
+  two_worlds.run(play, worlds => {
+    office = open_office()
+    _ = office.record(office.joon, asking("Encre", [:thai], [:audio]))
+    was = asking("Lantern", [:thai], [:audio])
+    id = office.record(office.mina, was)
+    _ = worlds.secretly(owner: office.mina, outsiders: [copy office.joon, anonymous()], () => {
+      office.mina.send(Server.history.add_note(id, "They would go higher."))
+      _ = office.mina.send(
+        Server.progress.set_follow_up(id, Edit.of(none, time.Date.parse("2027-04-01")))
+      )
+      raised = Interest { ..was, contact: "Ploy", advance: 25_000, royalty: 9 }
+      office.mina.post_call(Server.negotiations.update(id, Edit.of(was, raised)))
+    })
+  })
+}
+
 test "only directors can tell what a member's email address is" with scenarios {
   set_time_limit(5m)
   two_worlds.run(play, worlds => {
@@ -44,16 +68,33 @@ fn set_up_users(name: Str) -> Customer {
   (user, signed_out, director) = (agent(name), agent("old-{name}"), first_director())
   expect signed_out.post("/_calls/sign_out", "").status() == 204
   (leaver, leaver_id) = invited("left-{name}", :director)
-  novel_id =
-    add_novel(director, "A novel", author: if name == access_test.names[0] { "A" } else { "B" })
-  id = user.send(Server.negotiations.record(novel_id, asking("Buyer of {name}", [:thai], [:audio])))
-  user.send(Server.history.add_note(id, "A note by {name}"))
-  move_to(user, id, :negotiating)
+  fill_book(name, user, director)
   Customer {
     people: [user],
     staff: [copy director],  // They may see every user's data.
-    staff_only: ["/_calls/people/*", "/_calls/novels/add", "/_calls/novels/update"],
+    staff_only: [
+      "/_calls/people/*", "/_calls/deals/*", "/_calls/novels/add", "/_calls/novels/update",
+    ],
     refused: [(signed_out, "/_calls/account/my_name")],
     leavers: [(leaver, director.new_call(Server.people.set_disabled(leaver_id, true)))],
   }
+}
+
+// Takes negotiations through every stage, so that the test has a working request for each export.
+// Everyone may see the novel, so it isn't given the user's name.
+fn fill_book(name: Str, user: TestClient, director: TestClient) {
+  novel_id = add_novel(director, if name == access_test.names[0] { "A novel" } else { "Another" })
+  ids = [Language.thai, :french, :german, :polish].map(language => {
+    id = user.send(
+      Server.negotiations.record(novel_id, asking("Buyer of {name}", [language], [:audio]))
+    )
+    for stage in [Stage.closed, :negotiating, :ready] { move_to(user, id, stage) }
+    id
+  })
+
+  user.send(Server.history.add_note(ids[0], "A note by {name}"))
+  director.send(Server.deals.send_back(standing(director, ids[0]), "Too low"))
+  sign(director, ids[1])
+  sign(director, ids[2])
+  director.send(Server.deals.revert(standing(director, ids[2]), "A mistake"))
 }

@@ -29,3 +29,13 @@ pub fn record(edit db: State, edit tx: Tx, id: Str, event: Str, note: Note = "")
   entry = Entry { at: tx.now, author_id: tx.user_id, event, note }
   db.history.insert((id, tx.new_id()), Private(id, entry))
 }
+
+// Tells other negotiations what a decision on `id` has done to them. Each notice is an id and an
+// event.
+pub fn notify(edit db: State, edit tx: Tx, id: Str, notices: [(Text, Text)]) {
+  for (other_id, event) in notices {
+    invariant db.history.count_in(:under(id)) == (old db).history.count_in(:under(id))
+
+    if other_id != id { record(edit db, edit tx, other_id, event) }
+  }
+}

@@ -23,6 +23,11 @@ pub data Interest {
 
 export query one(user: User, db: State, id: Text) -> Summary { summarize.one(db, user, id) }
 
+// Every negotiation for the same novel as this one, including itself.
+export query beside(user: User, db: State, id: Text) -> List<Summary> {
+  summarize.for_novel(db, user, access.negotiation(db, id).novel_id)
+}
+
 export query interest(user: User, db: State, id: Text) -> Interest {
   saved = access.editable_negotiation(db, user.id, id)
   as_interest(saved, access.own_terms(db, user, id))

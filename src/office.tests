@@ -3,12 +3,13 @@ import calls { Seen }
 import server/scenarios { TestClient }
 import ../share/rights { Format, Language }
 import ../share/stages { Stage }
-import ../share/summaries { Standing, Summary }
+import ../share/summaries { Signing, Standing, Summary }
 import ./account { agent, first_director }
 import ./negotiations { Interest }
 import ./novels { add_novel }
 import ./history
 import ./progress
+import ./deals
 
 // Mina and Joon are agents.
 pub type Office {
@@ -46,6 +47,18 @@ pub fn standing(client: TestClient, id: Str) -> Seen<Standing> {
 pub fn move_to(client: TestClient, id: Str, stage: Stage) {
   client.send(Server.progress.move(standing(client, id), stage))
 }
+
+pub fn Office.ready(self, client: TestClient, interest: Interest) -> Text {
+  id = @record(client, interest)
+  move_to(client, id, :ready)
+  id
+}
+
+pub fn signing(client: TestClient, id: Str) -> Seen<Signing> {
+  Seen.of(look_up(client, id).signing(client.send(Server.negotiations.beside(id))))
+}
+
+pub fn sign(client: TestClient, id: Str) { client.send(Server.deals.sign(signing(client, id))) }
 
 // Gives the newest first.
 pub fn events(client: TestClient, id: Str) -> List<Text> {

@@ -1,0 +1,91 @@
+// What a director decides: signing a deal, sending it back to its agent, and reverting it.
+import calls { Seen }
+import server/backend { Tx, User }
+import ../share/inputs { Remark }
+import ../share/rights { Right }
+import ../share/summaries { Signing, Standing }
+import ./access
+import ./history
+import ./negotiation { Negotiation, Signature }
+import ./state { State }
+import ./summarize
+
+// Changes are saved one at a time. So of two signings that arrive together, the second finds that
+// the first has bought its rights.
+export mutation sign(user: User, edit db: State, edit tx: Tx, seen: Seen<Signing>) {
+  id = seen.value.deal.id
+  saved = access.negotiation_to_decide(db, tx, id)
+  check_can_sign(saved, db.sold(saved.novel_id))
+  (deal, others) = (summarize.one(db, user, id), summarize.for_novel(db, user, saved.novel_id))
+  seen.check_unchanged(deal.signing(others))
+
+  signature = Signature { director_id: tx.user_id, at: tx.now }
+  db.negotiations.put(id, Negotiation { ..saved, stage: :signed, signature })
+  notices = deal.rivals(others).map(rival => {
+    lost = rights.shared(rival.on_table, deal.on_table)
+    (rival.id, "sold {rights.describe(lost)} to {saved.buyer}")
+  })
+
+  history.notify(edit db, edit tx, id, notices)
+  history.record(edit db, edit tx, id, "signed the deal for {rights.describe(deal.on_table)}")
+}
+
+// The rules would all hold if nothing could be signed, so this claims just when it can.
+fn check_can_sign(saved: Negotiation, sold: [Right]) {
+  claim succeeds == (saved.stage is :ready and not saved.needs_call_back(sold))
+
+  if saved.stage is :signed { fail calls.invalid("This deal has already been signed.") }
+  if saved.stage is not :ready {
+    fail calls.invalid("Its agent hasn't marked this as ready to sign.")
+  }
+
+  if not saved.needs_call_back(sold) { return }
+
+  lost = rights.shared(saved.proposal(), sold)
+  reason = if lost.is_empty() {
+    "What's on the table has changed"
+  } else {
+    "Another buyer has signed for {rights.describe(lost)}"
+  }
+
+  fail calls.invalid("{reason}, so this wasn't signed. {saved.buyer} needs a call-back first.")
+}
+
+export mutation send_back(
+  user: User,
+  edit db: State,
+  edit tx: Tx,
+  seen: Seen<Standing>,
+  reason: Remark,
+) {
+  id = seen.value.id
+  saved = access.negotiation_to_decide(db, tx, id)
+  if saved.stage is not :ready { fail calls.invalid("This isn't waiting to be signed.") }
+  summarize.check_seen(db, user, seen)
+  db.negotiations.put(id, Negotiation { ..saved, stage: :negotiating })
+  history.record(edit db, edit tx, id, "sent it back", note: reason)
+}
+
+// The deal stays in the book, and its rights are for sale again.
+export mutation revert(
+  user: User,
+  edit db: State,
+  edit tx: Tx,
+  seen: Seen<Standing>,
+  reason: Remark,
+) {
+  id = seen.value.id
+  saved = access.negotiation_to_decide(db, tx, id)
+  if saved.stage is not :signed { fail calls.invalid("This isn't a deal that's in force.") }
+  summarize.check_seen(db, user, seen)
+
+  db.negotiations.put(id, Negotiation { ..saved, stage: :reverted })
+  (deal, others) = (summarize.one(db, user, id), summarize.for_novel(db, user, saved.novel_id))
+  notices = deal.rivals(others).map(rival => {
+    freed = rights.shared(rival.on_table, deal.on_table)
+    (rival.id, "put {rights.describe(freed)} back on the table")
+  })
+
+  history.notify(edit db, edit tx, id, notices)
+  history.record(edit db, edit tx, id, "reverted the deal", note: reason)
+}
