@@ -8,7 +8,7 @@ import ../share/stages { Stage }
 import ./account { agent, first_director }
 import ./main { play }
 import ./novels { add_novel }
-import ./office { asking, move_to, open_office, sign, standing }
+import ./office { asking, move_to, narrow, open_office, sign, standing }
 import ./people { invited }
 import ./negotiations { Interest }
 import ./history
@@ -94,7 +94,13 @@ fn fill_book(name: Str, user: TestClient, director: TestClient) {
 
   user.send(Server.history.add_note(ids[0], "A note by {name}"))
   director.send(Server.deals.send_back(standing(director, ids[0]), "Too low"))
+  rivals = ["First", "Second"].map(which => {
+    interest = asking("{which} rival of {name}", [:french], [:comics, :audio])
+    user.send(Server.negotiations.record(novel_id, interest))
+  })
+
   sign(director, ids[1])
+  narrow(user, rivals[0])
   sign(director, ids[2])
   director.send(Server.deals.revert(standing(director, ids[2]), "A mistake"))
 }

@@ -10,6 +10,7 @@ import ./novels { add_novel }
 import ./history
 import ./progress
 import ./deals
+import ./call_backs
 
 // Mina and Joon are agents.
 pub type Office {
@@ -59,6 +60,15 @@ pub fn signing(client: TestClient, id: Str) -> Seen<Signing> {
 }
 
 pub fn sign(client: TestClient, id: Str) { client.send(Server.deals.sign(signing(client, id))) }
+
+// Has Mina bring a buyer, and the director sign.
+pub fn Office.sell(self, buyer: Str, languages: [Language], formats: [Format]) {
+  sign(@director, @ready(@mina, asking(buyer, languages, formats)))
+}
+
+pub fn narrow(client: TestClient, id: Str) {
+  client.send(Server.call_backs.narrow(standing(client, id), 5_000))
+}
 
 // Gives the newest first.
 pub fn events(client: TestClient, id: Str) -> List<Text> {

@@ -3,6 +3,7 @@ import server/backend
 import server/http
 import ./account
 import ./account_mail
+import ./call_backs
 import ./deals
 import ./history
 import ./negotiations
@@ -22,6 +23,7 @@ pub fn config() -> http.Config {
 // A file's add_routes serves its queries and mutations.
 pub fn add(edit router: backend.Router) {
   account.add_routes(edit router)
+  call_backs.add_routes(edit router)
   deals.add_routes(edit router)
   history.add_routes(edit router)
   negotiations.add_routes(edit router)

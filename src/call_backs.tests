@@ -1,0 +1,81 @@
+import calls { Edit }
+import server/scenarios
+import ./main { play }
+import ./negotiations { Interest }
+import ./office { asking, events, look_up, move_to, narrow, open_office, sign, standing }
+import ./deals
+
+with scenarios
+
+test "a narrowed proposal is what was requested and is unsold, and that's what gets signed" {
+  play(() => {
+    office = open_office()
+    id = office.ready(office.joon, asking("Paper Crane", [:english, :thai], [:comics, :audio]))
+    office.sell("Lantern", [:thai, :german], [:audio])
+    expect sign(office.director, id) fails e
+      and e.message.ends_with("Paper Crane needs a call-back first.")
+
+    office.joon.send(Server.call_backs.narrow(standing(office.joon, id), 7_500))
+    narrowed = look_up(office.joon, id)
+    expect narrowed.stage is :negotiating and not narrowed.needs_call_back
+    expect events(office.joon, id)[0]
+      == "Joon called back and proposed comics and audio in English; comics in Thai ($7,500 advance)"
+
+    move_to(office.joon, id, :ready)
+    sign(office.director, id)
+    expect look_up(office.mina, id).on_table.map(right => right.label())
+      == ["English comics", "English audio", "Thai comics"]
+  })
+}
+
+test "a sale during the call is refused, and one after it asks for another call" {
+  play(() => {
+    office = open_office()
+    id = office.record(office.joon, asking("Paper Crane", [:english], rights.Format.all))
+    office.sell("Lantern", [:english], [:audio])
+    stale = standing(office.joon, id)
+    office.sell("Encre", [:english], [:comics])
+    expect office.joon.send(Server.call_backs.narrow(stale, none)) fails e
+      and e.code == "changed_elsewhere"
+    narrow(office.joon, id)
+    expect narrow(office.joon, id) fails e and e.message == "This buyer isn't due a call-back."
+
+    office.sell("Tidewater", [:english], [:translation])
+    expect look_up(office.joon, id).needs_call_back
+    expect narrow(office.joon, id) fails e and e.message.starts_with("Nothing that they asked for")
+    move_to(office.joon, id, :closed)
+    expect not look_up(office.joon, id).needs_call_back
+    expect move_to(office.joon, id, :inquiry) fails e
+      and e.message == "All of those rights have been sold."
+  })
+}
+
+test "only its agent records a call-back, and an edit doesn't stand in for one" {
+  play(() => {
+    office = open_office()
+    office.sell("Lantern", [:thai], [:audio])
+    was = asking("Paper Crane", [:thai], [:comics, :audio])
+    id = office.record(office.joon, was)
+    expect narrow(office.mina, id) fails e and e.kind is :forbidden
+    expect narrow(office.director, id) fails e and e.kind is :forbidden
+
+    wider = Interest { ..was, requested: rights.block([:thai], rights.Format.all) }
+    _ = office.joon.send(Server.negotiations.update(id, Edit.of(was, wider)))
+    expect move_to(office.joon, id, :ready) fails e
+      and e.message.ends_with("call Paper Crane back first.")
+  })
+}
+
+test "a buyer who gave up a right is called again when it comes back" {
+  play(() => {
+    office = open_office()
+    id = office.record(office.joon, asking("Paper Crane", [:thai], [:comics, :audio]))
+    deal = office.ready(office.mina, asking("Lantern", [:thai], [:audio]))
+    sign(office.director, deal)
+    narrow(office.joon, id)
+    office.director.send(Server.deals.revert(standing(office.director, deal), "Unpaid."))
+    expect look_up(office.joon, id).needs_call_back
+    narrow(office.joon, id)
+    expect look_up(office.joon, id).proposal == rights.block([:thai], [:comics, :audio])
+  })
+}
