@@ -59,3 +59,9 @@ pub data Signing { deal: Standing, rivals: List<Standing> }
 pub fn Summary.signing(self, others: [Summary]) -> Signing {
   Signing { deal: @standing(), rivals: @rivals(others).map(rival => rival.standing()) }
 }
+
+// Says what an open negotiation can still have, what a deal bought, or what a closed one asked for.
+pub fn Summary.describe_rights(self) -> Text {
+  if @stage is :closed { return rights.describe(@requested) }
+  if @on_table.is_empty() { "nothing left" } else { rights.describe(@on_table) }
+}

@@ -9,6 +9,39 @@
 
 .pair { display: grid; grid-template-columns: repeat(auto-fit, minmax(11rem, 1fr)); gap: 1rem }
 
+.cards { display: grid; gap: .6rem; padding: 0; list-style: none }
+.eyebrow { font: 600 .75rem var(--font-sans); letter-spacing: .06em; text-transform: uppercase; color: var(--muted-foreground) }
+.buyer { font-weight: 600; color: inherit; text-decoration: none; overflow-wrap: anywhere }
+.buyer:hover { text-decoration: underline }
+.sentence::first-letter { text-transform: uppercase }
+
+/* Grids of rights. A cell's state shows in its fill and its edge, and not only in its hue. */
+.rights-grid { width: 100%; table-layout: fixed; border-collapse: separate; border-spacing: 3px; font-size: .85rem }
+.rights-grid :is(th, td) { height: auto; padding: 0; border: 0; background: none }
+.rights-grid tr:hover { background: none }
+.rights-grid thead th { padding-block: .25rem; text-align: center }
+.rights-grid thead td { width: min(9.5rem, 26vw) }
+.rights-grid tbody th { padding-inline-end: .5rem; font-weight: 500; line-height: 1.1; color: var(--foreground); white-space: normal }
+.rights-grid .cell { display: flex; align-items: center; justify-content: center; gap: .35rem; width: 100%; height: 2.1rem; padding: 0 .4rem; border-radius: 5px; font-size: inherit }
+.rights-grid .cell > span { overflow: hidden; text-overflow: ellipsis; white-space: nowrap }
+.rights-grid svg { flex: none; width: .95rem; height: .95rem }
+.format-name { display: inline-flex; align-items: center; gap: .35rem }
+@media (max-width: 40rem) {
+  .rights-grid { font-size: .75rem }
+  .rights-grid thead td { width: 4.8rem }
+  .format-name svg, .market .cell svg { display: none }
+}
+
+.cell { border: 1px solid transparent }
+.is-sold { background: light-dark(#2b3470, #aab4f2); color: light-dark(#fff, #14183a); font-weight: 600 }
+.is-contested { background: light-dark(#fbcf6b, #7a5208); border-color: light-dark(#d99a1c, #c48d1f); color: light-dark(#4a3000, #ffe9b8); font-weight: 600 }
+.is-wanted { background: light-dark(#dff2e6, #17382a); border-color: light-dark(#8cc7a3, #35785a); color: light-dark(#17553a, #b5e6cb) }
+.is-free { background: light-dark(#f6f5f2, #232220); border-color: light-dark(#e5e2dc, #34322f); color: var(--muted-foreground) }
+
+.legend { display: flex; flex-wrap: wrap; gap: .25rem .7rem; font-size: .8rem }
+.legend > span { display: inline-flex; align-items: center; gap: .25rem }
+.legend i { width: .75rem; height: .75rem; border-radius: 3px }
+
 /* Signing in */
 .sign-in { width: 100%; max-width: 26rem; margin: 8vh auto 0 }
 .signed-out { visibility: hidden }

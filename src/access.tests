@@ -22,6 +22,7 @@ test "each route keeps users apart" with scenarios {
   access_test.run(play, set_up_users, [
     :shared("/_calls/reset/*"),
     :shared("/_calls/novels/list"),
+    :shared("/_calls/novels/board"),
     :shared("/_calls/negotiations/one"),
     :shared("/_calls/negotiations/beside"),
     :shared_input("/_calls/negotiations/record", "novel_id"),

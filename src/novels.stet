@@ -2,17 +2,31 @@
 import calls { Edit }
 import unicode
 import server/backend { Staff, Tx, User }
+import ../share/market { Market }
+import ../share/summaries { Summary }
 import ./access
 import ./state { State }
+import ./summarize
 
 pub type Novel = state.Novel
 
-pub data ListedNovel { key id: Text, novel: Novel }
+pub data ListedNovel { key id: Text, novel: Novel, market: Market }
 
-export query list(_: User, db: State) -> List<ListedNovel> {
-  db.novels.all()
-    .map(row => ListedNovel { id: row.key(), novel: row.value() })
-    .sorted_by(listed => unicode.lower(listed.novel.title))
+// A novel with all of its negotiations, from which the page draws its grid.
+pub data Board { novel: Novel, negotiations: List<Summary> }
+
+export query list(user: User, db: State) -> List<ListedNovel> {
+  listed = db.novels.all().map(row => ListedNovel {
+    id: row.key(),
+    novel: row.value(),
+    market: Market(summarize.for_novel(db, user, row.key())),
+  })
+
+  listed.sorted_by(it => unicode.lower(it.novel.title))
+}
+
+export query board(user: User, db: State, id: Text) -> Board {
+  Board { novel: access.novel(db, id), negotiations: summarize.for_novel(db, user, id) }
 }
 
 // allow(mass-assignment): A director may set every field of a novel.

@@ -12,7 +12,7 @@ pub fn add_novel(director: TestClient, title: Str, author: Str = "Han Seo-yun") 
 test "a director adds a novel, and everyone can find it by either title" with test_tabs {
   play(() => {
     director = first_director()
-    tab = director.open_tab("/")
+    tab = director.open_tab("/novels")
     expect tab.has_text(css(".empty"), "The catalog is empty.")
     tab.click("Add a novel")
     tab.type("Title", "The Ninth Tower")
@@ -21,7 +21,7 @@ test "a director adds a novel, and everyone can find it by either title" with te
     tab.click("Add to catalog")
     _ = add_novel(director, "moonlit Ledger")
 
-    catalog = agent("mina").open_tab("/")
+    catalog = agent("mina").open_tab("/novels")
     expect catalog.texts(css(".shelf h2")) == ["moonlit Ledger", "The Ninth Tower"]
     expect not catalog.is_visible("Add a novel")
     catalog.type("Search novels", each("ninth", "아홉", "baek"))

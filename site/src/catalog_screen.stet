@@ -4,9 +4,12 @@ import text_search
 import ../../src/account
 import ../../src/novels { ListedNovel, Novel }
 import ./layout { Shell }
+import ./market_grid { Tally, Thumbnail }
 import ./novel_form { NewNovelDialog }
 
-view CatalogScreen(edit search: Text = "") at "/" in Shell {
+view FirstScreen() at "/" in Shell { <a href="/novels">"Go to the novels"</a> }
+
+view CatalogScreen(edit search: Text = "") at "/novels" in Shell {
   live catalog = await Server.novels.list()
   live is_director = await Server.account.is_director()
   live found = @catalog.filter(listed => is_match(listed.novel, @search))
@@ -18,7 +21,7 @@ view CatalogScreen(edit search: Text = "") at "/" in Shell {
       <h1>"Novels"</h1>
       <p>"{@catalog.size.with_noun("title", "titles")} in the catalog"</p>
     </hgroup>
-    <input type="search" aria-label="Search novels" placeholder="Search" value={edit @search}/>
+    <div class="search"><input type="search" aria-label="Search novels" placeholder="Search" value={edit @search}/></div>
     if @is_director {
       <button class="primary" on.click={@is_adding = true}>
         <Icon name={icons.plus}/>
@@ -47,9 +50,11 @@ fn is_match(novel: Novel, search: Str) -> Bool {
 view NovelCard(listed: ListedNovel) {
   <li class="card">
     <hgroup>
-      <h2>{listed.novel.title}</h2>
+      <h2><a href="/novels/{listed.id}">{listed.novel.title}</a></h2>
       <p>{byline(listed.novel)}</p>
     </hgroup>
+    <Thumbnail grid={listed.market}/>
+    <Tally grid={listed.market}/>
   </li>
 }
 

@@ -4,6 +4,7 @@ import icons { Icon }
 import router
 import widgets/menus
 import widgets/toasts
+import widgets/tooltips
 import ../../src/account
 import ./sign_in { SignInAgain }
 
@@ -16,6 +17,7 @@ pub view Layout(children: view()) {
   <div class.signed-out={Server.session_ended}>
     children()
     <toasts.ToastList/>
+    <tooltips.Tooltips/>
   </div>
 
   // The last title wins, and the screen's may be private.
@@ -36,7 +38,9 @@ pub view Shell(children: view()) in Layout {
     <header>
       <a class="brand" href="/"><Icon name={icons.stamp}/>"Rights Still on the Table"</a>
       <nav>
-        <a href="/" aria-current={current_if("")}><Icon name={icons.library}/>"Novels"</a>
+        <a href="/novels" aria-current={current_if("novels")}>
+          <Icon name={icons.library}/>"Novels"
+        </a>
       </nav>
       <menus.Menu class="ghost" aria-label="Your menu">
         view label() {

@@ -23,6 +23,25 @@ pub view NewNovelDialog(on.close) {
   </dialog.Dialog>
 }
 
+pub view EditNovelDialog(id: Text, novel: Novel, on.close) {
+  var draft = Draft.of(novel)
+
+  <dialog.Dialog aria-label="Edit this novel" on.close={on.close()}>
+    <form
+      edits={edit @draft}
+      key={id}
+      on.submit={
+        await Server.novels.update(id, form)
+        on.close()
+      }
+    >
+      <h2>"Edit this novel"</h2>
+      <NovelFields novel={edit @draft}/>
+      <FormButtons accept="Save" on.cancel={on.close()}/>
+    </form>
+  </dialog.Dialog>
+}
+
 view NovelFields(edit novel: Draft<Novel>) {
   <Field label="Title" value={edit @novel.title} required autofocus/>
   <Field label="Korean title" lang="ko" value={edit @novel.korean_title}/>
