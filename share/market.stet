@@ -6,7 +6,7 @@ import ./summaries { Summary }
 pub table Status | label: Str {
   sold           | "Sold"
   contested      | "Contested"
-  wanted         | "Free, one buyer"
+  wanted         | "Wanted"
   free           | "Free"
 }
 

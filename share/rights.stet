@@ -41,6 +41,14 @@ pub const all: List<Right> = block(Language.all, Format.all)
 // Gives each right once, in the grid's order, so that two lists of the same rights are equal.
 pub fn in_order(rights: [Right]) -> List<Right> { all.filter(right => rights.has(right)) }
 
+pub fn languages_in(rights: [Right]) -> List<Language> {
+  Language.all.filter(language => rights.any(right => right.language == language))
+}
+
+pub fn formats_in(rights: [Right]) -> List<Format> {
+  Format.all.filter(format => rights.any(right => right.format == format))
+}
+
 pub fn without(rights: [Right], gone: [Right]) -> List<Right> {
   claim every right: Right {
     result.has(right) == (rights.has(right) and not gone.has(right))

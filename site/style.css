@@ -5,15 +5,23 @@
 :root { --font-heading: "Iowan Old Style", Charter, Georgia, "Noto Serif KR", "Liberation Serif", serif }
 
 .with-aside { display: grid; grid-template-columns: minmax(0, 1fr); gap: 1.5rem; align-items: start }
-@media (min-width: 60rem) { .with-aside { grid-template-columns: minmax(0, 1fr) 23rem } }
+@media (min-width: 60rem) {
+  .with-aside { grid-template-columns: minmax(0, 1fr) 23rem }
+  .sticky { position: sticky; top: 4.5rem }
+}
 
-.pair { display: grid; grid-template-columns: repeat(auto-fit, minmax(11rem, 1fr)); gap: 1rem }
+.pair { display: grid; grid-template-columns: repeat(auto-fit, minmax(8.5rem, 1fr)); gap: 1rem }
 
 .cards { display: grid; gap: .6rem; padding: 0; list-style: none }
 .eyebrow { font: 600 .75rem var(--font-sans); letter-spacing: .06em; text-transform: uppercase; color: var(--muted-foreground) }
 .buyer { font-weight: 600; color: inherit; text-decoration: none; overflow-wrap: anywhere }
 .buyer:hover { text-decoration: underline }
 .sentence::first-letter { text-transform: uppercase }
+.facts { display: grid; gap: .7rem }
+.facts:empty { display: none }
+.facts dt { font-size: .8rem; font-weight: 600 }
+.facts dt:not(.warning, .danger, .success) { color: var(--muted-foreground) }
+.facts dd { margin: 0; overflow-wrap: anywhere }
 
 /* Grids of rights. A cell's state shows in its fill and its edge, and not only in its hue. */
 .rights-grid { width: 100%; table-layout: fixed; border-collapse: separate; border-spacing: 3px; font-size: .85rem }

@@ -25,6 +25,7 @@ test "each route keeps users apart" with scenarios {
     :shared("/_calls/novels/board"),
     :shared("/_calls/negotiations/one"),
     :shared("/_calls/negotiations/beside"),
+    :shared("/_calls/negotiations/buyers"),
     :shared_input("/_calls/negotiations/record", "novel_id"),
   ])
 }

@@ -28,6 +28,12 @@ export query beside(user: User, db: State, id: Text) -> List<Summary> {
   summarize.for_novel(db, user, access.negotiation(db, id).novel_id)
 }
 
+export query buyers(_: User, db: State) -> List<Text> {
+  var names = Map<Text, Text>()
+  for row in db.negotiations.all() { names[state.name_key(row.value().buyer)] = row.value().buyer }
+  names.values().sorted()
+}
+
 export query interest(user: User, db: State, id: Text) -> Interest {
   saved = access.editable_negotiation(db, user.id, id)
   as_interest(saved, access.own_terms(db, user, id))

@@ -5,6 +5,7 @@ import site
 import ./layout { Porch }
 import ./account_screen
 import ./catalog_screen
+import ./interest_screens
 import ./novel_screen
 import ./people_screen
 import ./reset_screens

@@ -21,7 +21,9 @@ view CatalogScreen(edit search: Text = "") at "/novels" in Shell {
       <h1>"Novels"</h1>
       <p>"{@catalog.size.with_noun("title", "titles")} in the catalog"</p>
     </hgroup>
-    <div class="search"><input type="search" aria-label="Search novels" placeholder="Search" value={edit @search}/></div>
+    <div class="search">
+      <input type="search" aria-label="Search novels" placeholder="Search" value={edit @search}/>
+    </div>
     if @is_director {
       <button class="primary" on.click={@is_adding = true}>
         <Icon name={icons.plus}/>

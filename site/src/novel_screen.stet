@@ -28,6 +28,9 @@ view NovelScreen(id: Text) at "/novels/{id}" in Shell {
         <Icon name={icons.pencil}/>"Edit novel"
       </button>
     }
+    <a class="button primary" href="/novels/{id}/interest">
+      <Icon name={icons.plus}/>"Record interest"
+    </a>
   </header>
   if not @board.novel.pitch.is_blank() { <p class="pitch">{@board.novel.pitch}</p> }
   <div class="with-aside">
