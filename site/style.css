@@ -12,6 +12,7 @@
 
 .pair { display: grid; grid-template-columns: repeat(auto-fit, minmax(8.5rem, 1fr)); gap: 1rem }
 
+.inline-form { display: grid; grid-template-columns: minmax(0, 1fr) auto; gap: .5rem; align-items: end }
 .cards { display: grid; gap: .6rem; padding: 0; list-style: none }
 .eyebrow { font: 600 .75rem var(--font-sans); letter-spacing: .06em; text-transform: uppercase; color: var(--muted-foreground) }
 .buyer { font-weight: 600; color: inherit; text-decoration: none; overflow-wrap: anywhere }

@@ -6,6 +6,7 @@ import ./layout { Porch }
 import ./account_screen
 import ./catalog_screen
 import ./interest_screens
+import ./negotiation_screen
 import ./novel_screen
 import ./people_screen
 import ./reset_screens

@@ -1,0 +1,76 @@
+// One negotiation: what the buyer wants, what's left of it, and what signing would do to others.
+import ../../share/market { Market }
+import ../../share/stages { Stage }
+import ../../share/summaries { Summary }
+import ../../src/history
+import ../../src/negotiations
+import ./badges { StageBadge }
+import ./impact { Impact }
+import ./layout { Shell }
+import ./request_grid { RequestGrid }
+import ./terms_card { TermsCard }
+import ./timeline { Timeline }
+
+view NegotiationScreen(id: Text) at "/negotiations/{id}" in Shell {
+  live beside = await Server.negotiations.beside(id)
+  live entries = await Server.history.of(id)
+
+  // This comes from the same reply as its rivals, so that they can't be from different moments.
+  summary = @beside.first_where(it => it.id == id) else return
+
+  <title>"{summary.buyer} · {summary.novel_title}"</title>
+  <header>
+    <hgroup>
+      <h1>{summary.buyer}</h1>
+      <p>
+        <a href="/novels/{summary.novel_id}">{summary.novel_title}</a>" "
+        <StageBadge summary={summary}/>
+      </p>
+    </hgroup>
+  </header>
+  if summary.stage.is_open or summary.stage is :signed { <Steps stage={summary.stage}/> }
+  <div class="with-aside">
+    <div class="stack">
+      <RightsCard summary={summary} beside={@beside}/>
+      if summary.stage.is_open and not summary.on_table.is_empty() {
+        <section class="card stack">
+          <h2>"If {summary.buyer} signs"</h2>
+          <Impact deal={summary} beside={@beside}/>
+        </section>
+      }
+    </div>
+    <div class="stack">
+      <TermsCard summary={summary}/>
+      if summary.terms is not none { <Timeline id={id} entries={@entries}/> }
+    </div>
+  </div>
+}
+
+const steps: List<Stage> = [:inquiry, :negotiating, :ready, :signed]
+
+view Steps(stage: Stage) {
+  <ol class="steps" aria-label="Progress">
+    for step in steps key step {
+      <li class.reached={Int(step) <= Int(stage)} aria-current={if step == stage { "step" }}>
+        {step.label}
+      </li>
+    }
+  </ol>
+}
+
+table rights_heading(stage: Stage) -> Str {
+  :signed   => "Exclusive rights"
+  :reverted => "What the deal had"
+  :closed   => "What they asked for"
+  else      => "Still on the table"
+}
+
+view RightsCard(summary: Summary, beside: List<Summary>) {
+  <section class="card stack own-rights">
+    <hgroup>
+      <h2>{rights_heading(summary.stage)}</h2>
+      <p class="sentence">{summary.describe_rights()}</p>
+    </hgroup>
+    <RequestGrid summary={summary} contested={Market(beside).contested}/>
+  </section>
+}
