@@ -14,6 +14,7 @@
 
 .inline-form { display: grid; grid-template-columns: minmax(0, 1fr) auto; gap: .5rem; align-items: end }
 .cards { display: grid; gap: .6rem; padding: 0; list-style: none }
+.call-back { border-inline-start: 4px solid light-dark(#cf4a3a, #e58a7e) }
 .eyebrow { font: 600 .75rem var(--font-sans); letter-spacing: .06em; text-transform: uppercase; color: var(--muted-foreground) }
 .buyer { font-weight: 600; color: inherit; text-decoration: none; overflow-wrap: anywhere }
 .buyer:hover { text-decoration: underline }

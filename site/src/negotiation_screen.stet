@@ -4,7 +4,9 @@ import ../../share/stages { Stage }
 import ../../share/summaries { Summary }
 import ../../src/history
 import ../../src/negotiations
+import ./agent_actions { AgentActions }
 import ./badges { StageBadge }
+import ./call_back { CallButtons, CallScript }
 import ./impact { Impact }
 import ./layout { Shell }
 import ./request_grid { RequestGrid }
@@ -27,10 +29,12 @@ view NegotiationScreen(id: Text) at "/negotiations/{id}" in Shell {
         <StageBadge summary={summary}/>
       </p>
     </hgroup>
+    if summary.is_mine { <AgentActions summary={summary}/> }
   </header>
   if summary.stage.is_open or summary.stage is :signed { <Steps stage={summary.stage}/> }
   <div class="with-aside">
     <div class="stack">
+      if summary.needs_call_back { <CallBackCard summary={summary}/> }
       <RightsCard summary={summary} beside={@beside}/>
       if summary.stage.is_open and not summary.on_table.is_empty() {
         <section class="card stack">
@@ -56,6 +60,16 @@ view Steps(stage: Stage) {
       </li>
     }
   </ol>
+}
+
+view CallBackCard(summary: Summary) {
+  <section class="card stack call-back">
+    <h2>
+      if summary.is_mine { "Call them back" } else { "{summary.agent} has to call them back" }
+    </h2>
+    <CallScript summary={summary}/>
+    if summary.is_mine { <CallButtons summary={summary}/> }
+  </section>
 }
 
 table rights_heading(stage: Stage) -> Str {

@@ -1,0 +1,89 @@
+import test_tabs { BrowserTab, css }
+import server/scenarios { becomes_true, wait }
+import ./main { play }
+import ./negotiation_screen { own_grid }
+import ./office { asking, look_up, open_office }
+import ../share/rights
+
+with scenarios, test_tabs
+
+fn step(tab: BrowserTab) -> List<Text> { tab.texts(css(".steps [aria-current]")) }
+
+test "an agent moves their negotiation along, and nobody else is offered that" {
+  play(() => {
+    office = open_office()
+    id = office.record(office.mina, asking("Lantern", [:thai], [:audio]))
+    for other in [copy office.joon, copy office.director] {
+      theirs = other.open_tab("/negotiations/{id}")
+      expect not theirs.is_visible("Start negotiating") and not theirs.is_visible("Edit")
+    }
+
+    tab = office.mina.open_tab("/negotiations/{id}")
+    tab.click("Start negotiating")
+    wait(1s)
+    tab.click("Send for signing")
+    expect step(tab) == ["Ready to sign"]
+    tab.click("Close")
+    tab.type("Reason (optional)", "Their budget was cut.")
+    tab.click("Close it")
+    expect own_grid(tab) == ["Thai – – Dropped"]
+    expect tab.texts(css(".timeline blockquote")) == ["Their budget was cut."]
+    tab.click("Reopen")
+    expect step(tab) == ["Inquiry"]
+  })
+}
+
+test "an agent is told what to propose, and records the buyer's answer" {
+  play(() => {
+    office = open_office()
+    id = office.ready(office.joon, asking("Paper Crane", [:english, :thai], [:comics, :audio]))
+    office.sell("Lantern", [:thai], [:audio])
+    expect not office.mina.open_tab("/negotiations/{id}").is_visible("They'll carry on")
+
+    tab = office.joon.open_tab("/negotiations/{id}")
+    expect tab.texts(css(".script > div")) == [
+      "Sold to another buyer audio in Thai",
+      "Propose comics and audio in English; comics in Thai",
+    ]
+    tab.click("They'll carry on")
+    expect tab.value("Advance for these rights (USD)") == "10000"
+    tab.type("Advance for these rights (USD)", "8000")
+    tab.click("Save proposal")
+    expect own_grid(tab)
+      == ["English – On the table On the table", "Thai – On the table Lost earlier"]
+    expect step(tab) == ["Negotiating"]
+      and tab.is_visible("$8,000")
+      and tab.count(css(".script")) == 0
+  })
+}
+
+test "a sale while the agent is on the phone stops the proposal until they've seen it" {
+  play(() => {
+    office = open_office()
+    id = office.record(office.joon, asking("Paper Crane", [:thai], rights.Format.all))
+    office.sell("Lantern", [:thai], [:audio])
+    tab = office.joon.open_tab("/negotiations/{id}")
+    tab.click("They'll carry on")
+    office.sell("Siam Toons", [:thai], [:comics])
+    expect becomes_true(5s, () => tab.has_text(css("dialog"), "comics and audio in Thai"))
+    wait(2s)
+    tab.click("Save proposal")
+    expect tab.has_text(css("dialog"), "changed") and look_up(office.joon, id).needs_call_back
+    tab.click("Save proposal")
+    expect look_up(office.joon, id).proposal == rights.block([:thai], [:translation])
+  })
+}
+
+test "a buyer who has nothing left can only be told" {
+  play(() => {
+    office = open_office()
+    id = office.record(office.joon, asking("Siam Sound", [:thai], [:audio]))
+    office.sell("Lantern", [:thai], [:audio])
+    tab = office.joon.open_tab("/negotiations/{id}")
+    expect tab.is_visible("Nothing that they asked for is left.")
+      and not tab.is_visible("They'll carry on")
+    tab.click("I've told them")
+    tab.click("Close it")
+    expect look_up(office.joon, id).stage is :closed
+  })
+}
