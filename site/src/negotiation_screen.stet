@@ -2,11 +2,13 @@
 import ../../share/market { Market }
 import ../../share/stages { Stage }
 import ../../share/summaries { Summary }
+import ../../src/account
 import ../../src/history
 import ../../src/negotiations
 import ./agent_actions { AgentActions }
 import ./badges { StageBadge }
 import ./call_back { CallButtons, CallScript }
+import ./director_actions { DirectorActions }
 import ./impact { Impact }
 import ./layout { Shell }
 import ./request_grid { RequestGrid }
@@ -15,6 +17,7 @@ import ./timeline { Timeline }
 
 view NegotiationScreen(id: Text) at "/negotiations/{id}" in Shell {
   live beside = await Server.negotiations.beside(id)
+  live is_director = await Server.account.is_director()
   live entries = await Server.history.of(id)
 
   // This comes from the same reply as its rivals, so that they can't be from different moments.
@@ -30,6 +33,7 @@ view NegotiationScreen(id: Text) at "/negotiations/{id}" in Shell {
       </p>
     </hgroup>
     if summary.is_mine { <AgentActions summary={summary}/> }
+    if @is_director { <DirectorActions summary={summary} beside={@beside}/> }
   </header>
   if summary.stage.is_open or summary.stage is :signed { <Steps stage={summary.stage}/> }
   <div class="with-aside">

@@ -1,0 +1,78 @@
+// The buttons with which a director decides on a negotiation.
+import calls
+import icons { Icon }
+import widgets/dialog
+import widgets/toasts
+import ../../share/inputs { Note, Remark }
+import ../../share/rights
+import ../../share/summaries { Summary }
+import ../../src/deals
+import ./reason_dialog { ReasonDialog }
+
+pub view DirectorActions(summary: Summary, beside: List<Summary>) {
+  live decision = calls.deciding_on(summary.standing())
+  live signing = calls.deciding_on(summary.signing(beside))
+  var is_sending_back = false
+  var is_reverting = false
+
+  if summary.stage is :ready {
+    <button on.click={@is_sending_back = true}>"Send back"</button>
+  }
+  if summary.stage is :ready and not summary.needs_call_back {
+    <button
+      class="primary"
+      on.click={
+        question = "Sign with {summary.buyer}?"
+        if await dialog.confirm(question, detail: consequences(summary, beside), accept: "Sign") {
+          await Server.deals.sign(@signing.seen)
+          toasts.show("Signed with {summary.buyer}.", kind: :success)
+        }
+      }
+    >
+      <Icon name={icons.stamp}/>
+      "Sign the deal"
+    </button>
+  }
+  if summary.stage is :signed {
+    <button on.click={@is_reverting = true}>"Revert the deal"</button>
+  }
+
+  if @is_sending_back {
+    <ReasonDialog
+      title="Send this back to {summary.agent}?"
+      accept="Send it back"
+      is_required={true}
+      on.accept={await Server.deals.send_back(@decision.seen, remark(value))}
+      on.close={@is_sending_back = false}
+    >
+      "It leaves your desk, and goes back to being negotiated."
+    </ReasonDialog>
+  }
+  if @is_reverting {
+    <ReasonDialog
+      title="Revert the deal with {summary.buyer}?"
+      accept="Revert it"
+      is_required={true}
+      on.accept={await Server.deals.revert(@decision.seen, remark(value))}
+      on.close={@is_reverting = false}
+    >
+      "This puts {summary.describe_rights()} up for sale again, and can't be undone. Do it only if the deal was signed in error or has ended."
+    </ReasonDialog>
+  }
+}
+
+fn remark(reason: Note) -> Remark {
+  Remark.of(reason) else fail calls.invalid("Write a few words.", field: "reason")
+}
+
+fn consequences(deal: Summary, beside: [Summary]) -> Text {
+  money = inputs.describe_money(deal.terms?.advance, deal.terms?.royalty)
+  rivals = deal.rivals(beside).map(rival => rival.buyer)
+  calls_due = if rivals.is_empty() {
+    "No other buyer is affected."
+  } else {
+    "{rights.spoken_list(rivals)} will be due a call-back."
+  }
+
+  "They get exclusive rights to {deal.novel_title}: {deal.describe_rights()}. The terms are {money}. {calls_due}"
+}
