@@ -46,10 +46,13 @@ pub fn Summary.standing(self) -> Standing {
   }
 }
 
-// The open negotiations that lose something if this one is signed. `others` are the same novel's.
+// The open negotiations that lose something if this one is signed.
 pub fn Summary.rivals(self, others: [Summary]) -> List<Summary> {
   others.filter(
-    other => other.id != @id and other.stage.is_open and rights.overlap(other.on_table, @on_table)
+    other => other.id != @id
+      and other.novel_id == @novel_id
+      and other.stage.is_open
+      and rights.overlap(other.on_table, @on_table)
   )
 }
 

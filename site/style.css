@@ -13,6 +13,11 @@
 .pair { display: grid; grid-template-columns: repeat(auto-fit, minmax(8.5rem, 1fr)); gap: 1rem }
 
 .inline-form { display: grid; grid-template-columns: minmax(0, 1fr) auto; gap: .5rem; align-items: end }
+.inline-form > button { align-self: end }
+.stack > *, .cards p { margin-block: 0 }
+.list.card { padding-block: .4rem }
+.list > li { align-items: center }
+nav .badge { padding: 0 .45rem; border-radius: 1rem; background: light-dark(#c0392b, #e58a7e); color: light-dark(#fff, #2a0e0a); font-weight: 600 }
 .cards { display: grid; gap: .6rem; padding: 0; list-style: none }
 .call-back { border-inline-start: 4px solid light-dark(#cf4a3a, #e58a7e) }
 .eyebrow { font: 600 .75rem var(--font-sans); letter-spacing: .06em; text-transform: uppercase; color: var(--muted-foreground) }

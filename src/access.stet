@@ -20,7 +20,7 @@ pub fn negotiation(db: State, id: Str) -> Negotiation {
 // ## What's only for a negotiation's agent and the directors
 
 pub fn is_insider(db: State, user: User, id: Str) -> Bool {
-  roles.is_director(user.role) or db.negotiations.get(id)?.agent_id == user.id
+  is_director(user) or db.negotiations.get(id)?.agent_id == user.id
 }
 
 // This is the only way to look inside a private row, as main.stet claims.
@@ -78,6 +78,8 @@ fn not_yours() -> calls.CallError {
 }
 
 // ## What's only for directors
+
+pub fn is_director(user: User) -> Bool { roles.is_director(user.role) }
 
 pub fn negotiation_to_decide(db: State, tx: Tx, id: Str) -> Negotiation {
   if not roles.is_director(tx.role) { fail calls.forbidden("Only a rights director can do that.") }

@@ -5,6 +5,7 @@ import ./account
 import ./account_mail
 import ./call_backs
 import ./deals
+import ./desk
 import ./history
 import ./negotiations
 import ./novels
@@ -25,6 +26,7 @@ pub fn add(edit router: backend.Router) {
   account.add_routes(edit router)
   call_backs.add_routes(edit router)
   deals.add_routes(edit router)
+  desk.add_routes(edit router)
   history.add_routes(edit router)
   negotiations.add_routes(edit router)
   novels.add_routes(edit router)

@@ -20,6 +20,11 @@ pub fn for_novel(db: State, user: User, novel_id: Str) -> List<Summary> {
   rows.map(row => summary(db, user, row.key(), row.value(), sold))
 }
 
+// Gives them novel by novel, so that each one's sales are only added up once.
+pub fn everything(db: State, user: User) -> List<Summary> {
+  db.novels.all().keys().flat_map(novel_id => for_novel(db, user, novel_id))
+}
+
 // Refuses a decision that was made on a screen that's out of date.
 pub fn check_seen(db: State, user: User, seen: Seen<Standing>) {
   seen.check_unchanged(one(db, user, seen.value.id).standing())

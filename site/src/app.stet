@@ -5,6 +5,7 @@ import site
 import ./layout { Porch }
 import ./account_screen
 import ./catalog_screen
+import ./desk_screen
 import ./interest_screens
 import ./negotiation_screen
 import ./novel_screen
@@ -23,6 +24,6 @@ view ErrorPage(error: CallError) at else in Porch {
     <SignInForm/>
   } else {
     <h1>{error.message}</h1>
-    <a href="/">"Go to the first page"</a>
+    <a href="/">"Go to your desk"</a>
   }
 }

@@ -7,8 +7,6 @@ import ./layout { Shell }
 import ./market_grid { Tally, Thumbnail }
 import ./novel_form { NewNovelDialog }
 
-view FirstScreen() at "/" in Shell { <a href="/novels">"Go to the novels"</a> }
-
 view CatalogScreen(edit search: Text = "") at "/novels" in Shell {
   live catalog = await Server.novels.list()
   live is_director = await Server.account.is_director()

@@ -7,6 +7,7 @@ import widgets/menus
 import widgets/toasts
 import widgets/tooltips
 import ../../src/account
+import ../../src/desk
 import ./sign_in { SignInAgain }
 
 // Goes around every screen, including those for visitors.
@@ -33,6 +34,7 @@ pub view Porch(children: view()) in Layout { <main class="flow narrow">children(
 pub view Shell(children: view()) in Layout {
   live name = await Server.account.my_name()
   live is_director = await Server.account.is_director()
+  live waiting = await Server.desk.waiting()
 
   task live { await Server.follow_changes() }
 
@@ -40,6 +42,11 @@ pub view Shell(children: view()) in Layout {
     <header>
       <a class="brand" href="/"><Icon name={icons.stamp}/>"Rights Still on the Table"</a>
       <nav>
+        <a href="/" aria-current={current_if("")}>
+          <Icon name={icons.inbox}/>
+          "Desk"
+          if @waiting > 0 { <span class="badge danger">{@waiting}</span> }
+        </a>
         <a href="/novels" aria-current={current_if("novels")}>
           <Icon name={icons.library}/>"Novels"
         </a>
