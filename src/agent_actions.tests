@@ -23,7 +23,7 @@ test "an agent moves their negotiation along, and nobody else is offered that" {
     wait(1s)
     tab.click("Send for signing")
     expect step(tab) == ["Ready to sign"]
-    tab.click("Close")
+    tab.click("Close negotiation")
     tab.type("Reason (optional)", "Their budget was cut.")
     tab.click("Close it")
     expect own_grid(tab) == ["Thai – – Dropped"]
@@ -49,8 +49,7 @@ test "an agent is told what to propose, and records the buyer's answer" {
     expect tab.value("Advance for these rights (USD)") == "10000"
     tab.type("Advance for these rights (USD)", "8000")
     tab.click("Save proposal")
-    expect own_grid(tab)
-      == ["English – On the table On the table", "Thai – On the table Lost earlier"]
+    expect own_grid(tab) == ["English – Available Available", "Thai – Available Lost earlier"]
     expect step(tab) == ["Negotiating"]
       and tab.is_visible("$8,000")
       and tab.count(css(".script")) == 0

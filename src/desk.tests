@@ -52,7 +52,7 @@ test "a call-back arrives on an open desk, and leaves it once it's made" {
     office.sell("Lantern", [:thai], [:audio])
     expect becomes_true(
       5s,
-      () => tab.texts(css("#call-backs tbody tr")) == ["Thai – On the table Lost"],
+      () => tab.texts(css("#call-backs tbody tr")) == ["Thai – Available Lost"],
     )
     wait(2s)
     tab.click("They'll carry on")

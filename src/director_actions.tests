@@ -67,7 +67,7 @@ test "of two directors who sign for the same right, the slower is told that it's
       10s,
       () => slow.has_text(css("body"), "Another buyer has signed for audio in Thai"),
     )
-    expect becomes_true(10s, () => own_grid(slow) == ["Thai – On the table Lost"])
+    expect becomes_true(10s, () => own_grid(slow) == ["Thai – Available Lost"])
     expect not slow.is_visible("Sign the deal")
   })
 }

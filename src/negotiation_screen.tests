@@ -17,7 +17,7 @@ test "a negotiation shows what's lost, what's contested and what's still on the 
     _ = office.record(office.mina, asking("Inkwell", [:english], [:comics]))
 
     tab = office.joon.open_tab("/negotiations/{id}")
-    expect own_grid(tab) == ["English – Contested On the table", "Thai – Lost Lost earlier"]
+    expect own_grid(tab) == ["English – Contested Available", "Thai – Lost Lost earlier"]
     expect tab.texts(css(".own-rights hgroup"))
       == ["Still on the table comics and audio in English"]
     expect tab.texts(css(".terms > div")) == ["Advance $5,000", "Royalty Not set", "Agent Joon"]
@@ -50,7 +50,7 @@ test "before a signing, everyone can see what would survive of each rival" {
       == ["Paper Crane Keeps 3 of 4", "Siam Sound Loses everything"]
     expect tab.texts(css(".impact small")) == ["Joon · Inquiry", "Mina · Inquiry · $3,000 advance"]
     expect tab.texts(css(".impact tbody tr"))
-      == ["English – On the table On the table", "Thai – On the table Lost", "Thai – – Lost"]
+      == ["English – Available Available", "Thai – Available Would lose", "Thai – – Would lose"]
   })
 }
 

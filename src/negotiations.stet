@@ -97,11 +97,11 @@ export mutation update(
 // Refuses a request that has nothing for sale in it, or that would have a buyer bid against itself.
 pub fn check_is_worth_opening(db: State, id: Str, wanted: Negotiation) {
   if wanted.requested.is_empty() {
-    fail calls.invalid("Choose at least one language and format.")
+    fail calls.invalid("Choose at least one language and format.", field: "requested")
   }
 
   if wanted.narrowed(db.sold(wanted.novel_id)).is_empty() {
-    fail calls.invalid("All of those rights have been sold.")
+    fail calls.invalid("All of those rights have been sold.", field: "requested")
   }
 
   for row in db.negotiations.all_with_key(it => it.novel, wanted.novel_id) {
@@ -111,7 +111,8 @@ pub fn check_is_worth_opening(db: State, id: Str, wanted: Negotiation) {
     if state.name_key(other.buyer) == state.name_key(wanted.buyer) and not common.is_empty() {
       agent = account.name_of(db, other.agent_id)
       fail calls.invalid(
-        "{agent} is already talking to {other.buyer} about {rights.describe(common)}."
+        "{agent} is already talking to {other.buyer} about {rights.describe(common)}.",
+        field: "requested",
       )
     }
   }

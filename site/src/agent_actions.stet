@@ -19,7 +19,7 @@ pub view AgentActions(summary: Summary) {
   var is_closing = false
 
   if summary.stage.is_open {
-    <button class="ghost" on.click={@is_closing = true}>"Close"</button>
+    <button class="ghost" on.click={@is_closing = true}>"Close negotiation"</button>
     <a class="button" href="/negotiations/{summary.id}/edit"><Icon name={icons.pencil}/>"Edit"</a>
   }
   if not summary.needs_call_back and next_step(summary.stage) is some((stage, label)) {

@@ -2,7 +2,7 @@
 import ../../share/inputs
 import ../../share/rights
 import ../../share/summaries { Summary }
-import ./request_grid { ChangeGrid }
+import ./request_grid { WhatIfGrid }
 
 // `beside` has all of the novel's negotiations.
 pub view Impact(deal: Summary, beside: List<Summary>) {
@@ -31,7 +31,7 @@ pub view Impact(deal: Summary, beside: List<Summary>) {
             " · {inputs.describe_money(terms.advance, terms.royalty)}"
           }
         </small>
-        <ChangeGrid summary={rival} before={rival.on_table} after={left}/>
+        <WhatIfGrid summary={rival} taken={deal.on_table}/>
       </li>
     }
   </ul>

@@ -16,10 +16,12 @@ view NewInterestScreen(novel_id: Text) at "/novels/{novel_id}/interest" in Shell
   var draft = Draft<Interest>.blank()
 
   <title>"Record interest"</title>
-  <hgroup>
-    <h1>"Record interest"</h1>
-    <p><a href="/novels/{novel_id}">{@board.novel.title}</a></p>
-  </hgroup>
+  <header>
+    <hgroup>
+      <h1>"Record interest"</h1>
+      <p><a href="/novels/{novel_id}">{@board.novel.title}</a></p>
+    </hgroup>
+  </header>
   <form
     edits={edit @draft}
     key={novel_id}
@@ -41,10 +43,12 @@ view EditInterestScreen(id: Text) at "/negotiations/{id}/edit" in Shell {
   var draft = Draft.of(@interest)
 
   <title>"Edit {@summary.buyer}"</title>
-  <hgroup>
-    <h1>"Edit the negotiation"</h1>
-    <p><a href="/novels/{@summary.novel_id}">{@summary.novel_title}</a></p>
-  </hgroup>
+  <header>
+    <hgroup>
+      <h1>"Edit the negotiation"</h1>
+      <p><a href="/novels/{@summary.novel_id}">{@summary.novel_title}</a></p>
+    </hgroup>
+  </header>
   <form
     edits={edit @draft}
     key={id}
@@ -84,7 +88,8 @@ view InterestFields(edit interest: Draft<Interest>, grid: Market, children: view
         <Field label="Royalty (%)" inputmode="decimal" value={edit @interest.royalty}/>
       </div>
       <small class="muted">"Only you and the directors see the contact and the money."</small>
-      <Outlook chosen={@chosen} grid={grid}/>
+      // A refusal of the rights is shown here, beside the button that was pressed.
+      <fieldset name="requested"><Outlook chosen={@chosen} grid={grid}/></fieldset>
       children()
     </section>
   </div>
@@ -95,7 +100,7 @@ view BuyerField(edit buyer: Draft<Name>) {
   live known = Server.negotiations.buyers()
   live matches = (@known else []).filter(name => text_search.contains(name, @buyer.text()))
 
-  <div>
+  <div class="buyer-field">
     <label for="buyer">"Buyer"</label>
     <combobox.Combobox
       id="buyer"

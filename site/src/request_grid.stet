@@ -5,42 +5,55 @@ import ../../share/summaries { Summary }
 import ./market_grid { FormatName }
 
 table Fate  | label: Str     | look: Literal {
-  kept      | "On the table" | "is-wanted"
+  kept      | "Available"    | "is-wanted"
   contested | "Contested"    | "is-contested"
   back      | "Back again"   | "is-wanted is-back"
   lost      | "Lost"         | "is-lost"
+  doomed    | "Would lose"   | "is-lost"
   gone      | "Lost earlier" | "is-gone"
   bought    | "Bought"       | "is-sold"
   dropped   | "Dropped"      | "is-gone"
 }
 
-// `before` and `after` say whether the right is in the buyer's proposal, on each side of a change.
-table fate(stage: Stage, before: Bool, after: Bool, is_contested: Bool) -> Fate {
-  :closed or :reverted | _     | _     | _     => :dropped
-  _                    | false | false | _     => :gone
-  :signed              | _     | _     | _     => :bought
-  _                    | true  | false | _     => :lost
-  _                    | false | true  | _     => :back
-  _                    | true  | true  | true  => :contested
-  _                    | true  | true  | false => :kept
+table fate_of(stage: Stage, was_proposed: Bool, is_on_table: Bool) -> Fate {
+  :closed or :reverted | _     | _     => :dropped
+  _                    | false | false => :gone
+  :signed              | _     | _     => :bought
+  _                    | true  | false => :lost
+  _                    | false | true  => :back
+  _                    | true  | true  => :kept
 }
 
 // Shows what has changed since the buyer last heard.
 pub view RequestGrid(summary: Summary, contested: List<Right> = []) {
-  <ChangeGrid
-    summary={summary}
-    before={summary.proposal}
-    after={summary.on_table}
-    contested={contested}
-  />
+  <Grid summary={summary}>
+    view cell(right) {
+      found = fate_of(summary.stage, summary.proposal.has(right), summary.on_table.has(right))
+      <Cell fate={if found is :kept and contested.has(right) { :contested } else { found }}/>
+    }
+  </Grid>
 }
 
-pub view ChangeGrid(
-  summary: Summary,
-  before: List<Right>,
-  after: List<Right>,
-  contested: List<Right> = [],
-) {
+// Shows what would be left if another buyer signed for `taken`.
+pub view WhatIfGrid(summary: Summary, taken: List<Right>) {
+  <Grid summary={summary}>
+    view cell(right) {
+      if not summary.on_table.has(right) {
+        <Cell fate={:gone}/>
+      } else if taken.has(right) {
+        <Cell fate={:doomed}/>
+      } else {
+        <Cell fate={:kept}/>
+      }
+    }
+  </Grid>
+}
+
+view Cell(fate: Fate) {
+  <div class="cell {fate.look}"><span>{fate.label}</span></div>
+}
+
+view Grid(summary: Summary, cell: view(Right)) {
   <table class="rights-grid request" aria-label="What {summary.buyer} asked for">
     <thead>
       <tr>
@@ -56,9 +69,7 @@ pub view ChangeGrid(
             right = Right { language, format }
             <td>
               if summary.requested.has(right) {
-                shown =
-                  fate(summary.stage, before.has(right), after.has(right), contested.has(right))
-                <div class="cell {shown.look}"><span>{shown.label}</span></div>
+                cell(right)
               } else {
                 <div class="cell not-asked" role="img" aria-label="Not asked for">"–"</div>
               }

@@ -5,3 +5,4 @@
 .timeline > li:last-child { padding-bottom: 0; border-color: transparent }
 .timeline > li::before { content: ""; position: absolute; inset-inline-start: -4px; top: .5em; width: 7px; height: 7px; border-radius: 50%; background: var(--muted-foreground) }
 blockquote { margin: .3rem 0; padding: .45rem .7rem; border: 0; border-radius: 6px; background: var(--muted); color: inherit; white-space: pre-line }
+.timeline p { margin: 0 }
