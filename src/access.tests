@@ -23,6 +23,7 @@ test "each route keeps users apart" with scenarios {
     :shared("/_calls/reset/*"),
     :shared("/_calls/novels/list"),
     :shared("/_calls/novels/board"),
+    :shared("/_calls/negotiations/list"),
     :shared("/_calls/negotiations/one"),
     :shared("/_calls/negotiations/beside"),
     :shared("/_calls/negotiations/buyers"),

@@ -21,6 +21,11 @@ pub data Interest {
   royalty: Percent? = none,
 }
 
+// Gives the newest first, which is the reverse order of their ids.
+export query list(user: User, db: State) -> List<Summary> {
+  summarize.everything(db, user).sorted_by(summary => summary.id).reversed()
+}
+
 export query one(user: User, db: State, id: Text) -> Summary { summarize.one(db, user, id) }
 
 // Every negotiation for the same novel as this one, including itself.

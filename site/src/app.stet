@@ -4,6 +4,7 @@ import calls { CallError }
 import site
 import ./layout { Porch }
 import ./account_screen
+import ./book_screen
 import ./catalog_screen
 import ./desk_screen
 import ./interest_screens

@@ -50,6 +50,9 @@ pub view Shell(children: view()) in Layout {
         <a href="/novels" aria-current={current_if("novels")}>
           <Icon name={icons.library}/>"Novels"
         </a>
+        <a href="/negotiations" aria-current={current_if("negotiations")}>
+          <Icon name={icons.messages_square}/>"Negotiations"
+        </a>
       </nav>
       <menus.Menu class="ghost" aria-label="Your menu">
         view label() {
