@@ -8,6 +8,7 @@ import ./book_screen
 import ./catalog_screen
 import ./desk_screen
 import ./interest_screens
+import ./ledger_screen
 import ./negotiation_screen
 import ./novel_screen
 import ./people_screen

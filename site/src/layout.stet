@@ -53,6 +53,7 @@ pub view Shell(children: view()) in Layout {
         <a href="/negotiations" aria-current={current_if("negotiations")}>
           <Icon name={icons.messages_square}/>"Negotiations"
         </a>
+        <a href="/deals" aria-current={current_if("deals")}><Icon name={icons.stamp}/>"Deals"</a>
       </nav>
       <menus.Menu class="ghost" aria-label="Your menu">
         view label() {

@@ -1,0 +1,51 @@
+import test_tabs { css }
+import server/scenarios { wait }
+import ./main { play }
+import ./office { asking, open_office, sign, standing }
+import ./season { full_office }
+import ./deals
+
+with scenarios, test_tabs
+
+test "the totals count the deals in force, and follow the search" {
+  play(() => {
+    office = full_office()
+    mistake = office.ready(office.mina, asking("Mistake", [:arabic], [:audio]))
+    sign(office.director, mistake)
+    office.director.send(Server.deals.revert(standing(office.director, mistake), "Wrong novel."))
+
+    tab = office.director.open_tab("/deals")
+    expect tab.texts(css(".stats > div")) == ["Deals 4", "Rights sold 12", "Advances $221,500"]
+    tab.type("Search", "duchess")
+    wait(1s)
+    expect tab.texts(css(".stats > div")) == ["Deals 2", "Rights sold 5", "Advances $128,000"]
+
+    expect office.mina.open_tab("/deals").texts(css(".stats > div"))
+      == ["Deals 4", "Rights sold 12", "Advances on your deals $75,000"]
+  })
+}
+
+test "a deal is dated in Seoul, and the spreadsheet has only the money that one may see" {
+  play(() => {
+    office = open_office()
+    expect office.joon.open_tab("/deals").is_visible("No deal has been signed yet.")
+    office.sell("Lantern", [:thai], [:audio])
+    wait(7h)  // It's Tuesday in Seoul, and still Monday in UTC.
+    sign(
+      office.director,
+      office.ready(office.joon, asking("Encre", [:french], [:comics], advance: 900)),
+    )
+
+    tab = office.joon.open_tab("/deals")
+    expect tab.texts(css("tbody tr")) == [
+      "Encre The Ninth Tower comics in French Joon Mar 2, 2027 $900",
+      "Lantern The Ninth Tower audio in Thai Mina Mar 1, 2027 Private",
+    ]
+
+    tab.click("Download CSV")
+    expect tab.downloads()[0].text().replace("\"", "").lines()[1..] == [
+      "Encre,The Ninth Tower,comics in French,Joon,2027-03-02,900,",
+      "Lantern,The Ninth Tower,audio in Thai,Mina,2027-03-01,,",
+    ]
+  })
+}
