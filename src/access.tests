@@ -76,7 +76,8 @@ fn set_up_users(name: Str) -> Customer {
     people: [user],
     staff: [copy director],  // They may see every user's data.
     staff_only: [
-      "/_calls/people/*", "/_calls/deals/*", "/_calls/novels/add", "/_calls/novels/update",
+      "/_calls/people/*", "/_calls/deals/*", "/_calls/handover/*", "/_calls/novels/add",
+      "/_calls/novels/update",
     ],
     refused: [(signed_out, "/_calls/account/my_name")],
     leavers: [(leaver, director.new_call(Server.people.set_disabled(leaver_id, true)))],

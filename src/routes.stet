@@ -6,6 +6,7 @@ import ./account_mail
 import ./call_backs
 import ./deals
 import ./desk
+import ./handover
 import ./history
 import ./negotiations
 import ./novels
@@ -27,6 +28,7 @@ pub fn add(edit router: backend.Router) {
   call_backs.add_routes(edit router)
   deals.add_routes(edit router)
   desk.add_routes(edit router)
+  handover.add_routes(edit router)
   history.add_routes(edit router)
   negotiations.add_routes(edit router)
   novels.add_routes(edit router)

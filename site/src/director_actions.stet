@@ -7,6 +7,7 @@ import ../../share/inputs { Note, Remark }
 import ../../share/rights
 import ../../share/summaries { Summary }
 import ../../src/deals
+import ./handover_dialog { HandoverDialog }
 import ./reason_dialog { ReasonDialog }
 
 pub view DirectorActions(summary: Summary, beside: List<Summary>) {
@@ -14,7 +15,11 @@ pub view DirectorActions(summary: Summary, beside: List<Summary>) {
   live signing = calls.deciding_on(summary.signing(beside))
   var is_sending_back = false
   var is_reverting = false
+  var is_handing_over = false
 
+  if not summary.stage.was_signed() {
+    <button class="ghost" on.click={@is_handing_over = true}>"Hand over"</button>
+  }
   if summary.stage is :ready {
     <button on.click={@is_sending_back = true}>"Send back"</button>
   }
@@ -37,6 +42,9 @@ pub view DirectorActions(summary: Summary, beside: List<Summary>) {
     <button on.click={@is_reverting = true}>"Revert the deal"</button>
   }
 
+  if @is_handing_over {
+    <HandoverDialog summary={summary} on.close={@is_handing_over = false}/>
+  }
   if @is_sending_back {
     <ReasonDialog
       title="Send this back to {summary.agent}?"

@@ -1,0 +1,36 @@
+// The dialog in which a director gives a negotiation to someone else.
+import widgets/dialog
+import ../../share/summaries { Summary }
+import ../../src/handover
+import ../../src/people
+import ./layout { FormButtons }
+
+pub view HandoverDialog(summary: Summary, on.close) {
+  live everyone = Server.people.list()
+
+  <dialog.Dialog aria-label="Hand this over" on.close={on.close()}>
+    <form
+      on.submit={
+        await Server.handover.give(summary.id, form)
+        on.close()
+      }
+    >
+      <hgroup>
+        <h2>"Hand over {summary.buyer}"</h2>
+        <p>"Its terms, its history and any call-back go from {summary.agent} to the new agent."</p>
+      </hgroup>
+      <div>
+        <label>
+          "New agent"
+          <select name="agent_id" required>
+            <option value="">"Choose someone"</option>
+            for person in (@everyone else []) if not person.is_disabled and not person.is_invited {
+              <option value={person.id}>{person.name}</option>
+            }
+          </select>
+        </label>
+      </div>
+      <FormButtons accept="Hand it over" on.cancel={on.close()}/>
+    </form>
+  </dialog.Dialog>
+}

@@ -1,0 +1,46 @@
+import test_tabs { css }
+import server/scenarios
+import ./main { play }
+import ./office { asking, events, look_up, move_to, open_office, sign }
+import ./people { invited }
+
+with scenarios
+
+test "a negotiation's terms, history and call-back go with it to its new agent" with test_tabs {
+  play(() => {
+    office = open_office()
+    (sora, _) = invited("Sora")
+    id = office.record(office.joon, asking("Paper Crane", [:thai], [:comics, :audio]))
+    office.sell("Lantern", [:thai], [:audio])
+    expect not office.joon.open_tab("/negotiations/{id}").is_visible("Hand over")
+
+    tab = office.director.open_tab("/negotiations/{id}")
+    tab.click("Hand over")
+    tab.type("New agent", "Sora")
+    tab.click("Hand it over")
+    expect sora.open_tab("/").texts(css("#call-backs .buyer")) == ["Paper Crane"]
+    expect events(sora, id)[0] == "Rights director handed it from Joon to Sora"
+    expect look_up(office.joon, id).terms is none and events(office.joon, id).is_empty()
+    expect move_to(office.joon, id, :closed) fails e and e.kind is :forbidden
+    move_to(sora, id, :closed)
+  })
+}
+
+test "an agent can't take one, a leaver can't be given one, and a deal stays put" {
+  play(() => {
+    office = open_office()
+    ((sora, sora_id), (_, leaver_id)) = (invited("Sora"), invited("Leaver"))
+    office.director.send(Server.people.set_disabled(leaver_id, true))
+    id = office.ready(office.mina, asking("Lantern", [:thai], [:audio]))
+    expect sora.send(Server.handover.give(id, sora_id)) fails e and e.kind is :forbidden
+    expect office.mina.send(Server.handover.give(id, sora_id)) fails e and e.kind is :forbidden
+    for nobody in [leaver_id, "unknown"] {
+      expect office.director.send(Server.handover.give(id, nobody)) fails e
+        and e.field == "agent_id"
+    }
+
+    sign(office.director, id)
+    expect office.director.send(Server.handover.give(id, sora_id)) fails e
+      and e.message.starts_with("A signed deal")
+  })
+}
