@@ -14,7 +14,8 @@
 
 .inline-form { display: grid; grid-template-columns: minmax(0, 1fr) auto; gap: .5rem; align-items: end }
 .inline-form > button { align-self: end }
-.stack > *, .cards p { margin-block: 0 }
+.stack > :not(dialog), .cards p { margin-block: 0 }
+.stats { margin-bottom: 1.75rem }
 .list.card { padding-block: .4rem }
 .list > li { align-items: center }
 nav .badge { padding: 0 .45rem; border-radius: 1rem; background: light-dark(#c0392b, #e58a7e); color: light-dark(#fff, #2a0e0a); font-weight: 600 }
@@ -44,6 +45,8 @@ nav .badge { padding: 0 .45rem; border-radius: 1rem; background: light-dark(#c03
 @media (max-width: 40rem) {
   .rights-grid { font-size: .75rem }
   .rights-grid thead td { width: 4.8rem }
+  .rights-grid.market .cell { padding-inline: .2rem; font-size: .68rem; line-height: 1.15 }
+  .market .cell > span { max-height: 2.3em; text-align: center; white-space: normal }
   .format-name svg, .market .cell svg { display: none }
 }
 

@@ -90,3 +90,21 @@ test "an agent edits their own negotiation, and is refused a colleague's" {
       .is_visible("This is another agent's negotiation, so you can't change it.")
   })
 }
+
+test "an edit doesn't undo one that was made on another device" {
+  play(() => {
+    office = open_office()
+    id = office.record(office.mina, asking("Inkwell", [:english], [:comics]))
+    editor = "/negotiations/{id}/edit"
+    (laptop, phone) = (office.mina.open_tab(editor), office.mina.open_tab(editor, browser: "phone"))
+    laptop.click("Thai")
+    phone.click("French")
+    laptop.click("Save")
+    phone.click("Save")
+    expect look_up(office.mina, id).describe_rights() == "comics in English and Thai"
+
+    phone.click("Keep mine")
+    phone.click("Save")
+    expect look_up(office.mina, id).describe_rights() == "comics in English and French"
+  })
+}

@@ -19,6 +19,7 @@ test "a director adds a novel, and everyone can find it by either title" with te
     tab.type("Korean title", "아홉 번째 탑")
     tab.type("Author", "Baek Do-ha")
     tab.click("Add to catalog")
+    expect tab.texts(css("h1")) == ["The Ninth Tower"]
     _ = add_novel(director, "moonlit Ledger")
 
     catalog = agent("mina").open_tab("/novels")

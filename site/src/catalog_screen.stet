@@ -53,7 +53,15 @@ view NovelCard(listed: ListedNovel) {
       <h2><a href="/novels/{listed.id}">{listed.novel.title}</a></h2>
       <p>{byline(listed.novel)}</p>
     </hgroup>
-    <Thumbnail grid={listed.market}/>
+    // This lies above the link that covers the card, so that its cells' tooltips show.
+    <a
+      class="picture"
+      href="/novels/{listed.id}"
+      tabindex="-1"
+      aria-label="The grid of {listed.novel.title}"
+    >
+      <Thumbnail grid={listed.market}/>
+    </a>
     <Tally grid={listed.market}/>
   </li>
 }

@@ -1,5 +1,6 @@
 // The dialogs in which a director adds a novel and edits one.
 import editing { Draft }
+import router
 import widgets/dialog
 import ../../src/novels { Novel }
 import ./layout { Field, FormButtons }
@@ -12,8 +13,8 @@ pub view NewNovelDialog(on.close) {
       edits={edit @draft}
       key={1}
       on.submit={
-        _ = await Server.novels.add(form)
-        on.close()
+        id = await Server.novels.add(form)
+        router.push("/novels/{id}")
       }
     >
       <h2>"Add a novel"</h2>
