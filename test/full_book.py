@@ -1,0 +1,107 @@
+#!/usr/bin/env python3
+"""Fills the built server with years of work, races real signings, and kills and restarts it."""
+import http.client
+import json
+import os
+import subprocess
+import time
+import uuid
+from concurrent.futures import ThreadPoolExecutor
+
+NOVELS = 300
+LANGUAGES = "english japanese thai vietnamese indonesian spanish french german".split()
+SIGN_IN = {"email": "director@example.com", "password": "a-long-password"}
+cookie = ""
+
+
+def post(export, arguments):
+    global cookie
+    connection = http.client.HTTPConnection("127.0.0.1", int(os.environ["PORT"]), timeout=60)
+    headers = {
+        "content-type": "application/json",
+        "cookie": cookie,
+        "origin": os.environ["URL"],
+        "idempotency-key": str(uuid.uuid4()),
+    }
+    connection.request("POST", f"/_calls/{export}", json.dumps(arguments), headers)
+    reply = connection.getresponse()
+    cookie = cookie or reply.getheader("set-cookie", "").split(";")[0]  # the session's
+    body = reply.read()
+    connection.close()
+    return reply.status, json.loads(body)
+
+
+def call(export, **arguments):
+    status, body = post(export, arguments)
+    assert status == 200, (export, status, body)
+    return body
+
+
+def start():
+    settings = {"ADMIN_EMAIL": SIGN_IN["email"], "ADMIN_PASSWORD": SIGN_IN["password"]}
+    return subprocess.Popen(
+        [os.environ["PROGRAM"]], env=os.environ | settings, stderr=subprocess.DEVNULL
+    )
+
+
+def sign_in():
+    for _ in range(300):
+        try:
+            return call("account/sign_in", **SIGN_IN)
+        except ConnectionError:
+            time.sleep(0.1)
+    raise AssertionError("the server didn't start")
+
+
+def standing(summary):
+    shown = {name: summary[name] for name in ["id", "buyer", "stage", "on_table"]}
+    return shown | {"advance": summary["terms"]["advance"]}
+
+
+def add_novel(number):
+    """Gives it a buyer for each language. They're all ready, and all want Arabic audio too."""
+    novel_id = call("novels/add", novel={"title": f"Novel {number}", "author": "An author"})
+    for language in LANGUAGES:
+        requested = [{"language": it, "format": "audio"} for it in [language, "arabic"]]
+        interest = {"buyer": language, "requested": requested, "advance": 1000}
+        call("negotiations/record", novel_id=novel_id, interest=interest)
+    buyers = call("novels/board", id=novel_id)["negotiations"]
+    for buyer in buyers:
+        call("progress/move", seen=standing(buyer), stage="ready")
+    return [standing(buyer) | {"stage": "ready"} for buyer in buyers]
+
+
+def race(pool, buyers):
+    def sign(deal):
+        rivals = [other for other in buyers if other is not deal]
+        return post("deals/sign", {"seen": {"deal": deal, "rivals": rivals}})
+
+    refusals = [body["message"] for status, body in pool.map(sign, buyers) if status != 200]
+    assert len(refusals) == len(buyers) - 1, refusals
+    assert all(it.startswith("Another buyer has signed for audio in Arabic") for it in refusals)
+
+
+def timed(export):
+    began = time.monotonic()
+    result = call(export)
+    print(f"{export} took {(time.monotonic() - began) * 1000:.0f} ms")
+    return result
+
+
+server = start()
+try:
+    sign_in()
+    with ThreadPoolExecutor(len(LANGUAGES)) as pool:
+        for buyers in list(pool.map(add_novel, range(NOVELS))):
+            race(pool, buyers)
+
+    server.kill()
+    server.wait()
+    server = start()
+    sign_in()
+    assert [len(it["market"]["sold"]) for it in timed("novels/list")] == [2] * NOVELS
+    assert sum(it["stage"] == "signed" for it in timed("negotiations/list")) == NOVELS
+    assert timed("desk/waiting") == NOVELS * (len(LANGUAGES) - 1)
+finally:
+    server.kill()
+    server.wait()
