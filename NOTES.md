@@ -2,7 +2,7 @@
 
 ## Open questions
 - **Does a deal ever end?** The brief gives deals no term, so none expires by itself. A director can
-  revert one, with a reason, if it was signed in error or the licence has ended. Only then can its
+  revert one, with a reason, if it was signed in error or the license has ended. Only then can its
   rights be sold again.
 - **Which languages are for sale?** There's a fixed list of sixteen, and the brief's three formats.
   Korean isn't in it, since this is taken to be the book of foreign rights. There are no territories.

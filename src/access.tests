@@ -6,14 +6,14 @@ import server/two_worlds
 import ../share/rights { Language }
 import ../share/stages { Stage }
 import ./account { agent, first_director }
+import ./deals
+import ./history
 import ./main { play }
+import ./negotiations { Interest }
 import ./novels { add_novel }
 import ./office { asking, move_to, narrow, open_office, sign, standing }
 import ./people { invited }
-import ./negotiations { Interest }
-import ./history
 import ./progress
-import ./deals
 
 // This fails if an agent can see or change what's another's, or use what's only for directors. It
 // finds each export by itself. The list has what everyone is meant to share.

@@ -1,9 +1,9 @@
 import test_tabs { BrowserTab, css }
 import server/scenarios { becomes_true, wait }
+import ../share/rights
 import ./main { play }
 import ./negotiation_screen { own_grid }
 import ./office { asking, look_up, open_office }
-import ../share/rights
 
 with scenarios, test_tabs
 

@@ -1,9 +1,9 @@
 import calls { Edit }
 import server/scenarios
+import ./deals
 import ./main { play }
 import ./negotiations { Interest }
 import ./office { asking, events, look_up, move_to, narrow, open_office, sign, standing }
-import ./deals
 
 with scenarios
 

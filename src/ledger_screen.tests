@@ -1,9 +1,9 @@
 import test_tabs { css }
 import server/scenarios { wait }
+import ./deals
 import ./main { play }
 import ./office { asking, open_office, sign, standing }
 import ./season { full_office }
-import ./deals
 
 with scenarios, test_tabs
 

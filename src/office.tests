@@ -5,12 +5,12 @@ import ../share/rights { Format, Language }
 import ../share/stages { Stage }
 import ../share/summaries { Signing, Standing, Summary }
 import ./account { agent, first_director }
+import ./call_backs
+import ./deals
+import ./history
 import ./negotiations { Interest }
 import ./novels { add_novel }
-import ./history
 import ./progress
-import ./deals
-import ./call_backs
 
 // Mina and Joon are agents.
 pub type Office {

@@ -1,5 +1,5 @@
-// What every change has to keep to, whichever mutation makes it. Each rule is proved of all of
-// them, and is also tested before a change is saved. state.tests breaks each one on purpose.
+// What every change has to keep to, whichever mutation makes it. Each rule is tested before a
+// change is saved, and all but the first are proved too. state.tests breaks each one on purpose.
 part of state
 
 pub State is saved_state.Stored {
@@ -120,7 +120,13 @@ fn Actor.may_edit(self, was: Negotiation?, now: Negotiation?) -> Bool {
   @is_director
     and (edited.buyer, edited.requested, edited.ruled_out)
       == (saved.buyer, saved.requested, saved.ruled_out)
-    and (edited.stage == saved.stage or saved.stage is :ready | :signed)
+    and (edited.stage == saved.stage or is_directors_step(saved.stage, edited.stage))
+}
+
+table is_directors_step(from: Stage, to: Stage) -> Bool {
+  :ready  | :signed or :negotiating => true
+  :signed | :reverted               => true
+  _       | _                       => false
 }
 
 fn State.is_agent_of(self, actor: Actor, id: Str) -> Bool {

@@ -3,11 +3,11 @@ import calls { Edit }
 import time
 import server/scenarios { TestClient, wait }
 import ../share/rights { Format }
+import ./account
+import ./history
 import ./negotiations { Interest }
 import ./novels { Novel }
 import ./office { Office, asking, move_to, narrow, open_office, sign }
-import ./account
-import ./history
 import ./progress
 
 pub fn full_office() -> Office {

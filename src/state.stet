@@ -11,6 +11,7 @@ import server/saved_state
 import server/store
 import ../share/inputs { Line, Name, Note }
 import ../share/rights { Right }
+import ../share/stages { Stage }
 import ./negotiation { Entry, Negotiation, Signature, Terms }
 import ./roles { Role }
 

@@ -78,6 +78,7 @@ test "only its agent edits a negotiation" {
   expect may_save(user_id, "new", ready("mina", all_english)) == is_hers
   expect may_change(user_id, "thai", it => Negotiation { ..it, buyer: "Another" }) == is_hers
   expect may_change(user_id, "thai", it => Negotiation { ..it, requested: all_english }) == is_hers
+  expect may_change(user_id, "thai", it => Negotiation { ..it, stage: :closed }) == is_hers
   expect may_set_price(user_id, "thai") == is_hers
   expect not may_change(user_id, "thai", it => Negotiation { ..it, novel_id: "ledger" })
   expect may_change(user_id, "thai", it => Negotiation { ..it, agent_id: "joon" })
