@@ -1,7 +1,10 @@
+import calls { Edit }
 import test_tabs { css }
+import time
 import server/scenarios { becomes_true, wait }
 import ./main { play }
 import ./office { asking, open_office }
+import ./progress
 import ./season { full_office }
 
 with scenarios, test_tabs
@@ -34,13 +37,19 @@ test "a director's desk has what can be signed, and the calls that agents owe" {
     office = full_office()
     _ = office.ready(office.joon, asking("Too Late", [:italian], [:comics, :audio]))
     office.sell("Quick", [:italian], [:audio])
+    _ = office.record(office.director, asking("Her Own", [:italian], [:translation, :audio]))
+
+    // This wants the same cells as Nusa Komik, but of another novel.
+    _ = office.record(office.joon, asking("Elsewhere", [:indonesian], [:comics]))
+
     tab = office.director.open_tab("/")
+    expect tab.texts(css("#call-backs .buyer")) == ["Her Own"]
     expect tab.texts(css("#to-sign .buyer")) == ["Inkwell Toons", "Nusa Komik"]
     expect tab.texts(css("#to-sign .number")) == ["$61,000", "$6,500"]
     expect tab.texts(css("#to-sign .warning"))
       == ["· takes rights from Paper Crane Media and Éditions Encre"]
     expect tab.texts(css("#team .buyer")) == ["Paper Crane Media", "Siam Sound", "Too Late"]
-    expect tab.texts(css("nav .badge")) == ["2"]
+    expect tab.texts(css("nav .badge")) == ["3"]
   })
 }
 
@@ -68,5 +77,19 @@ test "a follow-up becomes overdue at midnight in Seoul" {
     expect tab.texts(css(".follow-up")) == ["Follow up today"]
     wait(4h + 5m)
     expect becomes_true(2m, () => tab.texts(css(".follow-up")) == ["Follow-up was due yesterday"])
+  })
+}
+
+test "the soonest follow-up comes first, and those without one last" {
+  play(() => {
+    office = open_office()
+    for (buyer, day) in [("Never", ""), ("Later", "2027-03-04"), ("Sooner", "2027-03-02")] {
+      id = office.record(office.mina, asking(buyer, [:thai], [:audio]))
+      _ = office.mina.send(Server.progress.set_follow_up(id, Edit.of(none, time.Date.parse(day))))
+    }
+
+    tab = office.mina.open_tab("/")
+    expect tab.texts(css("#in-talks .buyer")) == ["Sooner", "Later", "Never"]
+    expect tab.texts(css(".follow-up")) == ["Follow up tomorrow", "Follow up in 3 days"]
   })
 }

@@ -1,7 +1,9 @@
 import test_tabs { BrowserTab, css }
-import server/scenarios
+import server/scenarios { wait }
+import ./deals
 import ./main { play }
-import ./office { asking, move_to, narrow, open_office }
+import ./negotiations { Interest }
+import ./office { asking, move_to, narrow, open_office, sign, standing }
 
 with scenarios, test_tabs
 
@@ -77,5 +79,62 @@ test "an agent adds a note and a follow-up, which a colleague isn't shown" {
     colleague = office.joon.open_tab("/negotiations/{id}")
     expect colleague.texts(css(".terms > div")) == ["Agent Mina"]
       and not colleague.is_visible("History")
+  })
+}
+
+test "a second call-back tells only what's news, both lost and back again" {
+  play(() => {
+    office = open_office()
+    id = office.record(office.joon, asking("Paper Crane", [:english, :thai], [:comics, :audio]))
+    mistake = office.ready(office.mina, asking("Lantern", [:thai], [:audio]))
+    sign(office.director, mistake)
+    office.sell("Siam Toons", [:thai], [:comics])
+    narrow(office.joon, id)
+    office.director.send(Server.deals.revert(standing(office.director, mistake), "Unpaid."))
+    office.sell("Inkwell", [:english], [:comics])
+
+    tab = office.joon.open_tab("/negotiations/{id}")
+    expect own_grid(tab) == ["English – Lost Available", "Thai – Lost earlier Back again"]
+    expect tab.texts(css(".script > div")) == [
+      "Sold to another buyer comics in English",
+      "Back on the table audio in Thai",
+      "Propose audio in English and Thai",
+    ]
+
+    // What was lost earlier isn't counted as something to keep.
+    newcomer = office.record(office.mina, asking("Echo", [:english], [:audio]))
+    tab.visit("/negotiations/{newcomer}")
+    expect tab.texts(css(".impact .row")) == ["Paper Crane Keeps 1 of 2"]
+    expect tab.texts(css(".impact tbody tr"))
+      == ["English – Lost earlier Would lose", "Thai – Lost earlier Available"]
+  })
+}
+
+test "a narrowed deal shows what it bought and its terms, even once it's reverted and sold again" {
+  play(() => {
+    office = open_office()
+    interest = Interest {
+      ..asking("Paper Crane", [:thai], [:comics, :audio]),
+      contact: "Aiko",
+      royalty: 7.5,
+    }
+
+    id = office.record(office.joon, interest)
+    office.sell("Lantern", [:thai], [:audio])
+    narrow(office.joon, id)
+    move_to(office.joon, id, :ready)
+    wait(7h)  // It's Tuesday in Seoul, and still Monday in UTC.
+    sign(office.director, id)
+    expect office.joon.open_tab("/deals").texts(css(".stats > div"))[1] == "Rights sold 2"
+
+    tab = office.joon.open_tab("/negotiations/{id}")
+    expect own_grid(tab) == ["Thai – Bought Lost earlier"]
+    expect tab.texts(css(".terms > div"))
+      == ["Advance $5,000", "Royalty 7.5%", "Contact Aiko", "Agent Joon", "Signed Mar 2, 2027"]
+
+    office.director.send(Server.deals.revert(standing(office.director, id), "Unpaid."))
+    office.sell("Siam Toons", [:thai], [:comics])
+    tab.reload()
+    expect tab.texts(css(".own-rights hgroup")) == ["What the deal had comics in Thai"]
   })
 }
