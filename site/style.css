@@ -17,7 +17,9 @@
 .stack > :not(dialog), .cards p { margin-block: 0 }
 .stats { margin-bottom: 1.75rem }
 .list.card { padding-block: .4rem }
-.list > li { align-items: center }
+.list > li { flex-wrap: wrap; align-items: center }
+.list > li > div { flex: 1 1 14rem }
+.list small { white-space: normal }
 nav .badge { padding: 0 .45rem; border-radius: 1rem; background: light-dark(#c0392b, #e58a7e); color: light-dark(#fff, #2a0e0a); font-weight: 600 }
 .cards { display: grid; gap: .6rem; padding: 0; list-style: none }
 .call-back { border-inline-start: 4px solid light-dark(#cf4a3a, #e58a7e) }
