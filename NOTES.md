@@ -25,3 +25,25 @@ A *right* is one language in one format of one novel, which is one cell of its g
 
 Everyone who is signed in sees every novel's grid, and each negotiation's buyer, agent, stage and
 rights. A director can also do all that an agent can, for buyers of their own.
+
+## Other rules
+- A right is *contested* when it's unsold and two or more open negotiations want it. With one, it's
+  still free, and is drawn as *wanted*.
+- A buyer is due a call-back whenever what they can have differs from what they were last told, or
+  nothing is left. That includes asking for a right that's already sold, and one coming back when a
+  deal is reverted. Until the agent records the call, closes the negotiation or edits those rights out
+  of the request, it can't be sent for signing or signed.
+- A request needs at least one unsold right, when it's recorded, changed or reopened.
+- One buyer can't have two open negotiations for the same right. Capitals and spaces in a name don't
+  make it another buyer, and nor do they make a title and author another novel.
+- A negotiation needs an advance, even of 0, to be sent for signing. It comes off the director's desk
+  when its buyer, rights or money change, and when a call-back is recorded.
+- A signing is refused once if the deal has changed since the director saw it, or if one of its rivals
+  has appeared, gone or changed.
+- Sending back and reverting need a reason. A reverted deal can't be signed again, and isn't in the
+  ledger or its totals.
+- A director can hand over anything that hasn't been signed. The old agent then can't see its terms
+  or history. Disabling an agent doesn't hand over or close their negotiations.
+- Dates are Seoul's. A follow-up can't be set for a day that has passed there.
+- Nobody joins by themselves. Directors can demote or disable each other, but not themselves. Anyone
+  can change their own name, which the history then shows.
