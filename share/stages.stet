@@ -10,3 +10,10 @@ pub table Stage | label: Str      | is_open: Bool {
 
 // Whether a director has signed it, even if the deal has been reverted since.
 pub fn Stage.was_signed(self) -> Bool { self is :signed | :reverted }
+
+// The rules and the code both rely on these, so only a claim would notice a mistake in them.
+claim Stage.signed.was_signed() and Stage.reverted.was_signed()
+
+claim every stage: Stage {
+  stage.is_open == (stage is not :closed and not stage.was_signed())
+}

@@ -38,15 +38,15 @@ test "a signing takes its cells from each rival, and leaves the rest" {
 
 test "of four signings that arrive together, one gets the cell that they all want" {
   play(() => {
-    simulate(only: [], () => {
-      office = open_office()
-      directors = [copy office.director, invited("Dana", :director).0]
-      own_languages = [rights.Language.english, :french, :german, :polish]
-      ids = own_languages.map(
-        own => office.ready(office.mina, asking(own.label, [own, :thai], [:audio]))
-      )
-      signings = ids.map(id => Server.deals.sign(signing(office.director, id)))
+    office = open_office()
+    directors = [copy office.director, invited("Dana", :director).0]
+    own_languages = [rights.Language.english, :french, :german, :polish]
+    ids = own_languages.map(
+      own => office.ready(office.mina, asking(own.label, [own, :thai], [:audio]))
+    )
+    signings = ids.map(id => Server.deals.sign(signing(office.director, id)))
 
+    simulate(only: [], () => {
       replies = tasks.map_index(4, i => directors[i % 2].post_call(signings[i]))
       expect replies.count(reply => reply.status() == 200) == 1
       expect replies.count(reply => reply.contains("Another buyer has signed for audio in Thai"))

@@ -11,6 +11,9 @@ pub table Role.rank(self) -> Int {
 
 pub fn is_director(rank: Int) -> Bool { rank >= Role.director.rank() }
 
+// The rules and the code both call `is_director`, so only this would notice a mistake in it.
+claim every role: Role { is_director(role.rank()) == (role is :director) }
+
 pub fn with_rank(rank: Int) -> Role {
   if is_director(rank) { :director } else { :agent }
 }
