@@ -34,8 +34,9 @@ rights. A director can also do all that an agent can, for buyers of their own.
   deal is reverted. Until the agent records the call, closes the negotiation or edits those rights out
   of the request, it can't be sent for signing or signed.
 - A request needs at least one unsold right, when it's recorded, changed or reopened.
-- One buyer can't have two open negotiations for the same right. Capitals and spaces in a name don't
-  make it another buyer, and nor do they make a title and author another novel.
+- One buyer can't have two open negotiations for the same right. Capitals, spaces of any kind,
+  invisible characters and full-width letters in a name don't make it another buyer, and nor do they
+  make a title and author another novel. Accents and punctuation do.
 - A negotiation needs an advance, even of 0, to be sent for signing. It comes off the director's desk
   when its buyer, rights or money change, and when a call-back is recorded.
 - A signing is refused once if the deal has changed since the director saw it, or if one of its rivals

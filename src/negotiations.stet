@@ -9,6 +9,7 @@ import ./access
 import ./account
 import ./history
 import ./negotiation { Negotiation, Terms }
+import ./spelling
 import ./state { State }
 import ./summarize
 
@@ -35,7 +36,7 @@ export query beside(user: User, db: State, id: Text) -> List<Summary> {
 
 export query buyers(_: User, db: State) -> List<Text> {
   var names = Map<Text, Text>()
-  for row in db.negotiations.all() { names[state.name_key(row.value().buyer)] = row.value().buyer }
+  for row in db.negotiations.all() { names[spelling.key(row.value().buyer)] = row.value().buyer }
   names.values().sorted()
 }
 
@@ -113,7 +114,7 @@ pub fn check_is_worth_opening(db: State, id: Str, wanted: Negotiation) {
     other = row.value()
     if row.key() == id or not other.stage.is_open { continue }
     common = rights.shared(other.requested, wanted.requested)
-    if state.name_key(other.buyer) == state.name_key(wanted.buyer) and not common.is_empty() {
+    if spelling.key(other.buyer) == spelling.key(wanted.buyer) and not common.is_empty() {
       agent = account.name_of(db, other.agent_id)
       fail calls.invalid(
         "{agent} is already talking to {other.buyer} about {rights.describe(common)}.",

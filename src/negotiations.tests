@@ -83,3 +83,22 @@ test "interest is recorded once, even if it's sent again after the server is kil
     expect look_up(office.mina, id).terms?.advance == 10_000
   })
 }
+
+test "another kind of space doesn't make another buyer" {
+  play(() => {
+    office = open_office()
+    _ = office.record(office.mina, asking("Lantern Audio", [:thai], [:audio]))
+    respelled = "Lantern{each("\u{a0}", "\u{3000}", "\t")}Audio"
+    expect office.record(office.joon, asking(respelled, [:thai], [:audio])) fails e
+      and e.message.starts_with("Mina is already talking to Lantern Audio")
+
+    was = asking("Encre", [:thai], [:audio])
+    renaming = Edit.of(was, Interest { ..was, buyer: respelled })
+    id = office.record(office.joon, was)
+    expect office.joon.send(Server.negotiations.update(id, renaming)) fails e
+      and e.message.starts_with("Mina is already talking to Lantern Audio")
+
+    _ = office.record(office.joon, asking(respelled, [:french], [:audio]))
+    expect office.joon.send(Server.negotiations.buyers()).size == 2
+  })
+}

@@ -35,6 +35,11 @@ test "a novel can't be listed twice, however its name is typed" {
     director = first_director()
     _ = add_novel(director, "The Ninth Tower")
     expect add_novel(director, " the ninth  TOWER") fails e and e.field == "title"
+    for gap in ["\u{a0}", "\u{3000}", "\t", "\n", "\u{200b}", ""] {
+      expect add_novel(director, "The{gap}Ninth Tower") fails e and e.field == "title"
+      expect add_novel(director, "The Ninth Tower", author: "Han{gap}Seo-yun") fails e
+        and e.field == "title"
+    }
 
     other = add_novel(director, "The Ninth Tower", author: "Someone Else")
     was = Novel { title: "The Ninth Tower", author: "Someone Else" }

@@ -4,7 +4,6 @@ part rules
 
 import json { Json }
 import sha256
-import unicode
 import server/members
 import server/private_rows { Private }
 import server/saved_state
@@ -12,6 +11,7 @@ import server/store
 import ../share/inputs { Line, Name, Note }
 import ../share/rights { Right }
 import ../share/stages { Stage }
+import ./spelling
 import ./negotiation { Entry, Negotiation, Signature, Terms }
 import ./roles { Role }
 
@@ -29,11 +29,10 @@ pub data Novel {
 // Everyone may see all of a novel, and a director may set all of it.
 pub Novel is Json
 
-// Two names are the same one if this is, whatever their capitals and spacing.
-pub fn name_key(name: Str) -> Text { unicode.name_key(name).replace(" ", "") }
-
 // This is hashed because a long title in Hangul would be too large for an index.
-pub fn Novel.identity(self) -> [u8; 32] { sha256.sha256("{name_key(@title)}\n{name_key(@author)}") }
+pub fn Novel.identity(self) -> [u8; 32] {
+  sha256.sha256("{spelling.key(@title)}\n{spelling.key(@author)}")
+}
 
 pub data NovelIndexes { identity: store.Index<[u8; 32]> }
 

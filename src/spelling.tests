@@ -1,0 +1,36 @@
+// Unicode's White_Space characters, written out so that the test doesn't share the code's list.
+const spaces = "\t\n\u{b}\u{c}\r \u{85}\u{a0}\u{1680}\u{2000}\u{2001}\u{2002}\u{2003}\u{2004}"
+  + "\u{2005}\u{2006}\u{2007}\u{2008}\u{2009}\u{200a}\u{2028}\u{2029}\u{202f}\u{205f}\u{3000}"
+
+// These come along with pasted text. The last three are Hangul fillers, which look like spaces.
+const invisibles = "\u{ad}\u{200b}\u{200c}\u{200d}\u{200e}\u{2060}\u{feff}\u{115f}\u{3164}\u{ffa0}"
+
+test "no space or invisible character makes another name, wherever it's put" (
+  before: Text,
+  after: Text,
+) {
+  for gap in (spaces + invisibles).chars {
+    expect key("{before}{gap}{after}") == key("{before}{after}")
+    expect key("{gap}아홉{gap}번째 탑{gap}") == key("아홉 번째 탑")
+  }
+}
+
+test "no letter's capital makes another name" {
+  for code in 0..0x20000 {
+    letter = Char.of(u32(code)) else continue
+    (upper, lower) = (unicode.upper_char(letter), unicode.lower_char(letter))
+    if upper == letter and lower == letter { continue }
+    expect key("a{upper}") == key("a{letter}") and key("a{lower}") == key("a{letter}")
+  }
+}
+
+test "a name is the same on any keyboard" {
+  expect key("Ｔｈｅ\u{3000}９ｔｈ") == key("The 9th")
+  expect key("IŞIK İthaki") == key("Işık ithaki") and key("STRASSE") == key("Straße")
+  expect key("E\u{301}ditions") == key("Éditions") and key("\u{1110}\u{1161}\u{11b8}") == key("탑")
+}
+
+test "other letters, digits, accents and punctuation do make another name" {
+  names = ["Tower", "Towers", "Tower 2", "Tower 3", "Tówer", "Tower!", "탑", "답", "塔", "หอ", "ห่อ"]
+  expect Set.of(names.map(name => key(name))).size == names.size
+}
