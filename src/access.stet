@@ -19,33 +19,41 @@ pub fn negotiation(db: State, id: Str) -> Negotiation {
 
 // ## What's only for a negotiation's agent and the directors
 
+// The claims use this and not `is_insider`, so that a mistake there can't change them too.
+pub spec fn may_see_secrets(db: State, user: User, id: Str) -> Bool {
+  user.role >= roles.Role.director.rank() or db.negotiations.row(id)?.agent_id == user.id
+}
+
 pub fn is_insider(db: State, user: User, id: Str) -> Bool {
   is_director(user) or db.negotiations.get(id)?.agent_id == user.id
 }
 
-// This is the only way to look inside a private row, as main.stet claims.
-pub fn unseal<T>(db: State, user: User, stored: Private<T>) -> read T? {
+// This is the only way for an export to look inside a private row, as main.stet claims. `id` is the
+// negotiation that the row was found under, so one that has the wrong owner opens for nobody.
+pub fn unseal<T>(db: State, user: User, id: Str, stored: Private<T>) -> read T? {
   from stored
 
-  claim (result is not none)
-    == (user.role >= roles.Role.director.rank()
-      or db.negotiations.row(stored.owner)?.agent_id == user.id)
+  claim (result is not none) == (may_see_secrets(db, user, id) and stored.owner == id)
 
-  if not is_insider(db, user, stored.owner) { return none }
-  stored.read(private_rows.read_as(stored.owner))
+  if not is_insider(db, user, id) { return none }
+  stored.read(private_rows.read_as(id))
 }
 
 pub fn terms(db: State, user: User, id: Str) -> Terms? {
+  claim (result is not none) == (may_see_secrets(db, user, id) and db.terms.row(id)?.owner == id)
+
   stored = try db.terms.get(id)
-  copy try unseal(db, user, stored)
+  copy try unseal(db, user, id, stored)
 }
 
 // Gives the newest first, with their ids.
 pub fn history(db: State, user: User, id: Str) -> List<(Text, Entry)> {
+  claim if not may_see_secrets(db, user, id) { result.is_empty() }
+
   var entries = List<(Text, Entry)>()
   for row in db.history.all().under(id).reversed() {
     stored = row.value()
-    if unseal(db, user, stored) is some(entry) { entries.push((row.key().1, entry)) }
+    if unseal(db, user, id, stored) is some(entry) { entries.push((row.key().1, entry)) }
   }
 
   entries

@@ -65,12 +65,39 @@ pub State is saved_state.Stored {
     }
   }
 
-  // A release also tests this on the rows that it starts with.
+  // A release also tests these on the rows that it starts with.
   fn invariants(before: State, after: State, edit checks: saved_state.Checks) {
     is_exclusive =
       after.negotiations.all_changes(before.negotiations, (id, _, _) => after.is_exclusive(id))
     kept_exclusive = checks.keeps_rule("no right is sold twice", is_exclusive)
     proved require kept_exclusive
+
+    // The owner decides who may open a private row, so a wrong one would show it to another agent.
+    is_filed_right = after.terms.all_changes(
+      before.terms,
+      (id, _, row) => row is none or row?.owner == id,
+    )
+      and after.history.all_changes(
+        before.history,
+        (key, _, row) => row is none or row?.owner == key.0,
+      )
+    kept_owners =
+      checks.keeps_rule("a private row's owner is the negotiation that it's under", is_filed_right)
+    proved require kept_owners
+
+    // Without its novel, a negotiation would be on no grid and no desk.
+    is_whole = after.negotiations.all_new_values(
+      before.negotiations,
+      negotiation => negotiation.novel_id,
+      novel_id => after.novels.has(novel_id),
+    )
+      and after.negotiations.all_changes(
+        before.negotiations,
+        (id, was, _) => was is not none or after.terms.has(id),
+      )
+      and after.terms.all_changes(before.terms, (_, _, row) => row is not none)
+    kept_whole = checks.keeps_rule("a negotiation has a novel and terms", is_whole)
+    proved require kept_whole
   }
 }
 

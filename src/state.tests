@@ -3,6 +3,7 @@
 
 const english_audio = rights.block([:english], [:audio])
 const all_english = rights.block([:english], rights.Format.all)
+const agreed = Terms { advance: 5_000, royalty: 7 }
 
 // Dana, the director, has signed Mina's deal for English audio. Mina has a Thai buyer who is ready,
 // and so is Joon's, who wants all of English and hasn't heard of the sale.
@@ -12,6 +13,7 @@ fn sample_state() -> State {
   sample.negotiations.put("deal", signed(ready("mina", english_audio), "dana"))
   sample.negotiations.put("thai", ready("mina", rights.block([:thai], [:comics])))
   sample.negotiations.put("late", ready("joon", all_english))
+  for id in ["deal", "thai", "late"] { sample.terms.put(id, Private(id, agreed)) }
   sample.history.put(("deal", "1"), entry("deal", "signed the deal"))
   sample
 }
@@ -28,19 +30,24 @@ fn entry(id: Str, event: Str) -> Private<Entry> {
   Private(id, Entry { at: Moment.epoch(), author_id: "dana", event, note: "" })
 }
 
-fn is_allowed(user_id: Str, make_edit: fn(edit State)) -> Bool {
+fn broken_rule(user_id: Str, make_edit: fn(edit State)) -> Text? {
   role = if user_id == "dana" { Role.director } else { Role.agent }
   before = sample_state()
   var after = copy before, tx = saved_state.fake_tx(user_id, Moment.epoch(), role.rank())
   make_edit(edit after)
   saved_state.run_rules(before, after, edit tx)
-  tx.broken_rule is none
+  tx.broken_rule.map(name => Text(name.text()))
+}
+
+fn is_allowed(user_id: Str, make_edit: fn(edit State)) -> Bool {
+  broken_rule(user_id, make_edit) is none
 }
 
 // These three add to the history as well, so that it's another rule that decides.
 fn may_save(user_id: Str, id: Str, negotiation: Negotiation) -> Bool {
   is_allowed(user_id, current => {
     current.negotiations.put(id, negotiation)
+    if not current.terms.has(id) { current.terms.put(id, Private(id, agreed)) }
     current.history.put((id, "2"), entry(id, "changed it"))
   })
 }
@@ -140,5 +147,40 @@ test "every change is added to the history" {
   expect not is_allowed("mina", current => {
     current.negotiations.remove("thai")
     current.history.put(("thai", "2"), entry("thai", "removed it"))
+  })
+}
+
+test "a private row's owner is the negotiation that it's under" {
+  (terms_owner, line_owner) = (each("thai", "late"), each("thai", "late"))
+  broken = broken_rule("mina", current => {
+    current.terms.put("thai", Private(terms_owner, agreed))
+    current.history.put(("thai", "2"), entry(line_owner, "changed it"))
+  })
+
+  is_right = terms_owner == "thai" and line_owner == "thai"
+  expect broken
+    == if is_right {
+      none
+    } else {
+      some("a private row's owner is the negotiation that it's under")
+    }
+}
+
+test "a negotiation has a novel and terms" {
+  (novel_id, has_terms) = (each("tower", "unlisted"), each(true, false))
+  broken = broken_rule("mina", current => {
+    added = Negotiation { novel_id, agent_id: "mina", buyer: "A buyer", requested: all_english }
+    current.negotiations.put("new", added)
+    current.terms.put("new", Private("new", agreed))
+    current.history.put(("new", "1"), entry("new", "recorded it"))
+    if not has_terms { current.terms.remove("new") }
+  })
+
+  is_whole = novel_id == "tower" and has_terms
+  expect broken == if is_whole { none } else { some("a negotiation has a novel and terms") }
+  expect not is_allowed("mina", current => {
+    _ = current.negotiations.update("thai", it => { it.stage = :closed })
+    current.terms.remove("thai")
+    current.history.put(("thai", "2"), entry("thai", "closed it"))
   })
 }
