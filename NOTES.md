@@ -17,6 +17,8 @@ A *right* is one language in one format of one novel, which is one cell of its g
 3. Only its own agent can edit a negotiation. A director can sign it, send it back, hand it to
    someone else and add notes, but can't change what the buyer asked for or offered.
 4. Only a director signs, and only what the agent has marked as ready and the buyer has been told of.
+   A negotiation needs an advance, even of 0, to be sent for signing. It comes off the director's desk
+   when its buyer, rights or money change, and when a call-back is recorded.
 5. A signed deal never changes, except that a director can revert it.
 6. Only its agent and the directors see a negotiation's money, contact, follow-up date and history.
 7. Every change to a negotiation is in its history, which nobody can rewrite. No negotiation is deleted.
@@ -37,8 +39,6 @@ rights. A director can also do all that an agent can, for buyers of their own.
 - One buyer can't have two open negotiations for the same right. Capitals, spaces of any kind,
   invisible characters and full-width letters in a name don't make it another buyer, and nor do they
   make a title and author another novel. Accents and punctuation do.
-- A negotiation needs an advance, even of 0, to be sent for signing. It comes off the director's desk
-  when its buyer, rights or money change, and when a call-back is recorded.
 - A signing is refused once if the deal has changed since the director saw it, or if one of its rivals
   has appeared, gone or changed.
 - Sending back and reverting need a reason. A reverted deal can't be signed again, and isn't in the

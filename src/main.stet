@@ -17,8 +17,8 @@ import ./people
 import ./routes
 import ./state { database }
 
-// Only access.unseal can look inside a negotiation's terms or its history.
-claim never uses private_rows.read_as except [access.unseal]
+// Only access.unseal and the rules can look inside a negotiation's terms or its history.
+claim never uses private_rows.read_as except [access.unseal, state.State.rules]
 
 fn main() {
   system.private_file_modes()  // so that this machine's other users can't read what it saves

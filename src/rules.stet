@@ -35,6 +35,13 @@ pub State is saved_state.Stored {
       tx.keeps_rule("a narrowed proposal is just what's requested and unsold", is_exact)
     proved require kept_narrowing
 
+    is_agreed = negotiations.all_changes(
+      before.negotiations,
+      (id, _, _) => after.is_ready_as_agreed(before, id),
+    ) and terms.all_changes(before.terms, (id, _, _) => after.is_ready_as_agreed(before, id))
+    kept_agreement = tx.keeps_rule("what's ready to sign is what the buyer agreed to", is_agreed)
+    proved require kept_agreement
+
     is_in_order = negotiations.all_changes(
       before.negotiations,
       (_, was, now) => before.is_signed_properly(actor, was, now),
@@ -46,7 +53,11 @@ pub State is saved_state.Stored {
     is_final = negotiations.all_changes(
       before.negotiations,
       (_, was, now) => actor.leaves_deal_alone(was, now),
-    ) and terms.all_changes(before.terms, (id, _, _) => not before.was_signed(id))
+    )
+      and terms.all_changes(
+        before.terms,
+        (id, _, _) => not before.was_signed(id) and not after.was_signed(id),
+      )
     kept_deals = tx.keeps_rule("a deal never changes, unless a director reverts it", is_final)
     proved require kept_deals
 
@@ -164,6 +175,26 @@ fn State.is_narrowed_exactly(self, was: Negotiation?, now: Negotiation?) -> Bool
   edited = now else return true
   saved = was else return edited.ruled_out.is_empty()
   edited.ruled_out == saved.ruled_out or edited.is_up_to_date(@sold(edited.novel_id))
+}
+
+// It comes to the desk with an advance and no call-back due, and stays there only while the buyer,
+// the rights and the money stay the same.
+fn State.is_ready_as_agreed(self, before: State, id: Str) -> Bool {
+  now = @negotiations.get(id) else return true
+  if now.stage is not :ready { return true }
+  if before.negotiations.get(id) is some(was) and was.stage is :ready {
+    return (now.buyer, now.requested, now.ruled_out) == (was.buyer, was.requested, was.ruled_out)
+      and @money(id) == before.money(id)
+  }
+
+  @money(id).0 is not none and not now.needs_call_back(before.sold(now.novel_id))
+}
+
+// This opens anyone's terms, so main.stet lets only the rules call it.
+fn State.money(self, id: Str) -> (Dollars?, Percent?) {
+  stored = @terms.get(id) else return (none, none)
+  terms = stored.read(private_rows.read_as(id)) else return (none, none)
+  (terms.advance, terms.royalty)
 }
 
 fn State.is_signed_properly(self, actor: Actor, was: Negotiation?, now: Negotiation?) -> Bool {

@@ -1,25 +1,35 @@
 // These tests break each rule on purpose. The mutations never do, so nothing else would notice if a
-// rule were weakened or removed.
+// rule were weakened or removed. Each names the rule that refuses, so that no other can cover for
+// it.
 
 const english_audio = rights.block([:english], [:audio])
 const all_english = rights.block([:english], rights.Format.all)
 const agreed = Terms { advance: 5_000, royalty: 7 }
 
 // Dana, the director, has signed Mina's deal for English audio. Mina has a Thai buyer who is ready,
-// and so is Joon's, who wants all of English and hasn't heard of the sale.
+// and so is Joon's, who wants all of English and hasn't heard of the sale. Mina is still talking to
+// three more. One hasn't named an advance, and one hasn't heard of the sale.
 fn sample_state() -> State {
   var sample = State {}
   sample.novels.put("tower", Novel { title: "The Ninth Tower", author: "Baek Do-ha" })
   sample.negotiations.put("deal", signed(ready("mina", english_audio), "dana"))
   sample.negotiations.put("thai", ready("mina", rights.block([:thai], [:comics])))
   sample.negotiations.put("late", ready("joon", all_english))
-  for id in ["deal", "thai", "late"] { sample.terms.put(id, Private(id, agreed)) }
+  sample.negotiations.put("open", talking("mina", rights.block([:french], [:audio])))
+  sample.negotiations.put("unpriced", talking("mina", rights.block([:german], [:audio])))
+  sample.negotiations.put("untold", talking("mina", all_english))
+  for id in sample.negotiations.all().keys() { sample.terms.put(id, Private(id, agreed)) }
+  sample.terms.put("unpriced", Private("unpriced", Terms {}))
   sample.history.put(("deal", "1"), entry("deal", "signed the deal"))
   sample
 }
 
+fn talking(agent_id: Str, requested: List<Right>) -> Negotiation {
+  Negotiation { novel_id: "tower", agent_id, buyer: "A buyer", requested, stage: :negotiating }
+}
+
 fn ready(agent_id: Str, requested: List<Right>) -> Negotiation {
-  Negotiation { novel_id: "tower", agent_id, buyer: "A buyer", requested, stage: :ready }
+  Negotiation { ..talking(agent_id, requested), stage: :ready }
 }
 
 fn signed(saved: Negotiation, director_id: Str) -> Negotiation {
@@ -30,89 +40,151 @@ fn entry(id: Str, event: Str) -> Private<Entry> {
   Private(id, Entry { at: Moment.epoch(), author_id: "dana", event, note: "" })
 }
 
-fn broken_rule(user_id: Str, make_edit: fn(edit State)) -> Text? {
+const allowed = "allowed"
+
+fn allowed_if(is_fair: Bool, rule: Str) -> Text {
+  if is_fair { allowed } else { rule }
+}
+
+// Returns the name of the first rule that refuses the edit, or else `allowed`.
+fn verdict(user_id: Str, make_edit: fn(edit State)) -> Text {
   role = if user_id == "dana" { Role.director } else { Role.agent }
   before = sample_state()
   var after = copy before, tx = saved_state.fake_tx(user_id, Moment.epoch(), role.rank())
   make_edit(edit after)
   saved_state.run_rules(before, after, edit tx)
-  tx.broken_rule.map(name => Text(name.text()))
-}
-
-fn is_allowed(user_id: Str, make_edit: fn(edit State)) -> Bool {
-  broken_rule(user_id, make_edit) is none
+  tx.broken_rule?.text() else allowed
 }
 
 // These three add to the history as well, so that it's another rule that decides.
-fn may_save(user_id: Str, id: Str, negotiation: Negotiation) -> Bool {
-  is_allowed(user_id, current => {
-    current.negotiations.put(id, negotiation)
-    if not current.terms.has(id) { current.terms.put(id, Private(id, agreed)) }
+fn adding(user_id: Str, negotiation: Negotiation, terms: Terms = agreed) -> Text {
+  verdict(user_id, current => {
+    current.negotiations.put("new", negotiation)
+    current.terms.put("new", Private("new", terms))
+    current.history.put(("new", "1"), entry("new", "recorded it"))
+  })
+}
+
+fn changing(
+  user_id: Str,
+  id: Str,
+  change: fn(Negotiation) -> Negotiation,
+  terms: Terms? = none,
+) -> Text {
+  verdict(user_id, current => {
+    current.negotiations.put(id, change(current.negotiations.get(id) else panic("it's a sample")))
+    if terms is some(changed) { current.terms.put(id, Private(id, changed)) }
     current.history.put((id, "2"), entry(id, "changed it"))
   })
 }
 
-fn may_change(user_id: Str, id: Str, change: fn(Negotiation) -> Negotiation) -> Bool {
-  may_save(
-    user_id,
-    id,
-    change(sample_state().negotiations.get(id) else panic("it's in the sample")),
-  )
-}
-
-fn may_set_price(user_id: Str, id: Str) -> Bool {
-  is_allowed(user_id, current => {
-    current.terms.put(id, Private(id, Terms { advance: 1 }))
-    current.history.put((id, "2"), entry(id, "changed it"))
-  })
+fn repricing(user_id: Str, id: Str, terms: Terms = Terms { advance: 1 }) -> Text {
+  changing(user_id, id, it => copy it, terms: terms)
 }
 
 test "only a director can set someone else's name" {
-  expect is_allowed(each("mina", "dana"), current => current.names.put("mina", "Mina"))
-  expect not is_allowed("joon", current => current.names.put("mina", "Mina"))
+  user_id = each("mina", "joon", "dana")
+  expect verdict(user_id, current => current.names.put("mina", "Mina"))
+    == allowed_if(user_id != "joon", "only a director can set someone else's name")
 }
 
 test "only a director changes the catalog, and no novel leaves it" {
+  rule = "only a director changes the catalog, and no novel leaves it"
   novel = Novel { title: "Moonlit Ledger", author: "Han Seo-yun" }
-  expect is_allowed("dana", current => current.novels.put("ledger", novel))
-  expect not is_allowed("mina", current => current.novels.put("ledger", novel))
-  expect not is_allowed("dana", current => current.novels.remove("tower"))
+  expect verdict("dana", current => current.novels.put("ledger", novel)) == allowed
+  expect verdict("mina", current => current.novels.put(each("ledger", "tower"), novel)) == rule
+  expect verdict("dana", current => current.novels.remove("tower")) == rule
 }
 
 test "only its agent edits a negotiation" {
-  user_id = each("mina", "joon", "dana")
-  is_hers = user_id == "mina"
-  expect may_save(user_id, "new", ready("mina", all_english)) == is_hers
-  expect may_change(user_id, "thai", it => Negotiation { ..it, buyer: "Another" }) == is_hers
-  expect may_change(user_id, "thai", it => Negotiation { ..it, requested: all_english }) == is_hers
-  expect may_change(user_id, "thai", it => Negotiation { ..it, stage: :closed }) == is_hers
-  expect may_set_price(user_id, "thai") == is_hers
-  expect not may_change(user_id, "thai", it => Negotiation { ..it, novel_id: "ledger" })
-  expect may_change(user_id, "thai", it => Negotiation { ..it, agent_id: "joon" })
-    == (user_id == "dana")
+  (rule, user_id) = ("only its agent edits a negotiation", each("mina", "joon", "dana"))
+  if_hers = allowed_if(user_id == "mina", rule)
+  expect adding(user_id, talking("mina", all_english)) == if_hers
+  expect changing(user_id, "open", it => Negotiation { ..it, buyer: "Another" }) == if_hers
+  expect changing(user_id, "open", it => Negotiation { ..it, requested: all_english }) == if_hers
+  expect changing(user_id, "open", it => Negotiation { ..it, stage: :ready }) == if_hers
+  expect changing(user_id, "thai", it => Negotiation { ..it, stage: :closed }) == if_hers
+  expect changing(user_id, "untold", it => Negotiation { ..it, ruled_out: english_audio })
+    == if_hers
+  expect repricing(user_id, "open") == if_hers
+  expect changing(user_id, "thai", it => Negotiation { ..it, novel_id: "ledger" }) == rule
+  expect changing(user_id, "thai", it => Negotiation { ..it, agent_id: "joon" })
+    == allowed_if(user_id == "dana", rule)
 }
 
 test "a narrowed proposal is just what's requested and unsold" {
-  expect may_change("joon", "late", it => Negotiation { ..it, ruled_out: english_audio })
-  wrong = each(rights.block([:english], [:comics]), copy all_english)
-  expect not may_change("joon", "late", it => Negotiation { ..it, ruled_out: wrong })
+  rule = "a narrowed proposal is just what's requested and unsold"
+  told = each(copy english_audio, rights.block([:english], [:comics]), copy all_english)
+  expect changing("joon", "late", it => Negotiation { ..it, ruled_out: told, stage: :negotiating })
+    == allowed_if(told == english_audio, rule)
+  expect adding("mina", Negotiation { ..talking("mina", all_english), ruled_out: told }) == rule
+}
+
+const as_agreed = "what's ready to sign is what the buyer agreed to"
+
+test "it doesn't stay ready while its buyer, rights or money change" {
+  stage = each(Stage.ready, Stage.negotiating)
+  if_taken_off = allowed_if(stage is :negotiating, as_agreed)
+  french = rights.block([:french], [:comics])
+  expect changing("mina", "thai", it => Negotiation { ..it, stage, buyer: "Another" })
+    == if_taken_off
+  expect changing("mina", "thai", it => Negotiation { ..it, stage, requested: french })
+    == if_taken_off
+  expect changing("joon", "late", it => Negotiation { ..it, stage, ruled_out: english_audio })
+    == if_taken_off
+  for terms in [
+    Terms { ..agreed, advance: 5_001 },
+    Terms { ..agreed, advance: none },
+    Terms { ..agreed, royalty: 7.01 },
+    Terms { ..agreed, royalty: none },
+  ] {
+    expect changing("mina", "thai", it => Negotiation { ..it, stage }, terms: terms) == if_taken_off
+  }
+
+  expect repricing("mina", "thai", terms: Terms { ..agreed, contact: "Ploy" }) == allowed
+}
+
+test "it isn't made ready with no advance, or while a call-back is due" {
+  id = each("open", "unpriced", "untold")
+  expect changing("mina", id, it => Negotiation { ..it, stage: :ready })
+    == allowed_if(id == "open", as_agreed)
+
+  polish = ready("mina", rights.block([:polish], [:audio]))
+  expect adding("mina", polish, terms: Terms { advance: 0 }) == allowed
+  expect adding("mina", polish, terms: Terms { royalty: 7 }) == as_agreed
+  expect adding("mina", ready("mina", [])) == as_agreed
 }
 
 test "a director signs, and only what's ready and up to date" {
-  expect may_change("dana", "thai", it => signed(it, "dana"))
-  expect not may_change("mina", "thai", it => signed(it, each("mina", "dana")))
-  expect not may_change("dana", "thai", it => signed(it, "mina"))
-  expect not may_change("dana", "late", it => signed(it, "dana"))
-  expect not may_save(
-    "dana",
-    "new",
-    signed(ready("dana", rights.block([:french], [:audio])), "dana"),
-  )
+  rule = "a director signs, and only what's ready and up to date"
+  expect changing("dana", "thai", it => signed(it, "dana")) == allowed
+  expect changing("mina", "thai", it => signed(it, each("mina", "dana"))) == rule
+  expect changing("dana", "thai", it => signed(it, "mina")) == rule
+  expect changing("dana", "late", it => signed(it, "dana")) == rule
+  expect adding("dana", signed(ready("dana", rights.block([:french], [:audio])), "dana")) == rule
+}
+
+// The rule about agents lets a director edit these, so only the rules about signing are left.
+test "a director's own negotiation is signed as it was marked ready" {
+  (stage, buyer) = (each(Stage.ready, Stage.negotiating), each("A buyer", "Another"))
+  terms = each(copy agreed, Terms { advance: 1 })
+  own = Negotiation { ..ready("dana", rights.block([:polish], [:audio])), stage }
+  var before = sample_state()
+  before.negotiations.put("own", own)
+  before.terms.put("own", Private("own", agreed))
+  var after = copy before, tx = saved_state.fake_tx("dana", Moment.epoch(), Role.director.rank())
+  after.negotiations.put("own", signed(Negotiation { ..own, buyer }, "dana"))
+  after.terms.put("own", Private("own", terms))
+  after.history.put(("own", "2"), entry("own", "signed the deal"))
+
+  saved_state.run_rules(before, after, edit tx)
+  expect (tx.broken_rule is none) == (stage is :ready and buyer == "A buyer" and terms == agreed)
 }
 
 test "no right is sold twice, even by two signings that would each do alone" {
   var before = sample_state()
   before.negotiations.put("rival", ready("joon", rights.block([each(:thai, :french)], [:comics])))
+  before.terms.put("rival", Private("rival", agreed))
   var after = copy before, tx = saved_state.fake_tx("dana", Moment.epoch(), Role.director.rank())
   for id in ["thai", "rival"] {
     _ = after.negotiations.update(id, it => { it = signed(it, "dana") })
@@ -126,61 +198,50 @@ test "no right is sold twice, even by two signings that would each do alone" {
 }
 
 test "a deal never changes, unless a director reverts it" {
-  expect may_change("dana", "deal", it => Negotiation { ..it, stage: :reverted })
-  expect not may_change("mina", "deal", it => Negotiation { ..it, stage: :reverted })
-  expect not may_change(each("mina", "dana"), "deal", it => Negotiation { ..it, stage: :ready })
-  expect not may_change("mina", "deal", it => Negotiation { ..it, requested: all_english })
-  expect not may_set_price("mina", "deal")
+  rule = "a deal never changes, unless a director reverts it"
+  expect changing("dana", "deal", it => Negotiation { ..it, stage: :reverted }) == allowed
+  expect changing("mina", "deal", it => Negotiation { ..it, stage: :reverted }) == rule
+  expect changing("mina", "deal", it => Negotiation { ..it, stage: :negotiating }) == rule
+  expect changing(each("mina", "dana"), "deal", it => Negotiation { ..it, stage: :ready })
+    != allowed
+  expect changing("dana", "deal", it => Negotiation { ..it, agent_id: "joon" }) == rule
+  expect changing("mina", "deal", it => Negotiation { ..it, requested: all_english }) == rule
+  expect repricing("mina", "deal") == rule
 }
 
 test "every change is added to the history" {
-  expect not is_allowed(
-    "mina",
-    current => current.negotiations.put("thai", ready("mina", all_english)),
-  )
-  expect not is_allowed("mina", current => current.terms.put("thai", Private("thai", Terms {})))
-  expect not is_allowed("dana", current => current.history.remove(("deal", "1")))
-  expect not is_allowed(
-    "dana",
-    current => current.history.put(("deal", "1"), entry("deal", "lied")),
-  )
-  expect not is_allowed("mina", current => {
+  rule = "every change is added to the history"
+  expect verdict("mina", current => current.negotiations.put("open", talking("mina", all_english)))
+    == rule
+  expect verdict("mina", current => current.terms.put("open", Private("open", Terms {}))) == rule
+  expect verdict("dana", current => current.history.remove(("deal", "1"))) == rule
+  expect verdict("dana", current => current.history.put(("deal", "1"), entry("deal", "lied")))
+    == rule
+  expect verdict("mina", current => {
     current.negotiations.remove("thai")
     current.history.put(("thai", "2"), entry("thai", "removed it"))
-  })
+  }) == "only its agent edits a negotiation"
 }
 
 test "a private row's owner is the negotiation that it's under" {
-  (terms_owner, line_owner) = (each("thai", "late"), each("thai", "late"))
-  broken = broken_rule("mina", current => {
-    current.terms.put("thai", Private(terms_owner, agreed))
-    current.history.put(("thai", "2"), entry(line_owner, "changed it"))
+  (terms_owner, line_owner) = (each("open", "late"), each("open", "late"))
+  expect verdict("mina", current => {
+    current.terms.put("open", Private(terms_owner, agreed))
+    current.history.put(("open", "2"), entry(line_owner, "changed it"))
   })
-
-  is_right = terms_owner == "thai" and line_owner == "thai"
-  expect broken
-    == if is_right {
-      none
-    } else {
-      some("a private row's owner is the negotiation that it's under")
-    }
+    == allowed_if(
+      terms_owner == "open" and line_owner == "open",
+      "a private row's owner is the negotiation that it's under",
+    )
 }
 
 test "a negotiation has a novel and terms" {
-  (novel_id, has_terms) = (each("tower", "unlisted"), each(true, false))
-  broken = broken_rule("mina", current => {
-    added = Negotiation { novel_id, agent_id: "mina", buyer: "A buyer", requested: all_english }
-    current.negotiations.put("new", added)
-    current.terms.put("new", Private("new", agreed))
-    current.history.put(("new", "1"), entry("new", "recorded it"))
-    if not has_terms { current.terms.remove("new") }
-  })
-
-  is_whole = novel_id == "tower" and has_terms
-  expect broken == if is_whole { none } else { some("a negotiation has a novel and terms") }
-  expect not is_allowed("mina", current => {
-    _ = current.negotiations.update("thai", it => { it.stage = :closed })
-    current.terms.remove("thai")
-    current.history.put(("thai", "2"), entry("thai", "closed it"))
-  })
+  (rule, added) = ("a negotiation has a novel and terms", talking("mina", all_english))
+  expect adding("mina", Negotiation { ..added, novel_id: "unlisted" }) == rule
+  id = each("new", "open")
+  expect verdict("mina", current => {
+    current.negotiations.put(id, added)
+    current.terms.remove(id)
+    current.history.put((id, "2"), entry(id, "changed it"))
+  }) == rule
 }
