@@ -21,7 +21,8 @@ A *right* is one language in one format of one novel, which is one cell of its g
    when its buyer, rights or money change, and when a call-back is recorded.
 5. A signed deal never changes, except that a director can revert it.
 6. Only its agent and the directors see a negotiation's money, contact, follow-up date and history.
-7. Every change to a negotiation is in its history, which nobody can rewrite. No negotiation is deleted.
+7. Every change to a negotiation is in its history, which nobody can rewrite. Only its agent and the
+   directors add to that, each in their own name. No negotiation is deleted.
 8. Only a director changes the catalog, and decides who has an account.
 9. Someone who isn't signed in sees nothing of the book.
 

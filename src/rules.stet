@@ -23,7 +23,12 @@ pub State is saved_state.Stored {
     by_own_agent = negotiations.all_changes(
       before.negotiations,
       (_, was, now) => actor.may_edit(was, now),
-    ) and terms.all_changes(before.terms, (id, _, _) => after.is_agent_of(actor, id))
+    )
+      and terms.all_changes(
+        before.terms,
+        (id, _, _) => after.is_agent_of(actor, id)
+          and (before.is_agent_of(actor, id) or not before.negotiations.has(id)),
+      )
     kept_agents = tx.keeps_rule("only its agent edits a negotiation", by_own_agent)
     proved require kept_agents
 
@@ -69,6 +74,14 @@ pub State is saved_state.Stored {
       and terms.all_changes(before.terms, (id, _, _) => after.has_new_history(before, id))
     kept_history = tx.keeps_rule("every change is added to the history", is_recorded)
     proved require kept_history
+
+    is_signed_by_writer =
+      history.all_changes(before.history, (key, _, line) => after.may_write(actor, key.0, line))
+    kept_authors = tx.keeps_rule(
+      "only its agent or a director adds to a history, and in their own name",
+      is_signed_by_writer,
+    )
+    proved require kept_authors
 
     // The invariant below looks at the deals that change. This says it of the whole book.
     if not tx.skips_proof {
@@ -190,7 +203,7 @@ fn State.is_ready_as_agreed(self, before: State, id: Str) -> Bool {
   @money(id).0 is not none and not now.needs_call_back(before.sold(now.novel_id))
 }
 
-// This opens anyone's terms, so main.stet lets only the rules call it.
+// This and `may_write` open anyone's rows, so main.stet lets only the rules call them.
 fn State.money(self, id: Str) -> (Dollars?, Percent?) {
   stored = @terms.get(id) else return (none, none)
   terms = stored.read(private_rows.read_as(id)) else return (none, none)
@@ -222,4 +235,10 @@ fn State.was_signed(self, id: Str) -> Bool {
 
 fn State.has_new_history(self, before: State, id: Str) -> Bool {
   @history.count_under(id) > before.history.count_under(id)
+}
+
+fn State.may_write(self, actor: Actor, id: Str, line: Private<Entry>?) -> Bool {
+  stored = line else return true
+  (actor.is_director or @is_agent_of(actor, id))
+    and stored.read(private_rows.read_as(stored.owner))?.author_id == actor.id
 }

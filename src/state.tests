@@ -20,7 +20,7 @@ fn sample_state() -> State {
   sample.negotiations.put("untold", talking("mina", all_english))
   for id in sample.negotiations.all().keys() { sample.terms.put(id, Private(id, agreed)) }
   sample.terms.put("unpriced", Private("unpriced", Terms {}))
-  sample.history.put(("deal", "1"), entry("deal", "signed the deal"))
+  sample.history.put(("deal", "1"), entry("deal", "dana", "signed the deal"))
   sample
 }
 
@@ -36,8 +36,8 @@ fn signed(saved: Negotiation, director_id: Str) -> Negotiation {
   Negotiation { ..saved, stage: :signed, signature: Signature { director_id, at: Moment.epoch() } }
 }
 
-fn entry(id: Str, event: Str) -> Private<Entry> {
-  Private(id, Entry { at: Moment.epoch(), author_id: "dana", event, note: "" })
+fn entry(id: Str, author_id: Str, event: Str) -> Private<Entry> {
+  Private(id, Entry { at: Moment.epoch(), author_id, event, note: "" })
 }
 
 const allowed = "allowed"
@@ -61,7 +61,7 @@ fn adding(user_id: Str, negotiation: Negotiation, terms: Terms = agreed) -> Text
   verdict(user_id, current => {
     current.negotiations.put("new", negotiation)
     current.terms.put("new", Private("new", terms))
-    current.history.put(("new", "1"), entry("new", "recorded it"))
+    current.history.put(("new", "1"), entry("new", user_id, "recorded it"))
   })
 }
 
@@ -74,7 +74,7 @@ fn changing(
   verdict(user_id, current => {
     current.negotiations.put(id, change(current.negotiations.get(id) else panic("it's a sample")))
     if terms is some(changed) { current.terms.put(id, Private(id, changed)) }
-    current.history.put((id, "2"), entry(id, "changed it"))
+    current.history.put((id, "2"), entry(id, user_id, "changed it"))
   })
 }
 
@@ -110,6 +110,12 @@ test "only its agent edits a negotiation" {
   expect changing(user_id, "thai", it => Negotiation { ..it, novel_id: "ledger" }) == rule
   expect changing(user_id, "thai", it => Negotiation { ..it, agent_id: "joon" })
     == allowed_if(user_id == "dana", rule)
+}
+
+test "a director can't take a negotiation over and change its terms in one go" {
+  terms = each(copy agreed, Terms { advance: 1 })
+  expect changing("dana", "open", it => Negotiation { ..it, agent_id: "dana" }, terms: terms)
+    == allowed_if(terms == agreed, "only its agent edits a negotiation")
 }
 
 test "a narrowed proposal is just what's requested and unsold" {
@@ -175,7 +181,7 @@ test "a director's own negotiation is signed as it was marked ready" {
   var after = copy before, tx = saved_state.fake_tx("dana", Moment.epoch(), Role.director.rank())
   after.negotiations.put("own", signed(Negotiation { ..own, buyer }, "dana"))
   after.terms.put("own", Private("own", terms))
-  after.history.put(("own", "2"), entry("own", "signed the deal"))
+  after.history.put(("own", "2"), entry("own", "dana", "signed the deal"))
 
   saved_state.run_rules(before, after, edit tx)
   expect (tx.broken_rule is none) == (stage is :ready and buyer == "A buyer" and terms == agreed)
@@ -188,7 +194,7 @@ test "no right is sold twice, even by two signings that would each do alone" {
   var after = copy before, tx = saved_state.fake_tx("dana", Moment.epoch(), Role.director.rank())
   for id in ["thai", "rival"] {
     _ = after.negotiations.update(id, it => { it = signed(it, "dana") })
-    after.history.put((id, "2"), entry(id, "signed the deal"))
+    after.history.put((id, "2"), entry(id, "dana", "signed the deal"))
   }
 
   saved_state.run_rules(before, after, edit tx)
@@ -215,19 +221,30 @@ test "every change is added to the history" {
     == rule
   expect verdict("mina", current => current.terms.put("open", Private("open", Terms {}))) == rule
   expect verdict("dana", current => current.history.remove(("deal", "1"))) == rule
-  expect verdict("dana", current => current.history.put(("deal", "1"), entry("deal", "lied")))
-    == rule
+  expect verdict(
+    "dana",
+    current => current.history.put(("deal", "1"), entry("deal", "dana", "lied")),
+  ) == rule
   expect verdict("mina", current => {
     current.negotiations.remove("thai")
-    current.history.put(("thai", "2"), entry("thai", "removed it"))
+    current.history.put(("thai", "2"), entry("thai", "mina", "removed it"))
   }) == "only its agent edits a negotiation"
+}
+
+test "only its agent or a director adds to a history, and in their own name" {
+  (user_id, author_id) = (each("mina", "joon", "dana"), each("mina", "joon", "dana"))
+  line = entry("open", author_id, "added a note")
+  expect verdict(user_id, current => current.history.put(("open", "2"), line)) == allowed_if(
+    user_id != "joon" and author_id == user_id,
+    "only its agent or a director adds to a history, and in their own name",
+  )
 }
 
 test "a private row's owner is the negotiation that it's under" {
   (terms_owner, line_owner) = (each("open", "late"), each("open", "late"))
   expect verdict("mina", current => {
     current.terms.put("open", Private(terms_owner, agreed))
-    current.history.put(("open", "2"), entry(line_owner, "changed it"))
+    current.history.put(("open", "2"), entry(line_owner, "mina", "changed it"))
   })
     == allowed_if(
       terms_owner == "open" and line_owner == "open",
@@ -242,6 +259,6 @@ test "a negotiation has a novel and terms" {
   expect verdict("mina", current => {
     current.negotiations.put(id, added)
     current.terms.remove(id)
-    current.history.put((id, "2"), entry(id, "changed it"))
+    current.history.put((id, "2"), entry(id, "mina", "changed it"))
   }) == rule
 }
