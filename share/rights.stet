@@ -38,8 +38,14 @@ pub fn block(languages: [Language], formats: [Format]) -> List<Right> {
 
 pub const all: List<Right> = block(Language.all, Format.all)
 
+claim every right: Right { all.count(other => other == right) == 1 }
+
 // Gives each right once, in the grid's order, so that two lists of the same rights are equal.
-pub fn in_order(rights: [Right]) -> List<Right> { all.filter(right => rights.has(right)) }
+pub fn in_order(rights: [Right]) -> List<Right> {
+  claim every right: Right { result.has(right) == rights.has(right) }
+
+  all.filter(right => rights.has(right))
+}
 
 pub fn languages_in(rights: [Right]) -> List<Language> {
   Language.all.filter(language => rights.any(right => right.language == language))

@@ -48,6 +48,15 @@ pub fn Summary.standing(self) -> Standing {
 
 // The open negotiations that lose something if this one is signed.
 pub fn Summary.rivals(self, others: [Summary]) -> List<Summary> {
+  claim every other: Summary {
+    result.has(other)
+      == (others.has(other)
+        and other.id != @id
+        and other.novel_id == @novel_id
+        and other.stage is :inquiry | :negotiating | :ready
+        and any right: Right { other.on_table.has(right) and @on_table.has(right) })
+  }
+
   others.filter(
     other => other.id != @id
       and other.novel_id == @novel_id

@@ -27,7 +27,11 @@ export query list(user: User, db: State) -> List<Summary> {
   summarize.everything(db, user).sorted_by(summary => summary.id).reversed()
 }
 
-export query one(user: User, db: State, id: Text) -> Summary { summarize.one(db, user, id) }
+export query one(user: User, db: State, id: Text) -> Summary {
+  claim if succeeds { result.id == id and summarize.is_true(db, user, result) }
+
+  summarize.one(db, user, id)
+}
 
 // Every negotiation for the same novel as this one, including itself.
 export query beside(user: User, db: State, id: Text) -> List<Summary> {

@@ -2,7 +2,8 @@
 import calls { Edit }
 import unicode
 import server/backend { Staff, Tx, User }
-import ../share/market { Market }
+import ../share/market { Market, Status }
+import ../share/rights { Right }
 import ../share/summaries { Summary }
 import ./access
 import ./state { State }
@@ -26,7 +27,34 @@ export query list(user: User, db: State) -> List<ListedNovel> {
 }
 
 export query board(user: User, db: State, id: Text) -> Board {
+  claim succeeds == db.novels.has(id)
+  claim if succeeds { is_true_grid(db, id, result.negotiations) }
+
   Board { novel: access.novel(db, id), negotiations: summarize.for_novel(db, user, id) }
+}
+
+// Whether the grid that the page draws from these says what the saved rows do.
+spec fn is_true_grid(db: State, novel_id: Str, shown: [Summary]) -> Bool {
+  every right: Right {
+    market.status(shown, right) == true_status(db, novel_id, right)
+  }
+}
+
+spec fn true_status(db: State, novel_id: Str, right: Right) -> Status {
+  if db.is_sold(novel_id, right) { return :sold }
+  has_rivals = any id: Text, other_id: Text {
+    id != other_id and asks_for(db, id, novel_id, right) and asks_for(db, other_id, novel_id, right)
+  }
+
+  if has_rivals { return :contested }
+  if any id: Text { asks_for(db, id, novel_id, right) } { :wanted } else { :free }
+}
+
+spec fn asks_for(db: State, id: Str, novel_id: Str, right: Right) -> Bool {
+  db.negotiations.row(id) is some(saved)
+    and saved.novel_id == novel_id
+    and saved.stage is :inquiry | :negotiating | :ready
+    and saved.requested.has(right)
 }
 
 // allow(mass-assignment): A director may set every field of a novel.

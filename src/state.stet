@@ -62,9 +62,7 @@ pub State is store.Tables
 
 // The rights to a novel that signed deals hold. The deals are the only record of that.
 pub fn State.sold(self, novel_id: Str) -> List<Right> {
-  claim every right: Right {
-    result.has(right) == any id: Text { @has_bought(id, novel_id, right) }
-  }
+  claim every right: Right { result.has(right) == @is_sold(novel_id, right) }
 
   ids = @negotiations.all_with_key(it => it.novel, novel_id).keys()
   var sold = List<Right>()
@@ -78,6 +76,10 @@ pub fn State.sold(self, novel_id: Str) -> List<Right> {
   }
 
   sold
+}
+
+pub spec fn State.is_sold(self, novel_id: Str, right: Right) -> Bool {
+  any id: Text { @has_bought(id, novel_id, right) }
 }
 
 spec fn State.has_bought(self, id: Str, novel_id: Str, right: Right) -> Bool {

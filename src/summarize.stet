@@ -8,21 +8,83 @@ import ./account
 import ./negotiation { Negotiation }
 import ./state { State }
 
+// What a summary has to say, in terms of the saved rows alone. The grids, the desks and the script
+// for a call-back are all drawn from these fields.
+pub spec fn is_true(db: State, user: User, shown: Summary) -> Bool {
+  db.negotiations.row(shown.id) is some(saved)
+    and (shown.novel_id, shown.buyer, shown.stage) == (saved.novel_id, saved.buyer, saved.stage)
+    and shown.requested == saved.requested
+    and shown.is_mine == (saved.agent_id == user.id)
+    and shown.needs_call_back == is_owed_call(db, saved)
+    and every right: Right {
+      shown.proposal.has(right) == was_proposed(saved, right)
+        and shown.on_table.has(right)
+          == if saved.stage is :signed | :reverted {
+            was_proposed(saved, right)
+          } else {
+            is_left(db, saved, right)
+          }
+    }
+}
+
+spec fn was_proposed(saved: Negotiation, right: Right) -> Bool {
+  saved.requested.has(right) and not saved.ruled_out.has(right)
+}
+
+spec fn is_left(db: State, saved: Negotiation, right: Right) -> Bool {
+  saved.requested.has(right) and not db.is_sold(saved.novel_id, right)
+}
+
+// What the buyer can have differs from what they were last told, or nothing is left.
+spec fn is_owed_call(db: State, saved: Negotiation) -> Bool {
+  saved.stage is :inquiry | :negotiating | :ready
+    and ((any right: Right { was_proposed(saved, right) != is_left(db, saved, right) })
+      or (every right: Right { not is_left(db, saved, right) }))
+}
+
 pub fn one(db: State, user: User, id: Str) -> Summary {
+  claim succeeds == db.negotiations.has(id)
+  claim if succeeds { result.id == id and is_true(db, user, result) }
+
   saved = access.negotiation(db, id)
   summary(db, user, id, saved, db.sold(saved.novel_id))
 }
 
 // Gives the oldest first.
 pub fn for_novel(db: State, user: User, novel_id: Str) -> List<Summary> {
+  claim every shown in result { shown.novel_id == novel_id and is_true(db, user, shown) }
+  claim every id: Text {
+    if db.negotiations.row(id)?.novel_id == novel_id {
+      any shown in result { shown.id == id }
+    }
+  }
+
+  claim every j in 0..result.size {
+    every i in 0..j { result[i].id != result[j].id }
+  }
+
   sold = db.sold(novel_id)
-  rows = db.negotiations.all_with_key(it => it.novel, novel_id)
-  rows.map(row => summary(db, user, row.key(), row.value(), sold))
+  rows = db.negotiations.all_with_key(it => it.novel, novel_id).to_list()
+  rows.map(((id, saved)) => summary(db, user, id, saved, sold))
 }
 
 // Gives them novel by novel, so that each one's sales are only added up once.
 pub fn everything(db: State, user: User) -> List<Summary> {
-  db.novels.all().keys().flat_map(novel_id => for_novel(db, user, novel_id))
+  claim every shown in result { is_true(db, user, shown) }
+  claim every id: Text {
+    if db.negotiations.row(id) is some(saved) and db.novels.has(saved.novel_id) {
+      any shown in result { shown.id == id }
+    }
+  }
+
+  novel_ids = db.novels.all().keys()
+  shown = novel_ids.flat_map(novel_id => for_novel(db, user, novel_id))
+  prove every novel_id: Text { novel_ids.has(novel_id) == db.novels.has(novel_id) }
+  prove every novel_id in novel_ids {
+    every summary in for_novel(db, user, novel_id) { shown.has(summary) }
+  }
+
+  shown
 }
 
 // Refuses a decision that was made on a screen that's out of date.
@@ -31,6 +93,10 @@ pub fn check_seen(db: State, user: User, seen: Seen<Standing>) {
 }
 
 fn summary(db: State, user: User, id: Str, saved: Negotiation, sold: [Right]) -> Summary {
+  proved require identical(db.negotiations.row(id), some(saved))
+  proved require every right: Right { sold.has(right) == db.is_sold(saved.novel_id, right) }
+  claim result.id == id and is_true(db, user, result)
+
   Summary {
     id,
     novel_id: saved.novel_id,
