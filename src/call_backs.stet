@@ -22,6 +22,12 @@ export mutation narrow(
   advance: Dollars?,
   note: Note = "",
 ) {
+  // What's saved as the buyer's proposal is what the agent's screen told them to propose.
+  claim if succeeds {
+    db.negotiations.row(seen.value.id) is some(told)
+      and every right: Right { told.proposal().has(right) == seen.value.on_table.has(right) }
+  }
+
   id = seen.value.id
   saved = access.editable_negotiation(db, tx.user_id, id)
   summarize.check_seen(db, user, seen)

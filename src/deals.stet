@@ -13,6 +13,20 @@ import ./summarize
 // Changes are saved one at a time. So of two signings that arrive together, the second finds that
 // the first has bought its rights.
 export mutation sign(user: User, edit db: State, edit tx: Tx, seen: Seen<Signing>) {
+  // What's sold, to whom and for how much, is what the director's screen showed.
+  claim if succeeds {
+    db.negotiations.row(seen.value.deal.id) is some(deal)
+      and deal.buyer == seen.value.deal.buyer
+      and every right: Right {
+        deal.bought().has(right) == seen.value.deal.on_table.has(right)
+      }
+  }
+
+  claim if succeeds {
+    terms = access.terms(db, user, seen.value.deal.id)
+    terms?.advance == seen.value.deal.advance and terms?.royalty == seen.value.deal.royalty
+  }
+
   id = seen.value.deal.id
   saved = access.negotiation_to_decide(db, tx, id)
   check_can_sign(saved, db.sold(saved.novel_id))

@@ -2,6 +2,7 @@
 import server/backend { User }
 import ../share/summaries { Summary }
 import ./access
+import ./negotiation { Negotiation }
 import ./state { State }
 import ./summarize
 
@@ -11,6 +12,23 @@ pub data Desk { mine: List<Summary>, to_sign: List<ReadyDeal>, team_call_backs: 
 pub data ReadyDeal { summary: Summary, rivals: List<Text> }
 
 export query contents(user: User, db: State) -> Desk {
+  claim succeeds and every shown in result.mine {
+    summarize.is_true(db, user, shown) and shown.is_mine and shown.stage.is_open
+  }
+
+  claim succeeds and every deal in result.to_sign {
+    summarize.is_true(db, user, deal.summary)
+      and deal.summary.stage is :ready
+      and not deal.summary.needs_call_back
+  }
+
+  // Nothing is left off. An invariant says that every negotiation's novel is in the catalog.
+  claim succeeds and every id: Text {
+    if db.negotiations.row(id) is some(saved) and db.novels.has(saved.novel_id) {
+      result.is_complete_for(db, user, id, saved)
+    }
+  }
+
   open = summarize.everything(db, user).filter(it => it.stage.is_open)
   mine = open.filter(it => it.is_mine)
   if not access.is_director(user) { return Desk { mine, to_sign: [], team_call_backs: [] } }
@@ -24,6 +42,21 @@ export query contents(user: User, db: State) -> Desk {
     }),
     team_call_backs: open.filter(it => it.needs_call_back and not it.is_mine),
   }
+}
+
+spec fn Desk.is_complete_for(self, db: State, user: User, id: Str, saved: Negotiation) -> Bool {
+  if not saved.stage.is_open { return true }
+  is_mine = saved.agent_id == user.id
+  is_owed_call = summarize.is_owed_call(db, saved)
+  (if is_mine {
+    any shown in @mine { shown.id == id }
+  })
+    and (if access.is_director(user) and is_owed_call and not is_mine {
+      any shown in @team_call_backs { shown.id == id }
+    })
+    and (if access.is_director(user) and not is_owed_call and saved.stage is :ready {
+      any deal in @to_sign { deal.summary.id == id }
+    })
 }
 
 // How many calls the user has to make and deals they have to sign.

@@ -36,7 +36,7 @@ spec fn is_left(db: State, saved: Negotiation, right: Right) -> Bool {
 }
 
 // What the buyer can have differs from what they were last told, or nothing is left.
-spec fn is_owed_call(db: State, saved: Negotiation) -> Bool {
+pub spec fn is_owed_call(db: State, saved: Negotiation) -> Bool {
   saved.stage is :inquiry | :negotiating | :ready
     and ((any right: Right { was_proposed(saved, right) != is_left(db, saved, right) })
       or (every right: Right { not is_left(db, saved, right) }))
