@@ -49,7 +49,11 @@ pub fn terms(db: State, user: User, id: Str) -> Terms? {
 // Gives the newest first, with their ids.
 pub fn history(db: State, user: User, id: Str) -> List<(Text, Entry)> {
   claim if not may_see_secrets(db, user, id) { result.is_empty() }
+  claim every line in result {
+    db.history.row((id, line.0)) is some(stored) and unseal(db, user, id, stored) == line.1
+  }
 
+  if not is_insider(db, user, id) { return [] }  // so that an outsider can't time its length
   var entries = List<(Text, Entry)>()
   for row in db.history.all().under(id).reversed() {
     stored = row.value()

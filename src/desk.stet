@@ -29,9 +29,13 @@ export query contents(user: User, db: State) -> Desk {
     }
   }
 
-  open = summarize.everything(db, user).filter(it => it.stage.is_open)
+  sort_work(summarize.everything(db, user), access.is_director(user))
+}
+
+fn sort_work(everything: [Summary], is_director: Bool) -> Desk {
+  open = everything.filter(it => it.stage.is_open)
   mine = open.filter(it => it.is_mine)
-  if not access.is_director(user) { return Desk { mine, to_sign: [], team_call_backs: [] } }
+  if not is_director { return Desk { mine, to_sign: [], team_call_backs: [] } }
 
   ready = open.filter(it => it.stage is :ready and not it.needs_call_back)
   Desk {

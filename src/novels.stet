@@ -20,7 +20,7 @@ export query list(user: User, db: State) -> List<ListedNovel> {
   listed = db.novels.all().map(row => ListedNovel {
     id: row.key(),
     novel: row.value(),
-    market: Market(summarize.for_novel(db, user, row.key())),
+    market: Market(summarize.public_for_novel(db, user, row.key())),
   })
 
   listed.sorted_by(it => unicode.lower(it.novel.title))

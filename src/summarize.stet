@@ -45,46 +45,47 @@ pub spec fn is_owed_call(db: State, saved: Negotiation) -> Bool {
 pub fn one(db: State, user: User, id: Str) -> Summary {
   claim succeeds == db.negotiations.has(id)
   claim if succeeds { result.id == id and is_true(db, user, result) }
+  claim if succeeds {
+    terms = access.terms(db, user, id)
+    result.terms?.advance == terms?.advance and result.terms?.royalty == terms?.royalty
+  }
 
   saved = access.negotiation(db, id)
-  summary(db, user, id, saved, db.sold(saved.novel_id))
+  with_terms(db, user, public_summary(db, user, id, saved, db.sold(saved.novel_id)))
 }
 
 // Gives the oldest first.
 pub fn for_novel(db: State, user: User, novel_id: Str) -> List<Summary> {
-  claim every shown in result { shown.novel_id == novel_id and is_true(db, user, shown) }
-  claim every id: Text {
-    if db.negotiations.row(id)?.novel_id == novel_id {
-      any shown in result { shown.id == id }
-    }
-  }
+  claim lists_novel(db, user, novel_id, result)
 
-  claim every j in 0..result.size {
-    every i in 0..j { result[i].id != result[j].id }
-  }
-
-  sold = db.sold(novel_id)
-  rows = db.negotiations.all_with_key(it => it.novel, novel_id).to_list()
-  rows.map(((id, saved)) => summary(db, user, id, saved, sold))
+  public_for_novel(db, user, novel_id).map(shown => with_terms(db, user, shown))
 }
 
-// Gives them novel by novel, so that each one's sales are only added up once.
 pub fn everything(db: State, user: User) -> List<Summary> {
-  claim every shown in result { is_true(db, user, shown) }
-  claim every id: Text {
+  claim lists_book(db, user, result)
+
+  public_everything(db, user).map(shown => with_terms(db, user, shown))
+}
+
+// Each of the novel's negotiations is there once, and nothing else is.
+pub spec fn lists_novel(db: State, user: User, novel_id: Str, list: [Summary]) -> Bool {
+  (every shown in list { shown.novel_id == novel_id and is_true(db, user, shown) })
+    and (every id: Text {
+      if db.negotiations.row(id)?.novel_id == novel_id {
+        any shown in list { shown.id == id }
+      }
+    })
+    and every j in 0..list.size {
+      every i in 0..j { list[i].id != list[j].id }
+    }
+}
+
+pub spec fn lists_book(db: State, user: User, list: [Summary]) -> Bool {
+  (every shown in list { is_true(db, user, shown) }) and every id: Text {
     if db.negotiations.row(id) is some(saved) and db.novels.has(saved.novel_id) {
-      any shown in result { shown.id == id }
+      any shown in list { shown.id == id }
     }
   }
-
-  novel_ids = db.novels.all().keys()
-  shown = novel_ids.flat_map(novel_id => for_novel(db, user, novel_id))
-  prove every novel_id: Text { novel_ids.has(novel_id) == db.novels.has(novel_id) }
-  prove every novel_id in novel_ids {
-    every summary in for_novel(db, user, novel_id) { shown.has(summary) }
-  }
-
-  shown
 }
 
 // Refuses a decision that was made on a screen that's out of date.
@@ -92,7 +93,52 @@ pub fn check_seen(db: State, user: User, seen: Seen<Standing>) {
   seen.check_unchanged(one(db, user, seen.value.id).standing())
 }
 
-fn summary(db: State, user: User, id: Str, saved: Negotiation, sold: [Right]) -> Summary {
+fn with_terms(db: State, user: User, shown: Summary) -> Summary {
+  Summary {
+    ..shown,
+    terms: access.terms(db, user, shown.id).map(terms => ShownTerms {
+      contact: terms.contact,
+      advance: terms.advance,
+      royalty: terms.royalty,
+      follow_up: terms.follow_up,
+    }),
+  }
+}
+
+// ## What everyone may see
+// These never read the terms, which lets privacy.stet prove that no list depends on them.
+
+pub fn public_for_novel(db: State, user: User, novel_id: Str) -> List<Summary> {
+  claim lists_novel(db, user, novel_id, result)
+
+  sold = db.sold(novel_id)
+  rows = db.negotiations.all_with_key(it => it.novel, novel_id).to_list()
+  rows.map(((id, saved)) => public_summary(db, user, id, saved, sold))
+}
+
+// Gives them novel by novel, so that each one's sales are only added up once.
+fn public_everything(db: State, user: User) -> List<Summary> {
+  claim lists_book(db, user, result)
+
+  novel_ids = db.novels.all().keys()
+  list = novel_ids.flat_map(novel_id => public_for_novel(db, user, novel_id))
+  prove every novel_id: Text { novel_ids.has(novel_id) == db.novels.has(novel_id) }
+  prove every novel_id in novel_ids {
+    every shown in public_for_novel(db, user, novel_id) { list.has(shown) }
+  }
+
+  prove every novel_id in novel_ids {
+    every id: Text {
+      if db.negotiations.row(id)?.novel_id == novel_id {
+        any shown in list { shown.id == id }
+      }
+    }
+  }
+
+  list
+}
+
+fn public_summary(db: State, user: User, id: Str, saved: Negotiation, sold: [Right]) -> Summary {
   proved require identical(db.negotiations.row(id), some(saved))
   proved require every right: Right { sold.has(right) == db.is_sold(saved.novel_id, right) }
   claim result.id == id and is_true(db, user, result)
@@ -110,11 +156,6 @@ fn summary(db: State, user: User, id: Str, saved: Negotiation, sold: [Right]) ->
     on_table: if saved.stage.was_signed() { saved.proposal() } else { saved.narrowed(sold) },
     needs_call_back: saved.needs_call_back(sold),
     signed_at: saved.signature?.at,
-    terms: access.terms(db, user, id).map(terms => ShownTerms {
-      contact: terms.contact,
-      advance: terms.advance,
-      royalty: terms.royalty,
-      follow_up: terms.follow_up,
-    }),
+    terms: none,
   }
 }
