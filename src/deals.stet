@@ -3,7 +3,7 @@ import calls { Seen }
 import server/backend { Tx, User }
 import ../share/inputs { Remark }
 import ../share/rights { Right }
-import ../share/summaries { Signing, Standing }
+import ../share/summaries { Signing, Standing, Summary }
 import ./access
 import ./history
 import ./negotiation { Negotiation, Signature }
@@ -33,15 +33,29 @@ export mutation sign(user: User, edit db: State, edit tx: Tx, seen: Seen<Signing
   (deal, others) = (summarize.one(db, user, id), summarize.for_novel(db, user, saved.novel_id))
   seen.check_unchanged(deal.signing(others))
 
+  // No call-back is due, so nothing in the proposal has been sold.
+  prove every right in saved.proposal() { not db.is_sold(saved.novel_id, right) }
+
   signature = Signature { director_id: tx.user_id, at: tx.now }
   db.negotiations.put(id, Negotiation { ..saved, stage: :signed, signature })
+  record_sale(edit db, edit tx, deal, others)
+
+  // So no other deal has any of it. The proof that no right is sold twice rests on this.
+  prove every other_id: Text { not db.is_clash(id, other_id) }
+}
+
+// The claims spare the rules' proofs from reading how the lines are worded.
+fn record_sale(edit db: State, edit tx: Tx, deal: Summary, others: [Summary]) {
+  claim history.only_adds_lines(old db, db, (old tx).user_id)
+  claim db.history.count_in(:under(deal.id)) > (old db).history.count_in(:under(deal.id))
+
   notices = deal.rivals(others).map(rival => {
     lost = rights.shared(rival.on_table, deal.on_table)
-    (rival.id, "sold {rights.describe(lost)} to {saved.buyer}")
+    (rival.id, "sold {rights.describe(lost)} to {deal.buyer}")
   })
 
-  history.notify(edit db, edit tx, id, notices)
-  history.record(edit db, edit tx, id, "signed the deal for {rights.describe(deal.on_table)}")
+  history.notify(edit db, edit tx, deal.id, notices)
+  history.record(edit db, edit tx, deal.id, "signed the deal for {rights.describe(deal.on_table)}")
 }
 
 // The rules would all hold if nothing could be signed, so this claims just when it can.

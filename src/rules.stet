@@ -132,7 +132,7 @@ spec fn State.sells_nothing_twice(self) -> Bool {
 }
 
 // Whether these are two deals that have both bought some right to the same novel.
-spec fn State.is_clash(self, id: Str, other_id: Str) -> Bool {
+pub spec fn State.is_clash(self, id: Str, other_id: Str) -> Bool {
   id != other_id
     and @negotiations.row(id) is some(deal)
     and @negotiations.row(other_id) is some(other)
