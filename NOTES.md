@@ -8,6 +8,10 @@
   Korean isn't in it, since this is taken to be the book of foreign rights. There are no territories.
 - **May agents see each other's prices?** It's assumed that they may not, as their buyers bid against
   each other. Money is in US dollars.
+- **May a director hand a negotiation to themselves?** They can today, and are then its agent, who can
+  change what the buyer asked for or offered, mark it ready and sign it. The history shows each step.
+- **Is a renamed buyer a new buyer?** It's taken to be a correction. The negotiation comes off the
+  director's desk, but keeps what was said at its last call-back, so no new call is due.
 
 ## Rules that must always hold
 A *right* is one language in one format of one novel, which is one cell of its grid.

@@ -19,34 +19,74 @@ in place of mailing it. The server also starts with no settings, but then nobody
 [NOTES.md](NOTES.md) has the rules, and the questions that the brief leaves open.
 
 ## What's proved
-These are proved of every change that the server can save, and are also checked before each is saved
-(src/rules.stet). The proofs take Stet's store and its accounts on trust.
+The proofs take Stet's store and its accounts on trust, and say nothing of a call that panics.
+
+**Of every change that the server can save** (src/rules.stet). Each rule is also checked before a change
+is saved, and no change may skip its proof.
 
 - No two deals in force have the same language and format of a novel. Changes are saved one at a time,
-  so that covers signings that arrive together.
+  so that covers signings that arrive together. A novel here is one entry in the catalog.
 - When a call-back narrows a proposal, it has exactly the requested rights that are unsold then.
 - Only a negotiation's own agent changes its buyer, rights or terms. A director can also hand it over,
   send it back, sign it or revert it.
-- Only a director signs, and only a negotiation that's ready and isn't due a call-back. After that it
-  never changes, except to be reverted by a director.
-- Each change to a negotiation adds to its history. No line of that is edited or removed, and no
-  negotiation is removed. What the line says is only tested.
+- A negotiation becomes ready to sign only with an advance and no call-back due. It doesn't stay ready
+  through a change to its buyer, rights, advance or royalty.
+- Only a director signs, and only a negotiation that's ready and isn't due a call-back. Its terms don't
+  change as it's signed. After that it never changes, except to be reverted by a director.
+- Each change to a negotiation adds to its history. Only its agent or a director adds a line, and in
+  their own name. No line is edited or removed, and no negotiation is removed. What a line says is only
+  tested.
+- Saved terms and history belong to the negotiation that they're filed under, and each negotiation has
+  its terms and a novel in the catalog.
 - Only a director changes the catalog.
 
-Two more are proved of the functions that decide them.
+Rows that another release saved aren't covered. A start checks those for rights sold twice, misfiled
+terms and history, and missing terms and novels.
 
-- An open negotiation whose proposal has a sold right is due a call-back. That it then shows on its
-  agent's desk is only tested.
-- One function can open saved terms and history, and it does so just for the negotiation's agent and
-  the directors. That no reply passes a copy to anyone else is only tested.
+**Of what people are shown** (src/summarize.stet, novels.stet, desk.stet and share/market.stet). These
+stop at the values that the page is given, or works out with share/. How it draws and words them is only
+tested.
+
+- What an agent is told to propose is exactly the requested rights that are unsold. A call-back is shown
+  as due just when that differs from what the buyer last heard, or nothing is left.
+- On a novel's grid, a right is sold just when a deal in force has it. Otherwise it's contested, wanted or
+  free as two or more, one or no open negotiations ask for it. A thumbnail of the same negotiations
+  agrees. That the catalog gives each thumbnail its own novel's is only tested.
+- A desk has all of its owner's open negotiations, and so all of their call-backs. A director's also has
+  every call that a colleague owes, and just the deals that can be signed.
+- Among the negotiations that it's given, a deal's rivals are just the other open ones for its novel that
+  would lose a right.
+- A call-back saves the rights that the agent's page sent as shown. A signing sells the rights, to the
+  buyer and at the price, that the director's page sent as shown.
+
+**Of secrets** (src/access.stet and privacy.stet).
+
+- Apart from the rules, one function can open saved terms and history, and it does so just for the
+  negotiation's current agent and the directors.
+- Changing a colleague's terms, or a line of their history, makes no difference to what any query
+  answers an agent, or how it refuses. There's one exception to that proof: for a history that the agent
+  may read, it's proved only that each line is from that history.
+- That covers the eleven queries that privacy.stet lists, which are all that an agent can read the book
+  with. It doesn't cover timing, a mutation's answer, or a secret that a mutation copies into another
+  row, such as a rival's notice. The last two are tested.
+
+## What's checked as it runs
+- No two novels in the catalog have the same title and author. Which spellings count as the same is only
+  tested, in src/spelling.tests.
+- Only a director sets someone else's name.
 
 ## What's only tested
-Everything on the page, including the grids, the what-ifs and the totals. So are the rules under
-"Other rules" in NOTES.md, the refusal of visitors, and that a proper request goes through.
+Everything on the page, including the what-ifs and the totals. So are the rules under "Other rules" in
+NOTES.md, except as above, who may manage accounts, the refusal of visitors, and that a proper request
+goes through.
 
 - Scenes use the real page as each person, with stale screens, lost replies, races and crashes.
-- src/model.tests compares the server with a plain model, on generated steps.
-- src/access.tests tries every export as a stranger, and looks for leaks of a colleague's terms.
+- src/state.tests breaks each rule on purpose, and checks which rule refuses the change.
+- src/model.tests compares the server with a plain model, on generated steps by three people on two
+  novels. It reads back each person's book, grids, desk and the length of each history.
+- src/access.tests tries every export as a stranger. It and src/privacy.tests play scenes twice to look
+  for leaks: of an edit, a note, a follow-up, a call-back's advance, a director's reasons and either
+  side's price in a signing, and to a former agent, a former director, a leaver and a visitor.
 - test/full_book.py gives the built server 300 novels and 2,400 negotiations, races eight signings for
   each novel, and kills it. The lists are sent whole, and haven't been tried with more than that.
 
