@@ -79,3 +79,43 @@ test "a buyer who gave up a right is called again when it comes back" {
     expect look_up(office.joon, id).proposal == rights.block([:thai], [:comics, :audio])
   })
 }
+
+test "a right that's dropped and asked for again is news only if it's sold by then" {
+  play(() => {
+    office = open_office()
+    both = asking("Paper Crane", [:thai], [:comics, :audio], advance: 5_000)
+    comics = Interest { ..both, requested: rights.block([:thai], [:comics]) }
+    id = office.record(office.joon, both)
+    deal = office.ready(office.mina, asking("Lantern", [:thai], [:audio]))
+    sign(office.director, deal)
+    narrow(office.joon, id)
+    _ = office.joon.send(Server.negotiations.update(id, Edit.of(both, comics)))
+
+    office.director.send(Server.deals.revert(standing(office.director, deal), "Unpaid."))
+    is_sold_again = each(true, false)
+    if is_sold_again { office.sell("Siam Sound", [:thai], [:audio]) }
+    _ = office.joon.send(Server.negotiations.update(id, Edit.of(comics, both)))
+    shown = look_up(office.joon, id)
+    expect shown.needs_call_back == is_sold_again and shown.proposal == both.requested
+  })
+}
+
+test "what one buyer was told doesn't count for another who takes their place" {
+  play(() => {
+    office = open_office()
+    was = asking("Paper Crane", [:thai], [:comics, :audio], advance: 5_000)
+    id = office.record(office.joon, was)
+    office.sell("Lantern", [:thai], [:audio])
+    narrow(office.joon, id)
+
+    respelled = Interest { ..was, buyer: "PAPER  crane" }
+    _ = office.joon.send(Server.negotiations.update(id, Edit.of(was, respelled)))
+    expect not look_up(office.joon, id).needs_call_back
+
+    another = Interest { ..was, buyer: "Encre" }
+    _ = office.joon.send(Server.negotiations.update(id, Edit.of(respelled, another)))
+    expect look_up(office.joon, id).needs_call_back
+    expect move_to(office.joon, id, :ready) fails e
+      and e.message.ends_with("call Encre back first.")
+  })
+}
