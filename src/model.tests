@@ -140,8 +140,11 @@ fn Book.after_agents_step(self, at: Int, step: Step) -> Talk? {
   if was.was_signed() { return none }
   off_desk = Talk { ..was, phase: if was.phase is :on_desk { :talking } else { was.phase } }
   now = match step {
-    :ask_for(asked) => if asked == was.asked { was } else { Talk { ..off_desk, asked } }
-    :rename(buyer) => if buyer == was.buyer { was } else { Talk { ..off_desk, buyer } }
+    :ask_for(asked) if asked == was.asked => was
+    :ask_for(asked) => Talk { ..off_desk, asked, told: was.told & asked }
+    :rename(buyer) if buyer == was.buyer => was
+    :rename(buyer) if buyer.company == was.buyer.company => Talk { ..off_desk, buyer }
+    :rename(buyer) => Talk { ..off_desk, buyer, told: 0 }
     :reprice(advance) => if advance == was.advance { was } else { Talk { ..off_desk, advance } }
     :switch_royalty => Talk { ..off_desk, has_royalty: not was.has_royalty }
     :switch_contact => Talk { ..was, has_contact: not was.has_contact }

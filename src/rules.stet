@@ -40,6 +40,11 @@ pub State is saved_state.Stored {
       tx.keeps_rule("a narrowed proposal is just what's requested and unsold", is_exact)
     proved require kept_narrowing
 
+    is_heard =
+      negotiations.all_changes(before.negotiations, (_, was, now) => keeps_what_was_heard(was, now))
+    kept_calls = tx.keeps_rule("a call-back counts only for its own buyer and rights", is_heard)
+    proved require kept_calls
+
     is_agreed = negotiations.all_changes(
       before.negotiations,
       (id, _, _) => after.is_ready_as_agreed(before, id),
@@ -187,7 +192,25 @@ fn State.is_agent_of(self, actor: Actor, id: Str) -> Bool {
 fn State.is_narrowed_exactly(self, was: Negotiation?, now: Negotiation?) -> Bool {
   edited = now else return true
   saved = was else return edited.ruled_out.is_empty()
-  edited.ruled_out == saved.ruled_out or edited.is_up_to_date(@sold(edited.novel_id))
+  is_new_request(saved, edited)
+    or edited.ruled_out == saved.ruled_out
+    or edited.is_up_to_date(@sold(edited.novel_id))
+}
+
+fn is_new_request(saved: Negotiation, edited: Negotiation) -> Bool {
+  (edited.buyer, edited.requested) != (saved.buyer, saved.requested)
+}
+
+// After an edit, a right is ruled out just if this buyer had asked for it and heard that it's gone.
+fn keeps_what_was_heard(was: Negotiation?, now: Negotiation?) -> Bool {
+  edited = now else return true
+  saved = was else return true
+  if not is_new_request(saved, edited) { return true }
+  is_same_buyer = spelling.key(edited.buyer) == spelling.key(saved.buyer)
+  edited.requested.all(
+    right => edited.ruled_out.has(right)
+      == (is_same_buyer and saved.requested.has(right) and saved.ruled_out.has(right))
+  )
 }
 
 // It comes to the desk with an advance and no call-back due, and stays there only while the buyer,

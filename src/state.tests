@@ -126,6 +126,23 @@ test "a narrowed proposal is just what's requested and unsold" {
   expect adding("mina", Negotiation { ..talking("mina", all_english), ruled_out: told }) == rule
 }
 
+test "a call-back counts only for its own buyer and rights" {
+  (buyer, is_kept) = (each("A buyer", "a  BUYER", "Another"), each(true, false))
+  asked = rights.block([:english], [each(:audio, :comics)])
+  told = Negotiation { ..talking("mina", asked), ruled_out: english_audio }
+  ruled_out: List<Right> = if is_kept { english_audio } else { [] }
+  var before = sample_state()
+  before.negotiations.put("untold", told)
+  var after = copy before, tx = saved_state.fake_tx("mina", Moment.epoch(), Role.agent.rank())
+  after.negotiations.put("untold", Negotiation { ..told, buyer, requested: all_english, ruled_out })
+  after.history.put(("untold", "2"), entry("untold", "mina", "changed it"))
+
+  saved_state.run_rules(before, after, edit tx)
+  is_fair = is_kept == (buyer != "Another" and asked == english_audio)
+  expect tx.broken_rule?.text()
+    == if is_fair { none } else { some("a call-back counts only for its own buyer and rights") }
+}
+
 const as_agreed = "what's ready to sign is what the buyer agreed to"
 
 test "it doesn't stay ready while its buyer, rights or money change" {
