@@ -10,8 +10,6 @@
   each other. Money is in US dollars.
 - **May a director hand a negotiation to themselves?** They can today, and are then its agent, who can
   change what the buyer asked for or offered, mark it ready and sign it. The history shows each step.
-- **Is a renamed buyer a new buyer?** It's taken to be a correction. The negotiation comes off the
-  director's desk, but keeps what was said at its last call-back, so no new call is due.
 
 ## Rules that must always hold
 A *right* is one language in one format of one novel, which is one cell of its grid.
@@ -40,6 +38,9 @@ rights. A director can also do all that an agent can, for buyers of their own.
   nothing is left. That includes asking for a right that's already sold, and one coming back when a
   deal is reverted. Until the agent records the call, closes the negotiation or edits those rights out
   of the request, it can't be sent for signing or signed.
+- A call-back counts only for the buyer and the rights that it was about. If a right is dropped from
+  the request and added again, or the buyer's name is changed to another, even to mend a typo, they're
+  taken not to have heard that it's sold.
 - A request needs at least one unsold right, when it's recorded, changed or reopened.
 - One buyer can't have two open negotiations for the same right. Capitals, spaces of any kind,
   invisible characters and full-width letters in a name don't make it another buyer, and nor do they

@@ -423,6 +423,7 @@ test "the book agrees with a plain model" (asked: [Bits; 6], turns: [(Which, Tur
 // Mostly picks a negotiation that would accept the step.
 fn Book.choose_for(self, step: Step, edit rng: random.Rng) -> Int {
   var at = rng.below(@talks.size)
+  if rng.below(5) == 0 { return at }
   for _ in 0..20 {
     if @after(@proper_person(at, step), at, step) is none { at = rng.below(@talks.size) }
   }

@@ -83,7 +83,10 @@ export mutation update(
   if now == was { return now }
 
   var edited = Negotiation { ..saved, buyer: now.buyer, requested: now.requested }
-  if edited != saved { check_is_worth_opening(db, id, edited) }
+  if edited != saved {
+    edited.ruled_out = still_ruled_out(saved, now)
+    check_is_worth_opening(db, id, edited)
+  }
 
   // Being ready means that the buyer has agreed to these very terms.
   var changes = describe_changes(was, now)
@@ -126,6 +129,13 @@ pub fn check_is_worth_opening(db: State, id: Str, wanted: Negotiation) {
       )
     }
   }
+}
+
+// A call-back was with one buyer, about the rights that they were asking for. So a right that's
+// asked for anew starts afresh, and another buyer has heard nothing.
+fn still_ruled_out(saved: Negotiation, now: Interest) -> List<Right> {
+  if spelling.key(now.buyer) != spelling.key(saved.buyer) { return [] }
+  rights.shared(rights.shared(saved.ruled_out, saved.requested), now.requested)
 }
 
 fn as_interest(saved: Negotiation, terms: Terms) -> Interest {
