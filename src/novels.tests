@@ -48,3 +48,27 @@ test "a novel can't be listed twice, however its name is typed" {
     _ = director.send(Server.novels.update(other, Edit.of(was, Novel { ..was, genre: "Fantasy" })))
   })
 }
+
+test "a novel can't be listed again with a phone's apostrophe, or a typeset hyphen" {
+  play(() => {
+    director = first_director()
+    _ = add_novel(director, "A Swordsman's Spring")
+    (title, author) = each(
+      ("A Swordsman\u{2019}s Spring", "Han Seo-yun"),
+      ("A Swordsman's Spring", "Han Seo\u{2011}yun"),
+    )
+
+    expect add_novel(director, title, author: author) fails e and e.field == "title"
+  })
+}
+
+test "a novel can't be listed again under another translation of its title, or under none" {
+  play(() => {
+    director = first_director()
+    tower = Novel { title: "The Ninth Tower", korean_title: "아홉 번째 탑", author: "Baek Do-ha" }
+    _ = director.send(Server.novels.add(tower))
+    expect director.send(Server.novels.add(Novel { ..tower, title: "Tower Nine" })) fails e
+      and e.field == "korean_title"
+    expect add_novel(director, "아홉 번째 탑", author: "Baek Do-ha") fails e and e.field == "title"
+  })
+}
