@@ -72,3 +72,57 @@ test "a novel can't be listed again under another translation of its title, or u
     expect add_novel(director, "아홉 번째 탑", author: "Baek Do-ha") fails e and e.field == "title"
   })
 }
+
+// Spellings of one title have the same number, and 0 is no title.
+table Title  | typed: Str        | number: Int {
+  tower      | "The Ninth Tower" | 1
+  tower_too  | "the ninth-tower" | 1
+  nine       | "Tower Nine"      | 2
+  hangul     | "아홉 번째 탑"    | 3
+  hangul_too | "아홉번째 탑"     | 3
+  blank      | ""                | 0
+  dash       | " - "             | 0
+}
+
+data Listing { title: Title, korean_title: Title, is_by_baek: Bool }
+
+fn Listing.novel(self) -> Novel {
+  Novel {
+    title: if @title.number == 0 { "Untitled" } else { @title.typed },
+    korean_title: @korean_title.typed,
+    author: if @is_by_baek { "Baek Do-ha" } else { "Han Seo-yun" },
+  }
+}
+
+fn Listing.is_same_novel(self, other: Listing) -> Bool {
+  others = [other.title.number, other.korean_title.number]
+  @is_by_baek == other.is_by_baek
+    and (@title.number == other.title.number
+      or [@title.number, @korean_title.number].any(it => it != 0 and others.has(it)))
+}
+
+type Position = Int where 0 <= it <= 5
+
+// A step edits the entry at its position if there is one, and otherwise adds an entry.
+test "an entry is refused just if its author has another with either of its titles" (
+  steps: [(Position, Listing); 12],
+) {
+  play(() => {
+    director = first_director()
+    var ids = List<Text>(), listed = List<Listing>()
+    for (at, listing) in steps {
+      is_taken = listed.count(it => it.is_same_novel(listing))
+        > (if listed.get(at) is some(own) and own.is_same_novel(listing) { 1 } else { 0 })
+      if listed.get(at) is some(was) {
+        editing = Server.novels.update(ids[at], Edit.of(was.novel(), listing.novel()))
+        expect director.post_call(editing).status() == if is_taken { 400 } else { 200 }
+        if not is_taken { listed[at] = listing }
+      } else if is_taken {
+        expect director.send(Server.novels.add(listing.novel())) fails e and e.kind is :invalid
+      } else {
+        ids.push(director.send(Server.novels.add(listing.novel())))
+        listed.push(listing)
+      }
+    }
+  })
+}

@@ -15,6 +15,22 @@ test "no space or invisible character makes another name, wherever it's put" (
   }
 }
 
+// Keyboards and word processors swap these for one another, and a Korean name is romanized with a
+// hyphen, a space or neither.
+const dashes = "-\u{2010}\u{2011}\u{2012}\u{2013}\u{2014}\u{2015}\u{2212}\u{fe58}\u{fe63}\u{ff0d}"
+
+const quotes = "'\"`\u{ab}\u{b4}\u{bb}\u{2bc}\u{2018}\u{2019}\u{201a}\u{201c}\u{201d}\u{201e}"
+  + "\u{2032}\u{2033}\u{ff02}\u{ff07}\u{ff40}"
+
+test "no dash, apostrophe or quotation mark makes another name, wherever it's put" (
+  before: Text,
+  after: Text,
+) {
+  for mark in (dashes + quotes).chars {
+    expect key("{before}{mark}{after}") == key("{before}{after}")
+  }
+}
+
 test "no letter's capital makes another name" {
   for code in 0..0x20000 {
     letter = Char.of(u32(code)) else continue
