@@ -42,9 +42,10 @@ rights. A director can also do all that an agent can, for buyers of their own.
   the request and added again, or the buyer's name is changed to another, even to mend a typo, they're
   taken not to have heard that it's sold.
 - A request needs at least one unsold right, when it's recorded, changed or reopened.
-- One buyer can't have two open negotiations for the same right. Capitals, spaces of any kind,
-  invisible characters and full-width letters in a name don't make it another buyer, and nor do they
-  make a title and author another novel. Accents and punctuation do.
+- One buyer can't have two open negotiations for the same right.
+- The catalog refuses a novel if its author already has one with either of its titles, in either field.
+- Capitals, spaces, dashes, apostrophes, quotation marks, invisible characters and full-width letters
+  don't make another buyer, title or author. Accents and other punctuation do.
 - A signing is refused once if the deal has changed since the director saw it, or if one of its rivals
   has appeared, gone or changed.
 - Sending back and reverting need a reason. A reverted deal can't be signed again, and isn't in the

@@ -73,8 +73,8 @@ tested.
   row, such as a rival's notice. The last two are tested.
 
 ## What's checked as it runs
-- No two novels in the catalog have the same title and author. Which spellings count as the same is only
-  tested, in src/spelling.tests.
+- No two novels by one author share a title, whether it's their Korean one or not. Which spellings count
+  as the same is only tested, in src/spelling.tests.
 - Only a director sets someone else's name.
 
 ## What's only tested
@@ -113,4 +113,4 @@ For a hosting service, run `stet release --verify --target x86_64-linux-gnu` and
 - ADMIN_EMAIL and ADMIN_PASSWORD add the first rights director. Use an address that's yours, since its mail can reset the password. If no director can sign in, a new address adds another.
 - SMTP is the mail relay's HOST:PORT, and SMTP_LOGIN is user:password@HOST if it needs a login. MAIL_FROM is the sender's address, and SITE_URL is where a mail's links lead.
 
-A release tests the saved rows before it starts. If an earlier one let a novel in twice, as by a no-break space in its title, this one doesn't start, changes nothing, and logs the two ids. Open each at /novels/ID in the earlier release, revert any deal that sold a right for the second time, retitle the spare novel, and deploy again.
+A release tests the saved rows before it starts. If an earlier one let a novel in twice, as by a curly apostrophe or with the same Korean title, this one doesn't start, changes nothing, and logs the two ids. Open each at /novels/ID in the earlier release, revert any deal that sold a right for the second time, change the spare novel's title and Korean title, and deploy again.

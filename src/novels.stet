@@ -73,8 +73,10 @@ export mutation update(_: Staff, edit db: State, id: Text, change: Edit<Novel>) 
 
 // A novel that was listed twice would have two grids, and each of its rights could be sold on both.
 fn save(edit db: State, id: Str, novel: Novel) {
-  if db.novels.find(it => it.identity, novel.identity()) is some((other_id, _)) and other_id != id {
-    fail calls.invalid("That author's novel is already in the catalog.", field: "title")
+  for (field, identity) in novel.identities() {
+    if db.novels.find(it => it.identity, identity) is some((other_id, other)) and other_id != id {
+      fail calls.invalid("That author's novel is already listed, as {other.title}.", field: field)
+    }
   }
 
   db.novels.put(id, novel)

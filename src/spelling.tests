@@ -46,7 +46,7 @@ test "a name is the same on any keyboard" {
   expect key("E\u{301}ditions") == key("Éditions") and key("\u{1110}\u{1161}\u{11b8}") == key("탑")
 }
 
-test "other letters, digits, accents and punctuation do make another name" {
+test "other letters and digits, accents and other punctuation do make another name" {
   names = ["Tower", "Towers", "Tower 2", "Tower 3", "Tówer", "Tower!", "탑", "답", "塔", "หอ", "ห่อ"]
   expect Set.of(names.map(name => key(name))).size == names.size
 }

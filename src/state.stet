@@ -29,15 +29,29 @@ pub data Novel {
 // Everyone may see all of a novel, and a director may set all of it.
 pub Novel is Json
 
+// A novel is known by its author and either of its titles, since a Korean one can be translated in
+// many ways. Each identity comes with the name of its title's field.
+pub fn Novel.identities(self) -> List<(Text, [u8; 32])> {
+  (title, korean_title) = (spelling.key(@title), spelling.key(@korean_title))
+  var found: List<(Text, [u8; 32])> = [("title", identity(title, @author))]
+  if not korean_title.is_empty() and korean_title != title {
+    found.push(("korean_title", identity(korean_title, @author)))
+  }
+
+  found
+}
+
 // This is hashed because a long title in Hangul would be too large for an index.
-pub fn Novel.identity(self) -> [u8; 32] {
-  sha256.sha256("{spelling.key(@title)}\n{spelling.key(@author)}")
+fn identity(title_key: Str, author: Str) -> [u8; 32] {
+  sha256.sha256("{title_key}\n{spelling.key(author)}")
 }
 
 pub data NovelIndexes { identity: store.Index<[u8; 32]> }
 
 pub NovelIndexes is store.Indexes<Text, Novel> {
-  fn add_keys(edit self, _id: Text, novel: Novel) { @identity.add_unique(novel.identity()) }
+  fn add_keys(edit self, _id: Text, novel: Novel) {
+    for (_, known_as) in novel.identities() { @identity.add_unique(known_as) }
+  }
 }
 
 pub data NegotiationIndexes { novel: store.Index<Text> }
