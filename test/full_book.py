@@ -1,5 +1,8 @@
 #!/usr/bin/env python3
-"""Fills the built server with years of work, races real signings, and kills and restarts it."""
+"""Fills the built server with years of work, races real signings, and kills and restarts it.
+
+Then it crowds one novel with buyers, as a single agent could.
+"""
 import http.client
 import json
 import os
@@ -9,6 +12,7 @@ import uuid
 from concurrent.futures import ThreadPoolExecutor
 
 NOVELS = 300
+CROWD = 1000
 LANGUAGES = "english japanese thai vietnamese indonesian spanish french german".split()
 SIGN_IN = {"email": "director@example.com", "password": "a-long-password"}
 cookie = ""
@@ -81,6 +85,16 @@ def race(pool, buyers):
     assert all(it.startswith("Another buyer has signed for audio in Arabic") for it in refusals)
 
 
+def crowd(novel_id, numbers):
+    """Adds buyers with the longest names, who are all ready to sign for the same right."""
+    requested = [{"language": "thai", "format": "audio"}]
+    for number in numbers:
+        buyer = f"{number} ".ljust(120, "가")
+        interest = {"buyer": buyer, "requested": requested, "advance": 1000}
+        added = call("negotiations/record", novel_id=novel_id, interest=interest)
+        call("progress/move", seen=standing(call("negotiations/one", id=added)), stage="ready")
+
+
 def timed(export):
     began = time.monotonic()
     result = call(export)
@@ -102,6 +116,10 @@ try:
     assert [len(it["market"]["sold"]) for it in timed("novels/list")] == [2] * NOVELS
     assert sum(it["stage"] == "signed" for it in timed("negotiations/list")) == NOVELS
     assert timed("desk/waiting") == NOVELS * (len(LANGUAGES) - 1)
+
+    # Every screen waits for this query, so a director who can't get it can't even disable anyone.
+    crowd(call("novels/add", novel={"title": "A hit", "author": "An author"}), range(CROWD))
+    assert timed("desk/waiting") == NOVELS * (len(LANGUAGES) - 1) + CROWD
 finally:
     server.kill()
     server.wait()
