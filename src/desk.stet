@@ -22,6 +22,9 @@ export query contents(user: User, db: State) -> Desk {
       and not deal.summary.needs_call_back
   }
 
+  // However many buyers are after one novel, a deal's row stays short.
+  claim succeeds and every deal in result.to_sign { deal.rivals.size <= 5 }
+
   // Nothing is left off. An invariant says that every negotiation's novel is in the catalog.
   claim succeeds and every id: Text {
     if db.negotiations.row(id) is some(saved) and db.novels.has(saved.novel_id) {

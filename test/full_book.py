@@ -95,6 +95,16 @@ def crowd(novel_id, numbers):
         call("progress/move", seen=standing(call("negotiations/one", id=added)), stage="ready")
 
 
+def reply_sizes(novel_id):
+    """Asks every query whose reply grows with a novel's buyers."""
+    buyer_id = call("novels/board", id=novel_id)["negotiations"][0]["id"]
+    lists = "desk/contents desk/waiting negotiations/list negotiations/buyers novels/list".split()
+    replies = {export: call(export) for export in lists}
+    replies["novels/board"] = call("novels/board", id=novel_id)
+    replies["negotiations/beside"] = call("negotiations/beside", id=buyer_id)
+    return {export: len(json.dumps(reply)) for export, reply in replies.items()}
+
+
 def timed(export):
     began = time.monotonic()
     result = call(export)
@@ -117,8 +127,15 @@ try:
     assert sum(it["stage"] == "signed" for it in timed("negotiations/list")) == NOVELS
     assert timed("desk/waiting") == NOVELS * (len(LANGUAGES) - 1)
 
+    # Twice the buyers may make a reply twice as long, give or take their numbers' digits.
+    hit = call("novels/add", novel={"title": "A hit", "author": "An author"})
+    crowd(hit, range(CROWD // 2))
+    half = reply_sizes(hit)
+    crowd(hit, range(CROWD // 2, CROWD))
+    for export, size in reply_sizes(hit).items():
+        assert size <= 2.1 * half[export], (export, half[export], size)
+
     # Every screen waits for this query, so a director who can't get it can't even disable anyone.
-    crowd(call("novels/add", novel={"title": "A hit", "author": "An author"}), range(CROWD))
     assert timed("desk/waiting") == NOVELS * (len(LANGUAGES) - 1) + CROWD
 finally:
     server.kill()
