@@ -57,7 +57,7 @@ tested.
 - A desk has all of its owner's open negotiations, and so all of their call-backs. A director's also has
   every call that a colleague owes, and just the deals that can be signed.
 - Among the negotiations that it's given, a deal's rivals are just the other open ones for its novel that
-  would lose a right.
+  would lose a right. A desk names at most five of them, and which those are is only tested.
 - A call-back saves the rights that the agent's page sent as shown. A signing sells the rights, to the
   buyer and at the price, that the director's page sent as shown.
 
@@ -90,7 +90,8 @@ goes through.
   for leaks: of an edit, a note, a follow-up, a call-back's advance, a director's reasons and either
   side's price in a signing, and to a former agent, a former director, a leaver and a visitor.
 - test/full_book.py gives the built server 300 novels and 2,400 negotiations, races eight signings for
-  each novel, and kills it. The lists are sent whole, and haven't been tried with more than that.
+  each novel, and kills it. It then gives one novel 1,000 buyers, and checks that no reply grows faster
+  than they do. The lists are sent whole, and haven't been tried with more than that.
 
 ## Finding your way
 - share/ has what the server and the page both use. rights.stet lists the languages and formats.

@@ -1,5 +1,6 @@
 // The work that's waiting for one person.
 import server/backend { User }
+import ../share/rights { Right }
 import ../share/summaries { Summary }
 import ./access
 import ./negotiation { Negotiation }
@@ -9,7 +10,10 @@ import ./summarize
 // `mine` is the user's open negotiations. The other lists are only filled for a director.
 pub data Desk { mine: List<Summary>, to_sign: List<ReadyDeal>, team_call_backs: List<Summary> }
 
-pub data ReadyDeal { summary: Summary, rivals: List<Text> }
+// `rivals` names the first few buyers who would lose a right. The deal's own screen has them all.
+pub data ReadyDeal { summary: Summary, rivals: List<Text>, has_more_rivals: Bool }
+
+const most_rivals_named = 5
 
 export query contents(user: User, db: State) -> Desk {
   claim succeeds and every shown in result.mine {
@@ -41,14 +45,43 @@ fn sort_work(everything: [Summary], is_director: Bool) -> Desk {
   if not is_director { return Desk { mine, to_sign: [], team_call_backs: [] } }
 
   ready = open.filter(it => it.stage is :ready and not it.needs_call_back)
+  bidders = first_bidders(open)
   Desk {
     mine,
-    to_sign: ready.map(summary => ReadyDeal {
-      summary,
-      rivals: summary.rivals(open).map(rival => rival.buyer),
-    }),
+    to_sign: ready.map(summary => ready_deal(summary, open, bidders)),
     team_call_backs: open.filter(it => it.needs_call_back and not it.is_mine),
   }
+}
+
+// By novel and right, the positions in `open` of the first who want it. This spares comparing each
+// deal with the whole book.
+type Bidders = Map<(Text, Right), List<Int>>
+
+fn first_bidders(open: [Summary]) -> Bidders {
+  var bidders = Bidders()
+  for at, summary in open {
+    for right in summary.on_table {
+      // One may be the deal itself, and one more shows that there are others.
+      edit positions = bidders.get_or_insert((summary.novel_id, right), [])
+      if positions.size < most_rivals_named + 2 { positions.push(at) }
+    }
+  }
+
+  bidders
+}
+
+fn ready_deal(summary: Summary, open: [Summary], bidders: Bidders) -> ReadyDeal {
+  claim result.summary == summary and result.rivals.size <= most_rivals_named
+
+  var positions = List<Int>()
+  for right in summary.on_table {
+    for at in bidders.get((summary.novel_id, right)) else panic("the deal is one of its bidders") {
+      if open[at].id != summary.id and not positions.has(at) { positions.push(at) }
+    }
+  }
+
+  named = positions.sorted()[..min(positions.size, most_rivals_named)].map(at => open[at].buyer)
+  ReadyDeal { summary, rivals: named, has_more_rivals: positions.size > most_rivals_named }
 }
 
 spec fn Desk.is_complete_for(self, db: State, user: User, id: Str, saved: Negotiation) -> Bool {

@@ -53,6 +53,59 @@ test "a director's desk has what can be signed, and the calls that agents owe" {
   })
 }
 
+test "a ready deal names its first five rivals, and says if there are others" {
+  play(() => {
+    office = open_office()
+    (count, own_place) = (each(5, 6, 9), each(0, 4))
+    for at in 0..count {
+      if at == own_place {
+        _ = office.ready(office.mina, asking("Lantern", [:thai], [:comics, :audio]))
+      }
+
+      _ = office.record(
+        office.joon,
+        asking("B{at}", [:thai], [if at == 1 { :comics } else { :audio }]),
+      )
+    }
+
+    ending = if count == 5 { "B3 and B4" } else { "B3, B4 and others" }
+    expect office.director.open_tab("/").texts(css("#to-sign .warning"))
+      == ["· takes rights from B0, B1, B2, {ending}"]
+  })
+}
+
+// Each negotiation is for one of two novels, and wants some of three rights.
+type Wish = Int where 1 <= it <= 7
+
+test "a desk's shortcut finds the rivals that a full search does" (wishes: [(Bool, Wish); 20]) {
+  cells = rights.block([:thai], rights.Format.all)
+  var open = List<Summary>()
+  for at, (is_first_novel, wish) in wishes {
+    wanted = [0, 1, 2].filter(bit => (wish >> bit) & 1 == 1).map(bit => cells[bit])
+    open.push(Summary {
+      id: "{at}",
+      novel_id: "{is_first_novel}",
+      novel_title: "",
+      buyer: "Buyer {at}",
+      agent: "",
+      is_mine: false,
+      stage: :ready,
+      requested: wanted,
+      proposal: wanted,
+      on_table: wanted,
+      needs_call_back: false,
+      signed_at: none,
+      terms: none,
+    })
+  }
+
+  for deal in sort_work(open, true).to_sign {
+    rivals = deal.summary.rivals(open).map(rival => rival.buyer)
+    expect deal.rivals == rivals[..min(5, rivals.size)]
+    expect deal.has_more_rivals == (rivals.size > 5)
+  }
+}
+
 test "a call-back arrives on an open desk, and leaves it once it's made" {
   play(() => {
     office = open_office()

@@ -358,7 +358,9 @@ fn Game.check_desk(self, viewer: Person) {
   expect @positions_of(shown.to_sign.map(it => it.summary)) == to_sign
   for deal in shown.to_sign {
     at = @ids.find(deal.summary.id) else panic("it's in to_sign")
-    expect deal.rivals == book.rivals(at).map(rival => Text(book.talks[rival].buyer.typed))
+    rivals = book.rivals(at).map(rival => Text(book.talks[rival].buyer.typed))
+    expect deal.rivals == rivals[..min(5, rivals.size)]
+    expect deal.has_more_rivals == (rivals.size > 5)
   }
 
   calls_due = mine.count(at => book.is_owed_call(book.talks[at]))

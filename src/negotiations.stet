@@ -117,11 +117,12 @@ pub fn check_is_worth_opening(db: State, id: Str, wanted: Negotiation) {
     fail calls.invalid("All of those rights have been sold.", field: "requested")
   }
 
+  buyer = spelling.key(wanted.buyer)
   for row in db.negotiations.all_with_key(it => it.novel, wanted.novel_id) {
     other = row.value()
     if row.key() == id or not other.stage.is_open { continue }
     common = rights.shared(other.requested, wanted.requested)
-    if spelling.key(other.buyer) == spelling.key(wanted.buyer) and not common.is_empty() {
+    if not common.is_empty() and spelling.key(other.buyer) == buyer {
       agent = account.name_of(db, other.agent_id)
       fail calls.invalid(
         "{agent} is already talking to {other.buyer} about {rights.describe(common)}.",

@@ -118,6 +118,7 @@ view CallCard(summary: Summary) {
 
 view ReadyRow(deal: ReadyDeal) {
   live summary = deal.summary
+  live losers: List<Text> = if deal.has_more_rivals { deal.rivals + ["others"] } else { deal.rivals }
 
   <li>
     <div>
@@ -126,7 +127,7 @@ view ReadyRow(deal: ReadyDeal) {
       <small>
         "From {@summary.agent}"
         if not deal.rivals.is_empty() {
-          <span class="warning">" · takes rights from {rights.spoken_list(deal.rivals)}"</span>
+          <span class="warning">" · takes rights from {rights.spoken_list(@losers)}"</span>
         }
       </small>
     </div>
