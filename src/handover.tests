@@ -1,5 +1,7 @@
+import calls { Edit }
 import test_tabs { css }
 import server/scenarios
+import ./account
 import ./main { play }
 import ./office { asking, events, look_up, move_to, open_office, sign }
 import ./people { invited }
@@ -42,5 +44,24 @@ test "an agent can't take one, a leaver can't be given one, and a deal stays put
     sign(office.director, id)
     expect office.director.send(Server.handover.give(id, sora_id)) fails e
       and e.message.starts_with("A signed deal")
+  })
+}
+
+test "a director can tell apart two people with one name, and the chosen one gets it"
+    with test_tabs {
+  play(() => {
+    office = open_office()
+    _ = office.joon.send(Server.account.rename(Edit.of("Joon", "Kim Min-ji")))
+    sora = invited("Sora").0
+    _ = sora.send(Server.account.rename(Edit.of("Sora", "Kim Min-ji")))
+    id = office.record(office.mina, asking("Lantern", [:thai], [:audio]))
+
+    tab = office.director.open_tab("/negotiations/{id}")
+    tab.click("Hand over")
+    choices = tab.texts(css("dialog option"))
+    expect Set.of(choices).size == choices.size
+    tab.type("New agent", "Kim Min-ji (sora@example.com)")
+    tab.click("Hand it over")
+    expect look_up(sora, id).is_mine and look_up(office.joon, id).terms is none
   })
 }
