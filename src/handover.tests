@@ -4,7 +4,7 @@ import server/scenarios
 import ./account
 import ./main { play }
 import ./office { asking, events, look_up, move_to, open_office, sign }
-import ./people { invited }
+import ./people { id_of, invited }
 
 with scenarios
 
@@ -63,5 +63,24 @@ test "a director can tell apart two people with one name, and the chosen one get
     tab.type("New agent", "Kim Min-ji (sora@example.com)")
     tab.click("Hand it over")
     expect look_up(sora, id).is_mine and look_up(office.joon, id).terms is none
+  })
+}
+
+// An address is the one thing about a person that they can't choose or share.
+test "whatever people call themselves, each choice ends with its own address" (
+  names: [account.UserName; 2],
+) with test_tabs {
+  play(() => {
+    office = open_office()
+    _ = office.mina.send(Server.account.rename(Edit.of("Mina", names[0])))
+    _ = office.joon.send(Server.account.rename(Edit.of("Joon", names[1])))
+    id = office.record(office.director, asking("Lantern", [:thai], [:audio]))
+
+    tab = office.director.open_tab("/negotiations/{id}")
+    tab.click("Hand over")
+    for login in ["admin", "mina", "joon"] {
+      choice = tab.texts(css("option[value='{id_of(office.director, login)}']"))
+      expect choice.size == 1 and choice[0].ends_with("({login}@example.com)")
+    }
   })
 }
