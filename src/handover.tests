@@ -18,7 +18,7 @@ test "a negotiation's terms, history and call-back go with it to its new agent" 
 
     tab = office.director.open_tab("/negotiations/{id}")
     tab.click("Hand over")
-    tab.type("New agent", "Sora")
+    tab.type("New agent", "Sora (sora@example.com)")
     tab.click("Hand it over")
     expect sora.open_tab("/").texts(css("#call-backs .buyer")) == ["Paper Crane"]
     expect events(sora, id)[0] == "Rights director handed it from Joon to Sora"

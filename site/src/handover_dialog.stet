@@ -25,7 +25,7 @@ pub view HandoverDialog(summary: Summary, on.close) {
           <select name="agent_id" required>
             <option value="">"Choose someone"</option>
             for person in (@everyone else []) if not person.is_disabled and not person.is_invited {
-              <option value={person.id}>{person.name}</option>
+              <option value={person.id}>"{person.name} ({person.email})"</option>
             }
           </select>
         </label>
