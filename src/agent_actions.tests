@@ -86,3 +86,12 @@ test "a buyer who has nothing left can only be told" {
     expect look_up(office.joon, id).stage is :closed
   })
 }
+
+test "a buyer who asks for more isn't told that their own rights went to someone else" {
+  play(() => {
+    office = open_office()
+    office.sell("Lantern", [:thai], [:audio])
+    id = office.record(office.mina, asking("Lantern", [:thai], [:comics, :audio]))
+    expect not office.mina.open_tab("/negotiations/{id}").has_text(css(".script"), "another buyer")
+  })
+}
