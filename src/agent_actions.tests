@@ -95,3 +95,15 @@ test "a buyer who asks for more isn't told that their own rights went to someone
     expect not office.mina.open_tab("/negotiations/{id}").has_text(css(".script"), "another buyer")
   })
 }
+
+test "the script is true whoever bought the right, and whenever" {
+  play(() => {
+    office = open_office()
+    office.sell(each("Lantern", "Encre"), [:thai], [:audio])
+    id = office.record(office.mina, asking("Lantern", [:thai], rights.Format.all))
+    office.sell("Siam Toons", [:thai], [:comics])
+    tab = office.mina.open_tab(if each(true, false) { "/" } else { "/negotiations/{id}" })
+    expect tab.texts(css(".script > div"))
+      == ["Already sold comics and audio in Thai", "Propose translation in Thai"]
+  })
+}
