@@ -41,10 +41,8 @@ test "an agent is told what to propose, and records the buyer's answer" {
     expect not office.mina.open_tab("/negotiations/{id}").is_visible("They'll carry on")
 
     tab = office.joon.open_tab("/negotiations/{id}")
-    expect tab.texts(css(".script > div")) == [
-      "Sold to another buyer audio in Thai",
-      "Propose comics and audio in English; comics in Thai",
-    ]
+    expect tab.texts(css(".script > div"))
+      == ["Already sold audio in Thai", "Propose comics and audio in English; comics in Thai"]
     tab.click("They'll carry on")
     expect tab.value("Advance for these rights (USD)") == "10000"
     tab.type("Advance for these rights (USD)", "8000")
@@ -87,16 +85,7 @@ test "a buyer who has nothing left can only be told" {
   })
 }
 
-test "a buyer who asks for more isn't told that their own rights went to someone else" {
-  play(() => {
-    office = open_office()
-    office.sell("Lantern", [:thai], [:audio])
-    id = office.record(office.mina, asking("Lantern", [:thai], [:comics, :audio]))
-    expect not office.mina.open_tab("/negotiations/{id}").has_text(css(".script"), "another buyer")
-  })
-}
-
-test "the script is true whoever bought the right, and whenever" {
+test "the script is true whoever bought the right, even the buyer themselves" {
   play(() => {
     office = open_office()
     office.sell(each("Lantern", "Encre"), [:thai], [:audio])

@@ -15,8 +15,8 @@ test "an agent's desk has just their own buyers, with the calls to make first" {
     mina = office.mina.open_tab("/")
     expect mina.texts(css("#call-backs .buyer")) == ["Paper Crane Media", "Siam Sound"]
     expect mina.texts(css("#call-backs .script")) == [
-      "Sold to another buyer audio in Japanese and Thai Propose comics and audio in English; comics in Japanese and Thai",
-      "Sold to another buyer audio in Thai Tell them Nothing that they asked for is left.",
+      "Already sold audio in Japanese and Thai Propose comics and audio in English; comics in Japanese and Thai",
+      "Already sold audio in Thai Tell them Nothing that they asked for is left.",
     ]
 
     expect mina.texts(css("#in-talks .buyer"))

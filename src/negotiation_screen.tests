@@ -96,7 +96,7 @@ test "a second call-back tells only what's news, both lost and back again" {
     tab = office.joon.open_tab("/negotiations/{id}")
     expect own_grid(tab) == ["English – Lost Available", "Thai – Lost earlier Back again"]
     expect tab.texts(css(".script > div")) == [
-      "Sold to another buyer comics in English",
+      "Already sold comics in English",
       "Back on the table audio in Thai",
       "Propose audio in English and Thai",
     ]

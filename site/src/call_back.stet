@@ -16,7 +16,7 @@ pub view CallScript(summary: Summary) {
   <dl class="facts script">
     if not @lost.is_empty() {
       <div>
-        <dt class="danger">"Sold to another buyer"</dt>
+        <dt class="danger">"Already sold"</dt>
         <dd class="sentence">{rights.describe(@lost)}</dd>
       </div>
     }
