@@ -108,3 +108,16 @@ test "an edit doesn't undo one that was made on another device" {
     expect look_up(office.mina, id).describe_rights() == "comics in English and French"
   })
 }
+
+test "a request that's half filled in is still there after a reload" {
+  play(() => {
+    office = open_office()
+    tab = office.joon.open_tab("/novels/{office.novel_id}/interest")
+    tab.type("Buyer", "Paper Crane")
+    for control in ["Thai", "French audio"] { tab.click(control) }
+    wait(3s)
+    tab.reload()
+    expect outlook(tab) == ["On the table translation, comics and audio in Thai; audio in French"]
+    expect tab.value("Buyer") == "Paper Crane"
+  })
+}
