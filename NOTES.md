@@ -52,6 +52,8 @@ rights. A director can also do all that an agent can, for buyers of their own.
   ledger or its totals.
 - A director can hand over anything that hasn't been signed. The old agent then can't see its terms
   or history. Disabling an agent doesn't hand over or close their negotiations.
+- A request that's half filled in stays on the device until it's saved or canceled, or its agent signs
+  out.
 - Dates are Seoul's. A follow-up can't be set for a day that has passed there.
 - Nobody joins by themselves. Directors can demote or disable each other, but not themselves. Anyone
   can change their own name, which the history then shows.

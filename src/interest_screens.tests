@@ -1,9 +1,10 @@
 import test_tabs { BrowserTab, css }
 import server/scenarios { wait }
 import ../share/summaries { Summary }
+import ./account { sign_in_by_form }
 import ./main { play }
 import ./novels
-import ./office { Office, asking, look_up, open_office }
+import ./office { Office, asking, look_up, open_office, sign }
 
 with scenarios, test_tabs
 
@@ -119,5 +120,52 @@ test "a request that's half filled in is still there after a reload" {
     tab.reload()
     expect outlook(tab) == ["On the table translation, comics and audio in Thai; audio in French"]
     expect tab.value("Buyer") == "Paper Crane"
+  })
+}
+
+test "a draft lasts until it's saved or canceled, or its agent signs out" {
+  play(() => {
+    office = open_office()
+    id = office.record(office.joon, asking("Inkwell", [:english], [:comics]))
+    address = if each(true, false) {
+      "/novels/{office.novel_id}/interest"
+    } else {
+      "/negotiations/{id}/edit"
+    }
+
+    tab = office.joon.open_tab(address)
+    tab.type("Buyer", "Paper Crane")
+    tab.click("French audio")
+    tab.click("Desk")
+    tab.visit(address)
+    expect tab.value("Buyer") == "Paper Crane" and tab.is_checked("French audio")
+
+    ending = each("save", "cancel", "sign out")
+    match ending {
+      "save" => tab.click(css("footer .primary"))
+      "cancel" => tab.click("Cancel")
+      else => {
+        tab.click("Your menu")
+        tab.click("Sign out")
+        sign_in_by_form(tab, "joon", "a-password")
+      }
+    }
+
+    tab.visit(address)
+    is_saved_edit = ending == "save" and address.ends_with("/edit")
+    expect tab.is_checked("French audio") == is_saved_edit
+    expect (tab.value("Buyer") == "Paper Crane") == is_saved_edit
+  })
+}
+
+test "an edit that's overtaken by a signing can still be read" {
+  play(() => {
+    office = open_office()
+    id = office.ready(office.mina, asking("Lantern", [:thai], [:audio]))
+    tab = office.mina.open_tab("/negotiations/{id}/edit")
+    tab.type("Contact", "Ploy, in Bangkok")
+    sign(office.director, id)
+    wait(5s)
+    expect tab.screen().contains("has been signed") and tab.screen().contains("Ploy, in Bangkok")
   })
 }

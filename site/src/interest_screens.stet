@@ -1,4 +1,5 @@
 // The screens on which an agent records a buyer's interest, and edits it.
+import drafts
 import editing { Draft }
 import router
 import text_search
@@ -8,7 +9,7 @@ import ../../share/market { Market }
 import ../../share/rights { Right }
 import ../../src/negotiations { Interest }
 import ../../src/novels
-import ./layout { Field, FormButtons, Shell }
+import ./layout { Field, Shell }
 import ./rights_picker { RightsPicker }
 
 view NewInterestScreen(novel_id: Text) at "/novels/{novel_id}/interest" in Shell {
@@ -30,8 +31,15 @@ view NewInterestScreen(novel_id: Text) at "/novels/{novel_id}/interest" in Shell
       router.replace("/negotiations/{id}")
     }
   >
+    <drafts.Autosave name="interest"/>
     <InterestFields interest={edit @draft} grid={Market(@board.negotiations)}>
-      <FormButtons accept="Record interest" on.cancel={router.push("/novels/{novel_id}")}/>
+      <DraftButtons
+        accept="Record interest"
+        on.click={
+          form.reset()
+          router.push("/novels/{novel_id}")
+        }
+      />
     </InterestFields>
   </form>
 }
@@ -57,6 +65,8 @@ view EditInterestScreen(id: Text) at "/negotiations/{id}/edit" in Shell {
       router.replace("/negotiations/{id}")
     }
   >
+    <drafts.Autosave name="interest"/>
+
     // This negotiation is left out, so that the grid shows only the competition.
     <InterestFields interest={edit @draft} grid={Market(@beside.filter(other => other.id != id))}>
       if @summary.stage is :ready {
@@ -64,9 +74,23 @@ view EditInterestScreen(id: Text) at "/negotiations/{id}/edit" in Shell {
           "Changing the buyer, the rights or the money takes this off the signing desk."
         </p>
       }
-      <FormButtons accept="Save" on.cancel={router.push("/negotiations/{id}")}/>
+      <DraftButtons
+        accept="Save"
+        on.click={
+          form.reset()
+          router.push("/negotiations/{id}")
+        }
+      />
     </InterestFields>
   </form>
+}
+
+// Cancel gets the button's own handler, since only that can reset the form and so erase its draft.
+view DraftButtons(accept: Str, ...button) {
+  <footer>
+    <button type="button" ...>"Cancel"</button>
+    <button class="primary">{accept}</button>
+  </footer>
 }
 
 view InterestFields(edit interest: Draft<Interest>, grid: Market, children: view()) {
