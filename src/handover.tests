@@ -1,6 +1,6 @@
 import calls { Edit }
 import test_tabs { css }
-import server/scenarios
+import server/scenarios { wait }
 import ./account
 import ./main { play }
 import ./office { asking, events, look_up, move_to, open_office, sign }
@@ -82,5 +82,25 @@ test "whatever people call themselves, each choice ends with its own address" (
       choice = tab.texts(css("option[value='{id_of(office.director, login)}']"))
       expect choice.size == 1 and choice[0].ends_with("({login}@example.com)")
     }
+  })
+}
+
+test "a handover that arrives late doesn't undo another director's" with test_tabs {
+  play(() => {
+    office = open_office()
+    (sora, sora_id) = invited("Sora")
+    id = office.record(office.mina, asking("Lantern", [:thai], [:audio]))
+    tab = invited("Dana", :director).0.open_tab("/negotiations/{id}")
+    tab.click("Hand over")
+    tab.type("New agent", "Joon (joon@example.com)")
+    tab.set_network(:late_request(5s))
+    tab.click("Hand it over")
+    office.director.send(Server.handover.give(id, sora_id))
+    wait(20s)
+    expect look_up(sora, id).is_mine
+
+    tab.set_network(:ok)
+    tab.click("Hand it over")
+    expect look_up(office.joon, id).is_mine
   })
 }
