@@ -1,6 +1,7 @@
 import calls { Edit }
 import test_tabs { css }
 import server/scenarios { becomes_true, wait }
+import ./handover
 import ./main { play }
 import ./negotiation_screen { own_grid }
 import ./negotiations { Interest }
@@ -101,5 +102,35 @@ test "a deal is signed once, even if the reply is lost" {
     tab.click("Sign")
     expect becomes_true(45s, () => tab.is_visible("Signed with Lantern."))
     expect events(office.mina, id).count(event => event.contains("signed the deal")) == 1
+  })
+}
+
+test "no decision is saved if the negotiation has moved on since it was shown" {
+  play(() => {
+    office = open_office()
+    (sora, sora_id) = invited("Sora")
+    was = asking("Lantern", [:thai], [:audio])
+    id = office.ready(office.mina, was)
+    tab = invited("Dana", :director).0.open_tab("/negotiations/{id}")
+    (button, accept) =
+      each(("Sign the deal", "Sign"), ("Send back", "Send it back"), ("Hand over", "Hand it over"))
+    tab.click(button)
+    if button == "Send back" { tab.type("Reason", "Too low.") }
+    if button == "Hand over" { tab.type("New agent", "Joon (joon@example.com)") }
+
+    // The change comes either while the request is on its way, or while the dialog is open.
+    is_late = each(true, false)
+    if is_late {
+      tab.set_network(:late_request(5s))
+      tab.click(accept)
+    }
+
+    office.director.send(Server.handover.give(id, sora_id))
+    _ = sora.send(Server.negotiations.update(id, Edit.of(was, Interest { ..was, advance: 20_000 })))
+    move_to(sora, id, :ready)
+    history = events(sora, id)
+    wait(20s)
+    if not is_late and tab.count(css("dialog")) > 0 { tab.click(accept) }
+    expect events(office.director, id) == history
   })
 }
