@@ -50,8 +50,9 @@ rights. A director can also do all that an agent can, for buyers of their own.
   has appeared, gone or changed.
 - Sending back and reverting need a reason. A reverted deal can't be signed again, and isn't in the
   ledger or its totals.
-- A director can hand over anything that hasn't been signed. The old agent then can't see its terms
-  or history. Disabling an agent doesn't hand over or close their negotiations.
+- A director can hand over anything that hasn't been signed. That's refused once if its agent's name
+  isn't the one that they saw. The old agent then can't see its terms or history. Disabling an agent
+  doesn't hand over or close their negotiations.
 - A request that's half filled in stays on the device until it's saved or canceled, or its agent signs
   out.
 - Dates are Seoul's. A follow-up can't be set for a day that has passed there.

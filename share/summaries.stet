@@ -46,6 +46,11 @@ pub fn Summary.standing(self) -> Standing {
   }
 }
 
+// Whose a negotiation is shown to be, which is all that a handover depends on.
+pub data Custody { id: Text, agent: Text }
+
+pub fn Summary.custody(self) -> Custody { Custody { id: @id, agent: @agent } }
+
 // The open negotiations that lose something if this one is signed.
 pub fn Summary.rivals(self, others: [Summary]) -> List<Summary> {
   claim every other: Summary {

@@ -1,12 +1,14 @@
-import calls { Edit }
+import calls { Edit, Seen }
 import time
 import server/access_test { Customer }
 import server/scenarios { TestClient, anonymous }
 import server/two_worlds
 import ../share/rights { Language }
 import ../share/stages { Stage }
+import ../share/summaries { Custody }
 import ./account { agent, first_director }
 import ./deals
+import ./handover
 import ./history
 import ./main { play }
 import ./negotiations { Interest }
@@ -55,13 +57,16 @@ test "an agent can't tell what a colleague's buyer has offered, or what's been n
 test "only directors can tell what a member's email address is" with scenarios {
   set_time_limit(5m)
   two_worlds.run(play, worlds => {
-    (director, (bo, _)) = (first_director(), invited("bo"))
+    (director, (bo, bo_id)) = (first_director(), invited("bo"))
     _ = worlds.secretly_either(
       owner: director,
       outsiders: [bo, anonymous()],
       () => director.post_call(Server.people.invite("Ann", "ann@example.com", :agent)),
       () => director.post_call(Server.people.invite("Ann", "amy@example.com", :agent)),
     )
+
+    taking = Server.handover.give(Seen.of(Custody { id: "any", agent: "bo" }), bo_id)
+    expect bo.send(taking) fails e and e.kind is :forbidden
   })
 }
 

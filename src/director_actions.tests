@@ -1,11 +1,10 @@
 import calls { Edit }
 import test_tabs { css }
 import server/scenarios { becomes_true, wait }
-import ./handover
 import ./main { play }
 import ./negotiation_screen { own_grid }
 import ./negotiations { Interest }
-import ./office { asking, events, look_up, move_to, open_office }
+import ./office { asking, events, hand_over, look_up, move_to, open_office }
 import ./people { invited }
 
 with scenarios, test_tabs
@@ -125,7 +124,7 @@ test "no decision is saved if the negotiation has moved on since it was shown" {
       tab.click(accept)
     }
 
-    office.director.send(Server.handover.give(id, sora_id))
+    hand_over(office.director, id, sora_id)
     _ = sora.send(Server.negotiations.update(id, Edit.of(was, Interest { ..was, advance: 20_000 })))
     move_to(sora, id, :ready)
     history = events(sora, id)

@@ -3,7 +3,7 @@ import test_tabs { css }
 import server/scenarios { wait }
 import ./account
 import ./main { play }
-import ./office { asking, events, look_up, move_to, open_office, sign }
+import ./office { asking, events, hand_over, look_up, move_to, open_office, sign }
 import ./people { id_of, invited }
 
 with scenarios
@@ -34,15 +34,14 @@ test "an agent can't take one, a leaver can't be given one, and a deal stays put
     ((sora, sora_id), (_, leaver_id)) = (invited("Sora"), invited("Leaver"))
     office.director.send(Server.people.set_disabled(leaver_id, true))
     id = office.ready(office.mina, asking("Lantern", [:thai], [:audio]))
-    expect sora.send(Server.handover.give(id, sora_id)) fails e and e.kind is :forbidden
-    expect office.mina.send(Server.handover.give(id, sora_id)) fails e and e.kind is :forbidden
+    expect hand_over(sora, id, sora_id) fails e and e.kind is :forbidden
+    expect hand_over(office.mina, id, sora_id) fails e and e.kind is :forbidden
     for nobody in [leaver_id, "unknown"] {
-      expect office.director.send(Server.handover.give(id, nobody)) fails e
-        and e.field == "agent_id"
+      expect hand_over(office.director, id, nobody) fails e and e.field == "agent_id"
     }
 
     sign(office.director, id)
-    expect office.director.send(Server.handover.give(id, sora_id)) fails e
+    expect hand_over(office.director, id, sora_id) fails e
       and e.message.starts_with("A signed deal")
   })
 }
@@ -95,7 +94,7 @@ test "a handover that arrives late doesn't undo another director's" with test_ta
     tab.type("New agent", "Joon (joon@example.com)")
     tab.set_network(:late_request(5s))
     tab.click("Hand it over")
-    office.director.send(Server.handover.give(id, sora_id))
+    hand_over(office.director, id, sora_id)
     wait(20s)
     expect look_up(sora, id).is_mine
 

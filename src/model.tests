@@ -11,12 +11,11 @@ import ../share/summaries { Summary }
 import ./call_backs
 import ./deals
 import ./desk
-import ./handover
 import ./history
 import ./main { play }
 import ./negotiations { Interest }
 import ./novels { add_novel }
-import ./office { move_to, open_office, sign, standing }
+import ./office { hand_over, move_to, open_office, sign, standing }
 import ./people { id_of }
 
 // ## The model
@@ -277,7 +276,7 @@ fn Game.perform(edit self, person: Person, at: Int, step: Step) {
     :revert => client.send(Server.deals.revert(standing(client, id), "Ended"))
     :hand_to(agent) => {
       agent_id = id_of(@clients[Int(Person.director)], agent.login)
-      client.send(Server.handover.give(id, agent_id))
+      hand_over(client, id, agent_id)
     }
   }
 }

@@ -7,6 +7,7 @@ import ../share/summaries { Signing, Standing, Summary }
 import ./account { agent, first_director }
 import ./call_backs
 import ./deals
+import ./handover
 import ./history
 import ./negotiations { Interest }
 import ./novels { add_novel }
@@ -68,6 +69,10 @@ pub fn Office.sell(self, buyer: Str, languages: [Language], formats: [Format]) {
 
 pub fn narrow(client: TestClient, id: Str) {
   client.send(Server.call_backs.narrow(standing(client, id), 5_000))
+}
+
+pub fn hand_over(client: TestClient, id: Str, agent_id: Str) {
+  client.send(Server.handover.give(Seen.of(look_up(client, id).custody()), agent_id))
 }
 
 // Gives the newest first.

@@ -7,12 +7,11 @@ import server/two_worlds
 import ../share/inputs { Percent }
 import ./call_backs
 import ./deals
-import ./handover
 import ./history
 import ./main { play }
 import ./negotiations { Interest }
 import ./novels { add_novel }
-import ./office { Office, asking, move_to, open_office, sign, standing }
+import ./office { Office, asking, hand_over, move_to, open_office, sign, standing }
 import ./people { invited }
 import ./progress
 
@@ -137,7 +136,7 @@ test "the agent who recorded a negotiation can't tell what's offered after its h
 }
 
 fn hand_round(office: Office, id: Str, agent_ids: [Text]) {
-  for agent_id in agent_ids { office.director.send(Server.handover.give(id, agent_id)) }
+  for agent_id in agent_ids { hand_over(office.director, id, agent_id) }
 }
 
 test "a director who is made an agent can't tell what a colleague's buyer has offered" {

@@ -118,7 +118,11 @@ view CallCard(summary: Summary) {
 
 view ReadyRow(deal: ReadyDeal) {
   live summary = deal.summary
-  live losers: List<Text> = if deal.has_more_rivals { deal.rivals + ["others"] } else { deal.rivals }
+  live losers: List<Text> = if deal.has_more_rivals {
+    deal.rivals + ["others"]
+  } else {
+    deal.rivals
+  }
 
   <li>
     <div>

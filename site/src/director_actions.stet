@@ -7,12 +7,14 @@ import ../../share/inputs { Note, Remark }
 import ../../share/rights
 import ../../share/summaries { Summary }
 import ../../src/deals
+import ../../src/handover
 import ./handover_dialog { HandoverDialog }
 import ./reason_dialog { ReasonDialog }
 
 pub view DirectorActions(summary: Summary, beside: List<Summary>) {
   live decision = calls.deciding_on(summary.standing())
   live signing = calls.deciding_on(summary.signing(beside))
+  live custody = calls.deciding_on(summary.custody())
   var is_sending_back = false
   var is_reverting = false
   var is_handing_over = false
@@ -43,7 +45,11 @@ pub view DirectorActions(summary: Summary, beside: List<Summary>) {
   }
 
   if @is_handing_over {
-    <HandoverDialog summary={summary} on.close={@is_handing_over = false}/>
+    <HandoverDialog
+      summary={summary}
+      on.accept={await Server.handover.give(@custody.seen, value)}
+      on.close={@is_handing_over = false}
+    />
   }
   if @is_sending_back {
     <ReasonDialog

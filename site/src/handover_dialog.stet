@@ -1,20 +1,21 @@
 // The dialog in which a director gives a negotiation to someone else.
 import widgets/dialog
 import ../../share/summaries { Summary }
-import ../../src/handover
 import ../../src/people
 import ./layout { FormButtons }
 
-pub view HandoverDialog(summary: Summary, on.close) {
+pub view HandoverDialog(summary: Summary, on.accept: Text, on.close) {
   live everyone = Server.people.list()
 
+  action submit(agent_id: Text) {
+    skip if running
+
+    await on.accept(agent_id)
+    await on.close()
+  }
+
   <dialog.Dialog aria-label="Hand this over" on.close={on.close()}>
-    <form
-      on.submit={
-        await Server.handover.give(summary.id, form)
-        on.close()
-      }
-    >
+    <form on.submit={submit(form)}>
       <hgroup>
         <h2>"Hand over {summary.buyer}"</h2>
         <p>"Its terms, its history and any call-back go from {summary.agent} to the new agent."</p>
