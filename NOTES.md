@@ -1,6 +1,23 @@
 # Notes
 
 ## Open questions
+The first five are harms that the rules allow today. Please answer them before the next release.
+
+- **May a director hand a negotiation to themselves?** They can, and can then cut its price to $1, mark
+  it ready, hand it back and sign it. The ledger shows it as the agent's deal, and only its history says
+  otherwise. Refusing would stop a sole director from taking on a leaver's buyers.
+- **May a novel with deals be retitled?** A director can make it another novel altogether. Its deals then
+  read as being for that one, and the first can be listed and sold again. Nothing records the change.
+  The titles and author could be locked at the first signing, and a typo would then stay.
+- **May people choose their own names?** They can take anyone's. If an agent becomes "Rights director",
+  all that they ever wrote reads as the director's, and nobody else can change the name back. Only
+  directors could be allowed to set names.
+- **Should a leaver's invitations lapse?** They don't, so a director who has invited a second address of
+  their own can come back by it after being disabled. Until it's used, People lists it as invited.
+- **Should there be a limit on what one account adds?** There's none, and nothing can be deleted. A script
+  with an agent's password could add notes or buyers until screens fail to load or memory is full.
+- **Should a closed negotiation hear that its rights are back?** It doesn't. If a buyer was turned away
+  because of a deal that's then reverted, nobody is told to call them.
 - **Does a deal ever end?** The brief gives deals no term, so none expires by itself. A director can
   revert one, with a reason, if it was signed in error or the license has ended. Only then can its
   rights be sold again.
@@ -8,23 +25,21 @@
   Korean isn't in it, since this is taken to be the book of foreign rights. There are no territories.
 - **May agents see each other's prices?** It's assumed that they may not, as their buyers bid against
   each other. Money is in US dollars.
-- **May a director hand a negotiation to themselves?** They can today, and are then its agent, who can
-  change what the buyer asked for or offered, mark it ready and sign it. The history shows each step.
 
 ## Rules that must always hold
 A *right* is one language in one format of one novel, which is one cell of its grid.
 
 1. No right is sold twice, even when two signings arrive together.
 2. A narrowed proposal has exactly the rights that the buyer asked for and that are still unsold.
-3. Only its own agent can edit a negotiation. A director can sign it, send it back, hand it to
-   someone else and add notes, but can't change what the buyer asked for or offered.
+3. Only its own agent can edit a negotiation. A director can sign it, send it back, hand it over and
+   add notes, but can't change what the buyer asked for or offered without becoming its agent.
 4. Only a director signs, and only what the agent has marked as ready and the buyer has been told of.
    A negotiation needs an advance, even of 0, to be sent for signing. It comes off the director's desk
    when its buyer, rights or money change, and when a call-back is recorded.
 5. A signed deal never changes, except that a director can revert it.
 6. Only its agent and the directors see a negotiation's money, contact, follow-up date and history.
 7. Every change to a negotiation is in its history, which nobody can rewrite. Only its agent and the
-   directors add to that, each in their own name. No negotiation is deleted.
+   directors add to that, each under their own account. No negotiation is deleted.
 8. Only a director changes the catalog, and decides who has an account.
 9. Someone who isn't signed in sees nothing of the book.
 

@@ -29,15 +29,16 @@ is saved, and no change may skip its proof.
 - When a call-back narrows a proposal, it has exactly the requested rights that are unsold then.
 - An edit neither records a call-back nor carries one over to another buyer, or to a right that's newly
   asked for. Which spellings are the same buyer is only tested.
-- Only a negotiation's own agent changes its buyer, rights or terms. A director can also hand it over,
-  send it back, sign it or revert it.
+- Only a negotiation's own agent changes its buyer, rights or terms. A director can also send it
+  back, sign it, revert it or hand it over, even to themselves.
 - A negotiation becomes ready to sign only with an advance and no call-back due. It doesn't stay ready
   through a change to its buyer, rights, advance or royalty.
 - Only a director signs, and only a negotiation that's ready and isn't due a call-back. Its terms don't
-  change as it's signed. After that it never changes, except to be reverted by a director.
-- Each change to a negotiation adds to its history. Only its agent or a director adds a line, and in
-  their own name. No line is edited or removed, and no negotiation is removed. What a line says is only
-  tested.
+  change as it's signed. After that it never changes, except to be reverted by a director. Its novel's
+  titles and author aren't part of it, and a director can still edit those.
+- Each change to a negotiation adds to its history. Only its agent or a director adds a line, and under
+  their own account. No line is edited or removed, and no negotiation is removed. What a line says is
+  only tested, and the name beside it is whatever its author now calls themselves.
 - Saved terms and history belong to the negotiation that they're filed under, and each negotiation has
   its terms and a novel in the catalog.
 - Only a director changes the catalog.
