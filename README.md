@@ -27,8 +27,8 @@ is saved, and no change may skip its proof.
 - No two deals in force have the same language and format of a novel. Changes are saved one at a time,
   so that covers signings that arrive together. A novel here is one entry in the catalog.
 - When a call-back narrows a proposal, it has exactly the requested rights that are unsold then.
-- An edit neither records a call-back nor carries one over to another buyer, or to a right that's newly
-  asked for. Which spellings are the same buyer is only tested.
+- A change of buyer or request neither records a call-back, nor carries one over to another buyer or to
+  a right that's newly asked for. Which spellings are the same buyer is only tested.
 - Only a negotiation's own agent changes its buyer, rights or terms. A director can also send it
   back, sign it, revert it or hand it over, even to themselves.
 - A negotiation becomes ready to sign only with an advance and no call-back due. It doesn't stay ready
