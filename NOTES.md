@@ -15,7 +15,8 @@ The first five are harms that the rules allow today. Please answer them before t
 - **Should a leaver's invitations lapse?** They don't, so a director who has invited a second address of
   their own can come back by it after being disabled. Until it's used, People lists it as invited.
 - **Should there be a limit on what one account adds?** There's none, and nothing can be deleted. A script
-  with an agent's password could add notes or buyers until screens fail to load or memory is full.
+  with an agent's password could fill the memory. In 12 seconds it can add 24,000 long notes, after which
+  that negotiation's history is too large to load.
 - **Should a closed negotiation hear that its rights are back?** It doesn't. If a buyer was turned away
   because of a deal that's then reverted, nobody is told to call them.
 - **Does a deal ever end?** The brief gives deals no term, so none expires by itself. A director can
