@@ -74,7 +74,7 @@ test "a novel can't be listed again under another translation of its title, or u
 }
 
 // Spellings of one title have the same number, and 0 is no title.
-table Title  | typed: Str        | number: Int {
+pub table Title  | typed: Str        | number: Int {
   tower      | "The Ninth Tower" | 1
   tower_too  | "the ninth-tower" | 1
   nine       | "Tower Nine"      | 2
@@ -84,9 +84,9 @@ table Title  | typed: Str        | number: Int {
   dash       | " - "             | 0
 }
 
-data Listing { title: Title, korean_title: Title, is_by_baek: Bool }
+pub data Listing { title: Title, korean_title: Title, is_by_baek: Bool }
 
-fn Listing.novel(self) -> Novel {
+pub fn Listing.novel(self) -> Novel {
   Novel {
     title: if @title.number == 0 { "Untitled" } else { @title.typed },
     korean_title: @korean_title.typed,
@@ -94,7 +94,7 @@ fn Listing.novel(self) -> Novel {
   }
 }
 
-fn Listing.is_same_novel(self, other: Listing) -> Bool {
+pub fn Listing.is_same_novel(self, other: Listing) -> Bool {
   others = [other.title.number, other.korean_title.number]
   @is_by_baek == other.is_by_baek
     and (@title.number == other.title.number

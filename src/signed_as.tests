@@ -2,9 +2,10 @@
 import calls { Edit }
 import test_tabs { BrowserTab, css }
 import server/scenarios { becomes_true, kill, start }
+import ../share/rights { Language }
 import ./deals
 import ./main { play }
-import ./novels { Novel, add_novel }
+import ./novels { Listing, Novel, add_novel }
 import ./office { Office, asking, open_office, sign, standing }
 
 with scenarios, test_tabs
@@ -77,5 +78,79 @@ test "a novel can have its titles back, and reverting its deal frees them" {
     _ = office.director.send(Server.novels.add(glass_tower))
     tab.reload()
     expect tab.is_visible("Reverted") and signed_as(tab) == [as_glass_tower]
+  })
+}
+
+// ## Against a plain model
+
+// `novel` is a position in the catalog.
+data Deal { id: Text, novel: Int, signed_as: Listing, is_in_force: Bool = true }
+
+type Catalog { ids: List<Text> = [], listed: List<Listing> = [], deals: List<Deal> = [] }
+
+fn Catalog.is_taken(self, at: Int, listing: Listing) -> Bool {
+  for other, entry in @listed {
+    if other != at and entry.is_same_novel(listing) { return true }
+  }
+
+  @deals.any(it => it.is_in_force and it.novel != at and it.signed_as.is_same_novel(listing))
+}
+
+// Edits the entry at this position if there is one, and otherwise adds an entry.
+fn Catalog.list(edit self, office: Office, at: Int, listing: Listing) {
+  if at < @ids.size {
+    retitle(Office { ..office, novel_id: @ids[at] }, listing.novel())
+    @listed[at] = listing
+  } else {
+    @ids.push(office.director.send(Server.novels.add(listing.novel())))
+    @listed.push(listing)
+  }
+}
+
+fn Catalog.expected_line(self, deal: Deal) -> List<Text> {
+  was = deal.signed_as.novel()
+  if was == @listed[deal.novel].novel() { return [] }
+  korean = if was.korean_title.is_empty() { "" } else { " ({was.korean_title})" }
+  ["Signed as {was.title}{korean} by {was.author}"]
+}
+
+type Position = Int where 0 <= it <= 3
+
+// Each turn lists a novel, and then perhaps sells one of its rights or reverts one of its deals.
+type Then = nothing_more | sell | revert
+
+test "every deal says what it was signed as, and just those in force hold their titles" (
+  turns: [(Position, Listing, Then); 16],
+) {
+  set_time_limit(5m)
+  play(() => {
+    office = open_office()
+    retitle(office, glass_tower)  // so that it's none of the listings
+    var catalog = Catalog {}
+    for count, (position, listing, then) in turns {
+      if catalog.is_taken(position, listing) {
+        expect catalog.list(office, position, listing) fails e and e.kind is :invalid
+      } else {
+        catalog.list(office, position, listing)
+      }
+
+      novel = min(position, catalog.ids.size - 1)
+      if then is :sell {
+        interest = asking("Lantern", [Language.all[count]], [:audio])
+        id = Office { ..office, novel_id: catalog.ids[novel] }.ready(office.mina, interest)
+        sign(office.director, id)
+        catalog.deals.push(Deal { id, novel, signed_as: catalog.listed[novel] })
+      } else if then is :revert
+          and catalog.deals.find_where(it => it.novel == novel and it.is_in_force) is some(at) {
+        revert(office, catalog.deals[at].id)
+        catalog.deals[at].is_in_force = false
+      }
+    }
+
+    tab = office.joon.open_tab("/")
+    for deal in catalog.deals {
+      tab.visit("/negotiations/{deal.id}")
+      expect signed_as(tab) == catalog.expected_line(deal)
+    }
   })
 }
