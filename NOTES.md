@@ -1,14 +1,11 @@
 # Notes
 
 ## Open questions
-The first five are harms that the rules allow today. Please answer them before the next release.
+The first four are harms that the rules allow today. Please answer them before the next release.
 
 - **May a director hand a negotiation to themselves?** They can, and can then cut its price to $1, mark
   it ready, hand it back and sign it. The ledger shows it as the agent's deal, and only its history says
   otherwise. Refusing would stop a sole director from taking on a leaver's buyers.
-- **May a novel with deals be retitled?** A director can make it another novel altogether. Its deals then
-  read as being for that one, and the first can be listed and sold again. Nothing records the change.
-  The titles and author could be locked at the first signing, and a typo would then stay.
 - **May people choose their own names?** They can take anyone's. If an agent becomes "Rights director",
   all that they ever wrote reads as the director's, and nobody else can change the name back. Only
   directors could be allowed to set names.
@@ -43,6 +40,8 @@ A *right* is one language in one format of one novel, which is one cell of its g
    directors add to that, each under their own account. No negotiation is deleted.
 8. Only a director changes the catalog, and decides who has an account.
 9. Someone who isn't signed in sees nothing of the book.
+10. A deal keeps the title, Korean title and author that it was signed under. While it's in force, no
+    other entry in the catalog has that author with either title, so no right is sold twice that way.
 
 Everyone who is signed in sees every novel's grid, and each negotiation's buyer, agent, stage and
 rights. A director can also do all that an agent can, for buyers of their own.
@@ -60,6 +59,8 @@ rights. A director can also do all that an agent can, for buyers of their own.
 - A request needs at least one unsold right, when it's recorded, changed or reopened.
 - One buyer can't have two open negotiations for the same right.
 - The catalog refuses a novel if its author already has one with either of its titles, in either field.
+- A deal's page shows "Signed as" whenever its titles or author differ at all from the catalog's, even
+  once it's reverted. A deal from before these were kept has those that its novel had at the upgrade.
 - Capitals, spaces, dashes, apostrophes, quotation marks, invisible characters and full-width letters
   don't make another buyer, title or author. Accents and other punctuation do.
 - A signing is refused once if the deal has changed since the director saw it, or if one of its rivals

@@ -34,8 +34,12 @@ is saved, and no change may skip its proof.
 - A negotiation becomes ready to sign only with an advance and no call-back due. It doesn't stay ready
   through a change to its buyer, rights, advance or royalty.
 - Only a director signs, and only a negotiation that's ready and isn't due a call-back. Its terms don't
-  change as it's signed. After that it never changes, except to be reverted by a director. Its novel's
-  titles and author aren't part of it, and a director can still edit those.
+  change as it's signed. After that it never changes, except to be reverted by a director.
+- A deal keeps the titles and author that it was signed under, however its novel is edited. Showing them
+  as "Signed as" is only tested.
+- While a retitled novel's deal is in force, no other entry is given that deal's author with either of
+  its titles. Adding and editing a novel are proved to refuse that for every deal in force, retitled or
+  not (src/novels.stet). Which spellings count as the same is only tested.
 - Each change to a negotiation adds to its history. Only its agent or a director adds a line, and under
   their own account. No line is edited or removed, and no negotiation is removed. What a line says is
   only tested, and the name beside it is whatever its author now calls themselves.

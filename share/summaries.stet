@@ -1,11 +1,13 @@
 // A negotiation as the page is shown it.
 import time
 import ./inputs { Dollars, Percent }
+import ./naming { Naming }
 import ./rights { Right }
 import ./stages { Stage }
 
 // `on_table` is what a deal bought, or else the requested rights that are unsold. `proposal` is
-// what the buyer last heard. `terms` is none for someone who may not see them.
+// what the buyer last heard. `signed_as` is none unless it's a deal whose novel now goes by other
+// titles or another author. `terms` is none for someone who may not see them.
 pub data Summary {
   key id: Text,
   novel_id: Text,
@@ -19,6 +21,7 @@ pub data Summary {
   on_table: List<Right>,
   needs_call_back: Bool,
   signed_at: Moment?,
+  signed_as: Naming?,
   terms: ShownTerms?,
 }
 

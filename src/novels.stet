@@ -3,10 +3,11 @@ import calls { Edit }
 import unicode
 import server/backend { Staff, Tx, User }
 import ../share/market { Market, Status }
+import ../share/naming { Naming }
 import ../share/rights { Right }
 import ../share/summaries { Summary }
 import ./access
-import ./state { State }
+import ./state { Identity, State }
 import ./summarize
 
 pub type Novel = state.Novel
@@ -71,13 +72,90 @@ export mutation update(_: Staff, edit db: State, id: Text, change: Edit<Novel>) 
   novel
 }
 
-// A novel that was listed twice would have two grids, and each of its rights could be sold on both.
 fn save(edit db: State, id: Str, novel: Novel) {
-  for (field, identity) in novel.identities() {
-    if db.novels.find(it => it.identity, identity) is some((other_id, other)) and other_id != id {
-      fail calls.invalid("That author's novel is already listed, as {other.title}.", field: field)
+  // No deal in force for another novel was signed under this one's author and either of its titles.
+  claim if succeeds {
+    every deal_id: Text {
+      if (old db).negotiations.row(deal_id) is some(deal)
+          and deal.stage is :signed
+          and deal.novel_id != id
+          and (old db).signed_as(deal_id) is some(sold_as) {
+        not state.is_same_novel(sold_as, novel.naming())
+      }
     }
   }
 
+  // The rules ask the same of the rows that are saved.
+  claim if succeeds {
+    every deal_id: Text {
+      not db.holds_against(deal_id, state.identities(novel.naming()).0, id)
+        and not db.holds_against(deal_id, state.identities(novel.naming()).1, id)
+    }
+  }
+
+  (by_title, by_korean_title) = state.identities(novel.naming())
+  check_is_free(db, id, by_title, "title")
+  check_is_free(db, id, by_korean_title, "korean_title")
+  if db.novels.get(id) is some(was) and was.naming() != novel.naming() {
+    keep_for_deals(edit db, id, was.naming())
+  }
+
   db.novels.put(id, novel)
+}
+
+// A novel that was listed twice would have two grids, and each of its rights could be sold on both.
+fn check_is_free(db: State, id: Str, identity: Identity, field: Str) {
+  claim succeeds
+    == (db.other_novel_sold_as(identity, id) is none and every other_id: Text {
+      if db.novels.row(other_id) is some(other) and state.has_identity(other.naming(), identity) {
+        other_id == id
+      }
+    })
+
+  if db.novels.find(it => it.identity, identity) is some((other_id, other)) and other_id != id {
+    fail calls.invalid("That author's novel is already listed, as {other.title}.", field: field)
+  }
+
+  if db.other_novel_sold_as(identity, id) is some(other_id) {
+    listed_as = access.novel(db, other_id).title
+    fail calls.invalid(
+      "That author's novel is now listed as {listed_as}, and has a deal signed under this title.",
+      field: field,
+    )
+  }
+}
+
+// A deal that has been through an earlier retitling keeps what it was given then.
+fn keep_for_deals(edit db: State, novel_id: Str, naming: Naming) {
+  claim identical(db, State { ..old db, former_namings: db.former_namings })
+  claim every id: Text {
+    identical(
+      db.former_namings.row(id),
+      if follows_catalog(old db, id, novel_id) {
+        some(naming)
+      } else {
+        (old db).former_namings.row(id)
+      },
+    )
+  }
+
+  all_ids = db.negotiations.all_with_key(it => it.novel, novel_id).keys()
+  ids = all_ids.filter(id => db.was_signed(id) and not db.former_namings.has(id))
+  for done, id in ids {
+    invariant identical(db, State { ..old db, former_namings: db.former_namings })
+    invariant every key: Text {
+      identical(
+        db.former_namings.row(key),
+        if ids[..done].has(key) { some(naming) } else { (old db).former_namings.row(key) },
+      )
+    }
+
+    db.former_namings.put(id, naming)
+  }
+}
+
+spec fn follows_catalog(db: State, id: Str, novel_id: Str) -> Bool {
+  db.negotiations.row(id)?.novel_id == novel_id
+    and db.was_signed(id)
+    and not db.former_namings.has(id)
 }

@@ -74,14 +74,14 @@ test "a novel can't be listed again under another translation of its title, or u
 }
 
 // Spellings of one title have the same number, and 0 is no title.
-pub table Title  | typed: Str        | number: Int {
-  tower      | "The Ninth Tower" | 1
-  tower_too  | "the ninth-tower" | 1
-  nine       | "Tower Nine"      | 2
-  hangul     | "아홉 번째 탑"    | 3
-  hangul_too | "아홉번째 탑"     | 3
-  blank      | ""                | 0
-  dash       | " - "             | 0
+pub table Title | typed: Str        | number: Int {
+  tower         | "The Ninth Tower" | 1
+  tower_too     | "the ninth-tower" | 1
+  nine          | "Tower Nine"      | 2
+  hangul        | "아홉 번째 탑"    | 3
+  hangul_too    | "아홉번째 탑"     | 3
+  blank         | ""                | 0
+  dash          | " - "             | 0
 }
 
 pub data Listing { title: Title, korean_title: Title, is_by_baek: Bool }

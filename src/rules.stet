@@ -8,7 +8,7 @@ pub State is saved_state.Stored {
   staff_role = Role.director.rank()  // The lowest rank for an export that takes `Staff`.
 
   fn rules(before: State, after: State, edit tx: saved_state.Tx) {
-    State { names, novels, negotiations, terms, history } = after
+    State { names, novels, negotiations, former_namings, terms, history } = after
     actor = Actor { id: tx.user_id, is_director: roles.is_director(tx.role) }
 
     only_own_name = names.all_changes(before.names, (member_id, _, _) => member_id == tx.user_id)
@@ -70,6 +70,23 @@ pub State is saved_state.Stored {
       )
     kept_deals = tx.keeps_rule("a deal never changes, unless a director reverts it", is_final)
     proved require kept_deals
+
+    is_as_signed = former_namings.all_changes(
+      before.former_namings,
+      (id, was, now) => was is none and now == before.signed_as(id),
+    )
+      and novels.all_changes(
+        before.novels,
+        (id, was, _) => was is none or after.keeps_namings(before, id),
+      )
+    kept_namings =
+      tx.keeps_rule("a deal keeps the titles and author that it was signed under", is_as_signed)
+    proved require kept_namings
+
+    is_unclaimed =
+      novels.all_changes(before.novels, (id, _, novel) => after.is_free_to_list(id, novel))
+    kept_titles = tx.keeps_rule("no novel is listed as what another was sold as", is_unclaimed)
+    proved require kept_titles
 
     is_recorded = history.all_old_rows(before.history, _ => false)
       and negotiations.all_changes(
@@ -159,6 +176,20 @@ fn State.is_exclusive(self, id: Str) -> Bool {
 
 fn State.has_any_of(self, id: Str, deal: Negotiation) -> Bool {
   @negotiations.get(id) is some(other) and rights.overlap(deal.bought(), other.bought())
+}
+
+// ## What a deal was signed as
+
+fn State.keeps_namings(self, before: State, novel_id: Str) -> Bool {
+  ids = before.negotiations.all_with_key(it => it.novel, novel_id).keys()
+  ids.all(id => not before.was_signed(id) or @signed_as(id) == before.signed_as(id))
+}
+
+// The catalog's unique index covers the novels that haven't been retitled.
+fn State.is_free_to_list(self, id: Str, listed: Novel?) -> Bool {
+  novel = listed else return true
+  (by_title, by_korean_title) = identities(novel.naming())
+  @other_novel_sold_as(by_title, id) is none and @other_novel_sold_as(by_korean_title, id) is none
 }
 
 // ## The other rules
@@ -252,7 +283,7 @@ fn Actor.leaves_deal_alone(self, was: Negotiation?, now: Negotiation?) -> Bool {
   @is_director and now == Negotiation { ..deal, stage: :reverted }
 }
 
-fn State.was_signed(self, id: Str) -> Bool {
+pub fn State.was_signed(self, id: Str) -> Bool {
   @negotiations.get(id) is some(negotiation) and negotiation.stage.was_signed()
 }
 

@@ -9,6 +9,7 @@ import server/private_rows { Private }
 import server/saved_state
 import server/store
 import ../share/inputs { Dollars, Line, Name, Note, Percent }
+import ../share/naming { Naming }
 import ../share/rights { Right }
 import ../share/stages { Stage }
 import ./spelling
@@ -29,28 +30,50 @@ pub data Novel {
 // Everyone may see all of a novel, and a director may set all of it.
 pub Novel is Json
 
-// A novel is known by its author and either of its titles, since a Korean one can be translated in
-// many ways. Each identity comes with the name of its title's field.
-pub fn Novel.identities(self) -> List<(Text, [u8; 32])> {
-  (title, korean_title) = (spelling.key(@title), spelling.key(@korean_title))
-  var found: List<(Text, [u8; 32])> = [("title", identity(title, @author))]
-  if not korean_title.is_empty() and korean_title != title {
-    found.push(("korean_title", identity(korean_title, @author)))
-  }
+pub fn Novel.naming(self) -> Naming {
+  Naming { title: @title, korean_title: @korean_title, author: @author }
+}
 
-  found
+pub type Identity = [u8; 32]
+
+// A novel is known by its author and either of its titles, since a Korean one can be translated in
+// many ways. If it has no Korean title, its second identity is the same as its first.
+pub fn identities(naming: Naming) -> (Identity, Identity) {
+  (title, korean_title) = (spelling.key(naming.title), spelling.key(naming.korean_title))
+  by_title = identity(title, naming.author)
+  (by_title, if korean_title.is_empty() { by_title } else { identity(korean_title, naming.author) })
+}
+
+pub spec fn has_identity(naming: Naming, known_as: Identity) -> Bool {
+  identities(naming).0 == known_as or identities(naming).1 == known_as
+}
+
+pub spec fn is_same_novel(naming: Naming, other: Naming) -> Bool {
+  has_identity(naming, identities(other).0) or has_identity(naming, identities(other).1)
 }
 
 // This is hashed because a long title in Hangul would be too large for an index.
-fn identity(title_key: Str, author: Str) -> [u8; 32] {
+fn identity(title_key: Str, author: Str) -> Identity {
   sha256.sha256("{title_key}\n{spelling.key(author)}")
 }
 
-pub data NovelIndexes { identity: store.Index<[u8; 32]> }
+pub data NovelIndexes { identity: store.Index<Identity> }
 
 pub NovelIndexes is store.Indexes<Text, Novel> {
   fn add_keys(edit self, _id: Text, novel: Novel) {
-    for (_, known_as) in novel.identities() { @identity.add_unique(known_as) }
+    (by_title, by_korean_title) = identities(novel.naming())
+    @identity.add_unique(by_title)
+    if by_korean_title != by_title { @identity.add_unique(by_korean_title) }
+  }
+}
+
+pub data FormerNamingIndexes { identity: store.Index<Identity> }
+
+pub FormerNamingIndexes is store.Indexes<Text, Naming> {
+  fn add_keys(edit self, _id: Text, naming: Naming) {
+    (by_title, by_korean_title) = identities(naming)
+    @identity.add(by_title)
+    if by_korean_title != by_title { @identity.add(by_korean_title) }
   }
 }
 
@@ -65,6 +88,11 @@ pub type State {
   pub names: store.Table<Text, UserName> = store.Table(),
   pub novels: store.Table<Text, Novel, store.InMemory, NovelIndexes> = store.Table(),
   pub negotiations: store.Table<Text, Negotiation, store.InMemory, NegotiationIndexes> =
+    store.Table(),
+
+  // By a deal's id, what its novel went by at the signing. It's saved when the novel's titles or
+  // author next change, so a deal that isn't here was signed under those in the catalog.
+  pub former_namings: store.Table<Text, Naming, store.InMemory, FormerNamingIndexes> =
     store.Table(),
 
   // These are under their negotiation's id. It's their owner too, so they follow a handover.
@@ -98,6 +126,39 @@ pub spec fn State.is_sold(self, novel_id: Str, right: Right) -> Bool {
 
 spec fn State.has_bought(self, id: Str, novel_id: Str, right: Right) -> Bool {
   @negotiations.row(id) is some(deal) and deal.novel_id == novel_id and deal.bought().has(right)
+}
+
+// Returns none for a negotiation that hasn't been signed.
+pub fn State.signed_as(self, id: Str) -> Naming? {
+  deal = try @negotiations.get(id)
+  if not deal.stage.was_signed() { return none }
+  @former_namings.get(id) else (try @novels.get(deal.novel_id)).naming()
+}
+
+// Finds a novel, other than this one, that was retitled after a deal in force was signed under this
+// identity.
+pub fn State.other_novel_sold_as(self, known_as: Identity, novel_id: Str) -> Text? {
+  claim (result is none) == every id: Text { not @holds_against(id, known_as, novel_id) }
+
+  ids = @former_namings.all_with_key(it => it.identity, known_as).keys()
+  for done, id in ids {
+    invariant every i in 0..done { not @holds_against(ids[i], known_as, novel_id) }
+
+    if @negotiations.get(id) is some(deal) and deal.stage is :signed and deal.novel_id != novel_id {
+      return deal.novel_id
+    }
+  }
+
+  none
+}
+
+// Whether the deal `id` is one that `other_novel_sold_as` looks for.
+pub spec fn State.holds_against(self, id: Str, known_as: Identity, novel_id: Str) -> Bool {
+  @negotiations.row(id) is some(deal)
+    and deal.stage is :signed
+    and deal.novel_id != novel_id
+    and @former_namings.row(id) is some(naming)
+    and has_identity(naming, known_as)
 }
 
 pub const database = saved_state.Database<State>.new()

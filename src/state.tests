@@ -4,6 +4,7 @@
 
 const english_audio = rights.block([:english], [:audio])
 const all_english = rights.block([:english], rights.Format.all)
+const ninth_tower = Novel { title: "The Ninth Tower", author: "Baek Do-ha" }
 const agreed = Terms { advance: 5_000, royalty: 7 }
 
 // Dana, the director, has signed Mina's deal for English audio. Mina has a Thai buyer who is ready,
@@ -11,7 +12,7 @@ const agreed = Terms { advance: 5_000, royalty: 7 }
 // three more. One hasn't named an advance, and one hasn't heard of the sale.
 fn sample_state() -> State {
   var sample = State {}
-  sample.novels.put("tower", Novel { title: "The Ninth Tower", author: "Baek Do-ha" })
+  sample.novels.put("tower", ninth_tower)
   sample.negotiations.put("deal", signed(ready("mina", english_audio), "dana"))
   sample.negotiations.put("thai", ready("mina", rights.block([:thai], [:comics])))
   sample.negotiations.put("late", ready("joon", all_english))
@@ -230,6 +231,31 @@ test "a deal never changes, unless a director reverts it" {
   expect changing("dana", "deal", it => Negotiation { ..it, agent_id: "joon" }) == rule
   expect changing("mina", "deal", it => Negotiation { ..it, requested: all_english }) == rule
   expect repricing("mina", "deal") == rule
+}
+
+test "a deal keeps the titles and author that it was signed under" {
+  rule = "a deal keeps the titles and author that it was signed under"
+  edited = each(
+    Novel { ..ninth_tower, title: "Winter Court" },
+    Novel { ..ninth_tower, korean_title: "겨울 궁정" },
+    Novel { ..ninth_tower, author: "Park Jin" },
+  )
+
+  (id, kept) = (each("deal", "thai"), each(ninth_tower.naming(), edited.naming()))
+  expect verdict("dana", current => current.novels.put("tower", edited)) == rule
+  expect verdict("dana", current => {
+    current.novels.put("tower", edited)
+    current.former_namings.put(id, kept)
+  }) == allowed_if(id == "deal" and kept == ninth_tower.naming(), rule)
+}
+
+test "no novel is listed as what another was sold as" {
+  author = each("Baek Do-ha", "baek doha", "Park Jin")
+  expect verdict("dana", current => {
+    current.novels.put("tower", Novel { ..ninth_tower, title: "Winter Court" })
+    current.former_namings.put("deal", ninth_tower.naming())
+    current.novels.put("again", Novel { ..ninth_tower, author })
+  }) == allowed_if(author == "Park Jin", "no novel is listed as what another was sold as")
 }
 
 test "every change is added to the history" {

@@ -143,10 +143,12 @@ fn public_summary(db: State, user: User, id: Str, saved: Negotiation, sold: [Rig
   proved require every right: Right { sold.has(right) == db.is_sold(saved.novel_id, right) }
   claim result.id == id and is_true(db, user, result)
 
+  novel = db.novels.get(saved.novel_id) else panic("no novel leaves the catalog")
+  former = db.former_namings.get(id)
   Summary {
     id,
     novel_id: saved.novel_id,
-    novel_title: db.novels.get(saved.novel_id)?.title else panic("no novel leaves the catalog"),
+    novel_title: novel.title,
     buyer: saved.buyer,
     agent: account.name_of(db, saved.agent_id),
     is_mine: saved.agent_id == user.id,
@@ -156,6 +158,7 @@ fn public_summary(db: State, user: User, id: Str, saved: Negotiation, sold: [Rig
     on_table: if saved.stage.was_signed() { saved.proposal() } else { saved.narrowed(sold) },
     needs_call_back: saved.needs_call_back(sold),
     signed_at: saved.signature?.at,
+    signed_as: if former == novel.naming() { none } else { former },
     terms: none,
   }
 }

@@ -2,5 +2,5 @@
 .steps > li { margin: 0; padding-top: .35rem; border-top: 4px solid var(--border) }
 .steps > .reached { border-color: var(--primary) }
 .steps > [aria-current] { font-weight: 600; color: var(--foreground) }
-h1, h2 { overflow-wrap: anywhere }
+h1, h2, .signed-as { overflow-wrap: anywhere }
 hgroup a { margin-inline-end: .4rem }

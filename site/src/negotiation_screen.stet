@@ -1,5 +1,6 @@
 // One negotiation: what the buyer wants, what's left of it, and what signing would do to others.
 import ../../share/market { Market }
+import ../../share/naming { Naming }
 import ../../share/stages { Stage }
 import ../../share/summaries { Summary }
 import ../../src/account
@@ -31,6 +32,7 @@ view NegotiationScreen(id: Text) at "/negotiations/{id}" in Shell {
         <a href="/novels/{summary.novel_id}">{summary.novel_title}</a>" "
         <StageBadge summary={summary}/>
       </p>
+      if summary.signed_as is some(naming) { <SignedAs naming={naming}/> }
     </hgroup>
     if summary.is_mine { <AgentActions summary={summary}/> }
     if @is_director { <DirectorActions summary={summary} beside={@beside}/> }
@@ -52,6 +54,14 @@ view NegotiationScreen(id: Text) at "/negotiations/{id}" in Shell {
       if summary.terms is not none { <Timeline id={id} entries={@entries}/> }
     </div>
   </div>
+}
+
+view SignedAs(naming: Naming) {
+  <p class="signed-as">
+    "Signed as "<strong>{naming.title}</strong>
+    if not naming.korean_title.is_blank() { " ("<span lang="ko">{naming.korean_title}</span>")" }
+    " by {naming.author}"
+  </p>
 }
 
 const steps: List<Stage> = [:inquiry, :negotiating, :ready, :signed]
