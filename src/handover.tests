@@ -2,7 +2,9 @@ import calls { Edit }
 import test_tabs { css }
 import server/scenarios { wait }
 import ./account
+import ./desk
 import ./main { play }
+import ./negotiations { Interest }
 import ./office { asking, events, hand_over, look_up, move_to, open_office, sign }
 import ./people { id_of, invited }
 
@@ -101,5 +103,27 @@ test "a handover that arrives late doesn't undo another director's" with test_ta
     tab.set_network(:ok)
     tab.click("Hand it over")
     expect look_up(office.joon, id).is_mine
+  })
+}
+
+test "a director can't cut a negotiation's price and sign it as its agent's deal" {
+  play(() => {
+    (office, (dana, dana_id)) = (open_office(), invited("Dana", :director))
+    was = asking("Crane", [:thai], [:audio], advance: 12_000)
+    id = office.ready(office.mina, was)
+    hand_over(dana, id, dana_id)
+    stage_when_taken = look_up(dana, id).stage
+    _ = dana.send(Server.negotiations.update(id, Edit.of(was, Interest { ..was, advance: 1 })))
+    move_to(dana, id, :ready)
+    hand_over(dana, id, id_of(dana, "Mina"))
+
+    expect sign(dana, id) fails e and e.message == "Its agent hasn't marked this as ready to sign."
+    expect stage_when_taken is :negotiating and look_up(dana, id).stage is :negotiating
+    for director in [dana, office.director] {
+      expect director.send(Server.desk.contents()).to_sign.is_empty()
+    }
+
+    move_to(office.mina, id, :ready)
+    sign(dana, id)
   })
 }
