@@ -172,6 +172,11 @@ fn Book.after_decision(self, at: Int, step: Step) -> Talk? {
     :sign_it if was.phase is :on_desk and not @is_owed_call(was) => Talk { ..was, phase: :bought }
     :send_back if was.phase is :on_desk => Talk { ..was, phase: :talking }
     :revert if was.phase is :bought => Talk { ..was, phase: :undone }
+    :hand_to(agent) if was.phase is :on_desk and agent != was.agent => Talk {
+      ..was,
+      agent,
+      phase: :talking,
+    }
     :hand_to(agent) if not was.was_signed() and agent != was.agent => Talk { ..was, agent }
     else => none
   }

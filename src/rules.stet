@@ -60,6 +60,12 @@ pub State is saved_state.Stored {
       tx.keeps_rule("a director signs, and only what's ready and up to date", is_in_order)
     proved require kept_signing
 
+    is_senders =
+      negotiations.all_changes(before.negotiations, (_, was, now) => actor.keeps_sender(was, now))
+    kept_sender =
+      tx.keeps_rule("whoever sends it for signing is its agent when it's signed", is_senders)
+    proved require kept_sender
+
     is_final = negotiations.all_changes(
       before.negotiations,
       (_, was, now) => actor.leaves_deal_alone(was, now),
@@ -275,6 +281,17 @@ fn State.is_signed_properly(self, actor: Actor, was: Negotiation?, now: Negotiat
     and not saved.needs_call_back(@sold(saved.novel_id))
     and deal == Negotiation { ..saved, stage: :signed, signature: deal.signature }
     and deal.signature?.director_id == actor.id
+}
+
+// Only its agent makes it ready, and it has that agent for as long as it's ready, and as it's
+// signed.
+fn Actor.keeps_sender(self, was: Negotiation?, now: Negotiation?) -> Bool {
+  edited = now else return true
+  if was is some(saved) and saved.stage is :ready {
+    return edited.agent_id == saved.agent_id or edited.stage is not :ready | :signed
+  }
+
+  edited.stage is not :ready or edited.agent_id == @id
 }
 
 fn Actor.leaves_deal_alone(self, was: Negotiation?, now: Negotiation?) -> Bool {

@@ -109,7 +109,7 @@ test "only its agent edits a negotiation" {
     == if_hers
   expect repricing(user_id, "open") == if_hers
   expect changing(user_id, "thai", it => Negotiation { ..it, novel_id: "ledger" }) == rule
-  expect changing(user_id, "thai", it => Negotiation { ..it, agent_id: "joon" })
+  expect changing(user_id, "open", it => Negotiation { ..it, agent_id: "joon" })
     == allowed_if(user_id == "dana", rule)
 }
 
@@ -203,6 +203,14 @@ test "a director's own negotiation is signed as it was marked ready" {
 
   saved_state.run_rules(before, after, edit tx)
   expect (tx.broken_rule is none) == (stage is :ready and buyer == "A buyer" and terms == agreed)
+}
+
+test "whoever sends it for signing is its agent when it's signed" {
+  (agent_id, stage) = (each("joon", "dana"), each(Stage.ready, Stage.negotiating))
+  expect changing("dana", "thai", it => Negotiation { ..it, agent_id, stage }) == allowed_if(
+    stage is :negotiating,
+    "whoever sends it for signing is its agent when it's signed",
+  )
 }
 
 test "no right is sold twice, even by two signings that would each do alone" {
