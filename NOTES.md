@@ -1,11 +1,8 @@
 # Notes
 
 ## Open questions
-The first four are harms that the rules allow today. Please answer them before the next release.
+The first three are harms that the rules allow today. Please answer them before the next release.
 
-- **May a director hand a negotiation to themselves?** They can, and can then cut its price to $1, mark
-  it ready, hand it back and sign it. The ledger shows it as the agent's deal, and only its history says
-  otherwise. Refusing would stop a sole director from taking on a leaver's buyers.
 - **May people choose their own names?** They can take anyone's. If an agent becomes "Rights director",
   all that they ever wrote reads as the director's, and nobody else can change the name back. Only
   directors could be allowed to set names.
@@ -42,6 +39,7 @@ A *right* is one language in one format of one novel, which is one cell of its g
 9. Someone who isn't signed in sees nothing of the book.
 10. A deal keeps the title, Korean title and author that it was signed under. While it's in force, no
     other entry in the catalog has that author with either title, so no right is sold twice that way.
+11. Whoever sends a negotiation for signing is still its agent when it's signed.
 
 Everyone who is signed in sees every novel's grid, and each negotiation's buyer, agent, stage and
 rights. A director can also do all that an agent can, for buyers of their own.
@@ -67,9 +65,10 @@ rights. A director can also do all that an agent can, for buyers of their own.
   has appeared, gone or changed.
 - Sending back and reverting need a reason. A reverted deal can't be signed again, and isn't in the
   ledger or its totals.
-- A director can hand over anything that hasn't been signed. That's refused once if its agent's name
-  isn't the one that they saw. The old agent then can't see its terms or history. Disabling an agent
-  doesn't hand over or close their negotiations.
+- A director can hand over anything that hasn't been signed, even to themselves. A ready negotiation goes
+  back to Negotiating, which the dialog and the history say, and any other keeps its stage. A handover is
+  refused once if its agent's name, or whether it's ready, isn't what the director saw. The old agent
+  then can't see its terms or history. Disabling an agent doesn't hand over or close their negotiations.
 - A request that's half filled in stays on the device until it's saved or canceled, or its agent signs
   out.
 - Dates are Seoul's. A follow-up can't be set for a day that has passed there.

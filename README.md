@@ -33,6 +33,8 @@ is saved, and no change may skip its proof.
   back, sign it, revert it or hand it over, even to themselves.
 - A negotiation becomes ready to sign only with an advance and no call-back due. It doesn't stay ready
   through a change to its buyer, rights, advance or royalty.
+- Only its own agent makes a negotiation ready. It has that agent for as long as it stays ready, and as
+  it's signed.
 - Only a director signs, and only a negotiation that's ready and isn't due a call-back. Its terms don't
   change as it's signed. After that it never changes, except to be reverted by a director.
 - A deal keeps the titles and author that it was signed under, however its novel is edited. Showing them

@@ -49,10 +49,13 @@ pub fn Summary.standing(self) -> Standing {
   }
 }
 
-// Whose a negotiation is shown to be, which is all that a handover depends on.
-pub data Custody { id: Text, agent: Text }
+// All that a handover depends on: whose a negotiation is, and whether it will leave the signing
+// desk.
+pub data Custody { id: Text, agent: Text, is_ready: Bool }
 
-pub fn Summary.custody(self) -> Custody { Custody { id: @id, agent: @agent } }
+pub fn Summary.custody(self) -> Custody {
+  Custody { id: @id, agent: @agent, is_ready: @stage is :ready }
+}
 
 // The open negotiations that lose something if this one is signed.
 pub fn Summary.rivals(self, others: [Summary]) -> List<Summary> {

@@ -65,7 +65,8 @@ test "only directors can tell what a member's email address is" with scenarios {
       () => director.post_call(Server.people.invite("Ann", "amy@example.com", :agent)),
     )
 
-    taking = Server.handover.give(Seen.of(Custody { id: "any", agent: "bo" }), bo_id)
+    taking =
+      Server.handover.give(Seen.of(Custody { id: "any", agent: "bo", is_ready: false }), bo_id)
     expect bo.send(taking) fails e and e.kind is :forbidden
   })
 }

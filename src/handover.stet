@@ -17,7 +17,8 @@ export mutation give(edit db: State, edit tx: Tx, seen: Seen<Custody>, agent_id:
   }
 
   (from, to) = (account.name_of(db, saved.agent_id), account.name_of(db, agent_id))
-  seen.check_unchanged(Custody { id, agent: from })
+  is_ready = saved.stage is :ready
+  seen.check_unchanged(Custody { id, agent: from, is_ready })
   can_sign_in =
     tx.members.get(agent_id) is some(member) and not member.disabled and not member.invited
   if not can_sign_in {
@@ -28,6 +29,9 @@ export mutation give(edit db: State, edit tx: Tx, seen: Seen<Custody>, agent_id:
     fail calls.invalid("It's theirs already.", field: "agent_id")
   }
 
-  db.negotiations.put(id, Negotiation { ..saved, agent_id })
-  history.record(edit db, edit tx, id, "handed it from {from} to {to}")
+  // The deal will be credited to its new agent, so it's for them to send it for signing.
+  stage = if is_ready { :negotiating } else { saved.stage }
+  db.negotiations.put(id, Negotiation { ..saved, agent_id, stage })
+  effect = if is_ready { ", which put it back to Negotiating" } else { "" }
+  history.record(edit db, edit tx, id, "handed it from {from} to {to}{effect}")
 }

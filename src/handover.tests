@@ -1,6 +1,7 @@
 import calls { Edit }
 import test_tabs { css }
 import server/scenarios { wait }
+import ../share/stages { Stage }
 import ./account
 import ./desk
 import ./main { play }
@@ -125,5 +126,43 @@ test "a director can't cut a negotiation's price and sign it as its agent's deal
 
     move_to(office.mina, id, :ready)
     sign(dana, id)
+  })
+}
+
+test "only a ready negotiation changes stage, and the dialog and the history say so"
+    with test_tabs {
+  play(() => {
+    (office, stage) = (open_office(), each(Stage.inquiry, :negotiating, :ready, :closed))
+    id = office.record(office.mina, asking("Lantern", [:thai], [:audio]))
+    move_to(office.mina, id, stage)
+    tab = office.director.open_tab("/negotiations/{id}")
+    tab.click("Hand over")
+    expect tab.has_text(css("dialog"), "puts it back to Negotiating") == (stage is :ready)
+    tab.type("New agent", "Joon (joon@example.com)")
+    tab.click("Hand it over")
+
+    effect = if stage is :ready { ", which put it back to Negotiating" } else { "" }
+    expect tab.texts(css(".timeline p"))[0] == "Rights director handed it from Mina to Joon{effect}"
+    expect look_up(office.joon, id).stage == if stage is :ready { :negotiating } else { stage }
+  })
+}
+
+test "a handover is refused once if it became ready after the dialog was read" with test_tabs {
+  play(() => {
+    office = open_office()
+    id = office.record(office.mina, asking("Lantern", [:thai], [:audio]))
+    tab = office.director.open_tab("/negotiations/{id}")
+    tab.click("Hand over")
+    tab.type("New agent", "Joon (joon@example.com)")
+    tab.set_network(:late_request(5s))
+    tab.click("Hand it over")
+    move_to(office.mina, id, :ready)
+    wait(20s)
+    expect look_up(office.mina, id).stage is :ready
+    expect tab.has_text(css("dialog"), "puts it back to Negotiating")
+
+    tab.set_network(:ok)
+    tab.click("Hand it over")
+    expect look_up(office.joon, id).is_mine and look_up(office.joon, id).stage is :negotiating
   })
 }

@@ -20,6 +20,11 @@ pub view HandoverDialog(summary: Summary, on.accept: Text, on.close) {
         <h2>"Hand over {summary.buyer}"</h2>
         <p>"Its terms, its history and any call-back go from {summary.agent} to the new agent."</p>
       </hgroup>
+      if summary.stage is :ready {
+        <p class="alert warning">
+          "Handing it over puts it back to Negotiating. Its new agent has to send it for signing again."
+        </p>
+      }
       <div>
         <label>
           "New agent"
