@@ -1,13 +1,22 @@
 import calls { Edit }
 import test_tabs { css }
+import server/backend
+import server/private_rows { Private }
+import server/saved_state
 import server/scenarios { wait }
+import ../share/rights
 import ../share/stages { Stage }
 import ./account
+import ./deals
 import ./desk
 import ./main { play }
+import ./negotiation { Entry, Terms }
 import ./negotiations { Interest }
+import ./novels { Novel }
 import ./office { asking, events, hand_over, look_up, move_to, open_office, sign }
 import ./people { id_of, invited }
+import ./roles { Role }
+import ./summarize
 
 with scenarios
 
@@ -165,4 +174,38 @@ test "a handover is refused once if it became ready after the dialog was read" w
     tab.click("Hand it over")
     expect look_up(office.joon, id).is_mine and look_up(office.joon, id).stage is :negotiating
   })
+}
+
+// No mutation can save these rows now, so they're written by hand.
+test "one that an earlier release left ready through a handover isn't signed as its new agent's" {
+  sender = each("mina", "dana")
+  var db = State {}, tx = saved_state.fake_tx("dana", Moment.epoch(), Role.director.rank())
+  db.novels.put("tower", Novel { title: "The Ninth Tower", author: "Baek Do-ha" })
+  db.negotiations.put("crane", Negotiation {
+    novel_id: "tower",
+    agent_id: "dana",
+    buyer: "Crane",
+    requested: rights.block([:thai], [:audio]),
+    stage: :ready,
+  })
+
+  db.terms.put("crane", Private("crane", Terms { advance: 1 }))
+  lines = [
+    ("dana", "sent it for signing"),
+    (sender, "sent it for signing"),
+    ("dana", "added a note"),
+  ]
+  for count, (author_id, event) in lines {
+    line = Entry { at: Moment.epoch(), author_id, event, note: "" }
+    db.history.put(("crane", "{count}"), Private("crane", line))
+  }
+
+  dana = backend.fake_user("dana")
+  seen = Seen.of(summarize.one(db, dana, "crane").signing([]))
+  if sender == "dana" {
+    deals.sign(dana, edit db, edit tx, seen)
+  } else {
+    expect deals.sign(dana, edit db, edit tx, seen) fails calls.CallError(e)
+      and e.message.contains("an earlier agent")
+  }
 }
