@@ -69,6 +69,8 @@ rights. A director can also do all that an agent can, for buyers of their own.
   back to Negotiating, which the dialog and the history say, and any other keeps its stage. A handover is
   refused once if its agent's name, or whether it's ready, isn't what the director saw. The old agent
   then can't see its terms or history. Disabling an agent doesn't hand over or close their negotiations.
+- If an earlier release handed over a negotiation and left it ready, it stays on the desk but can't be
+  signed. The director is told to send it back.
 - A request that's half filled in stays on the device until it's saved or canceled, or its agent signs
   out.
 - Dates are Seoul's. A follow-up can't be set for a day that has passed there.

@@ -63,6 +63,17 @@ pub fn history(db: State, user: User, id: Str) -> List<(Text, Entry)> {
   entries
 }
 
+// Returns the author of the newest line that has this event.
+pub fn last_author(db: State, user: User, id: Str, event: Str) -> Text? {
+  for row in db.history.all().under(id).reversed() {
+    stored = row.value()
+    entry = try unseal(db, user, id, stored)
+    if entry.event == event { return entry.author_id }
+  }
+
+  none
+}
+
 pub fn check_may_add_note(db: State, user: User, id: Str) {
   _ = negotiation(db, id)
   if not is_insider(db, user, id) { fail not_yours() }

@@ -30,6 +30,7 @@ export mutation sign(user: User, edit db: State, edit tx: Tx, seen: Seen<Signing
   id = seen.value.deal.id
   saved = access.negotiation_to_decide(db, tx, id)
   check_can_sign(saved, db.sold(saved.novel_id))
+  check_sender(db, user, id, saved.agent_id)
   (deal, others) = (summarize.one(db, user, id), summarize.for_novel(db, user, saved.novel_id))
   seen.check_unchanged(deal.signing(others))
 
@@ -77,6 +78,15 @@ fn check_can_sign(saved: Negotiation, sold: [Right]) {
   }
 
   fail calls.invalid("{reason}, so this wasn't signed. {saved.buyer} needs a call-back first.")
+}
+
+// The rules don't cover a negotiation that an earlier release handed over and left ready.
+fn check_sender(db: State, user: User, id: Str, agent_id: Str) {
+  if access.last_author(db, user, id, history.sent_for_signing) != agent_id {
+    fail calls.invalid(
+      "This was sent for signing by an earlier agent, so send it back to its new one."
+    )
+  }
 }
 
 export mutation send_back(

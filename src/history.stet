@@ -7,6 +7,9 @@ import ./account
 import ./negotiation { Entry }
 import ./state { State }
 
+// A signing looks for this in saved lines, so it can't be reworded.
+pub const sent_for_signing = "sent it for signing"
+
 pub data ShownEntry { key id: Text, at: Moment, author: Text, event: Text, note: Text }
 
 // This is empty for someone who may not see it.

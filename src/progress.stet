@@ -52,7 +52,7 @@ fn check_can_be_signed(db: State, saved: Negotiation, terms: Terms) {
 
 table describe_move(from: Stage, to: Stage) -> Str {
   _       | :closed  => "closed it"
-  _       | :ready   => "sent it for signing"
+  _       | :ready   => history.sent_for_signing
   :closed | _        => "reopened it"
   :ready  | _        => "took it off the signing desk"
   _       | :inquiry => "moved it back to an inquiry"
