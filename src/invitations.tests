@@ -1,8 +1,9 @@
 // What becomes of the invitations of a director who is disabled or demoted.
+import tasks
 import server/scenarios { TestClient, anonymous, checkpoint, consistently }
 import ./account { first_director, mailed_code, signed_in }
 import ./main { play }
-import ./people { invited }
+import ./people { id_of, invited }
 import ./reset
 import ./roles { Role }
 
@@ -64,4 +65,71 @@ test "a disabled director can't come back by an invitation to her second address
     first_director().send(Server.people.set_disabled(dana_id, true))
     expect accept(code) fails _
   })
+}
+
+type Sender = Int where 0 <= it <= 1
+type Guest = Int where 0 <= it <= 2
+
+type Step =
+  | send(Sender, Guest, Role)
+  | take_up(Guest)
+  | delete(Guest)
+  | remove_and_restore(Sender, Removal)
+  | only_restore(Sender, Removal)
+
+data Pending { sender: Int, code: Text }
+
+test "just the invitations that a removed director was the last to send are withdrawn" (
+  steps: [Step; 24],
+) {
+  set_time_limit(5m)
+  play(() => {
+    (first, senders) = (first_director(), ["dana", "eun"])
+    ids = senders.map(name => invited(name, :director).1)
+    var pending = Map<Text, Pending>(), members: List<Text> = ["admin", "dana", "eun"]
+    for step in steps {
+      match step {
+        :send(sender, guest, role) if not members.has("guest{guest}") => {
+          code = invite(signed_in(senders[sender]), "guest{guest}", role)
+          pending["guest{guest}"] = Pending { sender, code }
+        }
+        :take_up(guest) => {
+          accept((pending.swap_remove("guest{guest}") else continue).code)
+          members.push("guest{guest}")
+        }
+        :delete(guest) if pending.has("guest{guest}") => {
+          first.send(Server.people.withdraw(id_of(first, "guest{guest}")))
+          _ = pending.swap_remove("guest{guest}")
+        }
+        :remove_and_restore(sender, removal) => {
+          removal.set(first, ids[sender], true)
+          for _, sent in pending {
+            if sent.sender == sender { expect accept(sent.code) fails _ }
+          }
+
+          pending.retain((_, sent) => sent.sender != sender)
+          removal.set(first, ids[sender], false)
+        }
+        :only_restore(sender, removal) => removal.set(first, ids[sender], false)
+        else => continue
+      }
+
+      expect listed(first) == (members + pending.keys()).sorted()
+    }
+
+    for _, sent in pending { accept(sent.code) }
+  })
+}
+
+test "an invitation that's sent just as its director is removed doesn't outlast her" {
+  removal = each(Removal.disabling, :demoting)
+  simulate(only: [], () => play(() => {
+    (first, (dana, dana_id)) = (first_director(), invited("Dana", :director))
+    _ = tasks.all(
+      () => dana.post_call(Server.people.invite("a", "a@example.com", :director)),
+      () => removal.set(first, dana_id, true),
+    )
+
+    expect listed(first) == ["admin", "dana"]
+  }))
 }
