@@ -1,13 +1,11 @@
 # Notes
 
 ## Open questions
-The first three are harms that the rules allow today. Please answer them before the next release.
+The first two are harms that the rules allow today. Please answer them before the next release.
 
 - **May people choose their own names?** They can take anyone's. If an agent becomes "Rights director",
   all that they ever wrote reads as the director's, and nobody else can change the name back. Only
   directors could be allowed to set names.
-- **Should a leaver's invitations lapse?** They don't, so a director who has invited a second address of
-  their own can come back by it after being disabled. Until it's used, People lists it as invited.
 - **Should there be a limit on what one account adds?** There's none, and nothing can be deleted. A script
   with an agent's password could fill the memory. In 12 seconds it can add 24,000 long notes, after which
   that negotiation's history is too large to load.
@@ -74,5 +72,7 @@ rights. A director can also do all that an agent can, for buyers of their own.
 - A request that's half filled in stays on the device until it's saved or canceled, or its agent signs
   out.
 - Dates are Seoul's. A follow-up can't be set for a day that has passed there.
+- Disabling or demoting a director withdraws every unaccepted invitation that they were the last to send.
+  Restoring them brings none back. Invitations from before senders were recorded stay.
 - Nobody joins by themselves. Directors can demote or disable each other, but not themselves. Anyone
   can change their own name, which the history then shows.

@@ -83,6 +83,7 @@ tested.
 - No two novels by one author share a title, whether it's their Korean one or not. Which spellings count
   as the same is only tested, in src/spelling.tests.
 - Only a director sets someone else's name.
+- An invitation is recorded only by a director, and as their own.
 
 ## What's only tested
 Everything on the page, including the what-ifs and the totals. So are the rules under "Other rules" in
@@ -93,6 +94,8 @@ goes through.
 - src/state.tests breaks each rule on purpose, and checks which rule refuses the change.
 - src/model.tests compares the server with a plain model, on generated steps by three people on two
   novels. It reads back each person's book, grids, desk and the length of each history.
+- src/signed_as.tests and src/invitations.tests do the same for retitled novels, and for the invitations
+  of a director who is disabled or demoted.
 - src/access.tests tries every export as a stranger. It and src/privacy.tests play scenes twice to look
   for leaks: of an edit, a note, a follow-up, a call-back's advance, a director's reasons and either
   side's price in a signing, and to a former agent, a former director, a leaver and a visitor.

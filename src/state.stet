@@ -86,6 +86,10 @@ pub NegotiationIndexes is store.Indexes<Text, Negotiation> {
 pub type State {
   // By user id. Show these to others, and not email addresses.
   pub names: store.Table<Text, UserName> = store.Table(),
+
+  // By user id, the director who last invited them. Those from before this was kept aren't here.
+  pub inviters: store.Table<Text, Text> = store.Table(),
+
   pub novels: store.Table<Text, Novel, store.InMemory, NovelIndexes> = store.Table(),
   pub negotiations: store.Table<Text, Negotiation, store.InMemory, NegotiationIndexes> =
     store.Table(),

@@ -89,6 +89,14 @@ test "only a director can set someone else's name" {
     == allowed_if(user_id != "joon", "only a director can set someone else's name")
 }
 
+test "only a director invites, and in their own name" {
+  (user_id, inviter_id) = (each("mina", "dana"), each("mina", "dana"))
+  expect verdict(user_id, current => current.inviters.put("guest", inviter_id)) == allowed_if(
+    user_id == "dana" and inviter_id == "dana",
+    "only a director invites, and in their own name",
+  )
+}
+
 test "only a director changes the catalog, and no novel leaves it" {
   rule = "only a director changes the catalog, and no novel leaves it"
   novel = Novel { title: "Moonlit Ledger", author: "Han Seo-yun" }
