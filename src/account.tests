@@ -1,5 +1,5 @@
 // Scenes get their users from `agent` and `first_director`, and from people.tests.
-import test_tabs { BrowserTab, open_tab }
+import test_tabs { BrowserTab, css, open_tab }
 import server/scenarios { Checkpoint, TestClient, anonymous, as_user, becomes_true, last_as_reply }
 import ./main { play }
 import ./people { invited }
@@ -51,5 +51,16 @@ test "the first director gives their name" with scenarios, test_tabs {
     tab.type("Your name", "Dana Yoon")
     tab.click("Change name")
     expect tab.has_text("Your menu", "Dana Yoon")
+  })
+}
+
+test "an agent is shown their name, and can't change it" with scenarios, test_tabs {
+  play(() => {
+    joon = agent("Joon")
+    expect joon.send(Server.account.rename(Edit.of("Joon", "Rights director"))) fails e
+      and e.kind is :forbidden
+    tab = joon.open_tab("/account")
+    expect tab.texts(css("main .facts > div")) == ["Your name Joon"]
+    expect tab.texts(css("main button")) == ["Change password"]
   })
 }
