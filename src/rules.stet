@@ -1,5 +1,5 @@
 // What every change has to keep to, whichever mutation makes it. Each rule is tested before a
-// change is saved, and all but the first two are proved too. state.tests breaks each one on
+// change is saved, and all but the first are proved too. state.tests breaks each one on
 // purpose.
 part of state
 
@@ -12,14 +12,15 @@ pub State is saved_state.Stored {
     State { names, inviters, novels, negotiations, former_namings, terms, history } = after
     actor = Actor { id: tx.user_id, is_director: roles.is_director(tx.role) }
 
-    only_own_name = names.all_changes(before.names, (member_id, _, _) => member_id == tx.user_id)
-    tx.guard_rule("only a director can set someone else's name", only_own_name or actor.is_director)
-
     by_inviter = inviters.all_changes(
       before.inviters,
       (_, _, inviter) => actor.is_director and (inviter is none or inviter == actor.id),
     )
     tx.guard_rule("only a director invites, and in their own name", by_inviter)
+
+    is_directors_choice = names.all_changes(before.names, (_, _, _) => actor.is_director)
+    kept_names = tx.keeps_rule("only a director changes anyone's name", is_directors_choice)
+    proved require kept_names
 
     by_director =
       novels.all_changes(before.novels, (_, _, novel) => actor.is_director and novel is not none)

@@ -83,10 +83,10 @@ fn repricing(user_id: Str, id: Str, terms: Terms = Terms { advance: 1 }) -> Text
   changing(user_id, id, it => copy it, terms: terms)
 }
 
-test "only a director can set someone else's name" {
+test "only a director changes anyone's name" {
   user_id = each("mina", "joon", "dana")
-  expect verdict(user_id, current => current.names.put("mina", "Mina"))
-    == allowed_if(user_id != "joon", "only a director can set someone else's name")
+  expect verdict(user_id, current => current.names.put(each("mina", "dana"), "Mina"))
+    == allowed_if(user_id == "dana", "only a director changes anyone's name")
 }
 
 test "only a director invites, and in their own name" {
