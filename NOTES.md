@@ -1,11 +1,8 @@
 # Notes
 
 ## Open questions
-The first two are harms that the rules allow today. Please answer them before the next release.
+The first is a harm that the rules allow today. Please answer it before the next release.
 
-- **May people choose their own names?** They can take anyone's. If an agent becomes "Rights director",
-  all that they ever wrote reads as the director's, and nobody else can change the name back. Only
-  directors could be allowed to set names.
 - **Should there be a limit on what one account adds?** There's none, and nothing can be deleted. A script
   with an agent's password could fill the memory. In 12 seconds it can add 24,000 long notes, after which
   that negotiation's history is too large to load.
@@ -38,6 +35,7 @@ A *right* is one language in one format of one novel, which is one cell of its g
 10. A deal keeps the title, Korean title and author that it was signed under. While it's in force, no
     other entry in the catalog has that author with either title, so no right is sold twice that way.
 11. Whoever sends a negotiation for signing is still its agent when it's signed.
+12. Only a director changes anyone's name.
 
 Everyone who is signed in sees every novel's grid, and each negotiation's buyer, agent, stage and
 rights. A director can also do all that an agent can, for buyers of their own.
@@ -74,5 +72,6 @@ rights. A director can also do all that an agent can, for buyers of their own.
 - Dates are Seoul's. A follow-up can't be set for a day that has passed there.
 - Disabling or demoting a director withdraws every unaccepted invitation that they were the last to send.
   Restoring them brings none back. Invitations from before senders were recorded stay.
-- Nobody joins by themselves. Directors can demote or disable each other, but not themselves. Anyone
-  can change their own name, which the history then shows.
+- Nobody joins by themselves. Directors can demote or disable each other, but not themselves.
+- Directors change names under People, including their own. Two people may share one. A person's
+  negotiations and lines show their present name, but a handover's wording keeps the names of its day.

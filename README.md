@@ -47,7 +47,7 @@ is saved, and no change may skip its proof.
   only tested, and the name beside it is whatever its author now calls themselves.
 - Saved terms and history belong to the negotiation that they're filed under, and each negotiation has
   its terms and a novel in the catalog.
-- Only a director changes the catalog.
+- Only a director changes the catalog, or anyone's name.
 
 Rows that another release saved aren't covered. A start checks those for rights sold twice, misfiled
 terms and history, and missing terms and novels.
@@ -82,7 +82,6 @@ tested.
 ## What's checked as it runs
 - No two novels by one author share a title, whether it's their Korean one or not. Which spellings count
   as the same is only tested, in src/spelling.tests.
-- Only a director sets someone else's name.
 - An invitation is recorded only by a director, and as their own.
 
 ## What's only tested

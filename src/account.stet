@@ -1,5 +1,4 @@
 // Signing in, and a user's own account. Nobody joins by themselves, but a director invites them.
-import calls { Edit }
 import server/backend { Password, Session, User }
 import ./roles
 import ./state { database, State }
@@ -10,12 +9,6 @@ pub fn name_of(db: State, user_id: Str) -> Text { db.names.get(user_id) else "" 
 
 export query my_name(user: User, db: State) -> UserName {
   db.names.get(user.id) else panic("every account is given a name")
-}
-
-export mutation rename(user: User, edit db: State, name: Edit<UserName>) -> UserName {
-  new_name = name.over(my_name(user, db))
-  db.names.put(user.id, new_name)
-  new_name
 }
 
 export query is_director(user: User) -> Bool { roles.is_director(user.role) }

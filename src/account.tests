@@ -1,4 +1,5 @@
 // Scenes get their users from `agent` and `first_director`, and from people.tests.
+import calls { Edit }
 import test_tabs { BrowserTab, css, open_tab }
 import server/scenarios { Checkpoint, TestClient, anonymous, as_user, becomes_true, last_as_reply }
 import ./main { play }
@@ -45,19 +46,10 @@ test "signing in takes the right password, which its owner can change" with scen
   })
 }
 
-test "the first director gives their name" with scenarios, test_tabs {
-  play(() => {
-    tab = first_director().open_tab("/account")
-    tab.type("Your name", "Dana Yoon")
-    tab.click("Change name")
-    expect tab.has_text("Your menu", "Dana Yoon")
-  })
-}
-
 test "an agent is shown their name, and can't change it" with scenarios, test_tabs {
   play(() => {
-    joon = agent("Joon")
-    expect joon.send(Server.account.rename(Edit.of("Joon", "Rights director"))) fails e
+    (joon, id) = invited("Joon")
+    expect joon.send(Server.people.rename(id, Edit.of("Joon", "Rights director"))) fails e
       and e.kind is :forbidden
     tab = joon.open_tab("/account")
     expect tab.texts(css("main .facts > div")) == ["Your name Joon"]

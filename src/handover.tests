@@ -14,7 +14,7 @@ import ./negotiation { Entry, Terms }
 import ./negotiations { Interest }
 import ./novels { Novel }
 import ./office { asking, events, hand_over, look_up, move_to, open_office, sign }
-import ./people { id_of, invited }
+import ./people { give_name, id_of, invited }
 import ./roles { Role }
 import ./summarize
 
@@ -62,9 +62,9 @@ test "a director can tell apart two people with one name, and the chosen one get
     with test_tabs {
   play(() => {
     office = open_office()
-    _ = office.joon.send(Server.account.rename(Edit.of("Joon", "Kim Min-ji")))
+    give_name("joon", "Kim Min-ji")
     sora = invited("Sora").0
-    _ = sora.send(Server.account.rename(Edit.of("Sora", "Kim Min-ji")))
+    give_name("sora", "Kim Min-ji")
     id = office.record(office.mina, asking("Lantern", [:thai], [:audio]))
 
     tab = office.director.open_tab("/negotiations/{id}")
@@ -83,8 +83,8 @@ test "whatever people call themselves, each choice ends with its own address" (
 ) with test_tabs {
   play(() => {
     office = open_office()
-    _ = office.mina.send(Server.account.rename(Edit.of("Mina", names[0])))
-    _ = office.joon.send(Server.account.rename(Edit.of("Joon", names[1])))
+    give_name("mina", names[0])
+    give_name("joon", names[1])
     id = office.record(office.director, asking("Lantern", [:thai], [:audio]))
 
     tab = office.director.open_tab("/negotiations/{id}")

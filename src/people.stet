@@ -1,8 +1,9 @@
-// What directors do to other people's accounts, including each other's. Nobody can change their
-// own, so a director is always left.
+// What directors do to other people's accounts, including each other's. Nobody can demote or
+// disable themselves, so a director is always left.
 //
 // Nothing here sets a password or an address, since whoever can do that can sign in as anyone, and
 // read what's private to them. People choose their own passwords, by a link that's mailed to them.
+import calls { Edit }
 import server/backend { After, Staff, Tx }
 import server/members
 import server/password_reset
@@ -21,13 +22,16 @@ pub fn add_first_director() {
     "ADMIN_PASSWORD",
     database,
     Role.director.rank(),
-    (draft, director) => { draft.state.names.insert(director.id, "Rights director") },
+    (draft, director) => {
+      if not roles.is_director(draft.tx.role) { panic("this change is the new director's own") }
+      draft.state.names.insert(director.id, "Rights director")
+    },
   )
 }
 
 pub data Person {
   key id: Text,
-  name: Text,
+  name: UserName,
   email: Text,
   role: Role,
   is_invited: Bool,
@@ -80,6 +84,12 @@ fn withdraw_all_from(staff: Staff, edit db: State, edit tx: Tx, director_id: Str
       withdraw(staff, edit db, edit tx, id)
     }
   }
+}
+
+export mutation rename(_: Staff, edit db: State, id: Text, change: Edit<UserName>) -> UserName {
+  name = change.over(db.names.get(id) else fail calls.not_found("There's no such person."))
+  db.names.put(id, name)
+  name
 }
 
 export mutation set_role(staff: Staff, edit db: State, edit tx: Tx, id: Text, role: Role) {

@@ -3,16 +3,16 @@ import calls { Edit }
 import time
 import server/scenarios { TestClient, wait }
 import ../share/rights { Format }
-import ./account
 import ./history
 import ./negotiations { Interest }
 import ./novels { Novel }
 import ./office { Office, asking, move_to, narrow, open_office, sign }
+import ./people { give_name }
 import ./progress
 
 pub fn full_office() -> Office {
   office = open_office()
-  _ = office.director.send(Server.account.rename(Edit.of("Rights director", "Dana Yoon")))
+  give_name("admin", "Dana Yoon")
   fill_tower(office)
   fill_duchess(for_novel(office, "The Duchess Resigns", "Seo Ha-rin", "Romance fantasy"))
   fill_ghosts(for_novel(office, "Night Shift at the Ghost Bureau", "Kang Min-jae", "Mystery"))

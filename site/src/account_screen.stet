@@ -1,6 +1,4 @@
 // A user's own account.
-import editing { Draft }
-import widgets/toasts
 import ../../src/account
 import ./layout { Field, Shell }
 
@@ -11,25 +9,11 @@ view AccountScreen() at "/account" in Shell {
   <h1>"Your account"</h1>
   <div class="with-aside">
     <PasswordForm/>
-    <NameForm name={@name}/>
+    <section class="card stack">
+      <dl class="facts"><div><dt>"Your name"</dt><dd>{@name}</dd></div></dl>
+      <p class="muted">"A director can change it, under People."</p>
+    </section>
   </div>
-}
-
-view NameForm(name: account.UserName) {
-  var draft = Draft.of(name)
-
-  <form
-    class="card"
-    edits={edit @draft}
-    key={1}
-    on.submit={
-      await Server.account.rename(form)
-      toasts.show("Your name has been changed.", kind: :success)
-    }
-  >
-    <Field label="Your name" value={edit @draft} required autocomplete="name"/>
-    <button>"Change name"</button>
-  </form>
 }
 
 view PasswordForm() {

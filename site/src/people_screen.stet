@@ -4,6 +4,7 @@ import widgets/toasts
 import ../../src/people { Person }
 import ../../src/roles { Role }
 import ./layout { Field, Shell }
+import ./rename_dialog { RenameDialog }
 
 view PeopleScreen() at "/people" in Shell {
   live everyone = await Server.people.list()
@@ -49,6 +50,8 @@ view InviteForm() {
 }
 
 view PersonRow(person: Person) {
+  var is_renaming = false
+
   <li tabindex="-1">
     <Avatar name={person.name}/>
     <div>
@@ -59,6 +62,12 @@ view PersonRow(person: Person) {
         if person.is_disabled { ", disabled" }
       </small>
     </div>
+    <button class="small" aria-label="Rename {person.email}" on.click={@is_renaming = true}>
+      "Rename"
+    </button>
+    if @is_renaming {
+      <RenameDialog person={person} on.close={@is_renaming = false}/>
+    }
     if person.may_change {
       for role in Role.all.filter(it => it != person.role) key role {
         <button
