@@ -1,0 +1,64 @@
+import test_tabs { BrowserTab, css }
+import server/scenarios { wait }
+import ./main { play }
+import ./office { Office, asking, open_office }
+
+with scenarios, test_tabs
+
+// One of Mina's negotiations. After its first line, each is a note that gives its own number.
+type Numbered { office: Office, id: Text, size: Int = 1 }
+
+fn Numbered.new(size: Int) -> Numbered {
+  office = open_office()
+  id = office.record(office.mina, asking("Lantern", [:thai], [:audio]))
+  var numbered = Numbered { office, id }
+  numbered.add(size - 1)
+  numbered
+}
+
+fn Numbered.add(edit self, count: Int) {
+  for _ in 0..count {
+    @size += 1
+    @office.mina.send(Server.history.add_note(@id, "{@size}"))
+  }
+}
+
+fn Numbered.open(self) -> BrowserTab { @office.director.open_tab("/negotiations/{@id}") }
+
+fn shown(tab: BrowserTab) -> List<Int> {
+  var numbers =
+    tab.texts(css(".timeline blockquote")).map(it => it.to_int() else panic("it's numbered"))
+  for _ in numbers.size..tab.count(css(".timeline > li")) { numbers.push(1) }
+  numbers
+}
+
+fn countdown(newest: Int, oldest: Int) -> List<Int> {
+  List.filled_by(newest - oldest + 1, i => newest - i)
+}
+
+test "a long history is shown 100 lines at a time, while another is added" {
+  set_time_limit(2m)
+  play(() => {
+    var numbered = Numbered(250)
+    tab = numbered.open()
+    expect shown(tab) == countdown(250, 151)
+    numbered.add(1)
+    wait(2s)
+    tab.click("Show earlier")
+    expect shown(tab) == countdown(251, 52)
+    tab.click("Show earlier")
+    expect shown(tab) == countdown(251, 1) and not tab.is_visible("Show earlier")
+  })
+}
+
+test "it offers earlier lines only if there are some" {
+  set_time_limit(2m)
+  play(() => {
+    var numbered = Numbered(100)
+    tab = numbered.open()
+    expect shown(tab) == countdown(100, 1) and not tab.is_visible("Show earlier")
+    numbered.add(1)
+    wait(2s)
+    expect shown(tab) == countdown(101, 2) and tab.is_visible("Show earlier")
+  })
+}
