@@ -62,3 +62,45 @@ test "it offers earlier lines only if there are some" {
     expect shown(tab) == countdown(101, 2) and tab.is_visible("Show earlier")
   })
 }
+
+table Burst     | lines: Int {
+  quiet         | 0
+  one           | 1
+  nearly_a_page | 99
+  a_page        | 100
+  over_a_page   | 101
+}
+
+// Each turn adds lines, and may press the button first, so that they come while it's on its way.
+test "whatever is added meanwhile, every line is reached once and in order" (
+  at_first: [Burst; 2],
+  turns: [(Burst, Bool); 3],
+) {
+  set_time_limit(5m)
+  play(() => {
+    var numbered = Numbered(1 + at_first.sum(it => it.lines))
+    tab = numbered.open()
+    expect shown(tab) == countdown(numbered.size, max(1, numbered.size - 99))
+    for (burst, is_pressed) in turns {
+      if is_pressed and tab.is_visible("Show earlier") {
+        tab.set_network(:late_request(3s))
+        tab.click("Show earlier")
+        tab.set_network(:ok)
+      }
+
+      numbered.add(burst.lines)
+      wait(10s)
+      numbers = shown(tab)
+      expect numbers.size >= min(100, numbered.size)
+      expect numbers == countdown(numbered.size, numbered.size - numbers.size + 1)
+    }
+
+    while tab.is_visible("Show earlier") {
+      count = shown(tab).size
+      tab.click("Show earlier")
+      expect shown(tab).size == min(count + 100, numbered.size)
+    }
+
+    expect shown(tab) == countdown(numbered.size, 1)
+  })
+}

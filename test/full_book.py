@@ -1,7 +1,7 @@
 #!/usr/bin/env python3
 """Fills the built server with years of work, races real signings, and kills and restarts it.
 
-Then it crowds one novel with buyers, as a single agent could.
+Then it crowds one novel with buyers, and one history with notes, as a single agent could.
 """
 import http.client
 import json
@@ -13,6 +13,7 @@ from concurrent.futures import ThreadPoolExecutor
 
 NOVELS = 300
 CROWD = 1000
+NOTES = 24000
 LANGUAGES = "english japanese thai vietnamese indonesian spanish french german".split()
 SIGN_IN = {"email": "director@example.com", "password": "a-long-password"}
 cookie = ""
@@ -105,6 +106,15 @@ def reply_sizes(novel_id):
     return {export: len(json.dumps(reply)) for export, reply in replies.items()}
 
 
+def flood(pool, buyer_id, count):
+    list(pool.map(lambda _: call("history/add_note", id=buyer_id, note="x" * 2000), range(count)))
+
+
+def page_sizes(buyer_id):
+    """Asks the queries that a negotiation's page waits for, and that are about it."""
+    return [len(json.dumps(call(it, id=buyer_id))) for it in ["negotiations/beside", "history/of"]]
+
+
 def timed(export):
     began = time.monotonic()
     result = call(export)
@@ -137,6 +147,14 @@ try:
 
     # Every screen waits for this query, so a director who can't get it can't even disable anyone.
     assert timed("desk/waiting") == NOVELS * (len(LANGUAGES) - 1) + CROWD
+
+    # Once a history is long, more of it adds nothing to what its page has to load.
+    flooded = add_novel(NOVELS)[0]["id"]
+    with ThreadPoolExecutor(8) as pool:
+        flood(pool, flooded, 200)
+        early = page_sizes(flooded)
+        flood(pool, flooded, NOTES - 200)
+    assert page_sizes(flooded) == early, (early, page_sizes(flooded))
 finally:
     server.kill()
     server.wait()
