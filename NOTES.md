@@ -1,11 +1,6 @@
 # Notes
 
 ## Open questions
-The first is a harm that the rules allow today. Please answer it before the next release.
-
-- **Should there be a limit on what one account adds?** There's none, and nothing can be deleted. A script
-  with an agent's password could fill the memory. In 12 seconds it can add 24,000 long notes, after which
-  that negotiation's history is too large to load.
 - **Should a closed negotiation hear that its rights are back?** It doesn't. If a buyer was turned away
   because of a deal that's then reverted, nobody is told to call them.
 - **Does a deal ever end?** The brief gives deals no term, so none expires by itself. A director can
@@ -69,6 +64,8 @@ rights. A director can also do all that an agent can, for buyers of their own.
   signed. The director is told to send it back.
 - A request that's half filled in stays on the device until it's saved or canceled, or its agent signs
   out.
+- A history shows its newest 100 lines, and "Show earlier" adds 100 more. Those stay as they were loaded,
+  names included. If 100 new lines come after that, it folds back to the newest 100.
 - Dates are Seoul's. A follow-up can't be set for a day that has passed there.
 - Disabling or demoting a director withdraws every unaccepted invitation that they were the last to send.
   Restoring them brings none back. Invitations from before senders were recorded stay.

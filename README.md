@@ -16,6 +16,9 @@ in place of mailing it. The server also starts with no settings, but then nobody
     stet prove              # proves the claims
     stet test --scripts     # runs the tests, which need Node 22.15 or later, and Python 3 for a script
 
+No account has a quota, and nothing can be deleted. If someone abuses the book, a director disables them
+under People.
+
 [NOTES.md](NOTES.md) has the rules, and the questions that the brief leaves open.
 
 ## What's proved
@@ -52,9 +55,9 @@ is saved, and no change may skip its proof.
 Rows that another release saved aren't covered. A start checks those for rights sold twice, misfiled
 terms and history, and missing terms and novels.
 
-**Of what people are shown** (src/summarize.stet, novels.stet, desk.stet and share/market.stet). These
-stop at the values that the page is given, or works out with share/. How it draws and words them is only
-tested.
+**Of what people are shown** (src/summarize.stet, novels.stet, desk.stet, history.stet and
+share/market.stet). These stop at the values that the page is given, or works out with share/.
+How it draws and words them is only tested.
 
 - What an agent is told to propose is exactly the requested rights that are unsold. A call-back is shown
   as due just when that differs from what the buyer last heard, or nothing is left.
@@ -65,6 +68,8 @@ tested.
   every call that a colleague owes, and just the deals that can be signed.
 - Among the negotiations that it's given, a deal's rivals are just the other open ones for its novel that
   would lose a right. A desk names at most five of them, and which those are is only tested.
+- A history is sent at most 100 lines at a time. That each line can be reached, once and in order, is
+  only tested.
 - A call-back saves the rights that the agent's page sent as shown. A signing sells the rights, to the
   buyer and at the price, that the director's page sent as shown.
 
@@ -100,7 +105,8 @@ goes through.
   side's price in a signing, and to a former agent, a former director, a leaver and a visitor.
 - test/full_book.py gives the built server 300 novels and 2,400 negotiations, races eight signings for
   each novel, and kills it. It then gives one novel 1,000 buyers, and checks that no reply grows faster
-  than they do. The lists are sent whole, and haven't been tried with more than that.
+  than they do. The lists are sent whole, and haven't been tried with more than that. Last, it gives one
+  history 24,000 long notes, which mustn't add to what its page loads.
 
 ## Finding your way
 - share/ has what the server and the page both use. rights.stet lists the languages and formats.

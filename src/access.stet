@@ -46,16 +46,18 @@ pub fn terms(db: State, user: User, id: Str) -> Terms? {
   copy try unseal(db, user, id, stored)
 }
 
-// Gives the newest first, with their ids.
-pub fn history(db: State, user: User, id: Str) -> List<(Text, Entry)> {
+// Gives the newest `limit` lines that are earlier than the line `before`, newest first, with their
+// ids.
+pub fn history(db: State, user: User, id: Str, before: Text?, limit: Int) -> List<(Text, Entry)> {
   claim if not may_see_secrets(db, user, id) { result.is_empty() }
   claim every line in result {
     db.history.row((id, line.0)) is some(stored) and unseal(db, user, id, stored) == line.1
   }
 
   if not is_insider(db, user, id) { return [] }  // so that an outsider can't time its length
+  end = before.map(line_id => (Text(id), copy line_id))
   var entries = List<(Text, Entry)>()
-  for row in db.history.all().under(id).reversed() {
+  for row in db.history.all().under(id).before(end).reversed().limit(limit) {
     stored = row.value()
     if unseal(db, user, id, stored) is some(entry) { entries.push((row.key().1, entry)) }
   }

@@ -12,15 +12,26 @@ pub const sent_for_signing = "sent it for signing"
 
 pub data ShownEntry { key id: Text, at: Moment, author: Text, event: Text, note: Text }
 
-// This is empty for someone who may not see it.
-export query of(user: User, db: State, id: Text) -> List<ShownEntry> {
-  access.history(db, user, id).map(((entry_id, entry)) => ShownEntry {
+// Lines that follow one another, newest first.
+pub data Excerpt { entries: List<ShownEntry>, has_earlier: Bool }
+
+const lines_at_a_time = 100
+
+// Gives the newest lines, or the newest that are earlier than the line `before`. There are none for
+// someone who may not see them.
+export query of(user: User, db: State, id: Text, before: Text? = none) -> Excerpt {
+  claim succeeds and result.entries.size <= 100
+
+  lines = access.history(db, user, id, before, lines_at_a_time + 1)
+  entries = lines[..min(lines.size, lines_at_a_time)].map(((entry_id, entry)) => ShownEntry {
     id: entry_id,
     at: entry.at,
     author: account.name_of(db, entry.author_id),
     event: entry.event,
     note: entry.note,
   })
+
+  Excerpt { entries, has_earlier: lines.size > lines_at_a_time }
 }
 
 export mutation add_note(user: User, edit db: State, edit tx: Tx, id: Text, note: Remark) {

@@ -63,6 +63,21 @@ test "it offers earlier lines only if there are some" {
   })
 }
 
+test "a colleague gets no line, whichever part they ask for" {
+  set_time_limit(2m)
+  play(() => {
+    Numbered { office, id, .. } = Numbered(150)
+    own = office.record(office.joon, asking("Encre", [:thai], [:audio]))
+    line_ids = office.mina.send(Server.history.of(id)).entries.map(it => some(copy it.id))
+    made_up: List<Text?> = [none, "", "0".repeat(10_000)]
+    for before in line_ids + made_up {
+      expect office.joon.send(Server.history.of(id, before))
+        == Excerpt { entries: [], has_earlier: false }
+      expect office.joon.send(Server.history.of(own, before)).entries.all(it => it.author == "Joon")
+    }
+  })
+}
+
 table Burst     | lines: Int {
   quiet         | 0
   one           | 1

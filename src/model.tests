@@ -377,8 +377,14 @@ fn Game.positions_of(self, shown: [Summary]) -> List<Int> {
 
 fn Game.check_history(self, viewer: Person, at: Int) {
   talk = @book.talks[at]
-  expect @clients[Int(viewer)].send(Server.history.of(@ids[at])).size
-    == if talk.is_seen_by(viewer) { talk.lines } else { 0 }
+  var excerpt = @clients[Int(viewer)].send(Server.history.of(@ids[at]))
+  var lines = excerpt.entries.size
+  while excerpt.has_earlier {
+    excerpt = @clients[Int(viewer)].send(Server.history.of(@ids[at], excerpt.entries.last()?.id))
+    lines += excerpt.entries.size
+  }
+
+  expect lines == if talk.is_seen_by(viewer) { talk.lines } else { 0 }
 }
 
 // To keep a run short, the three take turns to look after each step.

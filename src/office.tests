@@ -77,5 +77,5 @@ pub fn hand_over(client: TestClient, id: Str, agent_id: Str) {
 
 // Gives the newest first.
 pub fn events(client: TestClient, id: Str) -> List<Text> {
-  client.send(Server.history.of(id)).map(entry => "{entry.author} {entry.event}")
+  client.send(Server.history.of(id)).entries.map(entry => "{entry.author} {entry.event}")
 }

@@ -16,7 +16,7 @@ pub type Query =
   | my_name
   | desk_contents
   | desk_waiting
-  | history_of(id: Text)
+  | history_of(id: Text, before: Text?)
   | negotiations_list
   | negotiations_one(id: Text)
   | negotiations_beside(id: Text)
@@ -45,8 +45,8 @@ pub fn a_secret_changes_no_reply(
 
     // A proof can't compare two walks of a table that has changed. So for a history that the user
     // may read, `access.history` claims instead that each line is from that history.
-    :history_of(id) if secret is :line(..) and not is_outsider(user, db, id) => proof_only(true)
-    :history_of(id) => hides(user, edit db, secret, it => history.of(user, it, id))
+    :history_of(id, _) if secret is :line(..) and not is_outsider(user, db, id) => proof_only(true)
+    :history_of(id, before) => hides(user, edit db, secret, it => history.of(user, it, id, before))
     :negotiations_list => hides(user, edit db, secret, it => negotiations.list(user, it))
     :negotiations_one(id) => hides(user, edit db, secret, it => negotiations.one(user, it, id))
     :negotiations_beside(id) =>

@@ -19,7 +19,7 @@ import ./timeline { Timeline }
 view NegotiationScreen(id: Text) at "/negotiations/{id}" in Shell {
   live beside = await Server.negotiations.beside(id)
   live is_director = await Server.account.is_director()
-  live entries = await Server.history.of(id)
+  live newest_lines = await Server.history.of(id)
 
   // This comes from the same reply as its rivals, so that they can't be from different moments.
   summary = @beside.first_where(it => it.id == id) else return
@@ -51,7 +51,7 @@ view NegotiationScreen(id: Text) at "/negotiations/{id}" in Shell {
     </div>
     <div class="stack">
       <TermsCard summary={summary}/>
-      if summary.terms is not none { <Timeline id={id} entries={@entries}/> }
+      if summary.terms is not none { <Timeline id={id} newest={@newest_lines}/> }
     </div>
   </div>
 }
