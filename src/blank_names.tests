@@ -1,0 +1,54 @@
+// Every call that saves a title, an author, a buyer or a person's name.
+import calls { Edit }
+import server/scenarios
+import ./main { play }
+import ./negotiations { Interest }
+import ./novels { Novel, add_novel }
+import ./office { Office, asking, open_office }
+import ./people { give_name }
+
+with scenarios
+
+table Way       | field: Str {
+  new_title     | "title"
+  edited_title  | "title"
+  new_author    | "author"
+  edited_author | "author"
+  new_buyer     | "buyer"
+  edited_buyer  | "buyer"
+  invitation    | "name"
+  renaming      | "name"
+}
+
+fn Way.save(self, office: Office, name: Str) {
+  (director, novel_id) = (office.director, office.novel_id)
+  novel = director.send(Server.novels.board(novel_id)).novel
+  interest = asking("Lantern", [:thai], [:audio])
+  match self {
+    :new_title => _ = add_novel(director, name)
+    :edited_title => _ =
+      director.send(Server.novels.update(novel_id, Edit.of(novel, Novel { ..novel, title: name })))
+    :new_author => _ = add_novel(director, "Zenith", author: name)
+    :edited_author => _ =
+      director.send(Server.novels.update(novel_id, Edit.of(novel, Novel { ..novel, author: name })))
+    :new_buyer => _ = office.record(office.mina, Interest { ..interest, buyer: name })
+    :edited_buyer => {
+      change = Edit.of(interest, Interest { ..interest, buyer: name })
+      _ = office.mina.send(Server.negotiations.update(office.record(office.mina, interest), change))
+    }
+    :invitation => director.send(Server.people.invite(name, "sora@example.com", :agent))
+    :renaming => give_name("joon", name)
+  }
+}
+
+test "a name of fillers or braille blanks is refused, and a short or odd one isn't" {
+  play(() => {
+    (office, way) = (open_office(), Way.all[each(0..Way.all.size)])
+    for name in ["\u{3164}", "\u{2800} \u{200b}"] {
+      fresh = Office { ..office, novel_id: add_novel(office.director, "Novel {name.size}") }
+      expect way.save(fresh, name) fails e and e.field == way.field
+    }
+
+    way.save(office, each("탑", "86", "???", "-"))
+  })
+}
