@@ -1,5 +1,5 @@
 // What every change has to keep to, whichever mutation makes it. Each rule is tested before a
-// change is saved, and all but the first are proved too. state.tests breaks each one on
+// change is saved, and all but the first two are proved too. state.tests breaks each one on
 // purpose.
 part of state
 
@@ -17,6 +17,13 @@ pub State is saved_state.Stored {
       (_, _, inviter) => actor.is_director and (inviter is none or inviter == actor.id),
     )
     tx.guard_rule("only a director invites, and in their own name", by_inviter)
+
+    // This isn't in the names' types, or an invariant, since a book that has one still has to open.
+    is_legible = names.all_new_values(before.names, it => Text(it), is_visible)
+      and novels.all_new_values(before.novels, it => Text(it.title), is_visible)
+      and novels.all_new_values(before.novels, it => Text(it.author), is_visible)
+      and negotiations.all_new_values(before.negotiations, it => Text(it.buyer), is_visible)
+    tx.guard_rule("no new name looks blank", is_legible)
 
     is_directors_choice = names.all_changes(before.names, (_, _, _) => actor.is_director)
     kept_names = tx.keeps_rule("only a director changes anyone's name", is_directors_choice)
@@ -210,6 +217,8 @@ fn State.is_free_to_list(self, id: Str, listed: Novel?) -> Bool {
 // `was` is none for a negotiation that's new, and `now` for one that has been removed.
 
 data Actor { id: Text, is_director: Bool }
+
+fn is_visible(name: Text) -> Bool { not spelling.looks_blank(name) }
 
 fn Actor.may_edit(self, was: Negotiation?, now: Negotiation?) -> Bool {
   edited = now else return false

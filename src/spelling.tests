@@ -50,3 +50,15 @@ test "other letters and digits, accents and other punctuation do make another na
   names = ["Tower", "Towers", "Tower 2", "Tower 3", "Tówer", "Tower!", "탑", "답", "塔", "หอ", "ห่อ"]
   expect Set.of(names.map(name => key(name))).size == names.size
 }
+
+const unseen =
+  spaces + invisibles + "\u{1160}\u{2800}\u{0}\u{7f}\u{34f}\u{202e}\u{fe0f}\u{fff9}\u{e0020}"
+
+test "any mix of spaces and invisible characters looks blank, until something visible is added" (
+  picks: List<u8>,
+) {
+  choices = unseen.chars.list()
+  blank = picks.map(pick => "{choices[Int(pick) % choices.size]}").join("")
+  for c in choices { expect looks_blank("{blank}{c}") }
+  for c in "탑8?-'\u{2801}\u{3131}".chars { expect not looks_blank("{blank}{c}{blank}") }
+}

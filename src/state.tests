@@ -97,6 +97,16 @@ test "only a director invites, and in their own name" {
   )
 }
 
+test "no new name looks blank" {
+  name = each("탑", "\u{3164}")
+  expected = allowed_if(name == "탑", "no new name looks blank")
+  expect verdict("dana", current => current.names.put("mina", name)) == expected
+  expect changing("mina", "open", it => Negotiation { ..it, buyer: name }) == expected
+  for novel in [Novel { ..ninth_tower, title: name }, Novel { ..ninth_tower, author: name }] {
+    expect verdict("dana", current => current.novels.put("new", novel)) == expected
+  }
+}
+
 test "only a director changes the catalog, and no novel leaves it" {
   rule = "only a director changes the catalog, and no novel leaves it"
   novel = Novel { title: "Moonlit Ledger", author: "Han Seo-yun" }
