@@ -52,6 +52,9 @@ rights. A director can also do all that an agent can, for buyers of their own.
   once it's reverted. A deal from before these were kept has those that its novel had at the upgrade.
 - Capitals, spaces, dashes, apostrophes, quotation marks, invisible characters and full-width letters
   don't make another buyer, title or author. Accents and other punctuation do.
+- A title, author, buyer or person's name is refused as blank if it has only spaces, Hangul fillers,
+  braille blanks and other invisible characters. One that's already saved stays until its form is next
+  saved. A Korean title may be blank.
 - A signing is refused once if the deal has changed since the director saw it, or if one of its rivals
   has appeared, gone or changed.
 - Sending back and reverting need a reason. A reverted deal can't be signed again, and isn't in the

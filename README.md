@@ -87,6 +87,8 @@ How it draws and words them is only tested.
 ## What's checked as it runs
 - No two novels by one author share a title, whether it's their Korean one or not. Which spellings count
   as the same is only tested, in src/spelling.tests.
+- No change saves a new title, author, buyer or person's name that looks blank. Which characters are
+  invisible is only tested.
 - An invitation is recorded only by a director, and as their own.
 
 ## What's only tested

@@ -1,5 +1,6 @@
 // Every call that saves a title, an author, a buyer or a person's name.
 import calls { Edit }
+import test_tabs { css }
 import server/scenarios
 import ./main { play }
 import ./negotiations { Interest }
@@ -50,5 +51,15 @@ test "a name of fillers or braille blanks is refused, and a short or odd one isn
     }
 
     way.save(office, each("탑", "86", "???", "-"))
+  })
+}
+
+test "a form says why such a name is refused" with test_tabs {
+  play(() => {
+    tab = open_office().director.open_tab("/people")
+    tab.click("Rename joon@example.com")
+    tab.type("Name", "\u{3164}")
+    tab.click("Change name")
+    expect tab.has_text(css("dialog"), "This can't be blank.")
   })
 }

@@ -16,6 +16,7 @@ import ./novels { Novel }
 import ./office { asking, events, hand_over, look_up, move_to, open_office, sign }
 import ./people { give_name, id_of, invited }
 import ./roles { Role }
+import ./spelling
 import ./summarize
 
 with scenarios
@@ -77,10 +78,11 @@ test "a director can tell apart two people with one name, and the chosen one get
   })
 }
 
+type Visible = account.UserName where not spelling.looks_blank(it)
+
 // An address is the one thing about a person that they can't choose or share.
-test "whatever people call themselves, each choice ends with its own address" (
-  names: [account.UserName; 2],
-) with test_tabs {
+test "whatever people call themselves, each choice ends with its own address" (names: [Visible; 2])
+    with test_tabs {
   play(() => {
     office = open_office()
     give_name("mina", names[0])

@@ -7,6 +7,7 @@ import ../share/rights { Right }
 import ../share/summaries { Summary }
 import ./access
 import ./account
+import ./blank_names
 import ./history
 import ./negotiation { Negotiation, Terms }
 import ./spelling
@@ -59,6 +60,7 @@ export mutation record(
 ) -> Text {
   _ = access.novel(db, novel_id)
   Interest { buyer, contact, advance, royalty, .. } = interest
+  blank_names.refuse(buyer, "buyer")
   requested = rights.in_order(interest.requested)
   (id, added) = (tx.new_id(), Negotiation { novel_id, agent_id: tx.user_id, buyer, requested })
   check_is_worth_opening(db, id, added)
@@ -79,6 +81,7 @@ export mutation update(
   terms = access.own_terms(db, user, id)
   was = as_interest(saved, terms)
   typed = change.over(was)
+  blank_names.refuse(typed.buyer, "buyer")
   now = Interest { ..typed, requested: rights.in_order(typed.requested) }
   if now == was { return now }
 

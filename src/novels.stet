@@ -7,6 +7,7 @@ import ../share/naming { Naming }
 import ../share/rights { Right }
 import ../share/summaries { Summary }
 import ./access
+import ./blank_names
 import ./state { Identity, State }
 import ./summarize
 
@@ -93,6 +94,8 @@ fn save(edit db: State, id: Str, novel: Novel) {
     }
   }
 
+  blank_names.refuse(novel.title, "title")
+  blank_names.refuse(novel.author, "author")
   (by_title, by_korean_title) = state.identities(novel.naming())
   check_is_free(db, id, by_title, "title")
   check_is_free(db, id, by_korean_title, "korean_title")

@@ -10,6 +10,7 @@ import server/password_reset
 import ./account
 import ./account { UserName }
 import ./account_mail
+import ./blank_names
 import ./roles
 import ./roles { Role }
 import ./state { database, State }
@@ -55,6 +56,7 @@ export query list(staff: Staff) -> List<Person> {
 // Checking the mail settings needs a port, which a transaction can't use. So this returns `After`,
 // and Invitation's `save` is the transaction.
 export mutation invite(_: Staff, name: UserName, email: Text, role: Role) -> After<Invitation, ()> {
+  blank_names.refuse(name, "name")
   account_mail.check_can_send()
   After(Invitation { name, email, role })
 }
@@ -88,6 +90,7 @@ fn withdraw_all_from(staff: Staff, edit db: State, edit tx: Tx, director_id: Str
 
 export mutation rename(_: Staff, edit db: State, id: Text, change: Edit<UserName>) -> UserName {
   name = change.over(db.names.get(id) else fail calls.not_found("There's no such person."))
+  blank_names.refuse(name, "name")
   db.names.put(id, name)
   name
 }

@@ -107,6 +107,18 @@ test "no new name looks blank" {
   }
 }
 
+test "a blank name that's already saved doesn't hold up its negotiation" {
+  saved = Negotiation { ..talking("mina", all_english), buyer: "\u{3164}" }
+  var before = sample_state()
+  before.negotiations.put("open", saved)
+  var after = copy before, tx = saved_state.fake_tx("mina", Moment.epoch(), Role.agent.rank())
+  after.negotiations.put("open", Negotiation { ..saved, stage: :closed })
+  after.history.put(("open", "2"), entry("open", "mina", "closed it"))
+
+  saved_state.run_rules(before, after, edit tx)
+  expect tx.broken_rule is none
+}
+
 test "only a director changes the catalog, and no novel leaves it" {
   rule = "only a director changes the catalog, and no novel leaves it"
   novel = Novel { title: "Moonlit Ledger", author: "Han Seo-yun" }
