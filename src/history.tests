@@ -1,7 +1,8 @@
 import test_tabs { BrowserTab, css }
-import server/scenarios { wait }
+import time
+import server/scenarios { move_clock, wait }
 import ./main { play }
-import ./office { Office, asking, open_office }
+import ./office { Office, asking, look_up, open_office, sign }
 
 with scenarios, test_tabs
 
@@ -117,5 +118,34 @@ test "whatever is added meanwhile, every line is reached once and in order" (
     }
 
     expect shown(tab) == countdown(numbered.size, 1)
+  })
+}
+
+fn set_clock(to: Moment) { move_clock(to - Clock.now()) }
+
+fn minute(at: Moment) -> Int { at.ms() / 60_000 }
+
+fn moment(written: Str) -> Moment { time.parse(written) else panic("it's a time") }
+
+test "each line bears the time of its change" {
+  play(() => {
+    office = open_office()
+    times = ["04T09:00", "03T15:30", "01T10:00"].map(it => moment("2027-03-{it}:00+09:00"))
+    set_clock(times[2])
+    id = office.record(office.mina, asking("Paper Crane", [:thai], [:comics, :audio]))
+    rival = office.ready(office.joon, asking("Lantern", [:thai], [:audio]))
+    set_clock(times[1])
+    office.mina.send(Server.history.add_note(id, "They want a sample."))
+    set_clock(times[0])
+    sign(office.director, rival)
+
+    entries = office.mina.send(Server.history.of(id)).entries
+    expect entries.map(it => minute(it.at)) == times.map(minute)
+    expect look_up(office.mina, rival).signed_at == entries[0].at
+    tab = office.mina.open_tab("/negotiations/{id}")
+    for at, expected in times {
+      stamp = tab.attribute(css(".timeline > li:nth-child({at + 1}) time"), "datetime")
+      expect stamp.map(it => minute(moment(it))) == minute(expected)
+    }
   })
 }
