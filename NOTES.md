@@ -24,7 +24,8 @@ A *right* is one language in one format of one novel, which is one cell of its g
 5. A signed deal never changes, except that a director can revert it.
 6. Only its agent and the directors see a negotiation's money, contact, follow-up date and history.
 7. Every change to a negotiation is in its history, which nobody can rewrite. Only its agent and the
-   directors add to that, each under their own account. No negotiation is deleted.
+   directors add to that, each under their own account. Each line bears the time of its change. No
+   negotiation is deleted.
 8. Only a director changes the catalog, and decides who has an account.
 9. Someone who isn't signed in sees nothing of the book.
 10. A deal keeps the title, Korean title and author that it was signed under. While it's in force, no

@@ -47,7 +47,8 @@ is saved, and no change may skip its proof.
   not (src/novels.stet). Which spellings count as the same is only tested.
 - Each change to a negotiation adds to its history. Only its agent or a director adds a line, and under
   their own account. No line is edited or removed, and no negotiation is removed. What a line says is
-  only tested, and the name beside it is whatever its author now calls themselves.
+  only tested, and the name beside it is its author's present one.
+- Each new line, and each signature, bears the time of its change, by the server's clock.
 - Saved terms and history belong to the negotiation that they're filed under, and each negotiation has
   its terms and a novel in the catalog.
 - Only a director changes the catalog, or anyone's name.

@@ -47,7 +47,7 @@ export mutation sign(user: User, edit db: State, edit tx: Tx, seen: Seen<Signing
 
 // The claims spare the rules' proofs from reading how the lines are worded.
 fn record_sale(edit db: State, edit tx: Tx, deal: Summary, others: [Summary]) {
-  claim history.only_adds_lines(old db, db, (old tx).user_id)
+  claim history.only_adds_lines(old db, db, (old tx).user_id, (old tx).now)
   claim db.history.count_in(:under(deal.id)) > (old db).history.count_in(:under(deal.id))
 
   notices = deal.rivals(others).map(rival => {

@@ -49,19 +49,20 @@ pub fn record(edit db: State, edit tx: Tx, id: Str, event: Str, note: Note = "")
 pub fn notify(edit db: State, edit tx: Tx, id: Str, notices: [(Text, Text)]) {
   for (other_id, event) in notices {
     invariant db.history.count_in(:under(id)) == (old db).history.count_in(:under(id))
-    invariant only_adds_lines(old db, db, (old tx).user_id)
+    invariant only_adds_lines(old db, db, (old tx).user_id, (old tx).now)
 
     if other_id != id { record(edit db, edit tx, other_id, event) }
   }
 }
 
 // What the rules need to know of a change to the history.
-pub spec fn only_adds_lines(before: State, after: State, author_id: Str) -> Bool {
+pub spec fn only_adds_lines(before: State, after: State, author_id: Str, now: Moment) -> Bool {
   every key: (Text, Text) {
     identical(after.history.row(key), before.history.row(key))
       or (before.history.row(key) is none
         and after.history.row(key) is some(line)
         and line.owner == key.0
-        and line.read(private_rows.read_as(line.owner))?.author_id == author_id)
+        and line.read(private_rows.read_as(line.owner))?.author_id == author_id
+        and line.read(private_rows.read_as(line.owner))?.at == now)
   }
 }

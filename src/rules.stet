@@ -126,6 +126,15 @@ pub State is saved_state.Stored {
     )
     proved require kept_authors
 
+    is_dated = history.all_changes(before.history, (_, _, line) => is_written_at(line, tx.now))
+      and negotiations.all_new_values(
+        before.negotiations,
+        it => it.signature?.at,
+        at => at is none or at == tx.now,
+      )
+    kept_times = tx.keeps_rule("a line or a signature bears the time of its change", is_dated)
+    proved require kept_times
+
     // The invariant below looks at the deals that change. This says it of the whole book.
     if not tx.skips_proof {
       proved require if before.sells_nothing_twice() { after.sells_nothing_twice() }
@@ -280,7 +289,8 @@ fn State.is_ready_as_agreed(self, before: State, id: Str) -> Bool {
   @money(id).0 is not none and not now.needs_call_back(before.sold(now.novel_id))
 }
 
-// This and `may_write` open anyone's rows, so main.stet lets only the rules call them.
+// This, `may_write` and `is_written_at` open anyone's rows, so main.stet lets only the rules call
+// them.
 fn State.money(self, id: Str) -> (Dollars?, Percent?) {
   stored = @terms.get(id) else return (none, none)
   terms = stored.read(private_rows.read_as(id)) else return (none, none)
@@ -329,4 +339,9 @@ fn State.may_write(self, actor: Actor, id: Str, line: Private<Entry>?) -> Bool {
   stored = line else return true
   (actor.is_director or @is_agent_of(actor, id))
     and stored.read(private_rows.read_as(stored.owner))?.author_id == actor.id
+}
+
+fn is_written_at(line: Private<Entry>?, now: Moment) -> Bool {
+  stored = line else return true
+  stored.read(private_rows.read_as(stored.owner))?.at == now
 }

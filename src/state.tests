@@ -321,6 +321,15 @@ test "only its agent or a director adds to a history, and in their own name" {
   )
 }
 
+test "a line or a signature bears the time of its change" {
+  at = Moment.epoch() + each(0ms, 1ms)
+  expected = allowed_if(at == Moment.epoch(), "a line or a signature bears the time of its change")
+  line = Private("open", Entry { at, author_id: "mina", event: "added a note", note: "" })
+  expect verdict("mina", current => current.history.put(("open", "2"), line)) == expected
+  signature = Signature { director_id: "dana", at }
+  expect changing("dana", "thai", it => Negotiation { ..it, stage: :signed, signature }) == expected
+}
+
 test "a private row's owner is the negotiation that it's under" {
   (terms_owner, line_owner) = (each("open", "late"), each("open", "late"))
   expect verdict("mina", current => {
