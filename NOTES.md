@@ -1,15 +1,11 @@
 # Notes
 
 ## Open questions
-- **Should a closed negotiation hear that its rights are back?** It doesn't. If a buyer was turned away
-  because of a deal that's then reverted, nobody is told to call them.
-- **Does a deal ever end?** The brief gives deals no term, so none expires by itself. A director can
-  revert one, with a reason, if it was signed in error or the license has ended. Only then can its
-  rights be sold again.
-- **Which languages are for sale?** There's a fixed list of sixteen, and the brief's three formats.
-  Korean isn't in it, since this is taken to be the book of foreign rights. There are no territories.
-- **May agents see each other's prices?** It's assumed that they may not, as their buyers bid against
-  each other. Money is in US dollars.
+- **Should retitling a novel take its ready negotiations off the desk?** It doesn't. One that was sent for
+  signing as The Glass Tower is signed as Winter Court, if that's its title by then.
+- **Should a braille blank inside a name count as a space?** It doesn't, so it makes another title, author
+  or buyer, as a look-alike letter from another alphabet does. Ignoring it would keep a book from opening
+  if two of its novels differ only by one.
 
 ## Rules that must always hold
 A *right* is one language in one format of one novel, which is one cell of its grid.
@@ -62,8 +58,9 @@ rights. A director can also do all that an agent can, for buyers of their own.
   ledger or its totals.
 - A director can hand over anything that hasn't been signed, even to themselves. A ready negotiation goes
   back to Negotiating, which the dialog and the history say, and any other keeps its stage. A handover is
-  refused once if its agent's name, or whether it's ready, isn't what the director saw. The old agent
-  then can't see its terms or history. Disabling an agent doesn't hand over or close their negotiations.
+  refused once if its agent's name, or whether it's ready, isn't what the director saw, so a late one
+  may miss a move between namesakes. The old agent then can't see its terms or history. Disabling an
+  agent doesn't hand over or close their negotiations.
 - If an earlier release handed over a negotiation and left it ready, it stays on the desk but can't be
   signed. The director is told to send it back.
 - A request that's half filled in stays on the device until it's saved or canceled, or its agent signs
@@ -76,3 +73,7 @@ rights. A director can also do all that an agent can, for buyers of their own.
 - Nobody joins by themselves. Directors can demote or disable each other, but not themselves.
 - Directors change names under People, including their own. Two people may share one. A person's
   negotiations and lines show their present name, but a handover's wording keeps the names of its day.
+- There are sixteen languages, and Korean isn't one of them. There are no territories, and money is in US
+  dollars.
+- A deal doesn't expire. Its rights can be sold again only once a director reverts it.
+- A closed negotiation gets no call-back, even when its rights come back.

@@ -133,3 +133,5 @@ For a hosting service, run `stet release --verify --target x86_64-linux-gnu` and
 - SMTP is the mail relay's HOST:PORT, and SMTP_LOGIN is user:password@HOST if it needs a login. MAIL_FROM is the sender's address, and SITE_URL is where a mail's links lead.
 
 A release tests the saved rows before it starts. If an earlier one let a novel in twice, as by a curly apostrophe or with the same Korean title, this one doesn't start, changes nothing, and logs the two ids. Open each at /novels/ID in the earlier release, revert any deal that sold a right for the second time, change the spare novel's title and Korean title, and deploy again.
+
+Once someone has been invited, or a novel with deals has been retitled, a release from before inviters and deals' titles were kept won't start on the data. To go back to one, see `stet doc STORE-MIGRATIONS.back`.

@@ -87,6 +87,21 @@ table Burst     | lines: Int {
   over_a_page   | 101
 }
 
+test "lines that are added while earlier ones are on their way leave no gap" {
+  set_time_limit(2m)
+  play(() => {
+    var numbered = Numbered(120)
+    tab = numbered.open()
+    tab.set_network(:late_request(5s))
+    tab.click("Show earlier")
+    added = each(1, 99, 100, 101)
+    numbered.add(added)
+    wait(20s)
+    expect shown(tab) == countdown(120 + added, if added < 100 { 1 } else { 21 + added })
+    expect tab.is_visible("Show earlier") == (added >= 100)
+  })
+}
+
 // Each turn adds lines, and may press the button first, so that they come while it's on its way.
 test "whatever is added meanwhile, every line is reached once and in order" (
   at_first: [Burst; 2],
