@@ -92,7 +92,7 @@ test "lines that are added while earlier ones are on their way leave no gap" {
   play(() => {
     var numbered = Numbered(120)
     tab = numbered.open()
-    tab.set_network(:late_request(5s))
+    tab.set_network(:late_request(5s), only: "history/of")
     tab.click("Show earlier")
     added = each(1, 99, 100, 101)
     numbered.add(added)
@@ -114,7 +114,7 @@ test "whatever is added meanwhile, every line is reached once and in order" (
     expect shown(tab) == countdown(numbered.size, max(1, numbered.size - 99))
     for (burst, is_pressed) in turns {
       if is_pressed and tab.is_visible("Show earlier") {
-        tab.set_network(:late_request(3s))
+        tab.set_network(:late_request(3s), only: "history/of")
         tab.click("Show earlier")
         tab.set_network(:ok)
       }
