@@ -1,33 +1,42 @@
 # Notes
 
 ## Open questions
-- **Should retitling a novel take its ready negotiations off the desk?** It doesn't. One that was sent for
-  signing as The Glass Tower is signed as Winter Court, if that's its title by then.
-- **Should a braille blank inside a name count as a space?** It doesn't, so it makes another title, author
-  or buyer, as a look-alike letter from another alphabet does. Ignoring it would keep a book from opening
-  if two of its novels differ only by one.
+- **Should Renew go through while the buyer has another open negotiation for one of the deal's rights?** It
+  doesn't, since one buyer can't have two. The refusal names that negotiation's agent, who has to edit
+  the right out or close it first.
+- **Should a renewal also reserve the titles of the deal that it renews?** It reserves just those that it's
+  signed under. So if the novel was retitled in between, the old titles are free once the first deal
+  expires, and a director could list the novel again under them.
 
 ## Rules that must always hold
-A *right* is one language in one format of one novel, which is one cell of its grid.
+A *right* is one language in one format of one novel, which is one cell of its grid. Days are Seoul's.
 
-1. No right is sold twice, even when two signings arrive together.
+1. No two deals hold the same right on the same day, however signings, renewals and midnight fall.
+   Reverted deals hold nothing.
 2. A narrowed proposal has exactly the rights that the buyer asked for and that are still unsold.
 3. Only its own agent can edit a negotiation. A director can sign it, send it back, hand it over and
    add notes, but can't change what the buyer asked for or offered without becoming its agent.
 4. Only a director signs, and only what the agent has marked as ready and the buyer has been told of.
    A negotiation needs an advance, even of 0, to be sent for signing. It comes off the director's desk
-   when its buyer, rights or money change, and when a call-back is recorded.
-5. A signed deal never changes, except that a director can revert it.
-6. Only its agent and the directors see a negotiation's money, contact, follow-up date and history.
+   when its buyer, rights, money or term change, and when a call-back is recorded.
+5. A signed deal never changes, except that a director can revert it, if it hasn't expired and has no
+   upcoming renewal.
+6. Only its agent and the directors see a negotiation's money, term, contact, follow-up date and
+   history. Once it's signed, everyone sees its first and last days.
 7. Every change to a negotiation is in its history, which nobody can rewrite. Only its agent and the
    directors add to that, each under their own account. Each line bears the time of its change. No
    negotiation is deleted.
 8. Only a director changes the catalog, and decides who has an account.
 9. Someone who isn't signed in sees nothing of the book.
-10. A deal keeps the title, Korean title and author that it was signed under. While it's in force, no
-    other entry in the catalog has that author with either title, so no right is sold twice that way.
+10. A deal keeps the title, Korean title and author that it was signed under. Until it expires or is
+    reverted, no other entry in the catalog has that author with either title, so no right is sold twice
+    that way.
 11. Whoever sends a negotiation for signing is still its agent when it's signed.
 12. Only a director changes anyone's name.
+13. Unless its deal is reverted, a right is sold through the last day, and free from the next unless it's
+    renewed. A renewed right is never free in between. Nobody else can sign for a right before it's free.
+14. A deal has at most one renewal that's open or signed. A renewal keeps its buyer, and asks only for
+    rights of that deal.
 
 Everyone who is signed in sees every novel's grid, and each negotiation's buyer, agent, stage and
 rights. A director can also do all that an agent can, for buyers of their own.
@@ -37,7 +46,7 @@ rights. A director can also do all that an agent can, for buyers of their own.
   still free, and is drawn as *wanted*.
 - A buyer is due a call-back whenever what they can have differs from what they were last told, or
   nothing is left. That includes asking for a right that's already sold, and one coming back when a
-  deal is reverted. Until the agent records the call, closes the negotiation or edits those rights out
+  deal expires or is reverted. Until the agent records the call, closes the negotiation or edits those rights out
   of the request, it can't be sent for signing or signed.
 - A call-back counts only for the buyer and the rights that it was about. If a right is dropped from
   the request and added again, or the buyer's name is changed to another, even to mend a typo, they're
@@ -47,13 +56,16 @@ rights. A director can also do all that an agent can, for buyers of their own.
 - The catalog refuses a novel if its author already has one with either of its titles, in either field.
 - A deal's page shows "Signed as" whenever its titles or author differ at all from the catalog's, even
   once it's reverted. A deal from before these were kept has those that its novel had at the upgrade.
+- Retitling a novel leaves its ready negotiations on the desk.
 - Capitals, spaces, dashes, apostrophes, quotation marks, invisible characters and full-width letters
-  don't make another buyer, title or author. Accents and other punctuation do.
+  don't make another buyer, title or author. Accents and other punctuation do, and so does a braille
+  blank inside a name.
 - A title, author, buyer or person's name is refused as blank if it has only spaces, Hangul fillers,
   braille blanks and other invisible characters. One that's already saved stays until its form is next
   saved. A Korean title may be blank.
 - A signing is refused once if the deal has changed since the director saw it, or if one of its rivals
-  has appeared, gone or changed.
+  has appeared, gone or changed. That includes the days that the director was shown. With no end and
+  no renewal, none are shown, so midnight doesn't stop it.
 - Sending back and reverting need a reason. A reverted deal can't be signed again, and isn't in the
   ledger or its totals.
 - A director can hand over anything that hasn't been signed, even to themselves. A ready negotiation goes
@@ -75,5 +87,31 @@ rights. A director can also do all that an agent can, for buyers of their own.
   negotiations and lines show their present name, but a handover's wording keeps the names of its day.
 - There are sixteen languages, and Korean isn't one of them. There are no territories, and money is in US
   dollars.
-- A deal doesn't expire. Its rights can be sold again only once a director reverts it.
 - A closed negotiation gets no call-back, even when its rights come back.
+- A right that's contested is called so on a negotiation's page and on its call-back card, even if it has
+  just come back.
+
+### Terms and expiry
+- A term is 1 to 360 whole months. Blank means no end, as for every deal from before there were terms.
+- A deal starts on the day that it's signed. Its last day is the day before the same date that many
+  months later, or that month's last day if it has no such date.
+- From the midnight after its last day, by the server's clock, a deal is Expired. That frees its rights and
+  titles, and adds no line to any history. Open pages catch up within a minute.
+- From 90 days before its last day until it expires, a deal is under "Ending soon" on its agent's and the
+  directors' desks, soonest first, unless a signed renewal has all its rights. That goes for a short
+  renewal that's still upcoming too. The count beside "Desk" leaves these out.
+- A deal's page lists the other buyers' open and closed negotiations that asked for any of its rights,
+  even once it has expired or been reverted.
+- A sold cell shows until when, counting a signed renewal.
+- The ledger's "Deals" and "Advances" count deals that are in force, upcoming or expired. "Rights sold"
+  counts only those in force. Starts, Ends and Status are the last columns of its CSV.
+
+### Renewals
+- A deal's agent or a director can renew it, if it's in force and has an end. That opens an inquiry of their
+  own, with the deal's buyer, contact and rights, and no advance, royalty or term.
+- The deal's rights count as unsold for its renewal alone. Its buyer can be respelled, but not changed.
+- A closed renewal can be reopened while the deal has no other that's open or signed.
+- A signed renewal is Upcoming until the day after the deal's last, and its term counts from then. Rights
+  that it left out come back on that day.
+- If the deal expires or is reverted first, its unsigned renewal becomes an ordinary negotiation at the
+  same stage, and their pages no longer link to each other.
