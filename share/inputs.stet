@@ -9,6 +9,7 @@ pub type Remark = Note where not it.is_blank(), "Write a few words."
 
 pub type Dollars = Int where 0 <= it <= 1_000_000_000, "Enter whole dollars, up to a billion."
 pub type Percent = Decimal(2) where 0 <= it <= 100, "Enter a percentage from 0 to 100."
+pub type Months = Int where 1 <= it <= 360, "Enter whole months, from 1 to 360."
 
 // Says an offer in words, as in "$12,000 advance, 7.5% royalty".
 pub fn describe_money(advance: Dollars?, royalty: Percent?) -> Text {

@@ -1,0 +1,18 @@
+// The days for which a deal holds its rights. They're Seoul's.
+import time { Date }
+import ./inputs { Months }
+
+// Both days are included. `last` is none if there's no end.
+pub data Span { first: Date, last: Date? }
+
+// The last day is the day before the same date that many months later, or that month's last day if
+// it has no such date.
+pub fn Span.new(first: Date, months: Months?) -> Span {
+  claim result.first == first and (result.last is none) == (months is none)
+
+  count = months else return Span { first, last: none }
+  later = first.plus_months(count) else panic("no deal runs past the year 9999")
+  Span { first, last: if later.day == first.day { day_before(later) } else { later } }
+}
+
+fn day_before(day: Date) -> Date { day.plus_days(-1) else panic("it's at least a month in") }
