@@ -11,10 +11,12 @@ pub type Dollars = Int where 0 <= it <= 1_000_000_000, "Enter whole dollars, up 
 pub type Percent = Decimal(2) where 0 <= it <= 100, "Enter a percentage from 0 to 100."
 pub type Months = Int where 1 <= it <= 360, "Enter whole months, from 1 to 360."
 
-// Says an offer in words, as in "$12,000 advance, 7.5% royalty".
-pub fn describe_money(advance: Dollars?, royalty: Percent?) -> Text {
-  fee = if advance is some(amount) { "{dollars(amount)} advance" } else { "no advance yet" }
-  if royalty is some(rate) { "{fee}, {percent(rate)} royalty" } else { fee }
+// Says an offer in words, as in "$12,000 advance, 7.5% royalty, 36-month term".
+pub fn describe_offer(advance: Dollars?, royalty: Percent?, months: Months?) -> Text {
+  var offer = if advance is some(amount) { "{dollars(amount)} advance" } else { "no advance yet" }
+  if royalty is some(rate) { offer.add(", {percent(rate)} royalty") }
+  if months is some(count) { offer.add(", {count}-month term") }
+  offer
 }
 
 pub fn dollars(amount: Int) -> Text { "${amount.with_commas()}" }
@@ -24,6 +26,6 @@ pub fn percent(rate: Percent) -> Text {
   "{written.strip_suffix(".00") else written.strip_suffix("0") else written}%"
 }
 
-expect describe_money(12_000, 7.5) == "$12,000 advance, 7.5% royalty"
-expect describe_money(none, none) == "no advance yet"
+expect describe_offer(12_000, 7.5, 36) == "$12,000 advance, 7.5% royalty, 36-month term"
+expect describe_offer(none, none, none) == "no advance yet"
 expect percent(10) == "10%" and percent(0.25) == "0.25%"

@@ -1,6 +1,6 @@
 // A negotiation as the page is shown it.
 import time
-import ./inputs { Dollars, Percent }
+import ./inputs { Dollars, Months, Percent }
 import ./naming { Naming }
 import ./rights { Right }
 import ./stages { Stage }
@@ -25,7 +25,13 @@ pub data Summary {
   terms: ShownTerms?,
 }
 
-pub data ShownTerms { contact: Text, advance: Dollars?, royalty: Percent?, follow_up: time.Date? }
+pub data ShownTerms {
+  contact: Text,
+  advance: Dollars?,
+  royalty: Percent?,
+  months: Months?,
+  follow_up: time.Date?,
+}
 
 // All that a decision about a negotiation depends on. The page sends back the one that it showed,
 // and the decision is refused if any of it has changed.
@@ -36,6 +42,7 @@ pub data Standing {
   on_table: List<Right>,
   advance: Dollars?,
   royalty: Percent?,
+  months: Months?,
 }
 
 pub fn Summary.standing(self) -> Standing {
@@ -46,6 +53,7 @@ pub fn Summary.standing(self) -> Standing {
     on_table: @on_table,
     advance: @terms?.advance,
     royalty: @terms?.royalty,
+    months: @terms?.months,
   }
 }
 

@@ -48,7 +48,7 @@ test "an agent can't tell what a colleague's buyer has offered, or what's been n
       _ = office.mina.send(
         Server.progress.set_follow_up(id, Edit.of(none, time.Date.parse("2027-04-01")))
       )
-      raised = Interest { ..was, contact: "Ploy", advance: 25_000, royalty: 9 }
+      raised = Interest { ..was, contact: "Ploy", advance: 25_000, royalty: 9, months: 36 }
       office.mina.post_call(Server.negotiations.update(id, Edit.of(was, raised)))
     })
   })

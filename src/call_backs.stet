@@ -41,7 +41,8 @@ export mutation narrow(
   terms = Terms { ..access.own_terms(db, user, id), advance }
   db.negotiations.put(id, narrowed)
   db.terms.put(id, Private(id, terms))
-  offer = "{rights.describe(narrowed.proposal())} ({inputs.describe_money(advance, terms.royalty)})"
+  price = inputs.describe_offer(advance, terms.royalty, terms.months)
+  offer = "{rights.describe(narrowed.proposal())} ({price})"
   history.record(edit db, edit tx, id, "called back and proposed {offer}", note: note)
 }
 

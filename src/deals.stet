@@ -24,7 +24,9 @@ export mutation sign(user: User, edit db: State, edit tx: Tx, seen: Seen<Signing
 
   claim if succeeds {
     terms = access.terms(db, user, seen.value.deal.id)
-    terms?.advance == seen.value.deal.advance and terms?.royalty == seen.value.deal.royalty
+    terms?.advance == seen.value.deal.advance
+      and terms?.royalty == seen.value.deal.royalty
+      and terms?.months == seen.value.deal.months
   }
 
   id = seen.value.deal.id

@@ -1,6 +1,6 @@
 // One buyer's interest in one novel, as it's saved. A deal is a negotiation that has been signed.
 import time
-import ../share/inputs { Dollars, Line, Name, Note, Percent }
+import ../share/inputs { Dollars, Line, Months, Name, Note, Percent }
 import ../share/rights { Right }
 import ../share/stages { Stage }
 
@@ -18,12 +18,14 @@ pub data Negotiation {
   signature: Signature? = none,
 }
 
-// The part of a negotiation that only its agent and the directors may see.
+// The part of a negotiation that only its agent and the directors may see. `months` is its term,
+// or none for no end.
 pub data Terms {
   contact: Line = "",
   advance: Dollars? = none,
   royalty: Percent? = none,
   follow_up: time.Date? = none,
+  months: Months? = none,
 }
 
 // A line of a negotiation's history. `event` follows its author's name, as in "signed the deal".

@@ -2,7 +2,7 @@
 import calls { Edit }
 import server/backend { Tx, User }
 import server/private_rows { Private }
-import ../share/inputs { Dollars, Line, Name, Percent }
+import ../share/inputs { Dollars, Line, Months, Name, Percent }
 import ../share/rights { Right }
 import ../share/summaries { Summary }
 import ./access
@@ -21,6 +21,7 @@ pub data Interest {
   requested: List<Right>,
   advance: Dollars? = none,
   royalty: Percent? = none,
+  months: Months? = none,
 }
 
 // Gives the newest first, which is the reverse order of their ids.
@@ -59,13 +60,13 @@ export mutation record(
   interest: Interest,
 ) -> Text {
   _ = access.novel(db, novel_id)
-  Interest { buyer, contact, advance, royalty, .. } = interest
+  Interest { buyer, contact, advance, royalty, months, .. } = interest
   blank_names.refuse(buyer, "buyer")
   requested = rights.in_order(interest.requested)
   (id, added) = (tx.new_id(), Negotiation { novel_id, agent_id: tx.user_id, buyer, requested })
   check_is_worth_opening(db, id, added)
   db.negotiations.insert(id, added)
-  db.terms.insert(id, Private(id, Terms { contact, advance, royalty }))
+  db.terms.insert(id, Private(id, Terms { contact, advance, royalty, months }))
   history.record(edit db, edit tx, id, "recorded interest in {rights.describe(requested)}")
   id
 }
@@ -104,6 +105,7 @@ export mutation update(
     contact: now.contact,
     advance: now.advance,
     royalty: now.royalty,
+    months: now.months,
   }))
 
   history.record(edit db, edit tx, id, rights.spoken_list(changes))
@@ -143,8 +145,8 @@ fn still_ruled_out(saved: Negotiation, now: Interest) -> List<Right> {
 }
 
 fn as_interest(saved: Negotiation, terms: Terms) -> Interest {
-  Terms { contact, advance, royalty, .. } = terms
-  Interest { buyer: saved.buyer, contact, requested: saved.requested, advance, royalty }
+  Terms { contact, advance, royalty, months, .. } = terms
+  Interest { buyer: saved.buyer, contact, requested: saved.requested, advance, royalty, months }
 }
 
 fn describe_changes(was: Interest, now: Interest) -> List<Text> {
@@ -158,8 +160,9 @@ fn describe_changes(was: Interest, now: Interest) -> List<Text> {
     changes.push("changed the request to {rights.describe(now.requested)}")
   }
 
-  if (now.advance, now.royalty) != (was.advance, was.royalty) {
-    changes.push("changed the offer to {inputs.describe_money(now.advance, now.royalty)}")
+  if (now.advance, now.royalty, now.months) != (was.advance, was.royalty, was.months) {
+    offer = inputs.describe_offer(now.advance, now.royalty, now.months)
+    changes.push("changed the offer to {offer}")
   }
 
   changes

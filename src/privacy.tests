@@ -17,14 +17,15 @@ import ./progress
 
 with scenarios
 
-// Changes all that's private in a negotiation's form.
-fn offer(agent: TestClient, id: Str, amount: Int) -> Reply {
+// Changes all that's private in a negotiation's form. A signing makes the term public, as its days.
+fn offer(agent: TestClient, id: Str, amount: Int, is_signed_later: Bool = false) -> Reply {
   was = agent.send(Server.negotiations.interest(id))
   now = Interest {
     ..was,
     contact: "Desk {amount}",
     advance: amount * 1_000,
     royalty: Percent.units(amount),
+    months: if is_signed_later { none } else { some(amount) },
   }
 
   agent.post_call(Server.negotiations.update(id, Edit.of(was, now)))
@@ -92,8 +93,8 @@ test "a signing and its reversal tell neither side's agent what the other's buye
     _ = worlds.secretly_either(
       owner: owner,
       outsiders: [outsider],
-      () => offer(owner, id, 25),
-      () => offer(owner, id, 3),
+      () => offer(owner, id, 25, is_signed_later: is_winners_secret),
+      () => offer(owner, id, 3, is_signed_later: is_winners_secret),
     )
 
     move_to(office.mina, winner, :ready)

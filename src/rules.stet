@@ -277,24 +277,24 @@ fn keeps_what_was_heard(was: Negotiation?, now: Negotiation?) -> Bool {
 }
 
 // It comes to the desk with an advance and no call-back due, and stays there only while the buyer,
-// the rights and the money stay the same.
+// the rights, the money and the term stay the same.
 fn State.is_ready_as_agreed(self, before: State, id: Str) -> Bool {
   now = @negotiations.get(id) else return true
   if now.stage is not :ready { return true }
   if before.negotiations.get(id) is some(was) and was.stage is :ready {
     return (now.buyer, now.requested, now.ruled_out) == (was.buyer, was.requested, was.ruled_out)
-      and @money(id) == before.money(id)
+      and @offer(id) == before.offer(id)
   }
 
-  @money(id).0 is not none and not now.needs_call_back(before.sold(now.novel_id))
+  @offer(id).0 is not none and not now.needs_call_back(before.sold(now.novel_id))
 }
 
 // This, `may_write` and `is_written_at` open anyone's rows, so main.stet lets only the rules call
 // them.
-fn State.money(self, id: Str) -> (Dollars?, Percent?) {
-  stored = @terms.get(id) else return (none, none)
-  terms = stored.read(private_rows.read_as(id)) else return (none, none)
-  (terms.advance, terms.royalty)
+fn State.offer(self, id: Str) -> (Dollars?, Percent?, Months?) {
+  stored = @terms.get(id) else return (none, none, none)
+  terms = stored.read(private_rows.read_as(id)) else return (none, none, none)
+  (terms.advance, terms.royalty, terms.months)
 }
 
 fn State.is_signed_properly(self, actor: Actor, was: Negotiation?, now: Negotiation?) -> Bool {

@@ -8,7 +8,7 @@ import server/members
 import server/private_rows { Private }
 import server/saved_state
 import server/store
-import ../share/inputs { Dollars, Line, Name, Note, Percent }
+import ../share/inputs { Dollars, Line, Months, Name, Note, Percent }
 import ../share/naming { Naming }
 import ../share/rights { Right }
 import ../share/stages { Stage }

@@ -176,7 +176,7 @@ test "a call-back counts only for its own buyer and rights" {
 
 const as_agreed = "what's ready to sign is what the buyer agreed to"
 
-test "it doesn't stay ready while its buyer, rights or money change" {
+test "it doesn't stay ready while its buyer, rights, money or term change" {
   stage = each(Stage.ready, Stage.negotiating)
   if_taken_off = allowed_if(stage is :negotiating, as_agreed)
   french = rights.block([:french], [:comics])
@@ -191,6 +191,7 @@ test "it doesn't stay ready while its buyer, rights or money change" {
     Terms { ..agreed, advance: none },
     Terms { ..agreed, royalty: 7.01 },
     Terms { ..agreed, royalty: none },
+    Terms { ..agreed, months: 36 },
   ] {
     expect changing("mina", "thai", it => Negotiation { ..it, stage }, terms: terms) == if_taken_off
   }

@@ -47,7 +47,9 @@ pub fn one(db: State, user: User, id: Str) -> Summary {
   claim if succeeds { result.id == id and is_true(db, user, result) }
   claim if succeeds {
     terms = access.terms(db, user, id)
-    result.terms?.advance == terms?.advance and result.terms?.royalty == terms?.royalty
+    result.terms?.advance == terms?.advance
+      and result.terms?.royalty == terms?.royalty
+      and result.terms?.months == terms?.months
   }
 
   saved = access.negotiation(db, id)
@@ -100,6 +102,7 @@ fn with_terms(db: State, user: User, shown: Summary) -> Summary {
       contact: terms.contact,
       advance: terms.advance,
       royalty: terms.royalty,
+      months: terms.months,
       follow_up: terms.follow_up,
     }),
   }

@@ -80,7 +80,7 @@ fn remark(reason: Note) -> Remark {
 }
 
 fn consequences(deal: Summary, beside: [Summary]) -> Text {
-  money = inputs.describe_money(deal.terms?.advance, deal.terms?.royalty)
+  offer = inputs.describe_offer(deal.terms?.advance, deal.terms?.royalty, deal.terms?.months)
   rivals = deal.rivals(beside).map(rival => rival.buyer)
   calls_due = if rivals.is_empty() {
     "No other buyer is affected."
@@ -88,5 +88,5 @@ fn consequences(deal: Summary, beside: [Summary]) -> Text {
     "{rights.spoken_list(rivals)} will be due a call-back."
   }
 
-  "They get exclusive rights to {deal.novel_title}: {deal.describe_rights()}. The terms are {money}. {calls_due}"
+  "They get exclusive rights to {deal.novel_title}: {deal.describe_rights()}. The terms are {offer}. {calls_due}"
 }

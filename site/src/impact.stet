@@ -28,7 +28,7 @@ pub view Impact(deal: Summary, beside: List<Summary>) {
         <small class="muted">
           "{rival.agent} · {rival.stage.label}"
           if rival.terms is some(terms) {
-            " · {inputs.describe_money(terms.advance, terms.royalty)}"
+            " · {inputs.describe_offer(terms.advance, terms.royalty, terms.months)}"
           }
         </small>
         <WhatIfGrid summary={rival} taken={deal.on_table}/>

@@ -71,7 +71,7 @@ view EditInterestScreen(id: Text) at "/negotiations/{id}/edit" in Shell {
     <InterestFields interest={edit @draft} grid={Market(@beside.filter(other => other.id != id))}>
       if @summary.stage is :ready {
         <p class="alert warning">
-          "Changing the buyer, the rights or the money takes this off the signing desk."
+          "Changing the buyer, the rights, the money or the term takes this off the signing desk."
         </p>
       }
       <DraftButtons
@@ -111,7 +111,15 @@ view InterestFields(edit interest: Draft<Interest>, grid: Market, children: view
         <Field label="Advance (USD)" inputmode="numeric" value={edit @interest.advance}/>
         <Field label="Royalty (%)" inputmode="decimal" value={edit @interest.royalty}/>
       </div>
-      <small class="muted">"Only you and the directors see the contact and the money."</small>
+      <Field
+        label="Term (months)"
+        inputmode="numeric"
+        placeholder="No end"
+        value={edit @interest.months}
+      />
+      <small class="muted">
+        "Only you and the directors see the contact, the money and the term."
+      </small>
       // A refusal of the rights is shown here, beside the button that was pressed.
       <fieldset name="requested"><Outlook chosen={@chosen} grid={grid}/></fieldset>
       children()

@@ -1,4 +1,4 @@
-// A negotiation's money and contact, and the day on which its agent means to follow up.
+// A negotiation's money, term and contact, and the day on which its agent means to follow up.
 import editing { Draft }
 import icons { Icon }
 import locale
@@ -22,6 +22,9 @@ pub view TermsCard(summary: Summary) {
           <dt>"Royalty"</dt>
           <dd class="figure">{terms.royalty.map(inputs.percent) else "Not set"}</dd>
         </div>
+        if terms.months is some(count) {
+          <div class="whole"><dt>"Term"</dt><dd>{count.with_noun("month", "months")}</dd></div>
+        }
         if not terms.contact.is_blank() {
           <div class="whole"><dt>"Contact"</dt><dd>{terms.contact}</dd></div>
         }
@@ -38,7 +41,7 @@ pub view TermsCard(summary: Summary) {
     if summary.terms is none {
       <p class="muted">
         <Icon name={icons.lock}/>
-        " Only {summary.agent} and the directors see the money, the contact and the history."
+        " Only {summary.agent} and the directors see the money, the term, the contact and the history."
       </p>
     } else if summary.is_mine and summary.stage.is_open {
       <FollowUpForm id={summary.id} day={summary.terms?.follow_up}/>
