@@ -3,6 +3,7 @@ import time
 import ./inputs { Dollars, Months, Percent }
 import ./naming { Naming }
 import ./rights { Right }
+import ./spans { Span }
 import ./stages { Stage }
 
 // `on_table` is what a deal bought, or else the requested rights that are unsold. `proposal` is
@@ -21,6 +22,7 @@ pub data Summary {
   on_table: List<Right>,
   needs_call_back: Bool,
   signed_at: Moment?,
+  days: Span?,
   signed_as: Naming?,
   terms: ShownTerms?,
 }

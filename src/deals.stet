@@ -3,6 +3,8 @@ import calls { Seen }
 import server/backend { Tx, User }
 import ../share/inputs { Remark }
 import ../share/rights { Right }
+import ../share/seoul
+import ../share/spans { Span }
 import ../share/summaries { Signing, Standing, Summary }
 import ./access
 import ./history
@@ -40,7 +42,8 @@ export mutation sign(user: User, edit db: State, edit tx: Tx, seen: Seen<Signing
   prove every right in saved.proposal() { not db.is_sold(saved.novel_id, right) }
 
   signature = Signature { director_id: tx.user_id, at: tx.now }
-  db.negotiations.put(id, Negotiation { ..saved, stage: :signed, signature })
+  span = Span(seoul.date(tx.now), deal.terms?.months)
+  db.negotiations.put(id, Negotiation { ..saved, stage: :signed, signature, span })
   record_sale(edit db, edit tx, deal, others)
 
   // So no other deal has any of it. The proof that no right is sold twice rests on this.

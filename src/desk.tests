@@ -95,6 +95,7 @@ test "a desk's shortcut finds the rivals that a full search does" (wishes: [(Boo
       on_table: wanted,
       needs_call_back: false,
       signed_at: none,
+      days: none,
       signed_as: none,
       terms: none,
     })

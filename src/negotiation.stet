@@ -2,12 +2,15 @@
 import time
 import ../share/inputs { Dollars, Line, Months, Name, Note, Percent }
 import ../share/rights { Right }
+import ../share/seoul
+import ../share/spans { Span }
 import ../share/stages { Stage }
 
 pub data Signature { director_id: Text, at: Moment }
 
 // `requested` is all that the buyer asked for, and a sale never changes it. `ruled_out` is what
-// they were told, at their last call-back, had gone to others.
+// they were told, at their last call-back, had gone to others. `span` is saved as it's signed, and
+// is none for a deal from before there were terms.
 pub data Negotiation {
   novel_id: Text,
   agent_id: Text,
@@ -16,6 +19,7 @@ pub data Negotiation {
   ruled_out: List<Right> = [],
   stage: Stage = :inquiry,
   signature: Signature? = none,
+  span: Span? = none,
 }
 
 // The part of a negotiation that only its agent and the directors may see. `months` is its term,
@@ -33,6 +37,11 @@ pub data Entry { at: Moment, author_id: Text, event: Text, note: Note }
 
 // What the buyer believes is on the table. Once it's signed, it's what they've bought.
 pub fn Negotiation.proposal(self) -> List<Right> { rights.without(@requested, @ruled_out) }
+
+// A deal's first and last days. Returns none if it hasn't been signed.
+pub fn Negotiation.days(self) -> Span? {
+  @span else Span { first: seoul.date((try @signature).at), last: none }
+}
 
 // The rights that this takes off the market.
 pub fn Negotiation.bought(self) -> List<Right> {

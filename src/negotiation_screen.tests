@@ -129,8 +129,10 @@ test "a narrowed deal shows what it bought and its terms, even once it's reverte
 
     tab = office.joon.open_tab("/negotiations/{id}")
     expect own_grid(tab) == ["Thai – Bought Lost earlier"]
-    expect tab.texts(css(".terms > div"))
-      == ["Advance $5,000", "Royalty 7.5%", "Contact Aiko", "Agent Joon", "Signed Mar 2, 2027"]
+    expect tab.texts(css(".terms > div")) == [
+      "Advance $5,000", "Royalty 7.5%", "Contact Aiko", "Agent Joon", "Signed Mar 2, 2027",
+      "Starts Mar 2, 2027", "Ends No end",
+    ]
 
     office.director.send(Server.deals.revert(standing(office.director, id), "Unpaid."))
     office.sell("Siam Toons", [:thai], [:comics])

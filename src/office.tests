@@ -1,10 +1,11 @@
 // The people and the novel that the scenes start with, and shorthand for what they do.
 import calls { Seen }
-import server/scenarios { TestClient }
+import time
+import server/scenarios { TestClient, checkpoint, move_clock }
 import ../share/rights { Format, Language }
 import ../share/stages { Stage }
 import ../share/summaries { Signing, Standing, Summary }
-import ./account { agent, first_director }
+import ./account { agent, first_director, signed_in }
 import ./call_backs
 import ./deals
 import ./handover
@@ -25,6 +26,18 @@ pub fn open_office() -> Office {
   director = first_director()
   novel_id = add_novel(director, "The Ninth Tower")
   Office { director, mina: agent("Mina"), joon: agent("Joon"), novel_id }
+}
+
+// Sets the server's clock to a time in Seoul, such as "2027-09-01 00:00".
+pub fn set_clock(to: Str) {
+  moment = time.parse("{to.replace(" ", "T")}:00+09:00") else panic("it's a time")
+  move_clock(Duration.from_ms(moment.ms() - checkpoint().at))
+}
+
+// Everyone signs in again, since a session only lasts for a month.
+pub fn Office.skip_to(edit self, to: Str) {
+  set_clock(to)
+  (@director, @mina, @joon) = (first_director(), signed_in("mina"), signed_in("joon"))
 }
 
 pub fn asking(

@@ -11,6 +11,7 @@ pub State is saved_state.Stored {
   fn rules(before: State, after: State, edit tx: saved_state.Tx) {
     State { names, inviters, novels, negotiations, former_namings, terms, history } = after
     actor = Actor { id: tx.user_id, is_director: roles.is_director(tx.role) }
+    today = seoul.date(tx.now)
 
     by_inviter = inviters.all_changes(
       before.inviters,
@@ -74,6 +75,13 @@ pub State is saved_state.Stored {
     kept_signing =
       tx.keeps_rule("a director signs, and only what's ready and up to date", is_in_order)
     proved require kept_signing
+
+    is_for_term = negotiations.all_changes(
+      before.negotiations,
+      (id, was, now) => before.runs_as_agreed(id, was, now, today),
+    )
+    kept_term = tx.keeps_rule("a deal runs from its start for the agreed term", is_for_term)
+    proved require kept_term
 
     is_senders =
       negotiations.all_changes(before.negotiations, (_, was, now) => actor.keeps_sender(was, now))
@@ -306,8 +314,15 @@ fn State.is_signed_properly(self, actor: Actor, was: Negotiation?, now: Negotiat
   actor.is_director
     and saved.stage is :ready
     and not saved.needs_call_back(@sold(saved.novel_id))
-    and deal == Negotiation { ..saved, stage: :signed, signature: deal.signature }
+    and deal == Negotiation { ..saved, stage: :signed, signature: deal.signature, span: deal.span }
     and deal.signature?.director_id == actor.id
+}
+
+fn State.runs_as_agreed(self, id: Str, was: Negotiation?, now: Negotiation?, today: Date) -> Bool {
+  deal = now else return true
+  saved = was else return deal.span is none
+  if saved.stage.was_signed() or not deal.stage.was_signed() { return deal.span == saved.span }
+  deal.span == Span(today, @offer(id).2)
 }
 
 // Only its agent makes it ready, and it has that agent for as long as it's ready, and as it's

@@ -4,6 +4,7 @@ part rules
 
 import json { Json }
 import sha256
+import time { Date }
 import server/members
 import server/private_rows { Private }
 import server/saved_state
@@ -11,6 +12,8 @@ import server/store
 import ../share/inputs { Dollars, Line, Months, Name, Note, Percent }
 import ../share/naming { Naming }
 import ../share/rights { Right }
+import ../share/seoul
+import ../share/spans { Span }
 import ../share/stages { Stage }
 import ./spelling
 import ./negotiation { Entry, Negotiation, Signature, Terms }

@@ -5,6 +5,7 @@
 const english_audio = rights.block([:english], [:audio])
 const all_english = rights.block([:english], rights.Format.all)
 const ninth_tower = Novel { title: "The Ninth Tower", author: "Baek Do-ha" }
+const today = seoul.date(Moment.epoch())
 const agreed = Terms { advance: 5_000, royalty: 7 }
 
 // Dana, the director, has signed Mina's deal for English audio. Mina has a Thai buyer who is ready,
@@ -34,7 +35,8 @@ fn ready(agent_id: Str, requested: List<Right>) -> Negotiation {
 }
 
 fn signed(saved: Negotiation, director_id: Str) -> Negotiation {
-  Negotiation { ..saved, stage: :signed, signature: Signature { director_id, at: Moment.epoch() } }
+  signature = Signature { director_id, at: Moment.epoch() }
+  Negotiation { ..saved, stage: :signed, signature, span: Span { first: today, last: none } }
 }
 
 fn entry(id: Str, author_id: Str, event: Str) -> Private<Entry> {
@@ -49,12 +51,7 @@ fn allowed_if(is_fair: Bool, rule: Str) -> Text {
 
 // Returns the name of the first rule that refuses the edit, or else `allowed`.
 fn verdict(user_id: Str, make_edit: fn(edit State)) -> Text {
-  role = if user_id == "dana" { Role.director } else { Role.agent }
-  before = sample_state()
-  var after = copy before, tx = saved_state.fake_tx(user_id, Moment.epoch(), role.rank())
-  make_edit(edit after)
-  saved_state.run_rules(before, after, edit tx)
-  tx.broken_rule?.text() else allowed
+  verdict_after(_ => {}, user_id, make_edit)
 }
 
 // These three add to the history as well, so that it's another rule that decides.
@@ -236,6 +233,40 @@ test "a director's own negotiation is signed as it was marked ready" {
   expect (tx.broken_rule is none) == (stage is :ready and buyer == "A buyer" and terms == agreed)
 }
 
+fn day(from_today: Int) -> Date { today.plus_days(from_today) else panic("it's in 1970") }
+
+// Returns the first rule that refuses an edit to a book that `prepare` has added to.
+fn verdict_after(prepare: fn(edit State), user_id: Str, make_edit: fn(edit State)) -> Text {
+  role = if user_id == "dana" { Role.director } else { Role.agent }
+  var before = sample_state()
+  prepare(edit before)
+  var after = copy before, tx = saved_state.fake_tx(user_id, Moment.epoch(), role.rank())
+  make_edit(edit after)
+  saved_state.run_rules(before, after, edit tx)
+  tx.broken_rule?.text() else allowed
+}
+
+fn save(edit current: State, user_id: Str, id: Str, change: fn(Negotiation) -> Negotiation) {
+  current.negotiations.put(id, change(current.negotiations.get(id) else panic("it's a sample")))
+  current.history.put((id, "2"), entry(id, user_id, "changed it"))
+}
+
+const for_term = "a deal runs from its start for the agreed term"
+
+test "a deal runs from its start for the agreed term" {
+  months: Months? = each(none, some(1))
+  last = each(none, some(day(29)), some(day(30)), some(day(31)))
+  span = each(some(Span { first: day(each(-1, 0, 1)), last }), none)
+  is_fair = span == Span { first: today, last: if months is none { none } else { day(30) } }
+  expect verdict_after(
+    current => current.terms.put("thai", Private("thai", Terms { ..agreed, months })),
+    "dana",
+    current => save(edit current, "dana", "thai", it => Negotiation { ..signed(it, "dana"), span }),
+  ) == allowed_if(is_fair, for_term)
+  expect changing("mina", "open", it => Negotiation { ..it, span })
+    == allowed_if(span is none, for_term)
+}
+
 test "whoever sends it for signing is its agent when it's signed" {
   (agent_id, stage) = (each("joon", "dana"), each(Stage.ready, Stage.negotiating))
   expect changing("dana", "thai", it => Negotiation { ..it, agent_id, stage }) == allowed_if(
@@ -328,7 +359,7 @@ test "a line or a signature bears the time of its change" {
   line = Private("open", Entry { at, author_id: "mina", event: "added a note", note: "" })
   expect verdict("mina", current => current.history.put(("open", "2"), line)) == expected
   signature = Signature { director_id: "dana", at }
-  expect changing("dana", "thai", it => Negotiation { ..it, stage: :signed, signature }) == expected
+  expect changing("dana", "thai", it => Negotiation { ..signed(it, "dana"), signature }) == expected
 }
 
 test "a private row's owner is the negotiation that it's under" {

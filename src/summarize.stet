@@ -161,6 +161,7 @@ fn public_summary(db: State, user: User, id: Str, saved: Negotiation, sold: [Rig
     on_table: if saved.stage.was_signed() { saved.proposal() } else { saved.narrowed(sold) },
     needs_call_back: saved.needs_call_back(sold),
     signed_at: saved.signature?.at,
+    days: saved.days(),
     signed_as: if former == novel.naming() { none } else { former },
     terms: none,
   }

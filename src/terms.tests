@@ -3,7 +3,7 @@ import test_tabs { css }
 import server/scenarios
 import ./main { play }
 import ./negotiations { Interest }
-import ./office { asking, events, look_up, narrow, open_office }
+import ./office { asking, events, look_up, narrow, open_office, sign }
 
 with scenarios, test_tabs
 
@@ -60,5 +60,16 @@ test "a call-back keeps the term" {
     expect look_up(office.joon, id).terms?.months == 24
     expect events(office.joon, id)[0]
       == "Joon called back and proposed comics in Thai ($5,000 advance, 24-month term)"
+  })
+}
+
+test "a deal starts on the day in Seoul that it's signed, and everyone then sees its days" {
+  play(() => {
+    var office = open_office()
+    id = office.ready(office.mina, Interest { ..asking("Lantern", [:thai], [:audio]), months: 60 })
+    office.skip_to("2027-03-15 00:30")  // It's 15:30 on March 14 in UTC.
+    sign(office.director, id)
+    expect office.joon.open_tab("/negotiations/{id}").texts(css(".terms > div"))
+      == ["Agent Mina", "Signed Mar 15, 2027", "Starts Mar 15, 2027", "Ends Mar 14, 2032"]
   })
 }

@@ -8,6 +8,7 @@ import ../../share/inputs
 import ../../share/seoul
 import ../../share/summaries { Summary }
 import ../../src/progress
+import ./days { Days }
 
 pub view TermsCard(summary: Summary) {
   <section class="card stack">
@@ -32,6 +33,7 @@ pub view TermsCard(summary: Summary) {
       <div><dt>"Agent"</dt><dd>{summary.agent}</dd></div>
       if summary.signed_at is some(at) {
         <div><dt>"Signed"</dt><dd>{locale.date(seoul.date(at))}</dd></div>
+        if summary.days is some(span) { <Days span={span}/> }
       } else if summary.stage.is_open
           and not summary.is_mine
           and summary.terms?.follow_up is some(day) {
