@@ -11,7 +11,7 @@ pub table Status | label: Str {
 }
 
 spec fn holds(deal: Summary, right: Right) -> Bool {
-  deal.stage is :signed and deal.on_table.has(right)
+  deal.status is some(:in_force | :upcoming) and deal.on_table.has(right)
 }
 
 spec fn wants(bidder: Summary, right: Right) -> Bool {
@@ -22,7 +22,7 @@ pub fn owner(negotiations: [Summary], right: Right) -> Summary? {
   claim (result is not none) == any deal in negotiations { holds(deal, right) }
   claim if result is some(deal) { negotiations.has(deal) and holds(deal, right) }
 
-  copy try negotiations.first_where(deal => deal.stage is :signed and deal.on_table.has(right))
+  copy try negotiations.first_where(deal => deal.is_binding() and deal.on_table.has(right))
 }
 
 pub fn bidders(negotiations: [Summary], right: Right) -> List<Summary> {

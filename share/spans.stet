@@ -16,3 +16,21 @@ pub fn Span.new(first: Date, months: Months?) -> Span {
 }
 
 fn day_before(day: Date) -> Date { day.plus_days(-1) else panic("it's at least a month in") }
+
+pub fn Span.ends_before(self, day: Date) -> Bool { @last is some(last) and last < day }
+
+pub fn Span.overlaps(self, other: Span) -> Bool {
+  not @ends_before(other.first) and not other.ends_before(@first)
+}
+
+// Where a deal that hasn't been reverted stands on some day.
+pub table DealStatus | label: Str {
+  in_force           | "In force"
+  upcoming           | "Upcoming"
+  expired            | "Expired"
+}
+
+pub fn Span.status(self, today: Date) -> DealStatus {
+  if @ends_before(today) { return :expired }
+  if today < @first { :upcoming } else { :in_force }
+}

@@ -3,12 +3,13 @@ import time
 import ./inputs { Dollars, Months, Percent }
 import ./naming { Naming }
 import ./rights { Right }
-import ./spans { Span }
+import ./spans { DealStatus, Span }
 import ./stages { Stage }
 
 // `on_table` is what a deal bought, or else the requested rights that are unsold. `proposal` is
 // what the buyer last heard. `signed_as` is none unless it's a deal whose novel now goes by other
-// titles or another author. `terms` is none for someone who may not see them.
+// titles or another author. `days` is none until it's signed, and `status` is none unless its stage
+// is `:signed`. `terms` is none for someone who may not see them.
 pub data Summary {
   key id: Text,
   novel_id: Text,
@@ -23,6 +24,7 @@ pub data Summary {
   needs_call_back: Bool,
   signed_at: Moment?,
   days: Span?,
+  status: DealStatus?,
   signed_as: Naming?,
   terms: ShownTerms?,
 }
@@ -33,6 +35,15 @@ pub data ShownTerms {
   royalty: Percent?,
   months: Months?,
   follow_up: time.Date?,
+}
+
+// Whether it's a deal that keeps its rights from others.
+pub fn Summary.is_binding(self) -> Bool { @status is some(:in_force | :upcoming) }
+
+// A call-back hides the stage, since nothing can go on until it's made.
+pub fn Summary.label(self) -> Str {
+  if @needs_call_back { return "Call back" }
+  if @status is some(status) and status is not :in_force { status.label } else { @stage.label }
 }
 
 // All that a decision about a negotiation depends on. The page sends back the one that it showed,

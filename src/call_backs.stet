@@ -5,6 +5,7 @@ import server/backend { Tx, User }
 import server/private_rows { Private }
 import ../share/inputs { Dollars, Note }
 import ../share/rights { Right }
+import ../share/seoul
 import ../share/summaries { Standing }
 import ./access
 import ./history
@@ -30,8 +31,9 @@ export mutation narrow(
 
   id = seen.value.id
   saved = access.editable_negotiation(db, tx.user_id, id)
-  summarize.check_seen(db, user, seen)
-  sold = db.sold(saved.novel_id)
+  today = seoul.date(tx.now)
+  summarize.check_seen(db, user, today, seen)
+  sold = db.sold(saved.novel_id, today)
   if not saved.needs_call_back(sold) { fail calls.invalid("This buyer isn't due a call-back.") }
   if saved.narrowed(sold).is_empty() {
     fail calls.invalid("Nothing that they asked for is left, so close the negotiation.")

@@ -31,18 +31,19 @@ export mutation sign(user: User, edit db: State, edit tx: Tx, seen: Seen<Signing
       and terms?.months == seen.value.deal.months
   }
 
-  id = seen.value.deal.id
+  (id, today) = (seen.value.deal.id, seoul.date(tx.now))
   saved = access.negotiation_to_decide(db, tx, id)
-  check_can_sign(saved, db.sold(saved.novel_id))
+  check_can_sign(saved, db.sold(saved.novel_id, today))
   check_sender(db, user, id, saved.agent_id)
-  (deal, others) = (summarize.one(db, user, id), summarize.for_novel(db, user, saved.novel_id))
+  (deal, others) =
+    (summarize.one(db, user, today, id), summarize.for_novel(db, user, today, saved.novel_id))
   seen.check_unchanged(deal.signing(others))
 
   // No call-back is due, so nothing in the proposal has been sold.
-  prove every right in saved.proposal() { not db.is_sold(saved.novel_id, right) }
+  prove every right in saved.proposal() { not db.is_sold(saved.novel_id, right, today) }
 
   signature = Signature { director_id: tx.user_id, at: tx.now }
-  span = Span(seoul.date(tx.now), deal.terms?.months)
+  span = Span(today, deal.terms?.months)
   db.negotiations.put(id, Negotiation { ..saved, stage: :signed, signature, span })
   record_sale(edit db, edit tx, deal, others)
 
@@ -104,7 +105,7 @@ export mutation send_back(
   id = seen.value.id
   saved = access.negotiation_to_decide(db, tx, id)
   if saved.stage is not :ready { fail calls.invalid("This isn't waiting to be signed.") }
-  summarize.check_seen(db, user, seen)
+  summarize.check_seen(db, user, seoul.date(tx.now), seen)
   db.negotiations.put(id, Negotiation { ..saved, stage: :negotiating })
   history.record(edit db, edit tx, id, "sent it back", note: reason)
 }
@@ -120,10 +121,16 @@ export mutation revert(
   id = seen.value.id
   saved = access.negotiation_to_decide(db, tx, id)
   if saved.stage is not :signed { fail calls.invalid("This isn't a deal that's in force.") }
-  summarize.check_seen(db, user, seen)
+  today = seoul.date(tx.now)
+  if not saved.is_binding(today) {
+    fail calls.invalid("This deal has expired, so it can't be reverted.")
+  }
+
+  summarize.check_seen(db, user, today, seen)
 
   db.negotiations.put(id, Negotiation { ..saved, stage: :reverted })
-  (deal, others) = (summarize.one(db, user, id), summarize.for_novel(db, user, saved.novel_id))
+  (deal, others) =
+    (summarize.one(db, user, today, id), summarize.for_novel(db, user, today, saved.novel_id))
   notices = deal.rivals(others).map(rival => {
     freed = rights.shared(rival.on_table, deal.on_table)
     (rival.id, "put {rights.describe(freed)} back on the table")

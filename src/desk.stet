@@ -1,6 +1,8 @@
 // The work that's waiting for one person.
-import server/backend { User }
+import time { Date }
+import server/backend { Now, User }
 import ../share/rights { Right }
+import ../share/seoul
 import ../share/summaries { Summary }
 import ./access
 import ./negotiation { Negotiation }
@@ -15,13 +17,13 @@ pub data ReadyDeal { summary: Summary, rivals: List<Text>, has_more_rivals: Bool
 
 const most_rivals_named = 5
 
-export query contents(user: User, db: State) -> Desk {
+export query contents(user: User, now: Now, db: State) -> Desk {
   claim succeeds and every shown in result.mine {
-    summarize.is_true(db, user, shown) and shown.is_mine and shown.stage.is_open
+    summarize.is_true(db, user, seoul.date(now), shown) and shown.is_mine and shown.stage.is_open
   }
 
   claim succeeds and every deal in result.to_sign {
-    summarize.is_true(db, user, deal.summary)
+    summarize.is_true(db, user, seoul.date(now), deal.summary)
       and deal.summary.stage is :ready
       and not deal.summary.needs_call_back
   }
@@ -32,11 +34,11 @@ export query contents(user: User, db: State) -> Desk {
   // Nothing is left off. An invariant says that every negotiation's novel is in the catalog.
   claim succeeds and every id: Text {
     if db.negotiations.row(id) is some(saved) and db.novels.has(saved.novel_id) {
-      result.is_complete_for(db, user, id, saved)
+      result.is_complete_for(db, user, seoul.date(now), id, saved)
     }
   }
 
-  sort_work(summarize.everything(db, user), access.is_director(user))
+  sort_work(summarize.everything(db, user, seoul.date(now)), access.is_director(user))
 }
 
 fn sort_work(everything: [Summary], is_director: Bool) -> Desk {
@@ -84,10 +86,17 @@ fn ready_deal(summary: Summary, open: [Summary], bidders: Bidders) -> ReadyDeal 
   ReadyDeal { summary, rivals: named, has_more_rivals: positions.size > most_rivals_named }
 }
 
-spec fn Desk.is_complete_for(self, db: State, user: User, id: Str, saved: Negotiation) -> Bool {
+spec fn Desk.is_complete_for(
+  self,
+  db: State,
+  user: User,
+  today: Date,
+  id: Str,
+  saved: Negotiation,
+) -> Bool {
   if not saved.stage.is_open { return true }
   is_mine = saved.agent_id == user.id
-  is_owed_call = summarize.is_owed_call(db, saved)
+  is_owed_call = summarize.is_owed_call(db, today, saved)
   (if is_mine {
     any shown in @mine { shown.id == id }
   })
@@ -100,7 +109,7 @@ spec fn Desk.is_complete_for(self, db: State, user: User, id: Str, saved: Negoti
 }
 
 // How many calls the user has to make and deals they have to sign.
-export query waiting(user: User, db: State) -> Int {
-  desk = contents(user, db)
+export query waiting(user: User, now: Now, db: State) -> Int {
+  desk = contents(user, now, db)
   desk.mine.count(it => it.needs_call_back) + desk.to_sign.size
 }

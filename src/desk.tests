@@ -96,6 +96,7 @@ test "a desk's shortcut finds the rivals that a full search does" (wishes: [(Boo
       needs_call_back: false,
       signed_at: none,
       days: none,
+      status: none,
       signed_as: none,
       terms: none,
     })

@@ -18,6 +18,7 @@ import ./people { give_name, id_of, invited }
 import ./roles { Role }
 import ./spelling
 import ./summarize
+import ../share/seoul
 
 with scenarios
 
@@ -203,7 +204,7 @@ test "one that an earlier release left ready through a handover isn't signed as 
   }
 
   dana = backend.fake_user("dana")
-  seen = Seen.of(summarize.one(db, dana, "crane").signing([]))
+  seen = Seen.of(summarize.one(db, dana, seoul.date(tx.now), "crane").signing([]))
   if sender == "dana" {
     deals.sign(dana, edit db, edit tx, seen)
   } else {

@@ -1,9 +1,9 @@
 // One buyer's interest in one novel, as it's saved. A deal is a negotiation that has been signed.
-import time
+import time { Date }
 import ../share/inputs { Dollars, Line, Months, Name, Note, Percent }
 import ../share/rights { Right }
 import ../share/seoul
-import ../share/spans { Span }
+import ../share/spans { DealStatus, Span }
 import ../share/stages { Stage }
 
 pub data Signature { director_id: Text, at: Moment }
@@ -28,7 +28,7 @@ pub data Terms {
   contact: Line = "",
   advance: Dollars? = none,
   royalty: Percent? = none,
-  follow_up: time.Date? = none,
+  follow_up: Date? = none,
   months: Months? = none,
 }
 
@@ -43,7 +43,26 @@ pub fn Negotiation.days(self) -> Span? {
   @span else Span { first: seoul.date((try @signature).at), last: none }
 }
 
-// The rights that this takes off the market.
+// Returns none unless it's signed. Expiry is worked out and never saved, so it can't come late.
+pub fn Negotiation.status(self, today: Date) -> DealStatus? {
+  if @stage is not :signed { return none }
+  @span?.status(today) else :in_force
+}
+
+// Whether it's a deal that keeps its rights and its titles from others.
+pub fn Negotiation.is_binding(self, today: Date) -> Bool {
+  claim result == (@stage is :signed and if @span?.last is some(last) { today <= last })
+
+  @status(today) is some(:in_force | :upcoming)
+}
+
+// A deal from before there were terms counts as having every day.
+pub fn Negotiation.shares_a_day_with(self, other: Negotiation) -> Bool {
+  (some(own), some(theirs)) = (@span, other.span) else return true
+  own.overlaps(theirs)
+}
+
+// The rights that this takes off the market, until it expires.
 pub fn Negotiation.bought(self) -> List<Right> {
   claim every right: Right {
     result.has(right) == (@stage is :signed and @requested.has(right) and not @ruled_out.has(right))

@@ -1,9 +1,11 @@
 // An agent records a buyer's interest, and keeps it up to date.
 import calls { Edit }
-import server/backend { Tx, User }
+import time { Date }
+import server/backend { Now, Tx, User }
 import server/private_rows { Private }
 import ../share/inputs { Dollars, Line, Months, Name, Percent }
 import ../share/rights { Right }
+import ../share/seoul
 import ../share/summaries { Summary }
 import ./access
 import ./account
@@ -25,19 +27,21 @@ pub data Interest {
 }
 
 // Gives the newest first, which is the reverse order of their ids.
-export query list(user: User, db: State) -> List<Summary> {
-  summarize.everything(db, user).sorted_by(summary => summary.id).reversed()
+export query list(user: User, now: Now, db: State) -> List<Summary> {
+  summarize.everything(db, user, seoul.date(now)).sorted_by(summary => summary.id).reversed()
 }
 
-export query one(user: User, db: State, id: Text) -> Summary {
-  claim if succeeds { result.id == id and summarize.is_true(db, user, result) }
+export query one(user: User, now: Now, db: State, id: Text) -> Summary {
+  claim if succeeds {
+    result.id == id and summarize.is_true(db, user, seoul.date(now), result)
+  }
 
-  summarize.one(db, user, id)
+  summarize.one(db, user, seoul.date(now), id)
 }
 
 // Every negotiation for the same novel as this one, including itself.
-export query beside(user: User, db: State, id: Text) -> List<Summary> {
-  summarize.for_novel(db, user, access.negotiation(db, id).novel_id)
+export query beside(user: User, now: Now, db: State, id: Text) -> List<Summary> {
+  summarize.for_novel(db, user, seoul.date(now), access.negotiation(db, id).novel_id)
 }
 
 export query buyers(_: User, db: State) -> List<Text> {
@@ -64,7 +68,7 @@ export mutation record(
   blank_names.refuse(buyer, "buyer")
   requested = rights.in_order(interest.requested)
   (id, added) = (tx.new_id(), Negotiation { novel_id, agent_id: tx.user_id, buyer, requested })
-  check_is_worth_opening(db, id, added)
+  check_is_worth_opening(db, id, added, seoul.date(tx.now))
   db.negotiations.insert(id, added)
   db.terms.insert(id, Private(id, Terms { contact, advance, royalty, months }))
   history.record(edit db, edit tx, id, "recorded interest in {rights.describe(requested)}")
@@ -89,7 +93,7 @@ export mutation update(
   var edited = Negotiation { ..saved, buyer: now.buyer, requested: now.requested }
   if edited != saved {
     edited.ruled_out = still_ruled_out(saved, now)
-    check_is_worth_opening(db, id, edited)
+    check_is_worth_opening(db, id, edited, seoul.date(tx.now))
   }
 
   // Being ready means that the buyer has agreed to these very terms.
@@ -113,12 +117,12 @@ export mutation update(
 }
 
 // Refuses a request that has nothing for sale in it, or that would have a buyer bid against itself.
-pub fn check_is_worth_opening(db: State, id: Str, wanted: Negotiation) {
+pub fn check_is_worth_opening(db: State, id: Str, wanted: Negotiation, today: Date) {
   if wanted.requested.is_empty() {
     fail calls.invalid("Choose at least one language and format.", field: "requested")
   }
 
-  if wanted.narrowed(db.sold(wanted.novel_id)).is_empty() {
+  if wanted.narrowed(db.sold(wanted.novel_id, today)).is_empty() {
     fail calls.invalid("All of those rights have been sold.", field: "requested")
   }
 

@@ -1,10 +1,12 @@
 // The catalog of novels whose rights are for sale.
 import calls { Edit }
+import time { Date }
 import unicode
-import server/backend { Staff, Tx, User }
+import server/backend { Now, Staff, Tx, User }
 import ../share/market { Market, Status }
 import ../share/naming { Naming }
 import ../share/rights { Right }
+import ../share/seoul
 import ../share/summaries { Summary }
 import ./access
 import ./blank_names
@@ -18,32 +20,35 @@ pub data ListedNovel { key id: Text, novel: Novel, market: Market }
 // A novel with all of its negotiations, from which the page draws its grid.
 pub data Board { novel: Novel, negotiations: List<Summary> }
 
-export query list(user: User, db: State) -> List<ListedNovel> {
+export query list(user: User, now: Now, db: State) -> List<ListedNovel> {
   listed = db.novels.all().map(row => ListedNovel {
     id: row.key(),
     novel: row.value(),
-    market: Market(summarize.public_for_novel(db, user, row.key())),
+    market: Market(summarize.public_for_novel(db, user, seoul.date(now), row.key())),
   })
 
   listed.sorted_by(it => unicode.lower(it.novel.title))
 }
 
-export query board(user: User, db: State, id: Text) -> Board {
+export query board(user: User, now: Now, db: State, id: Text) -> Board {
   claim succeeds == db.novels.has(id)
-  claim if succeeds { is_true_grid(db, id, result.negotiations) }
+  claim if succeeds { is_true_grid(db, seoul.date(now), id, result.negotiations) }
 
-  Board { novel: access.novel(db, id), negotiations: summarize.for_novel(db, user, id) }
-}
-
-// Whether the grid that the page draws from these says what the saved rows do.
-spec fn is_true_grid(db: State, novel_id: Str, shown: [Summary]) -> Bool {
-  every right: Right {
-    market.status(shown, right) == true_status(db, novel_id, right)
+  Board {
+    novel: access.novel(db, id),
+    negotiations: summarize.for_novel(db, user, seoul.date(now), id),
   }
 }
 
-spec fn true_status(db: State, novel_id: Str, right: Right) -> Status {
-  if db.is_sold(novel_id, right) { return :sold }
+// Whether the grid that the page draws from these says what the saved rows do.
+spec fn is_true_grid(db: State, today: Date, novel_id: Str, shown: [Summary]) -> Bool {
+  every right: Right {
+    market.status(shown, right) == true_status(db, today, novel_id, right)
+  }
+}
+
+spec fn true_status(db: State, today: Date, novel_id: Str, right: Right) -> Status {
+  if db.is_sold(novel_id, right, today) { return :sold }
   has_rivals = any id: Text, other_id: Text {
     id != other_id and asks_for(db, id, novel_id, right) and asks_for(db, other_id, novel_id, right)
   }
@@ -62,23 +67,29 @@ spec fn asks_for(db: State, id: Str, novel_id: Str, right: Right) -> Bool {
 // allow(mass-assignment): A director may set every field of a novel.
 export mutation add(_: Staff, edit db: State, edit tx: Tx, novel: Novel) -> Text {
   id = tx.new_id()
-  save(edit db, id, novel)
+  save(edit db, id, novel, seoul.date(tx.now))
   id
 }
 
 // allow(mass-assignment): A director may set every field of a novel.
-export mutation update(_: Staff, edit db: State, id: Text, change: Edit<Novel>) -> Novel {
+export mutation update(
+  _: Staff,
+  edit db: State,
+  edit tx: Tx,
+  id: Text,
+  change: Edit<Novel>,
+) -> Novel {
   novel = change.over(access.novel(db, id))
-  save(edit db, id, novel)
+  save(edit db, id, novel, seoul.date(tx.now))
   novel
 }
 
-fn save(edit db: State, id: Str, novel: Novel) {
-  // No deal in force for another novel was signed under this one's author and either of its titles.
+fn save(edit db: State, id: Str, novel: Novel, today: Date) {
+  // No binding deal for another novel was signed under this one's author and either of its titles.
   claim if succeeds {
     every deal_id: Text {
       if (old db).negotiations.row(deal_id) is some(deal)
-          and deal.stage is :signed
+          and deal.is_binding(today)
           and deal.novel_id != id
           and (old db).signed_as(deal_id) is some(sold_as) {
         not state.is_same_novel(sold_as, novel.naming())
@@ -89,16 +100,16 @@ fn save(edit db: State, id: Str, novel: Novel) {
   // The rules ask the same of the rows that are saved.
   claim if succeeds {
     every deal_id: Text {
-      not db.holds_against(deal_id, state.identities(novel.naming()).0, id)
-        and not db.holds_against(deal_id, state.identities(novel.naming()).1, id)
+      not db.holds_against(deal_id, state.identities(novel.naming()).0, id, today)
+        and not db.holds_against(deal_id, state.identities(novel.naming()).1, id, today)
     }
   }
 
   blank_names.refuse(novel.title, "title")
   blank_names.refuse(novel.author, "author")
   (by_title, by_korean_title) = state.identities(novel.naming())
-  check_is_free(db, id, by_title, "title")
-  check_is_free(db, id, by_korean_title, "korean_title")
+  check_is_free(db, id, by_title, "title", today)
+  check_is_free(db, id, by_korean_title, "korean_title", today)
   if db.novels.get(id) is some(was) and was.naming() != novel.naming() {
     keep_for_deals(edit db, id, was.naming())
   }
@@ -107,9 +118,9 @@ fn save(edit db: State, id: Str, novel: Novel) {
 }
 
 // A novel that was listed twice would have two grids, and each of its rights could be sold on both.
-fn check_is_free(db: State, id: Str, identity: Identity, field: Str) {
+fn check_is_free(db: State, id: Str, identity: Identity, field: Str, today: Date) {
   claim succeeds
-    == (db.other_novel_sold_as(identity, id) is none and every other_id: Text {
+    == (db.other_novel_sold_as(identity, id, today) is none and every other_id: Text {
       if db.novels.row(other_id) is some(other) and state.has_identity(other.naming(), identity) {
         other_id == id
       }
@@ -119,7 +130,7 @@ fn check_is_free(db: State, id: Str, identity: Identity, field: Str) {
     fail calls.invalid("That author's novel is already listed, as {other.title}.", field: field)
   }
 
-  if db.other_novel_sold_as(identity, id) is some(other_id) {
+  if db.other_novel_sold_as(identity, id, today) is some(other_id) {
     listed_as = access.novel(db, other_id).title
     fail calls.invalid(
       "That author's novel is now listed as {listed_as}, and has a deal signed under this title.",

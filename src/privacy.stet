@@ -1,6 +1,7 @@
 // Proves that no query's reply depends on a colleague's terms or history. Nothing calls this code.
-import server/backend { User }
+import server/backend { Now, User }
 import server/private_rows { Private }
+import ../share/seoul
 import ./account
 import ./desk
 import ./history
@@ -32,6 +33,7 @@ pub type Secret =
 
 pub fn a_secret_changes_no_reply(
   user: User,
+  now: Now,
   edit db: State,
   secret: Secret,
   query: Query,
@@ -39,23 +41,25 @@ pub fn a_secret_changes_no_reply(
   claim result
 
   match query {
-    :my_name => hides(user, edit db, secret, it => account.my_name(user, it))
-    :desk_contents => hides(user, edit db, secret, it => desk.contents(user, it))
-    :desk_waiting => hides(user, edit db, secret, it => desk.waiting(user, it))
+    :my_name => hides(user, now, edit db, secret, it => account.my_name(user, it))
+    :desk_contents => hides(user, now, edit db, secret, it => desk.contents(user, now, it))
+    :desk_waiting => hides(user, now, edit db, secret, it => desk.waiting(user, now, it))
 
     // A proof can't compare two walks of a table that has changed. So for a history that the user
     // may read, `access.history` claims instead that each line is from that history.
     :history_of(id, _) if secret is :line(..) and not is_outsider(user, db, id) => proof_only(true)
-    :history_of(id, before) => hides(user, edit db, secret, it => history.of(user, it, id, before))
-    :negotiations_list => hides(user, edit db, secret, it => negotiations.list(user, it))
-    :negotiations_one(id) => hides(user, edit db, secret, it => negotiations.one(user, it, id))
+    :history_of(id, before) =>
+      hides(user, now, edit db, secret, it => history.of(user, it, id, before))
+    :negotiations_list => hides(user, now, edit db, secret, it => negotiations.list(user, now, it))
+    :negotiations_one(id) =>
+      hides(user, now, edit db, secret, it => negotiations.one(user, now, it, id))
     :negotiations_beside(id) =>
-      hides(user, edit db, secret, it => negotiations.beside(user, it, id))
-    :negotiations_buyers => hides(user, edit db, secret, it => negotiations.buyers(user, it))
+      hides(user, now, edit db, secret, it => negotiations.beside(user, now, it, id))
+    :negotiations_buyers => hides(user, now, edit db, secret, it => negotiations.buyers(user, it))
     :negotiations_interest(id) =>
-      hides(user, edit db, secret, it => negotiations.interest(user, it, id))
-    :novels_list => hides(user, edit db, secret, it => novels.list(user, it))
-    :novels_board(id) => hides(user, edit db, secret, it => novels.board(user, it, id))
+      hides(user, now, edit db, secret, it => negotiations.interest(user, it, id))
+    :novels_list => hides(user, now, edit db, secret, it => novels.list(user, now, it))
+    :novels_board(id) => hides(user, now, edit db, secret, it => novels.board(user, now, it, id))
   }
 }
 
@@ -63,12 +67,13 @@ pub fn a_secret_changes_no_reply(
 // it.
 fn hides<T: Owned, E>(
   user: User,
+  now: Now,
   edit db: State,
   secret: Secret,
   ask: fn(State) -> T fails E,
 ) -> ProofOnly<Bool> {
   before = outcome(() => ask(db))
-  spec book = summarize.everything(db, user)
+  spec book = summarize.everything(db, user, seoul.date(now))
   match secret {
     :terms(id, row) if is_outsider(user, db, id) => db.terms.put(id, row)
     :line(id, line_id, row) if is_outsider(user, db, id) => db.history.put((id, line_id), row)
@@ -76,7 +81,7 @@ fn hides<T: Owned, E>(
   }
 
   after = outcome(() => ask(db))
-  prove identical(book, summarize.everything(db, user))
+  prove identical(book, summarize.everything(db, user, seoul.date(now)))
   proof_only(identical(before, after))
 }
 

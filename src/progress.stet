@@ -4,6 +4,7 @@ import time
 import server/backend { Tx, User }
 import server/private_rows { Private }
 import ../share/inputs { Note }
+import ../share/rights { Right }
 import ../share/seoul
 import ../share/stages { Stage }
 import ../share/summaries { Standing }
@@ -28,20 +29,21 @@ export mutation move(
     fail calls.forbidden("Only a rights director can sign or revert a deal.")
   }
 
-  summarize.check_seen(db, user, seen)
+  today = seoul.date(tx.now)
+  summarize.check_seen(db, user, today, seen)
   if stage == saved.stage { return }
 
-  if saved.stage is :closed { negotiations.check_is_worth_opening(db, id, saved) }
+  if saved.stage is :closed { negotiations.check_is_worth_opening(db, id, saved, today) }
   if stage is :ready {
-    check_can_be_signed(db, saved, access.own_terms(db, user, id))
+    check_can_be_signed(saved, db.sold(saved.novel_id, today), access.own_terms(db, user, id))
   }
 
   db.negotiations.put(id, Negotiation { ..saved, stage })
   history.record(edit db, edit tx, id, describe_move(saved.stage, stage), note: note)
 }
 
-fn check_can_be_signed(db: State, saved: Negotiation, terms: Terms) {
-  if not saved.is_up_to_date(db.sold(saved.novel_id)) or saved.proposal().is_empty() {
+fn check_can_be_signed(saved: Negotiation, sold: [Right], terms: Terms) {
+  if not saved.is_up_to_date(sold) or saved.proposal().is_empty() {
     fail calls.invalid("What's on the table has changed, so call {saved.buyer} back first.")
   }
 

@@ -50,7 +50,7 @@ pub State is saved_state.Stored {
 
     is_exact = negotiations.all_changes(
       before.negotiations,
-      (_, was, now) => before.is_narrowed_exactly(was, now),
+      (_, was, now) => before.is_narrowed_exactly(was, now, today),
     )
     kept_narrowing =
       tx.keeps_rule("a narrowed proposal is just what's requested and unsold", is_exact)
@@ -63,14 +63,14 @@ pub State is saved_state.Stored {
 
     is_agreed = negotiations.all_changes(
       before.negotiations,
-      (id, _, _) => after.is_ready_as_agreed(before, id),
-    ) and terms.all_changes(before.terms, (id, _, _) => after.is_ready_as_agreed(before, id))
+      (id, _, _) => after.is_ready_as_agreed(before, id, today),
+    ) and terms.all_changes(before.terms, (id, _, _) => after.is_ready_as_agreed(before, id, today))
     kept_agreement = tx.keeps_rule("what's ready to sign is what the buyer agreed to", is_agreed)
     proved require kept_agreement
 
     is_in_order = negotiations.all_changes(
       before.negotiations,
-      (_, was, now) => before.is_signed_properly(actor, was, now),
+      (_, was, now) => before.is_signed_properly(actor, was, now, today),
     )
     kept_signing =
       tx.keeps_rule("a director signs, and only what's ready and up to date", is_in_order)
@@ -91,7 +91,7 @@ pub State is saved_state.Stored {
 
     is_final = negotiations.all_changes(
       before.negotiations,
-      (_, was, now) => actor.leaves_deal_alone(was, now),
+      (_, was, now) => actor.leaves_deal_alone(was, now, today),
     )
       and terms.all_changes(
         before.terms,
@@ -113,7 +113,7 @@ pub State is saved_state.Stored {
     proved require kept_namings
 
     is_unclaimed =
-      novels.all_changes(before.novels, (id, _, novel) => after.is_free_to_list(id, novel))
+      novels.all_changes(before.novels, (id, _, novel) => after.is_free_to_list(id, novel, today))
     kept_titles = tx.keeps_rule("no novel is listed as what another was sold as", is_unclaimed)
     proved require kept_titles
 
@@ -191,18 +191,19 @@ spec fn State.sells_nothing_twice(self) -> Bool {
   every id: Text, other_id: Text { not @is_clash(id, other_id) }
 }
 
-// Whether these are two deals that have both bought some right to the same novel.
+// Whether these are two deals that have both bought some right to the same novel, for some day.
 pub spec fn State.is_clash(self, id: Str, other_id: Str) -> Bool {
   id != other_id
     and @negotiations.row(id) is some(deal)
     and @negotiations.row(other_id) is some(other)
     and deal.novel_id == other.novel_id
+    and deal.shares_a_day_with(other)
     and any right: Right { deal.bought().has(right) and other.bought().has(right) }
 }
 
 pub proof fn a_new_book_sells_nothing_twice() { claim State {}.sells_nothing_twice() }
 
-// Whether no other deal has any right that this one has bought.
+// Whether no other deal has any right that this one has bought, on any of its days.
 fn State.is_exclusive(self, id: Str) -> Bool {
   claim result == every other_id: Text { not @is_clash(id, other_id) }
 
@@ -213,7 +214,9 @@ fn State.is_exclusive(self, id: Str) -> Bool {
 }
 
 fn State.has_any_of(self, id: Str, deal: Negotiation) -> Bool {
-  @negotiations.get(id) is some(other) and rights.overlap(deal.bought(), other.bought())
+  @negotiations.get(id) is some(other)
+    and deal.shares_a_day_with(other)
+    and rights.overlap(deal.bought(), other.bought())
 }
 
 // ## What a deal was signed as
@@ -224,10 +227,11 @@ fn State.keeps_namings(self, before: State, novel_id: Str) -> Bool {
 }
 
 // The catalog's unique index covers the novels that haven't been retitled.
-fn State.is_free_to_list(self, id: Str, listed: Novel?) -> Bool {
+fn State.is_free_to_list(self, id: Str, listed: Novel?, today: Date) -> Bool {
   novel = listed else return true
   (by_title, by_korean_title) = identities(novel.naming())
-  @other_novel_sold_as(by_title, id) is none and @other_novel_sold_as(by_korean_title, id) is none
+  @other_novel_sold_as(by_title, id, today) is none
+    and @other_novel_sold_as(by_korean_title, id, today) is none
 }
 
 // ## The other rules
@@ -260,12 +264,12 @@ fn State.is_agent_of(self, actor: Actor, id: Str) -> Bool {
   @negotiations.get(id) is some(negotiation) and negotiation.agent_id == actor.id
 }
 
-fn State.is_narrowed_exactly(self, was: Negotiation?, now: Negotiation?) -> Bool {
+fn State.is_narrowed_exactly(self, was: Negotiation?, now: Negotiation?, today: Date) -> Bool {
   edited = now else return true
   saved = was else return edited.ruled_out.is_empty()
   is_new_request(saved, edited)
     or edited.ruled_out == saved.ruled_out
-    or edited.is_up_to_date(@sold(edited.novel_id))
+    or edited.is_up_to_date(@sold(edited.novel_id, today))
 }
 
 fn is_new_request(saved: Negotiation, edited: Negotiation) -> Bool {
@@ -286,7 +290,7 @@ fn keeps_what_was_heard(was: Negotiation?, now: Negotiation?) -> Bool {
 
 // It comes to the desk with an advance and no call-back due, and stays there only while the buyer,
 // the rights, the money and the term stay the same.
-fn State.is_ready_as_agreed(self, before: State, id: Str) -> Bool {
+fn State.is_ready_as_agreed(self, before: State, id: Str, today: Date) -> Bool {
   now = @negotiations.get(id) else return true
   if now.stage is not :ready { return true }
   if before.negotiations.get(id) is some(was) and was.stage is :ready {
@@ -294,7 +298,7 @@ fn State.is_ready_as_agreed(self, before: State, id: Str) -> Bool {
       and @offer(id) == before.offer(id)
   }
 
-  @offer(id).0 is not none and not now.needs_call_back(before.sold(now.novel_id))
+  @offer(id).0 is not none and not now.needs_call_back(before.sold(now.novel_id, today))
 }
 
 // This, `may_write` and `is_written_at` open anyone's rows, so main.stet lets only the rules call
@@ -305,7 +309,13 @@ fn State.offer(self, id: Str) -> (Dollars?, Percent?, Months?) {
   (terms.advance, terms.royalty, terms.months)
 }
 
-fn State.is_signed_properly(self, actor: Actor, was: Negotiation?, now: Negotiation?) -> Bool {
+fn State.is_signed_properly(
+  self,
+  actor: Actor,
+  was: Negotiation?,
+  now: Negotiation?,
+  today: Date,
+) -> Bool {
   deal = now else return true
   if not deal.stage.was_signed() { return true }
   saved = was else return false
@@ -313,7 +323,7 @@ fn State.is_signed_properly(self, actor: Actor, was: Negotiation?, now: Negotiat
 
   actor.is_director
     and saved.stage is :ready
-    and not saved.needs_call_back(@sold(saved.novel_id))
+    and not saved.needs_call_back(@sold(saved.novel_id, today))
     and deal == Negotiation { ..saved, stage: :signed, signature: deal.signature, span: deal.span }
     and deal.signature?.director_id == actor.id
 }
@@ -336,10 +346,10 @@ fn Actor.keeps_sender(self, was: Negotiation?, now: Negotiation?) -> Bool {
   edited.stage is not :ready or edited.agent_id == @id
 }
 
-fn Actor.leaves_deal_alone(self, was: Negotiation?, now: Negotiation?) -> Bool {
+fn Actor.leaves_deal_alone(self, was: Negotiation?, now: Negotiation?, today: Date) -> Bool {
   deal = was else return true
   if not deal.stage.was_signed() or now == deal { return true }
-  @is_director and now == Negotiation { ..deal, stage: :reverted }
+  @is_director and deal.is_binding(today) and now == Negotiation { ..deal, stage: :reverted }
 }
 
 pub fn State.was_signed(self, id: Str) -> Bool {

@@ -109,30 +109,33 @@ pub type State {
 
 pub State is store.Tables
 
-// The rights to a novel that signed deals hold. The deals are the only record of that.
-pub fn State.sold(self, novel_id: Str) -> List<Right> {
-  claim every right: Right { result.has(right) == @is_sold(novel_id, right) }
+// The rights to a novel that deals hold, or have reserved. The deals are the only record of that.
+pub fn State.sold(self, novel_id: Str, today: Date) -> List<Right> {
+  claim every right: Right { result.has(right) == @is_sold(novel_id, right, today) }
 
   ids = @negotiations.all_with_key(it => it.novel, novel_id).keys()
   var sold = List<Right>()
   for done, id in ids {
     invariant every right: Right {
-      sold.has(right) == any i in 0..done { @has_bought(ids[i], novel_id, right) }
+      sold.has(right) == any i in 0..done { @has_bought(ids[i], novel_id, right, today) }
     }
 
     deal = @negotiations.get(id) else panic("it's in the index")
-    sold.append(deal.bought())
+    if deal.is_binding(today) { sold.append(deal.bought()) }
   }
 
   sold
 }
 
-pub spec fn State.is_sold(self, novel_id: Str, right: Right) -> Bool {
-  any id: Text { @has_bought(id, novel_id, right) }
+pub spec fn State.is_sold(self, novel_id: Str, right: Right, today: Date) -> Bool {
+  any id: Text { @has_bought(id, novel_id, right, today) }
 }
 
-spec fn State.has_bought(self, id: Str, novel_id: Str, right: Right) -> Bool {
-  @negotiations.row(id) is some(deal) and deal.novel_id == novel_id and deal.bought().has(right)
+spec fn State.has_bought(self, id: Str, novel_id: Str, right: Right, today: Date) -> Bool {
+  @negotiations.row(id) is some(deal)
+    and deal.novel_id == novel_id
+    and deal.is_binding(today)
+    and deal.bought().has(right)
 }
 
 // Returns none for a negotiation that hasn't been signed.
@@ -142,16 +145,18 @@ pub fn State.signed_as(self, id: Str) -> Naming? {
   @former_namings.get(id) else (try @novels.get(deal.novel_id)).naming()
 }
 
-// Finds a novel, other than this one, that was retitled after a deal in force was signed under this
+// Finds a novel, other than this one, that was retitled after a binding deal was signed under this
 // identity.
-pub fn State.other_novel_sold_as(self, known_as: Identity, novel_id: Str) -> Text? {
-  claim (result is none) == every id: Text { not @holds_against(id, known_as, novel_id) }
+pub fn State.other_novel_sold_as(self, known_as: Identity, novel_id: Str, today: Date) -> Text? {
+  claim (result is none) == every id: Text { not @holds_against(id, known_as, novel_id, today) }
 
   ids = @former_namings.all_with_key(it => it.identity, known_as).keys()
   for done, id in ids {
-    invariant every i in 0..done { not @holds_against(ids[i], known_as, novel_id) }
+    invariant every i in 0..done { not @holds_against(ids[i], known_as, novel_id, today) }
 
-    if @negotiations.get(id) is some(deal) and deal.stage is :signed and deal.novel_id != novel_id {
+    if @negotiations.get(id) is some(deal)
+        and deal.is_binding(today)
+        and deal.novel_id != novel_id {
       return deal.novel_id
     }
   }
@@ -160,9 +165,15 @@ pub fn State.other_novel_sold_as(self, known_as: Identity, novel_id: Str) -> Tex
 }
 
 // Whether the deal `id` is one that `other_novel_sold_as` looks for.
-pub spec fn State.holds_against(self, id: Str, known_as: Identity, novel_id: Str) -> Bool {
+pub spec fn State.holds_against(
+  self,
+  id: Str,
+  known_as: Identity,
+  novel_id: Str,
+  today: Date,
+) -> Bool {
   @negotiations.row(id) is some(deal)
-    and deal.stage is :signed
+    and deal.is_binding(today)
     and deal.novel_id != novel_id
     and @former_namings.row(id) is some(naming)
     and has_identity(naming, known_as)

@@ -286,7 +286,7 @@ test "no right is sold twice, even by two signings that would each do alone" {
   }
 
   saved_state.run_rules(before, after, edit tx)
-  is_french_sold = after.sold("tower").has(Right { language: :french, format: :comics })
+  is_french_sold = after.sold("tower", today).has(Right { language: :french, format: :comics })
   expect tx.broken_rule?.text()
     == if is_french_sold { none } else { some("no right is sold twice") }
 }
@@ -301,6 +301,39 @@ test "a deal never changes, unless a director reverts it" {
   expect changing("dana", "deal", it => Negotiation { ..it, agent_id: "joon" }) == rule
   expect changing("mina", "deal", it => Negotiation { ..it, requested: all_english }) == rule
   expect repricing("mina", "deal") == rule
+}
+
+// Has the sample's deal end on that day.
+fn end_deal(edit current: State, last: Date) {
+  _ = current.negotiations.update("deal", it => { it.span = Span { first: day(-400), last } })
+}
+
+test "a deal's rights and titles are its own through its last day, and it can be reverted until then" {
+  last = day(each(-1, 0))
+  has_expired = last < today
+  expect verdict_after(
+    current => end_deal(edit current, last),
+    "dana",
+    current => save(edit current, "dana", "late", it => signed(it, "dana")),
+  ) == allowed_if(has_expired, "a director signs, and only what's ready and up to date")
+  expect verdict_after(
+    current => end_deal(edit current, last),
+    "dana",
+    current => save(edit current, "dana", "deal", it => Negotiation { ..it, stage: :reverted }),
+  ) == allowed_if(not has_expired, "a deal never changes, unless a director reverts it")
+  expect verdict_after(current => end_deal(edit current, last), "dana", current => {
+    current.novels.put("tower", Novel { ..ninth_tower, title: "Winter Court" })
+    current.former_namings.put("deal", ninth_tower.naming())
+    current.novels.put("again", ninth_tower)
+  }) == allowed_if(has_expired, "no novel is listed as what another was sold as")
+}
+
+test "two deals for a right clash just if they share a day" {
+  last = day(each(-1, 0, 1))
+  var book = sample_state()
+  end_deal(edit book, last)
+  book.negotiations.put("late", signed(ready("joon", all_english), "dana"))
+  expect book.is_exclusive(each("deal", "late")) == (last < today)
 }
 
 test "a deal keeps the titles and author that it was signed under" {

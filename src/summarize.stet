@@ -1,5 +1,6 @@
 // Turns saved negotiations into what one user is shown of them.
 import calls { Seen }
+import time { Date }
 import server/backend { User }
 import ../share/rights { Right }
 import ../share/summaries { ShownTerms, Standing, Summary }
@@ -10,19 +11,20 @@ import ./state { State }
 
 // What a summary has to say, in terms of the saved rows alone. The grids, the desks and the script
 // for a call-back are all drawn from these fields.
-pub spec fn is_true(db: State, user: User, shown: Summary) -> Bool {
+pub spec fn is_true(db: State, user: User, today: Date, shown: Summary) -> Bool {
   db.negotiations.row(shown.id) is some(saved)
     and (shown.novel_id, shown.buyer, shown.stage) == (saved.novel_id, saved.buyer, saved.stage)
     and shown.requested == saved.requested
+    and shown.status == saved.status(today)
     and shown.is_mine == (saved.agent_id == user.id)
-    and shown.needs_call_back == is_owed_call(db, saved)
+    and shown.needs_call_back == is_owed_call(db, today, saved)
     and every right: Right {
       shown.proposal.has(right) == was_proposed(saved, right)
         and shown.on_table.has(right)
           == if saved.stage is :signed | :reverted {
             was_proposed(saved, right)
           } else {
-            is_left(db, saved, right)
+            is_left(db, today, saved, right)
           }
     }
 }
@@ -31,20 +33,21 @@ spec fn was_proposed(saved: Negotiation, right: Right) -> Bool {
   saved.requested.has(right) and not saved.ruled_out.has(right)
 }
 
-spec fn is_left(db: State, saved: Negotiation, right: Right) -> Bool {
-  saved.requested.has(right) and not db.is_sold(saved.novel_id, right)
+spec fn is_left(db: State, today: Date, saved: Negotiation, right: Right) -> Bool {
+  saved.requested.has(right) and not db.is_sold(saved.novel_id, right, today)
 }
 
 // What the buyer can have differs from what they were last told, or nothing is left.
-pub spec fn is_owed_call(db: State, saved: Negotiation) -> Bool {
+pub spec fn is_owed_call(db: State, today: Date, saved: Negotiation) -> Bool {
   saved.stage is :inquiry | :negotiating | :ready
-    and ((any right: Right { was_proposed(saved, right) != is_left(db, saved, right) })
-      or (every right: Right { not is_left(db, saved, right) }))
+    and ((any right: Right {
+      was_proposed(saved, right) != is_left(db, today, saved, right)
+    }) or (every right: Right { not is_left(db, today, saved, right) }))
 }
 
-pub fn one(db: State, user: User, id: Str) -> Summary {
+pub fn one(db: State, user: User, today: Date, id: Str) -> Summary {
   claim succeeds == db.negotiations.has(id)
-  claim if succeeds { result.id == id and is_true(db, user, result) }
+  claim if succeeds { result.id == id and is_true(db, user, today, result) }
   claim if succeeds {
     terms = access.terms(db, user, id)
     result.terms?.advance == terms?.advance
@@ -53,25 +56,33 @@ pub fn one(db: State, user: User, id: Str) -> Summary {
   }
 
   saved = access.negotiation(db, id)
-  with_terms(db, user, public_summary(db, user, id, saved, db.sold(saved.novel_id)))
+  with_terms(db, user, public_summary(db, user, today, id, saved, db.sold(saved.novel_id, today)))
 }
 
 // Gives the oldest first.
-pub fn for_novel(db: State, user: User, novel_id: Str) -> List<Summary> {
-  claim lists_novel(db, user, novel_id, result)
+pub fn for_novel(db: State, user: User, today: Date, novel_id: Str) -> List<Summary> {
+  claim lists_novel(db, user, today, novel_id, result)
 
-  public_for_novel(db, user, novel_id).map(shown => with_terms(db, user, shown))
+  public_for_novel(db, user, today, novel_id).map(shown => with_terms(db, user, shown))
 }
 
-pub fn everything(db: State, user: User) -> List<Summary> {
-  claim lists_book(db, user, result)
+pub fn everything(db: State, user: User, today: Date) -> List<Summary> {
+  claim lists_book(db, user, today, result)
 
-  public_everything(db, user).map(shown => with_terms(db, user, shown))
+  public_everything(db, user, today).map(shown => with_terms(db, user, shown))
 }
 
 // Each of the novel's negotiations is there once, and nothing else is.
-pub spec fn lists_novel(db: State, user: User, novel_id: Str, list: [Summary]) -> Bool {
-  (every shown in list { shown.novel_id == novel_id and is_true(db, user, shown) })
+pub spec fn lists_novel(
+  db: State,
+  user: User,
+  today: Date,
+  novel_id: Str,
+  list: [Summary],
+) -> Bool {
+  (every shown in list {
+    shown.novel_id == novel_id and is_true(db, user, today, shown)
+  })
     and (every id: Text {
       if db.negotiations.row(id)?.novel_id == novel_id {
         any shown in list { shown.id == id }
@@ -82,8 +93,8 @@ pub spec fn lists_novel(db: State, user: User, novel_id: Str, list: [Summary]) -
     }
 }
 
-pub spec fn lists_book(db: State, user: User, list: [Summary]) -> Bool {
-  (every shown in list { is_true(db, user, shown) }) and every id: Text {
+pub spec fn lists_book(db: State, user: User, today: Date, list: [Summary]) -> Bool {
+  (every shown in list { is_true(db, user, today, shown) }) and every id: Text {
     if db.negotiations.row(id) is some(saved) and db.novels.has(saved.novel_id) {
       any shown in list { shown.id == id }
     }
@@ -91,8 +102,8 @@ pub spec fn lists_book(db: State, user: User, list: [Summary]) -> Bool {
 }
 
 // Refuses a decision that was made on a screen that's out of date.
-pub fn check_seen(db: State, user: User, seen: Seen<Standing>) {
-  seen.check_unchanged(one(db, user, seen.value.id).standing())
+pub fn check_seen(db: State, user: User, today: Date, seen: Seen<Standing>) {
+  seen.check_unchanged(one(db, user, today, seen.value.id).standing())
 }
 
 fn with_terms(db: State, user: User, shown: Summary) -> Summary {
@@ -111,23 +122,23 @@ fn with_terms(db: State, user: User, shown: Summary) -> Summary {
 // ## What everyone may see
 // These never read the terms, which lets privacy.stet prove that no list depends on them.
 
-pub fn public_for_novel(db: State, user: User, novel_id: Str) -> List<Summary> {
-  claim lists_novel(db, user, novel_id, result)
+pub fn public_for_novel(db: State, user: User, today: Date, novel_id: Str) -> List<Summary> {
+  claim lists_novel(db, user, today, novel_id, result)
 
-  sold = db.sold(novel_id)
+  sold = db.sold(novel_id, today)
   rows = db.negotiations.all_with_key(it => it.novel, novel_id).to_list()
-  rows.map(((id, saved)) => public_summary(db, user, id, saved, sold))
+  rows.map(((id, saved)) => public_summary(db, user, today, id, saved, sold))
 }
 
 // Gives them novel by novel, so that each one's sales are only added up once.
-fn public_everything(db: State, user: User) -> List<Summary> {
-  claim lists_book(db, user, result)
+fn public_everything(db: State, user: User, today: Date) -> List<Summary> {
+  claim lists_book(db, user, today, result)
 
   novel_ids = db.novels.all().keys()
-  list = novel_ids.flat_map(novel_id => public_for_novel(db, user, novel_id))
+  list = novel_ids.flat_map(novel_id => public_for_novel(db, user, today, novel_id))
   prove every novel_id: Text { novel_ids.has(novel_id) == db.novels.has(novel_id) }
   prove every novel_id in novel_ids {
-    every shown in public_for_novel(db, user, novel_id) { list.has(shown) }
+    every shown in public_for_novel(db, user, today, novel_id) { list.has(shown) }
   }
 
   prove every novel_id in novel_ids {
@@ -141,10 +152,17 @@ fn public_everything(db: State, user: User) -> List<Summary> {
   list
 }
 
-fn public_summary(db: State, user: User, id: Str, saved: Negotiation, sold: [Right]) -> Summary {
+fn public_summary(
+  db: State,
+  user: User,
+  today: Date,
+  id: Str,
+  saved: Negotiation,
+  sold: [Right],
+) -> Summary {
   proved require identical(db.negotiations.row(id), some(saved))
-  proved require every right: Right { sold.has(right) == db.is_sold(saved.novel_id, right) }
-  claim result.id == id and is_true(db, user, result)
+  proved require every right: Right { sold.has(right) == db.is_sold(saved.novel_id, right, today) }
+  claim result.id == id and is_true(db, user, today, result)
 
   novel = db.novels.get(saved.novel_id) else panic("no novel leaves the catalog")
   former = db.former_namings.get(id)
@@ -162,6 +180,7 @@ fn public_summary(db: State, user: User, id: Str, saved: Negotiation, sold: [Rig
     needs_call_back: saved.needs_call_back(sold),
     signed_at: saved.signature?.at,
     days: saved.days(),
+    status: saved.status(today),
     signed_as: if former == novel.naming() { none } else { former },
     terms: none,
   }

@@ -10,11 +10,12 @@ table tone(stage: Stage) -> Literal {
   else         => ""
 }
 
-// A call-back hides the stage, since nothing can go on until it's made.
 pub view StageBadge(summary: Summary) {
   if summary.needs_call_back {
-    <span class="badge danger"><Icon name={icons.phone_outgoing}/>"Call back"</span>
+    <span class="badge danger"><Icon name={icons.phone_outgoing}/>{summary.label()}</span>
+  } else if summary.status == :expired {
+    <span class="badge">{summary.label()}</span>
   } else {
-    <span class="badge {tone(summary.stage)}">{summary.stage.label}</span>
+    <span class="badge {tone(summary.stage)}">{summary.label()}</span>
   }
 }

@@ -27,7 +27,7 @@ fn Row.new(summary: Summary) -> Row {
     novel: summary.novel_title,
     rights: summary.describe_rights(),
     agent: summary.agent,
-    status: if summary.needs_call_back { "Call back" } else { summary.stage.label },
+    status: summary.label(),
     advance: summary.terms?.advance,
   }
 }

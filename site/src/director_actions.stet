@@ -40,7 +40,7 @@ pub view DirectorActions(summary: Summary, beside: List<Summary>) {
       "Sign the deal"
     </button>
   }
-  if summary.stage is :signed {
+  if summary.is_binding() {
     <button on.click={@is_reverting = true}>"Revert the deal"</button>
   }
 
@@ -70,7 +70,7 @@ pub view DirectorActions(summary: Summary, beside: List<Summary>) {
       on.accept={await Server.deals.revert(@decision.seen, remark(value))}
       on.close={@is_reverting = false}
     >
-      "This puts {summary.describe_rights()} up for sale again, and can't be undone. Do it only if the deal was signed in error or has ended."
+      "This puts {summary.describe_rights()} up for sale again, and can't be undone. Do it only if the deal was signed in error or has ended early."
     </ReasonDialog>
   }
 }

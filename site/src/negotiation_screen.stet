@@ -37,7 +37,7 @@ view NegotiationScreen(id: Text) at "/negotiations/{id}" in Shell {
     if summary.is_mine { <AgentActions summary={summary}/> }
     if @is_director { <DirectorActions summary={summary} beside={@beside}/> }
   </header>
-  if summary.stage.is_open or summary.stage is :signed { <Steps stage={summary.stage}/> }
+  if summary.stage.is_open or summary.is_binding() { <Steps stage={summary.stage}/> }
   <div class="with-aside">
     <div class="stack">
       if summary.needs_call_back { <CallBackCard summary={summary}/> }
@@ -86,17 +86,17 @@ view CallBackCard(summary: Summary) {
   </section>
 }
 
-table rights_heading(stage: Stage) -> Str {
-  :signed   => "Exclusive rights"
-  :reverted => "What the deal had"
-  :closed   => "What they asked for"
-  else      => "Still on the table"
+table rights_heading(stage: Stage, is_binding: Bool) -> Str {
+  :signed              | true => "Exclusive rights"
+  :signed or :reverted | _    => "What the deal had"
+  :closed              | _    => "What they asked for"
+  _                    | _    => "Still on the table"
 }
 
 view RightsCard(summary: Summary, beside: List<Summary>) {
   <section class="card stack own-rights">
     <hgroup>
-      <h2>{rights_heading(summary.stage)}</h2>
+      <h2>{rights_heading(summary.stage, summary.is_binding())}</h2>
       <p class="sentence">{summary.describe_rights()}</p>
     </hgroup>
     <RequestGrid summary={summary} contested={Market(beside).contested}/>

@@ -83,8 +83,11 @@ view AllGroups(negotiations: List<Summary>, on.suppose: Text) {
     negotiations={negotiations.filter(it => it.stage.is_open)}
     on.suppose={on.suppose(value)}
   />
-  <Group title="Deals" negotiations={negotiations.filter(it => it.stage is :signed)}/>
-  <Group title="Ended" negotiations={negotiations.filter(it => it.stage is :closed | :reverted)}/>
+  <Group title="Deals" negotiations={negotiations.filter(it => it.is_binding())}/>
+  <Group
+    title="Ended"
+    negotiations={negotiations.filter(it => not it.stage.is_open and not it.is_binding())}
+  />
 }
 
 view RightGroups(right: Right, negotiations: List<Summary>, on.suppose: Text) {

@@ -12,6 +12,7 @@ table Fate  | label: Str     | look: Literal {
   doomed    | "Would lose"   | "is-lost"
   gone      | "Lost earlier" | "is-gone"
   bought    | "Bought"       | "is-sold"
+  expired   | "Expired"      | "is-gone"
   dropped   | "Dropped"      | "is-gone"
 }
 
@@ -29,7 +30,11 @@ pub view RequestGrid(summary: Summary, contested: List<Right> = []) {
   <Grid summary={summary}>
     view cell(right) {
       found = fate_of(summary.stage, summary.proposal.has(right), summary.on_table.has(right))
-      <Cell fate={if found is :kept and contested.has(right) { :contested } else { found }}/>
+      match found {
+        :kept if contested.has(right) => <Cell fate={:contested}/>
+        :bought if summary.status == :expired => <Cell fate={:expired}/>
+        else => <Cell fate={found}/>
+      }
     }
   </Grid>
 }

@@ -1,0 +1,126 @@
+// What happens as a deal's last day comes and goes.
+import calls { Edit }
+import test_tabs { BrowserTab, css }
+import server/scenarios { becomes_true, kill, start, wait }
+import ../share/market { Market }
+import ../share/rights { Right }
+import ./deals
+import ./main { play }
+import ./negotiation_screen { own_grid }
+import ./negotiations { Interest }
+import ./novels { Novel, add_novel }
+import ./office {
+  Office, asking, events, look_up, move_to, narrow, open_office, set_clock, sign, standing,
+}
+
+with scenarios, test_tabs
+
+pub const thai_audio = Right { language: :thai, format: :audio }
+pub const japanese_audio = Right { language: :japanese, format: :audio }
+pub const english_comics = Right { language: :english, format: :comics }
+
+pub data Buyers { lantern: Text, crane: Text, siam: Text }
+
+// Mina's Lantern has Thai and Japanese audio from March 1 to August 31, 2027. Joon's Crane asked
+// for Thai audio too, and is ready to sign for English comics. His Siam wanted just that, and is
+// closed.
+pub fn lantern_book() -> (Office, Buyers) {
+  office = open_office()
+  crane =
+    office.record(office.joon, Interest { buyer: "Crane", requested: [thai_audio, english_comics] })
+  siam = office.record(office.joon, asking("Siam", [:thai], [:audio]))
+  lantern = office.ready(office.mina, Interest {
+    ..asking("Lantern", [:thai, :japanese], [:audio], advance: 9_000),
+    contact: "Ploy",
+    royalty: 7,
+    months: 6,
+  })
+
+  sign(office.director, lantern)
+  narrow(office.joon, crane)
+  move_to(office.joon, crane, :ready)
+  move_to(office.joon, siam, :closed)
+  (office, Buyers { lantern, crane, siam })
+}
+
+pub fn market_of(office: Office) -> Market {
+  Market(office.joon.send(Server.novels.board(office.novel_id)).negotiations)
+}
+
+pub fn revert(office: Office, id: Str) {
+  office.director.send(Server.deals.revert(standing(office.director, id), "Unpaid."))
+}
+
+test "a deal expires at the midnight after its last day, even if the server was stopped" {
+  play(() => {
+    var (office, buyers) = lantern_book()
+    Buyers { lantern, crane, siam } = buyers
+    office.skip_to("2027-08-31 23:59")
+    expect market_of(office).sold == [japanese_audio, thai_audio]
+    expect not look_up(office.joon, crane).needs_call_back
+    expect move_to(office.joon, siam, :inquiry) fails e and e.message.contains("have been sold")
+    histories = [lantern, crane, siam].map(id => events(office.director, id))
+
+    is_stopped = each(false, true)
+    if is_stopped { kill() }
+    set_clock("2027-09-01 00:00")
+    if is_stopped { start([]) }
+    expect look_up(office.joon, lantern).status == :expired
+    expect market_of(office)
+      == Market { sold: [], contested: [], wanted: [english_comics, thai_audio] }
+    due = look_up(office.joon, crane)
+    expect due.needs_call_back and due.on_table == [english_comics, thai_audio]
+    expect sign(office.director, crane) fails e and e.message.contains("needs a call-back")
+    expect revert(office, lantern) fails e and e.message.contains("has expired")
+    expect [lantern, crane, siam].map(id => events(office.director, id)) == histories
+
+    expect look_up(office.joon, siam).stage is :closed
+    move_to(office.joon, siam, :ready)
+  })
+}
+
+test "open pages catch up with midnight" {
+  play(() => {
+    var (office, buyers) = lantern_book()
+    office.skip_to("2027-08-31 23:59")
+    deal = office.director.open_tab("/negotiations/{buyers.lantern}")
+    (desk, novel) = (office.joon.open_tab("/"), office.mina.open_tab("/novels/{office.novel_id}"))
+    expect deal.is_visible("Revert the deal") and desk.count(css("#call-backs li")) == 0
+
+    wait(65s)
+    expect deal.texts(css("hgroup .badge")) == ["Expired"]
+      and not deal.is_visible("Revert the deal")
+    expect own_grid(deal) == ["Japanese – – Expired", "Thai – – Expired"]
+    expect desk.texts(css("#call-backs .script"))
+      == ["Back on the table audio in Thai Propose comics in English; audio in Thai"]
+    expect desk.texts(css("nav .badge")) == ["1"]
+    expect novel.texts(css(".tally > span")) == ["0 sold", "0 contested", "48 free", "(2 wanted)"]
+    expect novel.texts(css("aside h3, aside .buyer"))
+      == ["In talks", "Crane", "Ended", "Siam", "Lantern"]
+  })
+}
+
+test "expiry frees a deal's titles" {
+  play(() => {
+    var (office, _) = lantern_book()
+    was = office.director.send(Server.novels.board(office.novel_id)).novel
+    retitling = Edit.of(was, Novel { ..was, title: "Winter Court" })
+    _ = office.director.send(Server.novels.update(office.novel_id, retitling))
+    office.skip_to("2027-08-31 23:59")
+    expect add_novel(office.director, was.title) fails e and e.message.contains("Winter Court")
+    set_clock("2027-09-01 00:00")
+    _ = add_novel(office.director, was.title)
+  })
+}
+
+test "a deal with no end never expires, and can still be reverted" {
+  play(() => {
+    var office = open_office()
+    id = office.ready(office.mina, asking("Lantern", [:thai], [:audio]))
+    sign(office.director, id)
+    office.skip_to("2099-01-01 00:00")
+    expect look_up(office.joon, id).status == :in_force and market_of(office).sold == [thai_audio]
+    revert(office, id)
+    expect market_of(office).sold.is_empty()
+  })
+}
