@@ -9,7 +9,8 @@ import ./stages { Stage }
 // `on_table` is what a deal bought, or else the requested rights that are unsold. `proposal` is
 // what the buyer last heard. `signed_as` is none unless it's a deal whose novel now goes by other
 // titles or another author. `days` is none until it's signed, and `status` is none unless its stage
-// is `:signed`. `terms` is none for someone who may not see them.
+// is `:signed`. `would_start` is its first day if it's signed now. `terms` is none for someone who
+// may not see them.
 pub data Summary {
   key id: Text,
   novel_id: Text,
@@ -25,6 +26,7 @@ pub data Summary {
   signed_at: Moment?,
   days: Span?,
   status: DealStatus?,
+  would_start: time.Date,
   signed_as: Naming?,
   terms: ShownTerms?,
 }
@@ -97,11 +99,18 @@ pub fn Summary.rivals(self, others: [Summary]) -> List<Summary> {
   )
 }
 
+// Returns none if all there is to tell the director is "No end", which midnight doesn't change.
+pub fn Summary.days_if_signed(self) -> Span? { Span(@would_start, try @terms?.months) }
+
 // What a director weighs before signing. A rival that appears or raises its bid stops the pen.
-pub data Signing { deal: Standing, rivals: List<Standing> }
+pub data Signing { deal: Standing, days: Span?, rivals: List<Standing> }
 
 pub fn Summary.signing(self, others: [Summary]) -> Signing {
-  Signing { deal: @standing(), rivals: @rivals(others).map(rival => rival.standing()) }
+  Signing {
+    deal: @standing(),
+    days: @days_if_signed(),
+    rivals: @rivals(others).map(rival => rival.standing()),
+  }
 }
 
 // Says what an open negotiation can still have, what a deal bought, or what a closed one asked for.

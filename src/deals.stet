@@ -31,6 +31,12 @@ export mutation sign(user: User, edit db: State, edit tx: Tx, seen: Seen<Signing
       and terms?.months == seen.value.deal.months
   }
 
+  // It runs for the days that the screen showed, or has no end if that showed none.
+  claim if succeeds {
+    db.negotiations.row(seen.value.deal.id)?.span is some(span)
+      and if seen.value.days is some(shown) { span == shown } else { span.last is none }
+  }
+
   (id, today) = (seen.value.deal.id, seoul.date(tx.now))
   saved = access.negotiation_to_decide(db, tx, id)
   check_can_sign(saved, db.sold(saved.novel_id, today))
@@ -43,7 +49,7 @@ export mutation sign(user: User, edit db: State, edit tx: Tx, seen: Seen<Signing
   prove every right in saved.proposal() { not db.is_sold(saved.novel_id, right, today) }
 
   signature = Signature { director_id: tx.user_id, at: tx.now }
-  span = Span(today, deal.terms?.months)
+  span = Span(deal.would_start, deal.terms?.months)
   db.negotiations.put(id, Negotiation { ..saved, stage: :signed, signature, span })
   record_sale(edit db, edit tx, deal, others)
 

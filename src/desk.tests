@@ -97,6 +97,7 @@ test "a desk's shortcut finds the rivals that a full search does" (wishes: [(Boo
       signed_at: none,
       days: none,
       status: none,
+      would_start: time.date(Moment.epoch()),
       signed_as: none,
       terms: none,
     })

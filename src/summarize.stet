@@ -16,6 +16,7 @@ pub spec fn is_true(db: State, user: User, today: Date, shown: Summary) -> Bool 
     and (shown.novel_id, shown.buyer, shown.stage) == (saved.novel_id, saved.buyer, saved.stage)
     and shown.requested == saved.requested
     and shown.status == saved.status(today)
+    and shown.would_start == today
     and shown.is_mine == (saved.agent_id == user.id)
     and shown.needs_call_back == is_owed_call(db, today, saved)
     and every right: Right {
@@ -181,6 +182,7 @@ fn public_summary(
     signed_at: saved.signature?.at,
     days: saved.days(),
     status: saved.status(today),
+    would_start: today,
     signed_as: if former == novel.naming() { none } else { former },
     terms: none,
   }

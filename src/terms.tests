@@ -1,9 +1,12 @@
 // A negotiation's term, and the days that a deal is signed for.
 import test_tabs { css }
-import server/scenarios
+import time
+import server/scenarios { wait }
+import ./deals
 import ./main { play }
 import ./negotiations { Interest }
-import ./office { asking, events, look_up, narrow, open_office, sign }
+import ./office { asking, events, look_up, narrow, open_office, set_clock, sign, signing }
+import ../share/inputs
 
 with scenarios, test_tabs
 
@@ -71,5 +74,49 @@ test "a deal starts on the day in Seoul that it's signed, and everyone then sees
     sign(office.director, id)
     expect office.joon.open_tab("/negotiations/{id}").texts(css(".terms > div"))
       == ["Agent Mina", "Signed Mar 15, 2027", "Starts Mar 15, 2027", "Ends Mar 14, 2032"]
+  })
+}
+
+test "a signing that crosses midnight is refused once, unless it has no end" {
+  play(() => {
+    var office = open_office()
+    months: inputs.Months? = each(some(36), none)
+    id = office.ready(office.mina, Interest { ..asking("Lantern", [:thai], [:audio]), months })
+    office.skip_to("2027-03-09 23:59")
+    stale = Server.deals.sign(signing(office.director, id))
+    set_clock("2027-03-10 00:01")
+    if months is none {
+      office.director.send(stale)
+    } else {
+      expect office.director.send(stale) fails e and e.code == "changed_elsewhere"
+      sign(office.director, id)
+    }
+
+    days = look_up(office.joon, id).days else panic("it's signed")
+    expect "{days.first}" == "2027-03-10"
+    expect days.last == if months is none { none } else { time.Date.parse("2030-03-09") }
+  })
+}
+
+test "a director sees both days before signing, and doesn't sign for others" {
+  play(() => {
+    var office = open_office()
+    id = office.ready(office.mina, Interest { ..asking("Lantern", [:thai], [:audio]), months: 36 })
+    office.skip_to("2027-03-09 23:59")
+    expect office.joon.open_tab("/negotiations/{id}").texts(css(".terms > div")) == ["Agent Mina"]
+    tab = office.director.open_tab("/negotiations/{id}")
+    expect tab.texts(css(".if-signed dd")) == ["Mar 9, 2027 to Mar 8, 2030"]
+    tab.click("Sign the deal")
+    expect tab.has_text(css("dialog"), "36-month term. Mar 9, 2027 to Mar 8, 2030.")
+
+    wait(2m)
+    tab.click("Sign")
+    expect look_up(office.mina, id).stage is :ready
+    expect tab.texts(css(".if-signed dd")) == ["Mar 10, 2027 to Mar 9, 2030"]
+    wait(1s)
+    tab.click("Sign the deal")
+    expect tab.has_text(css("dialog"), "Mar 10, 2027 to Mar 9, 2030.")
+    tab.click("Sign")
+    expect tab.texts(css(".starts, .ends")) == ["Starts Mar 10, 2027", "Ends Mar 9, 2030"]
   })
 }

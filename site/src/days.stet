@@ -7,6 +7,12 @@ pub fn describe_end(last: Date?) -> Text {
   if last is some(day) { locale.date(day) } else { "No end" }
 }
 
+// Takes what `Summary.days_if_signed` gives.
+pub fn describe_days(days: Span?) -> Text {
+  span = days else return "No end"
+  "{locale.date(span.first)} to {describe_end(span.last)}"
+}
+
 // These go in a list of facts.
 pub view Days(span: Span) {
   <div class="starts"><dt>"Starts"</dt><dd>{locale.date(span.first)}</dd></div>

@@ -8,6 +8,7 @@ import ../../share/rights
 import ../../share/summaries { Summary }
 import ../../src/deals
 import ../../src/handover
+import ./days { describe_days }
 import ./handover_dialog { HandoverDialog }
 import ./reason_dialog { ReasonDialog }
 
@@ -81,6 +82,7 @@ fn remark(reason: Note) -> Remark {
 
 fn consequences(deal: Summary, beside: [Summary]) -> Text {
   offer = inputs.describe_offer(deal.terms?.advance, deal.terms?.royalty, deal.terms?.months)
+  days = describe_days(deal.days_if_signed())
   rivals = deal.rivals(beside).map(rival => rival.buyer)
   calls_due = if rivals.is_empty() {
     "No other buyer is affected."
@@ -88,5 +90,5 @@ fn consequences(deal: Summary, beside: [Summary]) -> Text {
     "{rights.spoken_list(rivals)} will be due a call-back."
   }
 
-  "They get exclusive rights to {deal.novel_title}: {deal.describe_rights()}. The terms are {offer}. {calls_due}"
+  "They get exclusive rights to {deal.novel_title}: {deal.describe_rights()}. The terms are {offer}. {days}. {calls_due}"
 }

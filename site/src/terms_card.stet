@@ -8,7 +8,7 @@ import ../../share/inputs
 import ../../share/seoul
 import ../../share/summaries { Summary }
 import ../../src/progress
-import ./days { Days }
+import ./days { Days, describe_days }
 
 pub view TermsCard(summary: Summary) {
   <section class="card stack">
@@ -25,6 +25,12 @@ pub view TermsCard(summary: Summary) {
         </div>
         if terms.months is some(count) {
           <div class="whole"><dt>"Term"</dt><dd>{count.with_noun("month", "months")}</dd></div>
+        }
+        if summary.stage is :ready {
+          <div class="whole if-signed">
+            <dt>"If it's signed now"</dt>
+            <dd>{describe_days(summary.days_if_signed())}</dd>
+          </div>
         }
         if not terms.contact.is_blank() {
           <div class="whole"><dt>"Contact"</dt><dd>{terms.contact}</dd></div>
