@@ -1,6 +1,7 @@
 import test_tabs { css }
 import server/scenarios { wait }
 import ./deals
+import ./expiry { lantern_book }
 import ./main { play }
 import ./office { asking, open_office, sign, standing }
 import ./season { full_office }
@@ -38,14 +39,39 @@ test "a deal is dated in Seoul, and the spreadsheet has only the money that one 
 
     tab = office.joon.open_tab("/deals")
     expect tab.texts(css("tbody tr")) == [
-      "Encre The Ninth Tower comics in French Joon Mar 2, 2027 $900",
-      "Lantern The Ninth Tower audio in Thai Mina Mar 1, 2027 Private",
+      "Encre The Ninth Tower comics in French Joon Mar 2, 2027 Mar 2, 2027 No end In force $900",
+      "Lantern The Ninth Tower audio in Thai Mina Mar 1, 2027 Mar 1, 2027 No end In force Private",
     ]
 
     tab.click("Download CSV")
     expect tab.downloads()[0].text().replace("\"", "").lines()[1..] == [
-      "Encre,The Ninth Tower,comics in French,Joon,2027-03-02,900,",
-      "Lantern,The Ninth Tower,audio in Thai,Mina,2027-03-01,,",
+      "Encre,The Ninth Tower,comics in French,Joon,2027-03-02,900,,2027-03-02,No end,In force",
+      "Lantern,The Ninth Tower,audio in Thai,Mina,2027-03-01,,,2027-03-01,No end,In force",
+    ]
+  })
+}
+
+test "an expired deal keeps its money in the ledger, but not its rights, and can be filtered for" {
+  play(() => {
+    var (office, _) = lantern_book()
+    office.skip_to("2027-09-01 00:00")
+    tab = office.director.open_tab("/deals")
+    expect tab.texts(css(".stats > div")) == ["Deals 1", "Rights sold 0", "Advances $9,000"]
+
+    office.sell("Encre", [:french], [:comics])
+    tab.reload()
+    expect tab.texts(css(".stats > div")) == ["Deals 2", "Rights sold 1", "Advances $19,000"]
+    tab.click(css("button:not(th button)", text: "Status"))
+    tab.click(css("label", showing: "Expired"))
+    tab.press("escape")
+    expect tab.texts(css("tbody tr")) == [
+      "Lantern The Ninth Tower audio in Japanese and Thai Mina Mar 1, 2027 Mar 1, 2027 Aug 31, 2027 Expired $9,000",
+    ]
+
+    tab.click("Download CSV")
+    expect tab.downloads()[0].text().replace("\"", "").lines() == [
+      "Buyer,Novel,Rights,Agent,Signed,Advance (USD),Royalty (%),Starts,Ends,Status",
+      "Lantern,The Ninth Tower,audio in Japanese and Thai,Mina,2027-03-01,9000,7.00,2027-03-01,2027-08-31,Expired",
     ]
   })
 }

@@ -5,12 +5,14 @@ import fields
 import icons { Icon }
 import locale
 import time
-import extra/data_table { DataTable }
+import extra/data_table { DataTable, FilterOption }
 import ../../share/inputs { Percent }
 import ../../share/seoul
+import ../../share/spans { DealStatus }
 import ../../share/summaries { Summary }
 import ../../src/account
 import ../../src/negotiations
+import ./days { describe_end }
 import ./layout { Shell }
 
 data Deal {
@@ -18,9 +20,12 @@ data Deal {
   buyer: Text,
   novel: Text,
   rights: Text,
-  cell_count: Int,
+  cells_in_force: Int,
   agent: Text,
   signed: time.Date,
+  starts: time.Date,
+  ends: time.Date?,
+  status: Text,
   advance: Int?,
   royalty: Percent?,
 }
@@ -28,16 +33,19 @@ data Deal {
 Deal is fields.Fields
 
 // A reverted deal is left out, since its rights and its money no longer count.
-fn in_force(summary: Summary) -> Deal? {
-  if summary.stage is not :signed { return none }
+fn as_deal(summary: Summary) -> Deal? {
+  (status, days) = (try summary.status, try summary.days)
   Deal {
     id: summary.id,
     buyer: summary.buyer,
     novel: summary.novel_title,
     rights: summary.describe_rights(),
-    cell_count: summary.on_table.size,
+    cells_in_force: if status is :in_force { summary.on_table.size } else { 0 },
     agent: summary.agent,
     signed: seoul.date(try summary.signed_at),
+    starts: days.first,
+    ends: days.last,
+    status: status.label,
     advance: summary.terms?.advance,
     royalty: summary.terms?.royalty,
   }
@@ -46,13 +54,17 @@ fn in_force(summary: Summary) -> Deal? {
 view LedgerScreen() at "/deals" in Shell {
   live book = await Server.negotiations.list()
   live is_director = await Server.account.is_director()
-  live deals = @book.filter_map(in_force)
+  live deals = @book.filter_map(as_deal)
+  live statuses = DealStatus.all.map(it => FilterOption { value: it.label, label: it.label })
   live columns = [
     data_table.column("buyer", "Buyer"),
     data_table.column("novel", "Novel", filter: true, cell_class: "wrap"),
     data_table.column("rights", "Rights", sortable: false, cell_class: "wrap"),
     data_table.column("agent", "Agent", filter: true),
     data_table.column("signed", "Signed"),
+    data_table.column("starts", "Starts"),
+    data_table.column("ends", "Ends"),
+    data_table.column("status", "Status", options: @statuses),
     data_table.column("advance", "Advance"),
   ]
 
@@ -60,7 +72,7 @@ view LedgerScreen() at "/deals" in Shell {
 
   <title>"Deals"</title>
   <header>
-    <hgroup><h1>"Deals"</h1><p>"The exclusive licenses that are in force"</p></hgroup>
+    <hgroup><h1>"Deals"</h1><p>"The exclusive licenses that are in force, upcoming or expired"</p></hgroup>
     <button
       disabled={@deals.is_empty()}
       on.click={Files.download(File([spreadsheet(@table.matching_rows())], "deals.csv"))}
@@ -76,6 +88,8 @@ view LedgerScreen() at "/deals" in Shell {
         "buyer" => <a class="row-link buyer" href="/negotiations/{deal.id}">{deal.buyer}</a>
         "rights" => <div class="sentence">{deal.rights}</div>
         "signed" => "{locale.date(deal.signed)}"
+        "starts" => "{locale.date(deal.starts)}"
+        "ends" => "{describe_end(deal.ends)}"
         "advance" => if deal.advance is some(amount) {
           {inputs.dollars(amount)}
         } else {
@@ -91,7 +105,7 @@ view LedgerScreen() at "/deals" in Shell {
 view Totals(deals: List<Deal>, is_director: Bool) {
   <dl class="stats">
     <div><dt>"Deals"</dt><dd>{deals.size}</dd></div>
-    <div><dt>"Rights sold"</dt><dd>{deals.sum(deal => deal.cell_count)}</dd></div>
+    <div><dt>"Rights sold"</dt><dd>{deals.sum(deal => deal.cells_in_force)}</dd></div>
     <div>
       <dt>
         if is_director { "Advances" } else { "Advances on your deals" }
@@ -104,7 +118,7 @@ view Totals(deals: List<Deal>, is_director: Bool) {
 // The first character tells Excel that it's UTF-8, without which Hangul is garbled.
 fn spreadsheet(deals: [Deal]) -> Text {
   var sheet = csv.Writer.for_people(',', [:words, :words, :words, :words])
-  sheet.write_row(["Buyer", "Novel", "Rights", "Agent", "Signed", "Advance (USD)", "Royalty (%)"])
+  sheet.write_row(["Buyer", "Novel", "Rights", "Agent", "Signed", "Advance (USD)", "Royalty (%)", "Starts", "Ends", "Status"])
   for deal in deals {
     advance = deal.advance.map(amount => "{amount}") else ""
     royalty = deal.royalty.map(rate => "{rate}") else ""
@@ -116,6 +130,9 @@ fn spreadsheet(deals: [Deal]) -> Text {
       "{deal.signed}",
       advance,
       royalty,
+      "{deal.starts}",
+      deal.ends.map(day => "{day}") else "No end",
+      deal.status,
     ])
   }
 
