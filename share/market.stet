@@ -1,4 +1,5 @@
 // Where each right to one novel stands, given all of that novel's negotiations.
+import time { Date }
 import ./rights { Right }
 import ./summaries { Summary }
 
@@ -23,6 +24,25 @@ pub fn owner(negotiations: [Summary], right: Right) -> Summary? {
   claim if result is some(deal) { negotiations.has(deal) and holds(deal, right) }
 
   copy try negotiations.first_where(deal => deal.is_binding() and deal.on_table.has(right))
+}
+
+// The deal in force, and any renewal that follows it.
+pub fn holders(negotiations: [Summary], right: Right) -> List<Summary> {
+  claim result == negotiations.filter(deal => holds(deal, right))
+
+  negotiations.filter(deal => deal.is_binding() and deal.on_table.has(right))
+}
+
+// The last day of the last deal that has this right. Returns none if that has no end, or if the
+// right isn't sold.
+pub fn sold_until(negotiations: [Summary], right: Right) -> Date? {
+  var latest: Date? = none
+  for deal in holders(negotiations, right) {
+    last = try deal.days?.last
+    latest = max(last, latest else last)
+  }
+
+  latest
 }
 
 pub fn bidders(negotiations: [Summary], right: Right) -> List<Summary> {

@@ -1,5 +1,6 @@
 import test_tabs { BrowserTab, css }
 import server/scenarios { becomes_true }
+import ./expiry { lantern_book }
 import ./main { play }
 import ./office { Office, asking, move_to, open_office }
 
@@ -20,7 +21,7 @@ fn busy_office() -> Office {
   office
 }
 
-fn row(tab: BrowserTab, language: Str) -> List<Text> {
+pub fn row(tab: BrowserTab, language: Str) -> List<Text> {
   tab.texts(css(".market tbody tr", showing: language))
 }
 
@@ -34,10 +35,19 @@ test "the grid shows what's sold, contested and free" {
     tab.click("The Ninth Tower")
     expect tab.texts(css(".tally > span")) == ["1 sold", "1 contested", "46 free", "(2 wanted)"]
     expect row(tab, "English") == ["English Free 2 buyers Paper Crane"]
-    expect row(tab, "Thai") == ["Thai Free Paper Crane Lantern"]
+    expect row(tab, "Thai") == ["Thai Free Paper Crane Lantern No end"]
     expect row(tab, "French") == ["French Free Free Free"]
     expect tab.texts(css("aside .buyer")) == ["Paper Crane", "Inkwell", "Lantern", "Encre"]
     expect tab.texts(css("aside .badge")) == ["Call back", "Inquiry", "Signed", "Closed"]
+  })
+}
+
+test "a sold cell shows its last day, even to another agent" {
+  play(() => {
+    (office, _) = lantern_book()
+    tab = office.joon.open_tab("/novels/{office.novel_id}")
+    expect row(tab, "Thai") == ["Thai Free Free Lantern until Aug 31, 2027"]
+    expect tab.is_visible("Japanese audio: sold to Lantern (until Aug 31, 2027)")
   })
 }
 
@@ -47,7 +57,7 @@ test "a cell lists who has it, and who wants it" {
     tab = office.mina.open_tab("/novels/{office.novel_id}")
     tab.click("English comics: contested by Paper Crane and Inkwell")
     expect tab.texts(css("aside .buyer")) == ["Paper Crane", "Inkwell"]
-    tab.click("Thai audio: sold to Lantern")
+    tab.click("Thai audio: sold to Lantern (No end)")
     expect tab.texts(css("aside h3, aside .buyer"))
       == ["Sold to", "Lantern", "Also asked for it", "Paper Crane"]
     tab.click("French audio: free")
@@ -62,7 +72,7 @@ test "the grid follows a signing on another screen" {
     office.sell("Tidewater", [:english], [:translation, :comics])
     expect becomes_true(
       5s,
-      () => row(tab, "English") == ["English Tidewater Tidewater Paper Crane"],
+      () => row(tab, "English") == ["English Tidewater No end Tidewater No end Paper Crane"],
     )
     expect tab.texts(css("aside .sentence"))[..2]
       == ["audio in English; comics in Thai", "nothing left"]

@@ -7,6 +7,10 @@ pub fn describe_end(last: Date?) -> Text {
   if last is some(day) { locale.date(day) } else { "No end" }
 }
 
+pub fn describe_until(last: Date?) -> Text {
+  if last is some(day) { "until {locale.date(day)}" } else { "No end" }
+}
+
 // Takes what `Summary.days_if_signed` gives.
 pub fn describe_days(days: Span?) -> Text {
   span = days else return "No end"

@@ -3,6 +3,7 @@ import icons { Icon }
 import ../../share/market { Market, Status }
 import ../../share/rights { Format, Language, Right }
 import ../../share/summaries { Summary }
+import ./days { describe_until }
 
 // `picked` is the cell that was clicked. If `spotlit` has any rights, the others are dimmed.
 pub view MarketGrid(
@@ -47,8 +48,9 @@ view MarketCell(negotiations: List<Summary>, right: Right, ...button) {
   live status = market.status(negotiations, right)
   live bidders = market.bidders(negotiations, right).map(bidder => bidder.buyer)
   live owner = market.owner(negotiations, right)?.buyer else ""
+  live until = describe_until(market.sold_until(negotiations, right))
   live description = match @status {
-    :sold => "sold to {@owner}"
+    :sold => "sold to {@owner} ({@until})"
     :contested => "contested by {rights.spoken_list(@bidders)}"
     :wanted => "free, wanted by {rights.spoken_list(@bidders)}"
     :free => "free"
@@ -63,7 +65,7 @@ view MarketCell(negotiations: List<Summary>, right: Right, ...button) {
     match @status {
       :sold => {
         <Icon name={icons.stamp}/>
-        <span>{@owner}</span>
+        <div class="sale"><div>{@owner}</div><small>{@until}</small></div>
       }
       :contested => {
         <Icon name={icons.swords}/>
