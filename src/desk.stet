@@ -9,8 +9,14 @@ import ./negotiation { Negotiation }
 import ./state { State }
 import ./summarize
 
-// `mine` is the user's open negotiations. The other lists are only filled for a director.
-pub data Desk { mine: List<Summary>, to_sign: List<ReadyDeal>, team_call_backs: List<Summary> }
+// `mine` is the user's open negotiations. `contested` has, by the id of each of their call-backs,
+// its rights that another buyer wants too. The other lists are only filled for a director.
+pub data Desk {
+  mine: List<Summary>,
+  contested: Map<Text, List<Right>>,
+  to_sign: List<ReadyDeal>,
+  team_call_backs: List<Summary>,
+}
 
 // `rivals` names the first few buyers who would lose a right. The deal's own screen has them all.
 pub data ReadyDeal { summary: Summary, rivals: List<Text>, has_more_rivals: Bool }
@@ -44,12 +50,17 @@ export query contents(user: User, now: Now, db: State) -> Desk {
 fn sort_work(everything: [Summary], is_director: Bool) -> Desk {
   open = everything.filter(it => it.stage.is_open)
   mine = open.filter(it => it.is_mine)
-  if not is_director { return Desk { mine, to_sign: [], team_call_backs: [] } }
+  bidders = first_bidders(open)
+  contested =
+    Map.of(mine.filter(it => it.needs_call_back), it => (it.id, contested_in(it, bidders)))
+  if not is_director {
+    return Desk { mine, contested, to_sign: [], team_call_backs: [] }
+  }
 
   ready = open.filter(it => it.stage is :ready and not it.needs_call_back)
-  bidders = first_bidders(open)
   Desk {
     mine,
+    contested,
     to_sign: ready.map(summary => ready_deal(summary, open, bidders)),
     team_call_backs: open.filter(it => it.needs_call_back and not it.is_mine),
   }
@@ -70,6 +81,10 @@ fn first_bidders(open: [Summary]) -> Bidders {
   }
 
   bidders
+}
+
+fn contested_in(summary: Summary, bidders: Bidders) -> List<Right> {
+  summary.on_table.filter(right => bidders.get((summary.novel_id, right)) is some([_, _, ..]))
 }
 
 fn ready_deal(summary: Summary, open: [Summary], bidders: Bidders) -> ReadyDeal {

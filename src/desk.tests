@@ -3,7 +3,9 @@ import test_tabs { css }
 import time
 import server/scenarios { becomes_true, wait }
 import ./main { play }
-import ./office { asking, open_office }
+import ./expiry { revert }
+import ./negotiation_screen { own_grid }
+import ./office { asking, narrow, open_office, sign }
 import ./progress
 import ./season { full_office }
 
@@ -125,6 +127,22 @@ test "a call-back arrives on an open desk, and leaves it once it's made" {
     tab.click("Save proposal")
     expect tab.count(css("#call-backs li")) == 0
     expect tab.texts(css("#in-talks .sentence")) == ["comics in Thai"]
+  })
+}
+
+test "a call-back card calls a right contested just as its negotiation's page does" {
+  play(() => {
+    office = open_office()
+    crane = office.record(office.joon, asking("Crane", [:english, :thai], [:comics, :audio]))
+    lantern = office.ready(office.mina, asking("Lantern", [:thai], [:comics, :audio]))
+    sign(office.director, lantern)
+    narrow(office.joon, crane)
+    revert(office, lantern)
+    _ = office.record(office.mina, asking("Inkwell", [:english, :thai], [:comics]))
+
+    expected: List<Text> = ["English – Contested Available", "Thai – Contested Back again"]
+    expect office.joon.open_tab("/").texts(css("#call-backs tbody tr")) == expected
+    expect own_grid(office.joon.open_tab("/negotiations/{crane}")) == expected
   })
 }
 

@@ -3,7 +3,7 @@ import icons { Icon }
 import locale
 import time
 import ../../share/inputs
-import ../../share/rights
+import ../../share/rights { Right }
 import ../../share/seoul
 import ../../share/summaries { Summary }
 import ../../src/account
@@ -52,7 +52,7 @@ view DeskScreen() at "/" in Shell {
       id="call-backs"
     >
       <ul class="cards">
-        for summary in @calls_due { <CallCard summary={summary}/> }
+        for summary in @calls_due { <CallCard summary={summary} contested={@work.contested.get(summary.id) else []}/> }
       </ul>
     </Section>
   }
@@ -100,7 +100,7 @@ view Heading(summary: Summary) {
   <span class="muted">" · {summary.novel_title}"</span>
 }
 
-view CallCard(summary: Summary) {
+view CallCard(summary: Summary, contested: List<Right>) {
   <li class="card call-back call">
     <div class="stack">
       <div>
@@ -112,7 +112,7 @@ view CallCard(summary: Summary) {
       <CallScript summary={summary}/>
       <CallButtons summary={summary}/>
     </div>
-    <RequestGrid summary={summary}/>
+    <RequestGrid summary={summary} contested={contested}/>
   </li>
 }
 

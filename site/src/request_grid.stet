@@ -26,12 +26,12 @@ table fate_of(stage: Stage, was_proposed: Bool, is_on_table: Bool) -> Fate {
 }
 
 // Shows what has changed since the buyer last heard.
-pub view RequestGrid(summary: Summary, contested: List<Right> = []) {
+pub view RequestGrid(summary: Summary, contested: List<Right>) {
   <Grid summary={summary}>
     view cell(right) {
       found = fate_of(summary.stage, summary.proposal.has(right), summary.on_table.has(right))
       match found {
-        :kept if contested.has(right) => <Cell fate={:contested}/>
+        :kept | :back if contested.has(right) => <Cell fate={:contested}/>
         :bought if summary.status == :expired => <Cell fate={:expired}/>
         else => <Cell fate={found}/>
       }
