@@ -13,8 +13,8 @@ import ./history
 import ./main { play }
 import ./negotiations { Interest }
 import ./novels { add_novel }
-import ./office { asking, move_to, narrow, open_office, sign, standing }
-import ./people { invited }
+import ./office { asking, hand_over, move_to, narrow, open_office, sign, standing }
+import ./people { id_of, invited }
 import ./progress
 
 // This fails if an agent can see or change what's another's, or use what's only for directors. It
@@ -28,6 +28,7 @@ test "each route keeps users apart" with scenarios {
     :shared("/_calls/negotiations/list"),
     :shared("/_calls/negotiations/one"),
     :shared("/_calls/negotiations/beside"),
+    :shared("/_calls/negotiations/also_asked"),
     :shared("/_calls/negotiations/buyers"),
     :shared_input("/_calls/negotiations/record", "novel_id"),
   ])
@@ -102,6 +103,8 @@ fn fill_book(name: Str, user: TestClient, director: TestClient) {
     id
   })
 
+  for login in ["admin", name] { hand_over(director, ids[3], id_of(director, login)) }
+  move_to(user, ids[3], :ready)
   user.send(Server.history.add_note(ids[0], "A note by {name}"))
   director.send(Server.deals.send_back(standing(director, ids[0]), "Too low"))
   rivals = ["First", "Second"].map(which => {

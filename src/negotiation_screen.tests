@@ -1,6 +1,7 @@
 import test_tabs { BrowserTab, css }
 import server/scenarios { wait }
 import ./deals
+import ./expiry { lantern_book }
 import ./main { play }
 import ./negotiations { Interest }
 import ./office { asking, move_to, narrow, open_office, sign, standing }
@@ -138,5 +139,27 @@ test "a narrowed deal shows what it bought and its terms, even once it's reverte
     office.sell("Siam Toons", [:thai], [:comics])
     tab.reload()
     expect tab.texts(css(".own-rights hgroup")) == ["What the deal had comics in Thai"]
+  })
+}
+
+test "a deal's page lists the other buyers who asked for any of its rights, even once it's expired" {
+  play(() => {
+    var (office, buyers) = lantern_book()
+    _ = office.record(office.joon, asking("Encre", [:french], [:audio]))
+    _ = office.record(office.mina, asking("LANTERN", [:thai], [:comics, :audio]))
+    tab = office.joon.open_tab("/negotiations/{buyers.lantern}")
+    expect tab.texts(css(".also-asked li"))
+      == ["Crane audio in Thai Joon Ready to sign", "Siam audio in Thai Joon Closed"]
+    expect tab.texts(css(".terms > div"))
+      == ["Agent Mina", "Signed Mar 1, 2027", "Starts Mar 1, 2027", "Ends Aug 31, 2027"]
+
+    // Crane's deal didn't get Thai audio, so those who asked for that aren't on its page.
+    sign(office.director, buyers.crane)
+    tab.visit("/negotiations/{buyers.crane}")
+    expect tab.is_visible("No other buyer has asked for any of these rights.")
+
+    office.skip_to("2027-09-01 00:00")
+    expect office.mina.open_tab("/negotiations/{buyers.lantern}").texts(css(".also-asked .buyer"))
+      == ["Siam"]
   })
 }

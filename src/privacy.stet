@@ -21,6 +21,7 @@ pub type Query =
   | negotiations_list
   | negotiations_one(id: Text)
   | negotiations_beside(id: Text)
+  | negotiations_also_asked(id: Text)
   | negotiations_buyers
   | negotiations_interest(id: Text)
   | novels_list
@@ -55,6 +56,8 @@ pub fn a_secret_changes_no_reply(
       hides(user, now, edit db, secret, it => negotiations.one(user, now, it, id))
     :negotiations_beside(id) =>
       hides(user, now, edit db, secret, it => negotiations.beside(user, now, it, id))
+    :negotiations_also_asked(id) =>
+      hides(user, now, edit db, secret, it => negotiations.also_asked(user, it, id))
     :negotiations_buyers => hides(user, now, edit db, secret, it => negotiations.buyers(user, it))
     :negotiations_interest(id) =>
       hides(user, now, edit db, secret, it => negotiations.interest(user, it, id))

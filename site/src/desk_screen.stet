@@ -52,7 +52,9 @@ view DeskScreen() at "/" in Shell {
       id="call-backs"
     >
       <ul class="cards">
-        for summary in @calls_due { <CallCard summary={summary} contested={@work.contested.get(summary.id) else []}/> }
+        for summary in @calls_due {
+          <CallCard summary={summary} contested={@work.contested.get(summary.id) else []}/>
+        }
       </ul>
     </Section>
   }

@@ -72,7 +72,9 @@ view LedgerScreen() at "/deals" in Shell {
 
   <title>"Deals"</title>
   <header>
-    <hgroup><h1>"Deals"</h1><p>"The exclusive licenses that are in force, upcoming or expired"</p></hgroup>
+    <hgroup>
+      <h1>"Deals"</h1><p>"The exclusive licenses that are in force, upcoming or expired"</p>
+    </hgroup>
     <button
       disabled={@deals.is_empty()}
       on.click={Files.download(File([spreadsheet(@table.matching_rows())], "deals.csv"))}
@@ -118,7 +120,10 @@ view Totals(deals: List<Deal>, is_director: Bool) {
 // The first character tells Excel that it's UTF-8, without which Hangul is garbled.
 fn spreadsheet(deals: [Deal]) -> Text {
   var sheet = csv.Writer.for_people(',', [:words, :words, :words, :words])
-  sheet.write_row(["Buyer", "Novel", "Rights", "Agent", "Signed", "Advance (USD)", "Royalty (%)", "Starts", "Ends", "Status"])
+  sheet.write_row([
+    "Buyer", "Novel", "Rights", "Agent", "Signed", "Advance (USD)", "Royalty (%)", "Starts", "Ends",
+    "Status",
+  ])
   for deal in deals {
     advance = deal.advance.map(amount => "{amount}") else ""
     royalty = deal.royalty.map(rate => "{rate}") else ""

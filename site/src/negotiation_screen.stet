@@ -1,6 +1,7 @@
 // One negotiation: what the buyer wants, what's left of it, and what signing would do to others.
 import ../../share/market { Market }
 import ../../share/naming { Naming }
+import ../../share/rights
 import ../../share/stages { Stage }
 import ../../share/summaries { Summary }
 import ../../src/account
@@ -18,6 +19,8 @@ import ./timeline { Timeline }
 
 view NegotiationScreen(id: Text) at "/negotiations/{id}" in Shell {
   live beside = await Server.negotiations.beside(id)
+  live askers = await Server.negotiations.also_asked(id)
+  live asker_ids = Set.of(@askers)
   live is_director = await Server.account.is_director()
   live newest_lines = await Server.history.of(id)
 
@@ -47,6 +50,9 @@ view NegotiationScreen(id: Text) at "/negotiations/{id}" in Shell {
           <h2>"If {summary.buyer} signs"</h2>
           <Impact deal={summary} beside={@beside}/>
         </section>
+      }
+      if summary.stage.was_signed() {
+        <AlsoAsked deal={summary} askers={@beside.filter(it => @asker_ids.has(it.id))}/>
       }
     </div>
     <div class="stack">
@@ -100,5 +106,30 @@ view RightsCard(summary: Summary, beside: List<Summary>) {
       <p class="sentence">{summary.describe_rights()}</p>
     </hgroup>
     <RequestGrid summary={summary} contested={Market(beside).contested}/>
+  </section>
+}
+
+// Whom to call when the deal ends.
+view AlsoAsked(deal: Summary, askers: List<Summary>) {
+  <section class="card stack also-asked">
+    <h2>"Who else asked"</h2>
+    if askers.is_empty() {
+      <p class="muted">"No other buyer has asked for any of these rights."</p>
+    } else {
+      <ul class="list">
+        for asker in askers {
+          <li>
+            <div>
+              <a class="buyer" href="/negotiations/{asker.id}">{asker.buyer}</a>
+              <small class="sentence">
+                {rights.describe(rights.shared(asker.requested, deal.on_table))}
+              </small>
+            </div>
+            <span class="muted">{asker.agent}</span>
+            <StageBadge summary={asker}/>
+          </li>
+        }
+      </ul>
+    }
   </section>
 }
