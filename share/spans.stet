@@ -15,6 +15,10 @@ pub fn Span.new(first: Date, months: Months?) -> Span {
   Span { first, last: if later.day == first.day { day_before(later) } else { later } }
 }
 
+pub fn day_after(day: Date) -> Date {
+  day.plus_days(1) else panic("no deal runs past the year 9999")
+}
+
 fn day_before(day: Date) -> Date { day.plus_days(-1) else panic("it's at least a month in") }
 
 pub fn Span.ends_before(self, day: Date) -> Bool { @last is some(last) and last < day }

@@ -9,8 +9,9 @@ import ./stages { Stage }
 // `on_table` is what a deal bought, or else the requested rights that are unsold. `proposal` is
 // what the buyer last heard. `signed_as` is none unless it's a deal whose novel now goes by other
 // titles or another author. `days` is none until it's signed, and `status` is none unless its stage
-// is `:signed`. `would_start` is its first day if it's signed now. `terms` is none for someone who
-// may not see them.
+// is `:signed`. `would_start` is its first day if it's signed now. `renews` is the id of the deal
+// that it follows, and is none if that ended before this was signed. `terms` is none for someone
+// who may not see them.
 pub data Summary {
   key id: Text,
   novel_id: Text,
@@ -27,6 +28,7 @@ pub data Summary {
   days: Span?,
   status: DealStatus?,
   would_start: time.Date,
+  renews: Text?,
   signed_as: Naming?,
   terms: ShownTerms?,
 }
@@ -100,7 +102,10 @@ pub fn Summary.rivals(self, others: [Summary]) -> List<Summary> {
 }
 
 // Returns none if all there is to tell the director is "No end", which midnight doesn't change.
-pub fn Summary.days_if_signed(self) -> Span? { Span(@would_start, try @terms?.months) }
+pub fn Summary.days_if_signed(self) -> Span? {
+  months = @terms?.months
+  if months is none and @renews is none { none } else { Span(@would_start, months) }
+}
 
 // What a director weighs before signing. A rival that appears or raises its bid stops the pen.
 pub data Signing { deal: Standing, days: Span?, rivals: List<Standing> }

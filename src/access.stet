@@ -81,6 +81,15 @@ pub fn check_may_add_note(db: State, user: User, id: Str) {
   if not is_insider(db, user, id) { fail not_yours() }
 }
 
+pub fn deal_to_renew(db: State, tx: Tx, id: Str) -> Negotiation {
+  deal = negotiation(db, id)
+  if deal.agent_id != tx.user_id and not roles.is_director(tx.role) {
+    fail calls.forbidden("Only its agent or a rights director can renew a deal.")
+  }
+
+  deal
+}
+
 // ## What's only for its agent
 
 // Returns the negotiation if the caller may edit it.

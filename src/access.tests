@@ -16,6 +16,7 @@ import ./novels { add_novel }
 import ./office { asking, hand_over, move_to, narrow, open_office, sign, standing }
 import ./people { id_of, invited }
 import ./progress
+import ./renewals
 
 // This fails if an agent can see or change what's another's, or use what's only for directors. It
 // finds each export by itself. The list has what everyone is meant to share.
@@ -96,9 +97,8 @@ fn set_up_users(name: Str) -> Customer {
 fn fill_book(name: Str, user: TestClient, director: TestClient) {
   novel_id = add_novel(director, if name == access_test.names[0] { "A novel" } else { "Another" })
   ids = [Language.thai, :french, :german, :polish].map(language => {
-    id = user.send(
-      Server.negotiations.record(novel_id, asking("Buyer of {name}", [language], [:audio]))
-    )
+    interest = Interest { ..asking("Buyer of {name}", [language], [:audio]), months: 12 }
+    id = user.send(Server.negotiations.record(novel_id, interest))
     for stage in [Stage.closed, :negotiating, :ready] { move_to(user, id, stage) }
     id
   })
@@ -114,6 +114,7 @@ fn fill_book(name: Str, user: TestClient, director: TestClient) {
 
   sign(director, ids[1])
   narrow(user, rivals[0])
+  move_to(user, user.send(Server.renewals.open(ids[1])), :closed)
   sign(director, ids[2])
   director.send(Server.deals.revert(standing(director, ids[2]), "A mistake"))
 }

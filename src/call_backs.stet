@@ -33,7 +33,7 @@ export mutation narrow(
   saved = access.editable_negotiation(db, tx.user_id, id)
   today = seoul.date(tx.now)
   summarize.check_seen(db, user, today, seen)
-  sold = db.sold(saved.novel_id, today)
+  sold = db.sold_for(saved, today)
   if not saved.needs_call_back(sold) { fail calls.invalid("This buyer isn't due a call-back.") }
   if saved.narrowed(sold).is_empty() {
     fail calls.invalid("Nothing that they asked for is left, so close the negotiation.")

@@ -9,6 +9,7 @@ import ../share/summaries { Signing, Standing, Summary }
 import ./access
 import ./history
 import ./negotiation { Negotiation, Signature }
+import ./renewals
 import ./state { State }
 import ./summarize
 
@@ -39,18 +40,30 @@ export mutation sign(user: User, edit db: State, edit tx: Tx, seen: Seen<Signing
 
   (id, today) = (seen.value.deal.id, seoul.date(tx.now))
   saved = access.negotiation_to_decide(db, tx, id)
-  check_can_sign(saved, db.sold(saved.novel_id, today))
+  check_can_sign(saved, db.sold_for(saved, today))
   check_sender(db, user, id, saved.agent_id)
+
+  // Its edits were checked too, but not any made while a clock that was wrong had its deal expired.
+  renewals.check_follows_deal(db, id, saved, today)
   (deal, others) =
     (summarize.one(db, user, today, id), summarize.for_novel(db, user, today, saved.novel_id))
   seen.check_unchanged(deal.signing(others))
 
   // No call-back is due, so nothing in the proposal has been sold.
-  prove every right in saved.proposal() { not db.is_sold(saved.novel_id, right, today) }
+  prove every right in saved.proposal() {
+    not db.is_sold(saved.novel_id, right, today, saved.renews)
+  }
 
   signature = Signature { director_id: tx.user_id, at: tx.now }
   span = Span(deal.would_start, deal.terms?.months)
-  db.negotiations.put(id, Negotiation { ..saved, stage: :signed, signature, span })
+  db.negotiations.put(id, Negotiation {
+    ..saved,
+    stage: :signed,
+    signature,
+    span,
+    renews: deal.renews,
+  })
+
   record_sale(edit db, edit tx, deal, others)
 
   // So no other deal has any of it. The proof that no right is sold twice rests on this.
@@ -130,6 +143,10 @@ export mutation revert(
   today = seoul.date(tx.now)
   if not saved.is_binding(today) {
     fail calls.invalid("This deal has expired, so it can't be reverted.")
+  }
+
+  if db.signed_renewal(id, saved.novel_id) is not none {
+    fail calls.invalid("This deal has an upcoming renewal, so revert that first.")
   }
 
   summarize.check_seen(db, user, today, seen)

@@ -96,6 +96,7 @@ test "a desk's shortcut finds the rivals that a full search does" (wishes: [(Boo
       proposal: wanted,
       on_table: wanted,
       needs_call_back: false,
+      renews: none,
       signed_at: none,
       days: none,
       status: none,

@@ -10,7 +10,8 @@ pub data Signature { director_id: Text, at: Moment }
 
 // `requested` is all that the buyer asked for, and a sale never changes it. `ruled_out` is what
 // they were told, at their last call-back, had gone to others. `span` is saved as it's signed, and
-// is none for a deal from before there were terms.
+// is none for a deal from before there were terms. `renews` is the id of the deal that it was
+// opened to renew, and is cleared if it's signed once that has ended.
 pub data Negotiation {
   novel_id: Text,
   agent_id: Text,
@@ -20,6 +21,7 @@ pub data Negotiation {
   stage: Stage = :inquiry,
   signature: Signature? = none,
   span: Span? = none,
+  renews: Text? = none,
 }
 
 // The part of a negotiation that only its agent and the directors may see. `months` is its term,

@@ -12,6 +12,7 @@ import ./account
 import ./blank_names
 import ./history
 import ./negotiation { Negotiation, Terms }
+import ./renewals
 import ./spelling
 import ./state { State }
 import ./summarize
@@ -131,13 +132,15 @@ export mutation update(
   now
 }
 
-// Refuses a request that has nothing for sale in it, or that would have a buyer bid against itself.
+// Refuses a request that has nothing for sale in it, that would have a buyer bid against itself, or
+// that a renewal can't make.
 pub fn check_is_worth_opening(db: State, id: Str, wanted: Negotiation, today: Date) {
+  renewals.check_follows_deal(db, id, wanted, today)
   if wanted.requested.is_empty() {
     fail calls.invalid("Choose at least one language and format.", field: "requested")
   }
 
-  if wanted.narrowed(db.sold(wanted.novel_id, today)).is_empty() {
+  if wanted.narrowed(db.sold_for(wanted, today)).is_empty() {
     fail calls.invalid("All of those rights have been sold.", field: "requested")
   }
 

@@ -48,7 +48,7 @@ spec fn is_true_grid(db: State, today: Date, novel_id: Str, shown: [Summary]) ->
 }
 
 spec fn true_status(db: State, today: Date, novel_id: Str, right: Right) -> Status {
-  if db.is_sold(novel_id, right, today) { return :sold }
+  if db.is_sold(novel_id, right, today, none) { return :sold }
   has_rivals = any id: Text, other_id: Text {
     id != other_id and asks_for(db, id, novel_id, right) and asks_for(db, other_id, novel_id, right)
   }

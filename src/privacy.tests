@@ -14,6 +14,7 @@ import ./novels { add_novel }
 import ./office { Office, asking, hand_over, move_to, open_office, sign, standing }
 import ./people { invited }
 import ./progress
+import ./renewals
 
 with scenarios
 
@@ -25,7 +26,7 @@ fn offer(agent: TestClient, id: Str, amount: Int, is_signed_later: Bool = false)
     contact: "Desk {amount}",
     advance: amount * 1_000,
     royalty: Percent.units(amount),
-    months: if is_signed_later { none } else { some(amount) },
+    months: if is_signed_later { was.months } else { some(amount) },
   }
 
   agent.post_call(Server.negotiations.update(id, Edit.of(was, now)))
@@ -37,7 +38,8 @@ test "an agent can't tell what advance a colleague agreed in a call-back, or wha
     office = open_office()
     _ = office.record(office.joon, asking("Encre", [:thai], [:comics]))
     id = office.record(office.mina, asking("Paper Crane", [:thai], [:comics, :audio]))
-    sign(office.director, office.ready(office.joon, asking("Lantern", [:thai], [:audio])))
+    deal = office.ready(office.joon, Interest { ..asking("Lantern", [:thai], [:audio]), months: 6 })
+    sign(office.director, deal)
     seen = standing(office.mina, id)
     _ = worlds.secretly_either(
       owner: office.mina,
@@ -45,6 +47,8 @@ test "an agent can't tell what advance a colleague agreed in a call-back, or wha
       () => office.mina.post_call(Server.call_backs.narrow(seen, 25_000, "They're keen.")),
       () => office.mina.post_call(Server.call_backs.narrow(seen, none, "")),
     )
+
+    _ = office.joon.send(Server.renewals.open(deal))
   })
 }
 
@@ -101,6 +105,28 @@ test "a signing and its reversal tell neither side's agent what the other's buye
     sign(office.director, winner)
     expect decide(office, winner, "reverted", "A mistake").status() == 200
     expect outsider.send(Server.history.add_note(id, "How much?")) fails e and e.kind is :forbidden
+  })
+}
+
+test "a renewal tells a colleague nothing of its deal's money or contact" {
+  set_time_limit(5m)
+  two_worlds.run(play, worlds => {
+    office = open_office()
+    _ = office.record(office.joon, asking("Encre", [:thai], [:comics, :audio]))
+    id = office.record(office.mina, Interest { ..asking("Lantern", [:thai], [:audio]), months: 6 })
+    _ = worlds.secretly_either(
+      owner: office.mina,
+      outsiders: [copy office.joon],
+      () => offer(office.mina, id, 25, is_signed_later: true),
+      () => offer(office.mina, id, 3, is_signed_later: true),
+    )
+
+    move_to(office.mina, id, :ready)
+    sign(office.director, id)
+    expect office.joon.send(Server.renewals.open(id)) fails e and e.kind is :forbidden
+    renewal = office.mina.send(Server.renewals.open(id))
+    expect office.joon.send(Server.history.add_note(renewal, "Who?")) fails e
+      and e.kind is :forbidden
   })
 }
 

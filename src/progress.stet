@@ -35,7 +35,7 @@ export mutation move(
 
   if saved.stage is :closed { negotiations.check_is_worth_opening(db, id, saved, today) }
   if stage is :ready {
-    check_can_be_signed(saved, db.sold(saved.novel_id, today), access.own_terms(db, user, id))
+    check_can_be_signed(saved, db.sold_for(saved, today), access.own_terms(db, user, id))
   }
 
   db.negotiations.put(id, Negotiation { ..saved, stage })

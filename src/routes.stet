@@ -12,6 +12,7 @@ import ./negotiations
 import ./novels
 import ./people
 import ./progress
+import ./renewals
 import ./reset
 import ./state { database }
 
@@ -34,6 +35,7 @@ pub fn add(edit router: backend.Router) {
   novels.add_routes(edit router)
   people.add_routes(edit router)
   progress.add_routes(edit router)
+  renewals.add_routes(edit router)
   reset.add_routes(edit router)
   backend.add_sign_out(edit router, database)
   router.background(() => account_mail.send_links(database))

@@ -83,6 +83,29 @@ pub State is saved_state.Stored {
     kept_term = tx.keeps_rule("a deal runs from its start for the agreed term", is_for_term)
     proved require kept_term
 
+    is_linked = negotiations.all_changes(
+      before.negotiations,
+      (_, was, now) => before.keeps_link(actor, was, now, today),
+    )
+    kept_links =
+      tx.keeps_rule("a renewal is opened on a deal in force, and stays its renewal", is_linked)
+    proved require kept_links
+
+    is_faithful = negotiations.all_changes(
+      before.negotiations,
+      (id, was, now) => after.follows_its_deal(id, was, now, today),
+    )
+    kept_renewals =
+      tx.keeps_rule("a deal has one renewal, with its buyer and only its rights", is_faithful)
+    proved require kept_renewals
+
+    is_unbroken = negotiations.all_changes(
+      before.negotiations,
+      (id, was, now) => after.leaves_no_gap(id, was, now),
+    )
+    kept_chain = tx.keeps_rule("a deal isn't reverted before its renewal", is_unbroken)
+    proved require kept_chain
+
     is_senders =
       negotiations.all_changes(before.negotiations, (_, was, now) => actor.keeps_sender(was, now))
     kept_sender =
@@ -234,6 +257,56 @@ fn State.is_free_to_list(self, id: Str, listed: Novel?, today: Date) -> Bool {
     and @other_novel_sold_as(by_korean_title, id, today) is none
 }
 
+// ## Renewals
+
+// The deal's agent or a director opens it. It's signed as an ordinary deal just if that has ended.
+fn State.keeps_link(self, actor: Actor, was: Negotiation?, now: Negotiation?, today: Date) -> Bool {
+  edited = now else return true
+  if was is some(saved) {
+    has_lapsed = @deal_to_follow(saved, today) is none
+    return edited.renews
+      == if is_signing(saved, edited) and has_lapsed { none } else { saved.renews }
+  }
+
+  deal_id = edited.renews else return true
+  @negotiations.get(deal_id) is some(deal)
+    and (actor.is_director or deal.agent_id == actor.id)
+    and deal.novel_id == edited.novel_id
+    and deal.status(today) == :in_force
+    and deal.span?.last is not none
+}
+
+// This is tested as it's opened, changed, reopened and signed.
+fn State.follows_its_deal(
+  self,
+  id: Str,
+  was: Negotiation?,
+  now: Negotiation?,
+  today: Date,
+) -> Bool {
+  renewal = now else return true
+  (some(deal_id), some(deal)) = (renewal.renews, @deal_to_follow(renewal, today)) else return true
+  if was is some(saved) {
+    is_reopened = saved.stage is :closed and renewal.stage is not :closed
+    if not (is_new_request(saved, renewal) or is_reopened or is_signing(saved, renewal)) {
+      return true
+    }
+  }
+
+  spelling.key(renewal.buyer) == spelling.key(deal.buyer)
+    and renewal.requested.all(right => deal.bought().has(right))
+    and not @has_renewal(deal_id, renewal.novel_id, except: id)
+}
+
+fn State.leaves_no_gap(self, id: Str, was: Negotiation?, now: Negotiation?) -> Bool {
+  deal = was else return true
+  deal.stage is not :signed or now?.stage == :signed or @signed_renewal(id, deal.novel_id) is none
+}
+
+fn is_signing(saved: Negotiation, edited: Negotiation) -> Bool {
+  edited.stage.was_signed() and not saved.stage.was_signed()
+}
+
 // ## The other rules
 // `was` is none for a negotiation that's new, and `now` for one that has been removed.
 
@@ -269,7 +342,7 @@ fn State.is_narrowed_exactly(self, was: Negotiation?, now: Negotiation?, today: 
   saved = was else return edited.ruled_out.is_empty()
   is_new_request(saved, edited)
     or edited.ruled_out == saved.ruled_out
-    or edited.is_up_to_date(@sold(edited.novel_id, today))
+    or edited.is_up_to_date(@sold_for(edited, today))
 }
 
 fn is_new_request(saved: Negotiation, edited: Negotiation) -> Bool {
@@ -298,7 +371,7 @@ fn State.is_ready_as_agreed(self, before: State, id: Str, today: Date) -> Bool {
       and @offer(id) == before.offer(id)
   }
 
-  @offer(id).0 is not none and not now.needs_call_back(before.sold(now.novel_id, today))
+  @offer(id).0 is not none and not now.needs_call_back(before.sold_for(now, today))
 }
 
 // This, `may_write` and `is_written_at` open anyone's rows, so main.stet lets only the rules call
@@ -323,16 +396,24 @@ fn State.is_signed_properly(
 
   actor.is_director
     and saved.stage is :ready
-    and not saved.needs_call_back(@sold(saved.novel_id, today))
-    and deal == Negotiation { ..saved, stage: :signed, signature: deal.signature, span: deal.span }
+    and not saved.needs_call_back(@sold_for(saved, today))
+    and deal == Negotiation {
+      ..saved,
+      stage: :signed,
+      signature: deal.signature,
+      span: deal.span,
+      renews: deal.renews,
+    }
     and deal.signature?.director_id == actor.id
 }
 
 fn State.runs_as_agreed(self, id: Str, was: Negotiation?, now: Negotiation?, today: Date) -> Bool {
   deal = now else return true
   saved = was else return deal.span is none
-  if saved.stage.was_signed() or not deal.stage.was_signed() { return deal.span == saved.span }
-  deal.span == Span(today, @offer(id).2)
+  if not is_signing(saved, deal) { return deal.span == saved.span }
+  renewed = @deal_to_follow(saved, today)
+  first = if renewed?.span?.last is some(last) { spans.day_after(last) } else { today }
+  deal.span == Span(first, @offer(id).2)
 }
 
 // Only its agent makes it ready, and it has that agent for as long as it's ready, and as it's

@@ -80,10 +80,14 @@ pub FormerNamingIndexes is store.Indexes<Text, Naming> {
   }
 }
 
-pub data NegotiationIndexes { novel: store.Index<Text> }
+// Both are by novel, and `signed` has just its deals that haven't been reverted.
+pub data NegotiationIndexes { novel: store.Index<Text>, signed: store.Index<Text> }
 
 pub NegotiationIndexes is store.Indexes<Text, Negotiation> {
-  fn add_keys(edit self, _id: Text, negotiation: Negotiation) { @novel.add(negotiation.novel_id) }
+  fn add_keys(edit self, _id: Text, negotiation: Negotiation) {
+    @novel.add(negotiation.novel_id)
+    if negotiation.stage is :signed { @signed.add(negotiation.novel_id) }
+  }
 }
 
 pub type State {
@@ -109,26 +113,36 @@ pub type State {
 
 pub State is store.Tables
 
-// The rights to a novel that deals hold, or have reserved. The deals are the only record of that.
-pub fn State.sold(self, novel_id: Str, today: Date) -> List<Right> {
-  claim every right: Right { result.has(right) == @is_sold(novel_id, right, today) }
+// The rights to a novel that deals hold or have reserved, leaving out the deal `except`. The deals
+// are the only record of that.
+pub fn State.sold(self, novel_id: Str, today: Date, except: Text? = none) -> List<Right> {
+  claim every right: Right {
+    result.has(right) == @is_sold(novel_id, right, today, except)
+  }
 
-  ids = @negotiations.all_with_key(it => it.novel, novel_id).keys()
+  ids = @negotiations.all_with_key(it => it.signed, novel_id).keys()
   var sold = List<Right>()
   for done, id in ids {
     invariant every right: Right {
-      sold.has(right) == any i in 0..done { @has_bought(ids[i], novel_id, right, today) }
+      sold.has(right) == any i in 0..done {
+        ids[i] != except and @has_bought(ids[i], novel_id, right, today)
+      }
     }
 
     deal = @negotiations.get(id) else panic("it's in the index")
-    if deal.is_binding(today) { sold.append(deal.bought()) }
+    if id != except and deal.is_binding(today) { sold.append(deal.bought()) }
   }
 
   sold
 }
 
-pub spec fn State.is_sold(self, novel_id: Str, right: Right, today: Date) -> Bool {
-  any id: Text { @has_bought(id, novel_id, right, today) }
+// The rights that this negotiation can't have. Those of the deal that it renews aren't among them.
+pub fn State.sold_for(self, saved: Negotiation, today: Date) -> List<Right> {
+  @sold(saved.novel_id, today, except: saved.renews)
+}
+
+pub spec fn State.is_sold(self, novel_id: Str, right: Right, today: Date, except: Text?) -> Bool {
+  any id: Text { id != except and @has_bought(id, novel_id, right, today) }
 }
 
 spec fn State.has_bought(self, id: Str, novel_id: Str, right: Right, today: Date) -> Bool {
@@ -136,6 +150,33 @@ spec fn State.has_bought(self, id: Str, novel_id: Str, right: Right, today: Date
     and deal.novel_id == novel_id
     and deal.is_binding(today)
     and deal.bought().has(right)
+}
+
+// Returns none once that deal has expired or been reverted, which makes an unsigned renewal an
+// ordinary negotiation.
+pub fn State.deal_to_follow(self, saved: Negotiation, today: Date) -> Negotiation? {
+  deal = try @negotiations.get(try saved.renews)
+  if deal.is_binding(today) { deal } else { none }
+}
+
+// Whether the deal has a renewal that's open or signed, other than `except`.
+pub fn State.has_renewal(self, deal_id: Str, novel_id: Str, except: Str) -> Bool {
+  claim result == any id: Text { id != except and @is_renewal_of(id, deal_id, novel_id) }
+
+  ids = @negotiations.all_with_key(it => it.novel, novel_id).keys()
+  ids.any(id => id != except and @is_renewal_of(id, deal_id, novel_id))
+}
+
+pub fn State.signed_renewal(self, deal_id: Str, novel_id: Str) -> Negotiation? {
+  deals = @negotiations.all_with_key(it => it.signed, novel_id).values()
+  copy try deals.first_where(it => it.renews == deal_id)
+}
+
+pub fn State.is_renewal_of(self, id: Str, deal_id: Str, novel_id: Str) -> Bool {
+  @negotiations.get(id) is some(other)
+    and other.novel_id == novel_id
+    and other.renews == deal_id
+    and other.stage is not :closed | :reverted
 }
 
 // Returns none for a negotiation that hasn't been signed.

@@ -417,3 +417,95 @@ test "a negotiation has a novel and terms" {
     current.history.put((id, "2"), entry(id, "mina", "changed it"))
   }) == rule
 }
+
+// ## Renewals
+
+fn renewal(stage: Stage = :inquiry, agent_id: Str = "mina") -> Negotiation {
+  Negotiation { ..talking(agent_id, english_audio), stage, renews: "deal" }
+}
+
+fn add(edit current: State, id: Str, added: Negotiation) {
+  current.negotiations.put(id, added)
+  current.terms.put(id, Private(id, agreed))
+  current.history.put((id, "1"), entry(id, added.agent_id, "opened it"))
+}
+
+// Gives the sample's deal a last day, and a renewal.
+fn renew_deal(edit current: State, last: Date, stage: Stage) {
+  end_deal(edit current, last)
+  add(edit current, "renewal", renewal(stage: stage))
+}
+
+const stays_linked = "a renewal is opened on a deal in force, and stays its renewal"
+const one_renewal = "a deal has one renewal, with its buyer and only its rights"
+
+test "a renewal is opened by its deal's agent or a director, once that has started and until it ends" {
+  user_id = each("mina", "joon", "dana")
+  span = Span { first: day(each(0, 1)), last: each(some(day(9)), some(day(-1)), none) }
+  expect verdict_after(
+    current => _ = current.negotiations.update("deal", it => { it.span = span }),
+    user_id,
+    current => add(edit current, "renewal", renewal(agent_id: user_id)),
+  ) == allowed_if(user_id != "joon" and span == Span { first: today, last: day(9) }, stays_linked)
+  expect adding("mina", Negotiation { ..renewal(), renews: each("open", "unknown") })
+    == stays_linked
+  expect changing("mina", "untold", it => Negotiation { ..it, renews: "deal" }) == stays_linked
+}
+
+test "a renewal starts the day after its deal's last, or as it's signed if that has expired" {
+  (last, first) = (day(each(-2, 0)), day(each(0, 1, 2)))
+  renews: Text? = each(some("deal"), none)
+  is_in_time = last == today
+  span = Span { first, last: none }
+  expect verdict_after(
+    current => renew_deal(edit current, last, :ready),
+    "dana",
+    current => save(edit current, "dana", "renewal", it => Negotiation {
+      ..signed(it, "dana"),
+      span,
+      renews,
+    }),
+  )
+    == if first != day(if is_in_time { 1 } else { 0 }) {
+      for_term
+    } else {
+      allowed_if((renews is not none) == is_in_time, stays_linked)
+    }
+}
+
+test "a deal has one renewal, with its buyer and only its rights" {
+  (last, stage) = (day(each(-1, 0)), each(Stage.inquiry, Stage.closed))
+  for edited in [
+    Negotiation { ..renewal(stage: stage), buyer: "Another" },
+    Negotiation { ..renewal(stage: stage), requested: all_english },
+  ] {
+    expect verdict_after(
+      current => renew_deal(edit current, last, stage),
+      "mina",
+      current => save(edit current, "mina", "renewal", _ => copy edited),
+    ) == allowed_if(last < today, one_renewal)
+  }
+
+  expect verdict_after(
+    current => renew_deal(edit current, today, stage),
+    "mina",
+    current => add(edit current, "second", renewal()),
+  ) == allowed_if(stage is :closed, one_renewal)
+  expect verdict_after(
+    current => {
+      renew_deal(edit current, last, stage)
+      add(edit current, "second", renewal(stage: :closed))
+    },
+    "mina",
+    current => save(edit current, "mina", "second", _ => renewal()),
+  ) == allowed_if(stage is :closed or last < today, one_renewal)
+}
+
+test "a deal isn't reverted before its renewal" {
+  stage = each(Stage.ready, Stage.signed, Stage.reverted)
+  expect verdict_after(
+    current => renew_deal(edit current, today, stage),
+    "dana",
+    current => save(edit current, "dana", "deal", it => Negotiation { ..it, stage: :reverted }),
+  ) == allowed_if(stage is not :signed, "a deal isn't reverted before its renewal")
+}

@@ -3,6 +3,7 @@ import calls { Seen }
 import time { Date }
 import server/backend { User }
 import ../share/rights { Right }
+import ../share/spans
 import ../share/summaries { ShownTerms, Standing, Summary }
 import ./access
 import ./account
@@ -16,7 +17,8 @@ pub spec fn is_true(db: State, user: User, today: Date, shown: Summary) -> Bool 
     and (shown.novel_id, shown.buyer, shown.stage) == (saved.novel_id, saved.buyer, saved.stage)
     and shown.requested == saved.requested
     and shown.status == saved.status(today)
-    and shown.would_start == today
+    and shown.would_start == would_start(db, today, saved)
+    and shown.renews == renews(db, today, saved)
     and shown.is_mine == (saved.agent_id == user.id)
     and shown.needs_call_back == is_owed_call(db, today, saved)
     and every right: Right {
@@ -35,7 +37,7 @@ spec fn was_proposed(saved: Negotiation, right: Right) -> Bool {
 }
 
 spec fn is_left(db: State, today: Date, saved: Negotiation, right: Right) -> Bool {
-  saved.requested.has(right) and not db.is_sold(saved.novel_id, right, today)
+  saved.requested.has(right) and not db.is_sold(saved.novel_id, right, today, saved.renews)
 }
 
 // What the buyer can have differs from what they were last told, or nothing is left.
@@ -57,7 +59,7 @@ pub fn one(db: State, user: User, today: Date, id: Str) -> Summary {
   }
 
   saved = access.negotiation(db, id)
-  with_terms(db, user, public_summary(db, user, today, id, saved, db.sold(saved.novel_id, today)))
+  with_terms(db, user, public_summary(db, user, today, id, saved, db.sold_for(saved, today)))
 }
 
 // Gives the oldest first.
@@ -128,7 +130,11 @@ pub fn public_for_novel(db: State, user: User, today: Date, novel_id: Str) -> Li
 
   sold = db.sold(novel_id, today)
   rows = db.negotiations.all_with_key(it => it.novel, novel_id).to_list()
-  rows.map(((id, saved)) => public_summary(db, user, today, id, saved, sold))
+  rows.map(((id, saved)) => if saved.renews is none {
+    public_summary(db, user, today, id, saved, sold)
+  } else {
+    public_summary(db, user, today, id, saved, db.sold_for(saved, today))
+  })
 }
 
 // Gives them novel by novel, so that each one's sales are only added up once.
@@ -162,7 +168,10 @@ fn public_summary(
   sold: [Right],
 ) -> Summary {
   proved require identical(db.negotiations.row(id), some(saved))
-  proved require every right: Right { sold.has(right) == db.is_sold(saved.novel_id, right, today) }
+  proved require every right: Right {
+    sold.has(right) == db.is_sold(saved.novel_id, right, today, saved.renews)
+  }
+
   claim result.id == id and is_true(db, user, today, result)
 
   novel = db.novels.get(saved.novel_id) else panic("no novel leaves the catalog")
@@ -182,8 +191,22 @@ fn public_summary(
     signed_at: saved.signature?.at,
     days: saved.days(),
     status: saved.status(today),
-    would_start: today,
+    would_start: would_start(db, today, saved),
+    renews: renews(db, today, saved),
     signed_as: if former == novel.naming() { none } else { former },
     terms: none,
   }
+}
+
+fn would_start(db: State, today: Date, saved: Negotiation) -> Date {
+  if db.deal_to_follow(saved, today)?.span?.last is some(last) {
+    spans.day_after(last)
+  } else {
+    today
+  }
+}
+
+fn renews(db: State, today: Date, saved: Negotiation) -> Text? {
+  has_lapsed = not saved.stage.was_signed() and db.deal_to_follow(saved, today) is none
+  if has_lapsed { none } else { saved.renews }
 }
