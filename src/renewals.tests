@@ -18,7 +18,7 @@ with scenarios
 
 pub fn renew(client: TestClient, id: Str) -> Text { client.send(Server.renewals.open(id)) }
 
-fn change(client: TestClient, id: Str, make: fn(Interest) -> Interest) {
+pub fn change(client: TestClient, id: Str, make: fn(Interest) -> Interest) {
   was = client.send(Server.negotiations.interest(id))
   _ = client.send(Server.negotiations.update(id, Edit.of(was, make(was))))
 }

@@ -14,7 +14,8 @@ pub fn describe_until(last: Date?) -> Text {
 // Takes what `Summary.days_if_signed` gives.
 pub fn describe_days(days: Span?) -> Text {
   span = days else return "No end"
-  "{locale.date(span.first)} to {describe_end(span.last)}"
+  last = span.last else return "From {locale.date(span.first)}. No end"
+  "{locale.date(span.first)} to {locale.date(last)}"
 }
 
 // These go in a list of facts.

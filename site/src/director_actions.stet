@@ -71,7 +71,11 @@ pub view DirectorActions(summary: Summary, beside: List<Summary>) {
       on.accept={await Server.deals.revert(@decision.seen, remark(value))}
       on.close={@is_reverting = false}
     >
-      "This puts {summary.describe_rights()} up for sale again, and can't be undone. Do it only if the deal was signed in error or has ended early."
+      if summary.status == :upcoming {
+        "This cancels the renewal, and can't be undone. The deal that it renews still runs to its last day."
+      } else {
+        "This puts {summary.describe_rights()} up for sale again, and can't be undone. Do it only if the deal was signed in error or has ended early."
+      }
     </ReasonDialog>
   }
 }

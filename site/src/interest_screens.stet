@@ -67,8 +67,15 @@ view EditInterestScreen(id: Text) at "/negotiations/{id}/edit" in Shell {
   >
     <drafts.Autosave name="interest"/>
 
-    // This negotiation is left out, so that the grid shows only the competition.
-    <InterestFields interest={edit @draft} grid={Market(@beside.filter(other => other.id != id))}>
+    // This negotiation and any deal that it renews are left out, so that the grid shows only the
+    // competition.
+    competition = @beside.filter(other => other.id != id and other.id != @summary.renews)
+    <InterestFields interest={edit @draft} grid={Market(competition)}>
+      if @beside.first_where(other => other.id == @summary.renews) is some(deal) {
+        <p class="alert">
+          "A renewal keeps its buyer, and can only have its deal's rights: {deal.describe_rights()}."
+        </p>
+      }
       if @summary.stage is :ready {
         <p class="alert warning">
           "Changing the buyer, the rights, the money or the term takes this off the signing desk."

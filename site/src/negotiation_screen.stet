@@ -13,6 +13,7 @@ import ./call_back { CallButtons, CallScript }
 import ./director_actions { DirectorActions }
 import ./impact { Impact }
 import ./layout { Shell }
+import ./renewal { RenewButton, RenewalLinks }
 import ./request_grid { RequestGrid }
 import ./terms_card { TermsCard }
 import ./timeline { Timeline }
@@ -36,9 +37,11 @@ view NegotiationScreen(id: Text) at "/negotiations/{id}" in Shell {
         <StageBadge summary={summary}/>
       </p>
       if summary.signed_as is some(naming) { <SignedAs naming={naming}/> }
+      <RenewalLinks summary={summary} beside={@beside}/>
     </hgroup>
     if summary.is_mine { <AgentActions summary={summary}/> }
     if @is_director { <DirectorActions summary={summary} beside={@beside}/> }
+    if summary.is_mine or @is_director { <RenewButton deal={summary} beside={@beside}/> }
   </header>
   if summary.stage.is_open or summary.is_binding() { <Steps stage={summary.stage}/> }
   <div class="with-aside">

@@ -91,10 +91,11 @@ view AllGroups(negotiations: List<Summary>, on.suppose: Text) {
 }
 
 view RightGroups(right: Right, negotiations: List<Summary>, on.suppose: Text) {
+  live holders = market.holders(negotiations, right)
   live asking = negotiations.filter(it => it.stage.is_open and it.requested.has(right))
 
-  if market.owner(negotiations, right) is some(deal) {
-    <Group title="Sold to" negotiations={[deal]}/>
+  if not @holders.is_empty() {
+    <Group title="Sold to" negotiations={@holders}/>
     <Group title="Also asked for it" negotiations={@asking} on.suppose={on.suppose(value)}/>
   } else if @asking.is_empty() {
     <p class="empty">"This right is free, and no buyer is asking for it."</p>
