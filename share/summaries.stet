@@ -29,6 +29,7 @@ pub data Summary {
   status: DealStatus?,
   would_start: time.Date,
   renews: Text?,
+  is_ending_soon: Bool,
   signed_as: Naming?,
   terms: ShownTerms?,
 }

@@ -10,10 +10,12 @@ import ./state { State }
 import ./summarize
 
 // `mine` is the user's open negotiations. `contested` has, by the id of each of their call-backs,
-// its rights that another buyer wants too. The other lists are only filled for a director.
+// its rights that another buyer wants too. `ending_soon` has their deals, or everyone's for a
+// director. The other lists are only filled for a director.
 pub data Desk {
   mine: List<Summary>,
   contested: Map<Text, List<Right>>,
+  ending_soon: List<Summary>,
   to_sign: List<ReadyDeal>,
   team_call_backs: List<Summary>,
 }
@@ -32,6 +34,12 @@ export query contents(user: User, now: Now, db: State) -> Desk {
     summarize.is_true(db, user, seoul.date(now), deal.summary)
       and deal.summary.stage is :ready
       and not deal.summary.needs_call_back
+  }
+
+  claim succeeds and every deal in result.ending_soon {
+    summarize.is_true(db, user, seoul.date(now), deal)
+      and deal.is_ending_soon
+      and (deal.is_mine or access.is_director(user))
   }
 
   // However many buyers are after one novel, a deal's row stays short.
@@ -53,14 +61,17 @@ fn sort_work(everything: [Summary], is_director: Bool) -> Desk {
   bidders = first_bidders(open)
   contested =
     Map.of(mine.filter(it => it.needs_call_back), it => (it.id, contested_in(it, bidders)))
+  ending = everything.filter(it => it.is_ending_soon and (it.is_mine or is_director))
+  ending_soon = ending.sorted_by(it => it.days?.last else panic("it has an end"))
   if not is_director {
-    return Desk { mine, contested, to_sign: [], team_call_backs: [] }
+    return Desk { mine, contested, ending_soon, to_sign: [], team_call_backs: [] }
   }
 
   ready = open.filter(it => it.stage is :ready and not it.needs_call_back)
   Desk {
     mine,
     contested,
+    ending_soon,
     to_sign: ready.map(summary => ready_deal(summary, open, bidders)),
     team_call_backs: open.filter(it => it.needs_call_back and not it.is_mine),
   }
@@ -109,8 +120,16 @@ spec fn Desk.is_complete_for(
   id: Str,
   saved: Negotiation,
 ) -> Bool {
-  if not saved.stage.is_open { return true }
   is_mine = saved.agent_id == user.id
+  if not saved.stage.is_open {
+    return if summarize.is_due_warning(db, today, id, saved)
+        and (is_mine or access.is_director(user)) {
+      any deal in @ending_soon { deal.id == id }
+    } else {
+      true
+    }
+  }
+
   is_owed_call = summarize.is_owed_call(db, today, saved)
   (if is_mine {
     any shown in @mine { shown.id == id }

@@ -97,6 +97,7 @@ test "a desk's shortcut finds the rivals that a full search does" (wishes: [(Boo
       on_table: wanted,
       needs_call_back: false,
       renews: none,
+      is_ending_soon: false,
       signed_at: none,
       days: none,
       status: none,

@@ -300,7 +300,7 @@ fn State.follows_its_deal(
 
 fn State.leaves_no_gap(self, id: Str, was: Negotiation?, now: Negotiation?) -> Bool {
   deal = was else return true
-  deal.stage is not :signed or now?.stage == :signed or @signed_renewal(id, deal.novel_id) is none
+  deal.stage is not :signed or now?.stage == :signed or not @is_renewed(id, deal.novel_id)
 }
 
 fn is_signing(saved: Negotiation, edited: Negotiation) -> Bool {

@@ -167,9 +167,20 @@ pub fn State.has_renewal(self, deal_id: Str, novel_id: Str, except: Str) -> Bool
   ids.any(id => id != except and @is_renewal_of(id, deal_id, novel_id))
 }
 
-pub fn State.signed_renewal(self, deal_id: Str, novel_id: Str) -> Negotiation? {
-  deals = @negotiations.all_with_key(it => it.signed, novel_id).values()
-  copy try deals.first_where(it => it.renews == deal_id)
+// Whether the deal has a signed renewal that has all of `kept`.
+pub fn State.is_renewed(self, deal_id: Str, novel_id: Str, kept: [Right] = []) -> Bool {
+  claim result == any id: Text { @keeps_going(id, deal_id, novel_id, kept) }
+
+  ids = @negotiations.all_with_key(it => it.signed, novel_id).keys()
+  ids.any(id => @keeps_going(id, deal_id, novel_id, kept))
+}
+
+fn State.keeps_going(self, id: Str, deal_id: Str, novel_id: Str, kept: [Right]) -> Bool {
+  @negotiations.get(id) is some(renewal)
+    and renewal.stage is :signed
+    and renewal.novel_id == novel_id
+    and renewal.renews == deal_id
+    and kept.all(right => renewal.bought().has(right))
 }
 
 pub fn State.is_renewal_of(self, id: Str, deal_id: Str, novel_id: Str) -> Bool {

@@ -1,6 +1,6 @@
 // Turns saved negotiations into what one user is shown of them.
 import calls { Seen }
-import time { Date }
+import time { Date, days_between }
 import server/backend { User }
 import ../share/rights { Right }
 import ../share/spans
@@ -19,6 +19,8 @@ pub spec fn is_true(db: State, user: User, today: Date, shown: Summary) -> Bool 
     and shown.status == saved.status(today)
     and shown.would_start == would_start(db, today, saved)
     and shown.renews == renews(db, today, saved)
+    and shown.days == saved.days()
+    and shown.is_ending_soon == is_due_warning(db, today, shown.id, saved)
     and shown.is_mine == (saved.agent_id == user.id)
     and shown.needs_call_back == is_owed_call(db, today, saved)
     and every right: Right {
@@ -46,6 +48,15 @@ pub spec fn is_owed_call(db: State, today: Date, saved: Negotiation) -> Bool {
     and ((any right: Right {
       was_proposed(saved, right) != is_left(db, today, saved, right)
     }) or (every right: Right { not is_left(db, today, saved, right) }))
+}
+
+// From 90 days before its last day until it expires, unless a signed renewal has all its rights.
+pub spec fn is_due_warning(db: State, today: Date, id: Str, deal: Negotiation) -> Bool {
+  deal.stage is :signed
+    and deal.span?.last is some(last)
+    and today <= last
+    and last.day_number() - today.day_number() <= 90
+    and not db.is_renewed(id, deal.novel_id, kept: deal.bought())
 }
 
 pub fn one(db: State, user: User, today: Date, id: Str) -> Summary {
@@ -193,6 +204,7 @@ fn public_summary(
     status: saved.status(today),
     would_start: would_start(db, today, saved),
     renews: renews(db, today, saved),
+    is_ending_soon: is_ending_soon(db, today, id, saved),
     signed_as: if former == novel.naming() { none } else { former },
     terms: none,
   }
@@ -209,4 +221,13 @@ fn would_start(db: State, today: Date, saved: Negotiation) -> Date {
 fn renews(db: State, today: Date, saved: Negotiation) -> Text? {
   has_lapsed = not saved.stage.was_signed() and db.deal_to_follow(saved, today) is none
   if has_lapsed { none } else { saved.renews }
+}
+
+const days_of_warning = 90
+
+fn is_ending_soon(db: State, today: Date, id: Str, deal: Negotiation) -> Bool {
+  last = deal.span?.last else return false
+  deal.is_binding(today)
+    and days_between(today, last) <= days_of_warning
+    and not db.is_renewed(id, deal.novel_id, kept: deal.bought())
 }

@@ -1,4 +1,5 @@
-// The first screen: deals to sign, buyers to call back, and the rest of one's own negotiations.
+// The first screen: deals to sign, buyers to call back, deals that are ending, and the rest of
+// one's own negotiations.
 import icons { Icon }
 import locale
 import time
@@ -68,6 +69,11 @@ view DeskScreen() at "/" in Shell {
       <Rows negotiations={@work.team_call_backs} today={@today}/>
     </Section>
   }
+  if not @work.ending_soon.is_empty() {
+    <Section title="Ending soon" count={@work.ending_soon.size} id="ending-soon">
+      <Rows negotiations={@work.ending_soon} today={@today}/>
+    </Section>
+  }
   if not @is_director or not @others.is_empty() {
     <Section
       title="In talks"
@@ -88,7 +94,7 @@ fn soonest_first(negotiations: [Summary]) -> List<Summary> {
   })
 }
 
-view Section(title: Str, count: Int, empty: Str, children: view(), ...div) {
+view Section(title: Str, count: Int, empty: Str = "", children: view(), ...div) {
   <div class="stack pile" tabindex="-1" ...>
     <h2>
       {title} if count > 0 { " " <span class="badge">{count}</span> }
@@ -158,8 +164,11 @@ view Rows(negotiations: List<Summary>, today: time.Date) {
         </div>
         if not summary.is_mine {
           <span class="muted">{summary.agent}</span>
-        } else if summary.terms?.follow_up is some(day) {
+        } else if summary.stage.is_open and summary.terms?.follow_up is some(day) {
           <FollowUp day={day} today={today}/>
+        }
+        if summary.days?.last is some(last) {
+          <span class="last-day warning">"Ends {locale.date(last)}"</span>
         }
         <StageBadge summary={summary}/>
       </li>
