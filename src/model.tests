@@ -3,11 +3,13 @@
 // same book, grids and desk.
 import calls { Edit }
 import random
+import time
 import server/scenarios { TestClient, kill, start }
 import ../share/market { Market }
 import ../share/rights { Right }
 import ../share/stages
 import ../share/summaries { Summary }
+import ./account { signed_in }
 import ./call_backs
 import ./deals
 import ./desk
@@ -15,8 +17,9 @@ import ./history
 import ./main { play }
 import ./negotiations { Interest }
 import ./novels { add_novel }
-import ./office { hand_over, move_to, open_office, sign, standing }
+import ./office { hand_over, move_to, open_office, set_clock, sign, standing }
 import ./people { id_of }
+import ./renewals { renew }
 
 // ## The model
 
@@ -45,9 +48,27 @@ table Price | dollars: Int? {
   unset     | none
 }
 
-type Phase = asking | talking | on_desk | bought | over | undone
+table Term | months: Int? {
+  one      | 1
+  two      | 2
+  four     | 4
+  endless  | none
+}
+
+// A day is 100 for each month since March 2027, plus its date. The game is only played on the 9th
+// and the 10th, so the day before or after is always in the same month.
+const first_day = 9
+const never_ends = 1_000_000
+
+fn date_of(day: Int) -> time.Date {
+  month = 2 + day / 100
+  time.Date.of(2027 + month / 12, month % 12 + 1, day % 100) else panic("it's a date")
+}
+
+type Phase = asking | talking | on_desk | bought | ran_out | over | undone
 
 // `told` is what the buyer has been told is sold, and `lines` is the length of its history.
+// `renews` is the position of the deal that it renews.
 data Talk {
   novel: Int,
   agent: Person,
@@ -59,6 +80,10 @@ data Talk {
   has_royalty: Bool = false,
   has_contact: Bool = false,
   lines: Int = 1,
+  term: Term = :two,
+  first: Int = 0,
+  last: Int = 0,
+  renews: Int? = none,
 }
 
 // `record` adds a negotiation for the same novel as the one that the step is on.
@@ -67,6 +92,7 @@ type Step =
   | ask_for(Bits)
   | rename(Buyer)
   | reprice(Price)
+  | set_term(Term)
   | switch_royalty
   | switch_contact
   | send_for_signing
@@ -78,28 +104,65 @@ type Step =
   | send_back
   | revert
   | hand_to(Person)
+  | renew
 
 fn Step.is_decision(self) -> Bool { self is :sign_it | :send_back | :revert | :hand_to(_) }
 
 fn Talk.is_active(self) -> Bool { @phase is :asking | :talking | :on_desk }
 
-fn Talk.was_signed(self) -> Bool { @phase is :bought | :undone }
+fn Talk.was_signed(self) -> Bool { @phase is :bought | :ran_out | :undone }
 
 fn Talk.is_seen_by(self, person: Person) -> Bool { person is :director or person == @agent }
 
-data Book { talks: List<Talk> }
+data Book { talks: List<Talk>, today: Int = first_day }
 
+fn Talk.proposed(self) -> Int { @asked & ~@told }
+
+// What the deals in force have today.
 fn Book.sold(self, novel: Int) -> Int {
   var sold = 0
   for talk in @talks {
-    if talk.novel == novel and talk.phase is :bought { sold = sold | (talk.asked & ~talk.told) }
+    if talk.novel == novel and talk.phase is :bought and talk.first <= @today {
+      sold = sold | talk.proposed()
+    }
   }
 
   sold
 }
 
+// A deal's rights are unsold for its renewal, unless another renewal has been signed for them.
+fn Book.sold_for(self, talk: Talk) -> Int {
+  deal = talk.renews else return @sold(talk.novel)
+  taken = @signed_renewal(deal)?.proposed() else 0
+  (@sold(talk.novel) & ~@talks[deal].proposed()) | taken
+}
+
+fn Book.signed_renewal(self, deal: Int) -> Talk? {
+  copy try @talks.first_where(it => it.renews == deal and it.phase is :bought)
+}
+
+fn Book.is_ending_soon(self, at: Int) -> Bool {
+  deal = @talks[at]
+  deal.phase is :bought
+    and deal.last != never_ends
+    and time.days_between(date_of(@today), date_of(deal.last)) <= 90
+    and @signed_renewal(at)?.proposed() != deal.proposed()
+}
+
+// Expires the deals whose time is up, and makes ordinary the renewals that have lost their deal.
+fn Book.settle(edit self) {
+  for at in 0..@talks.size {
+    if @talks[at].phase is :bought and @talks[at].last < @today { @talks[at].phase = :ran_out }
+    if @talks[at].renews is some(deal)
+        and not @talks[at].was_signed()
+        and @talks[deal].phase is not :bought {
+      @talks[at].renews = none
+    }
+  }
+}
+
 fn Book.on_table(self, talk: Talk) -> Int {
-  talk.asked & ~(if talk.was_signed() { talk.told } else { @sold(talk.novel) })
+  talk.asked & ~(if talk.was_signed() { talk.told } else { @sold_for(talk) })
 }
 
 fn Book.is_owed_call(self, talk: Talk) -> Bool {
@@ -122,13 +185,21 @@ fn Book.rivals(self, at: Int) -> List<Int> {
   ).filter(other => other != at)
 }
 
-// Something has to be left, and a company can't bid against itself.
+// Something has to be left, and a company can't bid against itself. A deal's one renewal keeps its
+// buyer, and has only its rights.
 fn Book.may_open(self, at: Int, talk: Talk) -> Bool {
   clashes = @positions(
     it => it.is_active()
       and (it.novel, it.buyer.company) == (talk.novel, talk.buyer.company)
       and (it.asked & talk.asked) != 0
   )
+
+  if talk.renews is some(deal) {
+    renewals = @positions(it => it.renews == deal and (it.is_active() or it.phase is :bought))
+    if renewals.any(other => other != at) { return false }
+    if talk.buyer.company != @talks[deal].buyer.company { return false }
+    if (talk.asked & ~@talks[deal].proposed()) != 0 { return false }
+  }
 
   @on_table(talk) != 0 and clashes.all(other => other == at)
 }
@@ -145,6 +216,7 @@ fn Book.after_agents_step(self, at: Int, step: Step) -> Talk? {
     :rename(buyer) if buyer.company == was.buyer.company => Talk { ..off_desk, buyer }
     :rename(buyer) => Talk { ..off_desk, buyer, told: 0 }
     :reprice(advance) => if advance == was.advance { was } else { Talk { ..off_desk, advance } }
+    :set_term(term) => if term == was.term { was } else { Talk { ..off_desk, term } }
     :switch_royalty => Talk { ..off_desk, has_royalty: not was.has_royalty }
     :switch_contact => Talk { ..was, has_contact: not was.has_contact }
     :send_for_signing => Talk { ..was, phase: :on_desk }
@@ -152,7 +224,7 @@ fn Book.after_agents_step(self, at: Int, step: Step) -> Talk? {
     :reopen => Talk { ..was, phase: :asking }
     :call_back(advance) if @is_owed_call(was) and @on_table(was) != 0 => Talk {
       ..off_desk,
-      told: was.asked & @sold(was.novel),
+      told: was.asked & @sold_for(was),
       advance,
     }
     else => return none
@@ -169,9 +241,16 @@ fn Book.after_agents_step(self, at: Int, step: Step) -> Talk? {
 fn Book.after_decision(self, at: Int, step: Step) -> Talk? {
   was = @talks[at]
   match step {
-    :sign_it if was.phase is :on_desk and not @is_owed_call(was) => Talk { ..was, phase: :bought }
+    :sign_it if was.phase is :on_desk and not @is_owed_call(was) => {
+      first = if was.renews is some(deal) { @talks[deal].last + 1 } else { @today }
+      last = if was.term.months is some(months) { first + 100 * months - 1 } else { never_ends }
+      Talk { ..was, phase: :bought, first, last }
+    }
     :send_back if was.phase is :on_desk => Talk { ..was, phase: :talking }
-    :revert if was.phase is :bought => Talk { ..was, phase: :undone }
+    :revert if was.phase is :bought and @signed_renewal(at) is none => Talk {
+      ..was,
+      phase: :undone,
+    }
     :hand_to(agent) if was.phase is :on_desk and agent != was.agent => Talk {
       ..was,
       agent,
@@ -182,11 +261,32 @@ fn Book.after_decision(self, at: Int, step: Step) -> Talk? {
   }
 }
 
+fn Book.renewal_by(self, person: Person, at: Int) -> Talk? {
+  deal = @talks[at]
+  if not deal.is_seen_by(person) or deal.phase is not :bought { return none }
+  if deal.first > @today or deal.last == never_ends { return none }
+  Talk {
+    novel: deal.novel,
+    agent: person,
+    buyer: deal.buyer,
+    asked: deal.proposed(),
+    advance: :unset,
+    has_contact: deal.has_contact,
+    term: :endless,
+    renews: at,
+  }
+}
+
 fn Book.after(self, person: Person, at: Int, step: Step) -> Book? {
   was = @talks[at]
   var next = copy self
-  if step is :record(buyer, asked) {
-    added = Talk { novel: was.novel, agent: person, buyer, asked }
+  if step is :record(_, _) | :renew {
+    added = if step is :record(buyer, asked) {
+      Talk { novel: was.novel, agent: person, buyer, asked }
+    } else {
+      try @renewal_by(person, at)
+    }
+
     if not @may_open(@talks.size, added) { return none }
     next.talks.push(added)
     return next
@@ -203,6 +303,7 @@ fn Book.after(self, person: Person, at: Int, step: Step) -> Book? {
   }
 
   if next != self or step is :add_note { next.talks[at].lines += 1 }
+  next.settle()
   notified = match step {
     :sign_it => @rivals(at)
     :revert => next.rivals(at)
@@ -232,6 +333,7 @@ fn Talk.interest(self) -> Interest {
     requested: rights_of(@asked),
     advance: @advance.dollars,
     royalty: if @has_royalty { some(7.5) } else { none },
+    months: @term.months,
   }
 }
 
@@ -241,6 +343,7 @@ type Game { clients: List<TestClient>, novel_ids: List<Text>, ids: List<Text>, b
 // The first novel has four buyers, and two of them are after the second as well.
 fn Game.new(asked: [Bits; 6]) -> Game {
   office = open_office()
+  set_clock("{date_of(first_day)} 23:00")
   var game = Game {
     clients: [copy office.mina, copy office.joon, copy office.director],
     novel_ids: [copy office.novel_id, add_novel(office.director, "Zenith")],
@@ -249,7 +352,14 @@ fn Game.new(asked: [Bits; 6]) -> Game {
   }
 
   for at, bits in asked {
-    talk = Talk { novel: at / 4, agent: Person.all[at % 3], buyer: Buyer.all[at % 4], asked: bits }
+    talk = Talk {
+      novel: at / 4,
+      agent: Person.all[at % 3],
+      buyer: Buyer.all[at % 4],
+      asked: bits,
+      term: Term.all[at % 4],
+    }
+
     game.record(talk)
     game.book.talks.push(talk)
   }
@@ -269,6 +379,8 @@ fn Game.perform(edit self, person: Person, at: Int, step: Step) {
     :ask_for(asked) => update(client, id, was, Talk { ..was, asked })
     :rename(buyer) => update(client, id, was, Talk { ..was, buyer })
     :reprice(advance) => update(client, id, was, Talk { ..was, advance })
+    :set_term(term) => update(client, id, was, Talk { ..was, term })
+    :renew => @ids.push(renew(client, id))
     :switch_royalty => update(client, id, was, Talk { ..was, has_royalty: not was.has_royalty })
     :switch_contact => update(client, id, was, Talk { ..was, has_contact: not was.has_contact })
     :send_for_signing => move_to(client, id, :ready)
@@ -304,15 +416,33 @@ fn Game.take_step(edit self, by: Person?, at: Int, step: Step) -> Bool {
   expected is not none
 }
 
+// Goes from late on the 9th to midnight, or from there to the next month's 9th.
+fn Game.pass_time(edit self) {
+  is_midnight_next = @book.today % 100 == 9
+  @book.today += if is_midnight_next { 1 } else { 99 }
+  @book.settle()
+  set_clock("{date_of(@book.today)} {if is_midnight_next { "00:00" } else { "23:00" }}")
+  if not is_midnight_next { @clients = Person.all.map(person => signed_in(person.login)) }
+}
+
+// Opens a renewal and sends it for signing, which would seldom be drawn a step at a time.
+fn Game.offer_renewal(edit self, at: Int, term: Term) -> Bool {
+  steps: List<Step> = [:reprice(:high), :set_term(term), :send_for_signing]
+  if not @take_step(none, at, :renew) { return false }
+  for step in steps { expect @take_step(none, @ids.size - 1, step) }
+  true
+}
+
 // ## Comparing them
 
-table phase_of(stage: stages.Stage) -> Phase {
-  :inquiry     => :asking
-  :negotiating => :talking
-  :ready       => :on_desk
-  :signed      => :bought
-  :closed      => :over
-  :reverted    => :undone
+table phase_of(stage: stages.Stage, has_expired: Bool) -> Phase {
+  :inquiry     | _     => :asking
+  :negotiating | _     => :talking
+  :ready       | _     => :on_desk
+  :signed      | false => :bought
+  :signed      | true  => :ran_out
+  :closed      | _     => :over
+  :reverted    | _     => :undone
 }
 
 fn Game.check_book(self, viewer: Person) {
@@ -320,7 +450,12 @@ fn Game.check_book(self, viewer: Person) {
   expect shown.map(it => it.id) == @ids
   for at, talk in @book.talks {
     (summary, interest) = (shown[at], talk.interest())
-    expect summary.novel_id == @novel_ids[talk.novel] and phase_of(summary.stage) == talk.phase
+    expect summary.novel_id == @novel_ids[talk.novel]
+    expect phase_of(summary.stage, summary.status == :expired) == talk.phase
+    expect (summary.status == :upcoming) == (talk.phase is :bought and talk.first > @book.today)
+    expect summary.days?.first == if talk.was_signed() { some(date_of(talk.first)) } else { none }
+    expect summary.days?.last == if talk.was_signed() { end_of(talk.last) } else { none }
+    expect summary.renews == talk.renews.map(deal => copy @ids[deal])
     expect summary.agent == talk.agent.shown and summary.is_mine == (talk.agent == viewer)
     expect summary.buyer == interest.buyer and summary.requested == interest.requested
     expect summary.proposal == rights_of(talk.asked & ~talk.told)
@@ -328,8 +463,8 @@ fn Game.check_book(self, viewer: Person) {
     expect summary.needs_call_back == @book.is_owed_call(talk)
     expect (summary.terms is not none) == talk.is_seen_by(viewer)
     if summary.terms is some(terms) {
-      expect (terms.contact, terms.advance, terms.royalty)
-        == (interest.contact, interest.advance, interest.royalty)
+      expect (terms.contact, terms.advance, terms.royalty, terms.months)
+        == (interest.contact, interest.advance, interest.royalty, interest.months)
     }
   }
 
@@ -340,11 +475,31 @@ fn Game.check_book(self, viewer: Person) {
   }
 }
 
+fn end_of(last: Int) -> time.Date? {
+  if last == never_ends { none } else { date_of(last) }
+}
+
+// No day, past or to come, is in two of these deals.
+fn check_no_day_is_shared(deals: [Summary]) {
+  days = deals.filter_map(it => copy it.days).sorted_by(span => span.first)
+  for at in 1..days.size {
+    expect days[at - 1].last is some(last) and last < days[at].first
+  }
+}
+
 fn Book.check_grid(self, novel: Int, shown: [Summary]) {
   grid = Market(shown)
   expect grid.sold == rights_of(@sold(novel))
   for at, right in cells {
-    expect shown.count(it => it.stage is :signed and it.on_table.has(right)) <= 1
+    check_no_day_is_shared(shown.filter(it => it.stage is :signed and it.on_table.has(right)))
+    holders = @talks.filter(
+      it => it.novel == novel and it.phase is :bought and ((it.proposed() >> at) & 1) == 1
+    )
+    if holders.map(it => it.last).max() is some(last) {
+      expect grid.sold.has(right) and market.sold_until(shown, right) == end_of(last)
+      continue
+    }
+
     bidders =
       @talks.count(it => it.novel == novel and it.is_active() and ((@on_table(it) >> at) & 1) == 1)
     expect grid.contested.has(right) == (bidders >= 2) and grid.wanted.has(right) == (bidders == 1)
@@ -359,6 +514,14 @@ fn Game.check_desk(self, viewer: Person) {
 
   shown = client.send(Server.desk.contents())
   expect @positions_of(shown.mine) == mine and @positions_of(shown.team_call_backs) == team
+  ending = book.positions(it => it.is_seen_by(viewer)).filter(at => book.is_ending_soon(at))
+  expect @positions_of(shown.ending_soon) == ending
+  for summary in shown.mine {
+    if not summary.needs_call_back { continue }
+    grid = Market(client.send(Server.negotiations.beside(summary.id)))
+    expect shown.contested.get(summary.id) == rights.shared(summary.on_table, grid.contested)
+  }
+
   expect @positions_of(shown.to_sign.map(it => it.summary)) == to_sign
   for deal in shown.to_sign {
     at = @ids.find(deal.summary.id) else panic("it's in to_sign")
@@ -410,7 +573,7 @@ fn Game.check_after_crash(self) {
 type Which = Int where 0 <= it <= 7
 
 // A sale is two steps, which would seldom be drawn one after the other.
-type Turn = step(Step) | step_by(Person, Step) | sale
+type Turn = step(Step) | step_by(Person, Step) | sale | renewal(Term, Bool) | time_passes
 
 test "the book agrees with a plain model" (asked: [Bits; 6], turns: [(Which, Turn); 24])
     with scenarios {
@@ -423,6 +586,13 @@ test "the book agrees with a plain model" (asked: [Bits; 6], turns: [(Which, Tur
         :step(step) => game.take_step(none, at, step)
         :step_by(person, step) => game.take_step(person, at, step)
         :sale => game.take_step(none, at, :send_for_signing) and game.take_step(none, at, :sign_it)
+        :renewal(term, is_signed) => game.offer_renewal(at, term)
+          and is_signed
+          and game.take_step(none, game.ids.size - 1, :sign_it)
+        :time_passes => {
+          game.pass_time()
+          true
+        }
       }
 
       game.check_turn(count, at)
@@ -443,21 +613,41 @@ fn Book.choose_for(self, step: Step, edit rng: random.Rng) -> Int {
   at
 }
 
+// Offers to renew about half of the deals that can be, and signs half of those.
+fn Game.offer_renewals(edit self, term: Term, edit rng: random.Rng) {
+  for at in @book.positions(it => it.phase is :bought) {
+    if rng.below(2) == 0 { continue }
+    if @offer_renewal(at, term) and rng.below(2) == 0 {
+      expect @take_step(none, @ids.size - 1, :sign_it)
+    }
+  }
+}
+
 // A short run seldom gets as far as reverting a deal that a rival was called back about. These are
-// long, and fail unless each kind of step was both accepted and refused.
+// long, and fail unless each kind of step was both accepted and refused, and a renewal both
+// lapsed and started.
 test "a long season agrees with the model, and tries every kind of step" with scenarios {
   set_time_limit(5m)
   var rng = random.new(each(1, 2, 3))
   play(() => {
     var game = Game([15, 3, 6, 12, 5, 7])
-    var outcomes = Set<(Int, Bool)>()
+    var outcomes = Set<(Int, Bool)>(), lapses = 0, starts = 0
     for turn in 0..600 {
       (buyer, price) = (Buyer.all[rng.below(6)], Price.all[rng.below(4)])
       (bits, person) = (Bits(1 + rng.below(15)), Person.all[rng.below(3)])
+      term = Term.all[rng.below(4)]
+      if turn % 10 == 9 {
+        game.offer_renewals(term, edit rng)
+        renewals = game.book.talks.count(it => it.renews is not none)
+        game.pass_time()
+        lapses += renewals - game.book.talks.count(it => it.renews is not none)
+        starts += game.book.talks.count(it => it.renews is not none and it.first == game.book.today)
+      }
+
       steps: List<Step> = [
         :send_for_signing, :call_back(price), :record(buyer, bits), :sign_it, :revert,
         :ask_for(bits), :rename(buyer), :reprice(price), :switch_royalty, :switch_contact, :close,
-        :reopen, :add_note, :send_back, :hand_to(person),
+        :reopen, :add_note, :send_back, :hand_to(person), :set_term(term), :renew,
       ]
 
       // Half of the steps are the first five kinds, so that rights keep changing hands.
@@ -470,6 +660,6 @@ test "a long season agrees with the model, and tries every kind of step" with sc
     }
 
     game.check_after_crash()
-    expect outcomes.size == 2 * 15
+    expect outcomes.size == 2 * 17 and lapses > 0 and starts > 0
   })
 }
