@@ -142,8 +142,10 @@ spec fn Desk.is_complete_for(
     })
 }
 
-// How many calls the user has to make and deals they have to sign.
+// How many calls the user has to make and deals they have to sign. Every open page asks this every
+// two seconds, since midnight can change it, so it doesn't lay out the whole desk.
 export query waiting(user: User, now: Now, db: State) -> Int {
-  desk = contents(user, now, db)
-  desk.mine.count(it => it.needs_call_back) + desk.to_sign.size
+  is_director = access.is_director(user)
+  summarize.public_everything(db, user, seoul.date(now))
+    .count(it => if it.needs_call_back { it.is_mine } else { is_director and it.stage is :ready })
 }

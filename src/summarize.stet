@@ -149,7 +149,7 @@ pub fn public_for_novel(db: State, user: User, today: Date, novel_id: Str) -> Li
 }
 
 // Gives them novel by novel, so that each one's sales are only added up once.
-fn public_everything(db: State, user: User, today: Date) -> List<Summary> {
+pub fn public_everything(db: State, user: User, today: Date) -> List<Summary> {
   claim lists_book(db, user, today, result)
 
   novel_ids = db.novels.all().keys()
