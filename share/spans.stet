@@ -9,13 +9,30 @@ pub data Span { first: Date, last: Date? }
 // it has no such date.
 pub fn Span.new(first: Date, months: Months?) -> Span {
   claim result.first == first and (result.last is none) == (months is none)
+  claim if months is some(count) {
+    result.last is some(last) and is_last_day(first, count, last)
+  }
 
   count = months else return Span { first, last: none }
   later = first.plus_months(count) else panic("no deal runs past the year 9999")
   Span { first, last: if later.day == first.day { day_before(later) } else { later } }
 }
 
+spec fn is_last_day(first: Date, months: Int, last: Date) -> Bool {
+  count = first.year * 12 + first.month - 1 + months
+  (year, month) = (count / 12, count % 12 + 1)
+  length = time.days_in_month(year, month)
+  if first.day > length {
+    return (last.year, last.month, last.day) == (year, month, length)
+  }
+
+  next = day_after(last)
+  (next.year, next.month, next.day) == (year, month, first.day)
+}
+
 pub fn day_after(day: Date) -> Date {
+  claim every other: Date { (day < other) == (result <= other) }
+
   day.plus_days(1) else panic("no deal runs past the year 9999")
 }
 

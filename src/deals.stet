@@ -55,7 +55,23 @@ export mutation sign(user: User, edit db: State, edit tx: Tx, seen: Seen<Signing
   }
 
   signature = Signature { director_id: tx.user_id, at: tx.now }
-  span = Span(deal.would_start, deal.terms?.months)
+  span = Span(deal.would_start, access.own_terms(db, user, id).months)
+  prove every right: Right {
+    saved.proposal().has(right) == seen.value.deal.on_table.has(right)
+  }
+
+  prove span == Span(deal.would_start, db.offer(id).2)
+
+  // Every other deal for any of it ends before this starts.
+  prove today <= span.first
+  prove every other_id: Text {
+    if db.negotiations.row(other_id) is some(other)
+        and other.novel_id == saved.novel_id
+        and rights.overlap(other.bought(), saved.proposal()) {
+      other.span is some(theirs) and theirs.ends_before(span.first)
+    }
+  }
+
   db.negotiations.put(id, Negotiation {
     ..saved,
     stage: :signed,

@@ -42,6 +42,12 @@ export query contents(user: User, now: Now, db: State) -> Desk {
       and (deal.is_mine or access.is_director(user))
   }
 
+  claim succeeds and every at in 1..result.ending_soon.size {
+    result.ending_soon[at - 1].days?.last is some(sooner)
+      and result.ending_soon[at].days?.last is some(later)
+      and sooner <= later
+  }
+
   // However many buyers are after one novel, a deal's row stays short.
   claim succeeds and every deal in result.to_sign { deal.rivals.size <= 5 }
 

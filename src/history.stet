@@ -39,7 +39,16 @@ export mutation add_note(user: User, edit db: State, edit tx: Tx, id: Text, note
   record(edit db, edit tx, id, "added a note", note: note)
 }
 
+// The claims spare the rules' proofs from reading this for each mutation.
 pub fn record(edit db: State, edit tx: Tx, id: Str, event: Str, note: Note = "") {
+  claim tx.now == (old tx).now and tx.user_id == (old tx).user_id and tx.role == (old tx).role
+  claim identical(db, State { ..old db, history: db.history })
+  claim db.history.count_in(:under(id)) > (old db).history.count_in(:under(id))
+  claim only_adds_lines(old db, db, (old tx).user_id, (old tx).now)
+  claim every key: (Text, Text) {
+    key.0 == id or identical(db.history.row(key), (old db).history.row(key))
+  }
+
   entry = Entry { at: tx.now, author_id: tx.user_id, event, note }
   db.history.insert((id, tx.new_id()), Private(id, entry))
 }

@@ -47,6 +47,11 @@ pub fn Negotiation.days(self) -> Span? {
 
 // Returns none unless it's signed. Expiry is worked out and never saved, so it can't come late.
 pub fn Negotiation.status(self, today: Date) -> DealStatus? {
+  claim (result is none) == (@stage is not :signed)
+  claim (result == :expired) == (@stage is :signed and @span?.last is some(last) and today > last)
+  claim if result == :upcoming { @span is some(span) and today < span.first }
+  claim if result == :in_force and @span is some(span) { today >= span.first }
+
   if @stage is not :signed { return none }
   @span?.status(today) else :in_force
 }

@@ -119,22 +119,36 @@ export mutation update(
     changes.push("took it off the signing desk")
   }
 
-  db.negotiations.put(id, edited)
-  db.terms.put(id, Private(id, Terms {
+  revised = Terms {
     ..terms,
     contact: now.contact,
     advance: now.advance,
     royalty: now.royalty,
     months: now.months,
-  }))
+  }
 
-  history.record(edit db, edit tx, id, rights.spoken_list(changes))
+  save_edit(edit db, edit tx, id, edited, revised, rights.spoken_list(changes))
   now
+}
+
+// The claims spare the rules' proofs from reading how the edit was worked out.
+fn save_edit(edit db: State, edit tx: Tx, id: Str, edited: Negotiation, terms: Terms, event: Str) {
+  claim tx.now == (old tx).now
+  claim db.negotiations.differs_only_at((old db).negotiations, id)
+    and identical(db.negotiations.row(id), some(edited))
+  claim db.offer(id) == (terms.advance, terms.royalty, terms.months)
+
+  db.negotiations.put(id, edited)
+  db.terms.put(id, Private(id, terms))
+  history.record(edit db, edit tx, id, event)
 }
 
 // Refuses a request that has nothing for sale in it, that would have a buyer bid against itself, or
 // that a renewal can't make.
 pub fn check_is_worth_opening(db: State, id: Str, wanted: Negotiation, today: Date) {
+  claim if succeeds { db.fits_its_deal(wanted, today) }
+  claim if succeeds { db.renews_alone(id, wanted, today) }
+
   renewals.check_follows_deal(db, id, wanted, today)
   if wanted.requested.is_empty() {
     fail calls.invalid("Choose at least one language and format.", field: "requested")
@@ -172,6 +186,9 @@ fn as_interest(saved: Negotiation, terms: Terms) -> Interest {
 }
 
 fn describe_changes(was: Interest, now: Interest) -> List<Text> {
+  // No field is changed without a word in the history.
+  claim result.is_empty() == (now == was)
+
   var changes = List<Text>()
   if now.buyer != was.buyer {
     changes.push("changed the buyer from {was.buyer} to {now.buyer}")

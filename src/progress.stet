@@ -33,12 +33,13 @@ export mutation move(
   summarize.check_seen(db, user, today, seen)
   if stage == saved.stage { return }
 
-  if saved.stage is :closed { negotiations.check_is_worth_opening(db, id, saved, today) }
+  moved = Negotiation { ..saved, stage }
+  if saved.stage is :closed { negotiations.check_is_worth_opening(db, id, moved, today) }
   if stage is :ready {
     check_can_be_signed(saved, db.sold_for(saved, today), access.own_terms(db, user, id))
   }
 
-  db.negotiations.put(id, Negotiation { ..saved, stage })
+  db.negotiations.put(id, moved)
   history.record(edit db, edit tx, id, describe_move(saved.stage, stage), note: note)
 }
 

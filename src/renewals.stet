@@ -17,6 +17,7 @@ import ./state { State }
 export mutation open(user: User, edit db: State, edit tx: Tx, id: Text) -> Text {
   (deal, today) = (access.deal_to_renew(db, tx, id), seoul.date(tx.now))
   check_is_renewable(deal, today)
+  _ = access.novel(db, deal.novel_id)
   renewal = Negotiation {
     novel_id: deal.novel_id,
     agent_id: tx.user_id,
@@ -53,6 +54,9 @@ fn check_is_renewable(deal: Negotiation, today: Date) {
 
 // Refuses a renewal that strays from its deal, or that isn't its only one.
 pub fn check_follows_deal(db: State, id: Str, renewal: Negotiation, today: Date) {
+  claim if succeeds { db.renews_alone(id, renewal, today) }
+  claim if db.renews_alone(id, renewal, today) { succeeds == db.fits_its_deal(renewal, today) }
+
   (some(deal_id), some(deal)) = (renewal.renews, db.deal_to_follow(renewal, today)) else return
   if db.has_renewal(deal_id, renewal.novel_id, except: id) {
     fail calls.invalid("That deal already has a renewal.")

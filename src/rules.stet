@@ -93,10 +93,21 @@ pub State is saved_state.Stored {
 
     is_faithful = negotiations.all_changes(
       before.negotiations,
-      (id, was, now) => after.follows_its_deal(id, was, now, today),
+      (_, was, now) => now is not some(edited)
+        or not is_put_forward(was, edited)
+        or before.fits_its_deal(edited, today),
     )
-    kept_renewals =
-      tx.keeps_rule("a deal has one renewal, with its buyer and only its rights", is_faithful)
+    kept_requests =
+      tx.keeps_rule("a renewal has its deal's buyer, and only its rights", is_faithful)
+    proved require kept_requests
+
+    is_alone = negotiations.all_changes(
+      before.negotiations,
+      (id, was, now) => now is not some(edited)
+        or not is_put_forward(was, edited)
+        or after.is_only_renewal(id, edited, today),
+    )
+    kept_renewals = tx.keeps_rule("a deal has one renewal that's open or signed", is_alone)
     proved require kept_renewals
 
     is_unbroken = negotiations.all_changes(
@@ -210,7 +221,7 @@ pub State is saved_state.Stored {
 
 // ## No right is sold twice
 
-spec fn State.sells_nothing_twice(self) -> Bool {
+pub spec fn State.sells_nothing_twice(self) -> Bool {
   every id: Text, other_id: Text { not @is_clash(id, other_id) }
 }
 
@@ -276,26 +287,34 @@ fn State.keeps_link(self, actor: Actor, was: Negotiation?, now: Negotiation?, to
     and deal.span?.last is not none
 }
 
-// This is tested as it's opened, changed, reopened and signed.
-fn State.follows_its_deal(
-  self,
-  id: Str,
-  was: Negotiation?,
-  now: Negotiation?,
-  today: Date,
-) -> Bool {
-  renewal = now else return true
-  (some(deal_id), some(deal)) = (renewal.renews, @deal_to_follow(renewal, today)) else return true
-  if was is some(saved) {
-    is_reopened = saved.stage is :closed and renewal.stage is not :closed
-    if not (is_new_request(saved, renewal) or is_reopened or is_signing(saved, renewal)) {
-      return true
-    }
-  }
+// Whether it's being opened, reopened, given a new request or signed.
+fn is_put_forward(was: Negotiation?, edited: Negotiation) -> Bool {
+  saved = was else return true
+  (saved.stage is :closed and edited.stage is not :closed)
+    or is_new_request(saved, edited)
+    or is_signing(saved, edited)
+}
 
+pub fn State.fits_its_deal(self, renewal: Negotiation, today: Date) -> Bool {
+  deal = @deal_to_follow(renewal, today) else return true
   spelling.key(renewal.buyer) == spelling.key(deal.buyer)
     and renewal.requested.all(right => deal.bought().has(right))
-    and not @has_renewal(deal_id, renewal.novel_id, except: id)
+}
+
+// While its deal is binding, that has no other renewal that's open or signed.
+pub spec fn State.renews_alone(self, id: Str, renewal: Negotiation, today: Date) -> Bool {
+  deal_id = renewal.renews else return true
+  deal = @negotiations.row(deal_id) else return true
+  not deal.is_binding(today) or every other_id: Text {
+    other_id == id or not @is_live_renewal(other_id, deal_id, renewal.novel_id)
+  }
+}
+
+fn State.is_only_renewal(self, id: Str, renewal: Negotiation, today: Date) -> Bool {
+  claim result == @renews_alone(id, renewal, today)
+
+  deal_id = renewal.renews else return true
+  @deal_to_follow(renewal, today) is none or not @has_renewal(deal_id, renewal.novel_id, except: id)
 }
 
 fn State.leaves_no_gap(self, id: Str, was: Negotiation?, now: Negotiation?) -> Bool {
@@ -376,7 +395,7 @@ fn State.is_ready_as_agreed(self, before: State, id: Str, today: Date) -> Bool {
 
 // This, `may_write` and `is_written_at` open anyone's rows, so main.stet lets only the rules call
 // them.
-fn State.offer(self, id: Str) -> (Dollars?, Percent?, Months?) {
+pub fn State.offer(self, id: Str) -> (Dollars?, Percent?, Months?) {
   stored = @terms.get(id) else return (none, none, none)
   terms = stored.read(private_rows.read_as(id)) else return (none, none, none)
   (terms.advance, terms.royalty, terms.months)

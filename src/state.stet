@@ -155,37 +155,53 @@ spec fn State.has_bought(self, id: Str, novel_id: Str, right: Right, today: Date
 // Returns none once that deal has expired or been reverted, which makes an unsigned renewal an
 // ordinary negotiation.
 pub fn State.deal_to_follow(self, saved: Negotiation, today: Date) -> Negotiation? {
+  claim (result is not none)
+    == (saved.renews is some(id) and @negotiations.row(id) is some(deal) and deal.is_binding(today))
+  claim if result is some(deal) {
+    saved.renews is some(id) and identical(@negotiations.row(id), some(deal))
+  }
+
   deal = try @negotiations.get(try saved.renews)
   if deal.is_binding(today) { deal } else { none }
 }
 
 // Whether the deal has a renewal that's open or signed, other than `except`.
 pub fn State.has_renewal(self, deal_id: Str, novel_id: Str, except: Str) -> Bool {
-  claim result == any id: Text { id != except and @is_renewal_of(id, deal_id, novel_id) }
+  claim result == any id: Text { id != except and @is_live_renewal(id, deal_id, novel_id) }
 
   ids = @negotiations.all_with_key(it => it.novel, novel_id).keys()
-  ids.any(id => id != except and @is_renewal_of(id, deal_id, novel_id))
+  ids.any(id => id != except and @is_renewal_of(id, deal_id))
+}
+
+spec fn State.is_live_renewal(self, id: Str, deal_id: Str, novel_id: Str) -> Bool {
+  @negotiations.row(id) is some(other)
+    and other.novel_id == novel_id
+    and other.renews == deal_id
+    and other.stage is :inquiry | :negotiating | :ready | :signed
 }
 
 // Whether the deal has a signed renewal that has all of `kept`.
 pub fn State.is_renewed(self, deal_id: Str, novel_id: Str, kept: [Right] = []) -> Bool {
-  claim result == any id: Text { @keeps_going(id, deal_id, novel_id, kept) }
+  claim result == any id: Text {
+    @negotiations.row(id) is some(renewal)
+      and renewal.stage is :signed
+      and renewal.novel_id == novel_id
+      and renewal.renews == deal_id
+      and every right in kept { renewal.bought().has(right) }
+  }
 
   ids = @negotiations.all_with_key(it => it.signed, novel_id).keys()
-  ids.any(id => @keeps_going(id, deal_id, novel_id, kept))
+  ids.any(id => @keeps_going(id, deal_id, kept))
 }
 
-fn State.keeps_going(self, id: Str, deal_id: Str, novel_id: Str, kept: [Right]) -> Bool {
+fn State.keeps_going(self, id: Str, deal_id: Str, kept: [Right]) -> Bool {
   @negotiations.get(id) is some(renewal)
-    and renewal.stage is :signed
-    and renewal.novel_id == novel_id
     and renewal.renews == deal_id
     and kept.all(right => renewal.bought().has(right))
 }
 
-pub fn State.is_renewal_of(self, id: Str, deal_id: Str, novel_id: Str) -> Bool {
+fn State.is_renewal_of(self, id: Str, deal_id: Str) -> Bool {
   @negotiations.get(id) is some(other)
-    and other.novel_id == novel_id
     and other.renews == deal_id
     and other.stage is not :closed | :reverted
 }

@@ -437,7 +437,7 @@ fn renew_deal(edit current: State, last: Date, stage: Stage) {
 }
 
 const stays_linked = "a renewal is opened on a deal in force, and stays its renewal"
-const one_renewal = "a deal has one renewal, with its buyer and only its rights"
+const one_renewal = "a deal has one renewal that's open or signed"
 
 test "a renewal is opened by its deal's agent or a director, once that has started and until it ends" {
   user_id = each("mina", "joon", "dana")
@@ -473,7 +473,7 @@ test "a renewal starts the day after its deal's last, or as it's signed if that 
     }
 }
 
-test "a deal has one renewal, with its buyer and only its rights" {
+test "a renewal has its deal's buyer, and only its rights" {
   (last, stage) = (day(each(-1, 0)), each(Stage.inquiry, Stage.closed))
   for edited in [
     Negotiation { ..renewal(stage: stage), buyer: "Another" },
@@ -483,8 +483,15 @@ test "a deal has one renewal, with its buyer and only its rights" {
       current => renew_deal(edit current, last, stage),
       "mina",
       current => save(edit current, "mina", "renewal", _ => copy edited),
-    ) == allowed_if(last < today, one_renewal)
+    ) == allowed_if(last < today, "a renewal has its deal's buyer, and only its rights")
   }
+}
+
+test "a deal has one renewal that's open or signed" {
+  (last, stage) = (day(each(-1, 0)), each(Stage.inquiry, Stage.closed))
+  expect verdict_after(current => end_deal(edit current, today), "mina", current => {
+    for id in ["first", "second"] { add(edit current, id, renewal()) }
+  }) == one_renewal
 
   expect verdict_after(
     current => renew_deal(edit current, today, stage),

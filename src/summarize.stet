@@ -211,11 +211,8 @@ fn public_summary(
 }
 
 fn would_start(db: State, today: Date, saved: Negotiation) -> Date {
-  if db.deal_to_follow(saved, today)?.span?.last is some(last) {
-    spans.day_after(last)
-  } else {
-    today
-  }
+  deal = db.deal_to_follow(saved, today) else return today
+  spans.day_after(deal.span?.last else panic("only a deal with an end is renewed"))
 }
 
 fn renews(db: State, today: Date, saved: Negotiation) -> Text? {
