@@ -1,17 +1,28 @@
 // What happens as a deal's last day comes and goes.
-import calls { Edit }
+import calls { Edit, Seen }
 import test_tabs { BrowserTab, css }
+import time { Date }
+import server/backend
+import server/private_rows { Private }
+import server/saved_state
 import server/scenarios { becomes_true, kill, start, wait }
 import ../share/market { Market }
 import ../share/rights { Right }
+import ../share/seoul
+import ../share/spans { Span }
 import ./deals
 import ./main { play }
+import ./negotiation { Negotiation, Signature, Terms }
 import ./negotiation_screen { own_grid }
 import ./negotiations { Interest }
 import ./novels { Novel, add_novel }
 import ./office {
   Office, asking, events, look_up, move_to, narrow, open_office, set_clock, sign, standing,
 }
+import ./renewals
+import ./roles { Role }
+import ./state { State }
+import ./summarize
 
 with scenarios, test_tabs
 
@@ -123,4 +134,30 @@ test "a deal with no end never expires, and can still be reverted" {
     revert(office, id)
     expect market_of(office).sold.is_empty()
   })
+}
+
+// No mutation can save a deal with no days now, so it's written by hand.
+test "a deal from before there were terms has no end, and can be reverted but not renewed" {
+  later = Moment.epoch() + 876_000h
+  var db = State {}, tx = saved_state.fake_tx("dana", later, Role.director.rank())
+  db.novels.put("tower", Novel { title: "The Ninth Tower", author: "Baek Do-ha" })
+  db.terms.put("old", Private("old", Terms { advance: 1 }))
+  db.negotiations.put("old", Negotiation {
+    novel_id: "tower",
+    agent_id: "dana",
+    buyer: "Lantern",
+    requested: [thai_audio],
+    stage: :signed,
+    signature: Signature { director_id: "dana", at: Moment.epoch() + 15h },
+  })
+
+  (dana, today) = (backend.fake_user("dana"), seoul.date(later))
+  shown = summarize.one(db, dana, today, "old")
+  expect shown.days == Span { first: Date { year: 1970, month: 1, day: 2 }, last: none }
+  expect shown.status == :in_force and not shown.is_ending_soon
+  expect db.sold("tower", today) == [thai_audio]
+  expect renewals.open(dana, edit db, edit tx, "old") fails calls.CallError(e)
+    and e.message.contains("has no end")
+  deals.revert(dana, edit db, edit tx, Seen.of(shown.standing()), "It has ended.")
+  expect db.sold("tower", today).is_empty()
 }

@@ -2,7 +2,10 @@
 """Fills the built server with years of work, races real signings, and kills and restarts it.
 
 Then it crowds one novel with buyers, and one history with notes, as a single agent could.
+In between, it sells a whole grid a right at a time, and renews each deal many times over.
 """
+import calendar
+import datetime
 import http.client
 import json
 import os
@@ -14,6 +17,7 @@ from concurrent.futures import ThreadPoolExecutor
 NOVELS = 300
 CROWD = 1000
 NOTES = 24000
+RENEWALS = 480
 LANGUAGES = "english japanese thai vietnamese indonesian spanish french german".split()
 SIGN_IN = {"email": "director@example.com", "password": "a-long-password"}
 cookie = ""
@@ -60,7 +64,7 @@ def sign_in():
 
 def standing(summary):
     shown = {name: summary[name] for name in ["id", "buyer", "stage", "on_table"]}
-    return shown | {"advance": summary["terms"]["advance"]}
+    return shown | {name: summary["terms"].get(name) for name in ["advance", "months"]}
 
 
 def add_novel(number):
@@ -106,6 +110,46 @@ def reply_sizes(novel_id):
     return {export: len(json.dumps(reply)) for export, reply in replies.items()}
 
 
+def sign_for_a_month(buyer_id):
+    call("progress/move", seen=standing(call("negotiations/one", id=buyer_id)), stage="ready")
+    ready = call("negotiations/one", id=buyer_id)
+    first = datetime.date.fromisoformat(ready["would_start"])
+    year, month = first.year + first.month // 12, first.month % 12 + 1
+    length = calendar.monthrange(year, month)[1]
+    last = datetime.date(year, month, 1) + datetime.timedelta(min(first.day - 1, length) - 1)
+    days = {"first": str(first), "last": str(last)}
+    call("deals/sign", seen={"deal": standing(ready), "days": days, "rivals": []})
+
+
+def sell_whole_grid():
+    novel_id = call("novels/add", novel={"title": "Sold out", "author": "An author"})
+    others = "simplified_chinese traditional_chinese portuguese italian polish russian turkish arabic"
+    deal_ids = []
+    for language in LANGUAGES + others.split():
+        for format in ["translation", "comics", "audio"]:
+            requested = [{"language": language, "format": format}]
+            interest = {"buyer": language, "requested": requested, "advance": 1000, "months": 1}
+            deal_ids.append(call("negotiations/record", novel_id=novel_id, interest=interest))
+            sign_for_a_month(deal_ids[-1])
+    return deal_ids
+
+
+def renew(deal_id, closed_first):
+    for _ in range(closed_first):
+        opened = call("negotiations/one", id=call("renewals/open", id=deal_id))
+        call("progress/move", seen=standing(opened), stage="closed")
+    renewal_id = call("renewals/open", id=deal_id)
+    was = call("negotiations/interest", id=renewal_id)
+    change = {"was": was, "now": was | {"advance": 1000, "months": 1}}
+    call("negotiations/update", id=renewal_id, change=change)
+    sign_for_a_month(renewal_id)
+    return renewal_id
+
+
+def ending_soon():
+    return {deal["id"] for deal in timed("desk/contents")["ending_soon"]}
+
+
 def flood(pool, buyer_id, count):
     list(pool.map(lambda _: call("history/add_note", id=buyer_id, note="x" * 2000), range(count)))
 
@@ -147,6 +191,13 @@ try:
 
     # Every screen waits for this query, so a director who can't get it can't even disable anyone.
     assert timed("desk/waiting") == NOVELS * (len(LANGUAGES) - 1) + CROWD
+
+    # Each deal makes way for its renewal, which is short enough to be ending soon itself.
+    deal_ids = sell_whole_grid()
+    assert ending_soon() == set(deal_ids)
+    with ThreadPoolExecutor(8) as pool:
+        renewal_ids = set(pool.map(lambda it: renew(it, RENEWALS // len(deal_ids)), deal_ids))
+    assert ending_soon() == renewal_ids
 
     # Once a history is long, more of it adds nothing to what its page has to load.
     flooded = add_novel(NOVELS)[0]["id"]
