@@ -47,6 +47,7 @@ test "an agent renews one of two rights, and the grid and the ledger follow" {
 
     set_clock("2027-07-10 10:00")
     desk = office.director.open_tab(renewal_page)
+    expect desk.is_visible("They already have these rights, so no other buyer would lose anything.")
     desk.click("Sign the deal")
     expect desk.has_text(css("dialog"), "Sep 1, 2027 to Aug 31, 2028. No other buyer is affected.")
     desk.click("Sign")

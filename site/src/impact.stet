@@ -8,7 +8,9 @@ import ./request_grid { WhatIfGrid }
 pub view Impact(deal: Summary, beside: List<Summary>) {
   live rivals = deal.rivals(beside)
 
-  if @rivals.is_empty() {
+  if @rivals.is_empty() and deal.renews is not none {
+    <p class="muted">"They already have these rights, so no other buyer would lose anything."</p>
+  } else if @rivals.is_empty() {
     <p class="muted">"No other buyer wants any of these rights, so nobody would lose anything."</p>
   }
   <ul class="impact">
