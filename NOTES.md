@@ -96,7 +96,8 @@ rights. A director can also do all that an agent can, for buyers of their own.
 - A deal starts on the day that it's signed. Its last day is the day before the same date that many
   months later, or that month's last day if it has no such date.
 - From the midnight after its last day, by the server's clock, a deal is Expired. That frees its rights and
-  titles, and adds no line to any history. Open pages catch up within a minute.
+  titles, and adds no line to any history. Open pages catch up within a minute. If the clock is set back,
+  the deal is in force again, but still no day is sold twice.
 - From 90 days before its last day until it expires, a deal is under "Ending soon" on its agent's and the
   directors' desks, soonest first, unless a signed renewal has all its rights. That goes for a short
   renewal that's still upcoming too. The count beside "Desk" leaves these out.
@@ -110,6 +111,7 @@ rights. A director can also do all that an agent can, for buyers of their own.
 - A deal's agent or a director can renew it, if it's in force and has an end. That opens an inquiry of their
   own, with the deal's buyer, contact and rights, and no advance, royalty or term.
 - The deal's rights count as unsold for its renewal alone. Its buyer can be respelled, but not changed.
+- Reverting an upcoming renewal leaves its deal as it was, and that can be renewed again.
 - A closed renewal can be reopened while the deal has no other that's open or signed.
 - A signed renewal is Upcoming until the day after the deal's last, and its term counts from then. Rights
   that it left out come back on that day.

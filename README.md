@@ -3,7 +3,8 @@
 A web novel publisher's licensing book. Agents record which languages and formats each buyer wants,
 and the rights director signs exclusive deals. Each novel has a grid of what's sold, contested and
 free. Before a signing, anyone can see what would survive of each rival negotiation. After it, each
-agent's desk says which buyers to call back, and what to propose to them.
+agent's desk says which buyers to call back, and what to propose to them. A deal can have a term. The
+desks warn as its end comes near, and it expires by itself unless it has been renewed.
 
 ## Starting it
 
@@ -27,24 +28,32 @@ The proofs take Stet's store and its accounts on trust, and say nothing of a cal
 **Of every change that the server can save** (src/rules.stet). Each rule is also checked before a change
 is saved, and no change may skip its proof.
 
-- No two deals in force have the same language and format of a novel. Changes are saved one at a time,
-  so that covers signings that arrive together. A novel here is one entry in the catalog.
+- No two deals have the same language and format of a novel on the same day, leaving out reverted ones.
+  Changes are saved one at a time, so that covers signings that arrive together. A novel here is one entry
+  in the catalog.
+- A deal starts on the day that it's signed, or a renewal on the day after its deal's last. It runs for the
+  term that was agreed, and its last day is as NOTES.md says (share/spans.stet). Telling the day in Seoul
+  from the server's clock is only tested.
+- Only a deal's agent or a director opens its renewal, and only while it's in force and has an end. Until
+  that deal ends, a renewal is opened, edited, reopened or signed only with the deal's buyer, with none but
+  its rights, and if it has no other renewal that's open or signed.
 - When a call-back narrows a proposal, it has exactly the requested rights that are unsold then.
 - A change of buyer or request neither records a call-back, nor carries one over to another buyer or to
   a right that's newly asked for. Which spellings are the same buyer is only tested.
 - Only a negotiation's own agent changes its buyer, rights or terms. A director can also send it
   back, sign it, revert it or hand it over, even to themselves.
 - A negotiation becomes ready to sign only with an advance and no call-back due. It doesn't stay ready
-  through a change to its buyer, rights, advance or royalty.
+  through a change to its buyer, rights, advance, royalty or term.
 - Only its own agent makes a negotiation ready. It has that agent for as long as it stays ready, and as
   it's signed.
 - Only a director signs, and only a negotiation that's ready and isn't due a call-back. Its terms don't
-  change as it's signed. After that it never changes, except to be reverted by a director.
+  change as it's signed. After that it never changes, except to be reverted by a director, before
+  it expires and while it has no signed renewal.
 - A deal keeps the titles and author that it was signed under, however its novel is edited. Showing them
   as "Signed as" is only tested.
-- While a retitled novel's deal is in force, no other entry is given that deal's author with either of
-  its titles. Adding and editing a novel are proved to refuse that for every deal in force, retitled or
-  not (src/novels.stet). Which spellings count as the same is only tested.
+- While a retitled novel's deal is in force or upcoming, no other entry is given that deal's author with
+  either of its titles. Adding and editing a novel are proved to refuse that for every such deal, retitled
+  or not (src/novels.stet). Which spellings count as the same is only tested.
 - Each change to a negotiation adds to its history. Only its agent or a director adds a line, and under
   their own account. No line is edited or removed, and no negotiation is removed. What a line says is
   only tested, and the name beside it is its author's present one.
@@ -56,23 +65,28 @@ is saved, and no change may skip its proof.
 Rows that another release saved aren't covered. A start checks those for rights sold twice, misfiled
 terms and history, and missing terms and novels.
 
-**Of what people are shown** (src/summarize.stet, novels.stet, desk.stet, history.stet and
-share/market.stet). These stop at the values that the page is given, or works out with share/.
+**Of what people are shown** (src/summarize.stet, novels.stet, desk.stet, history.stet, promises.stet
+and share/market.stet). These stop at the values that the page is given, or works out with share/.
 How it draws and words them is only tested.
 
-- What an agent is told to propose is exactly the requested rights that are unsold. A call-back is shown
-  as due just when that differs from what the buyer last heard, or nothing is left.
-- On a novel's grid, a right is sold just when a deal in force has it. Otherwise it's contested, wanted or
-  free as two or more, one or no open negotiations ask for it. A thumbnail of the same negotiations
-  agrees. That the catalog gives each thumbnail its own novel's is only tested.
+- What an agent is told to propose is exactly the requested rights that are unsold, which for a renewal
+  includes its deal's. A call-back is shown as due just when that differs from what the buyer last heard,
+  or nothing is left.
+- On a novel's grid, a right is sold just when a deal that's in force or upcoming has it. So it's sold
+  through a deal's last day, and free from the next unless another deal has it. A renewal that starts on
+  that next day leaves no day between. An unsold right is contested, wanted or free as two or more, one or
+  no open negotiations ask for it. A thumbnail of the same negotiations agrees. That the catalog gives each
+  thumbnail its own novel's is only tested, and so is the day that a cell is sold until.
 - A desk has all of its owner's open negotiations, and so all of their call-backs. A director's also has
   every call that a colleague owes, and just the deals that can be signed.
+- "Ending soon" has just its owner's deals, or everyone's for a director, that are within 90 days of their
+  last, haven't expired, and have no signed renewal with all their rights. The soonest is first.
 - Among the negotiations that it's given, a deal's rivals are just the other open ones for its novel that
   would lose a right. A desk names at most five of them, and which those are is only tested.
 - A history is sent at most 100 lines at a time. That each line can be reached, once and in order, is
   only tested.
 - A call-back saves the rights that the agent's page sent as shown. A signing sells the rights, to the
-  buyer and at the price, that the director's page sent as shown.
+  buyer, at the price and for the days that the director's page sent as shown.
 
 **Of secrets** (src/access.stet and privacy.stet).
 
@@ -81,9 +95,9 @@ How it draws and words them is only tested.
 - Changing a colleague's terms, or a line of their history, makes no difference to what any query
   answers an agent, or how it refuses. There's one exception to that proof: for a history that the agent
   may read, it's proved only that each line is from that history.
-- That covers the eleven queries that privacy.stet lists, which are all that an agent can read the book
+- That covers the twelve queries that privacy.stet lists, which are all that an agent can read the book
   with. It doesn't cover timing, a mutation's answer, or a secret that a mutation copies into another
-  row, such as a rival's notice. The last two are tested.
+  row, such as a rival's notice or a renewal's contact. The last two are tested.
 
 ## What's checked as it runs
 - No two novels by one author share a title, whether it's their Korean one or not. Which spellings count
@@ -100,7 +114,7 @@ goes through.
 - Scenes use the real page as each person, with stale screens, lost replies, races and crashes.
 - src/state.tests breaks each rule on purpose, and checks which rule refuses the change.
 - src/model.tests compares the server with a plain model, on generated steps by three people on two
-  novels. It reads back each person's book, grids, desk and the length of each history.
+  novels, as midnights and months go by. It reads back each person's book, grids, desk and the length of each history.
 - src/signed_as.tests and src/invitations.tests do the same for retitled novels, and for the invitations
   of a director who is disabled or demoted.
 - src/access.tests tries every export as a stranger. It and src/privacy.tests play scenes twice to look
@@ -108,8 +122,9 @@ goes through.
   side's price in a signing, and to a former agent, a former director, a leaver and a visitor.
 - test/full_book.py gives the built server 300 novels and 2,400 negotiations, races eight signings for
   each novel, and kills it. It then gives one novel 1,000 buyers, and checks that no reply grows faster
-  than they do. The lists are sent whole, and haven't been tried with more than that. Last, it gives one
-  history 24,000 long notes, which mustn't add to what its page loads.
+  than they do. The lists are sent whole, and haven't been tried with more than that. It sells a whole grid
+  a right at a time, and opens and closes 480 renewals before signing one for each deal. Last, it gives
+  one history 24,000 long notes, which mustn't add to what its page loads.
 
 ## Finding your way
 - share/ has what the server and the page both use. rights.stet lists the languages and formats.
@@ -134,4 +149,6 @@ For a hosting service, run `stet release --verify --target x86_64-linux-gnu` and
 
 A release tests the saved rows before it starts. If an earlier one let a novel in twice, as by a curly apostrophe or with the same Korean title, this one doesn't start, changes nothing, and logs the two ids. Open each at /novels/ID in the earlier release, revert any deal that sold a right for the second time, change the spare novel's title and Korean title, and deploy again.
 
-Once someone has been invited, or a novel with deals has been retitled, a release from before inviters and deals' titles were kept won't start on the data. To go back to one, see `stet doc STORE-MIGRATIONS.back`.
+Deals expire by the server's clock, so keep that right. So that open pages notice midnight, the server runs their queries again every two seconds. With 2,400 negotiations, each takes 3 to 20 ms.
+
+Once a deal has been signed or a term entered, a release from before terms won't start on the data. Once someone has been invited, or a novel with deals has been retitled, a release from before inviters and deals' titles were kept won't start on the data. To go back to one, see `stet doc STORE-MIGRATIONS.back`.
