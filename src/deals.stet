@@ -38,6 +38,23 @@ export mutation sign(user: User, edit db: State, edit tx: Tx, seen: Seen<Signing
       and if seen.value.days is some(shown) { span == shown } else { span.last is none }
   }
 
+  // It changes no other negotiation, and no other deal has any of its rights on any of its days.
+  claim if succeeds {
+    db.negotiations.differs_only_at((old db).negotiations, seen.value.deal.id)
+  }
+
+  claim if succeeds {
+    every other_id: Text { not db.is_clash(seen.value.deal.id, other_id) }
+  }
+
+  // The rules ask this of the row that's saved.
+  claim tx.now == (old tx).now
+  claim if succeeds {
+    signed_id = seen.value.deal.id
+    (was, now) = ((old db).negotiations.row(signed_id), db.negotiations.row(signed_id))
+    (old db).runs_as_agreed(signed_id, was, now, seoul.date(tx.now))
+  }
+
   (id, today) = (seen.value.deal.id, seoul.date(tx.now))
   saved = access.negotiation_to_decide(db, tx, id)
   check_can_sign(saved, db.sold_for(saved, today))
@@ -81,9 +98,6 @@ export mutation sign(user: User, edit db: State, edit tx: Tx, seen: Seen<Signing
   })
 
   record_sale(edit db, edit tx, deal, others)
-
-  // So no other deal has any of it. The proof that no right is sold twice rests on this.
-  prove every other_id: Text { not db.is_clash(id, other_id) }
 }
 
 // The claims spare the rules' proofs from reading how the lines are worded.

@@ -426,7 +426,13 @@ fn State.is_signed_properly(
     and deal.signature?.director_id == actor.id
 }
 
-fn State.runs_as_agreed(self, id: Str, was: Negotiation?, now: Negotiation?, today: Date) -> Bool {
+pub fn State.runs_as_agreed(
+  self,
+  id: Str,
+  was: Negotiation?,
+  now: Negotiation?,
+  today: Date,
+) -> Bool {
   deal = now else return true
   saved = was else return deal.span is none
   if not is_signing(saved, deal) { return deal.span == saved.span }
