@@ -1,12 +1,11 @@
 # Notes
 
 ## Open questions
-- **Should Renew go through while the buyer has another open negotiation for one of the deal's rights?** It
-  doesn't, since one buyer can't have two. The refusal names that negotiation's agent, who has to edit
-  the right out or close it first.
-- **Should a renewal also reserve the titles of the deal that it renews?** It reserves just those that it's
-  signed under. So if the novel was retitled in between, the old titles are free once the first deal
-  expires, and a director could list the novel again under them.
+- **Should a change of last day ever override rules 1, 10 or 13?** It doesn't, so some days in the allowed
+  range are refused. "Changing a last day" below says which. The likeliest to be met is a deal with a signed
+  renewal, whose last day can't move at all, since the renewal's first day can't move with it.
+- **When an expired deal is put back in force, should its unsigned renewal be its renewal again?** It is, if
+  rule 14 allows, so that the agent needn't tell the buyer that their own rights are sold.
 
 ## Rules that must always hold
 A *right* is one language in one format of one novel, which is one cell of its grid. Days are Seoul's.
@@ -19,17 +18,17 @@ A *right* is one language in one format of one novel, which is one cell of its g
 4. Only a director signs, and only what the agent has marked as ready and the buyer has been told of.
    A negotiation needs an advance, even of 0, to be sent for signing. It comes off the director's desk
    when its buyer, rights, money or term change, and when a call-back is recorded.
-5. A signed deal never changes, except that a director can revert it, if it hasn't expired and has no
-   upcoming renewal.
+5. A signed deal never changes, except that a director can change its last day, or revert it if it hasn't
+   expired and has no upcoming renewal. Its buyer, rights, money, term and first day stay as signed.
 6. Only its agent and the directors see a negotiation's money, term, contact, follow-up date and
    history. Once it's signed, everyone sees its first and last days.
 7. Every change to a negotiation is in its history, which nobody can rewrite. Only its agent and the
    directors add to that, each under their own account. Each line bears the time of its change. No
-   negotiation is deleted.
+   negotiation is deleted. Every change of a last day is in the deal's history, with its reason.
 8. Only a director changes the catalog, and decides who has an account.
 9. Someone who isn't signed in sees nothing of the book.
-10. A deal keeps the title, Korean title and author that it was signed under. Until it expires or is
-    reverted, no other entry in the catalog has that author with either title, so no right is sold twice
+10. A deal keeps the title, Korean title and author that it was signed under. While it's in force or
+    upcoming, no other entry in the catalog has that author with either title, so no right is sold twice
     that way.
 11. Whoever sends a negotiation for signing is still its agent when it's signed.
 12. Only a director changes anyone's name.
@@ -46,8 +45,8 @@ rights. A director can also do all that an agent can, for buyers of their own.
   still free, and is drawn as *wanted*.
 - A buyer is due a call-back whenever what they can have differs from what they were last told, or
   nothing is left. That includes asking for a right that's already sold, and one coming back when a
-  deal expires or is reverted. Until the agent records the call, closes the negotiation or edits those rights out
-  of the request, it can't be sent for signing or signed.
+  deal expires or is reverted, or going again when it's put back in force. Until the agent records the call,
+  closes the negotiation or edits those rights out of the request, it can't be sent for signing or signed.
 - A call-back counts only for the buyer and the rights that it was about. If a right is dropped from
   the request and added again, or the buyer's name is changed to another, even to mend a typo, they're
   taken not to have heard that it's sold.
@@ -93,7 +92,7 @@ rights. A director can also do all that an agent can, for buyers of their own.
 
 ### Terms and expiry
 - A term is 1 to 360 whole months. Blank means no end, as for every deal from before there were terms.
-- A deal starts on the day that it's signed. Its last day is the day before the same date that many
+- A deal starts on the day that it's signed. It's signed to last until the day before the same date that many
   months later, or that month's last day if it has no such date.
 - From the midnight after its last day, by the server's clock, a deal is Expired. That frees its rights and
   titles, and adds no line to any history. Open pages catch up within a minute. If the clock is set back,
@@ -107,9 +106,29 @@ rights. A director can also do all that an agent can, for buyers of their own.
 - The ledger's "Deals" and "Advances" count deals that are in force, upcoming or expired. "Rights sold"
   counts only those in force. Starts, Ends and Status are the last columns of its CSV.
 
+### Changing a last day
+- A director can change the last day of a deal that's in force, upcoming or expired, and has to give a reason.
+  It can be from the deal's first day to the last that a 360-month term would give it, and can't go back to
+  "No end".
+- It takes effect at once. A day that has passed makes the deal Expired, and today or a later one puts an
+  expired deal back in force. Call-backs fall due by the usual rule, and rivals' histories get no line.
+- The deal's history gets one line, with the old last day or "No end", the new one and the reason. Picking
+  the day that it already has changes nothing, and adds no line.
+- The change is refused once if the last day isn't the one that the director saw.
+- While the last day differs from the signed one, the deal's page says "Changed" beside it, to everyone.
+- A deal can't be made to reach a day on which another deal has one of its rights, even one that has
+  expired. That includes a deal for another entry in the catalog, if the two were signed under the same
+  author and either title (rules 1 and 10).
+- A deal with a signed renewal keeps its last day, unless that renewal is reverted. A later day would overlap
+  it, and an earlier one would leave a gap (rules 1 and 13).
+- An expired deal can't be put back in force while another entry has the author and either title that it was
+  signed under (rule 10).
+
 ### Renewals
 - A deal's agent or a director can renew it, if it's in force and has an end. That opens an inquiry of their
   own, with the deal's buyer, contact and rights, and no advance, royalty or term.
+- Renew is refused while the buyer has another open negotiation for one of the deal's rights.
+- A renewal reserves only the titles that it's signed under.
 - The deal's rights count as unsold for its renewal alone. Its buyer can be respelled, but not changed.
 - Reverting an upcoming renewal leaves its deal as it was, and that can be renewed again.
 - A closed renewal can be reopened while the deal has no other that's open or signed.
@@ -117,3 +136,6 @@ rights. A director can also do all that an agent can, for buyers of their own.
   that it left out come back on that day.
 - If the deal expires or is reverted first, its unsigned renewal becomes an ordinary negotiation at the
   same stage, and their pages no longer link to each other.
+- If the deal is then put back in force, that negotiation is its renewal again, and would start after the new
+  last day. It stays an ordinary one for good if it now has another buyer or asks for other rights, or if it's
+  one of several open ones that could be the renewal. Its history then says so (rule 14).
