@@ -30,6 +30,13 @@ spec fn is_last_day(first: Date, months: Int, last: Date) -> Bool {
   (next.year, next.month, next.day) == (year, month, first.day)
 }
 
+// The furthest that a deal's last day can be moved.
+pub fn latest_last_day(first: Date) -> Date {
+  claim is_last_day(first, 360, result)
+
+  Span(first, 360).last else panic("it has a term")
+}
+
 pub fn day_after(day: Date) -> Date {
   claim every other: Date { (day < other) == (result <= other) }
 

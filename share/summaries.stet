@@ -26,6 +26,7 @@ pub data Summary {
   needs_call_back: Bool,
   signed_at: Moment?,
   days: Span?,
+  is_last_day_changed: Bool,
   status: DealStatus?,
   would_start: time.Date,
   renews: Text?,
@@ -82,6 +83,11 @@ pub data Custody { id: Text, agent: Text, is_ready: Bool }
 pub fn Summary.custody(self) -> Custody {
   Custody { id: @id, agent: @agent, is_ready: @stage is :ready }
 }
+
+// All that a change of a deal's last day depends on.
+pub data Ending { id: Text, last: time.Date? }
+
+pub fn Summary.ending(self) -> Ending { Ending { id: @id, last: @days?.last } }
 
 // The open negotiations that lose something if this one is signed.
 pub fn Summary.rivals(self, others: [Summary]) -> List<Summary> {

@@ -10,6 +10,7 @@ import ./account { agent, first_director }
 import ./deals
 import ./handover
 import ./history
+import ./last_days { end_on }
 import ./main { play }
 import ./negotiations { Interest }
 import ./novels { add_novel }
@@ -84,8 +85,8 @@ fn set_up_users(name: Str) -> Customer {
     people: [user],
     staff: [copy director],  // They may see every user's data.
     staff_only: [
-      "/_calls/people/*", "/_calls/deals/*", "/_calls/handover/*", "/_calls/novels/add",
-      "/_calls/novels/update",
+      "/_calls/people/*", "/_calls/deals/*", "/_calls/handover/*", "/_calls/last_days/*",
+      "/_calls/novels/add", "/_calls/novels/update",
     ],
     refused: [(signed_out, "/_calls/account/my_name")],
     leavers: [(leaver, director.new_call(Server.people.set_disabled(leaver_id, true)))],
@@ -113,6 +114,7 @@ fn fill_book(name: Str, user: TestClient, director: TestClient) {
   })
 
   sign(director, ids[1])
+  end_on(director, ids[1], "2028-12-31")
   narrow(user, rivals[0])
   move_to(user, user.send(Server.renewals.open(ids[1])), :closed)
   sign(director, ids[2])

@@ -100,6 +100,7 @@ test "a desk's shortcut finds the rivals that a full search does" (wishes: [(Boo
       is_ending_soon: false,
       signed_at: none,
       days: none,
+      is_last_day_changed: false,
       status: none,
       would_start: time.date(Moment.epoch()),
       signed_as: none,

@@ -10,8 +10,9 @@ pub data Signature { director_id: Text, at: Moment }
 
 // `requested` is all that the buyer asked for, and a sale never changes it. `ruled_out` is what
 // they were told, at their last call-back, had gone to others. `span` is saved as it's signed, and
-// is none for a deal from before there were terms. `renews` is the id of the deal that it was
-// opened to renew, and is cleared if it's signed once that has ended.
+// is none for a deal from before there were terms until that's given a last day. `signed_span` is
+// the days that it was signed for, and is saved when its last day is first changed. `renews` is the
+// id of the deal that it was opened to renew, and is cleared if it's signed once that has ended.
 pub data Negotiation {
   novel_id: Text,
   agent_id: Text,
@@ -22,6 +23,7 @@ pub data Negotiation {
   signature: Signature? = none,
   span: Span? = none,
   renews: Text? = none,
+  signed_span: Span? = none,
 }
 
 // The part of a negotiation that only its agent and the directors may see. `months` is its term,
@@ -45,6 +47,9 @@ pub fn Negotiation.days(self) -> Span? {
   @span else Span { first: seoul.date((try @signature).at), last: none }
 }
 
+// Its days as they were signed. They aren't worked out from the term, since that's private.
+pub fn Negotiation.signed_days(self) -> Span? { @signed_span else @days() }
+
 // Returns none unless it's signed. Expiry is worked out and never saved, so it can't come late.
 pub fn Negotiation.status(self, today: Date) -> DealStatus? {
   claim (result is none) == (@stage is not :signed)
@@ -67,6 +72,11 @@ pub fn Negotiation.is_binding(self, today: Date) -> Bool {
 pub fn Negotiation.shares_a_day_with(self, other: Negotiation) -> Bool {
   (some(own), some(theirs)) = (@span, other.span) else return true
   own.overlaps(theirs)
+}
+
+// Whether both deals have some language and format on the same day, whatever their novels.
+pub fn Negotiation.competes_with(self, other: Negotiation) -> Bool {
+  @shares_a_day_with(other) and rights.overlap(@bought(), other.bought())
 }
 
 // The rights that this takes off the market, until it expires.

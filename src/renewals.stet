@@ -25,6 +25,7 @@ export mutation open(user: User, edit db: State, edit tx: Tx, id: Text) -> Text 
     requested: deal.proposal(),
     span: none,
     renews: id,
+    signed_span: none,
   }
 
   renewal_id = tx.new_id()

@@ -8,6 +8,7 @@ import ./deals
 import ./desk
 import ./handover
 import ./history
+import ./last_days
 import ./negotiations
 import ./novels
 import ./people
@@ -31,6 +32,7 @@ pub fn add(edit router: backend.Router) {
   desk.add_routes(edit router)
   handover.add_routes(edit router)
   history.add_routes(edit router)
+  last_days.add_routes(edit router)
   negotiations.add_routes(edit router)
   novels.add_routes(edit router)
   people.add_routes(edit router)

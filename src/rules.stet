@@ -131,8 +131,31 @@ pub State is saved_state.Stored {
         before.terms,
         (id, _, _) => not before.was_signed(id) and not after.was_signed(id),
       )
-    kept_deals = tx.keeps_rule("a deal never changes, unless a director reverts it", is_final)
+    kept_deals = tx.keeps_rule("a director can only revert a deal or change its last day", is_final)
     proved require kept_deals
+
+    is_in_range = negotiations.all_changes(
+      before.negotiations,
+      (_, was, now) => not is_new_last_day(was, now) or ends_in_range(now?.span),
+    )
+    kept_range = tx.keeps_rule("a new last day is within 360 months of the first", is_in_range)
+    proved require kept_range
+
+    is_joined = negotiations.all_changes(
+      before.negotiations,
+      (id, was, now) => not is_new_last_day(was, now) or not after.has_signed_renewal(id),
+    )
+    kept_joins = tx.keeps_rule("a deal with a signed renewal keeps its last day", is_joined)
+    proved require kept_joins
+
+    // Another rule has every change add a line.
+    is_explained = history.all_changes(
+      before.history,
+      (key, _, line) => gives_reason(line)
+        or not is_new_last_day(before.negotiations.get(key.0), negotiations.get(key.0)),
+    )
+    kept_reasons = tx.keeps_rule("a new last day has a reason in the history", is_explained)
+    proved require kept_reasons
 
     is_as_signed = former_namings.all_changes(
       before.former_namings,
@@ -248,9 +271,7 @@ fn State.is_exclusive(self, id: Str) -> Bool {
 }
 
 fn State.has_any_of(self, id: Str, deal: Negotiation) -> Bool {
-  @negotiations.get(id) is some(other)
-    and deal.shares_a_day_with(other)
-    and rights.overlap(deal.bought(), other.bought())
+  @negotiations.get(id) is some(other) and deal.competes_with(other)
 }
 
 // ## What a deal was signed as
@@ -326,6 +347,27 @@ fn is_signing(saved: Negotiation, edited: Negotiation) -> Bool {
   edited.stage.was_signed() and not saved.stage.was_signed()
 }
 
+// ## Changing a last day
+
+fn is_new_last_day(was: Negotiation?, now: Negotiation?) -> Bool {
+  was is some(deal) and deal.stage.was_signed() and now?.span != deal.span
+}
+
+fn differs_only_in_last_day(deal: Negotiation, edited: Negotiation) -> Bool {
+  edited == Negotiation { ..deal, span: edited.span, signed_span: edited.signed_span }
+    and edited.days()?.first == deal.days()?.first
+}
+
+fn ends_in_range(days: Span?) -> Bool {
+  days is some(span)
+    and span.last is some(last)
+    and span.first <= last <= spans.latest_last_day(span.first)
+}
+
+fn State.has_signed_renewal(self, id: Str) -> Bool {
+  @negotiations.get(id) is some(deal) and @is_renewed(id, deal.novel_id)
+}
+
 // ## The other rules
 // `was` is none for a negotiation that's new, and `now` for one that has been removed.
 
@@ -393,8 +435,8 @@ fn State.is_ready_as_agreed(self, before: State, id: Str, today: Date) -> Bool {
   @offer(id).0 is not none and not now.needs_call_back(before.sold_for(now, today))
 }
 
-// This, `may_write` and `is_written_at` open anyone's rows, so main.stet lets only the rules call
-// them.
+// This, `may_write`, `is_written_at` and `gives_reason` open anyone's rows, so main.stet lets only
+// the rules call them.
 pub fn State.offer(self, id: Str) -> (Dollars?, Percent?, Months?) {
   stored = @terms.get(id) else return (none, none, none)
   terms = stored.read(private_rows.read_as(id)) else return (none, none, none)
@@ -434,8 +476,12 @@ pub fn State.runs_as_agreed(
   today: Date,
 ) -> Bool {
   deal = now else return true
-  saved = was else return deal.span is none
-  if not is_signing(saved, deal) { return deal.span == saved.span }
+  saved = was else return deal.span is none and deal.signed_span is none
+  if saved.stage.was_signed() { return deal.signed_days() == saved.signed_days() }
+  if not is_signing(saved, deal) {
+    return deal.span == saved.span and deal.signed_span == saved.signed_span
+  }
+
   renewed = @deal_to_follow(saved, today)
   first = if renewed?.span?.last is some(last) { spans.day_after(last) } else { today }
   deal.span == Span(first, @offer(id).2)
@@ -455,7 +501,10 @@ fn Actor.keeps_sender(self, was: Negotiation?, now: Negotiation?) -> Bool {
 fn Actor.leaves_deal_alone(self, was: Negotiation?, now: Negotiation?, today: Date) -> Bool {
   deal = was else return true
   if not deal.stage.was_signed() or now == deal { return true }
-  @is_director and deal.is_binding(today) and now == Negotiation { ..deal, stage: :reverted }
+  edited = now else return false
+  if not @is_director or deal.stage is not :signed { return false }
+  differs_only_in_last_day(deal, edited)
+    or (deal.is_binding(today) and edited == Negotiation { ..deal, stage: :reverted })
 }
 
 pub fn State.was_signed(self, id: Str) -> Bool {
@@ -475,4 +524,9 @@ fn State.may_write(self, actor: Actor, id: Str, line: Private<Entry>?) -> Bool {
 fn is_written_at(line: Private<Entry>?, now: Moment) -> Bool {
   stored = line else return true
   stored.read(private_rows.read_as(stored.owner))?.at == now
+}
+
+fn gives_reason(line: Private<Entry>?) -> Bool {
+  stored = line else return false
+  stored.read(private_rows.read_as(stored.owner)) is some(entry) and not entry.note.is_blank()
 }

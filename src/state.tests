@@ -291,8 +291,8 @@ test "no right is sold twice, even by two signings that would each do alone" {
     == if is_french_sold { none } else { some("no right is sold twice") }
 }
 
-test "a deal never changes, unless a director reverts it" {
-  rule = "a deal never changes, unless a director reverts it"
+test "a director can only revert a deal or change its last day" {
+  rule = "a director can only revert a deal or change its last day"
   expect changing("dana", "deal", it => Negotiation { ..it, stage: :reverted }) == allowed
   expect changing("mina", "deal", it => Negotiation { ..it, stage: :reverted }) == rule
   expect changing("mina", "deal", it => Negotiation { ..it, stage: :negotiating }) == rule
@@ -320,7 +320,7 @@ test "a deal's rights and titles are its own through its last day, and it can be
     current => end_deal(edit current, last),
     "dana",
     current => save(edit current, "dana", "deal", it => Negotiation { ..it, stage: :reverted }),
-  ) == allowed_if(not has_expired, "a deal never changes, unless a director reverts it")
+  ) == allowed_if(not has_expired, "a director can only revert a deal or change its last day")
   expect verdict_after(current => end_deal(edit current, last), "dana", current => {
     current.novels.put("tower", Novel { ..ninth_tower, title: "Winter Court" })
     current.former_namings.put("deal", ninth_tower.naming())
@@ -515,4 +515,103 @@ test "a deal isn't reverted before its renewal" {
     "dana",
     current => save(edit current, "dana", "deal", it => Negotiation { ..it, stage: :reverted }),
   ) == allowed_if(stage is not :signed, "a deal isn't reverted before its renewal")
+}
+
+// ## Changing a last day
+
+// Gives the sample's deal these days, as a change of its last day would.
+fn redate(edit current: State, user_id: Str, span: Span?, reason: Str = "Launch delayed") {
+  _ = current.negotiations.update("deal", it => {
+    it.signed_span = it.signed_days()
+    it.span = span
+  })
+
+  line = Entry { at: Moment.epoch(), author_id: user_id, event: "changed it", note: reason }
+  current.history.put(("deal", "2"), Private("deal", line))
+}
+
+const ten_days = Span { first: today, last: day(9) }
+
+test "only a director changes a last day, of a deal that isn't reverted, and nothing else with it" {
+  rule = "a director can only revert a deal or change its last day"
+  user_id = each("mina", "dana")
+  expect verdict(user_id, current => redate(edit current, user_id, ten_days))
+    == allowed_if(user_id == "dana", rule)
+  expect verdict_after(
+    current => _ = current.negotiations.update("deal", it => { it.stage = :reverted }),
+    "dana",
+    current => redate(edit current, "dana", ten_days),
+  ) == rule
+
+  // The deal is Dana's own here, so that the rule about agents doesn't decide.
+  part = each("buyer", "rights", "money", "stage", "first day", "signed days")
+  expect verdict_after(
+    current => _ = current.negotiations.update("deal", it => { it.agent_id = "dana" }),
+    "dana",
+    current => {
+      redate(edit current, "dana", ten_days)
+      if part == "money" {
+        current.terms.put("deal", Private("deal", Terms { advance: 1 }))
+      }
+
+      _ = current.negotiations.update("deal", it => match part {
+        "buyer" => it.buyer = "Another"
+        "rights" => it.requested = all_english
+        "stage" => it.stage = :reverted
+        "first day" => it.span = Span { ..ten_days, first: day(1) }
+        "signed days" => it.signed_span = none
+        else => {}
+      })
+    },
+  ) == if part == "signed days" { for_term } else { rule }
+}
+
+test "a negotiation has no signed days before it's signed" {
+  expect changing("mina", "open", it => Negotiation { ..it, signed_span: ten_days }) == for_term
+  expect adding("mina", Negotiation { ..talking("mina", all_english), signed_span: ten_days })
+    == for_term
+}
+
+test "a new last day is within 360 months of the first" {
+  last = each("none", "1969-12-31", "1970-01-01", "1999-12-31", "2000-01-01")
+  expect verdict_after(
+    current => _ = current.negotiations.update("deal", it => { it.span = ten_days }),
+    "dana",
+    current => redate(edit current, "dana", Span { first: today, last: Date.parse(last) }),
+  )
+    == allowed_if(
+      last is "1970-01-01" | "1999-12-31",
+      "a new last day is within 360 months of the first",
+    )
+}
+
+test "a deal with a signed renewal keeps its last day" {
+  stage = each(Stage.ready, Stage.signed, Stage.reverted)
+  expect verdict_after(
+    current => renew_deal(edit current, day(5), stage),
+    "dana",
+    current => redate(edit current, "dana", Span { first: day(-400), last: day(each(4, 6)) }),
+  ) == allowed_if(stage is not :signed, "a deal with a signed renewal keeps its last day")
+}
+
+test "a new last day has a reason in the history" {
+  reason = each("Launch delayed", " ", "")
+  expect verdict("dana", current => redate(edit current, "dana", ten_days, reason: reason))
+    == allowed_if(reason == "Launch delayed", "a new last day has a reason in the history")
+  expect verdict("dana", current => {
+    redate(edit current, "dana", ten_days)
+    current.history.remove(("deal", "2"))
+  }) == "every change is added to the history"
+}
+
+test "a new last day doesn't sell a right twice" {
+  last = day(each(-1, 0))
+  expect verdict_after(
+    current => {
+      end_deal(edit current, day(-5))
+      current.negotiations.put("late", signed(ready("joon", all_english), "dana"))
+    },
+    "dana",
+    current => redate(edit current, "dana", Span { first: day(-400), last }),
+  ) == allowed_if(last < today, "no right is sold twice")
 }

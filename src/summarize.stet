@@ -20,6 +20,7 @@ pub spec fn is_true(db: State, user: User, today: Date, shown: Summary) -> Bool 
     and shown.would_start == would_start(db, today, saved)
     and shown.renews == renews(db, today, saved)
     and shown.days == saved.days()
+    and shown.is_last_day_changed == (saved.days()?.last != saved.signed_days()?.last)
     and shown.is_ending_soon == is_due_warning(db, today, shown.id, saved)
     and shown.is_mine == (saved.agent_id == user.id)
     and shown.needs_call_back == is_owed_call(db, today, saved)
@@ -201,6 +202,7 @@ fn public_summary(
     needs_call_back: saved.needs_call_back(sold),
     signed_at: saved.signature?.at,
     days: saved.days(),
+    is_last_day_changed: saved.days()?.last != saved.signed_days()?.last,
     status: saved.status(today),
     would_start: would_start(db, today, saved),
     renews: renews(db, today, saved),

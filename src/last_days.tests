@@ -1,0 +1,302 @@
+// Changing a deal's last day, from the book that expiry.tests starts with.
+import tasks
+import server/backend
+import server/private_rows { Private }
+import server/saved_state
+import server/scenarios { TestClient, kill, start }
+import ../share/market
+import ../share/seoul
+import ./deals
+import ./desk
+import ./expiry {
+  Buyers, english_comics, japanese_audio, lantern_book, market_of, revert, thai_audio,
+}
+import ./main { play }
+import ./negotiation { Signature, Terms }
+import ./negotiations { Interest }
+import ./novels { Novel }
+import ./office { Office, asking, events, look_up, move_to, narrow, set_clock, sign, signing }
+import ./people { invited }
+import ./renewals { ready_renewal }
+import ./roles { Role }
+import ./summarize
+
+with scenarios
+
+pub fn date(written: Str) -> Date { Date.parse(written) else panic("it's a date") }
+
+pub fn ending(client: TestClient, id: Str) -> Seen<Ending> { Seen.of(look_up(client, id).ending()) }
+
+pub fn end_on(client: TestClient, id: Str, last: Str) {
+  client.send(Server.last_days.change(ending(client, id), date(last), "Launch delayed"))
+}
+
+pub fn july_book() -> (Office, Buyers) {
+  var (office, buyers) = lantern_book()
+  office.skip_to("2027-07-01 10:00")
+  (office, buyers)
+}
+
+fn last_day(office: Office, id: Str) -> Text {
+  look_up(office.joon, id).days?.last.map(day => "{day}") else "none"
+}
+
+fn ending_soon(client: TestClient) -> List<Text> {
+  client.send(Server.desk.contents()).ending_soon.map(deal => deal.id)
+}
+
+test "a later last day changes nothing else, and the warning and the expiry follow it" {
+  play(() => {
+    var (office, buyers) = july_book()
+    (id, was) = (buyers.lantern, look_up(office.mina, buyers.lantern))
+    (lines, rivals_lines) = (events(office.mina, id), events(office.joon, buyers.crane))
+    expect ending_soon(office.mina) == [id]
+    end_on(office.director, id, "2027-12-31")
+    expect look_up(office.mina, id) == summaries.Summary {
+      ..was,
+      days: Span { first: date("2027-03-01"), last: date("2027-12-31") },
+      is_last_day_changed: true,
+      is_ending_soon: false,
+    }
+
+    expect events(office.mina, id)[1..] == lines
+    line = office.mina.send(Server.history.of(id)).entries[0]
+    expect (line.author, line.event, line.note)
+      == ("Rights director", "changed the last day from 2027-08-31 to 2027-12-31", "Launch delayed")
+    expect events(office.joon, buyers.crane) == rivals_lines
+
+    kill()
+    start([])
+    office.skip_to("2027-10-01 23:59")
+    expect ending_soon(office.mina).is_empty()
+    set_clock("2027-10-02 00:00")
+    expect ending_soon(office.mina) == [id] and ending_soon(office.director) == [id]
+    office.skip_to("2027-12-31 23:59")
+    expect market_of(office).sold == [japanese_audio, thai_audio]
+    set_clock("2028-01-01 00:00")
+    expect look_up(office.joon, id).status == :expired and market_of(office).sold.is_empty()
+  })
+}
+
+test "a day that has passed expires a deal at once, and the signed day brings it back unchanged" {
+  play(() => {
+    (office, buyers) = july_book()
+    (id, was) = (buyers.lantern, look_up(office.mina, buyers.lantern))
+    end_on(office.director, id, "2027-07-01")
+    expect look_up(office.joon, id).status == :in_force
+    end_on(office.director, id, "2027-06-30")
+    expect look_up(office.joon, id).status == :expired
+    crane = look_up(office.joon, buyers.crane)
+    expect crane.needs_call_back and crane.on_table == [english_comics, thai_audio]
+
+    end_on(office.director, id, "2027-08-31")
+    expect look_up(office.mina, id) == was
+    expect events(office.mina, id)[..3] == [
+      "Rights director changed the last day from 2027-06-30 to 2027-08-31",
+      "Rights director changed the last day from 2027-07-01 to 2027-06-30",
+      "Rights director changed the last day from 2027-08-31 to 2027-07-01",
+    ]
+  })
+}
+
+test "an expired deal is put back in force, and a rival is due a call only if they'd heard" {
+  play(() => {
+    var (office, buyers) = lantern_book()
+    office.skip_to("2027-09-02 10:00")
+    was_called = each(false, true)
+    if was_called { narrow(office.joon, buyers.crane) }
+    set_clock("2027-09-03 10:00")
+    expect look_up(office.joon, buyers.lantern).status == :expired
+
+    end_on(office.director, buyers.lantern, "2027-09-30")
+    expect look_up(office.joon, buyers.lantern).status == :in_force
+    expect ending_soon(office.mina) == [buyers.lantern]
+    board = office.joon.send(Server.novels.board(office.novel_id)).negotiations
+    for right in [thai_audio, japanese_audio] {
+      expect market.sold_until(board, right) == date("2027-09-30")
+    }
+
+    crane = look_up(office.joon, buyers.crane)
+    expect crane.needs_call_back == was_called and crane.on_table == [english_comics]
+    expect (crane.stage is :ready) == (not was_called)
+  })
+}
+
+test "only a director changes it, with a reason, to a day within 360 months, and only of a deal" {
+  play(() => {
+    (office, buyers) = july_book()
+    (id, lines) = (buyers.lantern, events(office.mina, buyers.lantern))
+    for agent in [copy office.mina, copy office.joon] {
+      expect end_on(agent, id, "2027-12-31") fails e and e.kind is :forbidden
+    }
+
+    for (fields, missing) in [
+      (`"last": "2027-12-31"`, "reason"),
+      (`"last": "2027-12-31", "reason": " "`, "reason"),
+      (`"reason": "Late"`, "last"),
+      (`"last": null, "reason": "Late"`, "last"),
+    ] {
+      body = `{"seen": {"id": "` + id + `", "last": "2027-08-31"}, ` + fields + "}"
+      reply = office.director.post("/_calls/last_days/change", body)
+      expect reply.status() == 400 and reply.contains(missing)
+    }
+
+    for day in ["0001-01-01", "2027-02-28", "2057-03-01", "9999-12-31"] {
+      expect end_on(office.director, id, day) fails e
+        and e.message == "Choose a day from 2027-03-01 to 2057-02-28."
+    }
+
+    expect end_on(office.director, buyers.crane, "2027-12-31") fails e
+      and e.message.contains("isn't a deal")
+    end_on(office.director, id, "2027-08-31")
+    expect events(office.mina, id) == lines and not look_up(office.joon, id).is_last_day_changed
+
+    for day in ["2027-03-01", "2057-02-28"] {
+      end_on(office.director, id, day)
+      expect last_day(office, id) == day
+    }
+
+    revert(office, id)
+    expect end_on(office.director, id, "2027-12-31") fails e and e.message.contains("isn't a deal")
+  })
+}
+
+test "a change is refused once if the last day isn't the one that the director saw" {
+  play(() => {
+    (office, buyers) = july_book()
+    (id, dana) = (buyers.lantern, invited("Dana", :director).0)
+    day = each("2027-11-30", "2027-10-31")
+    stale = Server.last_days.change(ending(dana, id), date(day), "More time")
+    end_on(office.director, id, "2027-10-31")
+    expect dana.send(stale) fails e and e.code == "changed_elsewhere"
+    expect last_day(office, id) == "2027-10-31"
+    end_on(dana, id, day)
+    expect last_day(office, id) == day
+  })
+}
+
+test "a deal can't reach a day on which another has one of its rights, even if that has expired" {
+  play(() => {
+    var (office, buyers) = lantern_book()
+    sign(office.director, buyers.crane)  // It has other rights, so it's never in the way.
+    office.skip_to("2027-09-10 10:00")
+    encre = office.ready(office.joon, Interest { ..asking("Encre", [:thai], [:audio]), months: 1 })
+    nusa = office.ready(office.joon, asking("Nusa", [:japanese], [:audio]))
+    sign(office.director, nusa)
+    set_clock("2027-09-20 10:00")
+    sign(office.director, encre)
+    office.skip_to(each("2027-09-20 11:00", "2028-01-01 10:00"))
+    for day in ["2027-09-10", "2028-06-30"] {
+      expect end_on(office.director, buyers.lantern, day) fails e
+        and e.message
+          == "Nusa has a deal for audio in Japanese from 2027-09-10, so choose an earlier day."
+    }
+
+    end_on(office.director, buyers.lantern, "2027-09-09")
+    revert(office, nusa)
+    expect end_on(office.director, buyers.lantern, "2027-09-20") fails e
+      and e.message.starts_with("Encre has a deal for audio in Thai from 2027-09-20")
+    end_on(office.director, buyers.lantern, "2027-09-19")
+  })
+}
+
+test "a deal with a signed renewal keeps its last day, and the renewal's own can be changed" {
+  play(() => {
+    var (office, buyers, id) = ready_renewal()
+    sign(office.director, id)
+    expect end_on(office.director, id, "2027-08-31") fails e and e.message.contains("2027-09-01 to")
+    end_on(office.director, id, "2027-09-01")
+    expect look_up(office.joon, id).status == :upcoming and last_day(office, id) == "2027-09-01"
+
+    for now in ["2027-07-01 11:00", "2027-09-01 10:00", "2027-09-02 10:00"] {
+      office.skip_to(now)
+      end_on(office.director, buyers.lantern, "2027-08-31")
+      for day in ["2027-08-30", "2027-09-01"] {
+        expect end_on(office.director, buyers.lantern, day) fails e
+          and e.message.contains("has a signed renewal")
+      }
+    }
+
+    end_on(office.director, id, "2027-12-31")
+    revert(office, id)
+    end_on(office.director, buyers.lantern, "2027-09-30")
+  })
+}
+
+test "an open renewal follows its deal's new last day, and a signing for the old one is refused" {
+  play(() => {
+    (office, buyers, id) = ready_renewal()
+    stale = Server.deals.sign(signing(office.director, id))
+    end_on(office.director, buyers.lantern, "2027-09-30")
+    expect office.director.send(stale) fails e and e.code == "changed_elsewhere"
+    sign(office.director, id)
+    expect look_up(office.joon, id).days
+      == Span { first: date("2027-10-01"), last: date("2028-09-30") }
+  })
+}
+
+test "of a change that races another change, a rival's signing or a renewal's, just one goes through" {
+  play(() => {
+    var (office, buyers, renewal) = ready_renewal()
+    other = each("change", "rival", "renewal")
+    if other == "rival" {
+      office.skip_to("2027-09-01 00:00")
+      narrow(office.joon, buyers.crane)
+      move_to(office.joon, buyers.crane, :ready)
+    }
+
+    seen = ending(office.director, buyers.lantern)
+    decisions = [
+      Server.last_days.change(seen, date("2027-10-31"), "More time"),
+      match other {
+        "change" => Server.last_days.change(seen, date("2027-11-30"), "Much more time")
+        "rival" => Server.deals.sign(signing(office.director, buyers.crane))
+        else => Server.deals.sign(signing(office.director, renewal))
+      },
+    ]
+
+    simulate(only: [], () => {
+      replies = tasks.map_index(2, i => office.director.post_call(decisions[i]))
+      expect replies.count(reply => reply.status() == 200) == 1
+      expect replies.all(reply => reply.status() < 500)
+    })
+  })
+}
+
+// No mutation can save a deal with no days now, so it's written by hand.
+test "a deal from before there were terms is given a last day, and keeps its first" {
+  signed_at = time.parse("2027-03-01T00:30:00+09:00") else panic("it's a time")
+  june = time.parse("2027-06-02T10:00:00+09:00") else panic("it's a time")
+  var db = State {}, tx = saved_state.fake_tx("dana", june, Role.director.rank())
+  db.novels.put("tower", Novel { title: "The Ninth Tower", author: "Baek Do-ha" })
+  db.terms.put("old", Private("old", Terms { advance: 1 }))
+  db.negotiations.put("old", Negotiation {
+    novel_id: "tower",
+    agent_id: "dana",
+    buyer: "Lantern",
+    requested: [thai_audio],
+    stage: :signed,
+    signature: Signature { director_id: "dana", at: signed_at },
+  })
+
+  (before, dana) = (copy db, backend.fake_user("dana"))
+  expect not summarize.one(db, dana, seoul.date(june), "old").is_last_day_changed
+  change(
+    edit db,
+    edit tx,
+    Seen.of(Ending { id: "old", last: none }),
+    date("2027-08-31"),
+    "Contract",
+  )
+  saved_state.run_rules(before, db, edit tx)
+  expect tx.broken_rule is none
+
+  shown = summarize.one(db, dana, seoul.date(june), "old")
+  expect shown.days == Span { first: date("2027-03-01"), last: date("2027-08-31") }
+  expect shown.is_last_day_changed and shown.is_ending_soon
+  expect history.of(dana, db, "old").entries.map(it => it.event)
+    == ["changed the last day from No end to 2027-08-31"]
+  expect db.sold("tower", date("2027-08-31")) == [thai_audio]
+  expect summarize.one(db, dana, date("2027-09-01"), "old").status == :expired
+  _ = renewals.open(dana, edit db, edit tx, "old")
+}
