@@ -1,4 +1,5 @@
 // Changing a deal's last day, from the book that expiry.tests starts with.
+import calls { Edit }
 import tasks
 import server/backend
 import server/private_rows { Private }
@@ -14,7 +15,7 @@ import ./expiry {
 import ./main { play }
 import ./negotiation { Signature, Terms }
 import ./negotiations { Interest }
-import ./novels { Novel }
+import ./novels { Novel, add_novel }
 import ./office { Office, asking, events, look_up, move_to, narrow, set_clock, sign, signing }
 import ./people { invited }
 import ./renewals { ready_renewal }
@@ -232,6 +233,54 @@ test "an open renewal follows its deal's new last day, and a signing for the old
     sign(office.director, id)
     expect look_up(office.joon, id).days
       == Span { first: date("2027-10-01"), last: date("2028-09-30") }
+  })
+}
+
+fn retitle(office: Office, novel_id: Str, title: Str, korean_title: Str = "") {
+  was = office.director.send(Server.novels.board(novel_id)).novel
+  retitling = Edit.of(was, Novel { ..was, title, korean_title })
+  _ = office.director.send(Server.novels.update(novel_id, retitling))
+}
+
+test "a deal isn't put back in force while another entry has its titles, and then reserves them" {
+  play(() => {
+    var (office, buyers) = lantern_book()
+    retitle(office, office.novel_id, "Winter Court")
+    office.skip_to("2027-09-03 10:00")
+    again = add_novel(office.director, "Zenith")
+    (title, korean_title) = each(("the ninth TOWER", ""), ("Zenith", "The Ninth Tower"))
+    retitle(office, again, title, korean_title: korean_title)
+    expect end_on(office.director, buyers.lantern, "2027-09-03") fails e
+      and e.message.starts_with("Another entry, {title}, now has")
+    end_on(office.director, buyers.lantern, "2027-09-02")
+
+    retitle(office, again, "Zenith")
+    end_on(office.director, buyers.lantern, "2027-09-03")
+    expect add_novel(office.director, "The Ninth Tower") fails e
+      and e.message.contains("Winter Court")
+  })
+}
+
+test "a deal can't reach a day on which another entry had sold its right under the same title" {
+  play(() => {
+    var (office, buyers) = lantern_book()
+    retitle(office, office.novel_id, "Winter Court")
+    office.skip_to("2027-09-03 10:00")
+    (title, language) =
+      (each("The Ninth Tower", "Moonlit Ledger"), each(:thai, rights.Language.french))
+    office.novel_id = add_novel(office.director, title)
+    office.sell("Encre", [language], [:audio])
+    retitle(office, office.novel_id, "Zenith")
+
+    end_on(office.director, buyers.lantern, "2027-09-02")
+    if title == "The Ninth Tower" and language is :thai {
+      expect end_on(office.director, buyers.lantern, "2027-09-03") fails e
+        and e.message.contains(
+          "from 2027-09-03, signed under the same title and now listed as Zenith"
+        )
+    } else {
+      end_on(office.director, buyers.lantern, "2027-09-03")
+    }
   })
 }
 

@@ -174,6 +174,14 @@ pub State is saved_state.Stored {
     kept_titles = tx.keeps_rule("no novel is listed as what another was sold as", is_unclaimed)
     proved require kept_titles
 
+    is_reclaimed = negotiations.all_changes(
+      before.negotiations,
+      (id, was, now) => not is_put_back(was, now, today) or after.has_own_titles(id),
+    )
+    kept_reserved =
+      tx.keeps_rule("a deal isn't put back in force under another entry's titles", is_reclaimed)
+    proved require kept_reserved
+
     is_recorded = history.all_old_rows(before.history, _ => false)
       and negotiations.all_changes(
         before.negotiations,
@@ -362,6 +370,16 @@ fn ends_in_range(days: Span?) -> Bool {
   days is some(span)
     and span.last is some(last)
     and span.first <= last <= spans.latest_last_day(span.first)
+}
+
+fn is_put_back(was: Negotiation?, now: Negotiation?, today: Date) -> Bool {
+  was?.status(today) == :expired and now?.is_binding(today) == true
+}
+
+fn State.has_own_titles(self, id: Str) -> Bool {
+  @negotiations.get(id) is some(deal)
+    and @signed_as(id) is some(naming)
+    and @other_novel_listed_as(naming, deal.novel_id) is none
 }
 
 fn State.has_signed_renewal(self, id: Str) -> Bool {

@@ -55,6 +55,13 @@ pub spec fn is_same_novel(naming: Naming, other: Naming) -> Bool {
   has_identity(naming, identities(other).0) or has_identity(naming, identities(other).1)
 }
 
+pub fn shares_identity(naming: Naming, other: Naming) -> Bool {
+  claim result == is_same_novel(naming, other)
+
+  (own, theirs) = (identities(naming), identities(other))
+  own.0 == theirs.0 or own.0 == theirs.1 or own.1 == theirs.0 or own.1 == theirs.1
+}
+
 // This is hashed because a long title in Hangul would be too large for an index.
 fn identity(title_key: Str, author: Str) -> Identity {
   sha256.sha256("{title_key}\n{spelling.key(author)}")
@@ -211,6 +218,22 @@ pub fn State.signed_as(self, id: Str) -> Naming? {
   deal = try @negotiations.get(id)
   if not deal.stage.was_signed() { return none }
   @former_namings.get(id) else (try @novels.get(deal.novel_id)).naming()
+}
+
+// Finds a novel, other than this one, that has this author and either of these titles now.
+pub fn State.other_novel_listed_as(self, naming: Naming, novel_id: Str) -> Novel? {
+  claim (result is none) == every id: Text {
+    if @novels.row(id) is some(other) and is_same_novel(other.naming(), naming) { id == novel_id }
+  }
+
+  (by_title, by_korean_title) = identities(naming)
+  @other_novel_known_as(by_title, novel_id)
+    else try @other_novel_known_as(by_korean_title, novel_id)
+}
+
+fn State.other_novel_known_as(self, known_as: Identity, novel_id: Str) -> Novel? {
+  (id, novel) = try @novels.find(it => it.identity, known_as)
+  if id == novel_id { none } else { novel }
 }
 
 // Finds a novel, other than this one, that was retitled after a binding deal was signed under this

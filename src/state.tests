@@ -615,3 +615,21 @@ test "a new last day doesn't sell a right twice" {
     current => redate(edit current, "dana", Span { first: day(-400), last }),
   ) == allowed_if(last < today, "no right is sold twice")
 }
+
+test "a deal isn't put back in force under another entry's titles" {
+  (last, author) = (day(each(-1, 0)), each("Baek Do-ha", "Park Jin"))
+  expect verdict_after(
+    current => {
+      end_deal(edit current, day(-5))
+      current.novels.put("tower", Novel { ..ninth_tower, title: "Winter Court" })
+      current.former_namings.put("deal", ninth_tower.naming())
+      current.novels.put("again", Novel { ..ninth_tower, author })
+    },
+    "dana",
+    current => redate(edit current, "dana", Span { first: day(-400), last }),
+  )
+    == allowed_if(
+      last < today or author == "Park Jin",
+      "a deal isn't put back in force under another entry's titles",
+    )
+}
