@@ -10,6 +10,7 @@ import ../share/summaries { Ending }
 import ./access
 import ./history
 import ./negotiation { Negotiation }
+import ./renewals
 import ./state { State }
 
 export mutation change(
@@ -38,11 +39,14 @@ export mutation change(
 
   deal = Negotiation { ..saved, span: Span { ..was, last }, signed_span: saved.signed_days() }
   check_days_are_free(db, id, deal)
-  if deal.is_binding(today) and not saved.is_binding(today) {
-    check_titles_are_free(db, id, saved.novel_id)
-  }
+  is_put_back = deal.is_binding(today) and not saved.is_binding(today)
+  if is_put_back { check_titles_are_free(db, id, saved.novel_id) }
 
   db.negotiations.put(id, deal)
+  if is_put_back {
+    renewals.release_strays(edit db, edit tx, id, saved.novel_id, today)
+  }
+
   from = was.last.map(day => "{day}") else "No end"
   history.record(edit db, edit tx, id, "changed the last day from {from} to {last}", note: reason)
 }

@@ -7,6 +7,7 @@ import server/saved_state
 import server/scenarios { TestClient, kill, start }
 import ../share/market
 import ../share/seoul
+import ../share/stages
 import ./deals
 import ./desk
 import ./expiry {
@@ -18,7 +19,7 @@ import ./negotiations { Interest }
 import ./novels { Novel, add_novel }
 import ./office { Office, asking, events, look_up, move_to, narrow, set_clock, sign, signing }
 import ./people { invited }
-import ./renewals { ready_renewal }
+import ./renewals { ready_renewal, renew }
 import ./roles { Role }
 import ./summarize
 
@@ -233,6 +234,68 @@ test "an open renewal follows its deal's new last day, and a signing for the old
     sign(office.director, id)
     expect look_up(office.joon, id).days
       == Span { first: date("2027-10-01"), last: date("2028-09-30") }
+  })
+}
+
+test "a lapsed renewal follows its deal again once that's back in force" {
+  play(() => {
+    var (office, buyers, id) = ready_renewal()
+    lines = events(office.mina, id)
+    if each(true, false) {
+      office.skip_to("2027-09-03 10:00")
+    } else {
+      end_on(office.director, buyers.lantern, "2027-06-30")
+    }
+
+    expect look_up(office.mina, id).renews is none
+    end_on(office.director, buyers.lantern, "2027-09-30")
+    expect look_up(office.mina, id).renews == buyers.lantern and events(office.mina, id) == lines
+    expect renew(office.mina, buyers.lantern) fails e
+      and e.message.contains("already has a renewal")
+    sign(office.director, id)
+    expect look_up(office.joon, id).days?.first == date("2027-10-01")
+  })
+}
+
+test "a lapsed renewal that was given another buyer or other rights stays an ordinary negotiation" {
+  play(() => {
+    var (office, buyers, id) = ready_renewal()
+    office.skip_to("2027-09-03 10:00")
+    (buyer, requested) =
+      each(("Encre", [thai_audio, japanese_audio]), ("Lantern", [thai_audio, english_comics]))
+    renewals.change(office.mina, id, it => Interest { ..it, buyer, requested })
+    stage = each(:ready, stages.Stage.closed)
+    move_to(office.mina, id, stage)
+
+    end_on(office.director, buyers.lantern, "2027-09-30")
+    stray = look_up(office.mina, id)
+    expect stray.renews is none and stray.stage == stage and not stray.on_table.has(thai_audio)
+    expect stray.needs_call_back == (stage is :ready)
+    expect events(office.mina, id)[0].ends_with("and left this an ordinary negotiation")
+    expect sign(office.director, id) fails e and e.kind is :invalid
+    if stage is :closed { _ = renew(office.mina, buyers.lantern) }
+  })
+}
+
+test "of two renewals that were both opened while their deal was expired, no more than one follows it" {
+  play(() => {
+    var (office, buyers, first) = ready_renewal()
+    renewals.change(office.mina, first, it => Interest { ..it, requested: [thai_audio] })
+    move_to(office.mina, first, :closed)
+    second = renew(office.mina, buyers.lantern)
+    office.skip_to("2027-09-03 10:00")
+    buyer = each("Lantern", "Encre")
+    renewals.change(office.mina, second, it => Interest {
+      ..it,
+      buyer,
+      requested: [japanese_audio],
+    })
+
+    move_to(office.mina, first, :inquiry)
+
+    end_on(office.director, buyers.lantern, "2027-09-30")
+    expect look_up(office.mina, second).renews is none
+    expect (look_up(office.mina, first).renews == buyers.lantern) == (buyer == "Encre")
   })
 }
 

@@ -75,3 +75,23 @@ pub fn check_follows_deal(db: State, id: Str, renewal: Negotiation, today: Date)
     )
   }
 }
+
+// Call this once an expired deal is back in force. Its unsigned renewals were ordinary negotiations
+// meanwhile, and could be edited or reopened freely. Those that can't follow it now stay ordinary.
+pub fn release_strays(edit db: State, edit tx: Tx, deal_id: Str, novel_id: Str, today: Date) {
+  for id in find_strays(db, deal_id, novel_id, today) {
+    _ = db.negotiations.update(id, stray => { stray.renews = none })
+    history.record(edit db, edit tx, id, left_ordinary)
+  }
+}
+
+const left_ordinary =
+  "put the deal that this was opened to renew back in force, and left this an ordinary negotiation"
+
+fn find_strays(db: State, deal_id: Str, novel_id: Str, today: Date) -> List<Text> {
+  all_ids = db.negotiations.all_with_key(it => it.novel, novel_id).keys()
+  ids = all_ids.filter(id => db.negotiations.get(id)?.renews == deal_id and not db.was_signed(id))
+  fitting = ids.filter(id => db.negotiations.get(id) is some(it) and db.fits_its_deal(it, today))
+  open = fitting.filter(id => db.negotiations.get(id)?.stage.is_open == true)
+  ids.filter(id => not fitting.has(id) or (open.has(id) and open.any(other => other != id)))
+}

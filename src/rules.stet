@@ -110,6 +110,13 @@ pub State is saved_state.Stored {
     kept_renewals = tx.keeps_rule("a deal has one renewal that's open or signed", is_alone)
     proved require kept_renewals
 
+    is_resumed = negotiations.all_changes(
+      before.negotiations,
+      (id, was, now) => not is_put_back(was, now, today) or after.has_no_strays(id, today),
+    )
+    kept_resumed = tx.keeps_rule("a deal isn't put back in force with a stray renewal", is_resumed)
+    proved require kept_resumed
+
     is_unbroken = negotiations.all_changes(
       before.negotiations,
       (id, was, now) => after.leaves_no_gap(id, was, now),
@@ -300,12 +307,14 @@ fn State.is_free_to_list(self, id: Str, listed: Novel?, today: Date) -> Bool {
 // ## Renewals
 
 // The deal's agent or a director opens it. It's signed as an ordinary deal just if that has ended.
+// Otherwise it stays linked, unless a director lets it go once it has lapsed.
 fn State.keeps_link(self, actor: Actor, was: Negotiation?, now: Negotiation?, today: Date) -> Bool {
   edited = now else return true
   if was is some(saved) {
     has_lapsed = @deal_to_follow(saved, today) is none
-    return edited.renews
-      == if is_signing(saved, edited) and has_lapsed { none } else { saved.renews }
+    if is_signing(saved, edited) and has_lapsed { return edited.renews is none }
+    return edited.renews == saved.renews
+      or (has_lapsed and actor.is_director and edited == Negotiation { ..saved, renews: none })
   }
 
   deal_id = edited.renews else return true
@@ -380,6 +389,20 @@ fn State.has_own_titles(self, id: Str) -> Bool {
   @negotiations.get(id) is some(deal)
     and @signed_as(id) is some(naming)
     and @other_novel_listed_as(naming, deal.novel_id) is none
+}
+
+fn State.has_no_strays(self, deal_id: Str, today: Date) -> Bool {
+  deal = @negotiations.get(deal_id) else return true
+  ids = @negotiations.all_with_key(it => it.novel, deal.novel_id).keys()
+  ids.all(id => not @is_stray(id, deal_id, today))
+}
+
+// An unsigned renewal with another buyer or other rights, or an open one that isn't the only one.
+fn State.is_stray(self, id: Str, deal_id: Str, today: Date) -> Bool {
+  renewal = @negotiations.get(id) else return false
+  if renewal.renews != deal_id or renewal.stage.was_signed() { return false }
+  not @fits_its_deal(renewal, today)
+    or (renewal.stage.is_open and not @is_only_renewal(id, renewal, today))
 }
 
 fn State.has_signed_renewal(self, id: Str) -> Bool {

@@ -633,3 +633,35 @@ test "a deal isn't put back in force under another entry's titles" {
       "a deal isn't put back in force under another entry's titles",
     )
 }
+
+test "only a director lets a renewal go, and only once it has lapsed" {
+  (user_id, last) = (each("mina", "dana"), day(each(-1, 0)))
+  expect verdict_after(
+    current => renew_deal(edit current, last, :inquiry),
+    user_id,
+    current => save(edit current, user_id, "renewal", it => Negotiation { ..it, renews: none }),
+  ) == allowed_if(user_id == "dana" and last < today, stays_linked)
+}
+
+test "a deal isn't put back in force with a stray renewal" {
+  (last, closed) = (day(each(-1, 0)), renewal(stage: :closed))
+  second = each(
+    copy closed,
+    renewal(),
+    Negotiation { ..closed, buyer: "Another" },
+    Negotiation { ..closed, requested: all_english },
+  )
+
+  expect verdict_after(
+    current => {
+      renew_deal(edit current, day(-5), :inquiry)
+      add(edit current, "second", second)
+    },
+    "dana",
+    current => redate(edit current, "dana", Span { first: day(-400), last }),
+  )
+    == allowed_if(
+      last < today or second == closed,
+      "a deal isn't put back in force with a stray renewal",
+    )
+}
