@@ -19,7 +19,13 @@ pub fn describe_days(days: Span?) -> Text {
 }
 
 // These go in a list of facts.
-pub view Days(span: Span) {
+pub view Days(span: Span, is_changed: Bool) {
   <div class="starts"><dt>"Starts"</dt><dd>{locale.date(span.first)}</dd></div>
-  <div class="ends"><dt>"Ends"</dt><dd>{describe_end(span.last)}</dd></div>
+  <div class="ends">
+    <dt>"Ends"</dt>
+    <dd>
+      {describe_end(span.last)}
+      if is_changed { " "<span class="badge">"Changed"</span> }
+    </dd>
+  </div>
 }

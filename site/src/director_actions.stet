@@ -8,17 +8,21 @@ import ../../share/rights
 import ../../share/summaries { Summary }
 import ../../src/deals
 import ../../src/handover
+import ../../src/last_days
 import ./days { describe_days }
 import ./handover_dialog { HandoverDialog }
+import ./last_day_dialog { LastDayDialog }
 import ./reason_dialog { ReasonDialog }
 
 pub view DirectorActions(summary: Summary, beside: List<Summary>) {
   live decision = calls.deciding_on(summary.standing())
   live signing = calls.deciding_on(summary.signing(beside))
   live custody = calls.deciding_on(summary.custody())
+  live ending = calls.deciding_on(summary.ending())
   var is_sending_back = false
   var is_reverting = false
   var is_handing_over = false
+  var is_changing_last_day = false
 
   if not summary.stage.was_signed() {
     <button class="ghost" on.click={@is_handing_over = true}>"Hand over"</button>
@@ -41,6 +45,9 @@ pub view DirectorActions(summary: Summary, beside: List<Summary>) {
       "Sign the deal"
     </button>
   }
+  if summary.stage is :signed {
+    <button on.click={@is_changing_last_day = true}>"Change last day"</button>
+  }
   if summary.is_binding() {
     <button on.click={@is_reverting = true}>"Revert the deal"</button>
   }
@@ -62,6 +69,14 @@ pub view DirectorActions(summary: Summary, beside: List<Summary>) {
     >
       "It leaves your desk, and goes back to being negotiated."
     </ReasonDialog>
+  }
+  if @is_changing_last_day and summary.days is some(span) {
+    <LastDayDialog
+      buyer={summary.buyer}
+      days={span}
+      on.accept={await Server.last_days.change(@ending.seen, value.last, value.reason)}
+      on.close={@is_changing_last_day = false}
+    />
   }
   if @is_reverting {
     <ReasonDialog
