@@ -14,6 +14,7 @@ import ./call_backs
 import ./deals
 import ./desk
 import ./history
+import ./last_days { end_on }
 import ./main { play }
 import ./negotiations { Interest }
 import ./novels { add_novel }
@@ -60,6 +61,16 @@ table Term | months: Int? {
 const first_day = 9
 const never_ends = 1_000_000
 
+// A new last day, counted from today.
+table Shift  | offset: Int {
+  last_month | -100
+  yesterday  | -1
+  same_day   | 0
+  next_month | 99
+  far_off    | 400
+  too_far    | 40_000
+}
+
 fn date_of(day: Int) -> time.Date {
   month = 2 + day / 100
   time.Date.of(2027 + month / 12, month % 12 + 1, day % 100) else panic("it's a date")
@@ -68,7 +79,7 @@ fn date_of(day: Int) -> time.Date {
 type Phase = asking | talking | on_desk | bought | ran_out | over | undone
 
 // `told` is what the buyer has been told is sold, and `lines` is the length of its history.
-// `renews` is the position of the deal that it renews.
+// `renews` is the position of the deal that it renews, and `lapsed_from` of one that ended first.
 data Talk {
   novel: Int,
   agent: Person,
@@ -83,7 +94,9 @@ data Talk {
   term: Term = :two,
   first: Int = 0,
   last: Int = 0,
+  signed_last: Int = 0,
   renews: Int? = none,
+  lapsed_from: Int? = none,
 }
 
 // `record` adds a negotiation for the same novel as the one that the step is on.
@@ -105,8 +118,11 @@ type Step =
   | revert
   | hand_to(Person)
   | renew
+  | move_end(Shift)
 
-fn Step.is_decision(self) -> Bool { self is :sign_it | :send_back | :revert | :hand_to(_) }
+fn Step.is_decision(self) -> Bool {
+  self is :sign_it | :send_back | :revert | :hand_to(_) | :move_end(_)
+}
 
 fn Talk.is_active(self) -> Bool { @phase is :asking | :talking | :on_desk }
 
@@ -156,9 +172,44 @@ fn Book.settle(edit self) {
     if @talks[at].renews is some(deal)
         and not @talks[at].was_signed()
         and @talks[deal].phase is not :bought {
-      @talks[at].renews = none
+      (@talks[at].renews, @talks[at].lapsed_from) = (none, deal)
     }
   }
+}
+
+// Once a deal is back in force, what lapsed from it is its renewal again, or is told that it isn't.
+fn Book.take_back_renewals(edit self, deal: Int) {
+  (company, bought) = (@talks[deal].buyer.company, @talks[deal].proposed())
+  lapsed = @positions(it => it.lapsed_from == deal and not it.was_signed())
+  faithful =
+    lapsed.filter(at => @talks[at].buyer.company == company and (@talks[at].asked & ~bought) == 0)
+  active = faithful.count(at => @talks[at].is_active())
+  for at in lapsed {
+    edit talk = @talks[at]
+    talk.lapsed_from = none
+    if faithful.has(at) and (active == 1 or not talk.is_active()) {
+      talk.renews = deal
+    } else {
+      talk.lines += 1
+    }
+  }
+}
+
+// The game's first month has none before it.
+fn Book.shifted(self, shift: Shift) -> Int { max(1, @today + shift.offset) }
+
+// It can't part from a signed renewal, or run into another deal for one of its rights.
+fn Book.with_last_day(self, at: Int, last: Int) -> Talk? {
+  deal = @talks[at]
+  if last == deal.last { return deal }
+  if last < deal.first or last >= deal.first + 360 * 100 { return none }
+  for other_at, other in @talks {
+    if other_at == at or other.phase is not :bought | :ran_out { continue }
+    is_rival = other.novel == deal.novel and (other.proposed() & deal.proposed()) != 0
+    if other.renews == at or (is_rival and deal.first <= other.first <= last) { return none }
+  }
+
+  Talk { ..deal, last, phase: if last < @today { :ran_out } else { :bought } }
 }
 
 fn Book.on_table(self, talk: Talk) -> Int {
@@ -244,8 +295,9 @@ fn Book.after_decision(self, at: Int, step: Step) -> Talk? {
     :sign_it if was.phase is :on_desk and not @is_owed_call(was) => {
       first = if was.renews is some(deal) { @talks[deal].last + 1 } else { @today }
       last = if was.term.months is some(months) { first + 100 * months - 1 } else { never_ends }
-      Talk { ..was, phase: :bought, first, last }
+      Talk { ..was, phase: :bought, first, last, signed_last: last }
     }
+    :move_end(shift) if was.phase is :bought | :ran_out => try @with_last_day(at, @shifted(shift))
     :send_back if was.phase is :on_desk => Talk { ..was, phase: :talking }
     :revert if was.phase is :bought and @signed_renewal(at) is none => Talk {
       ..was,
@@ -303,6 +355,7 @@ fn Book.after(self, person: Person, at: Int, step: Step) -> Book? {
   }
 
   if next != self or step is :add_note { next.talks[at].lines += 1 }
+  if was.phase is :ran_out and next.talks[at].phase is :bought { next.take_back_renewals(at) }
   next.settle()
   notified = match step {
     :sign_it => @rivals(at)
@@ -391,6 +444,7 @@ fn Game.perform(edit self, person: Person, at: Int, step: Step) {
     :sign_it => sign(client, id)
     :send_back => client.send(Server.deals.send_back(standing(client, id), "Too low"))
     :revert => client.send(Server.deals.revert(standing(client, id), "Ended"))
+    :move_end(shift) => end_on(client, id, "{date_of(@book.shifted(shift))}")
     :hand_to(agent) => {
       agent_id = id_of(@clients[Int(Person.director)], agent.login)
       hand_over(client, id, agent_id)
@@ -455,6 +509,7 @@ fn Game.check_book(self, viewer: Person) {
     expect (summary.status == :upcoming) == (talk.phase is :bought and talk.first > @book.today)
     expect summary.days?.first == if talk.was_signed() { some(date_of(talk.first)) } else { none }
     expect summary.days?.last == if talk.was_signed() { end_of(talk.last) } else { none }
+    expect summary.is_last_day_changed == (talk.last != talk.signed_last)
     expect summary.renews == talk.renews.map(deal => copy @ids[deal])
     expect summary.agent == talk.agent.shown and summary.is_mine == (talk.agent == viewer)
     expect summary.buyer == interest.buyer and summary.requested == interest.requested
@@ -623,31 +678,47 @@ fn Game.offer_renewals(edit self, term: Term, edit rng: random.Rng) {
   }
 }
 
+// Takes about half of the open renewals, ends their deals if those are still in force, and tries to
+// put them back. Every second renewal is given another buyer in between. Adds to `fates` whether
+// each follows its deal again.
+fn Game.revive_deals(edit self, edit fates: List<Bool>, edit rng: random.Rng) {
+  for at in @book.positions(it => it.is_active()) {
+    deal = @book.talks[at].renews else @book.talks[at].lapsed_from else continue
+    if rng.below(2) == 0 or not @take_step(none, deal, :move_end(:yesterday)) { continue }
+    if fates.last() == true {
+      _ = @take_step(none, at, :rename(Buyer.all[(Int(@book.talks[at].buyer) + 1) % 6]))
+    }
+
+    if @take_step(none, deal, :move_end(:same_day)) { fates.push(@book.talks[at].renews == deal) }
+  }
+}
+
 // A short run seldom gets as far as reverting a deal that a rival was called back about. These are
-// long, and fail unless each kind of step was both accepted and refused, and a renewal both
-// lapsed and started.
+// long, and fail unless each kind of step was both accepted and refused, a renewal both
+// lapsed and started, and a deal that was put back in force both kept a renewal and lost one.
 test "a long season agrees with the model, and tries every kind of step" with scenarios {
   set_time_limit(5m)
   var rng = random.new(each(1, 2, 3))
   play(() => {
     var game = Game([15, 3, 6, 12, 5, 7])
-    var outcomes = Set<(Int, Bool)>(), lapses = 0, starts = 0
+    var outcomes = Set<(Int, Bool)>(), lapses = 0, starts = 0, fates = List<Bool>()
     for turn in 0..600 {
       (buyer, price) = (Buyer.all[rng.below(6)], Price.all[rng.below(4)])
       (bits, person) = (Bits(1 + rng.below(15)), Person.all[rng.below(3)])
-      term = Term.all[rng.below(4)]
+      (term, shift) = (Term.all[rng.below(4)], Shift.all[rng.below(6)])
       if turn % 10 == 9 {
         game.offer_renewals(term, edit rng)
         renewals = game.book.talks.count(it => it.renews is not none)
         game.pass_time()
         lapses += renewals - game.book.talks.count(it => it.renews is not none)
         starts += game.book.talks.count(it => it.renews is not none and it.first == game.book.today)
+        game.revive_deals(edit fates, edit rng)
       }
 
       steps: List<Step> = [
         :send_for_signing, :call_back(price), :record(buyer, bits), :sign_it, :revert,
         :ask_for(bits), :rename(buyer), :reprice(price), :switch_royalty, :switch_contact, :close,
-        :reopen, :add_note, :send_back, :hand_to(person), :set_term(term), :renew,
+        :reopen, :add_note, :send_back, :hand_to(person), :set_term(term), :renew, :move_end(shift),
       ]
 
       // Half of the steps are the first five kinds, so that rights keep changing hands.
@@ -660,6 +731,7 @@ test "a long season agrees with the model, and tries every kind of step" with sc
     }
 
     game.check_after_crash()
-    expect outcomes.size == 2 * 17 and lapses > 0 and starts > 0
+    expect outcomes.size == 2 * 18 and lapses > 0 and starts > 0
+    expect fates.has(true) and fates.has(false)
   })
 }

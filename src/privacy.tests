@@ -8,6 +8,7 @@ import ../share/inputs { Percent }
 import ./call_backs
 import ./deals
 import ./history
+import ./last_days { date, ending }
 import ./main { play }
 import ./negotiations { Interest }
 import ./novels { add_novel }
@@ -52,14 +53,14 @@ test "an agent can't tell what advance a colleague agreed in a call-back, or wha
   })
 }
 
-test "a rival can't tell why a deal was sent back, reverted or closed" {
+test "a rival can't tell why a deal was sent back, reverted, closed or given a last day" {
   set_time_limit(5m)
-  decision = each("sent back", "reverted", "closed")
+  decision = each("sent back", "reverted", "closed", "ended")
   two_worlds.run(play, worlds => {
     office = open_office()
     _ = office.record(office.joon, asking("Encre", [:thai], [:comics, :audio]))
     id = office.ready(office.mina, asking("Lantern", [:thai], [:audio]))
-    if decision == "reverted" { sign(office.director, id) }
+    if decision is "reverted" | "ended" { sign(office.director, id) }
     _ = worlds.secretly_either(
       owner: office.mina,
       outsiders: [copy office.joon, anonymous()],
@@ -76,6 +77,9 @@ fn decide(office: Office, id: Str, decision: Str, reason: Str) -> Reply {
   match decision {
     "sent back" => office.director.post_call(Server.deals.send_back(seen, reason))
     "reverted" => office.director.post_call(Server.deals.revert(seen, reason))
+    "ended" => office.director.post_call(
+      Server.last_days.change(ending(office.director, id), date("2027-08-31"), reason)
+    )
     else => office.mina.post_call(Server.progress.move(seen, :closed, reason))
   }
 }
