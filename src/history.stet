@@ -75,3 +75,14 @@ pub spec fn only_adds_lines(before: State, after: State, author_id: Str, now: Mo
         and line.read(private_rows.read_as(line.owner))?.at == now)
   }
 }
+
+// Whether the history of `id` has a new line, and each of its new lines has this note.
+pub spec fn adds_note(before: State, after: State, id: Str, note: Str) -> Bool {
+  after.history.count_in(:under(id)) > before.history.count_in(:under(id))
+    and every key: (Text, Text) {
+      key.0 != id
+        or identical(after.history.row(key), before.history.row(key))
+        or (after.history.row(key) is some(line)
+          and line.read(private_rows.read_as(line.owner))?.note == note)
+    }
+}

@@ -3,7 +3,7 @@ import calls { Seen }
 import time { Date }
 import server/backend { Tx }
 import ../share/inputs { Remark }
-import ../share/rights
+import ../share/rights { Right }
 import ../share/seoul
 import ../share/spans { Span }
 import ../share/summaries { Ending }
@@ -20,6 +20,34 @@ export mutation change(
   last: Date,
   reason: Remark,
 ) {
+  // It goes from the day that the director's screen showed to the one that they picked.
+  claim if succeeds {
+    (old db).negotiations.row(seen.value.id)?.days()?.last == seen.value.last
+      and db.negotiations.row(seen.value.id)?.days()?.last == last
+  }
+
+  // The day that it already has changes nothing, and any other is recorded with its reason.
+  claim if seen.value.last == last { identical(db, old db) }
+  claim if succeeds and seen.value.last != last {
+    history.adds_note(old db, db, seen.value.id, reason)
+  }
+
+  // No other deal has any of its rights on any of its days.
+  claim if succeeds and seen.value.last != last {
+    every other_id: Text { not db.is_clash(seen.value.id, other_id) }
+  }
+
+  // The rules ask this of the rows that are saved.
+  claim tx.now == (old tx).now
+  claim if succeeds {
+    every id: Text {
+      id == seen.value.id
+        or identical(db.negotiations.row(id), (old db).negotiations.row(id))
+        or (renewals.is_unlinked(old db, db, id, seen.value.id)
+          and (old db).negotiations.row(seen.value.id)?.status(seoul.date(tx.now)) == :expired)
+    }
+  }
+
   (id, today) = (seen.value.id, seoul.date(tx.now))
   saved = access.negotiation_to_decide(db, tx, id)
   if saved.stage is not :signed {
@@ -42,16 +70,27 @@ export mutation change(
   is_put_back = deal.is_binding(today) and not saved.is_binding(today)
   if is_put_back { check_titles_are_free(db, id, saved.novel_id) }
 
-  db.negotiations.put(id, deal)
+  from = was.last.map(day => "{day}") else "No end"
+  save(edit db, edit tx, id, deal, "changed the last day from {from} to {last}", reason)
   if is_put_back {
     renewals.release_strays(edit db, edit tx, id, saved.novel_id, today)
   }
+}
 
-  from = was.last.map(day => "{day}") else "No end"
-  history.record(edit db, edit tx, id, "changed the last day from {from} to {last}", note: reason)
+// The claims spare the rules' proofs from reading how the line is added.
+fn save(edit db: State, edit tx: Tx, id: Str, deal: Negotiation, event: Str, reason: Remark) {
+  claim tx.now == (old tx).now
+  claim db.negotiations.differs_only_at((old db).negotiations, id)
+    and identical(db.negotiations.row(id), some(deal))
+  claim history.adds_note(old db, db, id, reason)
+
+  db.negotiations.put(id, deal)
+  history.record(edit db, edit tx, id, event, note: reason)
 }
 
 fn check_is_in_range(first: Date, last: Date) {
+  claim succeeds == (first <= last <= spans.latest_last_day(first))
+
   latest = spans.latest_last_day(first)
   if last < first or last > latest {
     fail calls.invalid("Choose a day from {first} to {latest}.", field: "last")
@@ -60,6 +99,8 @@ fn check_is_in_range(first: Date, last: Date) {
 
 // Names the first deal that's in the way, so that the director knows how far this one can go.
 fn check_days_are_free(db: State, id: Str, deal: Negotiation) {
+  claim succeeds == every other_id: Text { not is_in_the_way(db, other_id, id, deal) }
+
   clashes = db.negotiations.all()
     .to_list()
     .filter(
@@ -68,6 +109,7 @@ fn check_days_are_free(db: State, id: Str, deal: Negotiation) {
         and (other.novel_id == deal.novel_id or were_signed_as_one_novel(db, id, other_id))
     )
 
+  prove every (other_id, _) in clashes { is_in_the_way(db, other_id, id, deal) }
   (_, next) = clashes.min_by(((_, other)) => first_day(other)) else return
   taken = rights.describe(rights.shared(next.bought(), deal.bought()))
   entry = if next.novel_id == deal.novel_id {
@@ -80,6 +122,19 @@ fn check_days_are_free(db: State, id: Str, deal: Negotiation) {
     "{next.buyer} has a deal for {taken} from {first_day(next)}{entry}, so choose an earlier day.",
     field: "last",
   )
+}
+
+// Whether another deal has one of this one's rights on one of its days, under any name for its
+// novel.
+spec fn is_in_the_way(db: State, other_id: Str, id: Str, deal: Negotiation) -> Bool {
+  other_id != id
+    and db.negotiations.row(other_id) is some(other)
+    and deal.shares_a_day_with(other)
+    and (any right: Right { deal.bought().has(right) and other.bought().has(right) })
+    and (other.novel_id == deal.novel_id
+      or (db.signed_as(id) is some(own)
+        and db.signed_as(other_id) is some(theirs)
+        and state.is_same_novel(own, theirs)))
 }
 
 // Once a retitled novel's deal has expired, another entry can take its titles and be sold under

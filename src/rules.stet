@@ -391,18 +391,39 @@ fn State.has_own_titles(self, id: Str) -> Bool {
     and @other_novel_listed_as(naming, deal.novel_id) is none
 }
 
-fn State.has_no_strays(self, deal_id: Str, today: Date) -> Bool {
-  deal = @negotiations.get(deal_id) else return true
-  ids = @negotiations.all_with_key(it => it.novel, deal.novel_id).keys()
-  ids.all(id => not @is_stray(id, deal_id, today))
+pub spec fn State.has_only_true_renewals(self, deal_id: Str, novel_id: Str, today: Date) -> Bool {
+  every id: Text {
+    @negotiations.row(id)?.novel_id != novel_id or not @is_stray(id, deal_id, today)
+  }
 }
 
 // An unsigned renewal with another buyer or other rights, or an open one that isn't the only one.
-fn State.is_stray(self, id: Str, deal_id: Str, today: Date) -> Bool {
-  renewal = @negotiations.get(id) else return false
-  if renewal.renews != deal_id or renewal.stage.was_signed() { return false }
-  not @fits_its_deal(renewal, today)
-    or (renewal.stage.is_open and not @is_only_renewal(id, renewal, today))
+spec fn State.is_stray(self, id: Str, deal_id: Str, today: Date) -> Bool {
+  @negotiations.row(id) is some(renewal)
+    and renewal.renews == deal_id
+    and not renewal.stage.was_signed()
+    and not (@fits_its_deal(renewal, today)
+      and (renewal.stage is :closed or @renews_alone(id, renewal, today)))
+}
+
+fn State.has_no_strays(self, deal_id: Str, today: Date) -> Bool {
+  claim result
+    == if @negotiations.row(deal_id) is some(deal) {
+      @has_only_true_renewals(deal_id, deal.novel_id, today)
+    }
+
+  deal = @negotiations.get(deal_id) else return true
+  ids = @negotiations.all_with_key(it => it.novel, deal.novel_id).keys()
+  ids.all(id => @may_stay_linked(id, deal_id, today))
+}
+
+fn State.may_stay_linked(self, id: Str, deal_id: Str, today: Date) -> Bool {
+  claim result == not @is_stray(id, deal_id, today)
+
+  renewal = @negotiations.get(id) else return true
+  if renewal.renews != deal_id or renewal.stage.was_signed() { return true }
+  @fits_its_deal(renewal, today)
+    and (renewal.stage is :closed or @is_only_renewal(id, renewal, today))
 }
 
 fn State.has_signed_renewal(self, id: Str) -> Bool {

@@ -180,7 +180,7 @@ pub fn State.has_renewal(self, deal_id: Str, novel_id: Str, except: Str) -> Bool
   ids.any(id => id != except and @is_renewal_of(id, deal_id))
 }
 
-spec fn State.is_live_renewal(self, id: Str, deal_id: Str, novel_id: Str) -> Bool {
+pub spec fn State.is_live_renewal(self, id: Str, deal_id: Str, novel_id: Str) -> Bool {
   @negotiations.row(id) is some(other)
     and other.novel_id == novel_id
     and other.renews == deal_id
@@ -232,6 +232,10 @@ pub fn State.other_novel_listed_as(self, naming: Naming, novel_id: Str) -> Novel
 }
 
 fn State.other_novel_known_as(self, known_as: Identity, novel_id: Str) -> Novel? {
+  claim (result is none) == every id: Text {
+    if @novels.row(id) is some(other) and has_identity(other.naming(), known_as) { id == novel_id }
+  }
+
   (id, novel) = try @novels.find(it => it.identity, known_as)
   if id == novel_id { none } else { novel }
 }

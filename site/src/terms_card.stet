@@ -39,7 +39,9 @@ pub view TermsCard(summary: Summary) {
       <div><dt>"Agent"</dt><dd>{summary.agent}</dd></div>
       if summary.signed_at is some(at) {
         <div><dt>"Signed"</dt><dd>{locale.date(seoul.date(at))}</dd></div>
-        if summary.days is some(span) { <Days span={span} is_changed={summary.is_last_day_changed}/> }
+        if summary.days is some(span) {
+          <Days span={span} is_changed={summary.is_last_day_changed}/>
+        }
       } else if summary.stage.is_open
           and not summary.is_mine
           and summary.terms?.follow_up is some(day) {
