@@ -3,6 +3,7 @@
 
 Then it crowds one novel with buyers, and one history with notes, as a single agent could.
 In between, it sells a whole grid a right at a time, and renews each deal many times over.
+It also races changes of each deal's last day.
 """
 import calendar
 import datetime
@@ -150,6 +151,24 @@ def ending_soon():
     return {deal["id"] for deal in timed("desk/contents")["ending_soon"]}
 
 
+def race_last_days(pool, deal):
+    """Sends eight changes with the longest reason, all on seeing one day. Returns those accepted."""
+    seen = {"id": deal["id"], "last": deal["days"].get("last")}
+    first = datetime.date.fromisoformat(deal["days"]["first"])
+
+    def change(last):
+        return post("last_days/change", {"seen": seen, "last": last, "reason": "가" * 2000})[0]
+
+    days = [str(first + datetime.timedelta(10_000 + extra)) for extra in range(8)]
+    statuses = list(pool.map(change, days))
+    assert max(statuses) < 500, statuses
+    return [day for day, status in zip(days, statuses) if status == 200]
+
+
+def deals():
+    return [it for it in call("negotiations/list") if it["stage"] == "signed"]
+
+
 def flood(pool, buyer_id, count):
     list(pool.map(lambda _: call("history/add_note", id=buyer_id, note="x" * 2000), range(count)))
 
@@ -198,6 +217,19 @@ try:
     with ThreadPoolExecutor(8) as pool:
         renewal_ids = set(pool.map(lambda it: renew(it, RENEWALS // len(deal_ids)), deal_ids))
     assert ending_soon() == renewal_ids
+
+    # One change to each deal goes through, and outlasts a crash, unless the deal has been renewed.
+    with ThreadPoolExecutor(8) as pool:
+        accepted = {deal["id"]: race_last_days(pool, deal) for deal in deals()}
+    server.kill()
+    server.wait()
+    server = start()
+    sign_in()
+    for deal in deals():
+        is_renewed = deal["id"] in deal_ids
+        assert accepted[deal["id"]] == ([] if is_renewed else [deal["days"]["last"]]), deal
+        assert deal["is_last_day_changed"] != is_renewed, deal
+    assert ending_soon() == set()
 
     # Once a history is long, more of it adds nothing to what its page has to load.
     flooded = add_novel(NOVELS)[0]["id"]
