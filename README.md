@@ -4,7 +4,8 @@ A web novel publisher's licensing book. Agents record which languages and format
 and the rights director signs exclusive deals. Each novel has a grid of what's sold, contested and
 free. Before a signing, anyone can see what would survive of each rival negotiation. After it, each
 agent's desk says which buyers to call back, and what to propose to them. A deal can have a term. The
-desks warn as its end comes near, and it expires by itself unless it has been renewed.
+desks warn as its end comes near, and it expires by itself unless it has been renewed. A director can
+change a deal's last day, even once it has expired.
 
 ## Starting it
 
@@ -31,8 +32,8 @@ is saved, and no change may skip its proof.
 - No two deals have the same language and format of a novel on the same day, leaving out reverted ones.
   Changes are saved one at a time, so that covers signings that arrive together. A novel here is one entry
   in the catalog.
-- A deal starts on the day that it's signed, or a renewal on the day after its deal's last. It runs for the
-  term that was agreed, and its last day is as NOTES.md says (share/spans.stet). Telling the day in Seoul
+- A deal starts on the day that it's signed, or a renewal on the day after its deal's last. It's signed for the
+  term that was agreed, to the last day that NOTES.md gives (share/spans.stet). Telling the day in Seoul
   from the server's clock is only tested.
 - Only a deal's agent or a director opens its renewal, and only while it's in force and has an end. Until
   that deal ends, a renewal is opened, edited, reopened or signed only with the deal's buyer, with none but
@@ -47,8 +48,15 @@ is saved, and no change may skip its proof.
 - Only its own agent makes a negotiation ready. It has that agent for as long as it stays ready, and as
   it's signed.
 - Only a director signs, and only a negotiation that's ready and isn't due a call-back. Its terms don't
-  change as it's signed. After that it never changes, except to be reverted by a director, before
-  it expires and while it has no signed renewal.
+  change as it's signed. After that it never changes, except that a director can change its last day, or
+  revert it before it expires. Neither happens while it has a signed renewal.
+- A new last day leaves the deal's buyer, rights, money, term and first day alone, along with the record of
+  the days that it was signed for. It's from the first day to the last of a 360-month term. It adds to the
+  deal's history, and each line that it adds there has a reason. That it's just one line, and names both
+  days, is only tested.
+- An expired deal isn't put back in force while another entry has the author and either title that it was
+  signed under. Once it's back, its unsigned renewals all have its buyer and none but its rights, and at
+  most one is open. That a renewal which still fits is kept is only tested.
 - A deal keeps the titles and author that it was signed under, however its novel is edited. Showing them
   as "Signed as" is only tested.
 - While a retitled novel's deal is in force or upcoming, no other entry is given that deal's author with
@@ -87,6 +95,9 @@ How it draws and words them is only tested.
   only tested.
 - A call-back saves the rights that the agent's page sent as shown. A signing sells the rights, to the
   buyer, at the price and for the days that the director's page sent as shown.
+- A change of last day goes from the day that the director's page sent as shown to the one that they picked,
+  with the reason that they gave. Picking the same day changes nothing (src/last_days.stet). That a deal is
+  marked "Changed" just while the day differs from the signed one is only tested.
 
 **Of secrets** (src/access.stet and privacy.stet).
 
@@ -109,12 +120,14 @@ How it draws and words them is only tested.
 ## What's only tested
 Everything on the page, including the what-ifs and the totals. So are the rules under "Other rules" in
 NOTES.md, except as above, who may manage accounts, the refusal of visitors, and that a proper request
-goes through.
+goes through. The search for another entry's deal that's in the way of a new last day is proved, but that
+every change makes that search is only tested.
 
 - Scenes use the real page as each person, with stale screens, lost replies, races and crashes.
 - src/state.tests breaks each rule on purpose, and checks which rule refuses the change.
 - src/model.tests compares the server with a plain model, on generated steps by three people on two
-  novels, as midnights and months go by. It reads back each person's book, grids, desk and the length of each history.
+  novels, as midnights and months go by and last days are changed. It reads back each person's book, grids,
+  desk and the length of each history.
 - src/signed_as.tests and src/invitations.tests do the same for retitled novels, and for the invitations
   of a director who is disabled or demoted.
 - src/access.tests tries every export as a stranger. It and src/privacy.tests play scenes twice to look
@@ -123,7 +136,8 @@ goes through.
 - test/full_book.py gives the built server 300 novels and 2,400 negotiations, races eight signings for
   each novel, and kills it. It then gives one novel 1,000 buyers, and checks that no reply grows faster
   than they do. The lists are sent whole, and haven't been tried with more than that. It sells a whole grid
-  a right at a time, and opens and closes 480 renewals before signing one for each deal. Last, it gives
+  a right at a time, and opens and closes 480 renewals before signing one for each deal. It races eight
+  changes of every deal's last day, and kills the server again. Last, it gives
   one history 24,000 long notes, which mustn't add to what its page loads.
 
 ## Finding your way
@@ -151,4 +165,4 @@ A release tests the saved rows before it starts. If an earlier one let a novel i
 
 Deals expire by the server's clock, so keep that right. So that open pages notice midnight, the server runs their queries again every two seconds. With 2,400 negotiations, each takes 3 to 20 ms.
 
-Once a deal has been signed or a term entered, a release from before terms won't start on the data. Once someone has been invited, or a novel with deals has been retitled, a release from before inviters and deals' titles were kept won't start on the data. To go back to one, see `stet doc STORE-MIGRATIONS.back`.
+Once a deal's last day has been changed, even if it's changed back, a release from before that could be done won't start on the data. Once a deal has been signed or a term entered, a release from before terms won't start on the data. Once someone has been invited, or a novel with deals has been retitled, a release from before inviters and deals' titles were kept won't start on the data. To go back to one, see `stet doc STORE-MIGRATIONS.back`.
