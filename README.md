@@ -24,23 +24,27 @@ under People.
 [NOTES.md](NOTES.md) has the rules, and the questions that the brief leaves open.
 
 ## What's proved
-The proofs take Stet's store and its accounts on trust, and say nothing of a call that panics.
+The proofs take Stet's store and its accounts on trust, and say nothing of a call that panics. Several
+rules share two more gaps, and [REVIEWS.md](REVIEWS.md) has a case of each.
+
+- **A novel here is one entry in the catalog.** If a book gets in twice, its rights can be sold twice.
+  Which spellings count as the same title, author or buyer is only tested.
+- **Days go by the server's clock.** Working out Seoul's day from it is only tested. If the clock is set
+  back, an expired deal can be in force again without the checks below on its titles and renewals.
 
 **Of every change that the server can save** (src/rules.stet). Each rule is also checked before a change
 is saved, and no change may skip its proof.
 
 - No two deals have the same language and format of a novel on the same day, leaving out reverted ones.
-  Changes are saved one at a time, so that covers signings that arrive together. A novel here is one entry
-  in the catalog.
+  Changes are saved one at a time, so that covers signings that arrive together.
 - A deal starts on the day that it's signed, or a renewal on the day after its deal's last. It's signed for the
-  term that was agreed, to the last day that NOTES.md gives (share/spans.stet). Telling the day in Seoul
-  from the server's clock is only tested.
-- Only a deal's agent or a director opens its renewal, and only while it's in force and has an end. Until
-  that deal ends, a renewal is opened, edited, reopened or signed only with the deal's buyer, with none but
-  its rights, and if it has no other renewal that's open or signed.
+  term that was agreed, to the last day that NOTES.md gives (share/spans.stet).
+- Only a deal's agent or a director opens its renewal, and only while it's in force and has an end.
+- Until a deal ends, its renewal can't be given another buyer or a right that the deal doesn't have, and a
+  second renewal can't be opened, reopened or signed while one is open or signed.
 - When a call-back narrows a proposal, it has exactly the requested rights that are unsold then.
-- A change of buyer or request neither records a call-back, nor carries one over to another buyer or to
-  a right that's newly asked for. Which spellings are the same buyer is only tested.
+- Editing the buyer or the request doesn't count as a call-back. An earlier call-back doesn't count for
+  another buyer, or for a right that's newly asked for.
 - Only a negotiation's own agent changes its buyer, rights or terms. A director can also send it
   back, sign it, revert it or hand it over, even to themselves.
 - A negotiation becomes ready to sign only with an advance and no call-back due. It doesn't stay ready
@@ -49,19 +53,19 @@ is saved, and no change may skip its proof.
   it's signed.
 - Only a director signs, and only a negotiation that's ready and isn't due a call-back. Its terms don't
   change as it's signed. After that it never changes, except that a director can change its last day, or
-  revert it before it expires. Neither happens while it has a signed renewal.
-- A new last day leaves the deal's buyer, rights, money, term and first day alone, along with the record of
-  the days that it was signed for. It's from the first day to the last of a 360-month term. It adds to the
-  deal's history, and each line that it adds there has a reason. That it's just one line, and names both
-  days, is only tested.
+  revert it while it's in force or upcoming. Neither happens while it has a signed renewal. An expired deal
+  can be put back in force, and then reverted.
+- Changing a last day leaves the deal's buyer, rights, money, term and first day as signed. The new day is no
+  earlier than the first, and no later than a 360-month term would end.
+- Each change of a last day is in the deal's history with a reason, though that may be just an invisible
+  character. That it's one line, and names both days, is only tested.
 - An expired deal isn't put back in force while another entry has the author and either title that it was
-  signed under. Once it's back, its unsigned renewals all have its buyer and none but its rights, and at
-  most one is open. That a renewal which still fits is kept is only tested.
+  signed under. Once it's back, its unsigned renewals all have its buyer and only its rights, and at most
+  one is open. Keeping the link to such a renewal is only tested.
 - A deal keeps the titles and author that it was signed under, however its novel is edited. Showing them
   as "Signed as" is only tested.
-- While a retitled novel's deal is in force or upcoming, no other entry is given that deal's author with
-  either of its titles. Adding and editing a novel are proved to refuse that for every such deal, retitled
-  or not (src/novels.stet). Which spellings count as the same is only tested.
+- While a deal is in force or upcoming, no other entry can be added or edited to have the author and either
+  title that it was signed under (src/novels.stet).
 - Each change to a negotiation adds to its history. Only its agent or a director adds a line, and under
   their own account. No line is edited or removed, and no negotiation is removed. What a line says is
   only tested, and the name beside it is its author's present one.
@@ -75,7 +79,9 @@ terms and history, and missing terms and novels.
 
 **Of what people are shown** (src/summarize.stet, novels.stet, desk.stet, history.stet, promises.stet
 and share/market.stet). These stop at the values that the page is given, or works out with share/.
-How it draws and words them is only tested.
+How it draws and words them is only tested. A negotiation's own page, the list of negotiations and the
+ledger use the same proved code as the grids and desks, but it's only tested that their queries ask it for
+the right day and send all of its answer.
 
 - What an agent is told to propose is exactly the requested rights that are unsold, which for a renewal
   includes its deal's. A call-back is shown as due just when that differs from what the buyer last heard,
@@ -83,19 +89,20 @@ How it draws and words them is only tested.
 - On a novel's grid, a right is sold just when a deal that's in force or upcoming has it. So it's sold
   through a deal's last day, and free from the next unless another deal has it. A renewal that starts on
   that next day leaves no day between. An unsold right is contested, wanted or free as two or more, one or
-  no open negotiations ask for it. A thumbnail of the same negotiations agrees. That the catalog gives each
-  thumbnail its own novel's is only tested, and so is the day that a cell is sold until.
+  no open negotiations ask for it. The day that a cell is sold until is only tested.
+- A thumbnail agrees with a grid of the same negotiations. That each novel in the catalog gets its own
+  thumbnail is only tested.
 - A desk has all of its owner's open negotiations, and so all of their call-backs. A director's also has
   every call that a colleague owes, and just the deals that can be signed.
 - "Ending soon" has just its owner's deals, or everyone's for a director, that are within 90 days of their
-  last, haven't expired, and have no signed renewal with all their rights. The soonest is first.
-- Among the negotiations that it's given, a deal's rivals are just the other open ones for its novel that
-  would lose a right. A desk names at most five of them, and which those are is only tested.
+  last day, haven't expired, and have no signed renewal with all their rights. The soonest is first.
+- Of the negotiations that a page has been sent, a deal's rivals are just the other open ones for its novel
+  that would lose a right. A desk names at most five of them, and which those are is only tested.
 - A history is sent at most 100 lines at a time. That each line can be reached, once and in order, is
   only tested.
-- A call-back saves the rights that the agent's page sent as shown. A signing sells the rights, to the
-  buyer, at the price and for the days that the director's page sent as shown.
-- A change of last day goes from the day that the director's page sent as shown to the one that they picked,
+- A call-back saves the rights that the agent's page says it showed. A signing has the buyer, rights, price
+  and days that the director's page says it showed.
+- A change of last day goes from the day that the director's page says it showed to the one that they picked,
   with the reason that they gave. Picking the same day changes nothing (src/last_days.stet). That a deal is
   marked "Changed" just while the day differs from the signed one is only tested.
 
@@ -108,11 +115,11 @@ How it draws and words them is only tested.
   may read, it's proved only that each line is from that history.
 - That covers the twelve queries that privacy.stet lists, which are all that an agent can read the book
   with. It doesn't cover timing, a mutation's answer, or a secret that a mutation copies into another
-  row, such as a rival's notice or a renewal's contact. The last two are tested.
+  row, such as a rival's notice or a renewal's contact. The last two are tested. Everyone sees a deal's first
+  and last days, so its term can be worked out once it's signed.
 
 ## What's checked as it runs
-- No two novels by one author share a title, whether it's their Korean one or not. Which spellings count
-  as the same is only tested, in src/spelling.tests.
+- No two novels by one author share a title, whether it's their Korean one or not.
 - No change saves a new title, author, buyer or person's name that looks blank. Which characters are
   invisible is only tested.
 - An invitation is recorded only by a director, and as their own.
@@ -120,8 +127,8 @@ How it draws and words them is only tested.
 ## What's only tested
 Everything on the page, including the what-ifs and the totals. So are the rules under "Other rules" in
 NOTES.md, except as above, who may manage accounts, the refusal of visitors, and that a proper request
-goes through. The search for another entry's deal that's in the way of a new last day is proved, but that
-every change makes that search is only tested.
+goes through. It's also only tested that a new last day is refused if another entry, under the same author
+and title, sold one of the deal's rights for any of its days.
 
 - Scenes use the real page as each person, with stale screens, lost replies, races and crashes.
 - src/state.tests breaks each rule on purpose, and checks which rule refuses the change.
