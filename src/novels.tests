@@ -73,6 +73,39 @@ test "a novel can't be listed again under another translation of its title, or u
   })
 }
 
+test "a novel can't be listed again with its title in brackets, or a control character in it" {
+  play(() => {
+    director = first_director()
+    tower = Novel { title: "The Glass Tower", korean_title: "유리탑", author: "Han Seo-yun" }
+    _ = director.send(Server.novels.add(tower))
+    again = Novel { ..tower, title: "Tower of Glass" }
+    for korean_title in [
+      "『유리탑』",
+      "「유리탑」",
+      "《유리탑》",
+      "〈유리탑〉",
+      "<유리탑>",
+      "[유리탑]",
+      "\u{301d}유리탑\u{301e}",
+      "유리\u{8}탑",
+      "유리\u{1d}탑",
+      "유리\u{fff9}탑",
+    ] {
+      expect director.send(Server.novels.add(Novel { ..again, korean_title })) fails e
+        and e.field == "korean_title"
+    }
+
+    _ = director.send(Server.novels.add(Novel { ..again, korean_title: "유리탑 2" }))
+    _ = director.send(Server.novels.add(Novel {
+      ..again,
+      korean_title: "『유리탑』",
+      author: "Park Jin",
+    }))
+
+    for title in ["Tower 1.5", "Tower 15"] { _ = add_novel(director, title) }
+  })
+}
+
 // Spellings of one title have the same number, and 0 is no title.
 pub table Title | typed: Str        | number: Int {
   tower         | "The Ninth Tower" | 1

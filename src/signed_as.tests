@@ -81,6 +81,20 @@ test "a novel can have its titles back, and reverting its deal frees them" {
   })
 }
 
+test "brackets don't get round a deal's former title, or make another buyer" {
+  play(() => {
+    (office, _) = sell_glass_tower()
+    retitle(office, winter_court)
+    again = Novel { ..glass_tower, title: "Tower of Glass", korean_title: "《유리탑》" }
+    expect office.director.send(Server.novels.add(again)) fails e
+      and e.message.contains("Winter Court")
+
+    _ = office.record(office.joon, asking("Crane", [:english], [:comics]))
+    expect office.record(office.mina, asking("「Crane」", [:english], [:comics])) fails e
+      and e.message == "Joon is already talking to Crane about comics in English."
+  })
+}
+
 // ## Against a plain model
 
 // `novel` is a position in the catalog.
