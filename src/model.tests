@@ -33,13 +33,13 @@ table Person | shown: Str        | login: Str {
   director   | "Rights director" | "admin"
 }
 
-table Buyer   | typed: Str           | company: Int {
-  lantern     | "Lantern Audio"      | 0
-  encre       | "Encre"              | 1
-  nusa        | "Nusa Komik"         | 2
-  crane       | "Paper Crane"        | 3
-  lantern_too | "LANTERN\u{a0}audio" | 0
-  tidewater   | "Tidewater"          | 4
+table Buyer   | typed: Str               | company: Int {
+  lantern     | "Lantern Audio"          | 0
+  encre       | "Encre"                  | 1
+  nusa        | "Nusa Komik"             | 2
+  crane       | "Paper Crane"            | 3
+  lantern_too | "「LANTERN」\u{a0}audio" | 0
+  tidewater   | "Tidewater"              | 4
 }
 
 table Price | dollars: Int? {

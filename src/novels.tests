@@ -107,14 +107,16 @@ test "a novel can't be listed again with its title in brackets, or a control cha
 }
 
 // Spellings of one title have the same number, and 0 is no title.
-pub table Title | typed: Str        | number: Int {
-  tower         | "The Ninth Tower" | 1
-  tower_too     | "the ninth-tower" | 1
-  nine          | "Tower Nine"      | 2
-  hangul        | "아홉 번째 탑"    | 3
-  hangul_too    | "아홉번째 탑"     | 3
-  blank         | ""                | 0
-  dash          | " - "             | 0
+pub table Title | typed: Str          | number: Int {
+  tower         | "The Ninth Tower"   | 1
+  tower_too     | "the ninth-tower"   | 1
+  nine          | "Tower Nine"        | 2
+  hangul        | "아홉 번째 탑"      | 3
+  hangul_too    | "아홉번째 탑"       | 3
+  hangul_quoted | "『아홉 번째 탑』"  | 3
+  nine_quoted   | "<Tower\u{8} Nine>" | 2
+  blank         | ""                  | 0
+  dash          | " - "               | 0
 }
 
 pub data Listing { title: Title, korean_title: Title, is_by_baek: Bool }

@@ -31,6 +31,50 @@ test "no dash, apostrophe or quotation mark makes another name, wherever it's pu
   }
 }
 
+// The characters that have any of these Unicode properties.
+fn having(properties: [Str]) -> List<Char> {
+  var found = List<Char>()
+  for property in properties {
+    ranges = unicode.property_ranges(property) else panic("Unicode has no {property}")
+    for range in ranges.chunks(2) {
+      for code in range[0]..=range[1] {
+        if Char.of(u32(code)) is some(c) { found.push(c) }
+      }
+    }
+  }
+
+  found
+}
+
+// Unicode classes these as symbols, but they're put around titles too.
+const enclosing_symbols = "<>＜＞﹤﹥≪≫⌜⌝⌞⌟⎛⎞⎡⎦⎧⎭⎰⎱⎴⎵⏜⏝⏞⏟⏠⏡❛❜\u{275d}\u{275e}❟❠🙶🙷🙸"
+
+test "no quotation mark, bracket, control or format character in Unicode makes another name" (
+  before: Text,
+  after: Text,
+) {
+  marks = having(["Quotation_Mark", "Ps", "Pe", "Pi", "Pf", "Cc", "Cf"])
+  for mark in marks + enclosing_symbols.chars.list() {
+    expect key("{mark}{before}{mark}{after}{mark}") == key("{before}{after}")
+  }
+}
+
+// ㈜, which begins many Korean companies' names, is also typed as (주).
+test "a character that stands for others makes the same name as they do" {
+  for c in having(["L", "N", "P", "So", "Sm"]) {
+    spelled_out = unicode.nfkc("{c}")
+    if spelled_out != "{c}" { expect key("a{c}") == key("a{spelled_out}") }
+  }
+}
+
+test "every accent, digit and other mark of punctuation makes another name" {
+  for c in having(["M", "N", "Po", "Pc", "Sc"]) {
+    if quotes.chars.has(c) or unicode.is_default_ignorable(c) { continue }
+    if c is '\u{2034}' | '\u{2057}' { continue }  // These stand for several primes.
+    expect key("a{c}") != key("a")
+  }
+}
+
 test "no letter's capital makes another name" {
   for code in 0..0x20000 {
     letter = Char.of(u32(code)) else continue
