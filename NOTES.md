@@ -36,6 +36,7 @@ A *right* is one language in one format of one novel, which is one cell of its g
     renewed. A renewed right is never free in between. Nobody else can sign for a right before it's free.
 14. A deal has at most one renewal that's open or signed. A renewal keeps its buyer, and asks only for
     rights of that deal.
+15. A title in quotation marks or brackets is the same title.
 
 Everyone who is signed in sees every novel's grid, and each negotiation's buyer, agent, stage and
 rights. A director can also do all that an agent can, for buyers of their own.
@@ -56,9 +57,10 @@ rights. A director can also do all that an agent can, for buyers of their own.
 - A deal's page shows "Signed as" whenever its titles or author differ at all from the catalog's, even
   once it's reverted. A deal from before these were kept has those that its novel had at the upgrade.
 - Retitling a novel leaves its ready negotiations on the desk.
-- Capitals, spaces, dashes, apostrophes, quotation marks, invisible characters and full-width letters
-  don't make another buyer, title or author. Accents and other punctuation do, and so does a braille
-  blank inside a name.
+- Capitals, spaces, dashes, apostrophes, quotation marks of any script, brackets of any kind, < and >,
+  full-width letters, and control, format and other invisible characters don't make another buyer, title
+  or author. Nor do the signs that are typed for brackets, such as ≪ and ≫. What's inside brackets still
+  counts. Accents and other punctuation do make another, and so does a braille blank inside a name.
 - A title, author, buyer or person's name is refused as blank if it has only spaces, Hangul fillers,
   braille blanks and other invisible characters. One that's already saved stays until its form is next
   saved. A Korean title may be blank.

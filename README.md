@@ -28,7 +28,9 @@ The proofs take Stet's store and its accounts on trust, and say nothing of a cal
 rules share two more gaps, and [REVIEWS.md](REVIEWS.md) has a case of each.
 
 - **A novel here is one entry in the catalog.** If a book gets in twice, its rights can be sold twice.
-  Which spellings count as the same title, author or buyer is only tested.
+  Quotation marks, brackets, dashes and invisible characters don't make another title, author or buyer.
+  Accents and other punctuation do, so "The Ninth Tower." can be listed beside "The Ninth Tower". Which
+  spellings count as the same is only tested.
 - **Days go by the server's clock.** Working out Seoul's day from it is only tested. If the clock is set
   back, an expired deal can be in force again without the checks below on its titles and renewals.
 
@@ -168,7 +170,7 @@ For a hosting service, run `stet release --verify --target x86_64-linux-gnu` and
 - ADMIN_EMAIL and ADMIN_PASSWORD add the first rights director. Use an address that's yours, since its mail can reset the password. If no director can sign in, a new address adds another.
 - SMTP is the mail relay's HOST:PORT, and SMTP_LOGIN is user:password@HOST if it needs a login. MAIL_FROM is the sender's address, and SITE_URL is where a mail's links lead.
 
-A release tests the saved rows before it starts. If an earlier one let a novel in twice, as by a curly apostrophe or with the same Korean title, this one doesn't start, changes nothing, and logs the two ids. Open each at /novels/ID in the earlier release, revert any deal that sold a right for the second time, change the spare novel's title and Korean title, and deploy again.
+A release tests the saved rows before it starts. If an earlier one let a novel in twice, as by a curly apostrophe, with its title in brackets or with the same Korean title, this one doesn't start, changes nothing, and logs the two ids. Open each at /novels/ID in the earlier release, revert any deal that sold a right for the second time, change the spare novel's title and Korean title, and deploy again.
 
 Deals expire by the server's clock, so keep that right. So that open pages notice midnight, the server runs their queries again every two seconds. With 2,400 negotiations, each takes 3 to 20 ms.
 
