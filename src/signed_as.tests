@@ -1,12 +1,22 @@
 // What a deal says was sold, and what the catalog accepts, once its novel has been retitled.
-import calls { Edit }
+import calls { Edit, Seen }
 import test_tabs { BrowserTab, css }
+import server/backend
+import server/saved_state
 import server/scenarios { becomes_true, kill, start }
 import ../share/rights { Language }
+import ../share/seoul
 import ./deals
+import ./expiry { thai_audio }
 import ./main { play }
+import ./negotiation { Negotiation, Signature }
+import ./negotiations
 import ./novels { Listing, Novel, add_novel }
 import ./office { Office, asking, open_office, sign, standing }
+import ./progress
+import ./roles { Role }
+import ./state { State }
+import ./summarize
 
 with scenarios, test_tabs
 
@@ -93,6 +103,46 @@ test "brackets don't get round a deal's former title, or make another buyer" {
     expect office.record(office.mina, asking("「Crane」", [:english], [:comics])) fails e
       and e.message == "Joon is already talking to Crane about comics in English."
   })
+}
+
+// A start can't see this pair, since only one of the two titles is in the catalog. No mutation can
+// save it now, so it's written by hand.
+test "an entry that an earlier release listed under a deal's title in brackets can't be sold" {
+  var db = State {}, tx = saved_state.fake_tx("dana", Moment.epoch(), Role.director.rank())
+  (dana, today) = (backend.fake_user("dana"), seoul.date(Moment.epoch()))
+  db.novels.put("first", winter_court)
+  db.novels.put("again", Novel {
+    ..glass_tower,
+    title: "Tower of Glass",
+    korean_title: "《유리탑》",
+  })
+
+  is_in_force = each(true, false)
+  db.former_namings.put("deal", glass_tower.naming())
+  db.negotiations.put("deal", Negotiation {
+    novel_id: "first",
+    agent_id: "dana",
+    buyer: "Lantern",
+    requested: [thai_audio],
+    stage: if is_in_force { :signed } else { :reverted },
+    signature: Signature { director_id: "dana", at: Moment.epoch() },
+  })
+
+  id = negotiations.record(dana, edit db, edit tx, "again", asking("Encre", [:thai], [:audio]))
+  progress.move(
+    dana,
+    edit db,
+    edit tx,
+    Seen.of(summarize.one(db, dana, today, id).standing()),
+    :ready,
+  )
+  seen = Seen.of(summarize.one(db, dana, today, id).signing([]))
+  if is_in_force {
+    expect deals.sign(dana, edit db, edit tx, seen) fails calls.CallError(e)
+      and e.message.contains("Winter Court")
+  } else {
+    deals.sign(dana, edit db, edit tx, seen)
+  }
 }
 
 // ## Against a plain model
