@@ -181,6 +181,17 @@ pub State is saved_state.Stored {
     kept_titles = tx.keeps_rule("no novel is listed as what another was sold as", is_unclaimed)
     proved require kept_titles
 
+    // An earlier release may have listed an entry that this one would refuse.
+    is_sold_once = negotiations.all_changes(
+      before.negotiations,
+      (_, was, now) => was is not some(saved)
+        or now is not some(deal)
+        or not is_signing(saved, deal)
+        or before.is_free_to_list(saved.novel_id, before.novels.get(saved.novel_id), today),
+    )
+    kept_sales = tx.keeps_rule("no novel is sold as what another was sold as", is_sold_once)
+    proved require kept_sales
+
     is_reclaimed = negotiations.all_changes(
       before.negotiations,
       (id, was, now) => not is_put_back(was, now, today) or after.has_own_titles(id),

@@ -361,6 +361,25 @@ test "no novel is listed as what another was sold as" {
   }) == allowed_if(author == "Park Jin", "no novel is listed as what another was sold as")
 }
 
+test "no novel is sold as what another was sold as" {
+  (last, author) = (day(each(-1, 0)), each("Baek Do-ha", "Park Jin"))
+  expect verdict_after(
+    current => {
+      end_deal(edit current, last)
+      current.novels.put("tower", Novel { ..ninth_tower, title: "Winter Court" })
+      current.former_namings.put("deal", ninth_tower.naming())
+      current.novels.put("again", Novel { title: "[The Ninth Tower]", author })
+      add(edit current, "second", Negotiation { ..ready("joon", english_audio), novel_id: "again" })
+    },
+    "dana",
+    current => save(edit current, "dana", "second", it => signed(it, "dana")),
+  )
+    == allowed_if(
+      last < today or author == "Park Jin",
+      "no novel is sold as what another was sold as",
+    )
+}
+
 test "every change is added to the history" {
   rule = "every change is added to the history"
   expect verdict("mina", current => current.negotiations.put("open", talking("mina", all_english)))
