@@ -67,7 +67,8 @@ is saved, and no change may skip its proof.
 - A deal keeps the titles and author that it was signed under, however its novel is edited. Showing them
   as "Signed as" is only tested.
 - While a deal is in force or upcoming, no other entry can be added or edited to have the author and either
-  title that it was signed under (src/novels.stet).
+  title that it was signed under (src/novels.stet). If its novel has been retitled and an entry has those
+  all the same, as an earlier release may have allowed, nothing is signed for that entry.
 - Each change to a negotiation adds to its history. Only its agent or a director adds a line, and under
   their own account. No line is edited or removed, and no negotiation is removed. What a line says is
   only tested, and the name beside it is its author's present one.
@@ -170,7 +171,7 @@ For a hosting service, run `stet release --verify --target x86_64-linux-gnu` and
 - ADMIN_EMAIL and ADMIN_PASSWORD add the first rights director. Use an address that's yours, since its mail can reset the password. If no director can sign in, a new address adds another.
 - SMTP is the mail relay's HOST:PORT, and SMTP_LOGIN is user:password@HOST if it needs a login. MAIL_FROM is the sender's address, and SITE_URL is where a mail's links lead.
 
-A release tests the saved rows before it starts. If an earlier one let a novel in twice, as by a curly apostrophe, with its title in brackets or with the same Korean title, this one doesn't start, changes nothing, and logs the two ids. Open each at /novels/ID in the earlier release, revert any deal that sold a right for the second time, change the spare novel's title and Korean title, and deploy again.
+A release tests the saved rows before it starts. If an earlier one let a novel in twice, as by a curly apostrophe, with its title in brackets or with the same Korean title, this one doesn't start, changes nothing, and logs the two ids. Open each at /novels/ID in the earlier release, revert any deal that sold a right for the second time, change the spare novel's title and Korean title, and deploy again. It does start if the spare entry only matches a title that a deal's novel had before it was retitled, and then refuses to sign for that entry.
 
 Deals expire by the server's clock, so keep that right. So that open pages notice midnight, the server runs their queries again every two seconds. With 2,400 negotiations, each takes 3 to 20 ms.
 

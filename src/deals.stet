@@ -1,5 +1,6 @@
 // What a director decides: signing a deal, sending it back to its agent, and reverting it.
 import calls { Seen }
+import time { Date }
 import server/backend { Tx, User }
 import ../share/inputs { Remark }
 import ../share/rights { Right }
@@ -47,7 +48,7 @@ export mutation sign(user: User, edit db: State, edit tx: Tx, seen: Seen<Signing
     every other_id: Text { not db.is_clash(seen.value.deal.id, other_id) }
   }
 
-  // The rules ask this of the row that's saved.
+  // The rules ask these of the row that's saved.
   claim tx.now == (old tx).now
   claim if succeeds {
     signed_id = seen.value.deal.id
@@ -55,10 +56,25 @@ export mutation sign(user: User, edit db: State, edit tx: Tx, seen: Seen<Signing
     (old db).runs_as_agreed(signed_id, was, now, seoul.date(tx.now))
   }
 
+  claim if succeeds {
+    (old db).negotiations.row(seen.value.deal.id) is some(was)
+      and (old db).is_free_to_list(
+        was.novel_id,
+        (old db).novels.row(was.novel_id),
+        seoul.date(tx.now),
+      )
+  }
+
+  claim if succeeds {
+    db.negotiations.row(seen.value.deal.id) is some(deal)
+      and db.renews_alone(seen.value.deal.id, deal, seoul.date(tx.now))
+  }
+
   (id, today) = (seen.value.deal.id, seoul.date(tx.now))
   saved = access.negotiation_to_decide(db, tx, id)
   check_can_sign(saved, db.sold_for(saved, today))
   check_sender(db, user, id, saved.agent_id)
+  check_titles_are_its_own(db, saved.novel_id, today)
 
   // Its edits were checked too, but not any made while a clock that was wrong had its deal expired.
   renewals.check_follows_deal(db, id, saved, today)
@@ -142,6 +158,22 @@ fn check_sender(db: State, user: User, id: Str, agent_id: Str) {
       "This was sent for signing by an earlier agent, so send it back to its new one."
     )
   }
+}
+
+// An earlier release, or a clock that was wrong, may have let in an entry under another's deal's
+// titles.
+fn check_titles_are_its_own(db: State, novel_id: Str, today: Date) {
+  claim succeeds
+    == (db.novels.row(novel_id) is some(novel) and db.is_free_to_list(novel_id, novel, today))
+
+  (by_title, by_korean_title) = state.identities(access.novel(db, novel_id).naming())
+  other_id = db.other_novel_sold_as(by_title, novel_id, today)
+    else db.other_novel_sold_as(by_korean_title, novel_id, today)
+    else return
+  listed_as = access.novel(db, other_id).title
+  fail calls.invalid(
+    "Another entry, {listed_as}, has a deal signed under this one's author and title, so this wasn't signed."
+  )
 }
 
 export mutation send_back(

@@ -308,7 +308,7 @@ fn State.keeps_namings(self, before: State, novel_id: Str) -> Bool {
 }
 
 // The catalog's unique index covers the novels that haven't been retitled.
-fn State.is_free_to_list(self, id: Str, listed: Novel?, today: Date) -> Bool {
+pub fn State.is_free_to_list(self, id: Str, listed: Novel?, today: Date) -> Bool {
   novel = listed else return true
   (by_title, by_korean_title) = identities(novel.naming())
   @other_novel_sold_as(by_title, id, today) is none
