@@ -31,7 +31,7 @@ const as_glass_tower = "Signed as The Glass Tower (유리탑) by Han Seo-yun"
 
 fn signed_as(tab: BrowserTab) -> List<Text> { tab.texts(css(".signed-as")) }
 
-fn retitle(office: Office, novel: Novel) {
+pub fn retitle(office: Office, novel: Novel) {
   was = office.director.send(Server.novels.board(office.novel_id)).novel
   _ = office.director.send(Server.novels.update(office.novel_id, Edit.of(was, novel)))
 }
