@@ -3,8 +3,8 @@ import test_tabs { BrowserTab, css }
 import server/scenarios { wait }
 import ./expiry { lantern_book }
 import ./main { play }
-import ./novels { Novel }
-import ./office { look_up }
+import ./novels { Listing, Novel }
+import ./office { Office, asking, look_up, open_office }
 import ./people { invited }
 import ./signed_as { retitle }
 
@@ -61,5 +61,54 @@ test "a new genre doesn't stop a signing" {
     wait(each(0s, 5s, 15m))
     tab.click("Sign")
     expect look_up(office.joon, buyers.crane).stage is :signed
+  })
+}
+
+// ## Whatever happens meanwhile
+
+type Event = relist(Listing) | seconds_pass | minutes_pass
+
+fn Event.happen(self, office: Office) {
+  match self {
+    :relist(listing) => retitle(office, listing.novel())
+    :seconds_pass => wait(6s)
+    :minutes_pass => wait(15m)
+  }
+}
+
+// A page takes whatever comes with the answer to a save for its user's own change, so a note that's
+// still being saved could hide a colleague's.
+test "a deal is signed under just the titles and author that its question named" (
+  before: [Event; 2],
+  is_saving_note: Bool,
+  behind: [Event; 3],
+) {
+  set_time_limit(5m)
+  play(() => {
+    office = open_office()
+    id = office.ready(office.mina, asking("Lantern", [:thai], [:audio]))
+    tab = office.director.open_tab("/negotiations/{id}")
+    for event in before { event.happen(office) }
+    if is_saving_note {
+      tab.type("Note", "Signing today")
+      tab.set_network(:late_reply(5s))
+      tab.click("Add note")
+    }
+
+    var question = ask(tab)
+    for event in behind { event.happen(office) }
+    tab.set_network(:ok)
+    tab.click("Sign")
+    wait(20s)
+    if look_up(office.mina, id).stage is :ready {
+      expect (before[..] + behind[..]).any(it => it is :relist(_))
+      question = ask(tab)
+      tab.click("Sign")
+    }
+
+    expect look_up(office.mina, id).stage is :signed
+    novel = office.mina.send(Server.novels.board(office.novel_id)).novel
+    korean = if novel.korean_title.is_empty() { "" } else { " ({novel.korean_title})" }
+    expect question.contains("rights to {novel.title}{korean} by {novel.author}: ")
   })
 }
