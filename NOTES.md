@@ -37,6 +37,7 @@ A *right* is one language in one format of one novel, which is one cell of its g
 14. A deal has at most one renewal that's open or signed. A renewal keeps its buyer, and asks only for
     rights of that deal.
 15. A title in quotation marks or brackets is the same title.
+16. A deal is signed only under the titles and author that its director saw.
 
 Everyone who is signed in sees every novel's grid, and each negotiation's buyer, agent, stage and
 rights. A director can also do all that an agent can, for buyers of their own.
@@ -69,6 +70,8 @@ rights. A director can also do all that an agent can, for buyers of their own.
 - A signing is refused once if the deal has changed since the director saw it, or if one of its rivals
   has appeared, gone or changed. That includes the days that the director was shown. With no end and
   no renewal, none are shown, so midnight doesn't stop it.
+- A signing's question names the title, any Korean title and the author. If one of those has changed at all,
+  even by a capital, the signing is refused once and stays on the desk. A new genre or pitch doesn't stop it.
 - Sending back and reverting need a reason. A reverted deal can't be signed again, and isn't in the
   ledger or its totals.
 - A director can hand over anything that hasn't been signed, even to themselves. A ready negotiation goes

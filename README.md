@@ -103,8 +103,8 @@ the right day and send all of its answer.
   that would lose a right. A desk names at most five of them, and which those are is only tested.
 - A history is sent at most 100 lines at a time. That each line can be reached, once and in order, is
   only tested.
-- A call-back saves the rights that the agent's page says it showed. A signing has the buyer, rights, price
-  and days that the director's page says it showed.
+- A call-back saves the rights that the agent's page says it showed. A signing has the buyer, rights, price,
+  days, titles and author that the director's page says it showed. That its question names those is only tested.
 - A change of last day goes from the day that the director's page says it showed to the one that they picked,
   with the reason that they gave. Picking the same day changes nothing (src/last_days.stet). That a deal is
   marked "Changed" just while the day differs from the signed one is only tested.

@@ -16,6 +16,8 @@ pub data Summary {
   key id: Text,
   novel_id: Text,
   novel_title: Text,
+  korean_title: Text,
+  author: Text,
   buyer: Text,
   agent: Text,
   is_mine: Bool,
@@ -45,6 +47,11 @@ pub data ShownTerms {
 
 // Whether it's a deal that keeps its rights from others.
 pub fn Summary.is_binding(self) -> Bool { @status is some(:in_force | :upcoming) }
+
+// What its novel goes by now.
+pub fn Summary.naming(self) -> Naming {
+  Naming { title: @novel_title, korean_title: @korean_title, author: @author }
+}
 
 // A call-back hides the stage, since nothing can go on until it's made.
 pub fn Summary.label(self) -> Str {
@@ -115,11 +122,12 @@ pub fn Summary.days_if_signed(self) -> Span? {
 }
 
 // What a director weighs before signing. A rival that appears or raises its bid stops the pen.
-pub data Signing { deal: Standing, days: Span?, rivals: List<Standing> }
+pub data Signing { deal: Standing, naming: Naming, days: Span?, rivals: List<Standing> }
 
 pub fn Summary.signing(self, others: [Summary]) -> Signing {
   Signing {
     deal: @standing(),
+    naming: @naming(),
     days: @days_if_signed(),
     rivals: @rivals(others).map(rival => rival.standing()),
   }

@@ -16,6 +16,7 @@ import ./summarize
 
 // Changes are saved one at a time. So of two signings that arrive together, the second finds that
 // the first has bought its rights.
+// allow(mass-assignment): The naming that was seen is only compared, and never saved.
 export mutation sign(user: User, edit db: State, edit tx: Tx, seen: Seen<Signing>) {
   // What's sold, to whom and for how much, is what the director's screen showed.
   claim if succeeds {
@@ -31,6 +32,12 @@ export mutation sign(user: User, edit db: State, edit tx: Tx, seen: Seen<Signing
     terms?.advance == seen.value.deal.advance
       and terms?.royalty == seen.value.deal.royalty
       and terms?.months == seen.value.deal.months
+  }
+
+  // It's signed under the titles and author that the screen showed. The rules let only a deal have
+  // a former naming.
+  claim if succeeds and not (old db).former_namings.has(seen.value.deal.id) {
+    db.signed_as(seen.value.deal.id) == seen.value.naming
   }
 
   // It runs for the days that the screen showed, or has no end if that showed none.

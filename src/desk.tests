@@ -88,6 +88,8 @@ test "a desk's shortcut finds the rivals that a full search does" (wishes: [(Boo
       id: "{at}",
       novel_id: "{is_first_novel}",
       novel_title: "",
+      korean_title: "",
+      author: "",
       buyer: "Buyer {at}",
       agent: "",
       is_mine: false,

@@ -20,7 +20,7 @@ test "a director is told what a signing does, signs, and later reverts it" {
     tab.click("Sign the deal")
     expect tab.has_text(
       css("dialog"),
-      "The Ninth Tower: audio in Thai. The terms are $18,500 advance. No end. Paper Crane will be due a call-back.",
+      "The Ninth Tower by Han Seo-yun: audio in Thai. The terms are $18,500 advance. No end. Paper Crane will be due a call-back.",
     )
     tab.click("Sign")
     expect own_grid(tab) == ["Thai – – Bought"] and look_up(office.joon, rival).needs_call_back

@@ -52,6 +52,27 @@ test "a signing is refused once if its novel's titles or author change behind th
   })
 }
 
+// A page takes whatever comes with the answer to a save for its user's own change.
+test "a note that's still being saved doesn't hide a new title" {
+  play(() => {
+    (office, buyers) = lantern_book()
+    tab = office.director.open_tab("/negotiations/{buyers.crane}")
+    tab.type("Note", "Signing today")
+    tab.set_network(each(:late_reply(5s), :offline))
+    tab.click("Add note")
+    tab.click("Sign the deal")
+    retitle(office, Novel { ..ninth_tower, title: "Winter Court" })
+    wait(6s)
+    tab.set_network(:ok)
+    wait(20s)
+    tab.click("Sign")
+    expect look_up(office.joon, buyers.crane).stage is :ready
+    expect ask(tab).contains("Winter Court")
+    tab.click("Sign")
+    expect look_up(office.joon, buyers.crane).stage is :signed
+  })
+}
+
 test "a new genre doesn't stop a signing" {
   play(() => {
     (office, buyers) = lantern_book()
@@ -76,8 +97,6 @@ fn Event.happen(self, office: Office) {
   }
 }
 
-// A page takes whatever comes with the answer to a save for its user's own change, so a note that's
-// still being saved could hide a colleague's.
 test "a deal is signed under just the titles and author that its question named" (
   before: [Event; 2],
   is_saving_note: Bool,

@@ -63,6 +63,7 @@ pub spec fn is_due_warning(db: State, today: Date, id: Str, deal: Negotiation) -
 pub fn one(db: State, user: User, today: Date, id: Str) -> Summary {
   claim succeeds == db.negotiations.has(id)
   claim if succeeds { result.id == id and is_true(db, user, today, result) }
+  claim if succeeds { result.naming() == db.novels.row(result.novel_id)?.naming() }
   claim if succeeds {
     terms = access.terms(db, user, id)
     result.terms?.advance == terms?.advance
@@ -192,6 +193,8 @@ fn public_summary(
     id,
     novel_id: saved.novel_id,
     novel_title: novel.title,
+    korean_title: novel.korean_title,
+    author: novel.author,
     buyer: saved.buyer,
     agent: account.name_of(db, saved.agent_id),
     is_mine: saved.agent_id == user.id,

@@ -68,6 +68,10 @@ def standing(summary):
     return shown | {name: summary["terms"].get(name) for name in ["advance", "months"]}
 
 
+def naming(summary):
+    return {"title": summary["novel_title"]} | {it: summary[it] for it in ["korean_title", "author"]}
+
+
 def add_novel(number):
     """Gives it a buyer for each language. They're all ready, and all want Arabic audio too."""
     novel_id = call("novels/add", novel={"title": f"Novel {number}", "author": "An author"})
@@ -78,13 +82,14 @@ def add_novel(number):
     buyers = call("novels/board", id=novel_id)["negotiations"]
     for buyer in buyers:
         call("progress/move", seen=standing(buyer), stage="ready")
-    return [standing(buyer) | {"stage": "ready"} for buyer in buyers]
+    return [buyer | {"stage": "ready"} for buyer in buyers]
 
 
 def race(pool, buyers):
     def sign(deal):
-        rivals = [other for other in buyers if other is not deal]
-        return post("deals/sign", {"seen": {"deal": deal, "rivals": rivals}})
+        rivals = [standing(other) for other in buyers if other is not deal]
+        seen = {"deal": standing(deal), "naming": naming(deal), "rivals": rivals}
+        return post("deals/sign", {"seen": seen})
 
     refusals = [body["message"] for status, body in pool.map(sign, buyers) if status != 200]
     assert len(refusals) == len(buyers) - 1, refusals
@@ -119,7 +124,8 @@ def sign_for_a_month(buyer_id):
     length = calendar.monthrange(year, month)[1]
     last = datetime.date(year, month, 1) + datetime.timedelta(min(first.day - 1, length) - 1)
     days = {"first": str(first), "last": str(last)}
-    call("deals/sign", seen={"deal": standing(ready), "days": days, "rivals": []})
+    seen = {"deal": standing(ready), "naming": naming(ready), "days": days, "rivals": []}
+    call("deals/sign", seen=seen)
 
 
 def sell_whole_grid():

@@ -5,7 +5,7 @@ import widgets/dialog
 import widgets/toasts
 import ../../share/inputs { Note, Remark }
 import ../../share/rights
-import ../../share/summaries { Summary }
+import ../../share/summaries { Signing, Summary }
 import ../../src/deals
 import ../../src/handover
 import ../../src/last_days
@@ -34,9 +34,10 @@ pub view DirectorActions(summary: Summary, beside: List<Summary>) {
     <button
       class="primary"
       on.click={
-        question = "Sign with {summary.buyer}?"
-        if await dialog.confirm(question, detail: consequences(summary, beside), accept: "Sign") {
-          await Server.deals.sign(@signing.seen)
+        // The question is worded from the very value that's sent.
+        (question, seen) = ("Sign with {summary.buyer}?", copy @signing.seen)
+        if await dialog.confirm(question, detail: consequences(seen.value), accept: "Sign") {
+          await Server.deals.sign(seen)
           toasts.show("Signed with {summary.buyer}.", kind: :success)
         }
       }
@@ -99,15 +100,17 @@ fn remark(reason: Note) -> Remark {
   Remark.of(reason) else fail calls.invalid("Write a few words.", field: "reason")
 }
 
-fn consequences(deal: Summary, beside: [Summary]) -> Text {
-  offer = inputs.describe_offer(deal.terms?.advance, deal.terms?.royalty, deal.terms?.months)
-  days = describe_days(deal.days_if_signed())
-  rivals = deal.rivals(beside).map(rival => rival.buyer)
+// This is given only what the server compares, so nothing in the question can go stale unnoticed.
+fn consequences(signing: Signing) -> Text {
+  Signing { deal, naming, days, rivals } = signing
+  korean = if naming.korean_title.is_blank() { "" } else { " ({naming.korean_title})" }
+  sold = "{naming.title}{korean} by {naming.author}: {rights.describe(deal.on_table)}"
+  offer = inputs.describe_offer(deal.advance, deal.royalty, deal.months)
   calls_due = if rivals.is_empty() {
     "No other buyer is affected."
   } else {
-    "{rights.spoken_list(rivals)} will be due a call-back."
+    "{rights.spoken_list(rivals.map(rival => rival.buyer))} will be due a call-back."
   }
 
-  "They get exclusive rights to {deal.novel_title}: {deal.describe_rights()}. The terms are {offer}. {days}. {calls_due}"
+  "They get exclusive rights to {sold}. The terms are {offer}. {describe_days(days)}. {calls_due}"
 }
