@@ -1,9 +1,12 @@
 // Searching Deals and Negotiations for a right.
 import test_tabs { BrowserTab, css }
 import server/scenarios { wait }
-import ../share/rights { Language }
+import ../share/rights { Language, Right }
+import ../share/stages { Stage }
 import ./main { play }
-import ./office { asking, open_office, sign }
+import ./negotiations { Interest }
+import ./novels { add_novel }
+import ./office { asking, move_to, open_office, sign }
 
 with scenarios, test_tabs
 
@@ -43,5 +46,50 @@ test "a search for one language finds a deal for every language, and the totals 
 
     for tab in [copy ledger, copy book] { expect search(tab, "Polish comics").is_empty() }
     expect ledger.texts(css(".stats dd")) == ["0", "0", "$0"]
+  })
+}
+
+// How far a request for one format reaches.
+type Reach = nowhere | everywhere | only(Language) | all_but(Language)
+
+fn Reach.has(self, language: Language) -> Bool {
+  match self {
+    :nowhere => false
+    :everywhere => true
+    :only(chosen) => language == chosen
+    :all_but(left_out) => language != left_out
+  }
+}
+
+// Each buyer has a novel of their own, and a reach for each format.
+test "a search for a right finds just the buyers who have its language and its format" (
+  buyers: [([Reach; 3], Stage); 4],
+  sought: [Right; 3],
+) {
+  set_time_limit(5m)
+  play(() => {
+    var office = open_office()
+    var asked = List<(Text, List<Right>, Stage)>()
+    for at, (reaches, stage) in buyers {
+      requested = rights.all.filter(it => reaches[Int(it.format)].has(it.language))
+      if requested.is_empty() { continue }
+      office.novel_id = add_novel(office.director, "Novel {at}")
+      id = office.ready(office.mina, Interest { buyer: "Buyer {at}", requested, advance: 1 })
+      if stage.was_signed() { sign(office.director, id) } else { move_to(office.mina, id, stage) }
+      asked.push(("Buyer {at}", requested, stage))
+    }
+
+    for address in ["/negotiations", "/deals"] {
+      listed = asked.filter(it => address == "/negotiations" or it.2.was_signed())
+      if listed.is_empty() { continue }
+      tab = office.joon.open_tab(address)
+      for right in sought {
+        found = listed.filter(
+          it => rights.languages_in(it.1).has(right.language)
+            and rights.formats_in(it.1).has(right.format)
+        )
+        expect search(tab, right.label()) == found.map(it => copy it.0)
+      }
+    }
   })
 }
