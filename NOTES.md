@@ -93,6 +93,8 @@ rights. A director can also do all that an agent can, for buyers of their own.
   negotiations and lines show their present name, but a handover's wording keeps the names of its day.
 - There are sixteen languages, and Korean isn't one of them. There are no territories, and money is in US
   dollars.
+- A search of Deals or Negotiations finds a row that has each of its words, anywhere. "Every language" is
+  searched as if all sixteen were also spelled out.
 - A closed negotiation gets no call-back, even when its rights come back.
 - A right that's contested is called so on a negotiation's page and on its call-back card, even if it has
   just come back.

@@ -2,6 +2,7 @@
 import fields
 import extra/data_table { DataTable, Query }
 import ../../share/inputs
+import ../../share/rights
 import ../../share/summaries { Summary }
 import ../../src/negotiations
 import ./badges { StageBadge }
@@ -13,6 +14,7 @@ data Row {
   buyer: Text,
   novel: Text,
   rights: Text,
+  unnamed_languages: Text,
   agent: Text,
   status: Text,
   advance: Int?,
@@ -21,11 +23,13 @@ data Row {
 Row is fields.Fields
 
 fn Row.new(summary: Summary) -> Row {
+  description = summary.describe_rights()
   Row {
     id: summary.id,
     buyer: summary.buyer,
     novel: summary.novel_title,
-    rights: summary.describe_rights(),
+    rights: description,
+    unnamed_languages: rights.unnamed_languages(description),
     agent: summary.agent,
     status: summary.label(),
     advance: summary.terms?.advance,
@@ -44,7 +48,9 @@ view BookScreen(
   live columns = [
     data_table.column("buyer", "Buyer"),
     data_table.column("novel", "Novel", filter: true, cell_class: "wrap"),
-    data_table.column("rights", "Rights", sortable: false, cell_class: "wrap"),
+    data_table.column("rights", "Rights", sortable: false, cell_class: "wrap", also_shows: [
+      "unnamed_languages",
+    ]),
     data_table.column("agent", "Agent", filter: true),
     data_table.column("status", "Status", filter: true),
     data_table.column("advance", "Advance"),

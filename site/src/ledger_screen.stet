@@ -7,6 +7,7 @@ import locale
 import time
 import extra/data_table { DataTable, FilterOption }
 import ../../share/inputs { Percent }
+import ../../share/rights
 import ../../share/seoul
 import ../../share/spans { DealStatus }
 import ../../share/summaries { Summary }
@@ -20,6 +21,7 @@ data Deal {
   buyer: Text,
   novel: Text,
   rights: Text,
+  unnamed_languages: Text,
   cells_in_force: Int,
   agent: Text,
   signed: time.Date,
@@ -35,11 +37,13 @@ Deal is fields.Fields
 // A reverted deal is left out, since its rights and its money no longer count.
 fn as_deal(summary: Summary) -> Deal? {
   (status, days) = (try summary.status, try summary.days)
+  description = summary.describe_rights()
   Deal {
     id: summary.id,
     buyer: summary.buyer,
     novel: summary.novel_title,
-    rights: summary.describe_rights(),
+    rights: description,
+    unnamed_languages: rights.unnamed_languages(description),
     cells_in_force: if status is :in_force { summary.on_table.size } else { 0 },
     agent: summary.agent,
     signed: seoul.date(try summary.signed_at),
@@ -59,7 +63,9 @@ view LedgerScreen() at "/deals" in Shell {
   live columns = [
     data_table.column("buyer", "Buyer"),
     data_table.column("novel", "Novel", filter: true, cell_class: "wrap"),
-    data_table.column("rights", "Rights", sortable: false, cell_class: "wrap"),
+    data_table.column("rights", "Rights", sortable: false, cell_class: "wrap", also_shows: [
+      "unnamed_languages",
+    ]),
     data_table.column("agent", "Agent", filter: true),
     data_table.column("signed", "Signed"),
     data_table.column("starts", "Starts"),
