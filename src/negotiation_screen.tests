@@ -1,7 +1,7 @@
 import test_tabs { BrowserTab, css }
 import server/scenarios { wait }
 import ./deals
-import ./expiry { lantern_book }
+import ./expiry { lantern_book, revert }
 import ./main { play }
 import ./negotiations { Interest }
 import ./office { asking, move_to, narrow, open_office, sign, standing }
@@ -153,13 +153,28 @@ test "a deal's page lists the other buyers who asked for any of its rights, even
     expect tab.texts(css(".terms > div"))
       == ["Agent Mina", "Signed Mar 1, 2027", "Starts Mar 1, 2027", "Ends Aug 31, 2027"]
 
-    // Crane's deal didn't get Thai audio, so those who asked for that aren't on its page.
-    sign(office.director, buyers.crane)
-    tab.visit("/negotiations/{buyers.crane}")
-    expect tab.is_visible("No other buyer has asked for any of these rights.")
-
     office.skip_to("2027-09-01 00:00")
     expect office.mina.open_tab("/negotiations/{buyers.lantern}").texts(css(".also-asked .buyer"))
-      == ["Siam"]
+      == ["Crane", "Siam"]
+  })
+}
+
+test "a buyer who lost a deal's right stays on its page once they've signed for the rest" {
+  play(() => {
+    (office, buyers) = lantern_book()
+    sign(office.director, buyers.crane)
+    tab = office.mina.open_tab("/negotiations/{buyers.lantern}")
+    expect tab.texts(css(".also-asked li"))
+      == ["Crane audio in Thai Joon Signed", "Siam audio in Thai Joon Closed"]
+    expect not tab.screen().contains("$5,000") and not tab.screen().contains("$10,000")
+
+    // Crane's deal didn't get Thai audio, so those who asked for that aren't on its page.
+    expect office.joon.open_tab("/negotiations/{buyers.crane}").texts(css(".also-asked p"))
+      == ["No other buyer's request includes any of these rights."]
+
+    revert(office, buyers.crane)
+    tab.reload()
+    expect tab.texts(css(".also-asked li"))
+      == ["Crane audio in Thai Joon Reverted", "Siam audio in Thai Joon Closed"]
   })
 }
