@@ -47,6 +47,11 @@ export query beside(user: User, now: Now, db: State, id: Text) -> List<Summary> 
 
 // The ids of the other buyers' open and closed negotiations that asked for any of a deal's rights.
 export query also_asked(_: User, db: State, id: Text) -> List<Text> {
+  claim succeeds == db.negotiations.has(id)
+  claim if succeeds {
+    every other_id: Text { result.has(other_id) == is_prospect(db, other_id, id) }
+  }
+
   deal = access.negotiation(db, id)
   if not deal.stage.was_signed() { return [] }
   (buyer, bought) = (spelling.key(deal.buyer), deal.proposal())
@@ -58,6 +63,16 @@ export query also_asked(_: User, db: State, id: Text) -> List<Text> {
   )
 
   askers.map(((other_id, _)) => other_id)
+}
+
+// Whether it's another buyer's, for the same novel, and its request has a right that the deal got.
+spec fn is_prospect(db: State, other_id: Str, deal_id: Str) -> Bool {
+  db.negotiations.row(deal_id) is some(deal)
+    and deal.stage is :signed | :reverted
+    and db.negotiations.row(other_id) is some(other)
+    and other.novel_id == deal.novel_id
+    and spelling.key(other.buyer) != spelling.key(deal.buyer)
+    and any right in other.requested { deal.requested.has(right) and not deal.ruled_out.has(right) }
 }
 
 export query buyers(_: User, db: State) -> List<Text> {
