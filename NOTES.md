@@ -109,8 +109,8 @@ rights. A director can also do all that an agent can, for buyers of their own.
 - From 90 days before its last day until it expires, a deal is under "Ending soon" on its agent's and the
   directors' desks, soonest first, unless a signed renewal has all its rights. That goes for a short
   renewal that's still upcoming too. The count beside "Desk" leaves these out.
-- A deal's page lists the other buyers' open and closed negotiations that asked for any of its rights,
-  even once it has expired or been reverted.
+- "Who else asked" on a deal's page lists every other buyer's negotiation whose request includes any of its
+  rights, whatever its stage, even once the deal has expired or been reverted.
 - A sold cell shows until when, counting a signed renewal.
 - The ledger's "Deals" and "Advances" count deals that are in force, upcoming or expired. "Rights sold"
   counts only those in force. Starts, Ends and Status are the last columns of its CSV.

@@ -101,6 +101,8 @@ the right day and send all of its answer.
   last day, haven't expired, and have no signed renewal with all their rights. The soonest is first.
 - Of the negotiations that a page has been sent, a deal's rivals are just the other open ones for its novel
   that would lose a right. A desk names at most five of them, and which those are is only tested.
+- "Who else asked" is given just the other buyers' negotiations for the novel whose requests include any of
+  the deal's rights, whatever their stages (src/negotiations.stet).
 - A history is sent at most 100 lines at a time. That each line can be reached, once and in order, is
   only tested.
 - A call-back saves the rights that the agent's page says it showed. A signing has the buyer, rights, price,

@@ -45,7 +45,7 @@ export query beside(user: User, now: Now, db: State, id: Text) -> List<Summary> 
   summarize.for_novel(db, user, seoul.date(now), access.negotiation(db, id).novel_id)
 }
 
-// The ids of the other buyers' open and closed negotiations that asked for any of a deal's rights.
+// The ids of the other buyers' negotiations, at any stage, that asked for any of a deal's rights.
 export query also_asked(_: User, db: State, id: Text) -> List<Text> {
   claim succeeds == db.negotiations.has(id)
   claim if succeeds {
@@ -57,9 +57,7 @@ export query also_asked(_: User, db: State, id: Text) -> List<Text> {
   (buyer, bought) = (spelling.key(deal.buyer), deal.proposal())
   rows = db.negotiations.all_with_key(it => it.novel, deal.novel_id).to_list()
   askers = rows.filter(
-    ((_, other)) => not other.stage.was_signed()
-      and rights.overlap(other.requested, bought)
-      and spelling.key(other.buyer) != buyer
+    ((_, other)) => rights.overlap(other.requested, bought) and spelling.key(other.buyer) != buyer
   )
 
   askers.map(((other_id, _)) => other_id)

@@ -117,7 +117,7 @@ view AlsoAsked(deal: Summary, askers: List<Summary>) {
   <section class="card stack also-asked">
     <h2>"Who else asked"</h2>
     if askers.is_empty() {
-      <p class="muted">"No other buyer has asked for any of these rights."</p>
+      <p class="muted">"No other buyer's request includes any of these rights."</p>
     } else {
       <ul class="list">
         for asker in askers {
