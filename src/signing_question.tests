@@ -1,10 +1,10 @@
 // What a director is asked before a signing, and that nothing else is signed.
 import test_tabs { BrowserTab, css }
 import server/scenarios { wait }
-import ./expiry { lantern_book }
+import ./expiry { lantern_book, revert }
 import ./main { play }
 import ./novels { Listing, Novel }
-import ./office { Office, asking, look_up, open_office }
+import ./office { Office, asking, look_up, narrow, open_office }
 import ./people { invited }
 import ./signed_as { retitle }
 
@@ -82,6 +82,23 @@ test "a new genre doesn't stop a signing" {
     wait(each(0s, 5s, 15m))
     tab.click("Sign")
     expect look_up(office.joon, buyers.crane).stage is :signed
+  })
+}
+
+test "the question says that a rival will be due a call-back only if they will" {
+  play(() => {
+    (office, buyers) = lantern_book()
+    revert(office, buyers.lantern)
+    encre = office.ready(office.mina, asking("Encre", [:thai], [:audio]))
+    was_told = each(false, true)
+    if was_told { narrow(office.joon, buyers.crane) }
+
+    tab = office.director.open_tab("/negotiations/{encre}")
+    calls_due = if was_told { " Crane will be due a call-back." } else { "" }
+    expect ask(tab).ends_with("No end.{calls_due} Cancel Sign")
+    tab.click("Sign")
+    crane = look_up(office.joon, buyers.crane)
+    expect crane.needs_call_back == was_told and (crane.stage is :ready) == not was_told
   })
 }
 
