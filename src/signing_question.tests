@@ -1,10 +1,12 @@
 // What a director is asked before a signing, and that nothing else is signed.
 import test_tabs { BrowserTab, css }
 import server/scenarios { wait }
+import ../share/rights { Format }
 import ./expiry { lantern_book, revert }
 import ./main { play }
+import ./negotiations { Interest }
 import ./novels { Listing, Novel }
-import ./office { Office, asking, look_up, narrow, open_office }
+import ./office { Office, asking, look_up, narrow, open_office, sign }
 import ./people { invited }
 import ./signed_as { retitle }
 
@@ -147,4 +149,70 @@ test "a deal is signed under just the titles and author that its question named"
     korean = if novel.korean_title.is_empty() { "" } else { " ({novel.korean_title})" }
     expect question.contains("rights to {novel.title}{korean} by {novel.author}: ")
   })
+}
+
+// ## Whatever each rival has heard
+
+// Some of three rights.
+type Wish = Int where 1 <= it <= 7
+
+fn wishing(buyer: Str, wish: Wish) -> Interest {
+  asking(buyer, [:thai], Format.all.filter(format => (wish >> Int(format)) & 1 == 1))
+}
+
+// When a rival is last called back, around a sale that's then reverted.
+type Call = not_called | after_sale | after_revert
+
+data Bidder { id: Text, buyer: Text, wish: Wish, call: Call }
+
+// There's a bidder for each wish and each call.
+test "the question names just the rivals who are due a call-back once it's signed" {
+  set_time_limit(5m)
+  play(() => {
+    office = open_office()
+    var bidders = List<Bidder>()
+    for wish in 1..=7 {
+      for call in Call.all {
+        buyer = "Bidder {wish} {call.name}"
+        bidders.push(Bidder {
+          id: office.record(office.joon, wishing(buyer, wish)),
+          buyer,
+          wish,
+          call,
+        })
+      }
+    }
+
+    mistake = office.ready(office.mina, wishing("Lantern", each(1, 3)))
+    sign(office.director, mistake)
+    call_back(office, bidders.filter(it => it.call is not :not_called))
+    revert(office, mistake)
+
+    // The second round of calls comes either before the question, or behind it.
+    (sold, is_late) = (each(1..8), each(false, true))
+    deal = office.ready(office.mina, wishing("Encre", sold))
+    told_again = bidders.filter(it => it.call is :after_revert)
+    if not is_late { call_back(office, told_again) }
+    tab = office.director.open_tab("/negotiations/{deal}")
+    var question = ask(tab)
+    if is_late { call_back(office, told_again) }
+    tab.click("Sign")
+    if is_late and look_up(office.mina, deal).stage is :ready {
+      question = ask(tab)
+      tab.click("Sign")
+    }
+
+    expect look_up(office.mina, deal).stage is :signed
+    due = bidders.filter(
+      it => (it.wish & sold) != 0 and look_up(office.joon, it.id).needs_call_back
+    )
+    expect bidders.filter(it => question.contains(it.buyer)) == due
+  })
+}
+
+fn call_back(office: Office, bidders: [Bidder]) {
+  for bidder in bidders {
+    shown = look_up(office.joon, bidder.id)
+    if shown.needs_call_back and not shown.on_table.is_empty() { narrow(office.joon, bidder.id) }
+  }
 }
