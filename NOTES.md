@@ -72,6 +72,8 @@ rights. A director can also do all that an agent can, for buyers of their own.
   no renewal, none are shown, so midnight doesn't stop it.
 - A signing's question names the title, any Korean title and the author. If one of those has changed at all,
   even by a capital, the signing is refused once and stays on the desk. A new genre or pitch doesn't stop it.
+- A signing's question says "will be due a call-back" of just the rivals who will be once it's signed. It leaves
+  out one who is left with just what they last heard.
 - Sending back and reverting need a reason. A reverted deal can't be signed again, and isn't in the
   ledger or its totals.
 - A director can hand over anything that hasn't been signed, even to themselves. A ready negotiation goes

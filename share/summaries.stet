@@ -121,15 +121,28 @@ pub fn Summary.days_if_signed(self) -> Span? {
   if months is none and @renews is none { none } else { Span(@would_start, months) }
 }
 
+// Whether this open negotiation would be due a call-back if another buyer signed for `taken`. It
+// wouldn't if that leaves just what its buyer last heard, as when they hadn't been told it was
+// back.
+fn Summary.needs_call_back_without(self, taken: [Right]) -> Bool {
+  left = rights.without(@on_table, taken)
+  left.is_empty() or rights.in_order(left) != rights.in_order(@proposal)
+}
+
+pub data Rival { standing: Standing, will_need_call_back: Bool }
+
 // What a director weighs before signing. A rival that appears or raises its bid stops the pen.
-pub data Signing { deal: Standing, naming: Naming, days: Span?, rivals: List<Standing> }
+pub data Signing { deal: Standing, naming: Naming, days: Span?, rivals: List<Rival> }
 
 pub fn Summary.signing(self, others: [Summary]) -> Signing {
   Signing {
     deal: @standing(),
     naming: @naming(),
     days: @days_if_signed(),
-    rivals: @rivals(others).map(rival => rival.standing()),
+    rivals: @rivals(others).map(rival => Rival {
+      standing: rival.standing(),
+      will_need_call_back: rival.needs_call_back_without(@on_table),
+    }),
   }
 }
 

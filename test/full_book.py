@@ -87,7 +87,8 @@ def add_novel(number):
 
 def race(pool, buyers):
     def sign(deal):
-        rivals = [standing(other) for other in buyers if other is not deal]
+        others = [standing(other) for other in buyers if other is not deal]
+        rivals = [{"standing": other, "will_need_call_back": True} for other in others]
         seen = {"deal": standing(deal), "naming": naming(deal), "rivals": rivals}
         return post("deals/sign", {"seen": seen})
 

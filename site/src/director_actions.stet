@@ -106,11 +106,12 @@ fn consequences(signing: Signing) -> Text {
   korean = if naming.korean_title.is_blank() { "" } else { " ({naming.korean_title})" }
   sold = "{naming.title}{korean} by {naming.author}: {rights.describe(deal.on_table)}"
   offer = inputs.describe_offer(deal.advance, deal.royalty, deal.months)
-  calls_due = if rivals.is_empty() {
-    "No other buyer is affected."
-  } else {
-    "{rights.spoken_list(rivals.map(rival => rival.buyer))} will be due a call-back."
+  var words = "They get exclusive rights to {sold}. The terms are {offer}. {describe_days(days)}."
+  to_call = rivals.filter(it => it.will_need_call_back).map(it => it.standing.buyer)
+  if rivals.is_empty() { words.add(" No other buyer is affected.") }
+  if not to_call.is_empty() {
+    words.add(" {rights.spoken_list(to_call)} will be due a call-back.")
   }
 
-  "They get exclusive rights to {sold}. The terms are {offer}. {describe_days(days)}. {calls_due}"
+  words
 }
