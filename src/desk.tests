@@ -55,6 +55,28 @@ test "a director's desk has what can be signed, and the calls that agents owe" {
   })
 }
 
+test "a director is told that no colleague owes a call just when none does, whatever she owes" {
+  play(() => {
+    office = open_office()
+    (is_hers_due, is_joons_due) = (each(true, false), each(false, true))
+    formats = [rights.Format.translation, :audio]
+    if is_hers_due {
+      _ = office.record(office.director, asking("Her Own", [:italian], formats))
+    }
+
+    if is_joons_due {
+      _ = office.record(office.joon, asking("Encre", [:italian], formats))
+    }
+
+    office.sell("Lantern", [:italian], [:audio])
+
+    tab = office.director.open_tab("/")
+    expect tab.texts(css("#call-backs .buyer")).has("Her Own") == is_hers_due
+    expect tab.texts(css("#team .empty, #team .buyer"))
+      == [if is_joons_due { "Encre" } else { "No colleague owes a call." }]
+  })
+}
+
 test "a ready deal names its first five rivals, and says if there are others" {
   play(() => {
     office = open_office()

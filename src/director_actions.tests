@@ -1,6 +1,7 @@
 import calls { Edit }
 import test_tabs { css }
 import server/scenarios { becomes_true, wait }
+import ./expiry { lantern_book }
 import ./main { play }
 import ./negotiation_screen { own_grid }
 import ./negotiations { Interest }
@@ -33,6 +34,17 @@ test "a director is told what a signing does, signs, and later reverts it" {
     tab.type("Reason", "It was the wrong novel.")
     tab.click("Revert it")
     expect tab.is_visible("Reverted") and not look_up(office.joon, rival).needs_call_back
+  })
+}
+
+test "reverting is recommended only for a deal that was signed in error" {
+  play(() => {
+    (office, buyers) = lantern_book()
+    tab = office.director.open_tab("/negotiations/{buyers.lantern}")
+    tab.click("Revert the deal")
+    expect tab.texts(css("dialog hgroup p")) == [
+      "This puts audio in Japanese and Thai up for sale again, takes the deal and its money out of the ledger, and can't be undone. Do it only if the deal was signed in error. For one that ended early, use “Change last day” instead.",
+    ]
   })
 }
 
