@@ -75,7 +75,8 @@ rights. A director can also do all that an agent can, for buyers of their own.
 - A signing's question says "will be due a call-back" of just the rivals who will be once it's signed. It leaves
   out one who is left with just what they last heard.
 - Sending back and reverting need a reason. A reverted deal can't be signed again, and isn't in the
-  ledger or its totals.
+  ledger or its totals. So reverting is for a deal signed in error, and its dialog points to "Change last day"
+  for one that ended early.
 - A director can hand over anything that hasn't been signed, even to themselves. A ready negotiation goes
   back to Negotiating, which the dialog and the history say, and any other keeps its stage. A handover is
   refused once if its agent's name, or whether it's ready, isn't what the director saw, so a late one

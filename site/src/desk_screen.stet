@@ -63,7 +63,7 @@ view DeskScreen() at "/" in Shell {
     <Section
       title="Calls that agents owe"
       count={@work.team_call_backs.size}
-      empty="Every buyer has heard the latest."
+      empty="No colleague owes a call."
       id="team"
     >
       <Rows negotiations={@work.team_call_backs} today={@today}/>

@@ -90,7 +90,7 @@ pub view DirectorActions(summary: Summary, beside: List<Summary>) {
       if summary.status == :upcoming {
         "This cancels the renewal, and can't be undone. The deal that it renews still runs to its last day."
       } else {
-        "This puts {summary.describe_rights()} up for sale again, and can't be undone. Do it only if the deal was signed in error or has ended early."
+        "This puts {summary.describe_rights()} up for sale again, takes the deal and its money out of the ledger, and can't be undone. Do it only if the deal was signed in error. For one that ended early, use “Change last day” instead."
       }
     </ReasonDialog>
   }
