@@ -11,6 +11,7 @@ import ./access
 import ./history
 import ./negotiation { Negotiation, Signature }
 import ./renewals
+import ./spelling
 import ./state { State }
 import ./summarize
 
@@ -190,6 +191,10 @@ export mutation send_back(
   seen: Seen<Standing>,
   reason: Remark,
 ) {
+  claim if succeeds {
+    history.adds_note(old db, db, seen.value.id, reason) and not spelling.looks_blank(reason)
+  }
+
   id = seen.value.id
   saved = access.negotiation_to_decide(db, tx, id)
   if saved.stage is not :ready { fail calls.invalid("This isn't waiting to be signed.") }

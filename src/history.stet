@@ -5,6 +5,7 @@ import ../share/inputs { Note, Remark }
 import ./access
 import ./account
 import ./negotiation { Entry }
+import ./spelling
 import ./state { State }
 
 // A signing looks for this in saved lines, so it can't be reworded.
@@ -35,6 +36,10 @@ export query of(user: User, db: State, id: Text, before: Text? = none) -> Excerp
 }
 
 export mutation add_note(user: User, edit db: State, edit tx: Tx, id: Text, note: Remark) {
+  claim if succeeds {
+    adds_note(old db, db, id, note) and not spelling.looks_blank(note)
+  }
+
   access.check_may_add_note(db, user, id)
   record(edit db, edit tx, id, "added a note", note: note)
 }

@@ -159,9 +159,10 @@ pub State is saved_state.Stored {
     is_explained = history.all_changes(
       before.history,
       (key, _, line) => gives_reason(line)
-        or not is_new_last_day(before.negotiations.get(key.0), negotiations.get(key.0)),
+        or not actor.owes_reason(before.negotiations.get(key.0), negotiations.get(key.0)),
     )
-    kept_reasons = tx.keeps_rule("a new last day has a reason in the history", is_explained)
+    kept_reasons =
+      tx.keeps_rule("a step that needs a reason has one that can be seen", is_explained)
     proved require kept_reasons
 
     is_as_signed = former_namings.all_changes(
@@ -599,7 +600,20 @@ fn is_written_at(line: Private<Entry>?, now: Moment) -> Bool {
   stored.read(private_rows.read_as(stored.owner))?.at == now
 }
 
+// Changing a last day, reverting and sending back do. A director who sends back her own negotiation
+// can't be told from an agent who takes it back, so `deals.send_back` claims that.
+fn Actor.owes_reason(self, was: Negotiation?, now: Negotiation?) -> Bool {
+  if is_new_last_day(was, now) { return true }
+  (some(saved), some(edited)) = (was, now) else return false
+  match (saved.stage, edited.stage) {
+    (:signed, :reverted) => true
+    (:ready, :negotiating) => edited.agent_id == saved.agent_id and saved.agent_id != @id
+    else => false
+  }
+}
+
 fn gives_reason(line: Private<Entry>?) -> Bool {
   stored = line else return false
-  stored.read(private_rows.read_as(stored.owner)) is some(entry) and not entry.note.is_blank()
+  stored.read(private_rows.read_as(stored.owner)) is some(entry)
+    and not spelling.looks_blank(entry.note)
 }

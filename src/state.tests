@@ -40,7 +40,7 @@ fn signed(saved: Negotiation, director_id: Str) -> Negotiation {
 }
 
 fn entry(id: Str, author_id: Str, event: Str) -> Private<Entry> {
-  Private(id, Entry { at: Moment.epoch(), author_id, event, note: "" })
+  Private(id, Entry { at: Moment.epoch(), author_id, event, note: "Agreed" })
 }
 
 const allowed = "allowed"
@@ -613,10 +613,24 @@ test "a deal with a signed renewal keeps its last day" {
   ) == allowed_if(stage is not :signed, "a deal with a signed renewal keeps its last day")
 }
 
-test "a new last day has a reason in the history" {
-  reason = each("Launch delayed", " ", "")
+test "a step that needs a reason has one that can be seen" {
+  reason = each("Launch delayed", " ", "", "\u{3164}", "\u{2800}")
+  expected =
+    allowed_if(reason == "Launch delayed", "a step that needs a reason has one that can be seen")
   expect verdict("dana", current => redate(edit current, "dana", ten_days, reason: reason))
-    == allowed_if(reason == "Launch delayed", "a new last day has a reason in the history")
+    == expected
+  for (user_id, id, stage) in [
+    ("dana", "deal", Stage.reverted),
+    ("dana", "thai", :negotiating),
+    ("mina", "thai", :negotiating),
+  ] {
+    line = Entry { at: Moment.epoch(), author_id: user_id, event: "changed it", note: reason }
+    expect verdict(user_id, current => {
+      _ = current.negotiations.update(id, it => { it.stage = stage })
+      current.history.put((id, "2"), Private(id, line))
+    }) == if user_id == "dana" { expected } else { allowed }
+  }
+
   expect verdict("dana", current => {
     redate(edit current, "dana", ten_days)
     current.history.remove(("deal", "2"))
