@@ -38,6 +38,7 @@ A *right* is one language in one format of one novel, which is one cell of its g
     rights of that deal.
 15. A title in quotation marks or brackets is the same title.
 16. A deal is signed only under the titles and author that its director saw.
+17. Every reason that's required has something that a person can see.
 
 Everyone who is signed in sees every novel's grid, and each negotiation's buyer, agent, stage and
 rights. A director can also do all that an agent can, for buyers of their own.
@@ -67,6 +68,8 @@ rights. A director can also do all that an agent can, for buyers of their own.
 - A title, author, buyer or person's name is refused as blank if it has only spaces, Hangul fillers,
   braille blanks and other invisible characters. One that's already saved stays until its form is next
   saved. A Korean title may be blank.
+- A reason for changing a last day, reverting or sending back, and a note of its own, is refused if it would be
+  blank as a name. Lines that are already saved stay.
 - A signing is refused once if the deal has changed since the director saw it, or if one of its rivals
   has appeared, gone or changed. That includes the days that the director was shown. With no end and
   no renewal, none are shown, so midnight doesn't stop it.

@@ -59,8 +59,9 @@ is saved, and no change may skip its proof.
   can be put back in force, and then reverted.
 - Changing a last day leaves the deal's buyer, rights, money, term and first day as signed. The new day is no
   earlier than the first, and no later than a 360-month term would end.
-- Each change of a last day is in the deal's history with a reason, though that may be just an invisible
-  character. That it's one line, and names both days, is only tested.
+- Each change of a last day, each reverting and each sending back is in the history with a reason that doesn't
+  look blank, and "Add note" saves no note that does. Which characters are invisible is only tested. So is that a
+  change of last day is one line, and names both days.
 - An expired deal isn't put back in force while another entry has the author and either title that it was
   signed under. Once it's back, its unsigned renewals all have its buyer and only its rights, and at most
   one is open. Keeping the link to such a renewal is only tested.

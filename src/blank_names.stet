@@ -1,8 +1,8 @@
 // Refuses a name that looks blank. The names' types can't, since saved rows and the edits that mend
 // them may still have one.
 import calls
-import ./spelling
+import ../share/inputs
 
 pub fn refuse(name: Str, field: Str) {
-  if spelling.looks_blank(name) { fail calls.invalid("This can't be blank.", field: field) }
+  if inputs.looks_blank(name) { fail calls.invalid("This can't be blank.", field: field) }
 }

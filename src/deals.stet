@@ -11,7 +11,6 @@ import ./access
 import ./history
 import ./negotiation { Negotiation, Signature }
 import ./renewals
-import ./spelling
 import ./state { State }
 import ./summarize
 
@@ -192,7 +191,7 @@ export mutation send_back(
   reason: Remark,
 ) {
   claim if succeeds {
-    history.adds_note(old db, db, seen.value.id, reason) and not spelling.looks_blank(reason)
+    history.adds_note(old db, db, seen.value.id, reason) and not inputs.looks_blank(reason)
   }
 
   id = seen.value.id

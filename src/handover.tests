@@ -6,6 +6,7 @@ import server/saved_state
 import server/scenarios { wait }
 import ../share/rights
 import ../share/stages { Stage }
+import ../share/inputs
 import ./account
 import ./deals
 import ./desk
@@ -16,7 +17,6 @@ import ./novels { Novel }
 import ./office { asking, events, hand_over, look_up, move_to, open_office, sign }
 import ./people { give_name, id_of, invited }
 import ./roles { Role }
-import ./spelling
 import ./summarize
 import ../share/seoul
 
@@ -79,7 +79,7 @@ test "a director can tell apart two people with one name, and the chosen one get
   })
 }
 
-type Visible = account.UserName where not spelling.looks_blank(it)
+type Visible = account.UserName where not inputs.looks_blank(it)
 
 // An address is the one thing about a person that they can't choose or share.
 test "whatever people call themselves, each choice ends with its own address" (names: [Visible; 2])

@@ -5,7 +5,6 @@ import ../share/inputs { Note, Remark }
 import ./access
 import ./account
 import ./negotiation { Entry }
-import ./spelling
 import ./state { State }
 
 // A signing looks for this in saved lines, so it can't be reworded.
@@ -37,7 +36,7 @@ export query of(user: User, db: State, id: Text, before: Text? = none) -> Excerp
 
 export mutation add_note(user: User, edit db: State, edit tx: Tx, id: Text, note: Remark) {
   claim if succeeds {
-    adds_note(old db, db, id, note) and not spelling.looks_blank(note)
+    adds_note(old db, db, id, note) and not inputs.looks_blank(note)
   }
 
   access.check_may_add_note(db, user, id)
@@ -48,7 +47,7 @@ export mutation add_note(user: User, edit db: State, edit tx: Tx, id: Text, note
 pub fn record(edit db: State, edit tx: Tx, id: Str, event: Str, note: Note = "") {
   claim tx.now == (old tx).now and tx.user_id == (old tx).user_id and tx.role == (old tx).role
   claim identical(db, State { ..old db, history: db.history })
-  claim db.history.count_in(:under(id)) > (old db).history.count_in(:under(id))
+  claim adds_note(old db, db, id, note)
   claim only_adds_lines(old db, db, (old tx).user_id, (old tx).now)
   claim every key: (Text, Text) {
     key.0 == id or identical(db.history.row(key), (old db).history.row(key))
@@ -64,6 +63,9 @@ pub fn notify(edit db: State, edit tx: Tx, id: Str, notices: [(Text, Text)]) {
   for (other_id, event) in notices {
     invariant db.history.count_in(:under(id)) == (old db).history.count_in(:under(id))
     invariant only_adds_lines(old db, db, (old tx).user_id, (old tx).now)
+    invariant every key: (Text, Text) {
+      key.0 != id or identical(db.history.row(key), (old db).history.row(key))
+    }
 
     if other_id != id { record(edit db, edit tx, other_id, event) }
   }

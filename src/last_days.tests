@@ -135,6 +135,7 @@ test "only a director changes it, with a reason, to a day within 360 months, and
     for (fields, missing) in [
       (`"last": "2027-12-31"`, "reason"),
       (`"last": "2027-12-31", "reason": " "`, "reason"),
+      (`"last": "2027-12-31", "reason": "\u3164"`, "reason"),
       (`"reason": "Late"`, "last"),
       (`"last": null, "reason": "Late"`, "last"),
     ] {

@@ -447,7 +447,7 @@ fn State.has_signed_renewal(self, id: Str) -> Bool {
 
 data Actor { id: Text, is_director: Bool }
 
-fn is_visible(name: Text) -> Bool { not spelling.looks_blank(name) }
+fn is_visible(name: Text) -> Bool { not inputs.looks_blank(name) }
 
 fn Actor.may_edit(self, was: Negotiation?, now: Negotiation?) -> Bool {
   edited = now else return false
@@ -615,5 +615,5 @@ fn Actor.owes_reason(self, was: Negotiation?, now: Negotiation?) -> Bool {
 fn gives_reason(line: Private<Entry>?) -> Bool {
   stored = line else return false
   stored.read(private_rows.read_as(stored.owner)) is some(entry)
-    and not spelling.looks_blank(entry.note)
+    and not inputs.looks_blank(entry.note)
 }

@@ -1,4 +1,4 @@
-// When two spellings are the same title, author or buyer, and when one is no name at all.
+// When two spellings are the same title, author or buyer.
 import unicode
 
 // Two names are the same one if this is, whatever their capitals, spacing, dashes, quotation marks,
@@ -40,15 +40,3 @@ fn is_other_bracket(c: Char) -> Bool {
 }
 
 const minus_sign: Char = '\u{2212}'
-
-// `is_blank` misses some of these. Hangul fillers are among the default ignorable characters.
-pub fn looks_blank(name: Str) -> Bool {
-  name.chars.all(
-    c => c.is_space()
-      or unicode.is_default_ignorable(c)
-      or unicode.category(c) is :control | :format
-      or c == braille_blank
-  )
-}
-
-const braille_blank: Char = '\u{2800}'
