@@ -667,13 +667,35 @@ test "a deal isn't put back in force under another entry's titles" {
     )
 }
 
-test "only a director lets a renewal go, and only once it has lapsed" {
+test "an unsigned renewal is only unlinked by a director, as its deal is put back in force" {
   (user_id, last) = (each("mina", "dana"), day(each(-1, 0)))
   expect verdict_after(
     current => renew_deal(edit current, last, :inquiry),
     user_id,
     current => save(edit current, user_id, "renewal", it => Negotiation { ..it, renews: none }),
-  ) == allowed_if(user_id == "dana" and last < today, stays_linked)
+  ) == stays_linked
+
+  (new_last, deal_id) = (day(each(-2, 1)), each("deal", "undone"))
+  expect verdict_after(
+    current => {
+      end_deal(edit current, last)
+      add(edit current, "undone", Negotiation {
+        ..signed(ready("mina", english_audio), "dana"),
+        stage: :reverted,
+      })
+
+      add(edit current, "renewal", Negotiation { ..renewal(), renews: deal_id })
+    },
+    user_id,
+    current => {
+      redate(edit current, user_id, Span { first: day(-400), last: new_last })
+      save(edit current, user_id, "renewal", it => Negotiation { ..it, renews: none })
+    },
+  )
+    == allowed_if(
+      user_id == "dana" and deal_id == "deal" and last < today <= new_last,
+      stays_linked,
+    )
 }
 
 test "a deal isn't put back in force with a stray renewal" {
