@@ -1,11 +1,7 @@
 # Notes
 
 ## Open questions
-- **Should a change of last day ever override rules 1, 10 or 13?** It doesn't, so some days in the allowed
-  range are refused. "Changing a last day" below says which. The likeliest to be met is a deal with a signed
-  renewal, whose last day can't move at all, since the renewal's first day can't move with it.
-- **When an expired deal is put back in force, should its unsigned renewal be its renewal again?** It is, if
-  rule 14 allows, so that the agent needn't tell the buyer that their own rights are sold.
+None.
 
 ## Rules that must always hold
 A *right* is one language in one format of one novel, which is one cell of its grid. Days are Seoul's.
@@ -35,7 +31,8 @@ A *right* is one language in one format of one novel, which is one cell of its g
 13. Unless its deal is reverted, a right is sold through the last day, and free from the next unless it's
     renewed. A renewed right is never free in between. Nobody else can sign for a right before it's free.
 14. A deal has at most one renewal that's open or signed. A renewal keeps its buyer, and asks only for
-    rights of that deal.
+    rights of that deal. A lapsed renewal is unlinked from its deal only as it's signed, or as that deal is
+    put back in force.
 15. A title in quotation marks or brackets is the same title.
 16. A deal is signed only under the titles and author that its director saw.
 17. Every reason that's required has something that a person can see.
@@ -124,7 +121,7 @@ rights. A director can also do all that an agent can, for buyers of their own.
 ### Changing a last day
 - A director can change the last day of a deal that's in force, upcoming or expired, and has to give a reason.
   It can be from the deal's first day to the last that a 360-month term would give it, and can't go back to
-  "No end".
+  "No end". It never overrides rules 1, 10 or 13, so some days in that range are refused, as below.
 - It takes effect at once. A day that has passed makes the deal Expired, and today or a later one puts an
   expired deal back in force. Call-backs fall due by the usual rule, and rivals' histories get no line.
 - The deal's history gets one line, with the old last day or "No end", the new one and the reason. Picking

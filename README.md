@@ -65,6 +65,8 @@ is saved, and no change may skip its proof.
 - An expired deal isn't put back in force while another entry has the author and either title that it was
   signed under. Once it's back, its unsigned renewals all have its buyer and only its rights, and at most
   one is open. Keeping the link to such a renewal is only tested.
+- A renewal is unlinked from its deal only by a director, and only as it's signed once it has lapsed, or as that
+  deal is put back in force.
 - A deal keeps the titles and author that it was signed under, however its novel is edited. Showing them
   as "Signed as" is only tested.
 - While a deal is in force or upcoming, no other entry can be added or edited to have the author and either

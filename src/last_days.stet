@@ -44,7 +44,8 @@ export mutation change(
       id == seen.value.id
         or identical(db.negotiations.row(id), (old db).negotiations.row(id))
         or (renewals.is_unlinked(old db, db, id, seen.value.id)
-          and (old db).negotiations.row(seen.value.id)?.status(seoul.date(tx.now)) == :expired)
+          and (old db).negotiations.row(seen.value.id)?.status(seoul.date(tx.now)) == :expired
+          and db.negotiations.row(seen.value.id)?.is_binding(seoul.date(tx.now)) == true)
     }
   }
 

@@ -85,7 +85,7 @@ pub State is saved_state.Stored {
 
     is_linked = negotiations.all_changes(
       before.negotiations,
-      (_, was, now) => before.keeps_link(actor, was, now, today),
+      (_, was, now) => before.keeps_link(after, actor, was, now, today),
     )
     kept_links =
       tx.keeps_rule("a renewal is opened on a deal in force, and stays its renewal", is_linked)
@@ -319,14 +319,24 @@ pub fn State.is_free_to_list(self, id: Str, listed: Novel?, today: Date) -> Bool
 // ## Renewals
 
 // The deal's agent or a director opens it. It's signed as an ordinary deal just if that has ended.
-// Otherwise it stays linked, unless a director lets it go once it has lapsed.
-fn State.keeps_link(self, actor: Actor, was: Negotiation?, now: Negotiation?, today: Date) -> Bool {
+// Otherwise it stays linked, unless a director lets it go as its deal is put back in force.
+fn State.keeps_link(
+  self,
+  after: State,
+  actor: Actor,
+  was: Negotiation?,
+  now: Negotiation?,
+  today: Date,
+) -> Bool {
   edited = now else return true
   if was is some(saved) {
     has_lapsed = @deal_to_follow(saved, today) is none
     if is_signing(saved, edited) and has_lapsed { return edited.renews is none }
-    return edited.renews == saved.renews
-      or (has_lapsed and actor.is_director and edited == Negotiation { ..saved, renews: none })
+    if edited.renews == saved.renews { return true }
+    return actor.is_director
+      and edited == Negotiation { ..saved, renews: none }
+      and saved.renews is some(deal_id)
+      and is_put_back(@negotiations.get(deal_id), after.negotiations.get(deal_id), today)
   }
 
   deal_id = edited.renews else return true
