@@ -25,7 +25,7 @@ under People.
 
 ## What's proved
 The proofs take Stet's store and its accounts on trust, and say nothing of a call that panics. Several
-rules share two more gaps, and [REVIEWS.md](REVIEWS.md) has a case of each.
+rules share two more gaps. [REVIEWS.md](REVIEWS.md) has what reviews found, as of their dates.
 
 - **A novel here is one entry in the catalog.** If a book gets in twice, its rights can be sold twice.
   Quotation marks, brackets, dashes and invisible characters don't make another title, author or buyer.
@@ -145,6 +145,9 @@ and title, sold one of the deal's rights for any of its days.
   desk and the length of each history.
 - src/signed_as.tests and src/invitations.tests do the same for retitled novels, and for the invitations
   of a director who is disabled or demoted.
+- src/spelling.tests tries all of Unicode's quotation marks, brackets, control characters and accents in a name.
+- src/signing_question.tests edits a novel and calls rivals back around a signing's question, and compares that
+  with what's then signed and who is due a call. src/search.tests searches generated books for a right.
 - src/access.tests tries every export as a stranger. It and src/privacy.tests play scenes twice to look
   for leaks: of an edit, a note, a follow-up, a call-back's advance, a director's reasons and either
   side's price in a signing, and to a former agent, a former director, a leaver and a visitor.

@@ -21,6 +21,7 @@ import ./office {
 }
 import ./renewals
 import ./roles { Role }
+import ./signed_as { retitle }
 import ./state { State }
 import ./summarize
 
@@ -121,6 +122,20 @@ test "expiry frees a deal's titles" {
     expect add_novel(office.director, was.title) fails e and e.message.contains("Winter Court")
     set_clock("2027-09-01 00:00")
     _ = add_novel(office.director, was.title)
+  })
+}
+
+test "an entry that took a deal's titles isn't sold while a clock that's set back has it in force" {
+  play(() => {
+    var (office, _) = lantern_book()
+    retitle(office, Novel { title: "Winter Court", author: "Han Seo-yun" })
+    office.skip_to("2027-09-01 00:05")
+    office.novel_id = add_novel(office.director, "The Ninth Tower")
+    id = office.ready(office.mina, asking("Encre", [:thai], [:audio]))
+    set_clock("2027-08-31 15:05")
+    expect sign(office.director, id) fails e and e.message.contains("Winter Court")
+    set_clock("2027-09-01 00:10")
+    sign(office.director, id)
   })
 }
 
