@@ -54,7 +54,8 @@ rights. A director can also do all that an agent can, for buyers of their own.
 - One buyer can't have two open negotiations for the same right.
 - The catalog refuses a novel if its author already has one with either of its titles, in either field.
 - An entry can still have the author and a title of another's deal that's in force or upcoming, if an earlier
-  release listed it or the clock was set back. Nothing is signed for it until it's retitled (rule 10).
+  release listed it or the clock was set back. Nothing is signed for it until it's retitled, or that deal
+  ends (rule 10).
 - A deal's page shows "Signed as" whenever its titles or author differ at all from the catalog's, even
   once it's reverted. A deal from before these were kept has those that its novel had at the upgrade.
 - Retitling a novel leaves its ready negotiations on the desk.
