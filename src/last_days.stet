@@ -11,6 +11,7 @@ import ./access
 import ./history
 import ./negotiation { Negotiation }
 import ./renewals
+import ./roles
 import ./state { State }
 
 export mutation change(
@@ -29,7 +30,7 @@ export mutation change(
   // The day that it already has changes nothing, and any other is recorded with its reason.
   claim if seen.value.last == last { identical(db, old db) }
   claim if succeeds and seen.value.last != last {
-    history.adds_note(old db, db, seen.value.id, reason)
+    history.adds_note(old db, db, seen.value.id, reason) and not inputs.looks_blank(reason)
   }
 
   // No other deal has any of its rights on any of its days.
@@ -37,13 +38,55 @@ export mutation change(
     every other_id: Text { not db.is_clash(seen.value.id, other_id) }
   }
 
-  // The rules ask this of the rows that are saved.
-  claim tx.now == (old tx).now
+  // The rest are what the rules ask of the rows that are saved, so that their proofs stay short.
+  claim tx.now == (old tx).now and tx.user_id == (old tx).user_id and tx.role == (old tx).role
+  claim if succeeds { roles.is_director(tx.role) }
+  claim if succeeds {
+    history.only_adds_lines(old db, db, (old tx).user_id, (old tx).now)
+  }
+
+  // Of this deal, only the last day changes.
+  claim if succeeds and seen.value.last != last {
+    (old db).negotiations.row(seen.value.id) is some(before)
+      and db.negotiations.row(seen.value.id) is some(after)
+      and before.stage is :signed
+      and state.differs_only_in_last_day(before, after)
+      and after.signed_days() == before.signed_days()
+      and state.ends_in_range(after.span)
+      and not db.has_signed_renewal(seen.value.id)
+      and if state.is_put_back(before, after, seoul.date(tx.now)) {
+        db.has_no_strays(seen.value.id, seoul.date(tx.now))
+      }
+  }
+
+  // No stage changes, and no other deal's days do.
+  claim if succeeds {
+    every id: Text {
+      (db.negotiations.row(id)?.stage == (old db).negotiations.row(id)?.stage)
+        and (id == seen.value.id
+          or db.negotiations.row(id)?.span == (old db).negotiations.row(id)?.span)
+    }
+  }
+
+  // A deal is only put back in force under titles that no other entry has.
+  claim if succeeds {
+    every id: Text {
+      if state.is_put_back(
+        (old db).negotiations.row(id),
+        db.negotiations.row(id),
+        seoul.date(tx.now),
+      ) {
+        db.is_listed_once(id)
+      }
+    }
+  }
+
+  // Another negotiation is at most unlinked from it, and only as it's put back in force.
   claim if succeeds {
     every id: Text {
       id == seen.value.id
         or identical(db.negotiations.row(id), (old db).negotiations.row(id))
-        or (renewals.is_unlinked(old db, db, id, seen.value.id)
+        or (renewals.is_released(old db, db, id, seen.value.id)
           and (old db).negotiations.row(seen.value.id)?.status(seoul.date(tx.now)) == :expired
           and db.negotiations.row(seen.value.id)?.is_binding(seoul.date(tx.now)) == true)
     }
@@ -73,8 +116,19 @@ export mutation change(
 
   from = was.last.map(day => "{day}") else "No end"
   save(edit db, edit tx, id, deal, "changed the last day from {from} to {last}", reason)
+  prove not db.is_renewed(id, saved.novel_id)
   if is_put_back {
     renewals.release_strays(edit db, edit tx, id, saved.novel_id, today)
+
+    // That only unlinks negotiations that aren't signed.
+    prove identical(db.negotiations.row(id), some(deal))
+    prove every other_id: Text {
+      other_id == id
+        or identical(db.negotiations.row(other_id), (old db).negotiations.row(other_id))
+        or renewals.is_released(old db, db, other_id, id)
+    }
+
+    prove not db.is_renewed(id, saved.novel_id)
   }
 }
 
@@ -84,6 +138,9 @@ fn save(edit db: State, edit tx: Tx, id: Str, deal: Negotiation, event: Str, rea
   claim db.negotiations.differs_only_at((old db).negotiations, id)
     and identical(db.negotiations.row(id), some(deal))
   claim history.adds_note(old db, db, id, reason)
+  claim every other_id: Text {
+    db.history.count_in(:under(other_id)) >= (old db).history.count_in(:under(other_id))
+  }
 
   db.negotiations.put(id, deal)
   history.record(edit db, edit tx, id, event, note: reason)

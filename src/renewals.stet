@@ -114,12 +114,12 @@ fn release(edit db: State, edit tx: Tx, id: Str) {
 const left_ordinary =
   "put the deal that this was opened to renew back in force, and left this an ordinary negotiation"
 
-spec fn is_released(before: State, after: State, id: Str, deal_id: Str) -> Bool {
+pub spec fn is_released(before: State, after: State, id: Str, deal_id: Str) -> Bool {
   is_unlinked(before, after, id, deal_id)
     and after.history.count_in(:under(id)) > before.history.count_in(:under(id))
 }
 
-pub spec fn is_unlinked(before: State, after: State, id: Str, deal_id: Str) -> Bool {
+spec fn is_unlinked(before: State, after: State, id: Str, deal_id: Str) -> Bool {
   before.negotiations.row(id) is some(saved)
     and saved.renews == deal_id
     and not saved.stage.was_signed()

@@ -392,22 +392,33 @@ fn is_new_last_day(was: Negotiation?, now: Negotiation?) -> Bool {
   was is some(deal) and deal.stage.was_signed() and now?.span != deal.span
 }
 
-fn differs_only_in_last_day(deal: Negotiation, edited: Negotiation) -> Bool {
+pub fn differs_only_in_last_day(deal: Negotiation, edited: Negotiation) -> Bool {
   edited == Negotiation { ..deal, span: edited.span, signed_span: edited.signed_span }
     and edited.days()?.first == deal.days()?.first
 }
 
-fn ends_in_range(days: Span?) -> Bool {
+pub fn ends_in_range(days: Span?) -> Bool {
   days is some(span)
     and span.last is some(last)
     and span.first <= last <= spans.latest_last_day(span.first)
 }
 
-fn is_put_back(was: Negotiation?, now: Negotiation?, today: Date) -> Bool {
+pub fn is_put_back(was: Negotiation?, now: Negotiation?, today: Date) -> Bool {
   was?.status(today) == :expired and now?.is_binding(today) == true
 }
 
+// No other entry has the author and either title that the deal was signed under.
+pub spec fn State.is_listed_once(self, id: Str) -> Bool {
+  @negotiations.row(id) is some(deal) and @signed_as(id) is some(naming) and every novel_id: Text {
+    if @novels.row(novel_id) is some(novel) and is_same_novel(novel.naming(), naming) {
+      novel_id == deal.novel_id
+    }
+  }
+}
+
 fn State.has_own_titles(self, id: Str) -> Bool {
+  claim result == @is_listed_once(id)
+
   @negotiations.get(id) is some(deal)
     and @signed_as(id) is some(naming)
     and @other_novel_listed_as(naming, deal.novel_id) is none
@@ -428,7 +439,7 @@ spec fn State.is_stray(self, id: Str, deal_id: Str, today: Date) -> Bool {
       and (renewal.stage is :closed or @renews_alone(id, renewal, today)))
 }
 
-fn State.has_no_strays(self, deal_id: Str, today: Date) -> Bool {
+pub fn State.has_no_strays(self, deal_id: Str, today: Date) -> Bool {
   claim result
     == if @negotiations.row(deal_id) is some(deal) {
       @has_only_true_renewals(deal_id, deal.novel_id, today)
@@ -448,7 +459,7 @@ fn State.may_stay_linked(self, id: Str, deal_id: Str, today: Date) -> Bool {
     and (renewal.stage is :closed or @is_only_renewal(id, renewal, today))
 }
 
-fn State.has_signed_renewal(self, id: Str) -> Bool {
+pub fn State.has_signed_renewal(self, id: Str) -> Bool {
   @negotiations.get(id) is some(deal) and @is_renewed(id, deal.novel_id)
 }
 
