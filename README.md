@@ -21,11 +21,11 @@ in place of mailing it. The server also starts with no settings, but then nobody
 No account has a quota, and nothing can be deleted. If someone abuses the book, a director disables them
 under People.
 
-[NOTES.md](NOTES.md) has the rules, and the questions that the brief leaves open.
+[NOTES.md](NOTES.md) has the rules.
 
 ## What's proved
 The proofs take Stet's store and its accounts on trust, and say nothing of a call that panics. Several
-rules share two more gaps. [REVIEWS.md](REVIEWS.md) has what reviews found, as of their dates.
+rules share two more gaps.
 
 - **A novel here is one entry in the catalog.** If a book gets in twice, its rights can be sold twice.
   Quotation marks, brackets, dashes and invisible characters don't make another title, author or buyer.
