@@ -10,11 +10,11 @@ import ./account { agent, first_director }
 import ./deals
 import ./handover
 import ./history
-import ./last_days { end_on }
 import ./main { play }
 import ./negotiations { Interest }
-import ./novels { add_novel }
-import ./office { asking, hand_over, move_to, narrow, open_office, sign, standing }
+import ./office {
+  add_novel, asking, end_on, hand_over, move_to, narrow, open_office, sign, standing,
+}
 import ./people { id_of, invited }
 import ./progress
 import ./renewals

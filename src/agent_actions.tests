@@ -2,8 +2,7 @@ import test_tabs { BrowserTab, css }
 import server/scenarios { becomes_true, wait }
 import ../share/rights
 import ./main { play }
-import ./negotiation_screen { own_grid }
-import ./office { asking, look_up, open_office }
+import ./office { asking, look_up, open_office, own_grid }
 
 with scenarios, test_tabs
 

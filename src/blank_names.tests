@@ -4,8 +4,8 @@ import test_tabs { css }
 import server/scenarios
 import ./main { play }
 import ./negotiations { Interest }
-import ./novels { Novel, add_novel }
-import ./office { Office, asking, open_office }
+import ./novels { Novel }
+import ./office { Office, add_novel, asking, open_office }
 import ./people { give_name }
 
 with scenarios

@@ -3,8 +3,9 @@ import tasks
 import server/scenarios { kill, start }
 import ./main { play }
 import ./negotiations { Interest }
-import ./novels { add_novel }
-import ./office { asking, events, look_up, move_to, open_office, sign, signing, standing }
+import ./office {
+  add_novel, asking, events, look_up, move_to, open_office, sign, signing, standing,
+}
 import ./people { invited }
 
 with scenarios

@@ -3,9 +3,7 @@ import test_tabs { css }
 import time
 import server/scenarios { becomes_true, wait }
 import ./main { play }
-import ./expiry { revert }
-import ./negotiation_screen { own_grid }
-import ./office { asking, narrow, open_office, sign }
+import ./office { asking, narrow, open_office, own_grid, revert, sign }
 import ./progress
 import ./season { full_office }
 
@@ -164,7 +162,7 @@ test "a call-back card calls a right contested just as its negotiation's page do
     lantern = office.ready(office.mina, asking("Lantern", [:thai], [:comics, :audio]))
     sign(office.director, lantern)
     narrow(office.joon, crane)
-    revert(office, lantern)
+    revert(office.director, lantern)
     _ = office.record(office.mina, asking("Inkwell", [:english, :thai], [:comics]))
 
     expected: List<Text> = ["English – Contested Available", "Thai – Contested Back again"]

@@ -1,11 +1,9 @@
 import calls { Edit }
 import test_tabs { css }
 import server/scenarios { becomes_true, wait }
-import ./expiry { lantern_book }
 import ./main { play }
-import ./negotiation_screen { own_grid }
 import ./negotiations { Interest }
-import ./office { asking, events, hand_over, look_up, move_to, open_office }
+import ./office { asking, events, hand_over, lantern_book, look_up, move_to, open_office, own_grid }
 import ./people { invited }
 
 with scenarios, test_tabs

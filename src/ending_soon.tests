@@ -1,20 +1,16 @@
 // The warning that a deal is about to expire.
 import test_tabs { css }
 import server/scenarios { TestClient, wait }
-import ./desk
-import ./expiry { lantern_book, revert, thai_audio }
 import ./main { play }
 import ./negotiations { Interest }
-import ./office { Office, asking, move_to, open_office, set_clock, sign }
-import ./renewals { change, ready_renewal }
+import ./office {
+  Office, asking, edit_interest, ending_soon, lantern_book, move_to, open_office, ready_renewal,
+  revert, set_clock, sign, thai_audio,
+}
 import ../share/rights
 import ../share/inputs
 
 with scenarios, test_tabs
-
-fn ending(client: TestClient) -> List<Text> {
-  client.send(Server.desk.contents()).ending_soon.map(deal => deal.id)
-}
 
 test "a deal is ending soon from 90 days before its last until it expires, for its agent and directors" {
   play(() => {
@@ -31,9 +27,9 @@ test "a deal is ending soon from 90 days before its last until it expires, for i
 
     for tab in desks { tab.close() }
     office.skip_to("2027-08-31 23:59")
-    expect ending(office.mina) == [buyers.lantern]
+    expect ending_soon(office.mina) == [buyers.lantern]
     set_clock("2027-09-01 00:00")
-    expect ending(office.mina).is_empty() and ending(office.director).is_empty()
+    expect ending_soon(office.mina).is_empty() and ending_soon(office.director).is_empty()
   })
 }
 
@@ -50,9 +46,9 @@ test "the soonest comes first, and a reverted deal or one with no end isn't ther
     august = sell_for(office, :french, 6)
     september = sell_for(office, :german, 7)
     _ = sell_for(office, :polish, none)
-    revert(office, sell_for(office, :arabic, 6))
+    revert(office.director, sell_for(office, :arabic, 6))
     office.skip_to("2027-08-15 10:00")
-    expect ending(office.mina) == [august, september, october]
+    expect ending_soon(office.mina) == [august, september, october]
   })
 }
 
@@ -61,14 +57,14 @@ test "only a signed renewal of all its rights takes a deal off the list" {
     (office, buyers, id) = ready_renewal()
     is_whole = each(true, false)
     if not is_whole {
-      change(office.mina, id, it => Interest { ..it, requested: [thai_audio] })
+      edit_interest(office.mina, id, it => Interest { ..it, requested: [thai_audio] })
       move_to(office.mina, id, :ready)
     }
 
-    expect ending(office.mina) == [buyers.lantern]
+    expect ending_soon(office.mina) == [buyers.lantern]
     sign(office.director, id)
-    expect ending(office.mina).has(buyers.lantern) == not is_whole
-    revert(office, id)
-    expect ending(office.mina) == [buyers.lantern]
+    expect ending_soon(office.mina).has(buyers.lantern) == not is_whole
+    revert(office.director, id)
+    expect ending_soon(office.mina) == [buyers.lantern]
   })
 }

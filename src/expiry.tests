@@ -7,61 +7,22 @@ import server/private_rows { Private }
 import server/saved_state
 import server/scenarios { becomes_true, kill, start, wait }
 import ../share/market { Market }
-import ../share/rights { Right }
 import ../share/seoul
 import ../share/spans { Span }
 import ./deals
 import ./main { play }
 import ./negotiation { Negotiation, Signature, Terms }
-import ./negotiation_screen { own_grid }
-import ./negotiations { Interest }
-import ./novels { Novel, add_novel }
+import ./novels { Novel }
 import ./office {
-  Office, asking, events, look_up, move_to, narrow, open_office, set_clock, sign, standing,
+  Buyers, add_novel, asking, english_comics, events, japanese_audio, lantern_book, look_up,
+  market_of, move_to, open_office, own_grid, revert, set_clock, sign, thai_audio,
 }
 import ./renewals
 import ./roles { Role }
-import ./signed_as { retitle }
 import ./state { State }
 import ./summarize
 
 with scenarios, test_tabs
-
-pub const thai_audio = Right { language: :thai, format: :audio }
-pub const japanese_audio = Right { language: :japanese, format: :audio }
-pub const english_comics = Right { language: :english, format: :comics }
-
-pub data Buyers { lantern: Text, crane: Text, siam: Text }
-
-// Mina's Lantern has Thai and Japanese audio from March 1 to August 31, 2027. Joon's Crane asked
-// for Thai audio too, and is ready to sign for English comics. His Siam wanted just that, and is
-// closed.
-pub fn lantern_book() -> (Office, Buyers) {
-  office = open_office()
-  crane =
-    office.record(office.joon, Interest { buyer: "Crane", requested: [thai_audio, english_comics] })
-  siam = office.record(office.joon, asking("Siam", [:thai], [:audio]))
-  lantern = office.ready(office.mina, Interest {
-    ..asking("Lantern", [:thai, :japanese], [:audio], advance: 9_000),
-    contact: "Ploy",
-    royalty: 7,
-    months: 6,
-  })
-
-  sign(office.director, lantern)
-  narrow(office.joon, crane)
-  move_to(office.joon, crane, :ready)
-  move_to(office.joon, siam, :closed)
-  (office, Buyers { lantern, crane, siam })
-}
-
-pub fn market_of(office: Office) -> Market {
-  Market(office.joon.send(Server.novels.board(office.novel_id)).negotiations)
-}
-
-pub fn revert(office: Office, id: Str) {
-  office.director.send(Server.deals.revert(standing(office.director, id), "Unpaid."))
-}
 
 test "a deal expires at the midnight after its last day, even if the server was stopped" {
   play(() => {
@@ -83,7 +44,7 @@ test "a deal expires at the midnight after its last day, even if the server was 
     due = look_up(office.joon, crane)
     expect due.needs_call_back and due.on_table == [english_comics, thai_audio]
     expect sign(office.director, crane) fails e and e.message.contains("needs a call-back")
-    expect revert(office, lantern) fails e and e.message.contains("has expired")
+    expect revert(office.director, lantern) fails e and e.message.contains("has expired")
     expect [lantern, crane, siam].map(id => events(office.director, id)) == histories
 
     expect look_up(office.joon, siam).stage is :closed
@@ -128,7 +89,7 @@ test "expiry frees a deal's titles" {
 test "an entry that took a deal's titles isn't sold while a clock that's set back has it in force" {
   play(() => {
     var (office, _) = lantern_book()
-    retitle(office, Novel { title: "Winter Court", author: "Han Seo-yun" })
+    office.edit_novel(Novel { title: "Winter Court", author: "Han Seo-yun" })
     office.skip_to("2027-09-01 00:05")
     office.novel_id = add_novel(office.director, "The Ninth Tower")
     id = office.ready(office.mina, asking("Encre", [:thai], [:audio]))
@@ -146,7 +107,7 @@ test "a deal with no end never expires, and can still be reverted" {
     sign(office.director, id)
     office.skip_to("2099-01-01 00:00")
     expect look_up(office.joon, id).status == :in_force and market_of(office).sold == [thai_audio]
-    revert(office, id)
+    revert(office.director, id)
     expect market_of(office).sold.is_empty()
   })
 }

@@ -2,7 +2,7 @@ import test_tabs { BrowserTab, css }
 import time
 import server/scenarios { move_clock, wait }
 import ./main { play }
-import ./office { Office, asking, look_up, open_office, sign }
+import ./office { Office, asking, look_up, moment, open_office, set_clock, sign }
 
 with scenarios, test_tabs
 
@@ -136,16 +136,12 @@ test "whatever is added meanwhile, every line is reached once and in order" (
   })
 }
 
-fn set_clock(to: Moment) { move_clock(to - Clock.now()) }
-
 fn minute(at: Moment) -> Int { at.ms() / 60_000 }
-
-fn moment(written: Str) -> Moment { time.parse(written) else panic("it's a time") }
 
 test "each line bears the time of its change" {
   play(() => {
     office = open_office()
-    times = ["04T09:00", "03T15:30", "01T10:00"].map(it => moment("2027-03-{it}:00+09:00"))
+    times = ["2027-03-04 09:00", "2027-03-03 15:30", "2027-03-01 10:00"]
     set_clock(times[2])
     id = office.record(office.mina, asking("Paper Crane", [:thai], [:comics, :audio]))
     rival = office.ready(office.joon, asking("Lantern", [:thai], [:audio]))
@@ -155,12 +151,12 @@ test "each line bears the time of its change" {
     sign(office.director, rival)
 
     entries = office.mina.send(Server.history.of(id)).entries
-    expect entries.map(it => minute(it.at)) == times.map(minute)
+    expect entries.map(it => minute(it.at)) == times.map(it => minute(moment(it)))
     expect look_up(office.mina, rival).signed_at == entries[0].at
     tab = office.mina.open_tab("/negotiations/{id}")
     for at, expected in times {
       stamp = tab.attribute(css(".timeline > li:nth-child({at + 1}) time"), "datetime")
-      expect stamp.map(it => minute(moment(it))) == minute(expected)
+      expect minute(try time.parse(try stamp)) == minute(moment(expected))
     }
   })
 }

@@ -1,13 +1,9 @@
 // Changing a deal's last day on the real page.
 import test_tabs { BrowserTab, css }
 import server/scenarios { becomes_true, wait }
-import ./expiry { revert }
-import ./last_days { end_on, july_book }
 import ./main { play }
-import ./novel_screen { row }
-import ./office { events, sign }
+import ./office { end_on, events, grid_row, july_book, ready_renewal, revert, sign }
 import ./people { invited }
-import ./renewals { ready_renewal }
 
 with scenarios, test_tabs
 
@@ -46,7 +42,7 @@ test "a new last day is on the deal's page, the grid, the ledger and its CSV, an
     expect ends(joon) == "Dec 31, 2027 Changed" and not joon.screen().contains("Launch delayed")
     expect not desk.is_visible(css("#ending-soon"))
     joon.visit("/novels/{office.novel_id}")
-    expect row(joon, "Thai") == ["Thai Free Free Lantern until Dec 31, 2027"]
+    expect grid_row(joon, "Thai") == ["Thai Free Free Lantern until Dec 31, 2027"]
     tab.visit("/deals")
     expect tab.texts(css("tbody tr")) == [
       "Lantern The Ninth Tower audio in Japanese and Thai Mina Mar 1, 2027 Mar 1, 2027 Dec 31, 2027 In force $9,000",
@@ -91,7 +87,7 @@ test "only a director has the button, and only on a deal that hasn't been revert
     sign(office.director, renewal)
     tab.reload()
     expect tab.texts(css("hgroup .badge")) == ["Upcoming"] and tab.is_visible("Change last day")
-    revert(office, renewal)
+    revert(office.director, renewal)
     tab.reload()
     expect not tab.is_visible("Change last day")
   })

@@ -1,4 +1,4 @@
-// Changing a deal's last day, from the book that expiry.tests starts with.
+// Changing a deal's last day, from the book in which Lantern has a deal.
 import calls { Edit }
 import tasks
 import server/backend
@@ -9,42 +9,24 @@ import ../share/market
 import ../share/seoul
 import ../share/stages
 import ./deals
-import ./desk
-import ./expiry {
-  Buyers, english_comics, japanese_audio, lantern_book, market_of, revert, thai_audio,
-}
 import ./main { play }
 import ./negotiation { Signature, Terms }
 import ./negotiations { Interest }
-import ./novels { Novel, add_novel }
-import ./office { Office, asking, events, look_up, move_to, narrow, set_clock, sign, signing }
+import ./novels { Novel }
+import ./office {
+  Office, add_novel, asking, date, edit_interest, end_on, ending, ending_soon, english_comics,
+  events, japanese_audio, july_book, lantern_book, look_up, market_of, move_to, narrow,
+  ready_renewal, renew, revert, set_clock, sign, signing, thai_audio,
+}
 import ./people { invited }
-import ./renewals { ready_renewal, renew }
+import ./renewals
 import ./roles { Role }
 import ./summarize
 
 with scenarios
 
-pub fn date(written: Str) -> Date { Date.parse(written) else panic("it's a date") }
-
-pub fn ending(client: TestClient, id: Str) -> Seen<Ending> { Seen.of(look_up(client, id).ending()) }
-
-pub fn end_on(client: TestClient, id: Str, last: Str) {
-  client.send(Server.last_days.change(ending(client, id), date(last), "Launch delayed"))
-}
-
-pub fn july_book() -> (Office, Buyers) {
-  var (office, buyers) = lantern_book()
-  office.skip_to("2027-07-01 10:00")
-  (office, buyers)
-}
-
 fn last_day(office: Office, id: Str) -> Text {
   look_up(office.joon, id).days?.last.map(day => "{day}") else "none"
-}
-
-fn ending_soon(client: TestClient) -> List<Text> {
-  client.send(Server.desk.contents()).ending_soon.map(deal => deal.id)
 }
 
 test "a later last day changes nothing else, and the warning and the expiry follow it" {
@@ -159,7 +141,7 @@ test "only a director changes it, with a reason, to a day within 360 months, and
       expect last_day(office, id) == day
     }
 
-    revert(office, id)
+    revert(office.director, id)
     expect end_on(office.director, id, "2027-12-31") fails e and e.message.contains("isn't a deal")
   })
 }
@@ -196,7 +178,7 @@ test "a deal can't reach a day on which another has one of its rights, even if t
     }
 
     end_on(office.director, buyers.lantern, "2027-09-09")
-    revert(office, nusa)
+    revert(office.director, nusa)
     expect end_on(office.director, buyers.lantern, "2027-09-20") fails e
       and e.message.starts_with("Encre has a deal for audio in Thai from 2027-09-20")
     end_on(office.director, buyers.lantern, "2027-09-19")
@@ -221,7 +203,7 @@ test "a deal with a signed renewal keeps its last day, and the renewal's own can
     }
 
     end_on(office.director, id, "2027-12-31")
-    revert(office, id)
+    revert(office.director, id)
     end_on(office.director, buyers.lantern, "2027-09-30")
   })
 }
@@ -264,7 +246,7 @@ test "a lapsed renewal that was given another buyer or other rights stays an ord
     office.skip_to("2027-09-03 10:00")
     (buyer, requested) =
       each(("Encre", [thai_audio, japanese_audio]), ("Lantern", [thai_audio, english_comics]))
-    renewals.change(office.mina, id, it => Interest { ..it, buyer, requested })
+    edit_interest(office.mina, id, it => Interest { ..it, buyer, requested })
     stage = each(:ready, stages.Stage.closed)
     move_to(office.mina, id, stage)
 
@@ -281,16 +263,12 @@ test "a lapsed renewal that was given another buyer or other rights stays an ord
 test "of two renewals that were both opened while their deal was expired, no more than one follows it" {
   play(() => {
     var (office, buyers, first) = ready_renewal()
-    renewals.change(office.mina, first, it => Interest { ..it, requested: [thai_audio] })
+    edit_interest(office.mina, first, it => Interest { ..it, requested: [thai_audio] })
     move_to(office.mina, first, :closed)
     second = renew(office.mina, buyers.lantern)
     office.skip_to("2027-09-03 10:00")
     buyer = each("Lantern", "Encre")
-    renewals.change(office.mina, second, it => Interest {
-      ..it,
-      buyer,
-      requested: [japanese_audio],
-    })
+    edit_interest(office.mina, second, it => Interest { ..it, buyer, requested: [japanese_audio] })
 
     move_to(office.mina, first, :inquiry)
 
@@ -300,25 +278,19 @@ test "of two renewals that were both opened while their deal was expired, no mor
   })
 }
 
-fn retitle(office: Office, novel_id: Str, title: Str, korean_title: Str = "") {
-  was = office.director.send(Server.novels.board(novel_id)).novel
-  retitling = Edit.of(was, Novel { ..was, title, korean_title })
-  _ = office.director.send(Server.novels.update(novel_id, retitling))
-}
-
 test "a deal isn't put back in force while another entry has its titles, and then reserves them" {
   play(() => {
     var (office, buyers) = lantern_book()
-    retitle(office, office.novel_id, "Winter Court")
+    office.retitle("Winter Court")
     office.skip_to("2027-09-03 10:00")
-    again = add_novel(office.director, "Zenith")
+    again = Office { ..office, novel_id: add_novel(office.director, "Zenith") }
     (title, korean_title) = each(("the ninth TOWER", ""), ("Zenith", "The Ninth Tower"))
-    retitle(office, again, title, korean_title: korean_title)
+    again.retitle(title, korean_title: korean_title)
     expect end_on(office.director, buyers.lantern, "2027-09-03") fails e
       and e.message.starts_with("Another entry, {title}, now has")
     end_on(office.director, buyers.lantern, "2027-09-02")
 
-    retitle(office, again, "Zenith")
+    again.retitle("Zenith")
     end_on(office.director, buyers.lantern, "2027-09-03")
     expect add_novel(office.director, "The Ninth Tower") fails e
       and e.message.contains("Winter Court")
@@ -328,13 +300,13 @@ test "a deal isn't put back in force while another entry has its titles, and the
 test "a deal can't reach a day on which another entry had sold its right under the same title" {
   play(() => {
     var (office, buyers) = lantern_book()
-    retitle(office, office.novel_id, "Winter Court")
+    office.retitle("Winter Court")
     office.skip_to("2027-09-03 10:00")
     (title, language) =
       (each("The Ninth Tower", "Moonlit Ledger"), each(:thai, rights.Language.french))
     office.novel_id = add_novel(office.director, title)
     office.sell("Encre", [language], [:audio])
-    retitle(office, office.novel_id, "Zenith")
+    office.retitle("Zenith")
 
     end_on(office.director, buyers.lantern, "2027-09-02")
     if title == "The Ninth Tower" and language is :thai {

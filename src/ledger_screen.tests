@@ -1,9 +1,8 @@
 import test_tabs { css }
 import server/scenarios { wait }
 import ./deals
-import ./expiry { lantern_book }
 import ./main { play }
-import ./office { asking, open_office, sign, standing }
+import ./office { asking, lantern_book, open_office, sign, standing }
 import ./season { full_office }
 
 with scenarios, test_tabs

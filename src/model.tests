@@ -14,13 +14,13 @@ import ./call_backs
 import ./deals
 import ./desk
 import ./history
-import ./last_days { end_on }
 import ./main { play }
 import ./negotiations { Interest }
-import ./novels { add_novel }
-import ./office { hand_over, move_to, open_office, set_clock, sign, standing }
+import ./novels
+import ./office {
+  add_novel, end_on, hand_over, move_to, open_office, renew, set_clock, sign, standing,
+}
 import ./people { id_of }
-import ./renewals { renew }
 
 // ## The model
 

@@ -1,14 +1,13 @@
 import test_tabs { BrowserTab, css }
 import server/scenarios { wait }
 import ./deals
-import ./expiry { lantern_book, revert }
 import ./main { play }
 import ./negotiations { Interest }
-import ./office { asking, move_to, narrow, open_office, sign, standing }
+import ./office {
+  asking, lantern_book, move_to, narrow, open_office, own_grid, revert, sign, standing,
+}
 
 with scenarios, test_tabs
-
-pub fn own_grid(tab: BrowserTab) -> List<Text> { tab.texts(css(".own-rights tbody tr")) }
 
 test "a negotiation shows what's lost, what's contested and what's still on the table" {
   play(() => {
@@ -172,7 +171,7 @@ test "a buyer who lost a deal's right stays on its page once they've signed for 
     expect office.joon.open_tab("/negotiations/{buyers.crane}").texts(css(".also-asked p"))
       == ["No other buyer's request includes any of these rights."]
 
-    revert(office, buyers.crane)
+    revert(office.director, buyers.crane)
     tab.reload()
     expect tab.texts(css(".also-asked li"))
       == ["Crane audio in Thai Joon Reverted", "Siam audio in Thai Joon Closed"]

@@ -1,8 +1,7 @@
 import test_tabs { BrowserTab, css }
 import server/scenarios { becomes_true }
-import ./expiry { lantern_book }
 import ./main { play }
-import ./office { Office, asking, move_to, open_office }
+import ./office { Office, asking, grid_row, lantern_book, move_to, open_office }
 
 with scenarios, test_tabs
 
@@ -21,10 +20,6 @@ fn busy_office() -> Office {
   office
 }
 
-pub fn row(tab: BrowserTab, language: Str) -> List<Text> {
-  tab.texts(css(".market tbody tr", showing: language))
-}
-
 test "the grid shows what's sold, contested and free" {
   play(() => {
     tab = busy_office().mina.open_tab("/novels")
@@ -34,9 +29,9 @@ test "the grid shows what's sold, contested and free" {
 
     tab.click("The Ninth Tower")
     expect tab.texts(css(".tally > span")) == ["1 sold", "1 contested", "46 free", "(2 wanted)"]
-    expect row(tab, "English") == ["English Free 2 buyers Paper Crane"]
-    expect row(tab, "Thai") == ["Thai Free Paper Crane Lantern No end"]
-    expect row(tab, "French") == ["French Free Free Free"]
+    expect grid_row(tab, "English") == ["English Free 2 buyers Paper Crane"]
+    expect grid_row(tab, "Thai") == ["Thai Free Paper Crane Lantern No end"]
+    expect grid_row(tab, "French") == ["French Free Free Free"]
     expect tab.texts(css("aside .buyer")) == ["Paper Crane", "Inkwell", "Lantern", "Encre"]
     expect tab.texts(css("aside .badge")) == ["Call back", "Inquiry", "Signed", "Closed"]
   })
@@ -46,7 +41,7 @@ test "a sold cell shows its last day, even to another agent" {
   play(() => {
     (office, _) = lantern_book()
     tab = office.joon.open_tab("/novels/{office.novel_id}")
-    expect row(tab, "Thai") == ["Thai Free Free Lantern until Aug 31, 2027"]
+    expect grid_row(tab, "Thai") == ["Thai Free Free Lantern until Aug 31, 2027"]
     expect tab.is_visible("Japanese audio: sold to Lantern (until Aug 31, 2027)")
   })
 }
@@ -72,7 +67,7 @@ test "the grid follows a signing on another screen" {
     office.sell("Tidewater", [:english], [:translation, :comics])
     expect becomes_true(
       5s,
-      () => row(tab, "English") == ["English Tidewater No end Tidewater No end Paper Crane"],
+      () => grid_row(tab, "English") == ["English Tidewater No end Tidewater No end Paper Crane"],
     )
     expect tab.texts(css("aside .sentence"))[..2]
       == ["audio in English; comics in Thai", "nothing left"]

@@ -2,12 +2,9 @@ import test_tabs { css }
 import server/scenarios { TestClient }
 import ./account { agent, first_director }
 import ./main { play }
+import ./office { add_novel }
 
 with scenarios
-
-pub fn add_novel(director: TestClient, title: Str, author: Str = "Han Seo-yun") -> Text {
-  director.send(Server.novels.add(Novel { title, author }))
-}
 
 test "a director adds a novel, and everyone can find it by either title" with test_tabs {
   play(() => {

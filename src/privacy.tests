@@ -8,11 +8,12 @@ import ../share/inputs { Percent }
 import ./call_backs
 import ./deals
 import ./history
-import ./last_days { date, ending }
+import ./last_days
 import ./main { play }
 import ./negotiations { Interest }
-import ./novels { add_novel }
-import ./office { Office, asking, hand_over, move_to, open_office, sign, standing }
+import ./office {
+  Office, add_novel, asking, date, ending, hand_over, move_to, open_office, sign, standing,
+}
 import ./people { invited }
 import ./progress
 import ./renewals

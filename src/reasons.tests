@@ -3,11 +3,10 @@ import test_tabs { css }
 import server/backend
 import server/saved_state
 import server/scenarios
-import ./expiry { lantern_book }
 import ./history
 import ./main { play }
 import ./negotiations
-import ./office { asking, events }
+import ./office { asking, events, lantern_book }
 import ./roles { Role }
 import ./state { Novel, State }
 

@@ -1,12 +1,11 @@
 // Renewing a deal on the real page.
 import test_tabs { css }
 import server/scenarios { becomes_true, wait }
-import ./expiry { lantern_book }
 import ./main { play }
 import ./negotiations { Interest }
-import ./novel_screen { row }
-import ./office { Office, move_to, set_clock, sign }
-import ./renewals { change, ready_renewal, renew }
+import ./office {
+  Office, edit_interest, grid_row, lantern_book, move_to, ready_renewal, renew, set_clock, sign,
+}
 
 with scenarios, test_tabs
 
@@ -54,8 +53,8 @@ test "an agent renews one of two rights, and the grid and the ledger follow" {
     expect desk.texts(css("hgroup .badge")) == ["Upcoming"] and not desk.is_visible("Renew")
 
     grid = office.joon.open_tab("/novels/{office.novel_id}")
-    expect row(grid, "Thai") == ["Thai Free Free Lantern until Aug 31, 2028"]
-    expect row(grid, "Japanese") == ["Japanese Free Free Lantern until Aug 31, 2027"]
+    expect grid_row(grid, "Thai") == ["Thai Free Free Lantern until Aug 31, 2028"]
+    expect grid_row(grid, "Japanese") == ["Japanese Free Free Lantern until Aug 31, 2027"]
     expect totals(office) == ["2", "2", "$13,000"]
     office.skip_to("2027-09-01 00:00")
     expect totals(office) == ["2", "1", "$13,000"]
@@ -81,7 +80,7 @@ test "a deal with no end has no Renew, and a renewal with none leaves its cells 
     expect not office.director.open_tab("/negotiations/{buyers.crane}").is_visible("Renew")
 
     id = renew(office.mina, buyers.lantern)
-    change(office.mina, id, it => Interest { ..it, advance: 0 })
+    edit_interest(office.mina, id, it => Interest { ..it, advance: 0 })
     move_to(office.mina, id, :ready)
     tab = office.director.open_tab("/negotiations/{id}")
     expect tab.texts(css(".if-signed dd")) == ["From Sep 1, 2027. No end"]

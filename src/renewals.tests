@@ -1,37 +1,19 @@
-// Renewing a deal, from the book that expiry.tests starts with.
+// Renewing a deal, from the book in which Lantern has a deal.
 import calls { Edit }
 import tasks
 import server/scenarios { TestClient }
 import ../share/market { Market }
 import ./deals
-import ./expiry {
-  Buyers, english_comics, japanese_audio, lantern_book, market_of, revert, thai_audio,
-}
 import ./main { play }
 import ./negotiations { Interest }
-import ./novels { Novel, add_novel }
+import ./novels { Novel }
 import ./office {
-  Office, asking, events, look_up, move_to, narrow, set_clock, sign, signing, standing,
+  Office, add_novel, asking, edit_interest, english_comics, events, japanese_audio, lantern_book,
+  look_up, market_of, move_to, narrow, ready_renewal, renew, revert, set_clock, sign, signing,
+  standing, thai_audio,
 }
 
 with scenarios
-
-pub fn renew(client: TestClient, id: Str) -> Text { client.send(Server.renewals.open(id)) }
-
-pub fn change(client: TestClient, id: Str, make: fn(Interest) -> Interest) {
-  was = client.send(Server.negotiations.interest(id))
-  _ = client.send(Server.negotiations.update(id, Edit.of(was, make(was))))
-}
-
-// On July 1, Mina sends a renewal of both of Lantern's rights for signing, at $4,000 for 12 months.
-pub fn ready_renewal() -> (Office, Buyers, Text) {
-  var (office, buyers) = lantern_book()
-  office.skip_to("2027-07-01 10:00")
-  id = renew(office.mina, buyers.lantern)
-  change(office.mina, id, it => Interest { ..it, advance: 4_000, months: 12 })
-  move_to(office.mina, id, :ready)
-  (office, buyers, id)
-}
 
 fn days_of(office: Office, id: Str) -> Text {
   days = look_up(office.joon, id).days else return "unsigned"
@@ -56,14 +38,14 @@ test "a renewal has its deal's buyer, contact and rights, and belongs to whoever
 
     expect renew(office.mina, buyers.lantern) fails e
       and e.message.contains("already has a renewal")
-    expect change(opener, id, it => Interest {
+    expect edit_interest(opener, id, it => Interest {
       ..it,
       requested: [english_comics, thai_audio],
     }) fails e and e.message.contains("not comics in English")
 
-    expect change(opener, id, it => Interest { ..it, buyer: "Crane" }) fails e
+    expect edit_interest(opener, id, it => Interest { ..it, buyer: "Crane" }) fails e
       and e.field == "buyer"
-    change(opener, id, it => Interest { ..it, buyer: "LANTERN" })
+    edit_interest(opener, id, it => Interest { ..it, buyer: "LANTERN" })
     expect look_up(office.joon, buyers.crane).on_table == [english_comics]
   })
 }
@@ -75,7 +57,7 @@ test "only a deal that's in force and has an end can be renewed" {
     sign(office.director, buyers.crane)
     expect renew(office.joon, buyers.crane) fails e and e.message.contains("has no end")
     if each(true, false) {
-      revert(office, buyers.lantern)
+      revert(office.director, buyers.lantern)
       expect renew(office.mina, buyers.lantern) fails e and e.message.contains("isn't a deal")
     } else {
       office.skip_to("2027-09-01 00:00")
@@ -111,7 +93,7 @@ test "a closed renewal makes way for another, and can be reopened if there's non
 test "a renewed right is never free, and one that's left out comes back as the renewal starts" {
   play(() => {
     var (office, buyers, id) = ready_renewal()
-    change(office.mina, id, it => Interest { ..it, requested: [thai_audio] })
+    edit_interest(office.mina, id, it => Interest { ..it, requested: [thai_audio] })
     move_to(office.mina, id, :ready)
     set_clock("2027-07-10 10:00")
     sign(office.director, id)
@@ -136,9 +118,10 @@ test "a deal can't be reverted until its upcoming renewal is, and can then be re
     (office, buyers, id) = ready_renewal()
     sign(office.director, id)
     set_clock("2027-07-20 10:00")
-    expect revert(office, buyers.lantern) fails e and e.message.contains("upcoming renewal")
+    expect revert(office.director, buyers.lantern) fails e
+      and e.message.contains("upcoming renewal")
     heard = events(office.joon, buyers.crane)
-    revert(office, id)
+    revert(office.director, id)
     expect days_of(office, buyers.lantern) == "2027-03-01 to 2027-08-31"
     expect market_of(office).sold == [japanese_audio, thai_audio]
       and events(office.joon, buyers.crane) == heard
@@ -156,7 +139,7 @@ test "an upcoming renewal reserves the titles that it's signed under" {
     sign(office.director, id)
     _ = office.director.send(Server.novels.update(office.novel_id, Edit.of(winter, spring)))
     expect add_novel(office.director, "Winter Court") fails e and e.message.contains("Spring Court")
-    revert(office, id)
+    revert(office.director, id)
     _ = add_novel(office.director, "Winter Court")
   })
 }
@@ -166,7 +149,7 @@ test "a renewal that's unsigned when its deal ends stays ready, and starts as it
     var (office, buyers, id) = ready_renewal()
     stale = Server.deals.sign(signing(office.director, id))
     if each(true, false) {
-      revert(office, buyers.lantern)
+      revert(office.director, buyers.lantern)
     } else {
       office.skip_to("2027-09-01 00:00")
     }
@@ -192,7 +175,7 @@ test "a lapsed renewal can lose a right to a rival, and can ask for anything" {
     sign(office.director, buyers.crane)
     expect look_up(office.mina, id).needs_call_back
       and look_up(office.mina, id).on_table == [japanese_audio]
-    change(office.mina, id, _ => asking("Encre", [:french], [:comics]))
+    edit_interest(office.mina, id, _ => asking("Encre", [:french], [:comics]))
   })
 }
 
@@ -248,7 +231,7 @@ test "a clock that's set back doesn't let a renewal take what was sold meanwhile
     if is_sold {
       office.sell("Encre", [:thai], [:audio])
     } else {
-      change(office.mina, id, it => Interest { ..it, buyer: "Encre" })
+      edit_interest(office.mina, id, it => Interest { ..it, buyer: "Encre" })
       move_to(office.mina, id, :ready)
     }
 
@@ -264,14 +247,14 @@ test "a renewal with no end is refused once if it's no longer to start when the 
     (office, buyers) = lantern_book()
     move_to(office.joon, buyers.crane, :closed)
     id = renew(office.mina, buyers.lantern)
-    change(office.mina, id, it => Interest { ..it, advance: 0 })
+    edit_interest(office.mina, id, it => Interest { ..it, advance: 0 })
     move_to(office.mina, id, :ready)
     stale = Server.deals.sign(signing(office.director, id))
     if each(true, false) {
       office.director.send(stale)
       expect days_of(office, id) == "2027-09-01 to no end"
     } else {
-      revert(office, buyers.lantern)
+      revert(office.director, buyers.lantern)
       expect office.director.send(stale) fails e and e.code == "changed_elsewhere"
     }
   })

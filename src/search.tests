@@ -5,8 +5,7 @@ import ../share/rights { Language, Right }
 import ../share/stages { Stage }
 import ./main { play }
 import ./negotiations { Interest }
-import ./novels { add_novel }
-import ./office { asking, move_to, open_office, sign }
+import ./office { add_novel, asking, move_to, open_office, sign }
 
 with scenarios, test_tabs
 

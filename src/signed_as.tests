@@ -7,12 +7,11 @@ import server/scenarios { becomes_true, kill, start }
 import ../share/rights { Language }
 import ../share/seoul
 import ./deals
-import ./expiry { thai_audio }
 import ./main { play }
 import ./negotiation { Negotiation, Signature }
 import ./negotiations
-import ./novels { Listing, Novel, add_novel }
-import ./office { Office, asking, open_office, sign, standing }
+import ./novels { Listing, Novel }
+import ./office { Office, add_novel, asking, open_office, revert, sign, thai_audio }
 import ./progress
 import ./roles { Role }
 import ./state { State }
@@ -31,15 +30,6 @@ const as_glass_tower = "Signed as The Glass Tower (유리탑) by Han Seo-yun"
 
 fn signed_as(tab: BrowserTab) -> List<Text> { tab.texts(css(".signed-as")) }
 
-pub fn retitle(office: Office, novel: Novel) {
-  was = office.director.send(Server.novels.board(office.novel_id)).novel
-  _ = office.director.send(Server.novels.update(office.novel_id, Edit.of(was, novel)))
-}
-
-fn revert(office: Office, id: Str) {
-  office.director.send(Server.deals.revert(standing(office.director, id), "It has ended."))
-}
-
 // Returns the office, whose novel is The Glass Tower, and the deal's id.
 fn sell_glass_tower() -> (Office, Text) {
   var office = open_office()
@@ -53,7 +43,7 @@ test "a deal keeps the titles that it was signed under, and no other entry can t
   play(() => {
     (office, id) = sell_glass_tower()
     director = office.director
-    retitle(office, winter_court)
+    office.edit_novel(winter_court)
     kill()
     start([])
 
@@ -65,7 +55,7 @@ test "a deal keeps the titles that it was signed under, and no other entry can t
       and e.field == "korean_title"
       and e.message.contains("Winter Court")
     her_other = Office { ..office, novel_id: add_novel(director, "Moonlit Ledger") }
-    expect retitle(her_other, Novel { ..glass_tower, korean_title: "" }) fails e
+    expect her_other.edit_novel(Novel { ..glass_tower, korean_title: "" }) fails e
       and e.message.contains("Winter Court")
     _ = add_novel(director, "The Glass Tower", author: "Park Jin")
 
@@ -77,14 +67,14 @@ test "a deal keeps the titles that it was signed under, and no other entry can t
 test "a novel can have its titles back, and reverting its deal frees them" {
   play(() => {
     (office, id) = sell_glass_tower()
-    retitle(office, winter_court)
+    office.edit_novel(winter_court)
     tab = office.director.open_tab("/negotiations/{id}")
     expect signed_as(tab) == [as_glass_tower]
-    retitle(office, glass_tower)
+    office.edit_novel(glass_tower)
     expect becomes_true(5s, () => signed_as(tab).is_empty())
 
-    retitle(office, winter_court)
-    revert(office, id)
+    office.edit_novel(winter_court)
+    revert(office.director, id)
     _ = office.director.send(Server.novels.add(glass_tower))
     tab.reload()
     expect tab.is_visible("Reverted") and signed_as(tab) == [as_glass_tower]
@@ -94,7 +84,7 @@ test "a novel can have its titles back, and reverting its deal frees them" {
 test "brackets don't get round a deal's former title, or make another buyer" {
   play(() => {
     (office, _) = sell_glass_tower()
-    retitle(office, winter_court)
+    office.edit_novel(winter_court)
     again = Novel { ..glass_tower, title: "Tower of Glass", korean_title: "《유리탑》" }
     expect office.director.send(Server.novels.add(again)) fails e
       and e.message.contains("Winter Court")
@@ -163,7 +153,7 @@ fn Catalog.is_taken(self, at: Int, listing: Listing) -> Bool {
 // Edits the entry at this position if there is one, and otherwise adds an entry.
 fn Catalog.list(edit self, office: Office, at: Int, listing: Listing) {
   if at < @ids.size {
-    retitle(Office { ..office, novel_id: @ids[at] }, listing.novel())
+    Office { ..office, novel_id: @ids[at] }.edit_novel(listing.novel())
     @listed[at] = listing
   } else {
     @ids.push(office.director.send(Server.novels.add(listing.novel())))
@@ -189,7 +179,7 @@ test "every deal says what it was signed as, and just those in force hold their 
   set_time_limit(5m)
   play(() => {
     office = open_office()
-    retitle(office, glass_tower)  // so that it's none of the listings
+    office.edit_novel(glass_tower)  // so that it's none of the listings
     var catalog = Catalog {}
     for count, (position, listing, then) in turns {
       if catalog.is_taken(position, listing) {
@@ -206,7 +196,7 @@ test "every deal says what it was signed as, and just those in force hold their 
         catalog.deals.push(Deal { id, novel, signed_as: catalog.listed[novel] })
       } else if then is :revert
           and catalog.deals.find_where(it => it.novel == novel and it.is_in_force) is some(at) {
-        revert(office, catalog.deals[at].id)
+        revert(office.director, catalog.deals[at].id)
         catalog.deals[at].is_in_force = false
       }
     }

@@ -2,13 +2,11 @@
 import test_tabs { BrowserTab, css }
 import server/scenarios { wait }
 import ../share/rights { Format }
-import ./expiry { lantern_book, revert }
 import ./main { play }
 import ./negotiations { Interest }
 import ./novels { Listing, Novel }
-import ./office { Office, asking, look_up, narrow, open_office, sign }
+import ./office { Office, asking, lantern_book, look_up, narrow, open_office, revert, sign }
 import ./people { invited }
-import ./signed_as { retitle }
 
 with scenarios, test_tabs
 
@@ -34,13 +32,13 @@ test "a signing is refused once if its novel's titles or author change behind th
     // With no pause, the change comes while her request is on its way.
     pause = each(some(5s), some(15m), none)
     if pause is some(time) {
-      retitle(office, edited)
+      office.edit_novel(edited)
       wait(time)
       tab.click("Sign")
     } else {
       tab.set_network(:late_request(5s))
       tab.click("Sign")
-      retitle(office, edited)
+      office.edit_novel(edited)
       wait(20s)
       tab.set_network(:ok)
     }
@@ -63,7 +61,7 @@ test "a note that's still being saved doesn't hide a new title" {
     tab.set_network(each(:late_reply(5s), :offline))
     tab.click("Add note")
     tab.click("Sign the deal")
-    retitle(office, Novel { ..ninth_tower, title: "Winter Court" })
+    office.edit_novel(Novel { ..ninth_tower, title: "Winter Court" })
     wait(6s)
     tab.set_network(:ok)
     wait(20s)
@@ -80,7 +78,7 @@ test "a new genre doesn't stop a signing" {
     (office, buyers) = lantern_book()
     tab = invited("Dana", :director).0.open_tab("/negotiations/{buyers.crane}")
     tab.click("Sign the deal")
-    retitle(office, Novel { ..ninth_tower, genre: "Fantasy" })
+    office.edit_novel(Novel { ..ninth_tower, genre: "Fantasy" })
     wait(each(0s, 5s, 15m))
     tab.click("Sign")
     expect look_up(office.joon, buyers.crane).stage is :signed
@@ -90,7 +88,7 @@ test "a new genre doesn't stop a signing" {
 test "the question says that a rival will be due a call-back only if they will" {
   play(() => {
     (office, buyers) = lantern_book()
-    revert(office, buyers.lantern)
+    revert(office.director, buyers.lantern)
     encre = office.ready(office.mina, asking("Encre", [:thai], [:audio]))
     was_told = each(false, true)
     if was_told { narrow(office.joon, buyers.crane) }
@@ -110,7 +108,7 @@ type Event = relist(Listing) | seconds_pass | minutes_pass
 
 fn Event.happen(self, office: Office) {
   match self {
-    :relist(listing) => retitle(office, listing.novel())
+    :relist(listing) => office.edit_novel(listing.novel())
     :seconds_pass => wait(6s)
     :minutes_pass => wait(15m)
   }
@@ -186,7 +184,7 @@ test "the question names just the rivals who are due a call-back once it's signe
     mistake = office.ready(office.mina, wishing("Lantern", each(1, 3)))
     sign(office.director, mistake)
     call_back(office, bidders.filter(it => it.call is not :not_called))
-    revert(office, mistake)
+    revert(office.director, mistake)
 
     // The second round of calls comes either before the question, or behind it.
     (sold, is_late) = (each(1..8), each(false, true))
