@@ -7,17 +7,16 @@ import ../share/rights { Language }
 import ../share/stages { Stage }
 import ../share/summaries { Custody }
 import ./account { agent, first_director }
-import ./deals
 import ./handover
 import ./history
 import ./main { play }
 import ./negotiations { Interest }
 import ./office {
-  add_novel, asking, end_on, hand_over, move_to, narrow, open_office, sign, standing,
+  add_novel, asking, end_on, hand_over, move_to, narrow, open_office, renew, revert, send_back,
+  sign,
 }
 import ./people { id_of, invited }
 import ./progress
-import ./renewals
 
 // This fails if an agent can see or change what's another's, or use what's only for directors. It
 // finds each export by itself. The list has what everyone is meant to share.
@@ -107,7 +106,7 @@ fn fill_book(name: Str, user: TestClient, director: TestClient) {
   for login in ["admin", name] { hand_over(director, ids[3], id_of(director, login)) }
   move_to(user, ids[3], :ready)
   user.send(Server.history.add_note(ids[0], "A note by {name}"))
-  director.send(Server.deals.send_back(standing(director, ids[0]), "Too low"))
+  send_back(director, ids[0])
   rivals = ["First", "Second"].map(which => {
     interest = asking("{which} rival of {name}", [:french], [:comics, :audio])
     user.send(Server.negotiations.record(novel_id, interest))
@@ -116,7 +115,7 @@ fn fill_book(name: Str, user: TestClient, director: TestClient) {
   sign(director, ids[1])
   end_on(director, ids[1], "2028-12-31")
   narrow(user, rivals[0])
-  move_to(user, user.send(Server.renewals.open(ids[1])), :closed)
+  move_to(user, renew(user, ids[1]), :closed)
   sign(director, ids[2])
-  director.send(Server.deals.revert(standing(director, ids[2]), "A mistake"))
+  revert(director, ids[2])
 }

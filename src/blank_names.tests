@@ -5,7 +5,7 @@ import server/scenarios
 import ./main { play }
 import ./negotiations { Interest }
 import ./novels { Novel }
-import ./office { Office, add_novel, asking, open_office }
+import ./office { Office, add_novel, asking, edit_interest, open_office }
 import ./people { give_name }
 
 with scenarios
@@ -22,20 +22,16 @@ table Way       | field: Str {
 }
 
 fn Way.save(self, office: Office, name: Str) {
-  (director, novel_id) = (office.director, office.novel_id)
-  novel = director.send(Server.novels.board(novel_id)).novel
-  interest = asking("Lantern", [:thai], [:audio])
+  (director, interest) = (office.director, asking("Lantern", [:thai], [:audio]))
   match self {
     :new_title => _ = add_novel(director, name)
-    :edited_title => _ =
-      director.send(Server.novels.update(novel_id, Edit.of(novel, Novel { ..novel, title: name })))
+    :edited_title => office.retitle(name)
     :new_author => _ = add_novel(director, "Zenith", author: name)
-    :edited_author => _ =
-      director.send(Server.novels.update(novel_id, Edit.of(novel, Novel { ..novel, author: name })))
+    :edited_author => office.edit_novel(Novel { ..office.board().novel, author: name })
     :new_buyer => _ = office.record(office.mina, Interest { ..interest, buyer: name })
     :edited_buyer => {
-      change = Edit.of(interest, Interest { ..interest, buyer: name })
-      _ = office.mina.send(Server.negotiations.update(office.record(office.mina, interest), change))
+      id = office.record(office.mina, interest)
+      edit_interest(office.mina, id, it => Interest { ..it, buyer: name })
     }
     :invitation => director.send(Server.people.invite(name, "sora@example.com", :agent))
     :renaming => give_name("joon", name)

@@ -1,9 +1,10 @@
 import calls { Edit }
 import server/scenarios
-import ./deals
 import ./main { play }
 import ./negotiations { Interest }
-import ./office { asking, events, look_up, move_to, narrow, open_office, sign, standing }
+import ./office {
+  asking, edit_interest, events, look_up, move_to, narrow, open_office, revert, sign, standing,
+}
 
 with scenarios
 
@@ -54,13 +55,12 @@ test "only its agent records a call-back, and an edit doesn't stand in for one" 
   play(() => {
     office = open_office()
     office.sell("Lantern", [:thai], [:audio])
-    was = asking("Paper Crane", [:thai], [:comics, :audio])
-    id = office.record(office.joon, was)
+    id = office.record(office.joon, asking("Paper Crane", [:thai], [:comics, :audio]))
     expect narrow(office.mina, id) fails e and e.kind is :forbidden
     expect narrow(office.director, id) fails e and e.kind is :forbidden
 
-    wider = Interest { ..was, requested: rights.block([:thai], rights.Format.all) }
-    _ = office.joon.send(Server.negotiations.update(id, Edit.of(was, wider)))
+    wider = rights.block([:thai], rights.Format.all)
+    edit_interest(office.joon, id, it => Interest { ..it, requested: wider })
     expect move_to(office.joon, id, :ready) fails e
       and e.message.ends_with("call Paper Crane back first.")
   })
@@ -73,7 +73,7 @@ test "a buyer who gave up a right is called again when it comes back" {
     deal = office.ready(office.mina, asking("Lantern", [:thai], [:audio]))
     sign(office.director, deal)
     narrow(office.joon, id)
-    office.director.send(Server.deals.revert(standing(office.director, deal), "Unpaid."))
+    revert(office.director, deal)
     expect look_up(office.joon, id).needs_call_back
     narrow(office.joon, id)
     expect look_up(office.joon, id).proposal == rights.block([:thai], [:comics, :audio])
@@ -83,18 +83,18 @@ test "a buyer who gave up a right is called again when it comes back" {
 test "a right that's dropped and asked for again is news only if it's sold by then" {
   play(() => {
     office = open_office()
-    both = asking("Paper Crane", [:thai], [:comics, :audio], advance: 5_000)
-    comics = Interest { ..both, requested: rights.block([:thai], [:comics]) }
+    both = asking("Paper Crane", [:thai], [:comics, :audio])
+    comics = rights.block([:thai], [:comics])
     id = office.record(office.joon, both)
     deal = office.ready(office.mina, asking("Lantern", [:thai], [:audio]))
     sign(office.director, deal)
     narrow(office.joon, id)
-    _ = office.joon.send(Server.negotiations.update(id, Edit.of(both, comics)))
+    edit_interest(office.joon, id, it => Interest { ..it, requested: comics })
 
-    office.director.send(Server.deals.revert(standing(office.director, deal), "Unpaid."))
+    revert(office.director, deal)
     is_sold_again = each(true, false)
     if is_sold_again { office.sell("Siam Sound", [:thai], [:audio]) }
-    _ = office.joon.send(Server.negotiations.update(id, Edit.of(comics, both)))
+    edit_interest(office.joon, id, it => Interest { ..it, requested: both.requested })
     shown = look_up(office.joon, id)
     expect shown.needs_call_back == is_sold_again and shown.proposal == both.requested
   })
@@ -103,17 +103,14 @@ test "a right that's dropped and asked for again is news only if it's sold by th
 test "what one buyer was told doesn't count for another who takes their place" {
   play(() => {
     office = open_office()
-    was = asking("Paper Crane", [:thai], [:comics, :audio], advance: 5_000)
-    id = office.record(office.joon, was)
+    id = office.record(office.joon, asking("Paper Crane", [:thai], [:comics, :audio]))
     office.sell("Lantern", [:thai], [:audio])
     narrow(office.joon, id)
 
-    respelled = Interest { ..was, buyer: "PAPER  crane" }
-    _ = office.joon.send(Server.negotiations.update(id, Edit.of(was, respelled)))
+    edit_interest(office.joon, id, it => Interest { ..it, buyer: "PAPER  crane" })
     expect not look_up(office.joon, id).needs_call_back
 
-    another = Interest { ..was, buyer: "Encre" }
-    _ = office.joon.send(Server.negotiations.update(id, Edit.of(respelled, another)))
+    edit_interest(office.joon, id, it => Interest { ..it, buyer: "Encre" })
     expect look_up(office.joon, id).needs_call_back
     expect move_to(office.joon, id, :ready) fails e
       and e.message.ends_with("call Encre back first.")

@@ -4,7 +4,8 @@ import server/scenarios { kill, start }
 import ./main { play }
 import ./negotiations { Interest }
 import ./office {
-  add_novel, asking, events, look_up, move_to, open_office, sign, signing, standing,
+  add_novel, asking, edit_interest, events, look_up, move_to, open_office, revert, send_back, sign,
+  signing,
 }
 import ./people { invited }
 
@@ -80,11 +81,9 @@ test "an agent can't sign, send back or revert, even their own" {
     office = open_office()
     id = office.ready(office.mina, asking("Lantern", [:thai], [:audio]))
     expect sign(office.mina, id) fails e and e.kind is :forbidden
-    expect office.mina.send(Server.deals.send_back(standing(office.mina, id), "No")) fails e
-      and e.kind is :forbidden
+    expect send_back(office.mina, id) fails e and e.kind is :forbidden
     sign(office.director, id)
-    expect office.mina.send(Server.deals.revert(standing(office.mina, id), "No")) fails e
-      and e.kind is :forbidden
+    expect revert(office.mina, id) fails e and e.kind is :forbidden
   })
 }
 
@@ -94,7 +93,7 @@ test "nothing is signed before it's ready, after it's sent back, or twice" {
     id = office.record(office.mina, asking("Lantern", [:thai], [:audio]))
     expect sign(office.director, id) fails e and e.message.contains("hasn't marked")
     move_to(office.mina, id, :ready)
-    office.director.send(Server.deals.send_back(standing(office.director, id), "Too low."))
+    send_back(office.director, id)
     expect sign(office.director, id) fails e and e.message.contains("hasn't marked")
     move_to(office.mina, id, :ready)
     sign(office.director, id)
@@ -106,15 +105,10 @@ test "nothing is signed before it's ready, after it's sent back, or twice" {
 test "a director doesn't sign a price, or pass over a rival, that they haven't seen" {
   play(() => {
     office = open_office()
-    was = asking("Lantern", [:thai], [:audio])
-    id = office.ready(office.mina, was)
+    id = office.ready(office.mina, asking("Lantern", [:thai], [:audio]))
     stale = Server.deals.sign(signing(office.director, id))
     if each(true, false) {
-      _ = office.mina.send(Server.negotiations.update(id, Edit.of(was, Interest {
-        ..was,
-        advance: 1,
-      })))
-
+      edit_interest(office.mina, id, it => Interest { ..it, advance: 1 })
       move_to(office.mina, id, :ready)
     } else {
       _ = office.record(office.joon, asking("Encre", [:thai], [:audio], advance: 90_000))
@@ -132,7 +126,7 @@ test "a reverted deal's rights can be sold again, and it can't be signed again" 
       buyer => office.ready(office.mina, asking(buyer, [:thai], [:audio]))
     )
     sign(office.director, ids[0])
-    office.director.send(Server.deals.revert(standing(office.director, ids[0]), "Wrong novel."))
+    revert(office.director, ids[0])
     expect events(office.mina, ids[1])[0] == "Rights director put audio in Thai back on the table"
     expect sign(office.director, ids[0]) fails e and e.kind is :invalid
     expect move_to(office.mina, ids[0], :ready) fails e and e.kind is :forbidden

@@ -1,9 +1,10 @@
-import calls { Edit }
 import test_tabs { css }
 import server/scenarios { becomes_true, wait }
 import ./main { play }
 import ./negotiations { Interest }
-import ./office { asking, events, hand_over, lantern_book, look_up, move_to, open_office, own_grid }
+import ./office {
+  asking, edit_interest, events, hand_over, lantern_book, look_up, move_to, open_office, own_grid,
+}
 import ./people { invited }
 
 with scenarios, test_tabs
@@ -85,15 +86,10 @@ test "of two directors who sign for the same right, the slower is told that it's
 test "a price that changes behind the question isn't signed" {
   play(() => {
     office = open_office()
-    was = asking("Lantern", [:thai], [:audio])
-    id = office.ready(office.mina, was)
+    id = office.ready(office.mina, asking("Lantern", [:thai], [:audio]))
     tab = office.director.open_tab("/negotiations/{id}")
     tab.click("Sign the deal")
-    _ = office.mina.send(Server.negotiations.update(id, Edit.of(was, Interest {
-      ..was,
-      advance: 1,
-    })))
-
+    edit_interest(office.mina, id, it => Interest { ..it, advance: 1 })
     move_to(office.mina, id, :ready)
     wait(each(0s, 5s))
     if tab.is_visible("Sign") { tab.click("Sign") }
@@ -118,8 +114,7 @@ test "no decision is saved if the negotiation has moved on since it was shown" {
   play(() => {
     office = open_office()
     (sora, sora_id) = invited("Sora")
-    was = asking("Lantern", [:thai], [:audio])
-    id = office.ready(office.mina, was)
+    id = office.ready(office.mina, asking("Lantern", [:thai], [:audio]))
     tab = invited("Dana", :director).0.open_tab("/negotiations/{id}")
     (button, accept) =
       each(("Sign the deal", "Sign"), ("Send back", "Send it back"), ("Hand over", "Hand it over"))
@@ -135,7 +130,7 @@ test "no decision is saved if the negotiation has moved on since it was shown" {
     }
 
     hand_over(office.director, id, sora_id)
-    _ = sora.send(Server.negotiations.update(id, Edit.of(was, Interest { ..was, advance: 20_000 })))
+    edit_interest(sora, id, it => Interest { ..it, advance: 20_000 })
     move_to(sora, id, :ready)
     history = events(sora, id)
     wait(20s)

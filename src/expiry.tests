@@ -76,20 +76,19 @@ test "open pages catch up with midnight" {
 test "expiry frees a deal's titles" {
   play(() => {
     var (office, _) = lantern_book()
-    was = office.director.send(Server.novels.board(office.novel_id)).novel
-    retitling = Edit.of(was, Novel { ..was, title: "Winter Court" })
-    _ = office.director.send(Server.novels.update(office.novel_id, retitling))
+    office.retitle("Winter Court")
     office.skip_to("2027-08-31 23:59")
-    expect add_novel(office.director, was.title) fails e and e.message.contains("Winter Court")
+    expect add_novel(office.director, "The Ninth Tower") fails e
+      and e.message.contains("Winter Court")
     set_clock("2027-09-01 00:00")
-    _ = add_novel(office.director, was.title)
+    _ = add_novel(office.director, "The Ninth Tower")
   })
 }
 
 test "an entry that took a deal's titles isn't sold while a clock that's set back has it in force" {
   play(() => {
     var (office, _) = lantern_book()
-    office.edit_novel(Novel { title: "Winter Court", author: "Han Seo-yun" })
+    office.retitle("Winter Court")
     office.skip_to("2027-09-01 00:05")
     office.novel_id = add_novel(office.director, "The Ninth Tower")
     id = office.ready(office.mina, asking("Encre", [:thai], [:audio]))

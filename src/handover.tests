@@ -14,7 +14,7 @@ import ./main { play }
 import ./negotiation { Entry, Terms }
 import ./negotiations { Interest }
 import ./novels { Novel }
-import ./office { asking, events, hand_over, look_up, move_to, open_office, sign }
+import ./office { asking, edit_interest, events, hand_over, look_up, move_to, open_office, sign }
 import ./people { give_name, id_of, invited }
 import ./roles { Role }
 import ./summarize
@@ -122,11 +122,10 @@ test "a handover that arrives late doesn't undo another director's" with test_ta
 test "a director can't cut a negotiation's price and sign it as its agent's deal" {
   play(() => {
     (office, (dana, dana_id)) = (open_office(), invited("Dana", :director))
-    was = asking("Crane", [:thai], [:audio], advance: 12_000)
-    id = office.ready(office.mina, was)
+    id = office.ready(office.mina, asking("Crane", [:thai], [:audio], advance: 12_000))
     hand_over(dana, id, dana_id)
     stage_when_taken = look_up(dana, id).stage
-    _ = dana.send(Server.negotiations.update(id, Edit.of(was, Interest { ..was, advance: 1 })))
+    edit_interest(dana, id, it => Interest { ..it, advance: 1 })
     move_to(dana, id, :ready)
     hand_over(dana, id, id_of(dana, "Mina"))
 

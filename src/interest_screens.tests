@@ -1,16 +1,10 @@
 import test_tabs { BrowserTab, css }
 import server/scenarios { wait }
-import ../share/summaries { Summary }
 import ./account { sign_in_by_form }
 import ./main { play }
-import ./novels
-import ./office { Office, asking, look_up, open_office, sign }
+import ./office { asking, look_up, open_office, sign }
 
 with scenarios, test_tabs
-
-fn negotiations_in(office: Office) -> List<Summary> {
-  office.director.send(Server.novels.board(office.novel_id)).negotiations
-}
 
 fn outlook(tab: BrowserTab) -> List<Text> { tab.texts(css(".outlook > div")) }
 
@@ -32,7 +26,7 @@ test "an agent picks languages and formats, and is told what's sold and who else
     tab.type("Advance (USD)", "12000")
     tab.type("Royalty (%)", "7.5")
     tab.click("Record interest")
-    saved = copy negotiations_in(office)[2]
+    saved = copy office.board().negotiations[2]
     expect tab.address() == "/negotiations/{saved.id}" and saved.needs_call_back
     expect saved.requested.map(right => right.label())
       == ["English comics", "English audio", "Thai comics", "Thai audio", "French translation"]
@@ -71,7 +65,8 @@ test "interest is recorded once, whatever the network does" {
     tab.set_network(each(:lost_request(1), :lost_reply(1), :repeat(5s)))
     tab.click("Record interest")
     wait(45s)
-    expect negotiations_in(office).map(it => it.describe_rights()) == ["audio in every language"]
+    expect office.board().negotiations.map(it => it.describe_rights())
+      == ["audio in every language"]
     expect tab.address().starts_with("/negotiations/")
   })
 }

@@ -1,8 +1,7 @@
 import test_tabs { css }
 import server/scenarios { wait }
-import ./deals
 import ./main { play }
-import ./office { asking, lantern_book, open_office, sign, standing }
+import ./office { asking, lantern_book, open_office, revert, sign }
 import ./season { full_office }
 
 with scenarios, test_tabs
@@ -12,7 +11,7 @@ test "the totals count the deals in force, and follow the search" {
     office = full_office()
     mistake = office.ready(office.mina, asking("Mistake", [:arabic], [:audio]))
     sign(office.director, mistake)
-    office.director.send(Server.deals.revert(standing(office.director, mistake), "Wrong novel."))
+    revert(office.director, mistake)
 
     tab = office.director.open_tab("/deals")
     expect tab.texts(css(".stats > div")) == ["Deals 4", "Rights sold 12", "Advances $221,500"]

@@ -11,14 +11,14 @@ import ../share/stages
 import ../share/summaries { Summary }
 import ./account { signed_in }
 import ./call_backs
-import ./deals
 import ./desk
 import ./history
 import ./main { play }
 import ./negotiations { Interest }
 import ./novels
 import ./office {
-  add_novel, end_on, hand_over, move_to, open_office, renew, set_clock, sign, standing,
+  add_novel, end_on, hand_over, move_to, open_office, renew, revert, send_back, set_clock, sign,
+  standing,
 }
 import ./people { id_of }
 
@@ -442,8 +442,8 @@ fn Game.perform(edit self, person: Person, at: Int, step: Step) {
     :reopen => move_to(client, id, :inquiry)
     :add_note => client.send(Server.history.add_note(id, "Noted"))
     :sign_it => sign(client, id)
-    :send_back => client.send(Server.deals.send_back(standing(client, id), "Too low"))
-    :revert => client.send(Server.deals.revert(standing(client, id), "Ended"))
+    :send_back => send_back(client, id)
+    :revert => revert(client, id)
     :move_end(shift) => end_on(client, id, "{date_of(@book.shifted(shift))}")
     :hand_to(agent) => {
       agent_id = id_of(@clients[Int(Person.director)], agent.login)

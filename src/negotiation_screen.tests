@@ -1,11 +1,8 @@
 import test_tabs { BrowserTab, css }
 import server/scenarios { wait }
-import ./deals
 import ./main { play }
 import ./negotiations { Interest }
-import ./office {
-  asking, lantern_book, move_to, narrow, open_office, own_grid, revert, sign, standing,
-}
+import ./office { asking, lantern_book, move_to, narrow, open_office, own_grid, revert, sign }
 
 with scenarios, test_tabs
 
@@ -90,7 +87,7 @@ test "a second call-back tells only what's news, both lost and back again" {
     sign(office.director, mistake)
     office.sell("Siam Toons", [:thai], [:comics])
     narrow(office.joon, id)
-    office.director.send(Server.deals.revert(standing(office.director, mistake), "Unpaid."))
+    revert(office.director, mistake)
     office.sell("Inkwell", [:english], [:comics])
 
     tab = office.joon.open_tab("/negotiations/{id}")
@@ -134,7 +131,7 @@ test "a narrowed deal shows what it bought and its terms, even once it's reverte
       "Starts Mar 2, 2027", "Ends No end",
     ]
 
-    office.director.send(Server.deals.revert(standing(office.director, id), "Unpaid."))
+    revert(office.director, id)
     office.sell("Siam Toons", [:thai], [:comics])
     tab.reload()
     expect tab.texts(css(".own-rights hgroup")) == ["What the deal had comics in Thai"]

@@ -1,6 +1,6 @@
 import server/scenarios { anonymous, kill, start }
 import ./main { play }
-import ./office { asking, events, look_up, open_office }
+import ./office { asking, edit_interest, events, look_up, open_office }
 
 with scenarios
 
@@ -92,10 +92,8 @@ test "another kind of space doesn't make another buyer" {
     expect office.record(office.joon, asking(respelled, [:thai], [:audio])) fails e
       and e.message.starts_with("Mina is already talking to Lantern Audio")
 
-    was = asking("Encre", [:thai], [:audio])
-    renaming = Edit.of(was, Interest { ..was, buyer: respelled })
-    id = office.record(office.joon, was)
-    expect office.joon.send(Server.negotiations.update(id, renaming)) fails e
+    id = office.record(office.joon, asking("Encre", [:thai], [:audio]))
+    expect edit_interest(office.joon, id, it => Interest { ..it, buyer: respelled }) fails e
       and e.message.starts_with("Mina is already talking to Lantern Audio")
 
     _ = office.record(office.joon, asking(respelled, [:french], [:audio]))

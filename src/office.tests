@@ -72,8 +72,7 @@ pub fn july_book() -> (Office, Buyers) {
 
 // On July 1, Mina sends a renewal of both of Lantern's rights for signing, at $4,000 for 12 months.
 pub fn ready_renewal() -> (Office, Buyers, Text) {
-  var (office, buyers) = lantern_book()
-  office.skip_to("2027-07-01 10:00")
+  (office, buyers) = july_book()
   id = renew(office.mina, buyers.lantern)
   edit_interest(office.mina, id, it => Interest { ..it, advance: 4_000, months: 12 })
   move_to(office.mina, id, :ready)
@@ -158,6 +157,10 @@ pub fn sign(client: TestClient, id: Str) { client.send(Server.deals.sign(signing
 // Has Mina bring a buyer, and the director sign.
 pub fn Office.sell(self, buyer: Str, languages: [Language], formats: [Format]) {
   sign(@director, @ready(@mina, asking(buyer, languages, formats)))
+}
+
+pub fn send_back(client: TestClient, id: Str) {
+  client.send(Server.deals.send_back(standing(client, id), "Too low."))
 }
 
 pub fn revert(client: TestClient, id: Str) {

@@ -12,11 +12,10 @@ import ./last_days
 import ./main { play }
 import ./negotiations { Interest }
 import ./office {
-  Office, add_novel, asking, date, ending, hand_over, move_to, open_office, sign, standing,
+  Office, add_novel, asking, date, ending, hand_over, move_to, open_office, renew, sign, standing,
 }
 import ./people { invited }
 import ./progress
-import ./renewals
 
 with scenarios
 
@@ -50,7 +49,7 @@ test "an agent can't tell what advance a colleague agreed in a call-back, or wha
       () => office.mina.post_call(Server.call_backs.narrow(seen, none, "")),
     )
 
-    _ = office.joon.send(Server.renewals.open(deal))
+    _ = renew(office.joon, deal)
   })
 }
 
@@ -128,8 +127,8 @@ test "a renewal tells a colleague nothing of its deal's money or contact" {
 
     move_to(office.mina, id, :ready)
     sign(office.director, id)
-    expect office.joon.send(Server.renewals.open(id)) fails e and e.kind is :forbidden
-    renewal = office.mina.send(Server.renewals.open(id))
+    expect renew(office.joon, id) fails e and e.kind is :forbidden
+    renewal = renew(office.mina, id)
     expect office.joon.send(Server.history.add_note(renewal, "Who?")) fails e
       and e.kind is :forbidden
   })

@@ -1,7 +1,7 @@
 import server/scenarios { wait }
 import ./main { play }
 import ./negotiations { Interest }
-import ./office { asking, events, look_up, move_to, open_office, standing }
+import ./office { asking, edit_interest, events, look_up, move_to, open_office, standing }
 
 with scenarios
 
@@ -42,11 +42,7 @@ test "it isn't ready without an advance, or from a screen that's out of date" {
     expect move_to(office.mina, id, :ready) fails e and e.message.contains("agreed advance")
 
     stale = standing(office.mina, id)
-    _ = office.mina.send(Server.negotiations.update(id, Edit.of(unpriced, Interest {
-      ..unpriced,
-      advance: 0,
-    })))
-
+    edit_interest(office.mina, id, it => Interest { ..it, advance: 0 })
     expect office.mina.send(Server.progress.move(stale, :ready)) fails e
       and e.code == "changed_elsewhere"
     move_to(office.mina, id, :ready)
@@ -56,18 +52,10 @@ test "it isn't ready without an advance, or from a screen that's out of date" {
 test "a new price takes it off the desk, and a new contact doesn't" {
   play(() => {
     office = open_office()
-    first = asking("Lantern", [:thai], [:audio])
-    id = office.record(office.mina, first)
-    move_to(office.mina, id, :ready)
-
-    second = Interest { ..first, contact: "Ploy" }
-    _ = office.mina.send(Server.negotiations.update(id, Edit.of(first, second)))
+    id = office.ready(office.mina, asking("Lantern", [:thai], [:audio]))
+    edit_interest(office.mina, id, it => Interest { ..it, contact: "Ploy" })
     expect look_up(office.mina, id).stage is :ready
-    _ = office.mina.send(Server.negotiations.update(id, Edit.of(second, Interest {
-      ..second,
-      royalty: 1,
-    })))
-
+    edit_interest(office.mina, id, it => Interest { ..it, royalty: 1 })
     expect look_up(office.mina, id).stage is :negotiating
   })
 }

@@ -4,7 +4,8 @@ import server/scenarios { becomes_true, wait }
 import ./main { play }
 import ./negotiations { Interest }
 import ./office {
-  Office, edit_interest, grid_row, lantern_book, move_to, ready_renewal, renew, set_clock, sign,
+  Office, edit_interest, grid_row, july_book, lantern_book, move_to, ready_renewal, renew,
+  set_clock, sign,
 }
 
 with scenarios, test_tabs
@@ -15,8 +16,7 @@ fn totals(office: Office) -> List<Text> {
 
 test "an agent renews one of two rights, and the grid and the ledger follow" {
   play(() => {
-    var (office, buyers) = lantern_book()
-    office.skip_to("2027-07-01 10:00")
+    var (office, buyers) = july_book()
     deal_page = "/negotiations/{buyers.lantern}"
     expect not office.joon.open_tab(deal_page).is_visible("Renew")
     expect office.director.open_tab(deal_page).is_visible("Renew")

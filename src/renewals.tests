@@ -6,11 +6,10 @@ import ../share/market { Market }
 import ./deals
 import ./main { play }
 import ./negotiations { Interest }
-import ./novels { Novel }
 import ./office {
-  Office, add_novel, asking, edit_interest, english_comics, events, japanese_audio, lantern_book,
-  look_up, market_of, move_to, narrow, ready_renewal, renew, revert, set_clock, sign, signing,
-  standing, thai_audio,
+  Office, add_novel, asking, edit_interest, english_comics, events, japanese_audio, july_book,
+  lantern_book, look_up, market_of, move_to, narrow, ready_renewal, renew, revert, set_clock, sign,
+  signing, standing, thai_audio,
 }
 
 with scenarios
@@ -22,8 +21,7 @@ fn days_of(office: Office, id: Str) -> Text {
 
 test "a renewal has its deal's buyer, contact and rights, and belongs to whoever opened it" {
   play(() => {
-    var (office, buyers) = lantern_book()
-    office.skip_to("2027-07-01 10:00")
+    (office, buyers) = july_book()
     expect renew(office.joon, buyers.lantern) fails e and e.kind is :forbidden
     (opener, name) = each((copy office.mina, "Mina"), (copy office.director, "Rights director"))
     id = renew(opener, buyers.lantern)
@@ -132,12 +130,9 @@ test "a deal can't be reverted until its upcoming renewal is, and can then be re
 test "an upcoming renewal reserves the titles that it's signed under" {
   play(() => {
     (office, _, id) = ready_renewal()
-    was = office.director.send(Server.novels.board(office.novel_id)).novel
-    (winter, spring) =
-      (Novel { ..was, title: "Winter Court" }, Novel { ..was, title: "Spring Court" })
-    _ = office.director.send(Server.novels.update(office.novel_id, Edit.of(was, winter)))
+    office.retitle("Winter Court")
     sign(office.director, id)
-    _ = office.director.send(Server.novels.update(office.novel_id, Edit.of(winter, spring)))
+    office.retitle("Spring Court")
     expect add_novel(office.director, "Winter Court") fails e and e.message.contains("Spring Court")
     revert(office.director, id)
     _ = add_novel(office.director, "Winter Court")

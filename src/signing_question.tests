@@ -61,7 +61,7 @@ test "a note that's still being saved doesn't hide a new title" {
     tab.set_network(each(:late_reply(5s), :offline))
     tab.click("Add note")
     tab.click("Sign the deal")
-    office.edit_novel(Novel { ..ninth_tower, title: "Winter Court" })
+    office.retitle("Winter Court")
     wait(6s)
     tab.set_network(:ok)
     wait(20s)
@@ -143,7 +143,7 @@ test "a deal is signed under just the titles and author that its question named"
     }
 
     expect look_up(office.mina, id).stage is :signed
-    novel = office.mina.send(Server.novels.board(office.novel_id)).novel
+    novel = office.board().novel
     korean = if novel.korean_title.is_empty() { "" } else { " ({novel.korean_title})" }
     expect question.contains("rights to {novel.title}{korean} by {novel.author}: ")
   })
