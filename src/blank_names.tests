@@ -1,5 +1,5 @@
 // Every call that saves a title, an author, a buyer or a person's name.
-import calls { Edit }
+import calls
 import test_tabs { css }
 import server/scenarios
 import ./main { play }

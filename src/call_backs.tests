@@ -1,4 +1,4 @@
-import calls { Edit }
+import calls
 import server/scenarios
 import ./main { play }
 import ./negotiations { Interest }

@@ -1,4 +1,4 @@
-import calls { Edit }
+import calls
 import tasks
 import server/scenarios { kill, start }
 import ./main { play }

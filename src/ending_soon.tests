@@ -1,6 +1,6 @@
 // The warning that a deal is about to expire.
 import test_tabs { css }
-import server/scenarios { TestClient, wait }
+import server/scenarios { wait }
 import ./main { play }
 import ./negotiations { Interest }
 import ./office {

@@ -1,26 +1,18 @@
 // What happens as a deal's last day comes and goes.
-import calls { Edit, Seen }
-import test_tabs { BrowserTab, css }
-import time { Date }
-import server/backend
-import server/private_rows { Private }
-import server/saved_state
-import server/scenarios { becomes_true, kill, start, wait }
+import calls { Seen }
+import test_tabs { css }
+import server/scenarios { kill, start, wait }
 import ../share/market { Market }
 import ../share/seoul
 import ../share/spans { Span }
 import ./deals
 import ./main { play }
-import ./negotiation { Negotiation, Signature, Terms }
-import ./novels { Novel }
 import ./office {
-  Buyers, add_novel, asking, english_comics, events, japanese_audio, lantern_book, look_up,
+  Buyers, add_novel, asking, date, english_comics, events, japanese_audio, lantern_book, look_up,
   market_of, move_to, open_office, own_grid, revert, set_clock, sign, thai_audio,
 }
+import ./old_book { OldBook }
 import ./renewals
-import ./roles { Role }
-import ./state { State }
-import ./summarize
 
 with scenarios, test_tabs
 
@@ -111,28 +103,16 @@ test "a deal with no end never expires, and can still be reverted" {
   })
 }
 
-// No mutation can save a deal with no days now, so it's written by hand.
 test "a deal from before there were terms has no end, and can be reverted but not renewed" {
-  later = Moment.epoch() + 876_000h
-  var db = State {}, tx = saved_state.fake_tx("dana", later, Role.director.rank())
-  db.novels.put("tower", Novel { title: "The Ninth Tower", author: "Baek Do-ha" })
-  db.terms.put("old", Private("old", Terms { advance: 1 }))
-  db.negotiations.put("old", Negotiation {
-    novel_id: "tower",
-    agent_id: "dana",
-    buyer: "Lantern",
-    requested: [thai_audio],
-    stage: :signed,
-    signature: Signature { director_id: "dana", at: Moment.epoch() + 15h },
-  })
+  var book = OldBook(now: Moment.epoch() + 876_000h)
+  book.add("old", :signed, signed_at: Moment.epoch() + 15h)
 
-  (dana, today) = (backend.fake_user("dana"), seoul.date(later))
-  shown = summarize.one(db, dana, today, "old")
-  expect shown.days == Span { first: Date { year: 1970, month: 1, day: 2 }, last: none }
+  (shown, today) = (book.look_up("old"), seoul.date(book.tx.now))
+  expect shown.days == Span { first: date("1970-01-02"), last: none }
   expect shown.status == :in_force and not shown.is_ending_soon
-  expect db.sold("tower", today) == [thai_audio]
-  expect renewals.open(dana, edit db, edit tx, "old") fails calls.CallError(e)
+  expect book.db.sold("tower", today) == [thai_audio]
+  expect renewals.open(book.dana, edit book.db, edit book.tx, "old") fails calls.CallError(e)
     and e.message.contains("has no end")
-  deals.revert(dana, edit db, edit tx, Seen.of(shown.standing()), "It has ended.")
-  expect db.sold("tower", today).is_empty()
+  deals.revert(book.dana, edit book.db, edit book.tx, Seen.of(shown.standing()), "Signed in error.")
+  expect book.db.sold("tower", today).is_empty()
 }

@@ -1,24 +1,17 @@
-import calls { Edit }
+import calls
 import test_tabs { css }
-import server/backend
 import server/private_rows { Private }
-import server/saved_state
 import server/scenarios { wait }
-import ../share/rights
 import ../share/stages { Stage }
 import ../share/inputs
 import ./account
-import ./deals
 import ./desk
 import ./main { play }
-import ./negotiation { Entry, Terms }
+import ./negotiation { Entry }
 import ./negotiations { Interest }
-import ./novels { Novel }
 import ./office { asking, edit_interest, events, hand_over, look_up, move_to, open_office, sign }
+import ./old_book { OldBook }
 import ./people { give_name, id_of, invited }
-import ./roles { Role }
-import ./summarize
-import ../share/seoul
 
 with scenarios
 
@@ -178,20 +171,10 @@ test "a handover is refused once if it became ready after the dialog was read" w
   })
 }
 
-// No mutation can save these rows now, so they're written by hand.
 test "one that an earlier release left ready through a handover isn't signed as its new agent's" {
   sender = each("mina", "dana")
-  var db = State {}, tx = saved_state.fake_tx("dana", Moment.epoch(), Role.director.rank())
-  db.novels.put("tower", Novel { title: "The Ninth Tower", author: "Baek Do-ha" })
-  db.negotiations.put("crane", Negotiation {
-    novel_id: "tower",
-    agent_id: "dana",
-    buyer: "Crane",
-    requested: rights.block([:thai], [:audio]),
-    stage: :ready,
-  })
-
-  db.terms.put("crane", Private("crane", Terms { advance: 1 }))
+  var book = OldBook()
+  book.add("old", :ready)
   lines = [
     ("dana", "sent it for signing"),
     (sender, "sent it for signing"),
@@ -199,15 +182,12 @@ test "one that an earlier release left ready through a handover isn't signed as 
   ]
   for count, (author_id, event) in lines {
     line = Entry { at: Moment.epoch(), author_id, event, note: "" }
-    db.history.put(("crane", "{count}"), Private("crane", line))
+    book.db.history.put(("old", "{count}"), Private("old", line))
   }
 
-  dana = backend.fake_user("dana")
-  seen = Seen.of(summarize.one(db, dana, seoul.date(tx.now), "crane").signing([]))
   if sender == "dana" {
-    deals.sign(dana, edit db, edit tx, seen)
+    book.sign("old")
   } else {
-    expect deals.sign(dana, edit db, edit tx, seen) fails calls.CallError(e)
-      and e.message.contains("an earlier agent")
+    expect book.sign("old") fails calls.CallError(e) and e.message.contains("an earlier agent")
   }
 }

@@ -1,6 +1,6 @@
 import test_tabs { BrowserTab, css }
 import time
-import server/scenarios { move_clock, wait }
+import server/scenarios { wait }
 import ./main { play }
 import ./office { Office, asking, look_up, moment, open_office, set_clock, sign }
 

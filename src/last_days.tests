@@ -1,26 +1,21 @@
 // Changing a deal's last day, from the book in which Lantern has a deal.
-import calls { Edit }
+import calls
 import tasks
-import server/backend
-import server/private_rows { Private }
-import server/saved_state
-import server/scenarios { TestClient, kill, start }
+import server/scenarios { kill, start }
 import ../share/market
-import ../share/seoul
 import ../share/stages
 import ./deals
 import ./main { play }
-import ./negotiation { Signature, Terms }
 import ./negotiations { Interest }
-import ./novels { Novel }
+import ./novels
 import ./office {
   Office, add_novel, asking, date, edit_interest, end_on, ending, ending_soon, english_comics,
-  events, japanese_audio, july_book, lantern_book, look_up, market_of, move_to, narrow,
+  events, japanese_audio, july_book, lantern_book, look_up, market_of, moment, move_to, narrow,
   ready_renewal, renew, revert, set_clock, sign, signing, thai_audio,
 }
+import ./old_book { OldBook }
 import ./people { invited }
 import ./renewals
-import ./roles { Role }
 import ./summarize
 
 with scenarios
@@ -348,40 +343,21 @@ test "of a change that races another change, a rival's signing or a renewal's, j
   })
 }
 
-// No mutation can save a deal with no days now, so it's written by hand.
 test "a deal from before there were terms is given a last day, and keeps its first" {
-  signed_at = time.parse("2027-03-01T00:30:00+09:00") else panic("it's a time")
-  june = time.parse("2027-06-02T10:00:00+09:00") else panic("it's a time")
-  var db = State {}, tx = saved_state.fake_tx("dana", june, Role.director.rank())
-  db.novels.put("tower", Novel { title: "The Ninth Tower", author: "Baek Do-ha" })
-  db.terms.put("old", Private("old", Terms { advance: 1 }))
-  db.negotiations.put("old", Negotiation {
-    novel_id: "tower",
-    agent_id: "dana",
-    buyer: "Lantern",
-    requested: [thai_audio],
-    stage: :signed,
-    signature: Signature { director_id: "dana", at: signed_at },
-  })
+  var book = OldBook(now: moment("2027-06-02 10:00"))
+  book.add("old", :signed, signed_at: moment("2027-03-01 00:30"))
+  expect not book.look_up("old").is_last_day_changed
 
-  (before, dana) = (copy db, backend.fake_user("dana"))
-  expect not summarize.one(db, dana, seoul.date(june), "old").is_last_day_changed
-  change(
-    edit db,
-    edit tx,
-    Seen.of(Ending { id: "old", last: none }),
-    date("2027-08-31"),
-    "Contract",
-  )
-  saved_state.run_rules(before, db, edit tx)
-  expect tx.broken_rule is none
+  (before, seen) = (copy book.db, Seen.of(Ending { id: "old", last: none }))
+  change(edit book.db, edit book.tx, seen, date("2027-08-31"), "Contract")
+  expect book.keeps_rules(before)
 
-  shown = summarize.one(db, dana, seoul.date(june), "old")
+  shown = book.look_up("old")
   expect shown.days == Span { first: date("2027-03-01"), last: date("2027-08-31") }
   expect shown.is_last_day_changed and shown.is_ending_soon
-  expect history.of(dana, db, "old").entries.map(it => it.event)
+  expect history.of(book.dana, book.db, "old").entries.map(it => it.event)
     == ["changed the last day from No end to 2027-08-31"]
-  expect db.sold("tower", date("2027-08-31")) == [thai_audio]
-  expect summarize.one(db, dana, date("2027-09-01"), "old").status == :expired
-  _ = renewals.open(dana, edit db, edit tx, "old")
+  expect book.db.sold("tower", date("2027-08-31")) == [thai_audio]
+  expect summarize.one(book.db, book.dana, date("2027-09-01"), "old").status == :expired
+  _ = renewals.open(book.dana, edit book.db, edit book.tx, "old")
 }

@@ -1,4 +1,4 @@
-import test_tabs { BrowserTab, css }
+import test_tabs { css }
 import server/scenarios { becomes_true }
 import ./main { play }
 import ./office { Office, asking, grid_row, lantern_book, move_to, open_office }

@@ -1,5 +1,5 @@
 import test_tabs { css }
-import server/scenarios { TestClient }
+import server/scenarios
 import ./account { agent, first_director }
 import ./main { play }
 import ./office { add_novel }

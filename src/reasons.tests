@@ -1,14 +1,11 @@
 // Every step that needs a reason or a note.
 import test_tabs { css }
-import server/backend
-import server/saved_state
 import server/scenarios
 import ./history
 import ./main { play }
 import ./negotiations
 import ./office { asking, events, lantern_book }
-import ./roles { Role }
-import ./state { Novel, State }
+import ./old_book { OldBook }
 
 with scenarios, test_tabs
 
@@ -41,17 +38,14 @@ test "a reason of fillers or braille blanks is refused as a space is, and a shor
   })
 }
 
-// No mutation can save one now, so it's written by hand.
 test "a line that was saved with an invisible reason stays, and its history can go on" {
-  var db = State {}, tx = saved_state.fake_tx("dana", Moment.epoch(), Role.director.rank())
-  dana = backend.fake_user("dana")
-  db.novels.put("tower", Novel { title: "The Ninth Tower", author: "Han Seo-yun" })
-  id = negotiations.record(dana, edit db, edit tx, "tower", asking("Lantern", [:thai], [:audio]))
-  history.record(edit db, edit tx, id, "sent it back", note: "\u{3164}")
+  var book = OldBook()
+  interest = asking("Lantern", [:thai], [:audio])
+  id = negotiations.record(book.dana, edit book.db, edit book.tx, "tower", interest)
+  history.record(edit book.db, edit book.tx, id, "sent it back", note: "\u{3164}")
 
-  before = copy db
-  history.add_note(dana, edit db, edit tx, id, "지연")
-  saved_state.run_rules(before, db, edit tx)
-  expect tx.broken_rule is none
-  expect history.of(dana, db, id).entries.map(it => it.note) == ["지연", "\u{3164}", ""]
+  before = copy book.db
+  history.add_note(book.dana, edit book.db, edit book.tx, id, "지연")
+  expect book.keeps_rules(before)
+  expect history.of(book.dana, book.db, id).entries.map(it => it.note) == ["지연", "\u{3164}", ""]
 }

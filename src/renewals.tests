@@ -1,7 +1,7 @@
 // Renewing a deal, from the book in which Lantern has a deal.
-import calls { Edit }
+import calls
 import tasks
-import server/scenarios { TestClient }
+import server/scenarios
 import ../share/market { Market }
 import ./deals
 import ./main { play }

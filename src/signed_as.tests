@@ -1,21 +1,14 @@
 // What a deal says was sold, and what the catalog accepts, once its novel has been retitled.
-import calls { Edit, Seen }
+import calls { Seen }
 import test_tabs { BrowserTab, css }
-import server/backend
-import server/saved_state
 import server/scenarios { becomes_true, kill, start }
 import ../share/rights { Language }
-import ../share/seoul
-import ./deals
 import ./main { play }
-import ./negotiation { Negotiation, Signature }
 import ./negotiations
 import ./novels { Listing, Novel }
-import ./office { Office, add_novel, asking, open_office, revert, sign, thai_audio }
+import ./office { Office, add_novel, asking, open_office, revert, sign }
+import ./old_book { OldBook }
 import ./progress
-import ./roles { Role }
-import ./state { State }
-import ./summarize
 
 with scenarios, test_tabs
 
@@ -95,43 +88,26 @@ test "brackets don't get round a deal's former title, or make another buyer" {
   })
 }
 
-// A start can't see this pair, since only one of the two titles is in the catalog. No mutation can
-// save it now, so it's written by hand.
+// A start can't see this pair, since only one of the two titles is in the catalog.
 test "an entry that an earlier release listed under a deal's title in brackets can't be sold" {
-  var db = State {}, tx = saved_state.fake_tx("dana", Moment.epoch(), Role.director.rank())
-  (dana, today) = (backend.fake_user("dana"), seoul.date(Moment.epoch()))
-  db.novels.put("first", winter_court)
-  db.novels.put("again", Novel {
+  is_in_force = each(true, false)
+  var book = OldBook()
+  book.add("deal", if is_in_force { :signed } else { :reverted }, signed_at: Moment.epoch())
+  book.db.former_namings.put("deal", glass_tower.naming())
+  book.db.novels.put("tower", winter_court)
+  book.db.novels.put("again", Novel {
     ..glass_tower,
     title: "Tower of Glass",
     korean_title: "《유리탑》",
   })
 
-  is_in_force = each(true, false)
-  db.former_namings.put("deal", glass_tower.naming())
-  db.negotiations.put("deal", Negotiation {
-    novel_id: "first",
-    agent_id: "dana",
-    buyer: "Lantern",
-    requested: [thai_audio],
-    stage: if is_in_force { :signed } else { :reverted },
-    signature: Signature { director_id: "dana", at: Moment.epoch() },
-  })
-
-  id = negotiations.record(dana, edit db, edit tx, "again", asking("Encre", [:thai], [:audio]))
-  progress.move(
-    dana,
-    edit db,
-    edit tx,
-    Seen.of(summarize.one(db, dana, today, id).standing()),
-    :ready,
-  )
-  seen = Seen.of(summarize.one(db, dana, today, id).signing([]))
+  interest = asking("Encre", [:thai], [:audio])
+  id = negotiations.record(book.dana, edit book.db, edit book.tx, "again", interest)
+  progress.move(book.dana, edit book.db, edit book.tx, Seen.of(book.look_up(id).standing()), :ready)
   if is_in_force {
-    expect deals.sign(dana, edit db, edit tx, seen) fails calls.CallError(e)
-      and e.message.contains("Winter Court")
+    expect book.sign(id) fails calls.CallError(e) and e.message.contains("Winter Court")
   } else {
-    deals.sign(dana, edit db, edit tx, seen)
+    book.sign(id)
   }
 }
 

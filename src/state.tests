@@ -54,7 +54,29 @@ fn verdict(user_id: Str, make_edit: fn(edit State)) -> Text {
   verdict_after(_ => {}, user_id, make_edit)
 }
 
-// These three add to the history as well, so that it's another rule that decides.
+// The same, for a book that `prepare` has added to.
+fn verdict_after(prepare: fn(edit State), user_id: Str, make_edit: fn(edit State)) -> Text {
+  role = if user_id == "dana" { Role.director } else { Role.agent }
+  var before = sample_state()
+  prepare(edit before)
+  var after = copy before, tx = saved_state.fake_tx(user_id, Moment.epoch(), role.rank())
+  make_edit(edit after)
+  saved_state.run_rules(before, after, edit tx)
+  tx.broken_rule?.text() else allowed
+}
+
+// These add to the history as well, so that it's another rule that decides.
+fn add(edit current: State, id: Str, added: Negotiation) {
+  current.negotiations.put(id, added)
+  current.terms.put(id, Private(id, agreed))
+  current.history.put((id, "1"), entry(id, added.agent_id, "opened it"))
+}
+
+fn save(edit current: State, user_id: Str, id: Str, change: fn(Negotiation) -> Negotiation) {
+  current.negotiations.put(id, change(current.negotiations.get(id) else panic("it's a sample")))
+  current.history.put((id, "2"), entry(id, user_id, "changed it"))
+}
+
 fn adding(user_id: Str, negotiation: Negotiation, terms: Terms = agreed) -> Text {
   verdict(user_id, current => {
     current.negotiations.put("new", negotiation)
@@ -70,9 +92,8 @@ fn changing(
   terms: Terms? = none,
 ) -> Text {
   verdict(user_id, current => {
-    current.negotiations.put(id, change(current.negotiations.get(id) else panic("it's a sample")))
+    save(edit current, user_id, id, change)
     if terms is some(changed) { current.terms.put(id, Private(id, changed)) }
-    current.history.put((id, "2"), entry(id, user_id, "changed it"))
   })
 }
 
@@ -106,14 +127,11 @@ test "no new name looks blank" {
 
 test "a blank name that's already saved doesn't hold up its negotiation" {
   saved = Negotiation { ..talking("mina", all_english), buyer: "\u{3164}" }
-  var before = sample_state()
-  before.negotiations.put("open", saved)
-  var after = copy before, tx = saved_state.fake_tx("mina", Moment.epoch(), Role.agent.rank())
-  after.negotiations.put("open", Negotiation { ..saved, stage: :closed })
-  after.history.put(("open", "2"), entry("open", "mina", "closed it"))
-
-  saved_state.run_rules(before, after, edit tx)
-  expect tx.broken_rule is none
+  expect verdict_after(
+    current => current.negotiations.put("open", saved),
+    "mina",
+    current => save(edit current, "mina", "open", it => Negotiation { ..it, stage: :closed }),
+  ) == allowed
 }
 
 test "only a director changes the catalog, and no novel leaves it" {
@@ -159,16 +177,13 @@ test "a call-back counts only for its own buyer and rights" {
   asked = rights.block([:english], [each(:audio, :comics)])
   told = Negotiation { ..talking("mina", asked), ruled_out: english_audio }
   ruled_out: List<Right> = if is_kept { english_audio } else { [] }
-  var before = sample_state()
-  before.negotiations.put("untold", told)
-  var after = copy before, tx = saved_state.fake_tx("mina", Moment.epoch(), Role.agent.rank())
-  after.negotiations.put("untold", Negotiation { ..told, buyer, requested: all_english, ruled_out })
-  after.history.put(("untold", "2"), entry("untold", "mina", "changed it"))
-
-  saved_state.run_rules(before, after, edit tx)
+  edited = Negotiation { ..told, buyer, requested: all_english, ruled_out }
   is_fair = is_kept == (buyer != "Another" and asked == english_audio)
-  expect tx.broken_rule?.text()
-    == if is_fair { none } else { some("a call-back counts only for its own buyer and rights") }
+  expect verdict_after(
+    current => current.negotiations.put("untold", told),
+    "mina",
+    current => save(edit current, "mina", "untold", _ => copy edited),
+  ) == allowed_if(is_fair, "a call-back counts only for its own buyer and rights")
 }
 
 const as_agreed = "what's ready to sign is what the buyer agreed to"
@@ -221,35 +236,15 @@ test "a director's own negotiation is signed as it was marked ready" {
   (stage, buyer) = (each(Stage.ready, Stage.negotiating), each("A buyer", "Another"))
   terms = each(copy agreed, Terms { advance: 1 })
   own = Negotiation { ..ready("dana", rights.block([:polish], [:audio])), stage }
-  var before = sample_state()
-  before.negotiations.put("own", own)
-  before.terms.put("own", Private("own", agreed))
-  var after = copy before, tx = saved_state.fake_tx("dana", Moment.epoch(), Role.director.rank())
-  after.negotiations.put("own", signed(Negotiation { ..own, buyer }, "dana"))
-  after.terms.put("own", Private("own", terms))
-  after.history.put(("own", "2"), entry("own", "dana", "signed the deal"))
+  outcome = verdict_after(current => add(edit current, "own", own), "dana", current => {
+    save(edit current, "dana", "own", it => signed(Negotiation { ..it, buyer }, "dana"))
+    current.terms.put("own", Private("own", terms))
+  })
 
-  saved_state.run_rules(before, after, edit tx)
-  expect (tx.broken_rule is none) == (stage is :ready and buyer == "A buyer" and terms == agreed)
+  expect (outcome == allowed) == (stage is :ready and buyer == "A buyer" and terms == agreed)
 }
 
 fn day(from_today: Int) -> Date { today.plus_days(from_today) else panic("it's in 1970") }
-
-// Returns the first rule that refuses an edit to a book that `prepare` has added to.
-fn verdict_after(prepare: fn(edit State), user_id: Str, make_edit: fn(edit State)) -> Text {
-  role = if user_id == "dana" { Role.director } else { Role.agent }
-  var before = sample_state()
-  prepare(edit before)
-  var after = copy before, tx = saved_state.fake_tx(user_id, Moment.epoch(), role.rank())
-  make_edit(edit after)
-  saved_state.run_rules(before, after, edit tx)
-  tx.broken_rule?.text() else allowed
-}
-
-fn save(edit current: State, user_id: Str, id: Str, change: fn(Negotiation) -> Negotiation) {
-  current.negotiations.put(id, change(current.negotiations.get(id) else panic("it's a sample")))
-  current.history.put((id, "2"), entry(id, user_id, "changed it"))
-}
 
 const for_term = "a deal runs from its start for the agreed term"
 
@@ -276,19 +271,11 @@ test "whoever sends it for signing is its agent when it's signed" {
 }
 
 test "no right is sold twice, even by two signings that would each do alone" {
-  var before = sample_state()
-  before.negotiations.put("rival", ready("joon", rights.block([each(:thai, :french)], [:comics])))
-  before.terms.put("rival", Private("rival", agreed))
-  var after = copy before, tx = saved_state.fake_tx("dana", Moment.epoch(), Role.director.rank())
-  for id in ["thai", "rival"] {
-    _ = after.negotiations.update(id, it => { it = signed(it, "dana") })
-    after.history.put((id, "2"), entry(id, "dana", "signed the deal"))
-  }
-
-  saved_state.run_rules(before, after, edit tx)
-  is_french_sold = after.sold("tower", today).has(Right { language: :french, format: :comics })
-  expect tx.broken_rule?.text()
-    == if is_french_sold { none } else { some("no right is sold twice") }
+  language = each(rights.Language.thai, :french)
+  rival = ready("joon", rights.block([language], [:comics]))
+  expect verdict_after(current => add(edit current, "rival", rival), "dana", current => {
+    for id in ["thai", "rival"] { save(edit current, "dana", id, it => signed(it, "dana")) }
+  }) == allowed_if(language is :french, "no right is sold twice")
 }
 
 test "a director can only revert a deal or change its last day" {
@@ -441,12 +428,6 @@ test "a negotiation has a novel and terms" {
 
 fn renewal(stage: Stage = :inquiry, agent_id: Str = "mina") -> Negotiation {
   Negotiation { ..talking(agent_id, english_audio), stage, renews: "deal" }
-}
-
-fn add(edit current: State, id: Str, added: Negotiation) {
-  current.negotiations.put(id, added)
-  current.terms.put(id, Private(id, agreed))
-  current.history.put((id, "1"), entry(id, added.agent_id, "opened it"))
 }
 
 // Gives the sample's deal a last day, and a renewal.
