@@ -2,7 +2,7 @@ import test_tabs { BrowserTab, css }
 import server/scenarios { becomes_true, wait }
 import ../share/rights
 import ./main { play }
-import ./office { asking, look_up, open_office, own_grid }
+import ./office { asking, lantern_book, look_up, newest_line, open_office, own_grid, revert }
 
 with scenarios, test_tabs
 
@@ -93,5 +93,49 @@ test "the script is true whoever bought the right, even the buyer themselves" {
     tab = office.mina.open_tab(if each(true, false) { "/" } else { "/negotiations/{id}" })
     expect tab.texts(css(".script > div"))
       == ["Already sold comics and audio in Thai", "Propose translation in Thai"]
+  })
+}
+
+test "a buyer who is due a call-back is closed by either button, and only by their agent" {
+  play(() => {
+    (office, buyers) = lantern_book()
+    revert(office.director, buyers.lantern)
+    page = "/negotiations/{buyers.crane}"
+    colleague = office.mina.open_tab(page)
+    expect colleague.is_visible("Joon has to call them back")
+    expect not colleague.is_visible("They walked away")
+
+    (button, warning) = each(
+      ("They walked away", "Crane comes off the grid and off your call-backs."),
+      ("Close negotiation", "Crane comes off the grid. You can reopen it later."),
+    )
+
+    tab = office.joon.open_tab(page)
+    tab.click(button)
+    expect tab.texts(css("dialog h2, dialog hgroup p")) == ["Close this negotiation?", warning]
+    tab.type("Reason (optional)", "No budget")
+    tab.click("Close it")
+    crane = look_up(office.joon, buyers.crane)
+    expect crane.stage is :closed and not crane.needs_call_back and tab.count(css("dialog")) == 0
+    expect newest_line(tab) == ["Joon closed it", "No budget"]
+  })
+}
+
+test "an agent takes one back from the signing desk, and its new buyer is due a call-back" {
+  play(() => {
+    (office, buyers) = lantern_book()
+    tab = office.joon.open_tab("/negotiations/{buyers.crane}")
+    tab.click("Take back")
+    expect step(tab) == ["Negotiating"]
+    expect newest_line(tab) == ["Joon took it off the signing desk"]
+    expect office.director.open_tab("/").is_visible("No deal is waiting for you.")
+
+    tab.click("Edit")
+    tab.type("Buyer", "Encre")
+    tab.type("Contact", "Aiko")
+    tab.click("Save")
+    expect newest_line(tab)
+      == ["Joon changed the buyer from Crane to Encre and changed the contact"]
+    expect tab.texts(css("h1, hgroup .badge")) == ["Encre", "Call back"]
   })
 }

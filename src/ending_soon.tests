@@ -68,3 +68,32 @@ test "only a signed renewal of all its rights takes a deal off the list" {
     expect ending_soon(office.mina) == [buyers.lantern]
   })
 }
+
+test "a short renewal takes its deal's place on the list, until it's reverted" {
+  play(() => {
+    (office, _, id) = ready_renewal()
+    edit_interest(office.mina, id, it => Interest { ..it, months: 1 })
+    move_to(office.mina, id, :ready)
+    sign(office.director, id)
+    expect not office.mina.open_tab("/").is_visible(css("#ending-soon"))
+    set_clock("2027-07-01 23:59")
+    desk = office.mina.open_tab("/")
+    expect not desk.is_visible(css("#ending-soon"))
+
+    wait(65s)
+    deal = "Lantern · The Ninth Tower audio in Japanese and Thai"
+    expect desk.texts(css("#ending-soon li")) == ["{deal} Ends Sep 30, 2027 Upcoming"]
+    expect desk.count(css("nav .badge")) == 0
+
+    tab = office.director.open_tab("/negotiations/{id}")
+    tab.click("Revert the deal")
+    expect tab.texts(css("dialog hgroup p")) == [
+      "This cancels the renewal, and can't be undone. The deal that it renews still runs to its last day.",
+    ]
+
+    tab.type("Reason", "Signed in error.")
+    tab.click("Revert it")
+    wait(3s)
+    expect desk.texts(css("#ending-soon li")) == ["{deal} Ends Aug 31, 2027 Signed"]
+  })
+}

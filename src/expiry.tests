@@ -9,7 +9,7 @@ import ./deals
 import ./main { play }
 import ./office {
   Buyers, add_novel, asking, date, english_comics, events, japanese_audio, lantern_book, look_up,
-  market_of, move_to, open_office, own_grid, revert, set_clock, sign, thai_audio,
+  market_of, move_to, newest_line, open_office, own_grid, revert, set_clock, sign, thai_audio,
 }
 import ./old_book { OldBook }
 import ./renewals
@@ -62,6 +62,27 @@ test "open pages catch up with midnight" {
     expect novel.texts(css(".tally > span")) == ["0 sold", "0 contested", "48 free", "(2 wanted)"]
     expect novel.texts(css("aside h3, aside .buyer"))
       == ["In talks", "Crane", "Ended", "Siam", "Lantern"]
+  })
+}
+
+test "a rival who is ready isn't signed until they've heard that a right is back" {
+  play(() => {
+    var (office, buyers) = lantern_book()
+    office.skip_to("2027-09-01 10:00")
+    expect sign(office.director, buyers.crane) fails e
+      and e.message
+        == "What's on the table has changed, so this wasn't signed. Crane needs a call-back first."
+
+    tab = office.joon.open_tab("/negotiations/{buyers.crane}")
+    tab.click("They'll carry on")
+    tab.type("Advance for these rights (USD)", "7000")
+    tab.type("What they said", "Glad to")
+    tab.click("Save proposal")
+    expect tab.texts(css("hgroup .badge")) == ["Negotiating"]
+    expect newest_line(tab) == [
+      "Joon called back and proposed comics in English; audio in Thai ($7,000 advance)",
+      "Glad to",
+    ]
   })
 }
 

@@ -9,7 +9,9 @@ import ./desk
 import ./main { play }
 import ./negotiation { Entry }
 import ./negotiations { Interest }
-import ./office { asking, edit_interest, events, hand_over, look_up, move_to, open_office, sign }
+import ./office {
+  asking, edit_interest, events, hand_over, lantern_book, look_up, move_to, open_office, sign,
+}
 import ./old_book { OldBook }
 import ./people { give_name, id_of, invited }
 
@@ -50,6 +52,31 @@ test "an agent can't take one, a leaver can't be given one, and a deal stays put
     sign(office.director, id)
     expect hand_over(office.director, id, sora_id) fails e
       and e.message.starts_with("A signed deal")
+  })
+}
+
+test "it can't go to someone who hasn't accepted their invitation, or to its own agent"
+    with test_tabs {
+  play(() => {
+    (office, buyers) = lantern_book()
+    (director, lines) = (office.director, events(office.joon, buyers.crane))
+    director.send(Server.people.invite("Sora", "sora@example.com", :agent))
+    tab = director.open_tab("/negotiations/{buyers.crane}")
+    tab.click("Hand over")
+    expect tab.texts(css("dialog option")).sorted() == [
+      "Choose someone",
+      "Joon (joon@example.com)",
+      "Mina (mina@example.com)",
+      "Rights director (admin@example.com)",
+    ]
+
+    expect hand_over(director, buyers.crane, id_of(director, "Sora")) fails e
+      and e.message == "Choose someone who can sign in."
+    tab.type("New agent", "Joon (joon@example.com)")
+    tab.click("Hand it over")
+    expect tab.is_visible("It's theirs already.")
+    expect look_up(office.joon, buyers.crane).stage is :ready
+    expect events(office.joon, buyers.crane) == lines
   })
 }
 

@@ -1,6 +1,7 @@
 import test_tabs { css }
 import server/scenarios { becomes_true }
 import ./main { play }
+import ./novels { Novel }
 import ./office { Office, asking, grid_row, lantern_book, move_to, open_office }
 
 with scenarios, test_tabs
@@ -57,6 +58,22 @@ test "a cell lists who has it, and who wants it" {
       == ["Sold to", "Lantern", "Also asked for it", "Paper Crane"]
     tab.click("French audio: free")
     expect tab.is_visible("This right is free, and no buyer is asking for it.")
+  })
+}
+
+test "a novel is found by its genre and not its pitch, and a wanted cell lists its one buyer" {
+  play(() => {
+    (office, _) = lantern_book()
+    office.edit_novel(Novel { ..office.board().novel, genre: "Fantasy", pitch: "A long climb" })
+    tab = office.mina.open_tab("/novels")
+    tab.type("Search novels", "climb")
+    expect tab.is_visible("No title, author or genre matches that search.")
+    tab.type("Search novels", "fantasy")
+    expect tab.texts(css(".shelf h2")) == ["The Ninth Tower"]
+
+    tab.click("The Ninth Tower")
+    tab.click("English comics: free, wanted by Crane")
+    expect tab.texts(css("aside h3, aside .buyer")) == ["Wanted by", "Crane"]
   })
 }
 

@@ -214,3 +214,8 @@ pub fn own_grid(tab: BrowserTab) -> List<Text> { tab.texts(css(".own-rights tbod
 pub fn grid_row(tab: BrowserTab, language: Str) -> List<Text> {
   tab.texts(css(".market tbody tr", showing: language))
 }
+
+// The newest line of the history on a negotiation's page, and then its note if it has one.
+pub fn newest_line(tab: BrowserTab) -> List<Text> {
+  tab.texts(css(".timeline > li:first-child p, .timeline > li:first-child blockquote"))
+}

@@ -5,7 +5,7 @@ import ../share/rights { Language, Right }
 import ../share/stages { Stage }
 import ./main { play }
 import ./negotiations { Interest }
-import ./office { add_novel, asking, move_to, open_office, sign }
+import ./office { add_novel, asking, lantern_book, move_to, open_office, sign }
 
 with scenarios, test_tabs
 
@@ -45,6 +45,19 @@ test "a search for one language finds a deal for every language, and the totals 
 
     for tab in [copy ledger, copy book] { expect search(tab, "Polish comics").is_empty() }
     expect ledger.texts(css(".stats dd")) == ["0", "0", "$0"]
+  })
+}
+
+test "a request for every language is found by what's left of it, and by all of it once it's closed" {
+  play(() => {
+    (office, _) = lantern_book()
+    id = office.record(office.mina, asking("Audible", Language.all, [:audio]))
+    searches = ["Polish audio", "Japanese audio", "every language"]
+    tab = office.mina.open_tab("/negotiations")
+    expect searches.map(words => search(tab, words).has("Audible")) == [true, false, false]
+    move_to(office.mina, id, :closed)
+    tab.reload()
+    expect searches.all(words => search(tab, words).has("Audible"))
   })
 }
 

@@ -85,6 +85,30 @@ test "a new genre doesn't stop a signing" {
   })
 }
 
+test "a new pitch doesn't stop a signing, but a title's capital does, and older deals keep theirs" {
+  play(() => {
+    (office, buyers) = lantern_book()
+    tab = office.director.open_tab("/negotiations/{buyers.crane}")
+    tab.click("Sign the deal")
+    is_retitled = each(false, true)
+    if is_retitled {
+      office.retitle("The ninth Tower")
+      tab.click("Sign")
+      expect look_up(office.joon, buyers.crane).stage is :ready
+      wait(3s)
+      tab.click("Sign the deal")
+    } else {
+      office.edit_novel(Novel { ..ninth_tower, pitch: "A long climb" })
+    }
+
+    tab.click("Sign")
+    expect look_up(office.joon, buyers.crane).stage is :signed
+    expect not tab.screen().contains("Signed as")
+    tab.visit("/negotiations/{buyers.lantern}")
+    expect tab.is_visible("Signed as The Ninth Tower by Han Seo-yun") == is_retitled
+  })
+}
+
 test "the question says that a rival will be due a call-back only if they will" {
   play(() => {
     (office, buyers) = lantern_book()
