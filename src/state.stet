@@ -1,13 +1,15 @@
 // What the server saves. Rows are held in memory, and each change is synced to a log on disk before
 // the reply is sent. rules.stet has what every change must keep to.
 part rules
+part rules/deals, rules/directors, rules/history, rules/renewals
+part rules/requests, rules/rows, rules/signing, rules/titles
 
 import json { Json }
 import sha256
 import time { Date }
 import server/members
 import server/private_rows { Private }
-import server/saved_state
+import server/saved_state { Checks, Tx }
 import server/store
 import ../share/inputs { Dollars, Line, Months, Name, Note, Percent }
 import ../share/naming { Naming }
@@ -211,6 +213,10 @@ fn State.is_renewal_of(self, id: Str, deal_id: Str) -> Bool {
   @negotiations.get(id) is some(other)
     and other.renews == deal_id
     and other.stage is not :closed | :reverted
+}
+
+pub fn State.was_signed(self, id: Str) -> Bool {
+  @negotiations.get(id) is some(negotiation) and negotiation.stage.was_signed()
 }
 
 // Returns none for a negotiation that hasn't been signed.
