@@ -65,11 +65,8 @@ export mutation sign(user: User, edit db: State, edit tx: Tx, seen: Seen<Signing
 
   claim if succeeds {
     (old db).negotiations.row(seen.value.deal.id) is some(was)
-      and (old db).is_free_to_list(
-        was.novel_id,
-        (old db).novels.row(was.novel_id),
-        seoul.date(tx.now),
-      )
+      and (old db).novels.row(was.novel_id) is some(novel)
+      and not (old db).is_sold_elsewhere(novel.naming(), was.novel_id, seoul.date(tx.now))
   }
 
   claim if succeeds {
@@ -81,7 +78,7 @@ export mutation sign(user: User, edit db: State, edit tx: Tx, seen: Seen<Signing
   saved = access.negotiation_to_decide(db, tx, id)
   check_can_sign(saved, db.sold_for(saved, today))
   check_sender(db, user, id, saved.agent_id)
-  check_titles_are_its_own(db, saved.novel_id, today)
+  refuse_if_sold_elsewhere(db, saved.novel_id, today)
 
   // Its edits were checked too, but not any made while a clock that was wrong had its deal expired.
   renewals.check_follows_deal(db, id, saved, today)
@@ -169,14 +166,13 @@ fn check_sender(db: State, user: User, id: Str, agent_id: Str) {
 
 // An earlier release, or a clock that was wrong, may have let in an entry under another's deal's
 // titles.
-fn check_titles_are_its_own(db: State, novel_id: Str, today: Date) {
+fn refuse_if_sold_elsewhere(db: State, novel_id: Str, today: Date) {
   claim succeeds
-    == (db.novels.row(novel_id) is some(novel) and db.is_free_to_list(novel_id, novel, today))
+    == (db.novels.row(novel_id) is some(novel)
+      and not db.is_sold_elsewhere(novel.naming(), novel_id, today))
 
-  (by_title, by_korean_title) = state.identities(access.novel(db, novel_id).naming())
-  other_id = db.other_novel_sold_as(by_title, novel_id, today)
-    else db.other_novel_sold_as(by_korean_title, novel_id, today)
-    else return
+  naming = access.novel(db, novel_id).naming()
+  other_id = db.other_novel_sold_as(naming, novel_id, today) else return
   listed_as = access.novel(db, other_id).title
   fail calls.invalid(
     "Another entry, {listed_as}, has a deal signed under this one's author and title, so this wasn't signed."

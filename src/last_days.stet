@@ -76,7 +76,9 @@ export mutation change(
         db.negotiations.row(id),
         seoul.date(tx.now),
       ) {
-        db.is_listed_once(id)
+        db.negotiations.row(id) is some(deal)
+          and db.signed_as(id) is some(naming)
+          and not db.is_listed_elsewhere(naming, deal.novel_id)
       }
     }
   }
@@ -112,7 +114,7 @@ export mutation change(
   deal = Negotiation { ..saved, span: Span { ..was, last }, signed_span: saved.signed_days() }
   check_days_are_free(db, id, deal)
   is_put_back = deal.is_binding(today) and not saved.is_binding(today)
-  if is_put_back { check_titles_are_free(db, id, saved.novel_id) }
+  if is_put_back { refuse_if_listed_elsewhere(db, id, saved.novel_id) }
 
   from = was.last.map(day => "{day}") else "No end"
   save(edit db, edit tx, id, deal, "changed the last day from {from} to {last}", reason)
@@ -202,7 +204,8 @@ fn were_signed_as_one_novel(db: State, id: Str, other_id: Str) -> Bool {
   state.shares_identity(own, theirs)
 }
 
-fn check_titles_are_free(db: State, id: Str, novel_id: Str) {
+// Another entry may have taken the titles that it was signed under while it was expired.
+fn refuse_if_listed_elsewhere(db: State, id: Str, novel_id: Str) {
   naming = db.signed_as(id) else panic("it's a deal, and no novel leaves the catalog")
   other = db.other_novel_listed_as(naming, novel_id) else return
   fail calls.invalid(

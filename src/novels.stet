@@ -10,7 +10,7 @@ import ../share/seoul
 import ../share/summaries { Summary }
 import ./access
 import ./blank_names
-import ./state { Identity, State }
+import ./state { State }
 import ./summarize
 
 pub type Novel = state.Novel
@@ -98,18 +98,15 @@ fn save(edit db: State, id: Str, novel: Novel, today: Date) {
   }
 
   // The rules ask the same of the rows that are saved.
-  claim if succeeds {
-    every deal_id: Text {
-      not db.holds_against(deal_id, state.identities(novel.naming()).0, id, today)
-        and not db.holds_against(deal_id, state.identities(novel.naming()).1, id, today)
-    }
-  }
+  claim if succeeds { not db.is_sold_elsewhere(novel.naming(), id, today) }
 
   blank_names.refuse(novel.title, "title")
   blank_names.refuse(novel.author, "author")
-  (by_title, by_korean_title) = state.identities(novel.naming())
-  check_is_free(db, id, by_title, "title", today)
-  check_is_free(db, id, by_korean_title, "korean_title", today)
+
+  // The title is tried alone first, so that a refusal names the field that's at fault.
+  title_alone = Naming { ..novel.naming(), korean_title: "" }
+  refuse_if_listed_or_sold_elsewhere(db, id, title_alone, "title", today)
+  refuse_if_listed_or_sold_elsewhere(db, id, novel.naming(), "korean_title", today)
   if db.novels.get(id) is some(was) and was.naming() != novel.naming() {
     keep_for_deals(edit db, id, was.naming())
   }
@@ -118,19 +115,14 @@ fn save(edit db: State, id: Str, novel: Novel, today: Date) {
 }
 
 // A novel that was listed twice would have two grids, and each of its rights could be sold on both.
-fn check_is_free(db: State, id: Str, identity: Identity, field: Str, today: Date) {
-  claim succeeds
-    == (db.other_novel_sold_as(identity, id, today) is none and every other_id: Text {
-      if db.novels.row(other_id) is some(other) and state.has_identity(other.naming(), identity) {
-        other_id == id
-      }
-    })
+fn refuse_if_listed_or_sold_elsewhere(db: State, id: Str, naming: Naming, field: Str, today: Date) {
+  claim fails == (db.is_listed_elsewhere(naming, id) or db.is_sold_elsewhere(naming, id, today))
 
-  if db.novels.find(it => it.identity, identity) is some((other_id, other)) and other_id != id {
+  if db.other_novel_listed_as(naming, id) is some(other) {
     fail calls.invalid("That author's novel is already listed, as {other.title}.", field: field)
   }
 
-  if db.other_novel_sold_as(identity, id, today) is some(other_id) {
+  if db.other_novel_sold_as(naming, id, today) is some(other_id) {
     listed_as = access.novel(db, other_id).title
     fail calls.invalid(
       "That author's novel is now listed as {listed_as}, and has a deal signed under this title.",

@@ -2,7 +2,7 @@ import test_tabs { css }
 import server/scenarios
 import ./account { agent, first_director }
 import ./main { play }
-import ./office { add_novel }
+import ./office { add_novel, lantern_book }
 
 with scenarios
 
@@ -67,6 +67,17 @@ test "a novel can't be listed again under another translation of its title, or u
     expect director.send(Server.novels.add(Novel { ..tower, title: "Tower Nine" })) fails e
       and e.field == "korean_title"
     expect add_novel(director, "아홉 번째 탑", author: "Baek Do-ha") fails e and e.field == "title"
+  })
+}
+
+test "a refusal names the title before the Korean title, even if only a deal still has that" {
+  play(() => {
+    (office, _) = lantern_book()
+    office.retitle("Winter Court", korean_title: "겨울 궁정")
+    both = Novel { title: "The Ninth Tower", korean_title: "겨울 궁정", author: "Han Seo-yun" }
+    expect office.director.send(Server.novels.add(both)) fails e
+      and e.field == "title"
+      and e.message.ends_with("has a deal signed under this title.")
   })
 }
 

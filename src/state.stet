@@ -1,6 +1,7 @@
 // What the server saves. Rows are held in memory, and each change is synced to a log on disk before
-// the reply is sent. rules.stet has what every change must keep to.
-part rules
+// the reply is sent. rules.stet has what every change must keep to, and titles.stet finds the
+// entries that share a title.
+part titles, rules
 part rules/deals, rules/directors, rules/history, rules/renewals
 part rules/requests, rules/rows, rules/signing, rules/titles
 
@@ -37,56 +38,6 @@ pub Novel is Json
 
 pub fn Novel.naming(self) -> Naming {
   Naming { title: @title, korean_title: @korean_title, author: @author }
-}
-
-pub type Identity = [u8; 32]
-
-// A novel is known by its author and either of its titles, since a Korean one can be translated in
-// many ways. If it has no Korean title, its second identity is the same as its first.
-pub fn identities(naming: Naming) -> (Identity, Identity) {
-  (title, korean_title) = (spelling.key(naming.title), spelling.key(naming.korean_title))
-  by_title = identity(title, naming.author)
-  (by_title, if korean_title.is_empty() { by_title } else { identity(korean_title, naming.author) })
-}
-
-pub spec fn has_identity(naming: Naming, known_as: Identity) -> Bool {
-  identities(naming).0 == known_as or identities(naming).1 == known_as
-}
-
-pub spec fn is_same_novel(naming: Naming, other: Naming) -> Bool {
-  has_identity(naming, identities(other).0) or has_identity(naming, identities(other).1)
-}
-
-pub fn shares_identity(naming: Naming, other: Naming) -> Bool {
-  claim result == is_same_novel(naming, other)
-
-  (own, theirs) = (identities(naming), identities(other))
-  own.0 == theirs.0 or own.0 == theirs.1 or own.1 == theirs.0 or own.1 == theirs.1
-}
-
-// This is hashed because a long title in Hangul would be too large for an index.
-fn identity(title_key: Str, author: Str) -> Identity {
-  sha256.sha256("{title_key}\n{spelling.key(author)}")
-}
-
-pub data NovelIndexes { identity: store.Index<Identity> }
-
-pub NovelIndexes is store.Indexes<Text, Novel> {
-  fn add_keys(edit self, _id: Text, novel: Novel) {
-    (by_title, by_korean_title) = identities(novel.naming())
-    @identity.add_unique(by_title)
-    if by_korean_title != by_title { @identity.add_unique(by_korean_title) }
-  }
-}
-
-pub data FormerNamingIndexes { identity: store.Index<Identity> }
-
-pub FormerNamingIndexes is store.Indexes<Text, Naming> {
-  fn add_keys(edit self, _id: Text, naming: Naming) {
-    (by_title, by_korean_title) = identities(naming)
-    @identity.add(by_title)
-    if by_korean_title != by_title { @identity.add(by_korean_title) }
-  }
 }
 
 // Both are by novel, and `signed` has just its deals that haven't been reverted.
@@ -217,67 +168,6 @@ fn State.is_renewal_of(self, id: Str, deal_id: Str) -> Bool {
 
 pub fn State.was_signed(self, id: Str) -> Bool {
   @negotiations.get(id) is some(negotiation) and negotiation.stage.was_signed()
-}
-
-// Returns none for a negotiation that hasn't been signed.
-pub fn State.signed_as(self, id: Str) -> Naming? {
-  deal = try @negotiations.get(id)
-  if not deal.stage.was_signed() { return none }
-  @former_namings.get(id) else (try @novels.get(deal.novel_id)).naming()
-}
-
-// Finds a novel, other than this one, that has this author and either of these titles now.
-pub fn State.other_novel_listed_as(self, naming: Naming, novel_id: Str) -> Novel? {
-  claim (result is none) == every id: Text {
-    if @novels.row(id) is some(other) and is_same_novel(other.naming(), naming) { id == novel_id }
-  }
-
-  (by_title, by_korean_title) = identities(naming)
-  @other_novel_known_as(by_title, novel_id)
-    else try @other_novel_known_as(by_korean_title, novel_id)
-}
-
-fn State.other_novel_known_as(self, known_as: Identity, novel_id: Str) -> Novel? {
-  claim (result is none) == every id: Text {
-    if @novels.row(id) is some(other) and has_identity(other.naming(), known_as) { id == novel_id }
-  }
-
-  (id, novel) = try @novels.find(it => it.identity, known_as)
-  if id == novel_id { none } else { novel }
-}
-
-// Finds a novel, other than this one, that was retitled after a binding deal was signed under this
-// identity.
-pub fn State.other_novel_sold_as(self, known_as: Identity, novel_id: Str, today: Date) -> Text? {
-  claim (result is none) == every id: Text { not @holds_against(id, known_as, novel_id, today) }
-
-  ids = @former_namings.all_with_key(it => it.identity, known_as).keys()
-  for done, id in ids {
-    invariant every i in 0..done { not @holds_against(ids[i], known_as, novel_id, today) }
-
-    if @negotiations.get(id) is some(deal)
-        and deal.is_binding(today)
-        and deal.novel_id != novel_id {
-      return deal.novel_id
-    }
-  }
-
-  none
-}
-
-// Whether the deal `id` is one that `other_novel_sold_as` looks for.
-pub spec fn State.holds_against(
-  self,
-  id: Str,
-  known_as: Identity,
-  novel_id: Str,
-  today: Date,
-) -> Bool {
-  @negotiations.row(id) is some(deal)
-    and deal.is_binding(today)
-    and deal.novel_id != novel_id
-    and @former_namings.row(id) is some(naming)
-    and has_identity(naming, known_as)
 }
 
 pub const database = saved_state.Database<State>.new()
