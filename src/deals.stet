@@ -214,7 +214,7 @@ export mutation revert(
     fail calls.invalid("This deal has expired, so it can't be reverted.")
   }
 
-  if db.is_renewed(id, saved.novel_id) {
+  if db.has_signed_renewal(id, saved.novel_id) {
     fail calls.invalid("This deal has an upcoming renewal, so revert that first.")
   }
 

@@ -9,8 +9,8 @@ import ../share/spans { Span }
 import ../share/summaries { Ending }
 import ./access
 import ./history
+import ./lapsed_renewals
 import ./negotiation { Negotiation }
-import ./renewals
 import ./roles
 import ./state { State }
 
@@ -53,9 +53,9 @@ export mutation change(
       and state.differs_only_in_last_day(before, after)
       and after.signed_days() == before.signed_days()
       and state.ends_in_range(after.span)
-      and not db.has_signed_renewal(seen.value.id)
+      and not db.has_signed_renewal(seen.value.id, after.novel_id)
       and if state.is_put_back(before, after, seoul.date(tx.now)) {
-        db.has_no_strays(seen.value.id, seoul.date(tx.now))
+        db.has_no_wrong_link(seen.value.id, after.novel_id, seoul.date(tx.now))
       }
   }
 
@@ -88,7 +88,7 @@ export mutation change(
     every id: Text {
       id == seen.value.id
         or identical(db.negotiations.row(id), (old db).negotiations.row(id))
-        or (renewals.is_released(old db, db, id, seen.value.id)
+        or (lapsed_renewals.was_unlinked(old db, db, id, seen.value.id)
           and (old db).negotiations.row(seen.value.id)?.status(seoul.date(tx.now)) == :expired
           and db.negotiations.row(seen.value.id)?.is_binding(seoul.date(tx.now)) == true)
     }
@@ -105,7 +105,7 @@ export mutation change(
   if was.last == last { return }
 
   check_is_in_range(was.first, last)
-  if db.is_renewed(id, saved.novel_id) {
+  if db.has_signed_renewal(id, saved.novel_id) {
     fail calls.invalid(
       "This deal has a signed renewal, which starts the day after it, so its last day can't be changed."
     )
@@ -118,19 +118,19 @@ export mutation change(
 
   from = was.last.map(day => "{day}") else "No end"
   save(edit db, edit tx, id, deal, "changed the last day from {from} to {last}", reason)
-  prove not db.is_renewed(id, saved.novel_id)
+  prove not db.has_signed_renewal(id, saved.novel_id)
   if is_put_back {
-    renewals.release_strays(edit db, edit tx, id, saved.novel_id, today)
+    lapsed_renewals.unlink_those_that_cannot_follow(edit db, edit tx, id, saved.novel_id, today)
 
     // That only unlinks negotiations that aren't signed.
     prove identical(db.negotiations.row(id), some(deal))
     prove every other_id: Text {
       other_id == id
         or identical(db.negotiations.row(other_id), (old db).negotiations.row(other_id))
-        or renewals.is_released(old db, db, other_id, id)
+        or lapsed_renewals.was_unlinked(old db, db, other_id, id)
     }
 
-    prove not db.is_renewed(id, saved.novel_id)
+    prove not db.has_signed_renewal(id, saved.novel_id)
   }
 }
 

@@ -235,7 +235,7 @@ test "a lapsed renewal follows its deal again once that's back in force" {
   })
 }
 
-test "a lapsed renewal that was given another buyer or other rights stays an ordinary negotiation" {
+test "a lapsed renewal that was given another buyer or other rights is unlinked" {
   play(() => {
     var (office, buyers, id) = ready_renewal()
     office.skip_to("2027-09-03 10:00")
@@ -246,9 +246,11 @@ test "a lapsed renewal that was given another buyer or other rights stays an ord
     move_to(office.mina, id, stage)
 
     end_on(office.director, buyers.lantern, "2027-09-30")
-    stray = look_up(office.mina, id)
-    expect stray.renews is none and stray.stage == stage and not stray.on_table.has(thai_audio)
-    expect stray.needs_call_back == (stage is :ready)
+    unlinked = look_up(office.mina, id)
+    expect unlinked.renews is none
+      and unlinked.stage == stage
+      and not unlinked.on_table.has(thai_audio)
+    expect unlinked.needs_call_back == (stage is :ready)
     expect events(office.mina, id)[0].ends_with("and left this an ordinary negotiation")
     expect sign(office.director, id) fails e and e.kind is :invalid
     if stage is :closed { _ = renew(office.mina, buyers.lantern) }

@@ -165,7 +165,7 @@ fn Book.is_ending_soon(self, at: Int) -> Bool {
     and @signed_renewal(at)?.proposed() != deal.proposed()
 }
 
-// Expires the deals whose time is up, and makes ordinary the renewals that have lost their deal.
+// Expires the deals whose time is up, and lapses the renewals that have lost their deal.
 fn Book.settle(edit self) {
   for at in 0..@talks.size {
     if @talks[at].phase is :bought and @talks[at].last < @today { @talks[at].phase = :ran_out }

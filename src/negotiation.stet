@@ -12,8 +12,8 @@ pub data Signature { director_id: Text, at: Moment }
 // they were told, at their last call-back, had gone to others. `span` is saved as it's signed, and
 // is none for a deal from before there were terms until that's given a last day. `signed_span` is
 // the days that it was signed for, and is saved when its last day is first changed. `renews` is the
-// id of the deal that it was opened to renew, and is cleared if it's signed once that has ended, or
-// can't follow it when it's put back in force.
+// id of the deal that it was opened to renew, and is cleared, which unlinks it, if it's signed
+// once that has ended, or can't follow it when it's put back in force.
 pub data Negotiation {
   novel_id: Text,
   agent_id: Text,

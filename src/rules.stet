@@ -50,7 +50,7 @@ pub State is saved_state.Stored {
     a_renewal_stays_linked(before, after, edit tx)
     a_renewal_fits_its_deal(before, after, edit tx)
     a_deal_has_one_renewal(before, after, edit tx)
-    a_deal_is_put_back_with_fitting_renewals(before, after, edit tx)
+    no_deal_is_put_back_with_a_wrong_link(before, after, edit tx)
 
     // Rules 5 and 11: rules/deals.stet
     a_deal_stays_as_signed(before, after, edit tx)

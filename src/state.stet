@@ -73,6 +73,20 @@ pub type State {
 
 pub State is store.Tables
 
+pub const database = saved_state.Database<State>.new()
+
+// Users sign in with an email address that they've shown is theirs. Their session is in a cookie.
+pub const store_options: saved_state.Options = saved_state.Options {
+  members: members.Options {
+    token_transport: :cookie,
+    names: :confirmed_emails,
+    // So that a director who leaves can be removed by another.
+    top_role: Role.director.rank(),
+  },
+}
+
+// ## What's sold
+
 // The rights to a novel that deals hold or have reserved, leaving out the deal `except`. The deals
 // are the only record of that.
 pub fn State.sold(self, novel_id: Str, today: Date, except: Text? = none) -> List<Right> {
@@ -112,8 +126,15 @@ spec fn State.has_bought(self, id: Str, novel_id: Str, right: Right, today: Date
     and deal.bought().has(right)
 }
 
-// Returns none once that deal has expired or been reverted, which makes an unsigned renewal an
-// ordinary negotiation.
+pub fn State.was_signed(self, id: Str) -> Bool {
+  @negotiations.get(id) is some(negotiation) and negotiation.stage.was_signed()
+}
+
+// ## Renewals
+// A renewal is *linked* to its deal by `renews`. In these names, "signed" is the stage `:signed`,
+// so it covers a renewal that's upcoming or expired, but not one that was reverted.
+
+// Returns none once that deal has expired or been reverted. An unsigned renewal has then *lapsed*.
 pub fn State.deal_to_follow(self, saved: Negotiation, today: Date) -> Negotiation? {
   claim (result is not none)
     == (saved.renews is some(id) and @negotiations.row(id) is some(deal) and deal.is_binding(today))
@@ -125,23 +146,30 @@ pub fn State.deal_to_follow(self, saved: Negotiation, today: Date) -> Negotiatio
   if deal.is_binding(today) { deal } else { none }
 }
 
-// Whether the deal has a renewal that's open or signed, other than `except`.
-pub fn State.has_renewal(self, deal_id: Str, novel_id: Str, except: Str) -> Bool {
-  claim result == any id: Text { id != except and @is_live_renewal(id, deal_id, novel_id) }
+// Leaves out the renewal `except`.
+pub fn State.has_open_or_signed_renewal(self, deal_id: Str, novel_id: Str, except: Str) -> Bool {
+  claim result == any id: Text {
+    id != except and @is_open_or_signed_renewal(id, deal_id, novel_id)
+  }
 
   ids = @negotiations.all_with_key(it => it.novel, novel_id).keys()
-  ids.any(id => id != except and @is_renewal_of(id, deal_id))
+  ids.any(
+    id => id != except
+      and @negotiations.get(id) is some(other)
+      and other.renews == deal_id
+      and other.stage is not :closed | :reverted
+  )
 }
 
-pub spec fn State.is_live_renewal(self, id: Str, deal_id: Str, novel_id: Str) -> Bool {
+pub spec fn State.is_open_or_signed_renewal(self, id: Str, deal_id: Str, novel_id: Str) -> Bool {
   @negotiations.row(id) is some(other)
     and other.novel_id == novel_id
     and other.renews == deal_id
     and other.stage is :inquiry | :negotiating | :ready | :signed
 }
 
-// Whether the deal has a signed renewal that has all of `kept`.
-pub fn State.is_renewed(self, deal_id: Str, novel_id: Str, kept: [Right] = []) -> Bool {
+// Counts only one that has all of `kept`.
+pub fn State.has_signed_renewal(self, deal_id: Str, novel_id: Str, kept: [Right] = []) -> Bool {
   claim result == any id: Text {
     @negotiations.row(id) is some(renewal)
       and renewal.stage is :signed
@@ -151,33 +179,9 @@ pub fn State.is_renewed(self, deal_id: Str, novel_id: Str, kept: [Right] = []) -
   }
 
   ids = @negotiations.all_with_key(it => it.signed, novel_id).keys()
-  ids.any(id => @keeps_going(id, deal_id, kept))
-}
-
-fn State.keeps_going(self, id: Str, deal_id: Str, kept: [Right]) -> Bool {
-  @negotiations.get(id) is some(renewal)
-    and renewal.renews == deal_id
-    and kept.all(right => renewal.bought().has(right))
-}
-
-fn State.is_renewal_of(self, id: Str, deal_id: Str) -> Bool {
-  @negotiations.get(id) is some(other)
-    and other.renews == deal_id
-    and other.stage is not :closed | :reverted
-}
-
-pub fn State.was_signed(self, id: Str) -> Bool {
-  @negotiations.get(id) is some(negotiation) and negotiation.stage.was_signed()
-}
-
-pub const database = saved_state.Database<State>.new()
-
-// Users sign in with an email address that they've shown is theirs. Their session is in a cookie.
-pub const store_options: saved_state.Options = saved_state.Options {
-  members: members.Options {
-    token_transport: :cookie,
-    names: :confirmed_emails,
-    // So that a director who leaves can be removed by another.
-    top_role: Role.director.rank(),
-  },
+  ids.any(
+    id => @negotiations.get(id) is some(renewal)
+      and renewal.renews == deal_id
+      and kept.all(right => renewal.bought().has(right))
+  )
 }

@@ -679,7 +679,7 @@ test "an unsigned renewal is only unlinked by a director, as its deal is put bac
     )
 }
 
-test "a deal isn't put back in force with a stray renewal" {
+test "a deal isn't put back in force with a wrongly linked renewal" {
   (last, closed) = (day(each(-1, 0)), renewal(stage: :closed))
   second = each(
     copy closed,
@@ -698,6 +698,6 @@ test "a deal isn't put back in force with a stray renewal" {
   )
     == allowed_if(
       last < today or second == closed,
-      "a deal isn't put back in force with a stray renewal",
+      "a deal isn't put back in force with a wrongly linked renewal",
     )
 }

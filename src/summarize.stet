@@ -57,7 +57,7 @@ pub spec fn is_due_warning(db: State, today: Date, id: Str, deal: Negotiation) -
     and deal.span?.last is some(last)
     and today <= last
     and last.day_number() - today.day_number() <= 90
-    and not db.is_renewed(id, deal.novel_id, kept: deal.bought())
+    and not db.has_signed_renewal(id, deal.novel_id, kept: deal.bought())
 }
 
 pub fn one(db: State, user: User, today: Date, id: Str) -> Summary {
@@ -231,5 +231,5 @@ fn is_ending_soon(db: State, today: Date, id: Str, deal: Negotiation) -> Bool {
   last = deal.span?.last else return false
   deal.is_binding(today)
     and days_between(today, last) <= days_of_warning
-    and not db.is_renewed(id, deal.novel_id, kept: deal.bought())
+    and not db.has_signed_renewal(id, deal.novel_id, kept: deal.bought())
 }

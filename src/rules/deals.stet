@@ -56,18 +56,16 @@ fn a_renewed_deal_is_not_reverted(before: State, after: State, edit tx: Tx) {
 
 fn State.leaves_no_gap(self, id: Str, was: Negotiation?, now: Negotiation?) -> Bool {
   deal = was else return true
-  deal.stage is not :signed or now?.stage == :signed or not @is_renewed(id, deal.novel_id)
+  deal.stage is not :signed or now?.stage == :signed or not @has_signed_renewal(id, deal.novel_id)
 }
 
 fn a_renewed_deal_keeps_its_last_day(before: State, after: State, edit tx: Tx) {
   holds = after.negotiations.all_changes(
     before.negotiations,
-    (id, was, now) => not is_new_last_day(was, now) or not after.has_signed_renewal(id),
+    (id, was, now) => not is_new_last_day(was, now)
+      or now is not some(deal)
+      or not after.has_signed_renewal(id, deal.novel_id),
   )
   kept = tx.keeps_rule("a deal with a signed renewal keeps its last day", holds)
   proved require kept
-}
-
-pub fn State.has_signed_renewal(self, id: Str) -> Bool {
-  @negotiations.get(id) is some(deal) and @is_renewed(id, deal.novel_id)
 }

@@ -12,8 +12,8 @@ fn a_renewal_stays_linked(before: State, after: State, edit tx: Tx) {
   proved require kept
 }
 
-// The deal's agent or a director opens it. It's signed as an ordinary deal just if that has ended.
-// Otherwise it stays linked, unless a director lets it go as its deal is put back in force.
+// The deal's agent or a director opens it. It's unlinked as it's signed just if it has lapsed.
+// Otherwise it stays linked, unless a director unlinks it as its deal is put back in force.
 fn State.keeps_link(
   self,
   after: State,
@@ -83,7 +83,8 @@ fn State.is_only_renewal(self, id: Str, renewal: Negotiation, today: Date) -> Bo
   claim result == @renews_alone(id, renewal, today)
 
   deal_id = renewal.renews else return true
-  @deal_to_follow(renewal, today) is none or not @has_renewal(deal_id, renewal.novel_id, except: id)
+  @deal_to_follow(renewal, today) is none
+    or not @has_open_or_signed_renewal(deal_id, renewal.novel_id, except: id)
 }
 
 // While its deal is binding, that has no other renewal that's open or signed.
@@ -91,33 +92,31 @@ pub spec fn State.renews_alone(self, id: Str, renewal: Negotiation, today: Date)
   deal_id = renewal.renews else return true
   deal = @negotiations.row(deal_id) else return true
   not deal.is_binding(today) or every other_id: Text {
-    other_id == id or not @is_live_renewal(other_id, deal_id, renewal.novel_id)
+    other_id == id or not @is_open_or_signed_renewal(other_id, deal_id, renewal.novel_id)
   }
 }
 
-fn a_deal_is_put_back_with_fitting_renewals(before: State, after: State, edit tx: Tx) {
+// lapsed_renewals.stet chooses which to unlink, and this checks those that it leaves linked.
+fn no_deal_is_put_back_with_a_wrong_link(before: State, after: State, edit tx: Tx) {
   today = seoul.date(tx.now)
   holds = after.negotiations.all_changes(
     before.negotiations,
-    (id, was, now) => not is_put_back(was, now, today) or after.has_no_strays(id, today),
+    (id, was, now) => not is_put_back(was, now, today)
+      or (now is some(deal) and after.all_may_stay_linked(id, deal.novel_id, today)),
   )
-  kept = tx.keeps_rule("a deal isn't put back in force with a stray renewal", holds)
+  kept = tx.keeps_rule("a deal isn't put back in force with a wrongly linked renewal", holds)
   proved require kept
 }
 
-pub fn State.has_no_strays(self, deal_id: Str, today: Date) -> Bool {
-  claim result
-    == if @negotiations.row(deal_id) is some(deal) {
-      @has_only_true_renewals(deal_id, deal.novel_id, today)
-    }
+fn State.all_may_stay_linked(self, deal_id: Str, novel_id: Str, today: Date) -> Bool {
+  claim result == @has_no_wrong_link(deal_id, novel_id, today)
 
-  deal = @negotiations.get(deal_id) else return true
-  ids = @negotiations.all_with_key(it => it.novel, deal.novel_id).keys()
+  ids = @negotiations.all_with_key(it => it.novel, novel_id).keys()
   ids.all(id => @may_stay_linked(id, deal_id, today))
 }
 
 fn State.may_stay_linked(self, id: Str, deal_id: Str, today: Date) -> Bool {
-  claim result == not @is_stray(id, deal_id, today)
+  claim result == not @is_wrongly_linked(id, deal_id, today)
 
   renewal = @negotiations.get(id) else return true
   if renewal.renews != deal_id or renewal.stage.was_signed() { return true }
@@ -125,14 +124,14 @@ fn State.may_stay_linked(self, id: Str, deal_id: Str, today: Date) -> Bool {
     and (renewal.stage is :closed or @is_only_renewal(id, renewal, today))
 }
 
-pub spec fn State.has_only_true_renewals(self, deal_id: Str, novel_id: Str, today: Date) -> Bool {
+pub spec fn State.has_no_wrong_link(self, deal_id: Str, novel_id: Str, today: Date) -> Bool {
   every id: Text {
-    @negotiations.row(id)?.novel_id != novel_id or not @is_stray(id, deal_id, today)
+    @negotiations.row(id)?.novel_id != novel_id or not @is_wrongly_linked(id, deal_id, today)
   }
 }
 
 // An unsigned renewal with another buyer or other rights, or an open one that isn't the only one.
-spec fn State.is_stray(self, id: Str, deal_id: Str, today: Date) -> Bool {
+spec fn State.is_wrongly_linked(self, id: Str, deal_id: Str, today: Date) -> Bool {
   @negotiations.row(id) is some(renewal)
     and renewal.renews == deal_id
     and not renewal.stage.was_signed()
