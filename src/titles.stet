@@ -9,7 +9,7 @@ pub type Identity = [u8; 32]
 
 // A novel is known by its author and either of its titles, since a Korean one can be translated in
 // many ways. If it has no Korean title, its second identity is the same as its first.
-fn identities(naming: Naming) -> (Identity, Identity) {
+pub fn identities(naming: Naming) -> (Identity, Identity) {
   (title, korean_title) = (spelling.key(naming.title), spelling.key(naming.korean_title))
   by_title = identity(title, naming.author)
   (by_title, if korean_title.is_empty() { by_title } else { identity(korean_title, naming.author) })
