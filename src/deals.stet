@@ -18,60 +18,29 @@ import ./summarize
 // the first has bought its rights.
 // allow(mass-assignment): The naming that was seen is only compared, and never saved.
 export mutation sign(user: User, edit db: State, edit tx: Tx, seen: Seen<Signing>) {
-  // What's sold, to whom and for how much, is what the director's screen showed.
-  claim if succeeds {
-    db.negotiations.row(seen.value.deal.id) is some(deal)
-      and deal.buyer == seen.value.deal.buyer
-      and every right: Right {
-        deal.bought().has(right) == seen.value.deal.on_table.has(right)
-      }
-  }
+  spec deal_id = seen.value.deal.id
 
-  claim if succeeds {
-    terms = access.terms(db, user, seen.value.deal.id)
-    terms?.advance == seen.value.deal.advance
-      and terms?.royalty == seen.value.deal.royalty
-      and terms?.months == seen.value.deal.months
-  }
+  // What's sold, to whom, for how much and for which days is what the director's screen showed.
+  claim if succeeds { is_signed_as_shown(db, user, seen.value) }
 
-  // It's signed under the titles and author that the screen showed. The rules let only a deal have
-  // a former naming.
-  claim if succeeds and not (old db).former_namings.has(seen.value.deal.id) {
-    db.signed_as(seen.value.deal.id) == seen.value.naming
-  }
-
-  // It runs for the days that the screen showed, or has no end if that showed none.
-  claim if succeeds {
-    db.negotiations.row(seen.value.deal.id)?.span is some(span)
-      and if seen.value.days is some(shown) { span == shown } else { span.last is none }
+  // So are its titles and author. The rules let only a deal have a former naming.
+  claim if succeeds and not (old db).former_namings.has(deal_id) {
+    db.signed_as(deal_id) == seen.value.naming
   }
 
   // It changes no other negotiation, and no other deal has any of its rights on any of its days.
   claim if succeeds {
-    db.negotiations.differs_only_at((old db).negotiations, seen.value.deal.id)
+    db.negotiations.differs_only_at((old db).negotiations, deal_id)
   }
 
   claim if succeeds {
-    every other_id: Text { not db.is_clash(seen.value.deal.id, other_id) }
+    every other_id: Text { not db.is_clash(deal_id, other_id) }
   }
 
-  // The rules ask these of the row that's saved.
+  // These promise nothing more, and are only for the rules' proofs.
   claim tx.now == (old tx).now
   claim if succeeds {
-    signed_id = seen.value.deal.id
-    (was, now) = ((old db).negotiations.row(signed_id), db.negotiations.row(signed_id))
-    (old db).runs_as_agreed(signed_id, was, now, seoul.date(tx.now))
-  }
-
-  claim if succeeds {
-    (old db).negotiations.row(seen.value.deal.id) is some(was)
-      and (old db).novels.row(was.novel_id) is some(novel)
-      and not (old db).is_sold_elsewhere(novel.naming(), was.novel_id, seoul.date(tx.now))
-  }
-
-  claim if succeeds {
-    db.negotiations.row(seen.value.deal.id) is some(deal)
-      and db.renews_alone(seen.value.deal.id, deal, seoul.date(tx.now))
+    is_signed_as_rules_ask(old db, db, deal_id, seoul.date(tx.now))
   }
 
   (id, today) = (seen.value.deal.id, seoul.date(tx.now))
@@ -86,29 +55,10 @@ export mutation sign(user: User, edit db: State, edit tx: Tx, seen: Seen<Signing
     (summarize.one(db, user, today, id), summarize.for_novel(db, user, today, saved.novel_id))
   seen.check_unchanged(deal.signing(others))
 
-  // No call-back is due, so nothing in the proposal has been sold.
-  prove every right in saved.proposal() {
-    not db.is_sold(saved.novel_id, right, today, saved.renews)
-  }
-
   signature = Signature { director_id: tx.user_id, at: tx.now }
   span = Span(deal.would_start, access.own_terms(db, user, id).months)
-  prove every right: Right {
-    saved.proposal().has(right) == seen.value.deal.on_table.has(right)
-  }
-
   prove span == Span(deal.would_start, db.offer(id).2)
-
-  // Every other deal for any of it ends before this starts.
-  prove today <= span.first
-  prove every other_id: Text {
-    if db.negotiations.row(other_id) is some(other)
-        and other.novel_id == saved.novel_id
-        and rights.overlap(other.bought(), saved.proposal()) {
-      other.span is some(theirs) and theirs.ends_before(span.first)
-    }
-  }
-
+  proof other_deals_end_first(db, saved, today, span.first)
   db.negotiations.put(id, Negotiation {
     ..saved,
     stage: :signed,
@@ -120,18 +70,40 @@ export mutation sign(user: User, edit db: State, edit tx: Tx, seen: Seen<Signing
   record_sale(edit db, edit tx, deal, others)
 }
 
+// A screen that showed no days stands for no end.
+spec fn is_signed_as_shown(db: State, user: User, shown: Signing) -> Bool {
+  terms = access.terms(db, user, shown.deal.id)
+  db.negotiations.row(shown.deal.id) is some(deal)
+    and deal.buyer == shown.deal.buyer
+    and (every right: Right { deal.bought().has(right) == shown.deal.on_table.has(right) })
+    and terms?.advance == shown.deal.advance
+    and terms?.royalty == shown.deal.royalty
+    and terms?.months == shown.deal.months
+    and deal.span is some(span)
+    and if shown.days is some(days) { span == days } else { span.last is none }
+}
+
 // The claims spare the rules' proofs from reading how the lines are worded.
 fn record_sale(edit db: State, edit tx: Tx, deal: Summary, others: [Summary]) {
   claim history.only_adds_lines(old db, db, (old tx).user_id, (old tx).now)
   claim db.history.count_in(:under(deal.id)) > (old db).history.count_in(:under(deal.id))
 
-  notices = deal.rivals(others).map(rival => {
-    lost = rights.shared(rival.on_table, deal.on_table)
-    (rival.id, "sold {rights.describe(lost)} to {deal.buyer}")
-  })
+  notify_rivals(edit db, edit tx, deal, others, lost => "sold {lost} to {deal.buyer}")
+  history.record(edit db, edit tx, deal.id, "signed the deal for {rights.describe(deal.on_table)}")
+}
+
+// Adds a line to each rival's history. `event` words it, given the rights that both are after.
+fn notify_rivals(
+  edit db: State,
+  edit tx: Tx,
+  deal: Summary,
+  others: [Summary],
+  event: fn(Str) -> Text,
+) {
+  notices = deal.rivals(others)
+    .map(rival => (rival.id, event(rights.describe(rights.shared(rival.on_table, deal.on_table)))))
 
   history.notify(edit db, edit tx, deal.id, notices)
-  history.record(edit db, edit tx, deal.id, "signed the deal for {rights.describe(deal.on_table)}")
 }
 
 // The rules would all hold if nothing could be signed, so this claims just when it can.
@@ -223,11 +195,42 @@ export mutation revert(
   db.negotiations.put(id, Negotiation { ..saved, stage: :reverted })
   (deal, others) =
     (summarize.one(db, user, today, id), summarize.for_novel(db, user, today, saved.novel_id))
-  notices = deal.rivals(others).map(rival => {
-    freed = rights.shared(rival.on_table, deal.on_table)
-    (rival.id, "put {rights.describe(freed)} back on the table")
-  })
-
-  history.notify(edit db, edit tx, id, notices)
+  notify_rivals(edit db, edit tx, deal, others, freed => "put {freed} back on the table")
   history.record(edit db, edit tx, id, "reverted the deal", note: reason)
+}
+
+// ## For the proofs about a signing
+
+// The parts of the rules that their proofs can't find from the body of `sign`.
+spec fn is_signed_as_rules_ask(before: State, after: State, id: Str, today: Date) -> Bool {
+  before.negotiations.row(id) is some(saved)
+    and after.negotiations.row(id) is some(deal)
+    and before.runs_as_agreed(id, before.negotiations.row(id), after.negotiations.row(id), today)
+    and before.fits_its_deal(saved, today)
+    and after.renews_alone(id, deal, today)
+    and before.novels.row(saved.novel_id) is some(novel)
+    and not before.is_sold_elsewhere(novel.naming(), saved.novel_id, today)
+    and after.history.count_in(:under(id)) > before.history.count_in(:under(id))
+}
+
+// With no call-back due, nothing in the proposal is sold. So any other deal for it has expired, or
+// is the one that it renews.
+proof fn other_deals_end_first(db: State, saved: Negotiation, today: Date, first: Date) {
+  require saved.stage.is_open and not saved.needs_call_back(db.sold_for(saved, today))
+  require today <= first
+  require if db.deal_to_follow(saved, today) is some(renewed) {
+    renewed.span is some(span) and span.ends_before(first)
+  }
+
+  claim every other_id: Text {
+    if db.negotiations.row(other_id) is some(other)
+        and other.novel_id == saved.novel_id
+        and rights.overlap(other.bought(), saved.proposal()) {
+      other.span is some(theirs) and theirs.ends_before(first)
+    }
+  }
+
+  prove every right in saved.proposal() {
+    not db.is_sold(saved.novel_id, right, today, saved.renews)
+  }
 }

@@ -31,6 +31,7 @@ pub fn unlink_those_that_cannot_follow(
   }
 
   claim db.has_no_wrong_link(deal_id, novel_id, today)
+  claim not db.has_signed_renewal(deal_id, novel_id)
 
   ids = find_to_unlink(db, deal_id, novel_id, today)
   for done, id in ids {

@@ -12,6 +12,7 @@ import ./history
 import ./lapsed_renewals
 import ./negotiation { Negotiation }
 import ./roles
+import ./roles
 import ./state { State }
 
 export mutation change(
@@ -21,77 +22,35 @@ export mutation change(
   last: Date,
   reason: Remark,
 ) {
-  // It goes from the day that the director's screen showed to the one that they picked.
+  spec deal_id = seen.value.id
+  spec is_new_day = seen.value.last != last
+
+  // A director takes it from the day that their screen showed to the one that they picked.
+  claim if succeeds { roles.is_director((old tx).role) }
   claim if succeeds {
-    (old db).negotiations.row(seen.value.id)?.days()?.last == seen.value.last
-      and db.negotiations.row(seen.value.id)?.days()?.last == last
+    (old db).negotiations.row(deal_id)?.days()?.last == seen.value.last
+      and db.negotiations.row(deal_id)?.days()?.last == last
   }
 
   // The day that it already has changes nothing, and any other is recorded with its reason.
-  claim if seen.value.last == last { identical(db, old db) }
-  claim if succeeds and seen.value.last != last {
-    history.adds_note(old db, db, seen.value.id, reason) and not inputs.looks_blank(reason)
+  claim if not is_new_day { identical(db, old db) }
+  claim if succeeds and is_new_day {
+    history.adds_note(old db, db, deal_id, reason) and not inputs.looks_blank(reason)
   }
 
   // No other deal has any of its rights on any of its days.
-  claim if succeeds and seen.value.last != last {
-    every other_id: Text { not db.is_clash(seen.value.id, other_id) }
+  claim if succeeds and is_new_day {
+    every other_id: Text { not db.is_clash(deal_id, other_id) }
   }
 
-  // The rest are what the rules ask of the rows that are saved, so that their proofs stay short.
-  claim tx.now == (old tx).now and tx.user_id == (old tx).user_id and tx.role == (old tx).role
-  claim if succeeds { roles.is_director(tx.role) }
-  claim if succeeds {
-    history.only_adds_lines(old db, db, (old tx).user_id, (old tx).now)
-  }
+  // Nothing else about it changes, and no other negotiation does, except by being unlinked.
+  claim if succeeds and is_new_day { changes_only_last_day(old db, db, deal_id) }
+  claim if succeeds { leaves_others_alone(old db, db, deal_id, seoul.date(tx.now)) }
 
-  // Of this deal, only the last day changes.
-  claim if succeeds and seen.value.last != last {
-    (old db).negotiations.row(seen.value.id) is some(before)
-      and db.negotiations.row(seen.value.id) is some(after)
-      and before.stage is :signed
-      and state.differs_only_in_last_day(before, after)
-      and after.signed_days() == before.signed_days()
-      and state.ends_in_range(after.span)
-      and not db.has_signed_renewal(seen.value.id, after.novel_id)
-      and if state.is_put_back(before, after, seoul.date(tx.now)) {
-        db.has_no_wrong_link(seen.value.id, after.novel_id, seoul.date(tx.now))
-      }
-  }
-
-  // No stage changes, and no other deal's days do.
-  claim if succeeds {
-    every id: Text {
-      (db.negotiations.row(id)?.stage == (old db).negotiations.row(id)?.stage)
-        and (id == seen.value.id
-          or db.negotiations.row(id)?.span == (old db).negotiations.row(id)?.span)
-    }
-  }
-
-  // A deal is only put back in force under titles that no other entry has.
-  claim if succeeds {
-    every id: Text {
-      if state.is_put_back(
-        (old db).negotiations.row(id),
-        db.negotiations.row(id),
-        seoul.date(tx.now),
-      ) {
-        db.negotiations.row(id) is some(deal)
-          and db.signed_as(id) is some(naming)
-          and not db.is_listed_elsewhere(naming, deal.novel_id)
-      }
-    }
-  }
-
-  // Another negotiation is at most unlinked from it, and only as it's put back in force.
-  claim if succeeds {
-    every id: Text {
-      id == seen.value.id
-        or identical(db.negotiations.row(id), (old db).negotiations.row(id))
-        or (lapsed_renewals.was_unlinked(old db, db, id, seen.value.id)
-          and (old db).negotiations.row(seen.value.id)?.status(seoul.date(tx.now)) == :expired
-          and db.negotiations.row(seen.value.id)?.is_binding(seoul.date(tx.now)) == true)
-    }
+  // These promise nothing more, and are only for the rules' proofs.
+  claim tx.now == (old tx).now
+  claim if succeeds and is_new_day {
+    is_changed_as_rules_ask(old db, db, deal_id, seoul.date(tx.now))
   }
 
   (id, today) = (seen.value.id, seoul.date(tx.now))
@@ -104,34 +63,39 @@ export mutation change(
   seen.check_unchanged(Ending { id, last: was.last })
   if was.last == last { return }
 
-  check_is_in_range(was.first, last)
-  if db.has_signed_renewal(id, saved.novel_id) {
-    fail calls.invalid(
-      "This deal has a signed renewal, which starts the day after it, so its last day can't be changed."
-    )
-  }
-
   deal = Negotiation { ..saved, span: Span { ..was, last }, signed_span: saved.signed_days() }
-  check_days_are_free(db, id, deal)
   is_put_back = deal.is_binding(today) and not saved.is_binding(today)
-  if is_put_back { refuse_if_listed_elsewhere(db, id, saved.novel_id) }
+  check_is_in_range(was.first, last)
+  check_has_no_signed_renewal(db, id, deal.novel_id)
+  check_days_are_free(db, id, deal)
+  if is_put_back { refuse_if_listed_elsewhere(db, id, deal.novel_id) }
 
-  from = was.last.map(day => "{day}") else "No end"
-  save(edit db, edit tx, id, deal, "changed the last day from {from} to {last}", reason)
-  prove not db.has_signed_renewal(id, saved.novel_id)
+  save(edit db, edit tx, id, deal, describe_change(was.last, last), reason)
   if is_put_back {
-    lapsed_renewals.unlink_those_that_cannot_follow(edit db, edit tx, id, saved.novel_id, today)
-
-    // That only unlinks negotiations that aren't signed.
-    prove identical(db.negotiations.row(id), some(deal))
-    prove every other_id: Text {
-      other_id == id
-        or identical(db.negotiations.row(other_id), (old db).negotiations.row(other_id))
-        or lapsed_renewals.was_unlinked(old db, db, other_id, id)
-    }
-
-    prove not db.has_signed_renewal(id, saved.novel_id)
+    lapsed_renewals.unlink_those_that_cannot_follow(edit db, edit tx, id, deal.novel_id, today)
   }
+}
+
+spec fn changes_only_last_day(before: State, after: State, id: Str) -> Bool {
+  before.negotiations.row(id) is some(saved)
+    and after.negotiations.row(id) is some(deal)
+    and saved.stage is :signed
+    and state.differs_only_in_last_day(saved, deal)
+}
+
+// Another negotiation is at most unlinked from the deal, and only as that's put back in force.
+spec fn leaves_others_alone(before: State, after: State, deal_id: Str, today: Date) -> Bool {
+  every id: Text {
+    id == deal_id
+      or identical(after.negotiations.row(id), before.negotiations.row(id))
+      or (lapsed_renewals.was_unlinked(before, after, id, deal_id)
+        and before.negotiations.row(deal_id)?.status(today) == :expired
+        and after.negotiations.row(deal_id)?.is_binding(today) == true)
+  }
+}
+
+fn describe_change(was: Date?, last: Date) -> Text {
+  "changed the last day from {was.map(day => "{day}") else "No end"} to {last}"
 }
 
 // The claims spare the rules' proofs from reading how the line is added.
@@ -154,6 +118,14 @@ fn check_is_in_range(first: Date, last: Date) {
   latest = spans.latest_last_day(first)
   if last < first or last > latest {
     fail calls.invalid("Choose a day from {first} to {latest}.", field: "last")
+  }
+}
+
+fn check_has_no_signed_renewal(db: State, id: Str, novel_id: Str) {
+  if db.has_signed_renewal(id, novel_id) {
+    fail calls.invalid(
+      "This deal has a signed renewal, which starts the day after it, so its last day can't be changed."
+    )
   }
 }
 
@@ -214,3 +186,13 @@ fn refuse_if_listed_elsewhere(db: State, id: Str, novel_id: Str) {
 }
 
 fn first_day(deal: Negotiation) -> Date { deal.days()?.first else panic("a deal has a signature") }
+
+// ## For the proofs
+
+// The parts of the rules that their proofs can't find from the body of `change`.
+spec fn is_changed_as_rules_ask(before: State, after: State, id: Str, today: Date) -> Bool {
+  after.negotiations.row(id) is some(deal)
+    and if state.is_put_back(before.negotiations.row(id), deal, today) {
+      after.has_no_wrong_link(id, deal.novel_id, today)
+    }
+}

@@ -63,6 +63,7 @@ pub spec fn is_due_warning(db: State, today: Date, id: Str, deal: Negotiation) -
 pub fn one(db: State, user: User, today: Date, id: Str) -> Summary {
   claim succeeds == db.negotiations.has(id)
   claim if succeeds { result.id == id and is_true(db, user, today, result) }
+  claim if succeeds { today <= result.would_start }
   claim if succeeds { result.naming() == db.novels.row(result.novel_id)?.naming() }
   claim if succeeds {
     terms = access.terms(db, user, id)

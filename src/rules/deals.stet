@@ -39,7 +39,7 @@ fn a_new_last_day_is_in_range(before: State, after: State, edit tx: Tx) {
   proved require kept
 }
 
-pub fn ends_in_range(days: Span?) -> Bool {
+fn ends_in_range(days: Span?) -> Bool {
   days is some(span)
     and span.last is some(last)
     and span.first <= last <= spans.latest_last_day(span.first)
