@@ -121,6 +121,24 @@ test "a buyer who is due a call-back is closed by either button, and only by the
   })
 }
 
+test "a sale stops a closing once, whether it came before the dialog opened or behind it" {
+  play(() => {
+    (office, buyers) = lantern_book()
+    revert(office.director, buyers.lantern)
+    tab = office.joon.open_tab("/negotiations/{buyers.crane}")
+    (button, is_behind) = (each("They walked away", "Close negotiation"), each(true, false))
+    if is_behind { tab.click(button) }
+    office.sell("Encre", [:english], [:comics])
+    wait(5s)
+    if not is_behind { tab.click(button) }
+    tab.click("Close it")
+    expect tab.has_text(css("dialog"), "changed")
+      and look_up(office.joon, buyers.crane).stage is :ready
+    tab.click("Close it")
+    expect look_up(office.joon, buyers.crane).stage is :closed
+  })
+}
+
 test "an agent takes one back from the signing desk, and its new buyer is due a call-back" {
   play(() => {
     (office, buyers) = lantern_book()

@@ -27,6 +27,8 @@ test "a director is told what a signing does, signs, and later reverts it" {
     expect tab.texts(css(".terms > div")).has("Signed Mar 1, 2027")
 
     tab.click("Revert the deal")
+    tab.click("Revert it")
+    expect tab.is_visible("This is required.")
     tab.type("Reason", " ")
     tab.click("Revert it")
     expect tab.is_visible("Write a few words.")

@@ -4,7 +4,7 @@ import icons { Icon }
 import ../../share/stages { Stage }
 import ../../share/summaries { Summary }
 import ../../src/progress
-import ./reason_dialog { ReasonDialog }
+import ./close_dialog { CloseDialog }
 
 table next_step(stage: Stage) -> (Stage, Str)? {
   :inquiry     => (:negotiating, "Start negotiating")
@@ -32,13 +32,8 @@ pub view AgentActions(summary: Summary) {
     </button>
   }
   if @is_closing {
-    <ReasonDialog
-      title="Close this negotiation?"
-      accept="Close it"
-      on.accept={await Server.progress.move(@decision.seen, :closed, value)}
-      on.close={@is_closing = false}
-    >
+    <CloseDialog decision={@decision} on.close={@is_closing = false}>
       "{summary.buyer} comes off the grid. You can reopen it later."
-    </ReasonDialog>
+    </CloseDialog>
   }
 }

@@ -6,8 +6,8 @@ import ../../share/rights
 import ../../share/summaries { Summary }
 import ../../src/call_backs
 import ../../src/progress
+import ./close_dialog { CloseDialog }
 import ./layout { Field, FormButtons }
-import ./reason_dialog { ReasonDialog }
 
 pub view CallScript(summary: Summary) {
   live lost = rights.without(summary.proposal, summary.on_table)
@@ -75,13 +75,8 @@ pub view CallButtons(summary: Summary) {
     </dialog.Dialog>
   }
   if @is_closing {
-    <ReasonDialog
-      title="Close this negotiation?"
-      accept="Close it"
-      on.accept={await Server.progress.move(@decision.seen, :closed, value)}
-      on.close={@is_closing = false}
-    >
+    <CloseDialog decision={@decision} on.close={@is_closing = false}>
       "{summary.buyer} comes off the grid and off your call-backs."
-    </ReasonDialog>
+    </CloseDialog>
   }
 }

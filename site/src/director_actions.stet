@@ -3,7 +3,7 @@ import calls
 import icons { Icon }
 import widgets/dialog
 import widgets/toasts
-import ../../share/inputs { Note, Remark }
+import ../../share/inputs
 import ../../share/rights
 import ../../share/summaries { Signing, Summary }
 import ../../src/deals
@@ -64,8 +64,7 @@ pub view DirectorActions(summary: Summary, beside: List<Summary>) {
     <ReasonDialog
       title="Send this back to {summary.agent}?"
       accept="Send it back"
-      is_required={true}
-      on.accept={await Server.deals.send_back(@decision.seen, remark(value))}
+      on.accept={await Server.deals.send_back(@decision.seen, value)}
       on.close={@is_sending_back = false}
     >
       "It leaves your desk, and goes back to being negotiated."
@@ -83,8 +82,7 @@ pub view DirectorActions(summary: Summary, beside: List<Summary>) {
     <ReasonDialog
       title="Revert the deal with {summary.buyer}?"
       accept="Revert it"
-      is_required={true}
-      on.accept={await Server.deals.revert(@decision.seen, remark(value))}
+      on.accept={await Server.deals.revert(@decision.seen, value)}
       on.close={@is_reverting = false}
     >
       if summary.status == :upcoming {
@@ -94,10 +92,6 @@ pub view DirectorActions(summary: Summary, beside: List<Summary>) {
       }
     </ReasonDialog>
   }
-}
-
-fn remark(reason: Note) -> Remark {
-  Remark.of(reason) else fail calls.invalid("Write a few words.", field: "reason")
 }
 
 // This is given only what the server compares, so nothing in the question can go stale unnoticed.

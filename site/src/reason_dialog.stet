@@ -1,20 +1,17 @@
-// Asks why, before a step that others will read about in the history.
+// Asks why, before a step that needs a reason for the history.
+import calls
 import widgets/dialog
-import ../../share/inputs { Note }
+import ../../share/inputs { Note, Remark }
 import ./layout { FormButtons }
 
-pub view ReasonDialog(
-  title: Str,
-  accept: Str,
-  is_required: Bool = false,
-  children: view(),
-  on.accept: Note,
-  on.close,
-) {
+pub view ReasonDialog(title: Str, accept: Str, children: view(), on.accept: Remark, on.close) {
+  // If this took a Remark, an empty field would get that type's message in place of "This is
+  // required." So it takes a Note, and repeats the message, which a `where` can't share.
   action submit(reason: Note) {
     skip if running
 
-    await on.accept(reason)
+    remark = Remark.of(reason) else fail calls.invalid("Write a few words.", field: "reason")
+    await on.accept(remark)
     await on.close()
   }
 
@@ -22,10 +19,7 @@ pub view ReasonDialog(
     <form on.submit={submit(form)}>
       <hgroup><h2>{title}</h2><p>children()</p></hgroup>
       <div>
-        <label>
-          if is_required { "Reason" } else { "Reason (optional)" }
-          <textarea name="reason" rows="2" required={is_required} autofocus></textarea>
-        </label>
+        <label>"Reason" <textarea name="reason" rows="2" required autofocus></textarea></label>
       </div>
       <FormButtons accept={accept} on.cancel={on.close()}/>
     </form>
