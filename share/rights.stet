@@ -91,18 +91,22 @@ pub fn describe(rights: [Right]) -> Text {
 
   phrases = languages_by_formats.map((formats, languages) => {
     is_everywhere = languages.size == Language.all.size
-    "{formats} in {if is_everywhere { every_language } else { spoken_list(languages) }}"
+    "{formats} in {if is_everywhere { "every language" } else { spoken_list(languages) }}"
   })
 
   phrases.join("; ")
 }
 
-const every_language = "every language"
-
-// The languages that a description covers without naming them, for a search to find.
-pub fn unnamed_languages(description: Str) -> Text {
-  if not description.contains(every_language) { return "" }
-  spoken_list(Language.all.map(language => Text(language.label)))
+// The languages that `describe` covers without naming them, for a search to find. It names none
+// just if they all have the same formats.
+pub fn unnamed_languages(rights: [Right]) -> Text {
+  if rights.size < Language.all.size { return "" }
+  is_everywhere = block(Language.all, formats_in(rights)).all(right => rights.has(right))
+  if is_everywhere {
+    spoken_list(Language.all.map(language => Text(language.label)))
+  } else {
+    ""
+  }
 }
 
 pub fn spoken_list(words: [Text]) -> Text {

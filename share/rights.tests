@@ -19,3 +19,17 @@ test "languages that have the same formats are described together" {
   expect describe(block([:german, :english], Format.all) + block([:thai], [:comics]))
     == "translation, comics and audio in English and German; comics in Thai"
 }
+
+test "every language is spelled out for a search just when a description names none" (
+  formats: List<Format>,
+  extra: Right?,
+  missing: Right?,
+) {
+  rights = all.filter(it => (formats.has(it.format) or it == extra) and it != missing)
+  spelled_out = unnamed_languages(rights)
+  if describe(rights).contains("every language") {
+    expect Language.all.all(language => spelled_out.contains(language.label))
+  } else {
+    expect spelled_out.is_empty()
+  }
+}

@@ -146,8 +146,12 @@ pub fn Summary.signing(self, others: [Summary]) -> Signing {
   }
 }
 
-// Says what an open negotiation can still have, what a deal bought, or what a closed one asked for.
+// What an open negotiation can still have, what a deal bought, or what a closed one asked for.
+pub fn Summary.listed_rights(self) -> List<Right> {
+  if @stage is :closed { @requested } else { @on_table }
+}
+
 pub fn Summary.describe_rights(self) -> Text {
-  if @stage is :closed { return rights.describe(@requested) }
-  if @on_table.is_empty() { "nothing left" } else { rights.describe(@on_table) }
+  listed = @listed_rights()
+  if listed.is_empty() { "nothing left" } else { rights.describe(listed) }
 }

@@ -1,20 +1,19 @@
 // Every negotiation in the book, to search, filter and sort.
 import fields
 import extra/data_table { DataTable, Query }
-import ../../share/inputs
 import ../../share/rights
 import ../../share/summaries { Summary }
 import ../../src/negotiations
 import ./badges { StageBadge }
 import ./layout { Shell }
+import ./table_cells { Advance, RightsCell, rights_column }
 
 // What the table searches and sorts by.
 data Row {
   id: Text,
   buyer: Text,
   novel: Text,
-  rights: Text,
-  unnamed_languages: Text,
+  rights: RightsCell,
   agent: Text,
   status: Text,
   advance: Int?,
@@ -23,13 +22,11 @@ data Row {
 Row is fields.Fields
 
 fn Row.new(summary: Summary) -> Row {
-  description = summary.describe_rights()
   Row {
     id: summary.id,
     buyer: summary.buyer,
     novel: summary.novel_title,
-    rights: description,
-    unnamed_languages: rights.unnamed_languages(description),
+    rights: RightsCell(summary),
     agent: summary.agent,
     status: summary.label(),
     advance: summary.terms?.advance,
@@ -48,9 +45,7 @@ view BookScreen(
   live columns = [
     data_table.column("buyer", "Buyer"),
     data_table.column("novel", "Novel", filter: true, cell_class: "wrap"),
-    data_table.column("rights", "Rights", sortable: false, cell_class: "wrap", also_shows: [
-      "unnamed_languages",
-    ]),
+    rights_column(),
     data_table.column("agent", "Agent", filter: true),
     data_table.column("status", "Status", filter: true),
     data_table.column("advance", "Advance"),
@@ -81,21 +76,11 @@ view BookScreen(
       summary = @by_id.get(row.id) else return
       match field {
         "buyer" => <a class="row-link buyer" href="/negotiations/{row.id}">{row.buyer}</a>
-        "rights" => <div class="sentence">{row.rights}</div>
+        "rights.sentence" => <div class="sentence">{row.rights.sentence}</div>
         "status" => <StageBadge summary={summary}/>
-        "advance" => <Advance summary={summary}/>
+        "advance" => <Advance amount={row.advance} is_private={summary.terms is none}/>
         else => "{@table.cell_text(row, field)}"
       }
     }
   </DataTable>
-}
-
-view Advance(summary: Summary) {
-  if summary.terms?.advance is some(amount) {
-    {inputs.dollars(amount)}
-  } else {
-    <span class="muted">
-      if summary.terms is none { "Private" } else { "Not set" }
-    </span>
-  }
 }

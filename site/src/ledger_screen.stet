@@ -15,13 +15,13 @@ import ../../src/account
 import ../../src/negotiations
 import ./days { describe_end }
 import ./layout { Shell }
+import ./table_cells { Advance, RightsCell, rights_column }
 
 data Deal {
   id: Text,
   buyer: Text,
   novel: Text,
-  rights: Text,
-  unnamed_languages: Text,
+  rights: RightsCell,
   cells_in_force: Int,
   agent: Text,
   signed: time.Date,
@@ -37,13 +37,11 @@ Deal is fields.Fields
 // A reverted deal is left out, since its rights and its money no longer count.
 fn as_deal(summary: Summary) -> Deal? {
   (status, days) = (try summary.status, try summary.days)
-  description = summary.describe_rights()
   Deal {
     id: summary.id,
     buyer: summary.buyer,
     novel: summary.novel_title,
-    rights: description,
-    unnamed_languages: rights.unnamed_languages(description),
+    rights: RightsCell(summary),
     cells_in_force: if status is :in_force { summary.on_table.size } else { 0 },
     agent: summary.agent,
     signed: seoul.date(try summary.signed_at),
@@ -63,9 +61,7 @@ view LedgerScreen() at "/deals" in Shell {
   live columns = [
     data_table.column("buyer", "Buyer"),
     data_table.column("novel", "Novel", filter: true, cell_class: "wrap"),
-    data_table.column("rights", "Rights", sortable: false, cell_class: "wrap", also_shows: [
-      "unnamed_languages",
-    ]),
+    rights_column(),
     data_table.column("agent", "Agent", filter: true),
     data_table.column("signed", "Signed"),
     data_table.column("starts", "Starts"),
@@ -94,15 +90,12 @@ view LedgerScreen() at "/deals" in Shell {
     view cell(deal, field) {
       match field {
         "buyer" => <a class="row-link buyer" href="/negotiations/{deal.id}">{deal.buyer}</a>
-        "rights" => <div class="sentence">{deal.rights}</div>
+        "rights.sentence" => <div class="sentence">{deal.rights.sentence}</div>
         "signed" => "{locale.date(deal.signed)}"
         "starts" => "{locale.date(deal.starts)}"
         "ends" => "{describe_end(deal.ends)}"
-        "advance" => if deal.advance is some(amount) {
-          {inputs.dollars(amount)}
-        } else {
-          <span class="muted">"Private"</span>
-        }
+        // A deal always has an advance, so one that wasn't sent is private.
+        "advance" => <Advance amount={deal.advance} is_private={deal.advance is none}/>
         else => "{@table.cell_text(deal, field)}"
       }
     }
@@ -136,7 +129,7 @@ fn spreadsheet(deals: [Deal]) -> Text {
     sheet.write_row([
       deal.buyer,
       deal.novel,
-      deal.rights,
+      deal.rights.sentence,
       deal.agent,
       "{deal.signed}",
       advance,
