@@ -37,10 +37,17 @@ export mutation sign(user: User, edit db: State, edit tx: Tx, seen: Seen<Signing
     every other_id: Text { not db.is_clash(deal_id, other_id) }
   }
 
-  // These promise nothing more, and are only for the rules' proofs.
+  // These promise nothing more. They're the parts of the rules whose proofs need a hint.
   claim tx.now == (old tx).now
   claim if succeeds {
-    is_signed_as_rules_ask(old db, db, deal_id, seoul.date(tx.now))
+    day = seoul.date(tx.now)
+    (old db).negotiations.row(deal_id) is some(was)
+      and db.negotiations.row(deal_id) is some(now)
+      and (old db).runs_as_agreed(deal_id, was, now, day)
+      and (old db).fits_its_deal(was, day)
+      and not (old db).has_titles_sold_elsewhere(was.novel_id, day)
+      and db.renews_alone(deal_id, now, day)
+      and db.history.count_in(:under(deal_id)) > (old db).history.count_in(:under(deal_id))
   }
 
   (id, today) = (seen.value.deal.id, seoul.date(tx.now))
@@ -81,6 +88,28 @@ spec fn is_signed_as_shown(db: State, user: User, shown: Signing) -> Bool {
     and terms?.months == shown.deal.months
     and deal.span is some(span)
     and if shown.days is some(days) { span == days } else { span.last is none }
+}
+
+// With no call-back due, nothing in the proposal is sold. So any other deal for it has expired, or
+// is the one that it renews.
+proof fn other_deals_end_first(db: State, saved: Negotiation, today: Date, first: Date) {
+  require saved.stage.is_open and not saved.needs_call_back(db.sold_for(saved, today))
+  require today <= first
+  require if db.deal_to_follow(saved, today) is some(renewed) {
+    renewed.span is some(span) and span.ends_before(first)
+  }
+
+  claim every other_id: Text {
+    if db.negotiations.row(other_id) is some(other)
+        and other.novel_id == saved.novel_id
+        and rights.overlap(other.bought(), saved.proposal()) {
+      other.span is some(theirs) and theirs.ends_before(first)
+    }
+  }
+
+  prove every right in saved.proposal() {
+    not db.is_sold(saved.novel_id, right, today, saved.renews)
+  }
 }
 
 // The claims spare the rules' proofs from reading how the lines are worded.
@@ -139,9 +168,7 @@ fn check_sender(db: State, user: User, id: Str, agent_id: Str) {
 // An earlier release, or a clock that was wrong, may have let in an entry under another's deal's
 // titles.
 fn refuse_if_sold_elsewhere(db: State, novel_id: Str, today: Date) {
-  claim succeeds
-    == (db.novels.row(novel_id) is some(novel)
-      and not db.is_sold_elsewhere(novel.naming(), novel_id, today))
+  claim succeeds == (db.novels.has(novel_id) and not db.has_titles_sold_elsewhere(novel_id, today))
 
   naming = access.novel(db, novel_id).naming()
   other_id = db.other_novel_sold_as(naming, novel_id, today) else return
@@ -197,40 +224,4 @@ export mutation revert(
     (summarize.one(db, user, today, id), summarize.for_novel(db, user, today, saved.novel_id))
   notify_rivals(edit db, edit tx, deal, others, freed => "put {freed} back on the table")
   history.record(edit db, edit tx, id, "reverted the deal", note: reason)
-}
-
-// ## For the proofs about a signing
-
-// The parts of the rules that their proofs can't find from the body of `sign`.
-spec fn is_signed_as_rules_ask(before: State, after: State, id: Str, today: Date) -> Bool {
-  before.negotiations.row(id) is some(saved)
-    and after.negotiations.row(id) is some(deal)
-    and before.runs_as_agreed(id, before.negotiations.row(id), after.negotiations.row(id), today)
-    and before.fits_its_deal(saved, today)
-    and after.renews_alone(id, deal, today)
-    and before.novels.row(saved.novel_id) is some(novel)
-    and not before.is_sold_elsewhere(novel.naming(), saved.novel_id, today)
-    and after.history.count_in(:under(id)) > before.history.count_in(:under(id))
-}
-
-// With no call-back due, nothing in the proposal is sold. So any other deal for it has expired, or
-// is the one that it renews.
-proof fn other_deals_end_first(db: State, saved: Negotiation, today: Date, first: Date) {
-  require saved.stage.is_open and not saved.needs_call_back(db.sold_for(saved, today))
-  require today <= first
-  require if db.deal_to_follow(saved, today) is some(renewed) {
-    renewed.span is some(span) and span.ends_before(first)
-  }
-
-  claim every other_id: Text {
-    if db.negotiations.row(other_id) is some(other)
-        and other.novel_id == saved.novel_id
-        and rights.overlap(other.bought(), saved.proposal()) {
-      other.span is some(theirs) and theirs.ends_before(first)
-    }
-  }
-
-  prove every right in saved.proposal() {
-    not db.is_sold(saved.novel_id, right, today, saved.renews)
-  }
 }

@@ -47,10 +47,13 @@ export mutation change(
   claim if succeeds and is_new_day { changes_only_last_day(old db, db, deal_id) }
   claim if succeeds { leaves_others_alone(old db, db, deal_id, seoul.date(tx.now)) }
 
-  // These promise nothing more, and are only for the rules' proofs.
+  // These promise nothing more. They're the part of the rules whose proof needs a hint.
   claim tx.now == (old tx).now
   claim if succeeds and is_new_day {
-    is_changed_as_rules_ask(old db, db, deal_id, seoul.date(tx.now))
+    db.negotiations.row(deal_id) is some(now)
+      and if state.is_put_back((old db).negotiations.row(deal_id), now, seoul.date(tx.now)) {
+        db.has_no_wrong_link(deal_id, now.novel_id, seoul.date(tx.now))
+      }
   }
 
   (id, today) = (seen.value.id, seoul.date(tx.now))
@@ -186,13 +189,3 @@ fn refuse_if_listed_elsewhere(db: State, id: Str, novel_id: Str) {
 }
 
 fn first_day(deal: Negotiation) -> Date { deal.days()?.first else panic("a deal has a signature") }
-
-// ## For the proofs
-
-// The parts of the rules that their proofs can't find from the body of `change`.
-spec fn is_changed_as_rules_ask(before: State, after: State, id: Str, today: Date) -> Bool {
-  after.negotiations.row(id) is some(deal)
-    and if state.is_put_back(before.negotiations.row(id), deal, today) {
-      after.has_no_wrong_link(id, deal.novel_id, today)
-    }
-}

@@ -45,7 +45,7 @@ fn no_novel_is_sold_as_another_was_sold(before: State, after: State, edit tx: Tx
   proved require kept
 }
 
-fn State.has_titles_sold_elsewhere(self, novel_id: Str, today: Date) -> Bool {
+pub fn State.has_titles_sold_elsewhere(self, novel_id: Str, today: Date) -> Bool {
   @novels.get(novel_id) is some(novel)
     and @other_novel_sold_as(novel.naming(), novel_id, today) is not none
 }
