@@ -28,8 +28,8 @@ A director can have buyers too, so this example needs only the one account.
    "Crane will be due a call-back." Press **Sign**.
 5. Open **Desk**. Crane is under "Call back", with what to tell them:
 
-       Already sold    audio in Thai
-       Propose         comics in English
+       Already sold    Audio in Thai
+       Propose         Comics in English
 
 6. Press **They'll carry on**, enter an advance of *4000*, and press **Save proposal**. Crane is now under
    "In talks" for comics in English, and no call is due.

@@ -12,7 +12,6 @@ import ./history
 import ./lapsed_renewals
 import ./negotiation { Negotiation }
 import ./roles
-import ./roles
 import ./state { State }
 
 export mutation change(

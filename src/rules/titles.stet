@@ -1,5 +1,6 @@
 // Rule 10 in NOTES.md: a deal keeps the titles and author that it was signed under, and no other
-// entry in the catalog has them while it's in force or upcoming.
+// entry in the catalog has them while it's in force or upcoming. ../spelling.stet says which
+// spellings are the same title, and ../titles.stet looks them up.
 part of state
 
 fn a_deal_keeps_its_titles(before: State, after: State, edit tx: Tx) {
